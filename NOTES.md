@@ -1,0 +1,43 @@
+# Notes
+
+## Open questions for the owner
+
+- **How many are "the worst few", and when does someone "keep using" a phrase?** We bar up to five, from those that are in at least two of the trainee's answers.
+- **Does "barred" mean refused, or only marked?** We refuse the answer, say which phrase stopped it, and keep what was typed.
+- **Should an exemption free an answer that's already open?** We follow the brief to the letter, so it doesn't. The trainee is told, and can take a fresh list.
+- **Should an old habit ever be forgiven?** The brief counts every answer, so a count never falls. A phrase leaves the list only when five others outrank it, or a coach exempts it.
+- **What about languages that are written without spaces,** such as Chinese or Thai? The brief splits words at spaces, so few phrases are found in them.
+
+## Rules that always hold
+
+Who may do what:
+
+- A **visitor** can only join, sign in or reset a password. Whoever joins is a trainee.
+- A **trainee** reads the exercises and the exempt terms, answers exercises, and asks for a phrase to be exempted. They see their own answers, counts, barred lists, comments and requests, and nobody else's.
+- A **coach** posts exercises, reads every trainee's work, comments on it and decides what's exempt. They can invite and disable trainees. They don't answer exercises.
+- An **admin** is a coach who also gives out roles.
+
+The rules:
+
+1. A phrase's count is the number of my answers that contain it. Saying it twice in one answer counts once, and other people's answers don't count.
+2. Capitals and punctuation make no difference, and words are split at spaces.
+3. When I open an answer, my worst phrases are barred from it. A phrase that I've used only once is never barred, and nor is one that's exempt at that time.
+4. My answer is checked against the list that I was shown when I opened it. Nothing changes that list while it's open.
+5. No answer is saved with a phrase from its barred list in it.
+6. I have one answer open at a time, so I can't open them all while my list is still empty.
+7. I answer each exercise once, and nobody can write, change or remove an answer for me. Once it's sent, I can't either.
+8. No other trainee can see my answers, my lists or the comments on my work.
+9. Only a coach can post or change an exercise, comment, or change what's exempt.
+10. A comment carries the name of the coach who wrote it, and only they can remove it.
+11. An exercise that someone has opened or answered is never deleted.
+
+## Other rules that a user would notice
+
+- Punctuation is dropped and doesn't split a word, so "mid-wicket" is "midwicket", and a phrase can run across a full stop. Symbols, emoji and invisible characters are dropped too. A line break is a space.
+- Accents and vowel signs matter, but not how the keyboard encoded them.
+- Of phrases with the same count, the one that was used most recently is barred first, and then they go in the order of their characters.
+- Phrases may overlap, so a repeated run of five words can take three places on a list.
+- Exercises can be answered in any order, and have no deadline.
+- An open answer can be put back unsent. Opening it again gives the list as it is then.
+- An exempt term is exactly three words, and is exempt for the whole course. Everyone sees the terms, but not whose phrases they were.
+- An exempt phrase is still counted, but isn't shown as a repeat, even in earlier answers.
