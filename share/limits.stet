@@ -1,0 +1,9 @@
+// The numbers in the course's rules, which the page explains and the server applies.
+
+// A phrase is a habit once it's in this many of a trainee's answers.
+pub const habit_count = 2
+
+// How many habits are barred from an answer, at most.
+pub const max_barred = 5
+
+pub const max_answer_characters = 1_000
