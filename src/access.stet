@@ -1,9 +1,24 @@
 // Who may see and do what. An export that's only for coaches takes `Staff`, and the rest ask here.
+import calls
 import server/backend { User }
+import server/private_rows { Reader }
 import ./roles { Role }
 
-pub fn is_coach(user: User) -> Bool {
-  claim result == (user.role >= 1)
+pub fn is_coach(user: User) -> Bool { user.role >= Role.coach.rank() }
 
-  user.role >= Role.coach.rank()
+// The only way for a query or a mutation to look at a trainee's work.
+pub fn reader_for(user: User, trainee_id: Str) -> Reader {
+  claim succeeds == (user.id == trainee_id or user.role >= 1)
+  claim if succeeds { result.owner == trainee_id }
+
+  if user.id != trainee_id and not is_coach(user) { fail calls.not_found() }
+  private_rows.read_as(trainee_id)
+}
+
+pub fn own_reader(user: User) -> Reader { reader_for(user, user.id) }
+
+pub fn check_may_answer(user: User) {
+  if is_coach(user) {
+    fail calls.forbidden("The exercises are for trainees to answer.")
+  }
 }

@@ -2,6 +2,8 @@ import server/access_test { Customer }
 import server/scenarios { anonymous }
 import server/two_worlds
 import ./account { joined, signed_in }
+import ./answering { answer, opened }
+import ./exercises { new_exercise }
 import ./main { play }
 import ./people { invited }
 
@@ -45,6 +47,11 @@ fn set_up_users(name: Str) -> Customer {
   expect signed_out.post("/_calls/sign_out", "").status() == 204
   ((clerk, _), (leaver, leaver_id)) =
     (invited("clerk-{name}", :coach), invited("left-{name}", :coach))
+  for _ in 0..2 {
+    answer(user, new_exercise(admin), "Well played there by {name}")
+  }
+
+  _ = opened(user, new_exercise(admin))
   Customer {
     people: [user],
     staff: [copy admin, copy clerk],  // They may see every user's data.

@@ -1,17 +1,23 @@
 // What the server saves, and the rules that it follows. Rows are held in memory, and each change is
 // synced to a log on disk before the reply is sent.
 import server/members
+import server/private_rows { Private }
 import server/saved_state
 import server/store
-import ../share/brief { Brief }
+import ./records
 import ./roles { Role }
+import ./rows { Answer, Exercise, Opening, UserName }
 
-// A form shows the message that follows each `where`.
-pub type UserName = Text
-  where not it.is_blank() and it.char_count() <= 100, "Enter a name of up to 100 characters."
+// A trainee's id, and an exercise's number.
+pub type AnswerKey = (Text, Int)
 
-pub data Exercise { brief: Brief, posted_at: Moment }
+pub data AnswerIndexes { exercise: store.Index<Int> }
 
+pub AnswerIndexes is store.Indexes<AnswerKey, Private<Answer>> {
+  fn add_keys(edit self, key: AnswerKey, _answer: Private<Answer>) { @exercise.add(key.1) }
+}
+
+// A private row belongs to the trainee whose id its key begins with.
 pub type State {
   // By user id. Show these to others, and not email addresses.
   pub names: store.Table<Text, UserName> = store.Table(),
@@ -19,6 +25,11 @@ pub type State {
 
   // A deleted exercise's number isn't used again, so an old link can't lead to a different one.
   pub last_exercise_number: Int = 0,
+
+  // By trainee, so each has at most one.
+  pub openings: store.Table<Text, Private<Opening>> = store.Table(),
+  pub answers: store.Table<AnswerKey, Private<Answer>, store.InMemory, AnswerIndexes> =
+    store.Table(),
 }
 
 pub State is store.Tables
@@ -43,7 +54,7 @@ pub State is saved_state.Stored {
   // This runs after every change, whichever mutation, job or sign-up made it. If a rule is broken,
   // nothing is saved. `stet prove` shows that no mutation can break one that's `proved`.
   fn rules(before: State, after: State, edit tx: saved_state.Tx) {
-    State { names, exercises, last_exercise_number: _ } = after
+    State { names, exercises, last_exercise_number: _, openings, answers } = after
     is_coach = tx.role >= Role.coach.rank()
 
     only_own_name = names.all_changes(before.names, (member_id, _, _) => member_id == tx.user_id)
@@ -52,5 +63,51 @@ pub State is saved_state.Stored {
     coach_sets_exercises = exercises.all_changes(before.exercises, (_, _, _) => is_coach)
     kept_exercises = tx.keeps_rule("only a coach can change the exercises", coach_sets_exercises)
     proved require kept_exercises
+
+    // This can look inside the rows of whoever is making the change, and at nobody else's.
+    own = private_rows.read_as(tx.user_id)
+
+    own_openings =
+      openings.all_changes(before.openings, (trainee_id, _, _) => trainee_id == tx.user_id)
+    kept_own_openings =
+      tx.keeps_rule("only a trainee can open or put back their answer", own_openings)
+    proved require kept_own_openings
+
+    list_is_fixed = openings.all_changes(
+      before.openings,
+      (_, old_row, new_row) => old_row is none or new_row is none,
+    )
+    kept_list_is_fixed = tx.keeps_rule("an open answer's list never changes", list_is_fixed)
+    proved require kept_list_is_fixed
+
+    bars_the_worst = openings.all_changes(before.openings, (_, _, new_row) => {
+      stored = new_row else return true
+      stored.read(own) is some(opening) and opening.barred == records.next_barred(before, own)
+    })
+
+    kept_bars_the_worst =
+      tx.keeps_rule("an answer opens with its trainee's worst phrases barred", bars_the_worst)
+    proved require kept_bars_the_worst
+
+    is_final = answers.all_old_rows(before.answers, _ => false)
+    kept_is_final = tx.keeps_rule("an answer is never changed or removed", is_final)
+    proved require kept_is_final
+
+    obeys_its_list = answers.all_changes(before.answers, ((trainee_id, exercise), _, new_row) => {
+      stored = new_row else return true
+      answer = stored.read(own) else return false
+      opening = records.opening(before, own) else return false
+      trainee_id == tx.user_id
+        and exercise == opening.exercise
+        and answer.barred == opening.barred
+        and rows.breaches(answer.text, opening.barred).is_empty()
+        and not openings.has(trainee_id)
+    })
+
+    kept_obeys_its_list = tx.keeps_rule(
+      "a trainee sends only the answer that they opened, with none of its barred phrases",
+      obeys_its_list,
+    )
+    proved require kept_obeys_its_list
   }
 }

@@ -1,5 +1,7 @@
 // These tests break each rule on purpose. The mutations never do, so nothing else would notice if
 // one were weakened or removed.
+import ../share/brief { Brief }
+import ./rows { Bar }
 
 const trainee = Role.trainee.rank()
 const coach = Role.coach.rank()
@@ -9,9 +11,29 @@ fn sample_exercise() -> Exercise {
   Exercise { brief, posted_at: Moment.epoch() }
 }
 
+const ashas_list: List<Bar> = [Bar { phrase: "what a shot", count: 2 }]
+
+fn put_opening(edit db: State, trainee_id: Str, exercise: Int, barred: [Bar]) {
+  db.openings.put(trainee_id, Private(trainee_id, Opening { exercise, barred }))
+}
+
+// Saves an answer with none of the mutation's checks.
+fn put_answer(edit db: State, key: AnswerKey, text: Str, barred: [Bar] = []) {
+  answer = Answer { text, barred, turn: key.1, sent_at: Moment.epoch() }
+  db.answers.put(key, Private(key.0, answer))
+  db.openings.remove(key.0)
+}
+
+// Asha and Ben have both said "What a shot!" twice, and Asha has exercise 3 open.
 fn sample_state() -> State {
   var sample = State {}
-  for number in 1..=3 { sample.exercises.insert(number, sample_exercise()) }
+  for number in 1..=4 { sample.exercises.insert(number, sample_exercise()) }
+  for number in 1..=2 {
+    put_answer(edit sample, ("asha", number), "What a shot!")
+    put_answer(edit sample, ("ben", number), "What a shot!")
+  }
+
+  put_opening(edit sample, "asha", 3, ashas_list)
   sample
 }
 
@@ -31,7 +53,46 @@ test "only a coach can set someone else's name" {
 }
 
 test "only a coach can change the exercises" {
-  expect is_allowed("kim", coach, db => db.exercises.put(4, sample_exercise()))
-  expect not is_allowed("asha", trainee, db => db.exercises.put(4, sample_exercise()))
-  expect not is_allowed("asha", trainee, db => db.exercises.remove(3))
+  expect is_allowed("kim", coach, db => db.exercises.put(5, sample_exercise()))
+  expect not is_allowed("asha", trainee, db => db.exercises.put(5, sample_exercise()))
+  expect not is_allowed("asha", trainee, db => db.exercises.remove(4))
+}
+
+test "only a trainee can open or put back their answer" {
+  expect is_allowed("asha", trainee, db => db.openings.remove("asha"))
+  expect not is_allowed("ben", each(trainee, coach), db => db.openings.remove("asha"))
+  expect not is_allowed("asha", trainee, db => put_opening(edit db, "ben", 3, ashas_list))
+}
+
+test "an open answer's list never changes" {
+  expect not is_allowed("asha", trainee, db => put_opening(edit db, "asha", 3, []))
+  expect not is_allowed("asha", trainee, db => put_opening(edit db, "asha", 4, ashas_list))
+}
+
+test "an answer opens with its trainee's worst phrases barred" {
+  expect is_allowed("ben", trainee, db => put_opening(edit db, "ben", 3, ashas_list))
+  expect not is_allowed("ben", trainee, db => put_opening(edit db, "ben", 3, []))
+  expect not is_allowed("cy", trainee, db => put_opening(edit db, "cy", 3, ashas_list))
+}
+
+test "an answer is never changed or removed" {
+  expect not is_allowed("asha", each(trainee, coach), db => db.answers.remove(("asha", 1)))
+  expect not is_allowed("ben", trainee, db => put_answer(edit db, ("ben", 1), "Lovely."))
+}
+
+test "a trainee sends only the answer that they opened, with none of its barred phrases" {
+  expect is_allowed("asha", trainee, db => put_answer(edit db, ("asha", 3), "Four.", ashas_list))
+  expect not is_allowed(
+    "asha",
+    trainee,
+    db => put_answer(edit db, ("asha", 3), "WHAT a shot.", ashas_list),
+  )
+  expect not is_allowed("asha", trainee, db => put_answer(edit db, ("asha", 3), "Four.", []))
+  expect not is_allowed(
+    "asha",
+    trainee,
+    db => put_answer(edit db, ("asha", 4), "Four.", ashas_list),
+  )
+  expect not is_allowed("asha", trainee, db => put_answer(edit db, ("ben", 3), "Four.", ashas_list))
+  expect not is_allowed("ben", trainee, db => put_answer(edit db, ("ben", 3), "Four.", ashas_list))
 }

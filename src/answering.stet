@@ -1,0 +1,82 @@
+// A trainee opens an answer, which fixes its barred list, and then sends it or puts it back.
+import calls { Seen }
+import server/backend { Tx, User }
+import server/private_rows { Private }
+import ./access
+import ./exercises
+import ./records
+import ./rows { Answer, Bar, Commentary }
+import ./state { State }
+
+// An open answer as the trainee sees it. The page passes it back, so that an answer is never
+// checked against a list that wasn't on the screen.
+pub data Sheet { exercise: Int, barred: List<Bar> }
+
+export query my_sheet(user: User, db: State) -> Sheet? { sheet_of(db, user) }
+
+export query my_next_barred(user: User, db: State) -> List<Bar> {
+  records.next_barred(db, access.own_reader(user))
+}
+
+fn sheet_of(db: State, user: User) -> Sheet? {
+  opening = try records.opening(db, access.own_reader(user))
+  Sheet { exercise: opening.exercise, barred: opening.barred }
+}
+
+// Opening the same answer again, as from a second tab, leaves its list as it was.
+export mutation open(user: User, edit db: State, exercise: Int) {
+  access.check_may_answer(user)
+  _ = exercises.find(db, exercise)
+  check_unanswered(db, user, exercise)
+  if sheet_of(db, user) is some(sheet) {
+    if sheet.exercise == exercise { return }
+    fail calls.invalid(
+      "You have exercise {sheet.exercise} open. Send that answer or put it back first."
+    )
+  }
+
+  barred = records.next_barred(db, access.own_reader(user))
+  db.openings.insert(user.id, Private(user.id, rows.Opening { exercise, barred }))
+}
+
+export mutation put_back(user: User, edit db: State, exercise: Int) {
+  if sheet_of(db, user)?.exercise == exercise { db.openings.remove(user.id) }
+}
+
+export mutation send(user: User, edit db: State, edit tx: Tx, seen: Seen<Sheet>, text: Commentary) {
+  access.check_may_answer(user)
+  exercise = seen.value.exercise
+  check_unanswered(db, user, exercise)
+  sheet = sheet_of(db, user) else fail not_open()
+  if sheet.exercise != exercise { fail not_open() }
+  seen.check_unchanged(
+    sheet,
+    "This answer was opened again with a new barred list. Read that, and then send it.",
+  )
+  check_avoids(text, sheet.barred)
+
+  turn = db.answers.count_under(user.id) + 1
+  answer = Answer { text, barred: sheet.barred, turn, sent_at: tx.now }
+  db.answers.insert((user.id, exercise), Private(user.id, answer))
+  db.openings.remove(user.id)
+}
+
+fn not_open() -> calls.CallError {
+  calls.invalid("This answer isn't open, so it wasn't sent. Open it to get your barred list.")
+}
+
+fn check_unanswered(db: State, user: User, exercise: Int) {
+  if db.answers.has((user.id, exercise)) {
+    fail calls.invalid("You've already answered this exercise.")
+  }
+}
+
+// The rules would all hold if every answer were refused, so this claims exactly when one passes.
+fn check_avoids(text: Str, barred: [Bar]) {
+  claim succeeds == rows.breaches(text, barred).is_empty()
+
+  used = rows.breaches(text, barred)
+  if used.is_empty() { return }
+  quoted = used.map(phrase => "“{phrase}”").join(", ")
+  fail calls.invalid("Barred from this answer: {quoted}. Find another phrase.", field: "text")
+}

@@ -1,0 +1,149 @@
+// These call the server directly, as anyone could.
+import calls { ExportCall }
+import tasks
+import server/scenarios { TestClient, kill, start, wait }
+import ./account { joined }
+import ./exercises { coach_with_exercises }
+import ./main { play }
+
+with scenarios
+
+pub fn opened(trainee: TestClient, exercise: Int) -> Sheet {
+  trainee.send(Server.answering.open(exercise))
+  trainee.send(Server.answering.my_sheet()) else panic("it has just been opened")
+}
+
+pub fn sending(sheet: Sheet, text: Str) -> ExportCall<()> {
+  Server.answering.send(Seen.of(sheet), text)
+}
+
+pub fn answer(trainee: TestClient, exercise: Int, text: Str) {
+  trainee.send(sending(opened(trainee, exercise), text))
+}
+
+// Has someone join, and say "what a shot" in exercises 1 and 2.
+pub fn trainee_with_habit(name: Str) -> TestClient {
+  trainee = joined(name)
+  answer(trainee, 1, "What a shot! What a shot, through the covers.")
+  answer(trainee, 2, "Oh, WHAT a shot that is.")
+  trainee
+}
+
+const habit = Bar { phrase: "what a shot", count: 2 }
+
+test "a phrase from two answers is barred from the third, however it's written" {
+  play(() => {
+    _ = coach_with_exercises(3)
+    asha = trainee_with_habit("asha")
+    sheet = opened(asha, 3)
+    expect sheet.barred == [habit]
+    for text in ["what a shot", "And... What, a SHOT!", "what\na 🔥 shot"] {
+      expect asha.send(sending(sheet, text)) fails e
+        and e.message == "Barred from this answer: “what a shot”. Find another phrase."
+    }
+
+    asha.send(sending(sheet, "What a stroke, and such a shot."))
+    expect asha.send(Server.answering.my_sheet()) is none
+    expect asha.send(Server.answering.my_next_barred()) == [habit]
+  })
+}
+
+test "one trainee's answers don't count against another" {
+  play(() => {
+    _ = coach_with_exercises(3)
+    (_, ben) = (trainee_with_habit("asha"), joined("ben"))
+    answer(ben, 1, "What a shot!")
+    expect opened(ben, 2).barred.is_empty()
+  })
+}
+
+test "a tie goes to the phrase that was sent last, whatever the exercises' order" {
+  play(() => {
+    (_, asha) = (coach_with_exercises(4), joined("asha"))
+    for exercise in [4, 3] { answer(asha, exercise, "all the way") }
+    for exercise in [2, 1] { answer(asha, exercise, "in the air") }
+    barred = asha.send(Server.answering.my_next_barred())
+    expect barred.map(bar => bar.phrase) == ["in the air", "all the way"]
+  })
+}
+
+test "a trainee can't open every exercise while their list is empty" {
+  play(() => {
+    (_, asha) = (coach_with_exercises(2), joined("asha"))
+    _ = opened(asha, 1)
+    expect asha.send(Server.answering.open(2)) fails e
+      and e.message.starts_with("You have exercise 1 open.")
+    asha.send(Server.answering.put_back(2))
+    expect opened(asha, 1).exercise == 1
+    asha.send(Server.answering.put_back(1))
+    expect opened(asha, 2).exercise == 2
+  })
+}
+
+test "an old or made-up list is no way round the bar" {
+  play(() => {
+    (_, asha) = (coach_with_exercises(3), joined("asha"))
+    empty_sheet = opened(asha, 3)
+    asha.send(Server.answering.put_back(3))
+    expect asha.send(sending(empty_sheet, "Four.")) fails e and e.message.contains("isn't open")
+
+    for exercise in 1..=2 { answer(asha, exercise, "What a shot!") }
+    _ = opened(asha, 3)
+    expect asha.send(sending(empty_sheet, "What a shot!")) fails e
+      and e.message.contains("a new barred list")
+  })
+}
+
+test "an exercise is answered once, by a trainee, and only if it exists" {
+  play(() => {
+    (coach, asha) = (coach_with_exercises(2), joined("asha"))
+    sheet = opened(asha, 1)
+    expect asha.send(sending(Sheet { exercise: 2, barred: [] }, "Four.")) fails e
+      and e.message.contains("isn't open")
+    asha.send(sending(sheet, "Four."))
+    expect asha.send(sending(sheet, "Six.")) fails e and e.message.contains("already answered")
+    expect asha.send(Server.answering.open(1)) fails e and e.message.contains("already answered")
+    expect asha.send(Server.answering.open(9)) fails e and e.kind is :not_found
+    expect coach.send(Server.answering.open(1)) fails e and e.kind is :forbidden
+    expect coach.send(sending(sheet, "Four.")) fails e and e.kind is :forbidden
+  })
+}
+
+test "an open answer keeps its list through a restart and a day's wait" {
+  play(() => {
+    _ = coach_with_exercises(3)
+    asha = trainee_with_habit("asha")
+    sheet = opened(asha, 3)
+    kill()
+    start([])
+    wait(24h)
+    expect asha.send(sending(sheet, "What a shot!")) fails e and e.message.starts_with("Barred")
+    asha.send(sending(sheet, "Four."))
+  })
+}
+
+test "of several devices that open or send at once, just one succeeds" {
+  play(() => {
+    simulate(only: [], () => {
+      (_, asha) = (coach_with_exercises(3), joined("asha"))
+      opens = tasks.map_index(3, i => asha.post_call(Server.answering.open(i + 1)))
+      expect opens.count(reply => reply.status() == 200) == 1
+
+      sheet = asha.send(Server.answering.my_sheet()) else panic("one was opened")
+      sends = tasks.map_index(3, _ => asha.post_call(sending(sheet, "What a shot!")))
+      expect sends.count(reply => reply.status() == 200) == 1
+      expect asha.send(Server.answering.my_next_barred()).is_empty()
+    })
+  })
+}
+
+test "an answer is counted once, even if the server crashes or its disk fails" {
+  play(() => {
+    (_, asha) = (coach_with_exercises(2), joined("asha"))
+    answer(asha, 1, "What a shot!")
+    (sheet, same_call) = (opened(asha, 2), asha.with_header("idempotency-key", "second"))
+    _ = simulate(() => same_call.post_call(sending(sheet, "What a shot!")))
+    same_call.send(sending(sheet, "What a shot!"))
+    expect asha.send(Server.answering.my_next_barred()) == [habit]
+  })
+}

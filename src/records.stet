@@ -1,0 +1,32 @@
+// Reads one trainee's private rows. Each of these takes a Reader, which says whose rows they are
+// and shows that src/access.stet has let the caller see them.
+import server/private_rows { Private, Reader }
+import ../share/phrases { phrases_in }
+import ./habits
+import ./rows { Answer, Bar, Opening }
+import ./state { State }
+
+fn unlocked<T: Copy>(stored: Private<T>, reader: Reader) -> T {
+  stored.read(reader) else panic("a private row is saved under its owner's id")
+}
+
+pub fn opening(db: State, reader: Reader) -> Opening? {
+  unlocked(try db.openings.get(reader.owner), reader)
+}
+
+pub data Sent { exercise: Int, answer: Answer }
+
+// In the order that they were sent.
+pub fn answers(db: State, reader: Reader) -> List<Sent> {
+  var sent = db.answers.all()
+    .under(reader.owner)
+    .map(row => Sent { exercise: row.key().1, answer: unlocked(row.value(), reader) })
+  sent.sort_by(it => it.answer.turn)
+  sent
+}
+
+// The list that the trainee would get if they opened an answer now.
+pub fn next_barred(db: State, reader: Reader) -> List<Bar> {
+  said = answers(db, reader).map(sent => phrases_in(sent.answer.text))
+  habits.worst(said, Set()).map(habit => Bar { phrase: habit.phrase, count: habit.count })
+}

@@ -1,0 +1,30 @@
+// The rows that the server saves. state.stet has their tables, and the rules for changing them.
+import ../share/brief { Brief }
+import ../share/limits { max_answer_characters }
+import ../share/phrases { Phrase }
+
+// A form shows the message that follows each `where`.
+pub type UserName = Text
+  where not it.is_blank() and it.char_count() <= 100, "Enter a name of up to 100 characters."
+
+pub type Commentary = Text
+  where not it.is_blank() and it.char_count() <= max_answer_characters,
+    "Write your commentary, in up to 1,000 characters."
+
+pub data Exercise { brief: Brief, posted_at: Moment }
+
+// A barred phrase, and how many of the trainee's answers had it when it was barred.
+pub data Bar { key phrase: Phrase, count: Int }
+
+// An answer that has been opened and not yet sent, with the list that it will be checked against.
+pub data Opening { exercise: Int, barred: List<Bar> }
+
+// `turn` is 1 for a trainee's first answer, whichever exercise that was for.
+pub data Answer { text: Commentary, barred: List<Bar>, turn: Int, sent_at: Moment }
+
+// The barred phrases that the text has in it.
+pub fn breaches(text: Str, barred: [Bar]) -> List<Phrase> {
+  claim result.is_empty() == every bar in barred { not phrases.phrases_in(text).has(bar.phrase) }
+
+  phrases.found_in(text, barred.map(bar => bar.phrase))
+}
