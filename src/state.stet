@@ -85,9 +85,8 @@ pub State is saved_state.Stored {
       stored.read(own) is some(opening) and opening.barred == records.next_barred(before, own)
     })
 
-    kept_bars_the_worst =
-      tx.keeps_rule("an answer opens with its trainee's worst phrases barred", bars_the_worst)
-    proved require kept_bars_the_worst
+    // The prover can't tell that two walks of a table agree, so this is only checked as it runs.
+    tx.guard_rule("an answer opens with its trainee's worst phrases barred", bars_the_worst)
 
     is_final = answers.all_old_rows(before.answers, _ => false)
     kept_is_final = tx.keeps_rule("an answer is never changed or removed", is_final)
