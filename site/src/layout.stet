@@ -1,18 +1,83 @@
 // What the screens share.
+import avatar { Avatar }
+import icons { Icon }
+import router
+import widgets/dialog
+import widgets/menus
+import widgets/toasts
+import ../../src/account
 import ./sign_in { SignInAgain }
 
-// Goes around every screen.
+// Goes around every screen, including the sign-in form.
 pub view Layout(children: view()) {
   <title>"Find Another Phrase"</title>
   if Server.session_ended { <SignInAgain/> }
 
-  // Put any header in here too. An invisible screen keeps its typing and its scroll position.
-  <div class.signed-out={Server.session_ended}>
-    <main class="flow narrow">children()</main>
-  </div>
+  // An invisible screen keeps its typing and its scroll position.
+  <div class.signed-out={Server.session_ended}>children()</div>
+  <dialog.ConfirmDialog/>
+  <toasts.ToastList/>
 
   // The last title wins, and the screen's may be private.
   if Server.session_ended { <title>"Sign in again"</title> }
+}
+
+// Goes around the short screens that need no account.
+pub view Standalone(children: view()) in Layout {
+  <main class="flow narrow standalone"><Brand/> children()</main>
+}
+
+// Goes around the screens that need an account.
+pub view Shell(children: view()) in Layout {
+  live name = await Server.account.my_name()
+  live is_coach = await Server.account.is_coach()
+
+  task live { await Server.follow_changes() }
+
+  <div class="shell">
+    <header>
+      <Brand/>
+      <nav>
+        <a href="/" aria-current={current_if(["", "exercises"])}>
+          <Icon name={icons.mic}/>"Exercises"
+        </a>
+        if @is_coach {
+          <a href="/people" aria-current={current_if(["people"])}>
+            <Icon name={icons.user_cog}/>"People"
+          </a>
+        }
+      </nav>
+      <menus.Menu class="ghost" aria-label="Your account">
+        view label() {
+          <Avatar name={@name}/>
+          <span class="wide-only own-name">{@name}</span>
+        }
+        <menus.MenuLink href="/account">"Settings"</menus.MenuLink>
+        <menus.MenuItem on.click={Server.sign_out("/")}>"Sign out"</menus.MenuItem>
+      </menus.Menu>
+    </header>
+    <main class="flow">children()</main>
+  </div>
+}
+
+fn current_if(sections: [Str]) -> Literal? {
+  if sections.has(router.segments().first() else "") { "page" } else { none }
+}
+
+pub view Brand() {
+  <a class="brand" href="/">
+    <svg viewBox="0 0 24 24" width="26" height="26" aria-hidden="true">
+      <circle cx="12" cy="12" r="11" fill="#b3261e"/>
+      <path
+        d="M7 3.5Q13 11 9.5 22M11 2Q17 10 13.5 22"
+        fill="none"
+        stroke="#fff6e0"
+        stroke-width="1.2"
+        stroke-dasharray="1.6 1.3"
+      />
+    </svg>
+    "Find Another Phrase"
+  </a>
 }
 
 // An input and its label. If what's typed is refused, Stet puts the reason after the label, inside
