@@ -20,4 +20,9 @@ pub type Situation = Text where it.char_count() <= 100, "Keep the situation to 1
 pub type Description = Text
   where not it.is_blank() and it.char_count() <= 600, "Describe the moment in up to 600 characters."
 
-pub data Brief { title: Title, outcome: Outcome, situation: Situation, description: Description }
+pub data Brief {
+  title: Title,
+  outcome: Outcome = :dot_ball,
+  situation: Situation,
+  description: Description,
+}

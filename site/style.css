@@ -6,7 +6,7 @@
   --font-heading: "Iowan Old Style", "Palatino Linotype", Georgia, "Liberation Serif", serif;
   --font-size: 15px;
   --radius: 8px;
-  --outfield: #16412c;
+  --mown-grass: repeating-linear-gradient(105deg, #16412c 0 5rem, #194731 5rem 10rem);
   --cream: #fbf6e9;
 }
 
@@ -23,7 +23,9 @@ h2 { font-size: 1.3rem }
   font: 700 1.2rem var(--font-heading);
   text-decoration: none;
 }
+.form-width { width: 100%; max-width: 42rem; margin-inline: auto }
 .standalone { padding-block: 4rem }
+.refusal { display: grid; gap: 1rem; max-width: 36rem; margin: 4rem auto; padding-inline: 1rem }
 .own-name { max-width: 12rem; overflow: hidden; text-overflow: ellipsis }
 
 /* Signing in */

@@ -15,6 +15,7 @@ test "each route keeps users apart" with scenarios {
     :shared("/_calls/account/join"),
     :shared("/_calls/reset/*"),
     :shared("/_calls/exercises/list"),
+    :shared("/_calls/exercises/one"),
   ])
 }
 
@@ -33,6 +34,15 @@ test "only staff can tell what a member's email address is" with scenarios {
     )
   })
 }
+
+const only_for_coaches: List<Text> = [
+  "/_calls/people/*",
+  "/_calls/exercises/next_number",
+  "/_calls/exercises/post",
+  "/_calls/exercises/brief_to_edit",
+  "/_calls/exercises/update",
+  "/_calls/exercises/delete",
+]
 
 // List what a lower role may use after `except`, so that a route that's added later is refused too.
 const only_for_admins = """
@@ -55,7 +65,7 @@ fn set_up_users(name: Str) -> Customer {
   Customer {
     people: [user],
     staff: [copy admin, copy clerk],  // They may see every user's data.
-    staff_only: ["/_calls/people/*", "/_calls/exercises/post"],
+    staff_only: only_for_coaches,
     refused: [(signed_out, "/_calls/account/my_name"), (clerk, only_for_admins)],
     leavers: [(leaver, admin.new_call(Server.people.set_disabled(leaver_id, true)))],
   }

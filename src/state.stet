@@ -11,6 +11,14 @@ import ./rows { Answer, Exercise, Opening, UserName }
 // A trainee's id, and an exercise's number.
 pub type AnswerKey = (Text, Int)
 
+pub data OpeningIndexes { exercise: store.Index<Int> }
+
+pub OpeningIndexes is store.Indexes<Text, Private<Opening>> {
+  fn add_keys(edit self, _trainee_id: Text, opening: Private<Opening>) {
+    @exercise.add(opening.read_for_index(@exercise).exercise)
+  }
+}
+
 pub data AnswerIndexes { exercise: store.Index<Int> }
 
 pub AnswerIndexes is store.Indexes<AnswerKey, Private<Answer>> {
@@ -27,12 +35,18 @@ pub type State {
   pub last_exercise_number: Int = 0,
 
   // By trainee, so each has at most one.
-  pub openings: store.Table<Text, Private<Opening>> = store.Table(),
+  pub openings: store.Table<Text, Private<Opening>, store.InMemory, OpeningIndexes> = store.Table(),
   pub answers: store.Table<AnswerKey, Private<Answer>, store.InMemory, AnswerIndexes> =
     store.Table(),
 }
 
 pub State is store.Tables
+
+// Whether anyone has opened or answered the exercise.
+pub fn State.is_in_use(self, exercise: Int) -> Bool {
+  @openings.count_by(it => it.exercise, exercise) > 0
+    or @answers.count_by(it => it.exercise, exercise) > 0
+}
 
 pub const database = saved_state.Database<State>.new()
 
@@ -63,6 +77,14 @@ pub State is saved_state.Stored {
     coach_sets_exercises = exercises.all_changes(before.exercises, (_, _, _) => is_coach)
     kept_exercises = tx.keeps_rule("only a coach can change the exercises", coach_sets_exercises)
     proved require kept_exercises
+
+    used_ones_stay = exercises.all_changes(
+      before.exercises,
+      (number, _, _) => exercises.has(number) or not after.is_in_use(number),
+    )
+    kept_used_ones =
+      tx.keeps_rule("an exercise that's opened or answered is never deleted", used_ones_stay)
+    proved require kept_used_ones
 
     // This can look inside the rows of whoever is making the change, and at nobody else's.
     own = private_rows.read_as(tx.user_id)

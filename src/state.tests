@@ -58,6 +58,11 @@ test "only a coach can change the exercises" {
   expect not is_allowed("asha", trainee, db => db.exercises.remove(4))
 }
 
+test "an exercise that's opened or answered is never deleted" {
+  expect is_allowed("kim", coach, db => db.exercises.remove(4))
+  expect not is_allowed("kim", coach, db => db.exercises.remove(each(1, 3)))
+}
+
 test "only a trainee can open or put back their answer" {
   expect is_allowed("asha", trainee, db => db.openings.remove("asha"))
   expect not is_allowed("ben", each(trainee, coach), db => db.openings.remove("asha"))

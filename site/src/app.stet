@@ -2,8 +2,10 @@
 // import that file here.
 import calls { CallError }
 import site
-import ./layout { Brand, Layout }
+import ./layout { Layout }
 import ./account_screen
+import ./exercise_forms
+import ./exercise_screen
 import ./home_screen
 import ./people_screen
 import ./reset_screens
@@ -19,10 +21,9 @@ view ErrorPage(error: CallError) at else in Layout {
   if error.kind is :signed_out and not Server.session_ended {
     <Welcome/>
   } else {
-    <main class="flow narrow standalone">
-      <Brand/>
+    <div class="refusal">
       <h1>{error.message}</h1>
       <a href="/">"Go to the exercises"</a>
-    </main>
+    </div>
   }
 }

@@ -1,7 +1,6 @@
 .welcome { display: grid; grid-template-columns: 6fr 5fr; min-height: 100dvh; padding: 0 }
 .door { display: grid; place-items: center; padding: 2rem 1rem }
 
-/* The stripes are a mown outfield. */
 .pitch {
   display: grid;
   align-content: center;
@@ -9,9 +8,9 @@
   padding: clamp(1.5rem, 6vw, 6rem);
   color: var(--cream);
   font-size: 1.05rem;
-  background: repeating-linear-gradient(105deg, var(--outfield) 0 5rem, #1a4a33 5rem 10rem);
+  background: var(--mown-grass);
 }
-.pitch p { max-width: 36rem }
+.pitch p { max-width: 36rem; margin: 0 }
 .call { font: clamp(1.5rem, 3.4vw, 2.75rem) / 1.25 var(--font-heading) }
 del { color: #ffb4a8; text-decoration-thickness: 0.08em }
 
