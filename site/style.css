@@ -8,6 +8,8 @@
   --radius: 8px;
   --mown-grass: repeating-linear-gradient(105deg, #16412c 0 5rem, #194731 5rem 10rem);
   --cream: #fbf6e9;
+  --barred: light-dark(#b3261e, #ff8f80);
+  --barred-tint: light-dark(#fbe4e0, #4a1f1b);
 }
 
 /* The frame */
@@ -27,6 +29,18 @@ h2 { font-size: 1.3rem }
 .standalone { padding-block: 4rem }
 .refusal { display: grid; gap: 1rem; max-width: 36rem; margin: 4rem auto; padding-inline: 1rem }
 .own-name { max-width: 12rem; overflow: hidden; text-overflow: ellipsis }
+
+/* Parts that several screens use */
+
+.with-aside { display: grid; grid-template-columns: minmax(0, 1fr) 22rem; gap: 1.5rem; align-items: start }
+.invitation { display: grid; justify-items: center; gap: 0.75rem; padding-block: 2.5rem; text-align: center }
+.invitation p { margin: 0 }
+.phrase { font: 1.1rem var(--font-heading); overflow-wrap: anywhere }
+
+@media (max-width: 56rem) {
+  .with-aside { grid-template-columns: minmax(0, 1fr) }
+  .aside-first > aside { order: -1 }
+}
 
 /* Signing in */
 

@@ -1,6 +1,6 @@
-// These call the server directly, as anyone could.
 import calls { ExportCall }
 import tasks
+import test_tabs { css }
 import server/scenarios { TestClient, kill, start, wait }
 import ./account { joined }
 import ./exercises { coach_with_exercises }
@@ -30,6 +30,8 @@ pub fn trainee_with_habit(name: Str) -> TestClient {
 }
 
 const habit = Bar { phrase: "what a shot", count: 2 }
+
+// ## Calling the server directly, as anyone could
 
 test "a phrase from two answers is barred from the third, however it's written" {
   play(() => {
@@ -145,5 +147,74 @@ test "an answer is counted once, even if the server crashes or its disk fails" {
     _ = simulate(() => same_call.post_call(sending(sheet, "What a shot!")))
     same_call.send(sending(sheet, "What a shot!"))
     expect asha.send(Server.answering.my_next_barred()) == [habit]
+  })
+}
+
+// ## Through the page
+
+pub const script = "What would you say on air?"
+
+test "a barred phrase is marked as it's typed, and holds the answer back" with test_tabs {
+  play(() => {
+    _ = coach_with_exercises(3)
+    asha = trainee_with_habit("asha")
+    tab = asha.open_tab("/exercises/3")
+    tab.click("Open my answer")
+    expect tab.texts(css(".barred .phrase")) == ["what a shot"]
+    expect tab.texts(css(".barred small")) == ["in 2 answers"]
+
+    tab.type(script, "Oh, What... a shot!")
+    expect tab.is_visible("Find another phrase for “what a shot”.") and tab.is_visible("19 / 1,000")
+    expect tab.count(css(".barred .used")) == 1 and tab.is_disabled("Go on air")
+
+    tab.type(script, "Oh, that's glorious!")
+    expect tab.count(css(".barred .used")) == 0
+    tab.click("Go on air")
+    expect asha.send(Server.answering.open(3)) fails e and e.message.contains("already answered")
+  })
+}
+
+test "an answer that's blank or too long is explained, and survives a reload" with test_tabs {
+  play(() => {
+    _ = coach_with_exercises(1)
+    tab = joined("asha").open_tab("/exercises/1")
+    tab.click("Open my answer")
+    tab.reload()
+    text = each(" ", "é".repeat(1_001))
+    tab.type(script, text)
+    tab.click("Go on air")
+    expect tab.is_visible("Write your commentary, in up to 1,000 characters.")
+    tab.type(script, "Half a thought")
+    tab.reload()
+    expect tab.value(script) == "Half a thought"
+  })
+}
+
+test "a trainee is led to their open answer, and can put it back" with test_tabs {
+  play(() => {
+    (_, asha) = (coach_with_exercises(2), joined("asha"))
+    _ = opened(asha, 1)
+    tab = asha.open_tab("/exercises/2")
+    expect not tab.is_visible("Open my answer")
+    tab.click("Go to exercise 1")
+    tab.type(script, "Half a thought")
+    tab.click("Put back")
+    tab.click("Put it back")
+    expect tab.is_visible("Open my answer") and asha.send(Server.answering.my_sheet()) is none
+  })
+}
+
+test "an answer is sent once, whatever the network does" with test_tabs {
+  play(() => {
+    (_, asha) = (coach_with_exercises(2), joined("asha"))
+    answer(asha, 1, "What a shot!")
+    tab = asha.open_tab("/exercises/2")
+    tab.click("Open my answer")
+    tab.type(script, "What a shot!")
+    tab.set_network(each(:lost_request(1), :lost_reply(1), :repeat(5s)))
+    tab.click("Go on air")
+    wait(45s)
+    expect asha.send(Server.answering.my_next_barred()) == [habit]
+    expect not tab.has_text(css("body"), "already answered")
   })
 }

@@ -1,0 +1,86 @@
+// Where a trainee writes an answer, with its barred list beside it.
+import calls
+import icons { Icon }
+import widgets/dialog
+import ../../share/limits { max_answer_characters }
+import ../../share/phrases
+import ../../src/answering { Sheet }
+import ./wording { BarredList, MarkedText }
+
+pub view Composer(sheet: Sheet) {
+  var text = ""
+  live decision = calls.deciding_on(sheet)
+  live barred = sheet.barred.map(bar => bar.phrase)
+  live used = phrases.found_in(@text, @barred)
+
+  action put_back() {
+    skip if running
+
+    if not @text.is_blank() {
+      is_sure = await dialog.confirm(
+        "Put this answer back?",
+        detail: "What you've typed won't be kept.",
+        accept: "Put it back",
+      )
+      if not is_sure { return }
+    }
+
+    @text = ""
+    await Server.answering.put_back(sheet.exercise)
+  }
+
+  <div class="with-aside aside-first">
+    <form
+      class="card"
+      key={sheet.exercise}
+      on.submit={await Server.answering.send(@decision.seen, form)}
+    >
+      <h2><label for="commentary">"What would you say on air?"</label></h2>
+      <div>
+        // A textarea can't highlight its text, so a marked copy lies exactly beneath it.
+        <div class="script">
+          <div class="underlay" aria-hidden="true" dir="auto">
+            <MarkedText text={@text} marked={@used}/>
+          </div>
+          <textarea
+            id="commentary"
+            name="text"
+            value={edit @text}
+            dir="auto"
+            placeholder="In whichever language you broadcast…"
+            required
+            autofocus
+          ></textarea>
+        </div>
+      </div>
+      <Verdict used={@used} length={@text.char_count()}/>
+      <footer>
+        <button type="button" class="ghost" on.click={put_back()}>"Put back"</button>
+        <button class="primary" disabled={not @used.is_empty()}>
+          <Icon name={icons.mic}/>"Go on air"
+        </button>
+      </footer>
+    </form>
+    <aside class="card stack">
+      <h2>"Barred from this answer"</h2>
+      <BarredList barred={sheet.barred} used={@used}/>
+    </aside>
+  </div>
+}
+
+view Verdict(used: [phrases.Phrase], length: Int) {
+  <div class="verdict">
+    <p role="status">
+      if used.is_empty() {
+        <span class="muted">"Once it's on air, it can't be changed."</span>
+      } else {
+        <strong class="danger">
+          "Find another phrase for {used.map(phrase => "“{phrase}”").join(", ")}."
+        </strong>
+      }
+    </p>
+    <small class="number" class.danger={length > max_answer_characters}>
+      "{length.with_commas()} / {max_answer_characters.with_commas()}"
+    </small>
+  </div>
+}

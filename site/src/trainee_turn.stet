@@ -1,0 +1,26 @@
+// What a trainee can do with an exercise that they haven't answered.
+import icons { Icon }
+import ../../src/answering { Sheet }
+import ./composer { Composer }
+
+pub view TraineeTurn(exercise: Int, sheet: Sheet?) {
+  match sheet {
+    some(open) if open.exercise == exercise => <Composer sheet={open}/>
+    some(other) => <div class="card invitation">
+      <h2>"One answer at a time"</h2>
+      <p class="muted">
+        "Send the answer that you have open, or put it back, before you start this one."
+      </p>
+      <a class="button primary" href="/exercises/{other.exercise}">
+        "Go to exercise {other.exercise}"
+      </a>
+    </div>
+    none => <div class="card invitation">
+      <h2>"Ready to call it?"</h2>
+      <p class="muted">"You'll get your barred list, and it won't change while you write."</p>
+      <button class="primary" on.click={await Server.answering.open(exercise)}>
+        <Icon name={icons.mic}/>"Open my answer"
+      </button>
+    </div>
+  }
+}

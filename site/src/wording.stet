@@ -1,0 +1,26 @@
+// How a trainee's words and phrases are shown.
+import ../../share/marking
+import ../../share/phrases { Phrase }
+import ../../src/rows { Bar }
+
+pub view MarkedText(text: Str, marked: [Phrase]) {
+  for i, piece in marking.pieces(text, marked) key i {
+    if piece.is_marked { <mark>{piece.text}</mark> } else { {piece.text} }
+  }
+}
+
+// `used` has the barred phrases that are in what's being typed.
+pub view BarredList(barred: [Bar], used: [Phrase] = []) {
+  if barred.is_empty() {
+    <p class="muted">"Nothing is barred. A phrase can be, once it's in two of your answers."</p>
+  } else {
+    <ol class="barred">
+      for bar in barred {
+        <li class.used={used.has(bar.phrase)}>
+          <span class="phrase" dir="auto">{bar.phrase}</span>
+          <small>"in {bar.count} answers"</small>
+        </li>
+      }
+    </ol>
+  }
+}
