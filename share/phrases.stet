@@ -65,3 +65,5 @@ pub fn found_in(text: Str, wanted: [Phrase]) -> List<Phrase> {
   said = phrases_in(text)
   wanted.filter(phrase => said.has(phrase))
 }
+
+pub fn quoted(several: [Phrase]) -> Text { several.map(phrase => "“{phrase}”").join(", ") }

@@ -6,6 +6,7 @@ import ./answering { answer, opened }
 import ./exercises { new_exercise }
 import ./main { play }
 import ./people { invited }
+import ./terms
 
 // This fails if a user can see or change what's another's, or use what's only for staff. It finds
 // each export by itself, and only lets through what's listed here as shared.
@@ -16,6 +17,7 @@ test "each route keeps users apart" with scenarios {
     :shared("/_calls/reset/*"),
     :shared("/_calls/exercises/list"),
     :shared("/_calls/exercises/one"),
+    :shared("/_calls/terms/list"),
   ])
 }
 
@@ -42,6 +44,8 @@ const only_for_coaches: List<Text> = [
   "/_calls/exercises/brief_to_edit",
   "/_calls/exercises/update",
   "/_calls/exercises/delete",
+  "/_calls/terms/exempt",
+  "/_calls/terms/withdraw",
 ]
 
 // List what a lower role may use after `except`, so that a route that's added later is refused too.
@@ -61,6 +65,7 @@ fn set_up_users(name: Str) -> Customer {
     answer(user, new_exercise(admin), "Well played there by {name}")
   }
 
+  admin.send(Server.terms.exempt("{name} before wicket", ""))
   _ = opened(user, new_exercise(admin))
   Customer {
     people: [user],

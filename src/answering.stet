@@ -2,6 +2,7 @@
 import calls { Seen }
 import server/backend { Tx, User }
 import server/private_rows { Private }
+import ../share/phrases
 import ./access
 import ./exercises
 import ./records
@@ -77,6 +78,8 @@ fn check_avoids(text: Str, barred: [Bar]) {
 
   used = rows.breaches(text, barred)
   if used.is_empty() { return }
-  quoted = used.map(phrase => "“{phrase}”").join(", ")
-  fail calls.invalid("Barred from this answer: {quoted}. Find another phrase.", field: "text")
+  fail calls.invalid(
+    "Barred from this answer: {phrases.quoted(used)}. Find another phrase.",
+    field: "text",
+  )
 }

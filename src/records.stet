@@ -28,5 +28,6 @@ pub fn answers(db: State, reader: Reader) -> List<Sent> {
 // The list that the trainee would get if they opened an answer now.
 pub fn next_barred(db: State, reader: Reader) -> List<Bar> {
   said = answers(db, reader).map(sent => phrases_in(sent.answer.text))
-  habits.worst(said, Set()).map(habit => Bar { phrase: habit.phrase, count: habit.count })
+  habits.worst(said, db.exempt_phrases())
+    .map(habit => Bar { phrase: habit.phrase, count: habit.count })
 }

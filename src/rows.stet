@@ -11,7 +11,11 @@ pub type Commentary = Text
   where not it.is_blank() and it.char_count() <= max_answer_characters,
     "Write your commentary, in up to 1,000 characters."
 
+pub type Meaning = Text where it.char_count() <= 200, "Keep the meaning to 200 characters."
+
 pub data Exercise { brief: Brief, posted_at: Moment }
+
+pub data Term { meaning: Meaning }
 
 // A barred phrase, and how many of the trainee's answers had it when it was barred.
 pub data Bar { key phrase: Phrase, count: Int }

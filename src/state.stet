@@ -4,9 +4,10 @@ import server/members
 import server/private_rows { Private }
 import server/saved_state
 import server/store
+import ../share/phrases { Phrase }
 import ./records
 import ./roles { Role }
-import ./rows { Answer, Exercise, Opening, UserName }
+import ./rows { Answer, Exercise, Opening, Term, UserName }
 
 // A trainee's id, and an exercise's number.
 pub type AnswerKey = (Text, Int)
@@ -34,6 +35,8 @@ pub type State {
   // A deleted exercise's number isn't used again, so an old link can't lead to a different one.
   pub last_exercise_number: Int = 0,
 
+  pub terms: store.Table<Phrase, Term> = store.Table(),
+
   // By trainee, so each has at most one.
   pub openings: store.Table<Text, Private<Opening>, store.InMemory, OpeningIndexes> = store.Table(),
   pub answers: store.Table<AnswerKey, Private<Answer>, store.InMemory, AnswerIndexes> =
@@ -47,6 +50,8 @@ pub fn State.is_in_use(self, exercise: Int) -> Bool {
   @openings.count_by(it => it.exercise, exercise) > 0
     or @answers.count_by(it => it.exercise, exercise) > 0
 }
+
+pub fn State.exempt_phrases(self) -> Set<Phrase> { Set.of(@terms.all().keys()) }
 
 pub const database = saved_state.Database<State>.new()
 
@@ -68,7 +73,7 @@ pub State is saved_state.Stored {
   // This runs after every change, whichever mutation, job or sign-up made it. If a rule is broken,
   // nothing is saved. `stet prove` shows that no mutation can break one that's `proved`.
   fn rules(before: State, after: State, edit tx: saved_state.Tx) {
-    State { names, exercises, last_exercise_number: _, openings, answers } = after
+    State { names, exercises, last_exercise_number: _, terms, openings, answers } = after
     is_coach = tx.role >= Role.coach.rank()
 
     only_own_name = names.all_changes(before.names, (member_id, _, _) => member_id == tx.user_id)
@@ -85,6 +90,10 @@ pub State is saved_state.Stored {
     kept_used_ones =
       tx.keeps_rule("an exercise that's opened or answered is never deleted", used_ones_stay)
     proved require kept_used_ones
+
+    coach_sets_terms = terms.all_changes(before.terms, (_, _, _) => is_coach)
+    kept_terms = tx.keeps_rule("only a coach can change what's exempt", coach_sets_terms)
+    proved require kept_terms
 
     // This can look inside the rows of whoever is making the change, and at nobody else's.
     own = private_rows.read_as(tx.user_id)

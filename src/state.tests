@@ -63,6 +63,11 @@ test "an exercise that's opened or answered is never deleted" {
   expect not is_allowed("kim", coach, db => db.exercises.remove(each(1, 3)))
 }
 
+test "only a coach can change what's exempt" {
+  expect is_allowed("kim", coach, db => db.terms.put("what a shot", Term { meaning: "" }))
+  expect not is_allowed("asha", trainee, db => db.terms.put("what a shot", Term { meaning: "" }))
+}
+
 test "only a trainee can open or put back their answer" {
   expect is_allowed("asha", trainee, db => db.openings.remove("asha"))
   expect not is_allowed("ben", each(trainee, coach), db => db.openings.remove("asha"))

@@ -9,6 +9,7 @@ import ./exercise_screen
 import ./home_screen
 import ./people_screen
 import ./reset_screens
+import ./terms_screen
 import ./welcome { Welcome }
 
 // The page's settings, which an ordinary app leaves as they are.

@@ -5,10 +5,10 @@ import widgets/dialog
 import ../../share/limits { max_answer_characters }
 import ../../share/phrases
 import ../../src/answering { Sheet }
+import ../../src/terms
 import ./wording { BarredList, MarkedText }
 
-pub view Composer(sheet: Sheet) {
-  var text = ""
+pub view Composer(sheet: Sheet, edit text: Text) {
   live decision = calls.deciding_on(sheet)
   live barred = sheet.barred.map(bar => bar.phrase)
   live used = phrases.found_in(@text, @barred)
@@ -64,8 +64,29 @@ pub view Composer(sheet: Sheet) {
     <aside class="card stack">
       <h2>"Barred from this answer"</h2>
       <BarredList barred={sheet.barred} used={@used}/>
+      <FreshListOffer sheet={sheet}/>
     </aside>
   </div>
+}
+
+// An open answer's list never changes, so a later exemption only helps if it's opened again.
+view FreshListOffer(sheet: Sheet) {
+  live exempt = Server.terms.list()
+  live freed = (@exempt else [])
+    .map(term => term.phrase)
+    .filter(phrase => sheet.barred.any(bar => bar.phrase == phrase))
+
+  if not @freed.is_empty() {
+    <p>"Your coach has exempted {phrases.quoted(@freed)} since you opened this answer."</p>
+    <button on.click={reopen(sheet.exercise)}>"Take a fresh list"</button>
+  }
+}
+
+action reopen(exercise: Int) {
+  skip if running
+
+  await Server.answering.put_back(exercise)
+  await Server.answering.open(exercise)
 }
 
 view Verdict(used: [phrases.Phrase], length: Int) {
@@ -74,9 +95,7 @@ view Verdict(used: [phrases.Phrase], length: Int) {
       if used.is_empty() {
         <span class="muted">"Once it's on air, it can't be changed."</span>
       } else {
-        <strong class="danger">
-          "Find another phrase for {used.map(phrase => "“{phrase}”").join(", ")}."
-        </strong>
+        <strong class="danger">"Find another phrase for {phrases.quoted(used)}."</strong>
       }
     </p>
     <small class="number" class.danger={length > max_answer_characters}>

@@ -41,6 +41,9 @@ pub view Shell(children: view()) in Layout {
         <a href="/" aria-current={current_if(["", "exercises"])}>
           <Icon name={icons.mic}/>"Exercises"
         </a>
+        <a href="/terms" aria-current={current_if(["terms"])}>
+          <Icon name={icons.book_open}/>"Terms"
+        </a>
         if @is_coach {
           <a href="/people" aria-current={current_if(["people"])}>
             <Icon name={icons.user_cog}/>"People"

@@ -4,8 +4,11 @@ import ../../src/answering { Sheet }
 import ./composer { Composer }
 
 pub view TraineeTurn(exercise: Int, sheet: Sheet?) {
+  // This outlasts the composer, which goes for a moment when the trainee takes a fresh list.
+  var text = ""
+
   match sheet {
-    some(open) if open.exercise == exercise => <Composer sheet={open}/>
+    some(open) if open.exercise == exercise => <Composer sheet={open} text={edit @text}/>
     some(other) => <div class="card invitation">
       <h2>"One answer at a time"</h2>
       <p class="muted">

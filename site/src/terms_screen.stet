@@ -1,0 +1,68 @@
+// The exempt cricket terms. Everyone can read them, and a coach can change them.
+import ../../src/account
+import ../../src/terms { Term }
+import ./layout { Field, Shell }
+
+view TermsScreen() at "/terms" in Shell {
+  live exempt = await Server.terms.list()
+  live is_coach = await Server.account.is_coach()
+
+  <title>"Cricket terms"</title>
+  <header>
+    <hgroup>
+      <h1>"Cricket terms"</h1>
+      <p>"Some things have only one name. These are exempt, however often anyone says them."</p>
+    </hgroup>
+  </header>
+  <div class="with-aside">
+    <div class="card">
+      if @exempt.is_empty() { <p class="empty">"No terms are exempt yet."</p> }
+      <ul class="list terms">
+        for term in @exempt { <TermRow term={term} may_withdraw={@is_coach}/> }
+      </ul>
+    </div>
+    if @is_coach { <ExemptForm/> }
+  </div>
+}
+
+view TermRow(term: Term, may_withdraw: Bool) {
+  <li>
+    <div>
+      <bdi class="phrase">{term.phrase}</bdi>
+      if not term.meaning.is_blank() { <small><bdi>{term.meaning}</bdi></small> }
+    </div>
+    if may_withdraw {
+      <button
+        class="ghost small"
+        aria-label="Stop exempting {term.phrase}"
+        on.click={await Server.terms.withdraw(term.phrase)}
+      >
+        "Stop exempting"
+      </button>
+    }
+  </li>
+}
+
+view ExemptForm() {
+  <form
+    class="card"
+    key={1}
+    on.submit={
+      await Server.terms.exempt(form)
+      form.reset()
+    }
+  >
+    <h2>"Exempt a term"</h2>
+    <Field
+      label="Three words"
+      name="wording"
+      placeholder="leg before wicket"
+      dir="auto"
+      required
+      autocomplete="off"
+    />
+    <Field label="Meaning (optional)" name="meaning" dir="auto" autocomplete="off"/>
+    <p class="muted">"It applies to every answer that's opened from now on."</p>
+    <button class="primary">"Exempt"</button>
+  </form>
+}

@@ -1,0 +1,32 @@
+// The cricket terms that a coach has exempted, which are never barred from a new answer.
+import calls
+import server/backend { Staff, User }
+import ../share/phrases { Phrase }
+import ./rows { Meaning }
+import ./state { State }
+
+pub type Wording = Text where it.char_count() <= 200, "Keep the term to 200 characters."
+
+pub data Term { key phrase: Phrase, meaning: Text }
+
+export query list(_: User, db: State) -> List<Term> {
+  db.terms.all().map(row => Term { phrase: row.key(), meaning: row.value().meaning })
+}
+
+// `wording` can have capitals and punctuation, as an answer can.
+export mutation exempt(_: Staff, edit db: State, wording: Wording, meaning: Meaning = "") {
+  phrase = phrase_of(wording)
+  if db.terms.has(phrase) {
+    fail calls.invalid("“{phrase}” is already exempt.", field: "wording")
+  }
+
+  db.terms.insert(phrase, rows.Term { meaning })
+}
+
+export mutation withdraw(_: Staff, edit db: State, phrase: Phrase) { db.terms.remove(phrase) }
+
+fn phrase_of(wording: Str) -> Phrase {
+  if phrases.sayings(wording) is [only] { return only.phrase }
+  count = phrases.words(wording).size.with_noun("word", "words")
+  fail calls.invalid("A phrase is three words, and that's {count}.", field: "wording")
+}

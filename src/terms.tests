@@ -1,0 +1,79 @@
+import test_tabs { css }
+import server/scenarios { becomes_true, wait }
+import ./answering { opened, script, sending, trainee_with_habit }
+import ./exercises { coach_with_exercises }
+import ./main { play }
+
+with scenarios
+
+test "an exempt phrase isn't barred, and has kept its count if the coach thinks again" {
+  play(() => {
+    coach = coach_with_exercises(3)
+    asha = trainee_with_habit("asha")
+    coach.send(Server.terms.exempt("What a SHOT!", ""))
+    sheet = opened(asha, 3)
+    expect sheet.barred.is_empty()
+
+    // The answer is still checked against the list that it was opened with.
+    coach.send(Server.terms.withdraw("what a shot"))
+    expect opened(asha, 3) == sheet
+    asha.send(sending(sheet, "What a shot!"))
+    expect asha.send(Server.answering.my_next_barred())
+      == [rows.Bar { phrase: "what a shot", count: 3 }]
+  })
+}
+
+test "an exemption reaches an open answer only when its trainee takes a fresh list" with test_tabs {
+  play(() => {
+    coach = coach_with_exercises(3)
+    asha = trainee_with_habit("asha")
+    (sheet, tab) = (opened(asha, 3), asha.open_tab("/exercises/3"))
+    tab.type(script, "What a shot!")
+    coach.send(Server.terms.exempt("what a shot", ""))
+    expect asha.send(sending(sheet, "What a shot!")) fails e and e.message.starts_with("Barred")
+    expect becomes_true(5s, () => tab.is_visible("Take a fresh list"))
+    expect tab.texts(css(".barred .phrase")) == ["what a shot"] and tab.is_disabled("Go on air")
+
+    wait(1s)
+    tab.click("Take a fresh list")
+    expect tab.count(css(".barred li")) == 0 and tab.value(script) == "What a shot!"
+    tab.click("Go on air")
+    expect asha.send(Server.answering.my_sheet()) is none
+  })
+}
+
+test "a coach exempts a term, is told of mistakes, and withdraws it" with test_tabs {
+  play(() => {
+    tab = coach_with_exercises(0).open_tab("/terms")
+    expect tab.is_visible("No terms are exempt yet.")
+    for (wording, count) in [("mid-wicket", "1 word"), ("at deep square leg", "4 words")] {
+      tab.type("Three words", wording)
+      tab.click("Exempt")
+      expect tab.is_visible("A phrase is three words, and that's {count}.")
+    }
+
+    tab.type("Three words", "Leg before wicket.")
+    tab.type("Meaning (optional)", "LBW")
+    tab.click("Exempt")
+    expect tab.texts(css(".terms .phrase")) == ["leg before wicket"] and tab.is_visible("LBW")
+    tab.type("Three words", "LEG BEFORE WICKET")
+    tab.click("Exempt")
+    expect tab.is_visible("“leg before wicket” is already exempt.")
+
+    tab.click("Stop exempting leg before wicket")
+    expect tab.is_visible("No terms are exempt yet.")
+  })
+}
+
+test "a trainee can read the terms, but not change them" with test_tabs {
+  play(() => {
+    coach = coach_with_exercises(2)
+    asha = trainee_with_habit("asha")
+    coach.send(Server.terms.exempt("leg before wicket", ""))
+    tab = asha.open_tab("/terms")
+    expect tab.texts(css(".terms .phrase")) == ["leg before wicket"]
+      and tab.count(css("main button")) == 0
+    expect asha.send(Server.terms.exempt("what a shot", "")) fails e and e.kind is :forbidden
+    expect asha.send(Server.terms.withdraw("leg before wicket")) fails e and e.kind is :forbidden
+  })
+}
