@@ -10,6 +10,8 @@
   --cream: #fbf6e9;
   --barred: light-dark(#b3261e, #ff8f80);
   --barred-tint: light-dark(#fbe4e0, #4a1f1b);
+  --repeat: light-dark(#c98a00, #e8b63c);
+  --repeat-tint: light-dark(#fdf0c8, #43360f);
 }
 
 /* The frame */

@@ -3,6 +3,7 @@ import calls
 import server/backend { User }
 import server/private_rows { Reader }
 import ./roles { Role }
+import ./state { State }
 
 pub fn is_coach(user: User) -> Bool { user.role >= Role.coach.rank() }
 
@@ -16,6 +17,13 @@ pub fn reader_for(user: User, trainee_id: Str) -> Reader {
 }
 
 pub fn own_reader(user: User) -> Reader { reader_for(user, user.id) }
+
+// A Reader for each trainee whose answer to this exercise the user may see.
+pub fn readers_of_answers_to(db: State, user: User, exercise: Int) -> List<Reader> {
+  if not is_coach(user) { return [own_reader(user)] }
+  keys = db.answers.all_with_key(it => it.exercise, exercise).keys()
+  keys.map(((trainee_id, _)) => reader_for(user, trainee_id))
+}
 
 pub fn check_may_answer(user: User) {
   if is_coach(user) {

@@ -36,7 +36,7 @@ export mutation open(user: User, edit db: State, exercise: Int) {
     )
   }
 
-  barred = records.next_barred(db, access.own_reader(user))
+  barred = records.fresh_list(db, access.own_reader(user))
   db.openings.insert(user.id, Private(user.id, rows.Opening { exercise, barred }))
 }
 

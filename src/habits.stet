@@ -59,3 +59,19 @@ pub fn worst(answers: [Set<Phrase>], exempt: Set<Phrase>) -> List<Habit> {
   found.truncate(max_barred)
   found
 }
+
+// For each answer, its phrases that were in an earlier one and aren't exempt.
+pub fn repeats(answers: [Set<Phrase>], exempt: Set<Phrase>) -> List<List<Phrase>> {
+  var heard = Set<Phrase>(), found = List<List<Phrase>>()
+  for answer in answers {
+    var repeated = List<Phrase>()
+    for phrase in answer {
+      if heard.has(phrase) and not exempt.has(phrase) { repeated.push(phrase) }
+      heard.add(phrase)
+    }
+
+    found.push(repeated)
+  }
+
+  found
+}

@@ -26,8 +26,13 @@ pub fn answers(db: State, reader: Reader) -> List<Sent> {
 }
 
 // The list that the trainee would get if they opened an answer now.
-pub fn next_barred(db: State, reader: Reader) -> List<Bar> {
+pub fn fresh_list(db: State, reader: Reader) -> List<Bar> {
   said = answers(db, reader).map(sent => phrases_in(sent.answer.text))
   habits.worst(said, db.exempt_phrases())
     .map(habit => Bar { phrase: habit.phrase, count: habit.count })
+}
+
+// The list that the trainee's next answer will be checked against, even if it's already open.
+pub fn next_barred(db: State, reader: Reader) -> List<Bar> {
+  opening(db, reader)?.barred else fresh_list(db, reader)
 }

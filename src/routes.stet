@@ -6,6 +6,7 @@ import ./account_mail
 import ./answering
 import ./exercises
 import ./people
+import ./reading
 import ./reset
 import ./state { database }
 import ./terms
@@ -23,6 +24,7 @@ pub fn add(edit router: backend.Router) {
   answering.add_routes(edit router)
   exercises.add_routes(edit router)
   people.add_routes(edit router)
+  reading.add_routes(edit router)
   reset.add_routes(edit router)
   terms.add_routes(edit router)
   backend.add_sign_out(edit router, database)

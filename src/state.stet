@@ -113,7 +113,7 @@ pub State is saved_state.Stored {
 
     bars_the_worst = openings.all_changes(before.openings, (_, _, new_row) => {
       stored = new_row else return true
-      stored.read(own) is some(opening) and opening.barred == records.next_barred(before, own)
+      stored.read(own) is some(opening) and opening.barred == records.fresh_list(before, own)
     })
 
     // The prover can't tell that two walks of a table agree, so this is only checked as it runs.

@@ -16,7 +16,7 @@ test "an exempt phrase isn't barred, and has kept its count if the coach thinks 
 
     // The answer is still checked against the list that it was opened with.
     coach.send(Server.terms.withdraw("what a shot"))
-    expect opened(asha, 3) == sheet
+    expect opened(asha, 3) == sheet and asha.send(Server.answering.my_next_barred()).is_empty()
     asha.send(sending(sheet, "What a shot!"))
     expect asha.send(Server.answering.my_next_barred())
       == [rows.Bar { phrase: "what a shot", count: 3 }]

@@ -1,4 +1,4 @@
-// One exercise.
+// One exercise. A trainee answers it here, and a coach reads everyone's answers.
 import calls
 import icons { Icon }
 import router
@@ -6,20 +6,43 @@ import widgets/dialog
 import ../../src/account
 import ../../src/answering
 import ../../src/exercises { Exercise }
+import ../../src/reading { Reading }
+import ./answer_card { AnswerCard }
 import ./layout { Shell }
 import ./moment { MomentCard }
-import ./trainee_turn { TraineeTurn }
+import ./trainee_turn { ComingBars, TraineeTurn }
 
 view ExerciseScreen(number: Int) at "/exercises/{number}" in Shell {
   live exercise = await Server.exercises.one(number)
   live is_coach = await Server.account.is_coach()
   live sheet = await Server.answering.my_sheet()
+  live answers = await Server.reading.answers_to(number)
 
   <title>{@exercise.brief.title}</title>
   <MomentCard exercise={@exercise}>
     if @is_coach { <CoachButtons exercise={@exercise}/> }
   </MomentCard>
-  if not @is_coach { <TraineeTurn exercise={number} sheet={@sheet}/> }
+  if @is_coach {
+    <EveryAnswer answers={@answers}/>
+  } else if @answers.first() is some(answer) {
+    <div class="with-aside">
+      <AnswerCard answer={answer} is_coach={false}/>
+      <ComingBars/>
+    </div>
+  } else {
+    <TraineeTurn exercise={number} sheet={@sheet}/>
+  }
+}
+
+view EveryAnswer(answers: [Reading]) {
+  if answers.is_empty() {
+    <p class="empty">"Nobody has answered yet."</p>
+  } else {
+    <h2>{answers.size.with_noun("answer", "answers")}</h2>
+    <div class="stack">
+      for answer in answers key answer.trainee_id { <AnswerCard answer={answer} is_coach={true}/> }
+    </div>
+  }
 }
 
 view CoachButtons(exercise: Exercise) {

@@ -2,6 +2,7 @@
 import icons { Icon }
 import ../../src/answering { Sheet }
 import ./composer { Composer }
+import ./wording { BarredList }
 
 pub view TraineeTurn(exercise: Int, sheet: Sheet?) {
   // This outlasts the composer, which goes for a moment when the trainee takes a fresh list.
@@ -26,4 +27,14 @@ pub view TraineeTurn(exercise: Int, sheet: Sheet?) {
       </button>
     </div>
   }
+}
+
+// The list of the answer that's open, or else the one that the next answer will get.
+pub view ComingBars() {
+  live barred = Server.answering.my_next_barred()
+
+  <aside class="card stack">
+    <h2>"Barred from your next answer"</h2>
+    if @barred is some(barred) { <BarredList barred={barred}/> }
+  </aside>
 }

@@ -1,0 +1,35 @@
+// A sent answer, with the phrases that its trainee had used before.
+import avatar { Avatar }
+import widgets/relative_time { RelativeTime }
+import ../../src/reading { Reading }
+import ./wording { MarkedText }
+
+pub view AnswerCard(answer: Reading, is_coach: Bool) {
+  <article class="card answer">
+    <div class="row">
+      <Avatar name={answer.trainee_name}/>
+      <strong>
+        {if is_coach { answer.trainee_name } else { "Your answer" }}
+      </strong>
+      <small class="muted end"><RelativeTime at={answer.sent_at} is_past={true}/></small>
+    </div>
+    <blockquote dir="auto"><MarkedText text={answer.text} marked={answer.repeats}/></blockquote>
+    <Scoring answer={answer}/>
+  </article>
+}
+
+view Scoring(answer: Reading) {
+  <div class="row scoring">
+    if answer.repeats.is_empty() {
+      <span class="badge success">"No repeats"</span>
+    } else {
+      <span class="badge warning">
+        "{answer.repeats.size} of {answer.phrase_count.with_noun("phrase", "phrases")} repeated"
+      </span>
+    }
+    if not answer.barred.is_empty() {
+      <small class="muted">"Avoided"</small>
+      for bar in answer.barred { <s dir="auto">{bar.phrase}</s> }
+    }
+  </div>
+}
