@@ -10,6 +10,7 @@
   --cream: #fbf6e9;
   --barred: light-dark(#b3261e, #ff8f80);
   --barred-tint: light-dark(#fbe4e0, #4a1f1b);
+  --coach-tint: light-dark(#eaf3ec, #1c2e24);
   --repeat: light-dark(#c98a00, #e8b63c);
   --repeat-tint: light-dark(#fdf0c8, #43360f);
 }

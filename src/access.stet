@@ -3,6 +3,7 @@ import calls
 import server/backend { User }
 import server/private_rows { Reader }
 import ./roles { Role }
+import ./rows { Comment }
 import ./state { State }
 
 pub fn is_coach(user: User) -> Bool { user.role >= Role.coach.rank() }
@@ -29,4 +30,8 @@ pub fn check_may_answer(user: User) {
   if is_coach(user) {
     fail calls.forbidden("The exercises are for trainees to answer.")
   }
+}
+
+pub fn may_remove(user: User, comment: Comment) -> Bool {
+  is_coach(user) and comment.author_id == user.id
 }

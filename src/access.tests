@@ -39,6 +39,7 @@ test "only staff can tell what a member's email address is" with scenarios {
 
 const only_for_coaches: List<Text> = [
   "/_calls/people/*",
+  "/_calls/comments/*",
   "/_calls/exercises/next_number",
   "/_calls/exercises/post",
   "/_calls/exercises/brief_to_edit",

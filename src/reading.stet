@@ -10,6 +10,8 @@ import ./records
 import ./rows { Bar }
 import ./state { State }
 
+pub data Comment { key id: Text, author: Text, text: Text, written_at: Moment, may_remove: Bool }
+
 // `repeats` are those of its `phrase_count` phrases that the trainee had used before.
 pub data Reading {
   trainee_id: Text,
@@ -20,17 +22,18 @@ pub data Reading {
   barred: List<Bar>,
   repeats: List<Phrase>,
   phrase_count: Int,
+  comments: List<Comment>,
 }
 
 // A coach gets everyone's answers, oldest first, and a trainee gets just their own.
 export query answers_to(user: User, db: State, exercise: Int) -> List<Reading> {
   access.readers_of_answers_to(db, user, exercise)
-    .flat_map(reader => readings(db, reader).filter(it => it.exercise.number == exercise))
+    .flat_map(reader => readings(db, user, reader).filter(it => it.exercise.number == exercise))
     .sorted_by(reading => reading.sent_at)
 }
 
 // One trainee's answers, in the order that they were sent.
-pub fn readings(db: State, reader: Reader) -> List<Reading> {
+pub fn readings(db: State, user: User, reader: Reader) -> List<Reading> {
   history = records.answers(db, reader)
   said = history.map(sent => phrases_in(sent.answer.text))
   repeats = habits.repeats(said, db.exempt_phrases())
@@ -45,6 +48,17 @@ pub fn readings(db: State, reader: Reader) -> List<Reading> {
       barred: answer.barred,
       repeats: repeats[i],
       phrase_count: said[i].size,
+      comments: comments_on(db, user, reader, exercise),
     }
+  })
+}
+
+fn comments_on(db: State, user: User, reader: Reader, exercise: Int) -> List<Comment> {
+  records.comments(db, reader, exercise).map(((id, saved)) => Comment {
+    id,
+    author: account.name_of(db, saved.author_id),
+    text: saved.text,
+    written_at: saved.written_at,
+    may_remove: access.may_remove(user, saved),
   })
 }

@@ -3,7 +3,7 @@
 import server/private_rows { Private, Reader }
 import ../share/phrases { phrases_in }
 import ./habits
-import ./rows { Answer, Bar, Opening }
+import ./rows { Answer, Bar, Comment, Opening }
 import ./state { State }
 
 fn unlocked<T: Copy>(stored: Private<T>, reader: Reader) -> T {
@@ -23,6 +23,13 @@ pub fn answers(db: State, reader: Reader) -> List<Sent> {
     .map(row => Sent { exercise: row.key().1, answer: unlocked(row.value(), reader) })
   sent.sort_by(it => it.answer.turn)
   sent
+}
+
+// The comments on one answer, each with its id, oldest first.
+pub fn comments(db: State, reader: Reader, exercise: Int) -> List<(Text, Comment)> {
+  db.comments.all()
+    .under((reader.owner, exercise))
+    .map(row => (row.key().2, unlocked(row.value(), reader)))
 }
 
 // The list that the trainee would get if they opened an answer now.

@@ -4,6 +4,7 @@ import server/http
 import ./account
 import ./account_mail
 import ./answering
+import ./comments
 import ./exercises
 import ./people
 import ./reading
@@ -22,6 +23,7 @@ pub fn config() -> http.Config {
 pub fn add(edit router: backend.Router) {
   account.add_routes(edit router)
   answering.add_routes(edit router)
+  comments.add_routes(edit router)
   exercises.add_routes(edit router)
   people.add_routes(edit router)
   reading.add_routes(edit router)

@@ -11,6 +11,9 @@ pub type Commentary = Text
   where not it.is_blank() and it.char_count() <= max_answer_characters,
     "Write your commentary, in up to 1,000 characters."
 
+pub type Remark = Text
+  where not it.is_blank() and it.char_count() <= 2_000, "Write a comment of up to 2,000 characters."
+
 pub type Meaning = Text where it.char_count() <= 200, "Keep the meaning to 200 characters."
 
 pub data Exercise { brief: Brief, posted_at: Moment }
@@ -25,6 +28,8 @@ pub data Opening { exercise: Int, barred: List<Bar> }
 
 // `turn` is 1 for a trainee's first answer, whichever exercise that was for.
 pub data Answer { text: Commentary, barred: List<Bar>, turn: Int, sent_at: Moment }
+
+pub data Comment { author_id: Text, text: Remark, written_at: Moment }
 
 // The barred phrases that the text has in it.
 pub fn breaches(text: Str, barred: [Bar]) -> List<Phrase> {

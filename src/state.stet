@@ -7,7 +7,7 @@ import server/store
 import ../share/phrases { Phrase }
 import ./records
 import ./roles { Role }
-import ./rows { Answer, Exercise, Opening, Term, UserName }
+import ./rows { Answer, Comment, Exercise, Opening, Term, UserName }
 
 // A trainee's id, and an exercise's number.
 pub type AnswerKey = (Text, Int)
@@ -41,6 +41,9 @@ pub type State {
   pub openings: store.Table<Text, Private<Opening>, store.InMemory, OpeningIndexes> = store.Table(),
   pub answers: store.Table<AnswerKey, Private<Answer>, store.InMemory, AnswerIndexes> =
     store.Table(),
+
+  // By the answer's key, and then an id.
+  pub comments: store.Table<(Text, Int, Text), Private<Comment>> = store.Table(),
 }
 
 pub State is store.Tables
@@ -73,7 +76,7 @@ pub State is saved_state.Stored {
   // This runs after every change, whichever mutation, job or sign-up made it. If a rule is broken,
   // nothing is saved. `stet prove` shows that no mutation can break one that's `proved`.
   fn rules(before: State, after: State, edit tx: saved_state.Tx) {
-    State { names, exercises, last_exercise_number: _, terms, openings, answers } = after
+    State { names, exercises, last_exercise_number: _, terms, openings, answers, comments } = after
     is_coach = tx.role >= Role.coach.rank()
 
     only_own_name = names.all_changes(before.names, (member_id, _, _) => member_id == tx.user_id)
@@ -139,5 +142,23 @@ pub State is saved_state.Stored {
       obeys_its_list,
     )
     proved require kept_obeys_its_list
+
+    own_comments = comments.all_changes(before.comments, ((trainee_id, _, _), old_row, new_row) => {
+      reader = private_rows.read_as(trainee_id)
+      is_coach
+        and is_none_or_by(old_row, reader, tx.user_id)
+        and is_none_or_by(new_row, reader, tx.user_id)
+    })
+
+    kept_own_comments = tx.keeps_rule(
+      "a comment is written and removed only by the coach that it names",
+      own_comments,
+    )
+    proved require kept_own_comments
   }
+}
+
+fn is_none_or_by(row: Private<Comment>?, reader: private_rows.Reader, author_id: Str) -> Bool {
+  stored = row else return true
+  stored.read(reader) is some(comment) and comment.author_id == author_id
 }

@@ -24,7 +24,13 @@ fn put_answer(edit db: State, key: AnswerKey, text: Str, barred: [Bar] = []) {
   db.openings.remove(key.0)
 }
 
-// Asha and Ben have both said "What a shot!" twice, and Asha has exercise 3 open.
+fn put_comment(edit db: State, id: Str, author_id: Str) {
+  comment = Comment { author_id, text: "Good.", written_at: Moment.epoch() }
+  db.comments.put(("asha", 1, id), Private("asha", comment))
+}
+
+// Asha and Ben have both said "What a shot!" twice. Asha has a comment from Kim, and exercise 3
+// open.
 fn sample_state() -> State {
   var sample = State {}
   for number in 1..=4 { sample.exercises.insert(number, sample_exercise()) }
@@ -33,6 +39,7 @@ fn sample_state() -> State {
     put_answer(edit sample, ("ben", number), "What a shot!")
   }
 
+  put_comment(edit sample, "first", "kim")
   put_opening(edit sample, "asha", 3, ashas_list)
   sample
 }
@@ -105,4 +112,13 @@ test "a trainee sends only the answer that they opened, with none of its barred 
   )
   expect not is_allowed("asha", trainee, db => put_answer(edit db, ("ben", 3), "Four.", ashas_list))
   expect not is_allowed("ben", trainee, db => put_answer(edit db, ("ben", 3), "Four.", ashas_list))
+}
+
+test "a comment is written and removed only by the coach that it names" {
+  expect is_allowed("lee", coach, db => put_comment(edit db, "second", "lee"))
+  expect is_allowed("kim", coach, db => db.comments.remove(("asha", 1, "first")))
+  expect not is_allowed("asha", trainee, db => put_comment(edit db, "second", "asha"))
+  expect not is_allowed("lee", coach, db => put_comment(edit db, "second", "kim"))
+  expect not is_allowed("lee", coach, db => put_comment(edit db, "first", "lee"))
+  expect not is_allowed("lee", coach, db => db.comments.remove(("asha", 1, "first")))
 }

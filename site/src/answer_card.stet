@@ -2,6 +2,7 @@
 import avatar { Avatar }
 import widgets/relative_time { RelativeTime }
 import ../../src/reading { Reading }
+import ./comment_thread { CommentThread }
 import ./wording { MarkedText }
 
 pub view AnswerCard(answer: Reading, is_coach: Bool) {
@@ -15,6 +16,7 @@ pub view AnswerCard(answer: Reading, is_coach: Bool) {
     </div>
     <blockquote dir="auto"><MarkedText text={answer.text} marked={answer.repeats}/></blockquote>
     <Scoring answer={answer}/>
+    <CommentThread answer={answer} is_coach={is_coach}/>
   </article>
 }
 

@@ -1,0 +1,70 @@
+import tasks
+import test_tabs { css }
+import server/scenarios { TestClient, becomes_true }
+import ./account { joined }
+import ./answering { answer, trainee_with_habit }
+import ./exercises { coach_with_exercises }
+import ./main { play }
+import ./people { invited }
+import ./reading
+
+with scenarios
+
+// They have to have answered exercise 1.
+pub fn id_of(trainee: TestClient) -> Text {
+  copy trainee.send(Server.reading.answers_to(1))[0].trainee_id
+}
+
+fn comments_on_first(trainee: TestClient) -> List<reading.Comment> {
+  copy trainee.send(Server.reading.answers_to(1))[0].comments
+}
+
+test "a comment reaches just the answer that it's on, until it's removed" with test_tabs {
+  play(() => {
+    coach = coach_with_exercises(2)
+    (asha, ben) = (trainee_with_habit("asha"), trainee_with_habit("ben"))
+    (box, tab) = (coach.open_tab("/exercises/1"), asha.open_tab("/exercises/1"))
+    expect tab.is_visible("Your coach hasn't commented yet.") and not tab.is_visible("Comment")
+
+    box.type("Comment for asha on exercise 1", "Say where it went.")
+    box.click(css(".answer:first-child form button"))
+    expect becomes_true(5s, () => tab.texts(css(".comment p")) == ["Say where it went."])
+    expect tab.texts(css(".comment b")) == ["Admin"] and not tab.is_visible("Remove your comment")
+    expect comments_on_first(ben).is_empty()
+    expect asha.send(Server.reading.answers_to(2))[0].comments.is_empty()
+
+    box.click("Remove your comment")
+    box.click("Remove it")
+    expect becomes_true(5s, () => tab.is_visible("Your coach hasn't commented yet."))
+  })
+}
+
+test "only a coach can comment, and only its author can remove a comment" {
+  play(() => {
+    (coach, asha, (kim, _)) = (coach_with_exercises(2), joined("asha"), invited("kim", :coach))
+    answer(asha, 1, "Four.")
+    trainee_id = id_of(asha)
+    expect asha.send(Server.comments.add(trainee_id, 1, "Superb")) fails e and e.kind is :forbidden
+    expect kim.send(Server.comments.add(trainee_id, 2, "Early")) fails e and e.kind is :not_found
+
+    kim.send(Server.comments.add(trainee_id, 1, "Too short."))
+    removing = Server.comments.remove(trainee_id, 1, comments_on_first(asha)[0].id)
+    expect not comments_on_first(coach)[0].may_remove and comments_on_first(kim)[0].may_remove
+    expect asha.send(removing) fails e and e.kind is :forbidden
+    expect coach.send(removing) fails e and e.message.starts_with("Only the coach who wrote")
+    kim.send(removing)
+    expect comments_on_first(asha).is_empty()
+  })
+}
+
+test "two coaches comment at once, and both comments are kept" {
+  play(() => {
+    simulate(only: [], () => {
+      (coaches, asha) = ([coach_with_exercises(1), invited("kim", :coach).0], joined("asha"))
+      answer(asha, 1, "Four.")
+      commenting = Server.comments.add(id_of(asha), 1, "More, please.")
+      _ = tasks.map_index(2, i => coaches[i].post_call(commenting))
+      expect comments_on_first(asha).map(comment => comment.author).sorted() == ["Admin", "kim"]
+    })
+  })
+}
