@@ -3,7 +3,8 @@ import server/scenarios { anonymous }
 import server/two_worlds
 import ./account { joined, signed_in }
 import ./answering { answer, opened }
-import ./exercises { new_exercise }
+import ./comments { id_of }
+import ./exercises { coach_with_exercises }
 import ./main { play }
 import ./people { invited }
 import ./terms
@@ -12,10 +13,9 @@ import ./terms
 // each export by itself, and only lets through what's listed here as shared.
 test "each route keeps users apart" with scenarios {
   set_time_limit(5m)
-  access_test.run(play, set_up_users, [
+  access_test.run(play_a_course, set_up_users, [
     :shared("/_calls/account/join"),
     :shared("/_calls/reset/*"),
-    :shared("/_calls/exercises/list"),
     :shared("/_calls/exercises/one"),
     :shared("/_calls/terms/list"),
   ])
@@ -55,6 +55,14 @@ const only_for_admins = """
   /_calls/people/set_disabled
   """
 
+// The exercises and the terms belong to the whole course, and not to either user.
+fn play_a_course(scene: fn()) {
+  play(() => {
+    coach_with_exercises(4).send(Server.terms.exempt("leg before wicket", ""))
+    scene()
+  })
+}
+
 // This is called for each of two users, on one server. If the test can't make an export work, it
 // prints a line to add here, and a release waits for that.
 fn set_up_users(name: Str) -> Customer {
@@ -62,12 +70,10 @@ fn set_up_users(name: Str) -> Customer {
   expect signed_out.post("/_calls/sign_out", "").status() == 204
   ((clerk, _), (leaver, leaver_id)) =
     (invited("clerk-{name}", :coach), invited("left-{name}", :coach))
-  for _ in 0..2 {
-    answer(user, new_exercise(admin), "Well played there by {name}")
-  }
+  for exercise in 1..=2 { answer(user, exercise, "Well played there by {name}") }
 
-  admin.send(Server.terms.exempt("{name} before wicket", ""))
-  _ = opened(user, new_exercise(admin))
+  admin.send(Server.comments.add(id_of(user), 1, "Slow down, {name}"))
+  _ = opened(user, 3)
   Customer {
     people: [user],
     staff: [copy admin, copy clerk],  // They may see every user's data.

@@ -13,7 +13,7 @@ pub fn find(db: State, number: Int) -> Exercise {
   Exercise { number, brief: saved.brief }
 }
 
-export query list(_: User, db: State) -> List<Exercise> {
+pub fn all(db: State) -> List<Exercise> {
   db.exercises.all().map(row => Exercise { number: row.key(), brief: row.value().brief })
 }
 

@@ -6,6 +6,7 @@ import ./account_mail
 import ./answering
 import ./comments
 import ./exercises
+import ./home
 import ./people
 import ./reading
 import ./reset
@@ -25,6 +26,7 @@ pub fn add(edit router: backend.Router) {
   answering.add_routes(edit router)
   comments.add_routes(edit router)
   exercises.add_routes(edit router)
+  home.add_routes(edit router)
   people.add_routes(edit router)
   reading.add_routes(edit router)
   reset.add_routes(edit router)

@@ -6,17 +6,19 @@ import widgets/dialog
 import ../../src/account
 import ../../src/answering
 import ../../src/exercises { Exercise }
+import ../../src/home
 import ../../src/reading { Reading }
 import ./answer_card { AnswerCard }
 import ./layout { Shell }
 import ./moment { MomentCard }
-import ./trainee_turn { ComingBars, TraineeTurn }
+import ./trainee_turn { ComingBars, NextLink, TraineeTurn }
 
 view ExerciseScreen(number: Int) at "/exercises/{number}" in Shell {
   live exercise = await Server.exercises.one(number)
   live is_coach = await Server.account.is_coach()
   live sheet = await Server.answering.my_sheet()
   live answers = await Server.reading.answers_to(number)
+  live up_next = await Server.home.up_next()
 
   <title>{@exercise.brief.title}</title>
   <MomentCard exercise={@exercise}>
@@ -27,7 +29,10 @@ view ExerciseScreen(number: Int) at "/exercises/{number}" in Shell {
   } else if @answers.first() is some(answer) {
     <div class="with-aside">
       <AnswerCard answer={answer} is_coach={false}/>
-      <ComingBars/>
+      <div class="stack">
+        <ComingBars/>
+        if @up_next is some(next) { <NextLink next={next}/> }
+      </div>
     </div>
   } else {
     <TraineeTurn exercise={number} sheet={@sheet}/>

@@ -35,3 +35,4 @@ hgroup p { color: #c5dccd; font-size: 0.8rem; letter-spacing: 0.08em; text-trans
   background: #0c2418;
   font: 0.85rem ui-monospace, monospace;
 }
+.moment :global(.primary) { color: #16412c; background: var(--cream) }

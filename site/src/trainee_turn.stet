@@ -1,6 +1,7 @@
 // What a trainee can do with an exercise that they haven't answered.
 import icons { Icon }
 import ../../src/answering { Sheet }
+import ../../src/home { Assignment }
 import ./composer { Composer }
 import ./wording { BarredList }
 
@@ -37,4 +38,12 @@ pub view ComingBars() {
     <h2>"Barred from your next answer"</h2>
     if @barred is some(barred) { <BarredList barred={barred}/> }
   </aside>
+}
+
+pub view NextLink(next: Assignment) {
+  live verb = if next.stage is :open { "Finish" } else { "Call" }
+
+  <a class="button primary" href="/exercises/{next.exercise.number}">
+    "{@verb} exercise {next.exercise.number}"<Icon name={icons.arrow_right}/>
+  </a>
 }
