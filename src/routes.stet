@@ -8,6 +8,7 @@ import ./comments
 import ./exercises
 import ./home
 import ./people
+import ./progress
 import ./reading
 import ./reset
 import ./state { database }
@@ -28,6 +29,7 @@ pub fn add(edit router: backend.Router) {
   exercises.add_routes(edit router)
   home.add_routes(edit router)
   people.add_routes(edit router)
+  progress.add_routes(edit router)
   reading.add_routes(edit router)
   reset.add_routes(edit router)
   terms.add_routes(edit router)

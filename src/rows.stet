@@ -31,6 +31,8 @@ pub data Answer { text: Commentary, barred: List<Bar>, turn: Int, sent_at: Momen
 
 pub data Comment { author_id: Text, text: Remark, written_at: Moment }
 
+pub fn bars(barred: [Bar], phrase: Phrase) -> Bool { barred.any(bar => bar.phrase == phrase) }
+
 // The barred phrases that the text has in it.
 pub fn breaches(text: Str, barred: [Bar]) -> List<Phrase> {
   claim result.is_empty() == every bar in barred { not phrases.phrases_in(text).has(bar.phrase) }

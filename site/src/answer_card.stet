@@ -1,17 +1,14 @@
 // A sent answer, with the phrases that its trainee had used before.
-import avatar { Avatar }
 import widgets/relative_time { RelativeTime }
 import ../../src/reading { Reading }
 import ./comment_thread { CommentThread }
 import ./wording { MarkedText }
 
-pub view AnswerCard(answer: Reading, is_coach: Bool) {
+// `children` is its heading.
+pub view AnswerCard(answer: Reading, is_coach: Bool, children: view()) {
   <article class="card answer">
-    <div class="row">
-      <Avatar name={answer.trainee_name}/>
-      <strong>
-        {if is_coach { answer.trainee_name } else { "Your answer" }}
-      </strong>
+    <div class="row byline">
+      children()
       <small class="muted end"><RelativeTime at={answer.sent_at} is_past={true}/></small>
     </div>
     <blockquote dir="auto"><MarkedText text={answer.text} marked={answer.repeats}/></blockquote>

@@ -8,6 +8,7 @@ import ./exercise_forms
 import ./exercise_screen
 import ./home_screen
 import ./people_screen
+import ./progress_screens
 import ./reset_screens
 import ./terms_screen
 import ./welcome { Welcome }

@@ -1,4 +1,5 @@
 // One exercise. A trainee answers it here, and a coach reads everyone's answers.
+import avatar { Avatar }
 import calls
 import icons { Icon }
 import router
@@ -28,7 +29,7 @@ view ExerciseScreen(number: Int) at "/exercises/{number}" in Shell {
     <EveryAnswer answers={@answers}/>
   } else if @answers.first() is some(answer) {
     <div class="with-aside">
-      <AnswerCard answer={answer} is_coach={false}/>
+      <AnswerCard answer={answer} is_coach={false}><h2>"Your answer"</h2></AnswerCard>
       <div class="stack">
         <ComingBars/>
         if @up_next is some(next) { <NextLink next={next}/> }
@@ -45,7 +46,12 @@ view EveryAnswer(answers: [Reading]) {
   } else {
     <h2>{answers.size.with_noun("answer", "answers")}</h2>
     <div class="stack">
-      for answer in answers key answer.trainee_id { <AnswerCard answer={answer} is_coach={true}/> }
+      for answer in answers key answer.trainee_id {
+        <AnswerCard answer={answer} is_coach={true}>
+          <Avatar name={answer.trainee_name}/>
+          <a href="/trainees/{answer.trainee_id}">{answer.trainee_name}</a>
+        </AnswerCard>
+      }
     </div>
   }
 }

@@ -41,6 +41,11 @@ pub view Shell(children: view()) in Layout {
         <a href="/" aria-current={current_if(["", "exercises"])}>
           <Icon name={icons.mic}/>"Exercises"
         </a>
+        if not @is_coach {
+          <a href="/habits" aria-current={current_if(["habits"])}>
+            <Icon name={icons.repeat}/>"Habits"
+          </a>
+        }
         <a href="/terms" aria-current={current_if(["terms"])}>
           <Icon name={icons.book_open}/>"Terms"
         </a>

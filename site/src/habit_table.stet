@@ -1,0 +1,60 @@
+// A trainee's habits, each with what became of it answer by answer, like a page of a scorebook.
+import extra/data_table
+import ../../src/progress { Habit, Report, Standing, Use }
+
+table describe(use: Use) -> Str {
+  :said   => "Said"
+  :barred => "Barred"
+  :unsaid => "Not said"
+}
+
+pub view HabitTable(report: Report, actions: view(Habit)) {
+  live columns = [
+    data_table.column("phrase", "Phrase", cell_class: "wrap"),
+    data_table.column("count", "Count"),
+    data_table.column("uses", "Exercise by exercise", cell_class: "wrap", has_data: false),
+    data_table.column("standing", "Next answer"),
+    data_table.actions_column("Actions", width: 150),
+  ]
+  live table = data_table.table(report.habits, habit => habit.phrase, @columns)
+
+  <div class="row">
+    <h2>"Phrases that keep coming back"</h2>
+    <div class="row end legend">
+      for use in Use.all {
+        <small><span class="use {use.name}"></span>{describe(use)}</small>
+      }
+    </div>
+  </div>
+  <data_table.Table table={@table} label="Habits" empty="No phrase is in two answers yet.">
+    view cell(habit, field) {
+      match field {
+        "phrase" => <bdi class="phrase">{habit.phrase}</bdi>
+        "count" => "{habit.count}"
+        "uses" => <Track uses={habit.uses} exercises={report.scores.map(score => score.exercise)}/>
+        "standing" => <StandingBadge standing={habit.standing}/>
+        else => actions(habit)
+      }
+    }
+  </data_table.Table>
+  if report.habits.size > 10 { <data_table.Footer table={@table}/> }
+}
+
+view Track(uses: [Use], exercises: [Int]) {
+  <span class="track">
+    for i, use in uses key i {
+      label = "Exercise {exercises[i]}: {describe(use)}"
+      <span class="use {use.name}" role="img" aria-label={label} title={label}>
+        "{exercises[i]}"
+      </span>
+    }
+  </span>
+}
+
+view StandingBadge(standing: Standing) {
+  match standing {
+    :barred => <span class="badge danger">"Barred"</span>
+    :allowed => <span class="badge">"Allowed"</span>
+    :exempt => <span class="badge success">"Exempt"</span>
+  }
+}

@@ -1,0 +1,73 @@
+// How a trainee's habits have changed over the course.
+import calls
+import fields
+import server/backend { User }
+import server/private_rows { Reader }
+import ../share/phrases { Phrase, phrases_in }
+import ../share/trend { Score }
+import ./access
+import ./habits
+import ./reading { Reading }
+import ./records
+import ./rows
+import ./state { State }
+
+// What became of a phrase in one answer.
+pub type Use = said | barred | unsaid
+
+// Where a phrase stands for the next answer.
+pub type Standing = barred | allowed | exempt
+
+// `uses` has an item for each of the trainee's answers.
+pub data Habit { phrase: Phrase, count: Int, standing: Standing, uses: List<Use> }
+pub Habit is fields.Fields
+
+// The answers and their scores are in the order that they were sent, and the worst habit is first.
+pub data Report { name: Text, answers: List<Reading>, scores: List<Score>, habits: List<Habit> }
+
+export query mine(user: User, db: State) -> Report { report(db, user, access.own_reader(user)) }
+
+export query of_trainee(user: User, db: State, trainee_id: Text) -> Report {
+  report(db, user, access.reader_for(user, trainee_id))
+}
+
+fn report(db: State, user: User, reader: Reader) -> Report {
+  name = db.names.get(reader.owner) else fail calls.not_found()
+  answers = reading.readings(db, user, reader)
+  Report { name, answers, scores: answers.map(score), habits: habits_in(db, reader, answers) }
+}
+
+fn score(answer: Reading) -> Score {
+  Score {
+    exercise: answer.exercise.number,
+    repeats: answer.repeats.size,
+    phrases: answer.phrase_count,
+  }
+}
+
+fn habits_in(db: State, reader: Reader, answers: [Reading]) -> List<Habit> {
+  said = answers.map(answer => phrases_in(answer.text))
+  barred = records.next_barred(db, reader)
+  habits.ranked(said).map((habits.Habit { phrase, count, .. }) => Habit {
+    phrase,
+    count,
+    standing: standing(is_barred: rows.bars(barred, phrase), is_exempt: db.terms.has(phrase)),
+    uses: List.filled_by(
+      answers.size,
+      i => use(is_said: said[i].has(phrase), was_barred: rows.bars(answers[i].barred, phrase)),
+    ),
+  })
+}
+
+// A phrase can be both, if it was exempted after an answer was opened.
+table standing(is_barred: Bool, is_exempt: Bool) -> Standing {
+  true | _    => :barred
+  _    | true => :exempt
+  _    | _    => :allowed
+}
+
+table use(is_said: Bool, was_barred: Bool) -> Use {
+  true | _    => :said
+  _    | true => :barred
+  _    | _    => :unsaid
+}

@@ -1,0 +1,80 @@
+import test_tabs { BrowserTab, css }
+import server/scenarios { TestClient }
+import ./account { joined }
+import ./answering { answer }
+import ./comments { id_of }
+import ./exercises { coach_with_exercises }
+import ./main { play }
+
+with scenarios
+
+// Asha takes five exercises out of order. Beside each are its phrases, and how many are repeats.
+pub fn asha_after_five() -> TestClient {
+  asha = joined("asha")
+  answer(asha, 1, "What a shot, in the air")             // 4 and 0
+  answer(asha, 3, "What a shot")                         // 1 and 1
+  answer(asha, 2, "Up in the air again")                 // 3 and 1
+  answer(asha, 4, "Bowled him")                          // 0 and 0
+  answer(asha, 5, "Nothing wrong with that one at all")  // 5 and 0
+  asha
+}
+
+fn marks(tab: BrowserTab, row: Int, use: Str) -> List<Text> {
+  tab.texts(css("tbody tr:nth-of-type({row}) .use.{use}"))
+}
+
+test "a trainee and their coach see the same figures, chart and scorebook" with test_tabs {
+  play(() => {
+    coach = coach_with_exercises(5)
+    asha = asha_after_five()
+    for tab in [asha.open_tab("/habits"), coach.open_tab("/trainees/{id_of(asha)}")] {
+      expect tab.texts(css(".chart a")) == ["1", "3", "2", "4", "5"]
+      expect tab.texts(css(".chart .percent")) == ["0%", "100%", "33%", "0%", "0%"]
+      expect tab.attribute(css(".chart li:nth-child(3) .column"), "style") is some(style)
+        and style.contains("46px")
+      expect tab.texts(css("dd")) == ["5", "2", "13%"] and tab.is_visible("Down from 100%")
+
+      expect tab.texts(css("tbody .phrase")) == ["in the air", "what a shot"]
+      expect tab.texts(css("tbody .badge")) == ["Barred", "Barred"]
+      expect marks(tab, 1, "said") == ["1", "2"] and marks(tab, 1, "barred") == ["4", "5"]
+      expect marks(tab, 1, "unsaid") == ["3"]
+      expect marks(tab, 2, "said") == ["1", "3"] and marks(tab, 2, "barred") == ["2", "4", "5"]
+
+      tab.click("Answers")
+      expect tab.texts(css(".answer a"))
+        == ["5. Ball 5", "4. Ball 4", "2. Ball 2", "3. Ball 3", "1. Ball 1"]
+    }
+  })
+}
+
+test "a coach exempts a habit from the scorebook, which keeps its history" with test_tabs {
+  play(() => {
+    coach = coach_with_exercises(5)
+    tab = coach.open_tab("/trainees/{id_of(asha_after_five())}")
+    tab.click("Exempt in the air")
+    expect tab.texts(css("tbody .badge")) == ["Exempt", "Barred"]
+    expect tab.texts(css("dd")) == ["5", "1", "0%"] and marks(tab, 1, "barred") == ["4", "5"]
+  })
+}
+
+test "a habit that's outside the worst five is shown as allowed" with test_tabs {
+  play(() => {
+    (_, ben) = (coach_with_exercises(2), joined("ben"))
+    tab = ben.open_tab("/habits")
+    expect tab.has_text(css(".empty"), "no answers yet")
+    for exercise in 1..=2 { answer(ben, exercise, "a b c d e f g h") }
+    tab.reload()
+    expect tab.texts(css("tbody .badge"))
+      == ["Barred", "Barred", "Barred", "Barred", "Barred", "Allowed"]
+  })
+}
+
+test "another trainee can't tell a classmate's report from one that doesn't exist" {
+  play(() => {
+    coach = coach_with_exercises(5)
+    (asha, ben) = (asha_after_five(), joined("ben"))
+    expect ben.send(Server.progress.of_trainee(each(id_of(asha), "nobody"))) fails e
+      and e.kind is :not_found
+    expect coach.send(Server.progress.of_trainee("nobody")) fails e and e.kind is :not_found
+  })
+}
