@@ -17,9 +17,8 @@
 
 /* The frame */
 
-body { background: light-dark(#faf8f2, var(--background)) }
 h1 { font-size: 2rem }
-h2 { font-size: 1.3rem }
+h2 { font: 700 1.35rem var(--font-heading) }
 .brand {
   display: inline-flex;
   align-items: center;
@@ -35,9 +34,11 @@ h2 { font-size: 1.3rem }
 
 /* Parts that several screens use */
 
-.with-aside { display: grid; grid-template-columns: minmax(0, 1fr) 22rem; gap: 1.5rem; align-items: start }
+.with-aside { display: grid; grid-template-columns: minmax(0, 1fr) 22rem; gap: 1rem; align-items: start }
 .invitation { display: grid; justify-items: center; gap: 0.75rem; padding-block: 2.5rem; text-align: center }
 .invitation p { margin: 0 }
+.list > li { align-items: center }
+.list:empty { display: none }
 .phrase { font: 1.1rem var(--font-heading); overflow-wrap: anywhere }
 
 @media (max-width: 56rem) {

@@ -45,6 +45,7 @@ test "a coach sees the answers come in, and a trainee sees only their own" with 
     answer(asha, 1, "चार रन!")
     expect becomes_true(5s, () => tab.texts(css("blockquote")) == ["Vier lopies!", "चार रन!"])
     expect tab.texts(css(".answer a")) == ["ben", "asha"] and tab.is_visible("2 answers")
+    expect not tab.is_visible("Delete")
     expect asha.send(Server.reading.answers_to(1)).map(it => it.text) == ["चार रन!"]
     expect cy.send(Server.reading.answers_to(1)).is_empty()
   })

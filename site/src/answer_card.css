@@ -16,3 +16,4 @@ blockquote :global(mark) {
 .scoring { gap: 0.4rem 0.75rem }
 .scoring s { color: var(--muted-foreground); font-family: var(--font-heading); text-decoration-color: var(--barred) }
 .byline :global(a) { font-weight: 600 }
+.answer > :global(*) { margin-block: 0 }

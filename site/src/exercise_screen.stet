@@ -23,7 +23,9 @@ view ExerciseScreen(number: Int) at "/exercises/{number}" in Shell {
 
   <title>{@exercise.brief.title}</title>
   <MomentCard exercise={@exercise}>
-    if @is_coach { <CoachButtons exercise={@exercise}/> }
+    if @is_coach {
+      <CoachButtons exercise={@exercise} may_delete={@answers.is_empty()}/>
+    }
   </MomentCard>
   if @is_coach {
     <EveryAnswer answers={@answers}/>
@@ -56,21 +58,22 @@ view EveryAnswer(answers: [Reading]) {
   }
 }
 
-view CoachButtons(exercise: Exercise) {
+view CoachButtons(exercise: Exercise, may_delete: Bool) {
   live decision = calls.deciding_on(exercise)
+
+  action delete() {
+    skip if running
+
+    if await dialog.confirm("Delete this exercise?", accept: "Delete it", is_destructive: true) {
+      await Server.exercises.delete(@decision.seen)
+      router.replace("/")
+    }
+  }
 
   <a class="button small" href="/exercises/{exercise.number}/edit">
     <Icon name={icons.pencil}/>"Edit"
   </a>
-  <button
-    class="small"
-    on.click={
-      if await dialog.confirm("Delete this exercise?", accept: "Delete it", is_destructive: true) {
-        await Server.exercises.delete(@decision.seen)
-        router.replace("/")
-      }
-    }
-  >
-    <Icon name={icons.trash}/>"Delete"
-  </button>
+  if may_delete {
+    <button class="small" on.click={delete()}><Icon name={icons.trash}/>"Delete"</button>
+  }
 }

@@ -38,7 +38,7 @@ pub view Shell(children: view()) in Layout {
     <header>
       <Brand/>
       <nav>
-        <a href="/" aria-current={current_if(["", "exercises"])}>
+        <a href="/" aria-current={current_if(["", "exercises", "new-exercise"])}>
           <Icon name={icons.mic}/>"Exercises"
         </a>
         if not @is_coach {

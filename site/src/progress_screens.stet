@@ -91,7 +91,7 @@ view Figures(report: Report) {
       </div>
       if trend.of(report.scores) is some(recent) {
         <div>
-          <dt>"Repeats in the last {trend.spell} answers" <Change trend={recent}/></dt>
+          <dt>"Repeats lately" <Change trend={recent}/></dt>
           <dd>"{recent.lately}%"</dd>
         </div>
       }
