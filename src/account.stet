@@ -1,5 +1,5 @@
 // Joining, signing in, and a user's own account.
-import calls
+import calls { Edit }
 import server/backend { Password, Session, User }
 import ../share/joining { anyone_may_join }
 import ./access
@@ -13,6 +13,22 @@ pub type UserName = rows.UserName
 pub fn name_of(db: State, user_id: Str) -> Text { db.names.get(user_id) else "" }
 
 export query my_name(user: User, db: State) -> Text { name_of(db, user.id) }
+
+pub data Profile { name: UserName, language: rows.Language }
+
+pub fn profile_of(db: State, user_id: Str) -> Profile {
+  name = db.names.get(user_id) else fail calls.not_found()
+  Profile { name, language: db.languages.get(user_id) else "" }
+}
+
+export query my_profile(user: User, db: State) -> Profile { profile_of(db, user.id) }
+
+export mutation change_profile(user: User, edit db: State, change: Edit<Profile>) -> Profile {
+  profile = change.over(profile_of(db, user.id))
+  db.names.put(user.id, profile.name)
+  db.languages.put(user.id, profile.language)
+  profile
+}
 
 export query is_coach(user: User) -> Bool { access.is_coach(user) }
 export query is_admin(user: User) -> Bool { user.role >= Role.admin.rank() }

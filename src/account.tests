@@ -1,5 +1,5 @@
 // Scenes get their users from `joined`, `signed_in` and `join_by_form`, and from people.tests.
-import test_tabs { BrowserTab, open_tab }
+import test_tabs { BrowserTab, css, open_tab }
 import server/scenarios {
   Checkpoint, Reply, TestClient, anonymous, as_user, becomes_true, checkpoint, last_as_reply,
 }
@@ -90,5 +90,21 @@ test "joining leads to the exercises, and a sign-out clears every tab" with scen
     other_tab.click("Your account")
     other_tab.click("Sign out")
     expect tab.is_visible("Sign in") and not tab.is_visible("Exercises")
+  })
+}
+
+test "a trainee gives their name and language, and their coach sees them"
+    with scenarios, test_tabs {
+  play(() => {
+    (asha, asha_id) = invited("asha")
+    tab = asha.open_tab("/account")
+    tab.type("Name", "Asha Rao")
+    tab.type("Language you broadcast in", "Kannada")
+    tab.click("Save")
+    expect tab.is_visible("Your details have been saved.")
+
+    coach_tab = signed_in("admin").open_tab("/trainees/{asha_id}")
+    expect coach_tab.texts(css("h1")) == ["Asha Rao"]
+      and coach_tab.is_visible("Broadcasts in Kannada")
   })
 }

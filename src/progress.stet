@@ -1,11 +1,11 @@
 // How a trainee's habits have changed over the course.
-import calls
 import fields
 import server/backend { User }
 import server/private_rows { Reader }
 import ../share/phrases { Phrase, phrases_in }
 import ../share/trend { Score }
 import ./access
+import ./account { Profile }
 import ./habits
 import ./reading { Reading }
 import ./records
@@ -23,7 +23,12 @@ pub data Habit { phrase: Phrase, count: Int, standing: Standing, uses: List<Use>
 pub Habit is fields.Fields
 
 // The answers and their scores are in the order that they were sent, and the worst habit is first.
-pub data Report { name: Text, answers: List<Reading>, scores: List<Score>, habits: List<Habit> }
+pub data Report {
+  trainee: Profile,
+  answers: List<Reading>,
+  scores: List<Score>,
+  habits: List<Habit>,
+}
 
 export query mine(user: User, db: State) -> Report { report(db, user, access.own_reader(user)) }
 
@@ -32,9 +37,9 @@ export query of_trainee(user: User, db: State, trainee_id: Text) -> Report {
 }
 
 fn report(db: State, user: User, reader: Reader) -> Report {
-  name = db.names.get(reader.owner) else fail calls.not_found()
+  trainee = account.profile_of(db, reader.owner)
   answers = reading.readings(db, user, reader)
-  Report { name, answers, scores: answers.map(score), habits: habits_in(db, reader, answers) }
+  Report { trainee, answers, scores: answers.map(score), habits: habits_in(db, reader, answers) }
 }
 
 fn score(answer: Reading) -> Score {

@@ -7,6 +7,8 @@ import ../share/phrases { Phrase }
 pub type UserName = Text
   where not it.is_blank() and it.char_count() <= 100, "Enter a name of up to 100 characters."
 
+pub type Language = Text where it.char_count() <= 40, "Keep the language to 40 characters."
+
 pub type Commentary = Text
   where not it.is_blank() and it.char_count() <= max_answer_characters,
     "Write your commentary, in up to 1,000 characters."

@@ -7,7 +7,7 @@ import server/store
 import ../share/phrases { Phrase }
 import ./records
 import ./roles { Role }
-import ./rows { Answer, Comment, Exercise, Opening, Term, UserName }
+import ./rows { Answer, Comment, Exercise, Language, Opening, Term, UserName }
 
 // A trainee's id, and an exercise's number.
 pub type AnswerKey = (Text, Int)
@@ -30,7 +30,8 @@ pub AnswerIndexes is store.Indexes<AnswerKey, Private<Answer>> {
 pub type State {
   // By user id. Show these to others, and not email addresses.
   pub names: store.Table<Text, UserName> = store.Table(),
-  pub exercises: store.Table<Int, Exercise> = store.Table(),  // by number
+  pub languages: store.Table<Text, Language> = store.Table(),  // by user id
+  pub exercises: store.Table<Int, Exercise> = store.Table(),   // by number
 
   // A deleted exercise's number isn't used again, so an old link can't lead to a different one.
   pub last_exercise_number: Int = 0,
@@ -76,11 +77,24 @@ pub State is saved_state.Stored {
   // This runs after every change, whichever mutation, job or sign-up made it. If a rule is broken,
   // nothing is saved. `stet prove` shows that no mutation can break one that's `proved`.
   fn rules(before: State, after: State, edit tx: saved_state.Tx) {
-    State { names, exercises, last_exercise_number: _, terms, openings, answers, comments } = after
+    State {
+      names,
+      languages,
+      exercises,
+      last_exercise_number: _,
+      terms,
+      openings,
+      answers,
+      comments,
+    } = after
+
     is_coach = tx.role >= Role.coach.rank()
 
     only_own_name = names.all_changes(before.names, (member_id, _, _) => member_id == tx.user_id)
     tx.guard_rule("only a coach can set someone else's name", only_own_name or is_coach)
+
+    only_own_language = languages.all_changes(before.languages, (id, _, _) => id == tx.user_id)
+    tx.guard_rule("nobody can set someone else's language", only_own_language)
 
     coach_sets_exercises = exercises.all_changes(before.exercises, (_, _, _) => is_coach)
     kept_exercises = tx.keeps_rule("only a coach can change the exercises", coach_sets_exercises)

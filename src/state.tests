@@ -59,6 +59,11 @@ test "only a coach can set someone else's name" {
   expect is_allowed("kim", coach, db => db.names.put("asha", "Asha"))
 }
 
+test "nobody can set someone else's language" {
+  expect is_allowed("asha", trainee, db => db.languages.put("asha", "Hindi"))
+  expect not is_allowed("kim", coach, db => db.languages.put("asha", "Hindi"))
+}
+
 test "only a coach can change the exercises" {
   expect is_allowed("kim", coach, db => db.exercises.put(5, sample_exercise()))
   expect not is_allowed("asha", trainee, db => db.exercises.put(5, sample_exercise()))

@@ -26,8 +26,15 @@ view TraineeHabits(trainee_id: Text) at "/trainees/{trainee_id}" in Shell {
   live report = await Server.progress.of_trainee(trainee_id)
   live is_coach = await Server.account.is_coach()
 
-  <title>{@report.name}</title>
-  <h1>{@report.name}</h1>
+  <title>{@report.trainee.name}</title>
+  <header>
+    <hgroup>
+      <h1>{@report.trainee.name}</h1>
+      if not @report.trainee.language.is_blank() {
+        <p>"Broadcasts in {@report.trainee.language}"</p>
+      }
+    </hgroup>
+  </header>
   <ReportTabs report={@report} is_coach={@is_coach}>
     view actions(habit) {
       if @is_coach and habit.standing is not :exempt {
