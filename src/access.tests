@@ -45,6 +45,7 @@ const only_for_coaches: List<Text> = [
   "/_calls/exercises/brief_to_edit",
   "/_calls/exercises/update",
   "/_calls/exercises/delete",
+  "/_calls/squad/*",
   "/_calls/terms/exempt",
   "/_calls/terms/withdraw",
 ]

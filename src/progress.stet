@@ -42,7 +42,7 @@ fn report(db: State, user: User, reader: Reader) -> Report {
   Report { trainee, answers, scores: answers.map(score), habits: habits_in(db, reader, answers) }
 }
 
-fn score(answer: Reading) -> Score {
+pub fn score(answer: Reading) -> Score {
   Score {
     exercise: answer.exercise.number,
     repeats: answer.repeats.size,

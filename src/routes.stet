@@ -11,6 +11,7 @@ import ./people
 import ./progress
 import ./reading
 import ./reset
+import ./squad
 import ./state { database }
 import ./terms
 
@@ -32,6 +33,7 @@ pub fn add(edit router: backend.Router) {
   progress.add_routes(edit router)
   reading.add_routes(edit router)
   reset.add_routes(edit router)
+  squad.add_routes(edit router)
   terms.add_routes(edit router)
   backend.add_sign_out(edit router, database)
   router.background(() => account_mail.send_codes(database))

@@ -10,6 +10,7 @@ import ./home_screen
 import ./people_screen
 import ./progress_screens
 import ./reset_screens
+import ./squad_screen
 import ./terms_screen
 import ./welcome { Welcome }
 

@@ -18,3 +18,4 @@
 }
 .percent { font-weight: 600 }
 .column { width: min(60%, 3rem); border-radius: 4px 4px 0 0; background: var(--repeat) }
+.sparkline { flex: none; fill: none; stroke: var(--repeat); stroke-width: 2; stroke-linejoin: round }

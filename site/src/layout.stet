@@ -37,24 +37,7 @@ pub view Shell(children: view()) in Layout {
   <div class="shell">
     <header>
       <Brand/>
-      <nav>
-        <a href="/" aria-current={current_if(["", "exercises", "new-exercise"])}>
-          <Icon name={icons.mic}/>"Exercises"
-        </a>
-        if not @is_coach {
-          <a href="/habits" aria-current={current_if(["habits"])}>
-            <Icon name={icons.repeat}/>"Habits"
-          </a>
-        }
-        <a href="/terms" aria-current={current_if(["terms"])}>
-          <Icon name={icons.book_open}/>"Terms"
-        </a>
-        if @is_coach {
-          <a href="/people" aria-current={current_if(["people"])}>
-            <Icon name={icons.user_cog}/>"People"
-          </a>
-        }
-      </nav>
+      <Navigation is_coach={@is_coach}/>
       <menus.Menu class="ghost" aria-label="Your account">
         view label() {
           <Avatar name={@name}/>
@@ -66,6 +49,29 @@ pub view Shell(children: view()) in Layout {
     </header>
     <main class="flow">children()</main>
   </div>
+}
+
+view Navigation(is_coach: Bool) {
+  <nav>
+    <a href="/" aria-current={current_if(["", "exercises", "new-exercise"])}>
+      <Icon name={icons.mic}/>"Exercises"
+    </a>
+    if is_coach {
+      <a href="/trainees" aria-current={current_if(["trainees"])}>
+        <Icon name={icons.users}/>"Trainees"
+      </a>
+    } else {
+      <a href="/habits" aria-current={current_if(["habits"])}>
+        <Icon name={icons.repeat}/>"Habits"
+      </a>
+    }
+    <a href="/terms" aria-current={current_if(["terms"])}><Icon name={icons.book_open}/>"Terms"</a>
+    if is_coach {
+      <a href="/people" aria-current={current_if(["people"])}>
+        <Icon name={icons.user_cog}/>"People"
+      </a>
+    }
+  </nav>
 }
 
 fn current_if(sections: [Str]) -> Literal? {

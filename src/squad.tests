@@ -1,0 +1,50 @@
+import test_tabs { css }
+import server/scenarios { wait }
+import ./account { joined }
+import ./answering { answer }
+import ./exercises { coach_with_exercises }
+import ./main { play }
+import ./people { invited }
+import ./progress { asha_after_five }
+
+with scenarios
+
+test "the coach's table has each current trainee's figures, and leads to their report"
+    with test_tabs {
+  play(() => {
+    coach = coach_with_exercises(6)
+    (ben, _, _) = (joined("ben"), joined("cy"), invited("kim", :coach))
+    coach.send(Server.people.set_disabled(invited("left").1, true))
+    coach.send(Server.people.invite("unseen", "unseen@example.com", :trainee))
+    for (exercise, text) in [(1, "a b c"), (2, "d e f"), (3, "g h i"), (4, "j k l")] {
+      answer(ben, exercise, text)
+    }
+
+    wait(2h)
+    answer(ben, 5, "d e f")
+    wait(3h)
+    _ = asha_after_five()
+
+    tab = coach.open_tab("/trainees")
+    expect tab.texts(css("tbody a")) == ["asha", "ben", "cy"]
+    expect tab.texts(css("tbody td:nth-child(2)")) == ["5 of 6", "5 of 6", "0 of 6"]
+    expect tab.texts(css("tbody b")) == ["13%", "33%"]
+    expect tab.texts(css(".trend > span")) == ["Down from 100%", "Up from 0%"]
+    expect tab.texts(css("tbody .phrase")) == ["in the air", "d e f"]
+    expect tab.texts(css("tbody time"))[1] == "3 hours ago" and tab.is_visible("Not yet")
+    expect tab.attribute(css("tbody tr:nth-of-type(1) polyline"), "points")
+      == "0,30 24,2 48,21 72,30 96,30"
+
+    tab.click("ben")
+    expect tab.texts(css("h1")) == ["ben"]
+  })
+}
+
+test "the table starts empty, and is closed to trainees" with test_tabs {
+  play(() => {
+    expect coach_with_exercises(0)
+      .open_tab("/trainees")
+      .has_text(css("main"), "Nobody has joined yet.")
+    expect joined("asha").send(Server.squad.overview()) fails e and e.kind is :forbidden
+  })
+}
