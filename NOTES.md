@@ -41,3 +41,4 @@ The rules:
 - An open answer can be put back unsent. Opening it again gives the list as it is then.
 - An exempt term is exactly three words, and is exempt for the whole course. Everyone sees the terms, but not whose phrases they were.
 - An exempt phrase is still counted, but isn't shown as a repeat, even in earlier answers.
+- A trainee can ask once for each of their habits to be exempted. If a coach agrees, the meaning that they gave is shown to everyone, without their name.

@@ -2,8 +2,9 @@
 import calls
 import server/backend { User }
 import server/private_rows { Reader }
+import ./records
 import ./roles { Role }
-import ./rows { Comment }
+import ./rows { Comment, TermRequest }
 import ./state { State }
 
 pub fn is_coach(user: User) -> Bool { user.role >= Role.coach.rank() }
@@ -24,6 +25,12 @@ pub fn readers_of_answers_to(db: State, user: User, exercise: Int) -> List<Reade
   if not is_coach(user) { return [own_reader(user)] }
   keys = db.answers.all_with_key(it => it.exercise, exercise).keys()
   keys.map(((trainee_id, _)) => reader_for(user, trainee_id))
+}
+
+// Every request that the user may see, with its key.
+pub fn visible_requests(db: State, user: User) -> List<((Text, Text), TermRequest)> {
+  visible = if is_coach(user) { db.requests.all() } else { db.requests.all().under(user.id) }
+  visible.to_list().map(((key, stored)) => (key, records.unlocked(stored, reader_for(user, key.0))))
 }
 
 pub fn check_may_answer(user: User) {

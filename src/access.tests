@@ -8,6 +8,7 @@ import ./exercises { coach_with_exercises }
 import ./main { play }
 import ./people { invited }
 import ./terms
+import ./requests
 
 // This fails if a user can see or change what's another's, or use what's only for staff. It finds
 // each export by itself, and only lets through what's listed here as shared.
@@ -45,6 +46,8 @@ const only_for_coaches: List<Text> = [
   "/_calls/exercises/brief_to_edit",
   "/_calls/exercises/update",
   "/_calls/exercises/delete",
+  "/_calls/requests/waiting",
+  "/_calls/requests/decline",
   "/_calls/squad/*",
   "/_calls/terms/exempt",
   "/_calls/terms/withdraw",
@@ -74,6 +77,7 @@ fn set_up_users(name: Str) -> Customer {
   for exercise in 1..=2 { answer(user, exercise, "Well played there by {name}") }
 
   admin.send(Server.comments.add(id_of(user), 1, "Slow down, {name}"))
+  user.send(Server.requests.ask("there by {name}", "It's how {name} scores"))
   _ = opened(user, 3)
   Customer {
     people: [user],

@@ -3,6 +3,7 @@ import calls
 import server/backend { Staff, Tx, User }
 import server/private_rows { Private }
 import ./access
+import ./records
 import ./rows { Comment, Remark }
 import ./state { State }
 
@@ -23,7 +24,7 @@ export mutation add(
 export mutation remove(staff: Staff, edit db: State, trainee_id: Text, exercise: Int, id: Text) {
   user = User.of_staff(staff)
   stored = db.comments.get((trainee_id, exercise, id)) else return
-  comment = stored.read(access.reader_for(user, trainee_id)) else fail calls.not_found()
+  comment = records.unlocked(stored, access.reader_for(user, trainee_id))
   if not access.may_remove(user, comment) {
     fail calls.forbidden("Only the coach who wrote a comment can remove it.")
   }

@@ -18,8 +18,11 @@ pub type Use = said | barred | unsaid
 // Where a phrase stands for the next answer.
 pub type Standing = barred | allowed | exempt
 
+// Whether the trainee has asked for a phrase to be exempted.
+pub type Request = unasked | waiting | declined
+
 // `uses` has an item for each of the trainee's answers.
-pub data Habit { phrase: Phrase, count: Int, standing: Standing, uses: List<Use> }
+pub data Habit { phrase: Phrase, count: Int, standing: Standing, request: Request, uses: List<Use> }
 pub Habit is fields.Fields
 
 // The answers and their scores are in the order that they were sent, and the worst habit is first.
@@ -57,6 +60,10 @@ fn habits_in(db: State, reader: Reader, answers: [Reading]) -> List<Habit> {
     phrase,
     count,
     standing: standing(is_barred: rows.bars(barred, phrase), is_exempt: db.terms.has(phrase)),
+    request: match records.request_for(db, reader, phrase) {
+      some(asked) => if asked.is_declined { :declined } else { :waiting }
+      none => :unasked
+    },
     uses: List.filled_by(
       answers.size,
       i => use(is_said: said[i].has(phrase), was_barred: rows.bars(answers[i].barred, phrase)),

@@ -1,12 +1,12 @@
 // Reads one trainee's private rows. Each of these takes a Reader, which says whose rows they are
 // and shows that src/access.stet has let the caller see them.
 import server/private_rows { Private, Reader }
-import ../share/phrases { phrases_in }
+import ../share/phrases { Phrase, phrases_in }
 import ./habits
-import ./rows { Answer, Bar, Comment, Opening }
+import ./rows { Answer, Bar, Comment, Opening, TermRequest }
 import ./state { State }
 
-fn unlocked<T: Copy>(stored: Private<T>, reader: Reader) -> T {
+pub fn unlocked<T: Copy>(stored: Private<T>, reader: Reader) -> T {
   stored.read(reader) else panic("a private row is saved under its owner's id")
 }
 
@@ -25,6 +25,16 @@ pub fn answers(db: State, reader: Reader) -> List<Sent> {
   sent
 }
 
+// The phrases in each answer, in that same order.
+pub fn said(db: State, reader: Reader) -> List<Set<Phrase>> {
+  answers(db, reader).map(sent => phrases_in(sent.answer.text))
+}
+
+pub fn request_for(db: State, reader: Reader, phrase: Phrase) -> TermRequest? {
+  asked = db.requests.all().under(reader.owner).map(row => unlocked(row.value(), reader))
+  asked.first_where(request => request.phrase == phrase)
+}
+
 // The comments on one answer, each with its id, oldest first.
 pub fn comments(db: State, reader: Reader, exercise: Int) -> List<(Text, Comment)> {
   db.comments.all()
@@ -34,8 +44,7 @@ pub fn comments(db: State, reader: Reader, exercise: Int) -> List<(Text, Comment
 
 // The list that the trainee would get if they opened an answer now.
 pub fn fresh_list(db: State, reader: Reader) -> List<Bar> {
-  said = answers(db, reader).map(sent => phrases_in(sent.answer.text))
-  habits.worst(said, db.exempt_phrases())
+  habits.worst(said(db, reader), db.exempt_phrases())
     .map(habit => Bar { phrase: habit.phrase, count: habit.count })
 }
 

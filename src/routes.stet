@@ -10,6 +10,7 @@ import ./home
 import ./people
 import ./progress
 import ./reading
+import ./requests
 import ./reset
 import ./squad
 import ./state { database }
@@ -32,6 +33,7 @@ pub fn add(edit router: backend.Router) {
   people.add_routes(edit router)
   progress.add_routes(edit router)
   reading.add_routes(edit router)
+  requests.add_routes(edit router)
   reset.add_routes(edit router)
   squad.add_routes(edit router)
   terms.add_routes(edit router)

@@ -22,6 +22,8 @@ pub data Exercise { brief: Brief, posted_at: Moment }
 
 pub data Term { meaning: Meaning }
 
+pub data TermRequest { phrase: Phrase, meaning: Meaning, is_declined: Bool = false }
+
 // A barred phrase, and how many of the trainee's answers had it when it was barred.
 pub data Bar { key phrase: Phrase, count: Int }
 

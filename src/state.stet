@@ -7,7 +7,7 @@ import server/store
 import ../share/phrases { Phrase }
 import ./records
 import ./roles { Role }
-import ./rows { Answer, Comment, Exercise, Language, Opening, Term, UserName }
+import ./rows { Answer, Comment, Exercise, Language, Opening, Term, TermRequest, UserName }
 
 // A trainee's id, and an exercise's number.
 pub type AnswerKey = (Text, Int)
@@ -45,6 +45,9 @@ pub type State {
 
   // By the answer's key, and then an id.
   pub comments: store.Table<(Text, Int, Text), Private<Comment>> = store.Table(),
+
+  // By trainee, and then an id.
+  pub requests: store.Table<(Text, Text), Private<TermRequest>> = store.Table(),
 }
 
 pub State is store.Tables
@@ -86,6 +89,7 @@ pub State is saved_state.Stored {
       openings,
       answers,
       comments,
+      requests,
     } = after
 
     is_coach = tx.role >= Role.coach.rank()
@@ -169,6 +173,13 @@ pub State is saved_state.Stored {
       own_comments,
     )
     proved require kept_own_comments
+
+    coach_decides = is_coach
+      or requests.all_changes(
+        before.requests,
+        ((trainee_id, _), old_row, _) => trainee_id == tx.user_id and old_row is none,
+      )
+    tx.guard_rule("a trainee can only add a request of their own", coach_decides)
   }
 }
 

@@ -29,8 +29,8 @@ fn put_comment(edit db: State, id: Str, author_id: Str) {
   db.comments.put(("asha", 1, id), Private("asha", comment))
 }
 
-// Asha and Ben have both said "What a shot!" twice. Asha has a comment from Kim, and exercise 3
-// open.
+// Asha and Ben have both said "What a shot!" twice. Asha has a comment from Kim, a request, and
+// exercise 3 open.
 fn sample_state() -> State {
   var sample = State {}
   for number in 1..=4 { sample.exercises.insert(number, sample_exercise()) }
@@ -40,6 +40,7 @@ fn sample_state() -> State {
   }
 
   put_comment(edit sample, "first", "kim")
+  put_request(edit sample, "asha", "first")
   put_opening(edit sample, "asha", 3, ashas_list)
   sample
 }
@@ -126,4 +127,18 @@ test "a comment is written and removed only by the coach that it names" {
   expect not is_allowed("lee", coach, db => put_comment(edit db, "second", "kim"))
   expect not is_allowed("lee", coach, db => put_comment(edit db, "first", "lee"))
   expect not is_allowed("lee", coach, db => db.comments.remove(("asha", 1, "first")))
+}
+
+fn put_request(edit db: State, trainee_id: Str, id: Str) {
+  db.requests.put((trainee_id, id), Private(trainee_id, TermRequest {
+    phrase: "what a shot",
+    meaning: "",
+  }))
+}
+
+test "a trainee can only add a request of their own" {
+  expect is_allowed("ben", trainee, db => put_request(edit db, "ben", "second"))
+  expect is_allowed("kim", coach, db => db.requests.remove(("asha", "first")))
+  expect not is_allowed("ben", trainee, db => put_request(edit db, "asha", "second"))
+  expect not is_allowed("asha", trainee, db => db.requests.remove(("asha", "first")))
 }

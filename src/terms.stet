@@ -2,10 +2,9 @@
 import calls
 import server/backend { Staff, User }
 import ../share/phrases { Phrase }
+import ./requests
 import ./rows { Meaning }
 import ./state { State }
-
-pub type Wording = Text where it.char_count() <= 200, "Keep the term to 200 characters."
 
 pub data Term { key phrase: Phrase, meaning: Text }
 
@@ -14,18 +13,23 @@ export query list(_: User, db: State) -> List<Term> {
 }
 
 // `wording` can have capitals and punctuation, as an answer can.
-export mutation exempt(_: Staff, edit db: State, wording: Wording, meaning: Meaning = "") {
+export mutation exempt(staff: Staff, edit db: State, wording: Text, meaning: Meaning = "") {
   phrase = phrase_of(wording)
   if db.terms.has(phrase) {
     fail calls.invalid("“{phrase}” is already exempt.", field: "wording")
   }
 
   db.terms.insert(phrase, rows.Term { meaning })
+  requests.remove_all_for(edit db, User.of_staff(staff), phrase)
 }
 
 export mutation withdraw(_: Staff, edit db: State, phrase: Phrase) { db.terms.remove(phrase) }
 
 fn phrase_of(wording: Str) -> Phrase {
+  if wording.char_count() > 200 {
+    fail calls.invalid("A term can be up to 200 characters.", field: "wording")
+  }
+
   if phrases.sayings(wording) is [only] { return only.phrase }
   count = phrases.words(wording).size.with_noun("word", "words")
   fail calls.invalid("A phrase is three words, and that's {count}.", field: "wording")

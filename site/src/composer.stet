@@ -79,6 +79,10 @@ view FreshListOffer(sheet: Sheet) {
   if not @freed.is_empty() {
     <p>"Your coach has exempted {phrases.quoted(@freed)} since you opened this answer."</p>
     <button on.click={reopen(sheet.exercise)}>"Take a fresh list"</button>
+  } else if not sheet.barred.is_empty() {
+    <small class="muted">
+      "Is one of these a cricket term? " <a href="/habits">"Ask to exempt it"</a> "."
+    </small>
   }
 }
 

@@ -5,6 +5,7 @@ import ../../src/exercises { Exercise }
 import ../../src/home { CoachHome, Feedback, Stage, TraineeHome, Turnout }
 import ./layout { Shell }
 import ./moment { Ball, MomentCard }
+import ./term_requests { WaitingRequests }
 import ./trainee_turn { ComingBars, NextLink }
 
 view HomeScreen() at "/" in Shell {
@@ -101,6 +102,7 @@ view ForCoach(course: CoachHome) {
       </ul>
     </div>
     <div class="stack">
+      <WaitingRequests/>
       <ToCommentOn
         waiting={course.turnouts.filter(it => not it.uncommented.is_empty()).reversed()}
       />

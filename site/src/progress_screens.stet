@@ -9,17 +9,24 @@ import ./charts { Change, RepeatChart }
 import ./habit_table { HabitTable }
 import ./layout { Shell }
 import ./moment { Ball }
+import ./term_requests { AskButton, AskDialog }
 
 view MyHabits() at "/habits" in Shell {
   live report = await Server.progress.mine()
+  var asking_about: Text? = none
 
   <title>"Your habits"</title>
   <header>
     <hgroup><h1>"Your habits"</h1><p>"Only you and the coaches can see these."</p></hgroup>
   </header>
   <ReportTabs report={@report} is_coach={false}>
-    view actions(_habit) {}
+    view actions(habit) {
+      <AskButton habit={habit} on.ask={@asking_about = habit.phrase}/>
+    }
   </ReportTabs>
+  if @asking_about is some(phrase) {
+    <AskDialog phrase={phrase} on.close={@asking_about = none}/>
+  }
 }
 
 view TraineeHabits(trainee_id: Text) at "/trainees/{trainee_id}" in Shell {
@@ -39,7 +46,7 @@ view TraineeHabits(trainee_id: Text) at "/trainees/{trainee_id}" in Shell {
     view actions(habit) {
       if @is_coach and habit.standing is not :exempt {
         <button
-          class="ghost small"
+          class="link small"
           aria-label="Exempt {habit.phrase}"
           on.click={await Server.terms.exempt(habit.phrase, "")}
         >

@@ -2,6 +2,7 @@
 import ../../src/account
 import ../../src/terms { Term }
 import ./layout { Field, Shell }
+import ./term_requests { WaitingRequests }
 
 view TermsScreen() at "/terms" in Shell {
   live exempt = await Server.terms.list()
@@ -21,7 +22,17 @@ view TermsScreen() at "/terms" in Shell {
         for term in @exempt { <TermRow term={term} may_withdraw={@is_coach}/> }
       </ul>
     </div>
-    if @is_coach { <ExemptForm/> }
+    if @is_coach {
+      <div class="stack"><WaitingRequests/> <ExemptForm/></div>
+    } else {
+      <aside class="card stack">
+        <h2>"Is one missing?"</h2>
+        <p>
+          "If a phrase on your list is simply what it's called in your language, ask your coach to exempt it."
+        </p>
+        <a href="/habits">"Find it among your habits"</a>
+      </aside>
+    }
   </div>
 }
 

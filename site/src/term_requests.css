@@ -1,0 +1,2 @@
+.requests .row { margin-top: 0.5rem }
+.requests small { overflow-wrap: anywhere }

@@ -1,0 +1,84 @@
+// A trainee asks for a phrase to be exempted, and a coach decides.
+import widgets/dialog
+import ../../src/progress { Habit }
+import ../../src/requests { Waiting }
+import ../../src/terms
+import ./layout { Field }
+
+pub view AskButton(habit: Habit, on.ask) {
+  match habit.request {
+    :waiting => <small class="muted">"Asked"</small>
+    :declined => <small class="muted">"Your coach said no"</small>
+    :unasked => if habit.standing is not :exempt {
+      <button class="link small" aria-label="Ask to exempt {habit.phrase}" on.click={on.ask()}>
+        "Ask to exempt"
+      </button>
+    }
+  }
+}
+
+pub view AskDialog(phrase: Text, on.close) {
+  <dialog.Dialog aria-label="Ask for an exemption" on.close={on.close()}>
+    <form
+      on.submit={
+        await Server.requests.ask(phrase, form)
+        on.close()
+      }
+    >
+      <h2>"Is “" <bdi>{phrase}</bdi> "” a cricket term?"</h2>
+      <p class="muted">
+        "If your coach agrees, it joins the course's terms with this meaning, but without your name."
+      </p>
+      <Field
+        label="What does it mean?"
+        name="meaning"
+        dir="auto"
+        required
+        autofocus
+        autocomplete="off"
+      />
+      <footer>
+        <button type="button" on.click={on.close()}>"Cancel"</button>
+        <button class="primary">"Ask my coach"</button>
+      </footer>
+    </form>
+  </dialog.Dialog>
+}
+
+pub view WaitingRequests() {
+  live waiting = Server.requests.waiting()
+
+  if @waiting is some(waiting) and not waiting.is_empty() {
+    <aside class="card stack">
+      <h2>"Are these cricket terms?"</h2>
+      <ul class="list requests">
+        for request in waiting { <RequestRow request={request}/> }
+      </ul>
+    </aside>
+  }
+}
+
+view RequestRow(request: Waiting) {
+  <li>
+    <div>
+      <bdi class="phrase">{request.phrase}</bdi>
+      <small><bdi>{request.trainee_name}</bdi> ": " <bdi>{request.meaning}</bdi></small>
+      <div class="row">
+        <button
+          class="small"
+          aria-label="Exempt {request.phrase} for {request.trainee_name}"
+          on.click={await Server.terms.exempt(request.phrase, request.meaning)}
+        >
+          "Exempt for everyone"
+        </button>
+        <button
+          class="ghost small"
+          aria-label="Decline {request.phrase} for {request.trainee_name}"
+          on.click={await Server.requests.decline(request.trainee_id, request.id)}
+        >
+          "Decline"
+        </button>
+      </div>
+    </div>
+  </li>
+}

@@ -1,0 +1,70 @@
+// A coach may not speak a trainee's language. So a trainee can say that one of their habits is a
+// cricket term, and what it means. The coach exempts it in terms.stet, or declines here.
+import calls
+import server/backend { Staff, Tx, User }
+import server/private_rows { Private }
+import ../share/phrases { Phrase }
+import ./access
+import ./account
+import ./habits
+import ./records
+import ./rows { Meaning, TermRequest }
+import ./state { State }
+
+export mutation ask(user: User, edit db: State, edit tx: Tx, phrase: Phrase, meaning: Meaning) {
+  reader = access.own_reader(user)
+  if db.terms.has(phrase) { fail calls.invalid("That phrase is already exempt.") }
+  if records.request_for(db, reader, phrase) is not none {
+    fail calls.invalid("You've already asked about that phrase.")
+  }
+
+  if not habits.ranked(records.said(db, reader)).any(habit => habit.phrase == phrase) {
+    fail calls.invalid("You can only ask about a phrase that's in two of your answers.")
+  }
+
+  db.requests.insert((user.id, tx.new_id()), Private(user.id, TermRequest { phrase, meaning }))
+}
+
+pub data Waiting {
+  key id: Text,
+  trainee_id: Text,
+  trainee_name: Text,
+  phrase: Phrase,
+  meaning: Meaning,
+}
+
+// The oldest comes first.
+export query waiting(staff: Staff, db: State) -> List<Waiting> {
+  var found = List<Waiting>()
+  for ((trainee_id, id), request) in access.visible_requests(db, User.of_staff(staff)) {
+    if request.is_declined { continue }
+    trainee_name = account.name_of(db, trainee_id)
+    found.push(Waiting {
+      id,
+      trainee_id,
+      trainee_name,
+      phrase: request.phrase,
+      meaning: request.meaning,
+    })
+  }
+
+  found.sorted_by(request => request.id[..])
+}
+
+// A request can't be edited, so its id is enough to say what the coach saw.
+export mutation decline(staff: Staff, edit db: State, trainee_id: Text, id: Text) {
+  stored = db.requests.get((trainee_id, id))
+    else fail calls.not_found("That phrase has been exempted meanwhile.")
+  request = records.unlocked(stored, access.reader_for(User.of_staff(staff), trainee_id))
+  db.requests.put((trainee_id, id), Private(trainee_id, TermRequest {
+    ..request,
+    is_declined: true,
+  }))
+}
+
+// An exemption answers everyone who asked for it.
+pub fn remove_all_for(edit db: State, coach: User, phrase: Phrase) {
+  for (key, request) in access.visible_requests(db, coach) {
+    if request.phrase == phrase { db.requests.remove(key) }
+  }
+}

@@ -1,0 +1,83 @@
+import tasks
+import test_tabs { css }
+import server/scenarios { becomes_true }
+import ./account { joined }
+import ./answering { answer, trainee_with_habit }
+import ./exercises { coach_with_exercises }
+import ./main { play }
+import ./terms
+
+with scenarios
+
+test "a trainee explains a term in their language, and the coach exempts it" with test_tabs {
+  play(() => {
+    (coach, marike) = (coach_with_exercises(2), joined("marike"))
+    for exercise in 1..=2 { answer(marike, exercise, "Been voor paaltjie!") }
+    tab = marike.open_tab("/habits")
+    tab.click("Ask to exempt been voor paaltjie")
+    tab.type("What does it mean?", "LBW, in Afrikaans")
+    tab.click("Ask my coach")
+    expect tab.is_visible("Asked") and tab.texts(css("tbody .badge")) == ["Barred"]
+
+    box = coach.open_tab("/")
+    expect box.texts(css(".requests small")) == ["marike: LBW, in Afrikaans"]
+    box.click("Exempt been voor paaltjie for marike")
+    expect box.count(css(".requests li")) == 0
+    expect becomes_true(5s, () => tab.texts(css("tbody .badge")) == ["Exempt"])
+    expect not tab.is_visible("Asked")
+      and marike.send(Server.terms.list())[0].meaning == "LBW, in Afrikaans"
+  })
+}
+
+test "declining one trainee's request leaves another's, and can't be asked again" with test_tabs {
+  play(() => {
+    coach = coach_with_exercises(2)
+    (asha, ben) = (trainee_with_habit("asha"), trainee_with_habit("ben"))
+    asking = Server.requests.ask("what a shot", "A shot")
+    for trainee in [copy ben, copy asha] { trainee.send(asking) }
+    box = coach.open_tab("/terms")
+    expect box.texts(css(".requests small")) == ["ben: A shot", "asha: A shot"]
+    box.click("Decline what a shot for asha")
+    expect box.texts(css(".requests small")) == ["ben: A shot"]
+    expect asha.open_tab("/habits").is_visible("Your coach said no")
+    expect asha.send(asking) fails e and e.message == "You've already asked about that phrase."
+  })
+}
+
+test "a trainee can ask only about their own habit, and can't see or decide requests" {
+  play(() => {
+    coach = coach_with_exercises(2)
+    (asha, ben) = (trainee_with_habit("asha"), joined("ben"))
+    asking = Server.requests.ask("what a shot", "A shot")
+    asha.send(asking)
+    expect ben.send(asking) fails e and e.message.contains("two of your answers")
+    expect asha.send(Server.requests.ask("through the covers", "")) fails e
+      and e.message.contains("two of your answers")
+
+    request = copy coach.send(Server.requests.waiting())[0]
+    expect ben.send(Server.requests.waiting()) fails e and e.kind is :forbidden
+    expect ben.send(Server.requests.decline(request.trainee_id, request.id)) fails e
+      and e.kind is :forbidden
+  })
+}
+
+test "an exemption settles every request for it, even one that's made at the same time" {
+  play(() => {
+    simulate(only: [], () => {
+      coach = coach_with_exercises(2)
+      (asha, ben) = (trainee_with_habit("asha"), trainee_with_habit("ben"))
+      asking = Server.requests.ask("what a shot", "A shot")
+      asha.send(asking)
+      request = copy coach.send(Server.requests.waiting())[0]
+      _ = tasks.map_index(2, i => if i == 0 {
+        ben.post_call(asking)
+      } else {
+        coach.post_call(Server.terms.exempt("what a shot", ""))
+      })
+
+      expect coach.send(Server.requests.waiting()).is_empty()
+      expect coach.send(Server.requests.decline(request.trainee_id, request.id)) fails e
+        and e.message.contains("exempted meanwhile")
+    })
+  })
+}
