@@ -39,6 +39,4 @@ pub fn check_may_answer(user: User) {
   }
 }
 
-pub fn may_remove(user: User, comment: Comment) -> Bool {
-  is_coach(user) and comment.author_id == user.id
-}
+pub fn is_author(user_id: Str, comment: Comment) -> Bool { comment.author_id == user_id }

@@ -59,6 +59,6 @@ fn comments_on(db: State, user: User, reader: Reader, exercise: Int) -> List<Com
     author: account.name_of(db, saved.author_id),
     text: saved.text,
     written_at: saved.written_at,
-    may_remove: access.may_remove(user, saved),
+    may_remove: access.is_coach(user) and access.is_author(user.id, saved),
   })
 }

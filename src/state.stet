@@ -5,7 +5,7 @@ import server/private_rows { Private }
 import server/saved_state
 import server/store
 import ../share/phrases { Phrase }
-import ./records
+import ./changes
 import ./roles { Role }
 import ./rows { Answer, Comment, Exercise, Language, Opening, Term, TermRequest, UserName }
 
@@ -80,110 +80,94 @@ pub State is saved_state.Stored {
   // This runs after every change, whichever mutation, job or sign-up made it. If a rule is broken,
   // nothing is saved. `stet prove` shows that no mutation can break one that's `proved`.
   fn rules(before: State, after: State, edit tx: saved_state.Tx) {
+    // A new table won't compile until it's listed here, as a reminder to give it a rule.
     State {
-      names,
-      languages,
-      exercises,
+      names: _,
+      languages: _,
+      exercises: _,
       last_exercise_number: _,
-      terms,
-      openings,
-      answers,
+      terms: _,
+      openings: _,
+      answers: _,
       comments,
-      requests,
+      requests: _,
     } = after
 
-    is_coach = tx.role >= Role.coach.rank()
+    (user_id, is_coach) = (copy tx.user_id, tx.role >= Role.coach.rank())
+    own = private_rows.read_as(user_id)
 
-    only_own_name = names.all_changes(before.names, (member_id, _, _) => member_id == tx.user_id)
-    tx.guard_rule("only a coach can set someone else's name", only_own_name or is_coach)
+    tx.guard_rule(
+      "only a coach can set someone else's name",
+      is_coach or changes.only_own_name(before, after, user_id),
+    )
+    tx.guard_rule(
+      "nobody can set someone else's language",
+      changes.only_own_language(before, after, user_id),
+    )
+    tx.guard_rule(
+      "a trainee can only add a request of their own",
+      is_coach or changes.only_adds_own_requests(before, after, user_id),
+    )
 
-    only_own_language = languages.all_changes(before.languages, (id, _, _) => id == tx.user_id)
-    tx.guard_rule("nobody can set someone else's language", only_own_language)
+    // The prover can't tell that two walks of a table agree, so this too is only checked as it
+    // runs.
+    tx.guard_rule(
+      "an answer opens with its trainee's worst phrases barred",
+      changes.opens_with_worst_barred(before, after, own),
+    )
 
-    coach_sets_exercises = exercises.all_changes(before.exercises, (_, _, _) => is_coach)
-    kept_exercises = tx.keeps_rule("only a coach can change the exercises", coach_sets_exercises)
+    kept_exercises = tx.keeps_rule(
+      "only a coach can change the exercises",
+      is_coach or changes.same_exercises(before, after),
+    )
     proved require kept_exercises
 
-    used_ones_stay = exercises.all_changes(
-      before.exercises,
-      (number, _, _) => exercises.has(number) or not after.is_in_use(number),
+    kept_used_ones = tx.keeps_rule(
+      "an exercise that's opened or answered is never deleted",
+      changes.used_exercises_stay(before, after),
     )
-    kept_used_ones =
-      tx.keeps_rule("an exercise that's opened or answered is never deleted", used_ones_stay)
     proved require kept_used_ones
 
-    coach_sets_terms = terms.all_changes(before.terms, (_, _, _) => is_coach)
-    kept_terms = tx.keeps_rule("only a coach can change what's exempt", coach_sets_terms)
+    kept_terms = tx.keeps_rule(
+      "only a coach can change what's exempt",
+      is_coach or changes.same_terms(before, after),
+    )
     proved require kept_terms
 
-    // This can look inside the rows of whoever is making the change, and at nobody else's.
-    own = private_rows.read_as(tx.user_id)
-
-    own_openings =
-      openings.all_changes(before.openings, (trainee_id, _, _) => trainee_id == tx.user_id)
-    kept_own_openings =
-      tx.keeps_rule("only a trainee can open or put back their answer", own_openings)
-    proved require kept_own_openings
-
-    list_is_fixed = openings.all_changes(
-      before.openings,
-      (_, old_row, new_row) => old_row is none or new_row is none,
+    kept_own_opening = tx.keeps_rule(
+      "only a trainee can open or put back their answer",
+      changes.only_own_opening(before, after, user_id),
     )
-    kept_list_is_fixed = tx.keeps_rule("an open answer's list never changes", list_is_fixed)
-    proved require kept_list_is_fixed
+    proved require kept_own_opening
 
-    bars_the_worst = openings.all_changes(before.openings, (_, _, new_row) => {
-      stored = new_row else return true
-      stored.read(own) is some(opening) and opening.barred == records.fresh_list(before, own)
-    })
+    kept_lists =
+      tx.keeps_rule("an open answer's list never changes", changes.no_opening_edited(before, after))
+    proved require kept_lists
 
-    // The prover can't tell that two walks of a table agree, so this is only checked as it runs.
-    tx.guard_rule("an answer opens with its trainee's worst phrases barred", bars_the_worst)
+    kept_answers = tx.keeps_rule(
+      "an answer is never changed or removed",
+      changes.answers_are_final(before, after),
+    )
+    proved require kept_answers
 
-    is_final = answers.all_old_rows(before.answers, _ => false)
-    kept_is_final = tx.keeps_rule("an answer is never changed or removed", is_final)
-    proved require kept_is_final
-
-    obeys_its_list = answers.all_changes(before.answers, ((trainee_id, exercise), _, new_row) => {
-      stored = new_row else return true
-      answer = stored.read(own) else return false
-      opening = records.opening(before, own) else return false
-      trainee_id == tx.user_id
-        and exercise == opening.exercise
-        and answer.barred == opening.barred
-        and rows.breaches(answer.text, opening.barred).is_empty()
-        and not openings.has(trainee_id)
-    })
-
-    kept_obeys_its_list = tx.keeps_rule(
+    kept_bars = tx.keeps_rule(
       "a trainee sends only the answer that they opened, with none of its barred phrases",
-      obeys_its_list,
+      changes.answers_obey_their_lists(before, after, own),
     )
-    proved require kept_obeys_its_list
+    proved require kept_bars
 
+    // This is written here since it reads a trainee's rows for a coach, and a helper may not.
     own_comments = comments.all_changes(before.comments, ((trainee_id, _, _), old_row, new_row) => {
       reader = private_rows.read_as(trainee_id)
       is_coach
-        and is_none_or_by(old_row, reader, tx.user_id)
-        and is_none_or_by(new_row, reader, tx.user_id)
+        and changes.is_none_or_by(old_row, reader, user_id)
+        and changes.is_none_or_by(new_row, reader, user_id)
     })
 
-    kept_own_comments = tx.keeps_rule(
+    kept_comments = tx.keeps_rule(
       "a comment is written and removed only by the coach that it names",
       own_comments,
     )
-    proved require kept_own_comments
-
-    coach_decides = is_coach
-      or requests.all_changes(
-        before.requests,
-        ((trainee_id, _), old_row, _) => trainee_id == tx.user_id and old_row is none,
-      )
-    tx.guard_rule("a trainee can only add a request of their own", coach_decides)
+    proved require kept_comments
   }
-}
-
-fn is_none_or_by(row: Private<Comment>?, reader: private_rows.Reader, author_id: Str) -> Bool {
-  stored = row else return true
-  stored.read(reader) is some(comment) and comment.author_id == author_id
 }

@@ -1,0 +1,76 @@
+// The tests behind `State.rules`. Each says whether one change, from `before` to `after`, keeps one
+// rule. A parameter called `own` reads the rows of whoever is making the change.
+import server/private_rows { Private, Reader }
+import ./records
+import ./rows { Comment }
+import ./state { State }
+
+pub fn only_own_name(before: State, after: State, user_id: Str) -> Bool {
+  after.names.all_changes(before.names, (id, _, _) => id == user_id)
+}
+
+pub fn only_own_language(before: State, after: State, user_id: Str) -> Bool {
+  after.languages.all_changes(before.languages, (id, _, _) => id == user_id)
+}
+
+pub fn same_exercises(before: State, after: State) -> Bool {
+  after.exercises.all_changes(before.exercises, (_, _, _) => false)
+}
+
+pub fn used_exercises_stay(before: State, after: State) -> Bool {
+  after.exercises.all_changes(
+    before.exercises,
+    (number, _, _) => after.exercises.has(number) or not after.is_in_use(number),
+  )
+}
+
+pub fn same_terms(before: State, after: State) -> Bool {
+  after.terms.all_changes(before.terms, (_, _, _) => false)
+}
+
+pub fn only_own_opening(before: State, after: State, user_id: Str) -> Bool {
+  after.openings.all_changes(before.openings, (trainee_id, _, _) => trainee_id == user_id)
+}
+
+pub fn no_opening_edited(before: State, after: State) -> Bool {
+  after.openings.all_changes(
+    before.openings,
+    (_, old_row, new_row) => old_row is none or new_row is none,
+  )
+}
+
+pub fn opens_with_worst_barred(before: State, after: State, own: Reader) -> Bool {
+  after.openings.all_changes(before.openings, (_, _, new_row) => {
+    stored = new_row else return true
+    stored.read(own) is some(opening) and opening.barred == records.fresh_list(before, own)
+  })
+}
+
+pub fn answers_are_final(before: State, after: State) -> Bool {
+  after.answers.all_old_rows(before.answers, _ => false)
+}
+
+pub fn answers_obey_their_lists(before: State, after: State, own: Reader) -> Bool {
+  after.answers.all_changes(before.answers, ((trainee_id, exercise), _, new_row) => {
+    stored = new_row else return true
+    answer = stored.read(own) else return false
+    opening = records.opening(before, own) else return false
+    trainee_id == own.owner
+      and exercise == opening.exercise
+      and answer.barred == opening.barred
+      and rows.breaches(answer.text, opening.barred).is_empty()
+      and not after.openings.has(trainee_id)
+  })
+}
+
+pub fn is_none_or_by(row: Private<Comment>?, reader: Reader, author_id: Str) -> Bool {
+  stored = row else return true
+  stored.read(reader) is some(comment) and comment.author_id == author_id
+}
+
+pub fn only_adds_own_requests(before: State, after: State, user_id: Str) -> Bool {
+  after.requests.all_changes(
+    before.requests,
+    ((trainee_id, _), old_row, _) => trainee_id == user_id and old_row is none,
+  )
+}
