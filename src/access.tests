@@ -1,14 +1,16 @@
+import test_tabs
 import server/access_test { Customer }
-import server/scenarios { anonymous }
+import server/scenarios { TestClient, anonymous, becomes_true }
 import server/two_worlds
 import ./account { joined, signed_in }
-import ./answering { answer, opened }
+import ./answering { answer, opened, sending }
 import ./comments { id_of }
 import ./exercises { coach_with_exercises }
 import ./main { play }
 import ./people { invited }
-import ./terms
+import ./progress
 import ./requests
+import ./terms
 
 // This fails if a user can see or change what's another's, or use what's only for staff. It finds
 // each export by itself, and only lets through what's listed here as shared.
@@ -22,12 +24,45 @@ test "each route keeps users apart" with scenarios {
   ])
 }
 
-// The test above lets a `:shared` route send anything. This one plays a scene twice, changing only
-// a secret, and fails if any route then sends an outsider something different. Copy it for each
-// thing that your app hides, such as a private title or a bid.
-test "only staff can tell what a member's email address is" with scenarios {
+// The test above lets a `:shared` route send anything. These play a scene twice, changing only a
+// secret, and fail if any route then sends an outsider something different.
+test "a trainee can't tell what a classmate said, or what's barred for them" with scenarios {
   set_time_limit(5m)
-  two_worlds.run(play, worlds => {
+  two_worlds.run(play_a_course, worlds => {
+    (asha, ben) = (joined("asha"), joined("ben"))
+    answer(asha, 1, "What a shot!")
+    sheet = opened(asha, 2)
+    _ = worlds.secretly_either(
+      owner: asha,
+      outsiders: [ben, anonymous()],
+      () => asha.post_call(sending(sheet, "What a shot!")),
+      () => asha.post_call(sending(sheet, "Over the top!")),
+    )
+
+    _ = opened(asha, 3)
+    _ = asha.post_call(Server.requests.ask("what a shot", "A shot"))
+    snoop(ben)
+  })
+}
+
+test "a trainee can't tell whether a classmate's answer has a comment" with scenarios {
+  set_time_limit(5m)
+  two_worlds.run(play_a_course, worlds => {
+    (coach, asha, ben) = (signed_in("admin"), joined("asha"), joined("ben"))
+    answer(asha, 1, "What a shot!")
+    commenting = Server.comments.add(id_of(asha), 1, "Too short.")
+    _ = worlds.secretly(
+      owner: coach,
+      outsiders: [ben, anonymous()],
+      () => coach.post_call(commenting),
+    )
+    snoop(ben)
+  })
+}
+
+test "only a coach can tell what someone's email address is" with scenarios {
+  set_time_limit(5m)
+  two_worlds.run(play_a_course, worlds => {
     (admin, (bo, _)) = (signed_in("admin"), invited("bo"))
     _ = worlds.secretly_either(
       owner: admin,
@@ -35,6 +70,28 @@ test "only staff can tell what a member's email address is" with scenarios {
       () => admin.post_call(Server.people.invite("Ann", "ann@example.com", :trainee)),
       () => admin.post_call(Server.people.invite("Ann", "amy@example.com", :trainee)),
     )
+
+    snoop(bo)
+  })
+}
+
+// Makes the calls whose arguments two_worlds can't guess.
+fn snoop(outsider: TestClient) {
+  for exercise in 1..=2 { answer(outsider, exercise, "What a shot!") }
+  outsider.send(Server.requests.ask("what a shot", "A shot"))
+  expect outsider.send(Server.terms.exempt("what a shot", "")) fails _
+}
+
+test "a coach who is made a trainee stops seeing the others' work at once"
+    with scenarios, test_tabs {
+  play_a_course(() => {
+    (asha, (kim, kim_id)) = (joined("asha"), invited("kim", :coach))
+    answer(asha, 1, "What a shot!")
+    tab = kim.open_tab("/exercises/1")
+    expect tab.is_visible("What a shot!")
+    signed_in("admin").send(Server.people.set_role(kim_id, :trainee))
+    expect kim.send(Server.progress.of_trainee(id_of(asha))) fails e and e.kind is :not_found
+    expect becomes_true(5s, () => not tab.is_visible("What a shot!"))
   })
 }
 
