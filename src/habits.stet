@@ -32,6 +32,8 @@ fn tally(answers: [Set<Phrase>]) -> Map<Phrase, Habit> {
 // The phrases that the trainee keeps using, worst first. A tie goes to the more recent, since
 // that's the one that's on the tip of their tongue.
 pub fn ranked(answers: [Set<Phrase>]) -> List<Habit> {
+  claim result.all_distinct(habit => habit.phrase)
+
   var found = tally(answers).values().filter(habit => habit.count >= habit_count)
   found.sort_by(habit => (-habit.count, -habit.latest, habit.phrase[..]))
   found
@@ -39,7 +41,7 @@ pub fn ranked(answers: [Set<Phrase>]) -> List<Habit> {
 
 // The phrases to bar from the next answer.
 pub fn worst(answers: [Set<Phrase>], exempt: Set<Phrase>) -> List<Habit> {
-  claim result.size <= 5
+  claim result.size <= 5 and result.all_distinct(habit => habit.phrase)
   claim every habit in result { habit.count == answers_with(answers, habit.phrase) }
 
   // Nobody is barred from a cricket term, or from something that they've only said once.
