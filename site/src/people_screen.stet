@@ -1,4 +1,7 @@
-// The staff's list of accounts. For anyone else the query is refused, and they get the error page.
+// The coaches' list of accounts. For anyone else the query is refused, and they get the error page.
+import avatar { Avatar }
+import icons { Icon }
+import widgets/menus
 import ../../src/account
 import ../../src/people { Person }
 import ../../src/roles { Role }
@@ -9,11 +12,23 @@ view PeopleScreen() at "/people" in Shell {
   live is_admin = await Server.account.is_admin()
 
   <title>"People"</title>
-  <h1>"People"</h1>
-  <ul class="list">
-    for person in @everyone { <PersonRow person={person} is_admin={@is_admin}/> }
-  </ul>
-  <h2>"Invite someone"</h2>
+  <header>
+    <hgroup>
+      <h1>"People"</h1>
+      <p>"Anyone who joins starts as a trainee. A coach can read every trainee's work."</p>
+    </hgroup>
+  </header>
+  <div class="with-aside">
+    <div class="card">
+      <ul class="list">
+        for person in @everyone { <PersonRow person={person} is_admin={@is_admin}/> }
+      </ul>
+    </div>
+    <InviteForm is_admin={@is_admin}/>
+  </div>
+}
+
+view InviteForm(is_admin: Bool) {
   <form
     class="card"
     on.submit={
@@ -21,18 +36,19 @@ view PeopleScreen() at "/people" in Shell {
       form.reset()
     }
   >
+    <h2>"Invite someone"</h2>
     <Field label="Their name" name="name" required autocomplete="off"/>
     <Field label="Their email" name="email" type="email" required autocomplete="off"/>
     <label>
       "Their role"
       <select name="role">
-        for role in Role.all.filter(it => @is_admin or it is :trainee) key role {
+        for role in Role.all.filter(it => is_admin or it is :trainee) key role {
           <option value={role}>{role.name}</option>
         }
       </select>
     </label>
-    if @is_admin {
-      <p class="muted">"An admin can demote or disable any other admin, including you."</p>
+    if is_admin {
+      <small class="muted">"An admin can demote or disable any other admin, including you."</small>
     }
     <button class="primary">"Invite"</button>
   </form>
@@ -40,37 +56,30 @@ view PeopleScreen() at "/people" in Shell {
 
 view PersonRow(person: Person, is_admin: Bool) {
   <li tabindex="-1">
-    <div>
-      "{person.name} ({person.email})"
-      <small>
-        {person.role.name}
-        if person.is_invited { ", invited" }
-      </small>
-    </div>
-    if person.may_change {
-      for role in Role.all.filter(it => is_admin and it != person.role) key role {
-        <button
-          aria-label="Make {person.email} {role.name}"
-          on.click={await Server.people.set_role(person.id, role)}
-        >
-          "Make {role.name}"
-        </button>
-      }
-      verb = if person.is_disabled { "Enable" } else { "Disable" }
-      <button
-        aria-label="{verb} {person.email}"
-        on.click={await Server.people.set_disabled(person.id, not person.is_disabled)}
-      >
-        {verb}
-      </button>
-      if person.is_invited {
-        <button
-          aria-label="Delete {person.email}"
-          on.click={await Server.people.withdraw(person.id)}
-        >
-          "Delete"
-        </button>
-      }
-    }
+    <Avatar name={person.name}/>
+    <div>{person.name} <small>{person.email}</small></div>
+    if person.is_invited { <span class="badge warning">"invited"</span> }
+    if person.is_disabled { <span class="badge danger">"disabled"</span> }
+    <span class="badge" class.primary={person.role is not :trainee}>{person.role.name}</span>
+    if person.may_change { <PersonMenu person={person} is_admin={is_admin}/> }
   </li>
+}
+
+view PersonMenu(person: Person, is_admin: Bool) {
+  <menus.Menu class="ghost icon" aria-label="Change {person.email}">
+    view label() { <Icon name={icons.ellipsis}/> }
+    for role in Role.all.filter(it => is_admin and it != person.role) key role {
+      <menus.MenuItem on.click={await Server.people.set_role(person.id, role)}>
+        "Make {role.name}"
+      </menus.MenuItem>
+    }
+    <menus.MenuItem on.click={await Server.people.set_disabled(person.id, not person.is_disabled)}>
+      if person.is_disabled { "Enable" } else { "Disable" }
+    </menus.MenuItem>
+    if person.is_invited {
+      <menus.MenuItem on.click={await Server.people.withdraw(person.id)}>
+        "Withdraw the invitation"
+      </menus.MenuItem>
+    }
+  </menus.Menu>
 }
