@@ -37,7 +37,8 @@ h2 { font: 700 1.35rem var(--font-heading) }
 .with-aside { display: grid; grid-template-columns: minmax(0, 1fr) 22rem; gap: 1rem; align-items: start }
 .invitation { display: grid; justify-items: center; gap: 0.75rem; padding-block: 2.5rem; text-align: center }
 .invitation p { margin: 0 }
-.list > li { align-items: center }
+.list > li { align-items: center; column-gap: 0.75rem }
+.list > li small { white-space: normal; overflow-wrap: anywhere }
 .list:empty { display: none }
 .phrase { font: 1.1rem var(--font-heading); overflow-wrap: anywhere }
 

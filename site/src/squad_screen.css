@@ -2,3 +2,4 @@
 .trainee { padding-block: 0.35rem }
 .trainee a { font-weight: 600 }
 .trainee small { display: block }
+.search { width: 16rem }

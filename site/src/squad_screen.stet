@@ -35,7 +35,7 @@ view SquadScreen() at "/trainees" in Shell {
         "“Lately” is a trainee's last {trend.spell} answers, compared with the {trend.spell} before."
       </p>
     </hgroup>
-    <data_table.Search table={@table}/>
+    <div class="search"><data_table.Search table={@table}/></div>
   </header>
   <data_table.Table
     table={@table}

@@ -1,2 +1,1 @@
 .requests .row { margin-top: 0.5rem }
-.requests small { overflow-wrap: anywhere }
