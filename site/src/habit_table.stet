@@ -1,6 +1,8 @@
 // A trainee's habits, each with what became of it answer by answer, like a page of a scorebook.
 import extra/data_table
 import ../../src/progress { Habit, Report, Standing, Use }
+import ../../src/terms
+import ./term_requests { AskButton, AskDialog }
 
 table describe(use: Use) -> Str {
   :said   => "Said"
@@ -8,7 +10,8 @@ table describe(use: Use) -> Str {
   :unsaid => "Not said"
 }
 
-pub view HabitTable(report: Report, actions: view(Habit)) {
+pub view HabitTable(report: Report, is_coach: Bool) {
+  var asking_about: Text? = none
   live columns = [
     data_table.column("phrase", "Phrase", cell_class: "wrap"),
     data_table.column("count", "Count"),
@@ -33,11 +36,30 @@ pub view HabitTable(report: Report, actions: view(Habit)) {
         "count" => "{habit.count}"
         "uses" => <Track uses={habit.uses} exercises={report.scores.map(score => score.exercise)}/>
         "standing" => <StandingBadge standing={habit.standing}/>
-        else => actions(habit)
+        else => if is_coach {
+          <ExemptButton habit={habit}/>
+        } else {
+          <AskButton habit={habit} on.ask={@asking_about = habit.phrase}/>
+        }
       }
     }
   </data_table.Table>
   if report.habits.size > 10 { <data_table.Footer table={@table}/> }
+  if @asking_about is some(phrase) {
+    <AskDialog phrase={phrase} on.close={@asking_about = none}/>
+  }
+}
+
+view ExemptButton(habit: Habit) {
+  if habit.standing is not :exempt {
+    <button
+      class="link small"
+      aria-label="Exempt {habit.phrase}"
+      on.click={await Server.terms.exempt(habit.phrase, "")}
+    >
+      "Exempt"
+    </button>
+  }
 }
 
 view Track(uses: [Use], exercises: [Int]) {

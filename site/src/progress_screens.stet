@@ -2,31 +2,21 @@
 import widgets/tabs
 import ../../share/trend
 import ../../src/account
-import ../../src/progress { Habit, Report }
-import ../../src/terms
+import ../../src/progress { Report }
 import ./answer_card { AnswerCard }
 import ./charts { Change, RepeatChart }
 import ./habit_table { HabitTable }
 import ./layout { Shell }
 import ./moment { Ball }
-import ./term_requests { AskButton, AskDialog }
 
 view MyHabits() at "/habits" in Shell {
   live report = await Server.progress.mine()
-  var asking_about: Text? = none
 
   <title>"Your habits"</title>
   <header>
     <hgroup><h1>"Your habits"</h1><p>"Only you and the coaches can see these."</p></hgroup>
   </header>
-  <ReportTabs report={@report} is_coach={false}>
-    view actions(habit) {
-      <AskButton habit={habit} on.ask={@asking_about = habit.phrase}/>
-    }
-  </ReportTabs>
-  if @asking_about is some(phrase) {
-    <AskDialog phrase={phrase} on.close={@asking_about = none}/>
-  }
+  <ReportTabs report={@report} is_coach={false}/>
 }
 
 view TraineeHabits(trainee_id: Text) at "/trainees/{trainee_id}" in Shell {
@@ -42,19 +32,7 @@ view TraineeHabits(trainee_id: Text) at "/trainees/{trainee_id}" in Shell {
       }
     </hgroup>
   </header>
-  <ReportTabs report={@report} is_coach={@is_coach}>
-    view actions(habit) {
-      if @is_coach and habit.standing is not :exempt {
-        <button
-          class="link small"
-          aria-label="Exempt {habit.phrase}"
-          on.click={await Server.terms.exempt(habit.phrase, "")}
-        >
-          "Exempt"
-        </button>
-      }
-    }
-  </ReportTabs>
+  <ReportTabs report={@report} is_coach={@is_coach}/>
 }
 
 table Tab | label: Str {
@@ -62,7 +40,7 @@ table Tab | label: Str {
   answers | "Answers"
 }
 
-view ReportTabs(report: Report, is_coach: Bool, actions: view(Habit)) {
+view ReportTabs(report: Report, is_coach: Bool) {
   var tab = Tab.phrases
 
   if report.answers.is_empty() {
@@ -81,7 +59,7 @@ view ReportTabs(report: Report, is_coach: Bool, actions: view(Habit)) {
   </tabs.Tabs>
   <tabs.Panel id="report" class="stack">
     match @tab {
-      :phrases => <HabitTable report={report} actions={actions}/>
+      :phrases => <HabitTable report={report} is_coach={is_coach}/>
       :answers => <Answers report={report} is_coach={is_coach}/>
     }
   </tabs.Panel>
