@@ -1,6 +1,6 @@
 // The moments that a coach posts for the trainees to describe.
 import calls { Edit, Seen }
-import server/backend { Staff, Tx, User }
+import server/backend { Staff, User }
 import ../share/brief { Brief }
 import ./rows
 import ./state { State }
@@ -22,9 +22,9 @@ export query one(_: User, db: State, number: Int) -> Exercise { find(db, number)
 export query next_number(_: Staff, db: State) -> Int { db.last_exercise_number + 1 }
 
 // Returns the new exercise's number.
-export mutation post(_: Staff, edit db: State, edit tx: Tx, brief: Brief) -> Int {
+export mutation post(_: Staff, edit db: State, brief: Brief) -> Int {
   db.last_exercise_number += 1
-  db.exercises.insert(db.last_exercise_number, rows.Exercise { brief, posted_at: tx.now })
+  db.exercises.insert(db.last_exercise_number, rows.Exercise { brief })
   db.last_exercise_number
 }
 

@@ -18,7 +18,7 @@ pub type Remark = Text
 
 pub type Meaning = Text where it.char_count() <= 200, "Keep the meaning to 200 characters."
 
-pub data Exercise { brief: Brief, posted_at: Moment }
+pub data Exercise { brief: Brief }
 
 pub data Term { meaning: Meaning }
 

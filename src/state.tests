@@ -8,7 +8,7 @@ const coach = Role.coach.rank()
 
 fn sample_exercise() -> Exercise {
   brief = Brief { title: "Cover drive", outcome: :four, situation: "", description: "Four runs." }
-  Exercise { brief, posted_at: Moment.epoch() }
+  Exercise { brief }
 }
 
 const ashas_list: List<Bar> = [Bar { phrase: "what a shot", count: 2 }]
