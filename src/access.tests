@@ -29,7 +29,7 @@ test "each route keeps users apart" with scenarios {
 test "a trainee can't tell what a classmate said, or what's barred for them" with scenarios {
   set_time_limit(5m)
   two_worlds.run(play_a_course, worlds => {
-    (asha, ben) = (joined("asha"), joined("ben"))
+    (asha, ben) = (joined("asha"), invited("ben").0)
     answer(asha, 1, "What a shot!")
     sheet = opened(asha, 2)
     _ = worlds.secretly_either(
@@ -48,7 +48,7 @@ test "a trainee can't tell what a classmate said, or what's barred for them" wit
 test "a trainee can't tell whether a classmate's answer has a comment" with scenarios {
   set_time_limit(5m)
   two_worlds.run(play_a_course, worlds => {
-    (coach, asha, ben) = (signed_in("admin"), joined("asha"), joined("ben"))
+    (coach, asha, ben) = (signed_in("admin"), joined("asha"), invited("ben").0)
     answer(asha, 1, "What a shot!")
     commenting = Server.comments.add(id_of(asha), 1, "Too short.")
     _ = worlds.secretly(

@@ -218,3 +218,30 @@ test "an answer is sent once, whatever the network does" with test_tabs {
     expect not tab.has_text(css("body"), "already answered")
   })
 }
+
+test "a draft is still there after a look at one's habits" with test_tabs {
+  play(() => {
+    _ = coach_with_exercises(3)
+    tab = trainee_with_habit("asha").open_tab("/exercises/3")
+    tab.click("Open my answer")
+    tab.type(script, "Half a thought")
+    tab.click("Ask to exempt it")
+    tab.back()
+    expect tab.value(script) == "Half a thought"
+  })
+}
+
+test "a tab that missed an answer from another device says so, and keeps its words" with test_tabs {
+  play(() => {
+    (_, asha) = (coach_with_exercises(1), joined("asha"))
+    (sheet, tab) = (opened(asha, 1), asha.open_tab("/exercises/1"))
+    tab.type(script, "Too late")
+    tab.set_network(:late_request(2s))
+    tab.click("Go on air")
+    asha.send(sending(sheet, "From the phone"))
+    wait(10s)
+    expect tab.texts(css("blockquote")) == ["From the phone"]
+    expect tab.has_text(css("body"), "You've already answered this exercise.")
+    expect tab.has_text(css("body"), "Too late")
+  })
+}
