@@ -15,8 +15,9 @@ import ./state { State }
 // What became of a phrase in one answer.
 pub type Use = said | barred | unsaid
 
-// Where a phrase stands for the next answer.
-pub type Standing = barred | allowed | exempt
+// Where a phrase stands for the next answer. One that's exempted while an answer is open is still
+// barred from that answer, and so is `exempt_soon`.
+pub type Standing = barred | allowed | exempt_soon | exempt
 
 // Whether the trainee has asked for a phrase to be exempted.
 pub type Request = unasked | waiting | declined
@@ -71,11 +72,11 @@ fn habits_in(db: State, reader: Reader, answers: [Reading]) -> List<Habit> {
   })
 }
 
-// A phrase can be both, if it was exempted after an answer was opened.
 table standing(is_barred: Bool, is_exempt: Bool) -> Standing {
-  true | _    => :barred
-  _    | true => :exempt
-  _    | _    => :allowed
+  true  | false => :barred
+  false | false => :allowed
+  true  | true  => :exempt_soon
+  false | true  => :exempt
 }
 
 table use(is_said: Bool, was_barred: Bool) -> Use {

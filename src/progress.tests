@@ -1,7 +1,7 @@
 import test_tabs { BrowserTab, css }
 import server/scenarios { TestClient }
 import ./account { joined }
-import ./answering { answer }
+import ./answering { answer, opened, trainee_with_habit }
 import ./comments { id_of }
 import ./exercises { coach_with_exercises }
 import ./main { play }
@@ -54,6 +54,18 @@ test "a coach exempts a habit from the scorebook, which keeps its history" with 
     tab.click("Exempt in the air")
     expect tab.texts(css("tbody .badge")) == ["Exempt", "Barred"]
     expect tab.texts(css("dd")) == ["5", "1", "0%"] and marks(tab, 1, "barred") == ["4", "5"]
+  })
+}
+
+test "a phrase that's exempted while an answer is open is shown as exempt after it" with test_tabs {
+  play(() => {
+    coach = coach_with_exercises(3)
+    asha = trainee_with_habit("asha")
+    _ = opened(asha, 3)
+    tab = coach.open_tab("/trainees/{id_of(asha)}")
+    tab.click("Exempt what a shot")
+    expect tab.texts(css("tbody .badge")) == ["Exempt after this answer"]
+    expect not tab.is_visible("Exempt what a shot") and tab.texts(css("dd")) == ["2", "0", "0%"]
   })
 }
 

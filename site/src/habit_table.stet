@@ -51,7 +51,7 @@ pub view HabitTable(report: Report, is_coach: Bool) {
 }
 
 view ExemptButton(habit: Habit) {
-  if habit.standing is not :exempt {
+  if habit.standing is :barred | :allowed {
     <button
       class="link small"
       aria-label="Exempt {habit.phrase}"
@@ -77,6 +77,7 @@ view StandingBadge(standing: Standing) {
   match standing {
     :barred => <span class="badge danger">"Barred"</span>
     :allowed => <span class="badge">"Allowed"</span>
+    :exempt_soon => <span class="badge success">"Exempt after this answer"</span>
     :exempt => <span class="badge success">"Exempt"</span>
   }
 }

@@ -79,7 +79,8 @@ view Figures(report: Report) {
     <dl class="card">
       <div><dt>"Answers"</dt><dd>"{report.answers.size}"</dd></div>
       <div>
-        <dt>"Habits"</dt><dd>"{report.habits.count(habit => habit.standing is not :exempt)}"</dd>
+        <dt>"Habits"</dt>
+        <dd>"{report.habits.count(habit => habit.standing is :barred | :allowed)}"</dd>
       </div>
       if trend.of(report.scores) is some(recent) {
         <div>

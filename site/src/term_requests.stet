@@ -9,7 +9,7 @@ pub view AskButton(habit: Habit, on.ask) {
   match habit.request {
     :waiting => <small class="muted">"Asked"</small>
     :declined => <small class="muted">"Your coach said no"</small>
-    :unasked => if habit.standing is not :exempt {
+    :unasked => if habit.standing is :barred | :allowed {
       <button class="link small" aria-label="Ask to exempt {habit.phrase}" on.click={on.ask()}>
         "Ask to exempt"
       </button>
