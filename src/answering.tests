@@ -165,6 +165,7 @@ test "a barred phrase is marked as it's typed, and holds the answer back" with t
 
     tab.type(script, "Oh, What... a shot!")
     expect tab.is_visible("Find another phrase for “what a shot”.") and tab.is_visible("19 / 1,000")
+    expect tab.texts(css(".underlay mark")) == ["What... a shot"]
     expect tab.count(css(".barred .used")) == 1 and tab.is_disabled("Go on air")
 
     tab.type(script, "Oh, that's glorious!")

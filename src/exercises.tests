@@ -63,12 +63,13 @@ test "a coach posts an exercise, corrects it and deletes it" with scenarios, tes
     tab.type("Title", " ")
     tab.type("What happens", "Middle stump goes.")
     tab.type("Outcome", "wicket")
+    tab.type("Match situation (optional)", "2 to win")
     tab.click("Post")
     expect tab.is_visible("Enter a title of up to 80 characters.")
     tab.type("Title", "Yorkr")
     tab.click("Post")
     expect tab.address() == "/exercises/1" and tab.is_visible("Middle stump goes.")
-    expect tab.texts(css(".ball")) == ["W"]
+    expect tab.texts(css(".ball")) == ["W"] and tab.texts(css(".situation")) == ["2 to win"]
 
     tab.click("Edit")
     tab.type("Title", "Yorker")

@@ -36,6 +36,7 @@ test "a trainee and their coach see the same figures, chart and scorebook" with 
 
       expect tab.texts(css("tbody .phrase")) == ["in the air", "what a shot"]
       expect tab.texts(css("tbody .badge")) == ["Barred", "Barred"]
+      expect tab.texts(css("tbody td:nth-child(2)")) == ["2", "2"]
       expect marks(tab, 1, "said") == ["1", "2"] and marks(tab, 1, "barred") == ["4", "5"]
       expect marks(tab, 1, "unsaid") == ["3"]
       expect marks(tab, 2, "said") == ["1", "3"] and marks(tab, 2, "barred") == ["2", "4", "5"]
@@ -88,5 +89,15 @@ test "another trainee can't tell a classmate's report from one that doesn't exis
     expect ben.send(Server.progress.of_trainee(each(id_of(asha), "nobody"))) fails e
       and e.kind is :not_found
     expect coach.send(Server.progress.of_trainee("nobody")) fails e and e.kind is :not_found
+  })
+}
+
+test "one repeat in ten phrases fills half of the chart, and not all of it" with test_tabs {
+  play(() => {
+    (_, ben) = (coach_with_exercises(2), joined("ben"))
+    answer(ben, 1, "a b c")
+    answer(ben, 2, "a b c d e f g h i j k l")
+    style = ben.open_tab("/habits").attribute(css(".chart li:nth-child(2) .column"), "style")
+    expect style is some(text) and text.contains("70px")
   })
 }

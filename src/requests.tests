@@ -38,6 +38,8 @@ test "declining one trainee's request leaves another's, and can't be asked again
     box = coach.open_tab("/terms")
     expect box.texts(css(".requests small")) == ["ben: A shot", "asha: A shot"]
     box.click("Decline what a shot for asha")
+    coach.send(Server.terms.exempt("leg before wicket", ""))
+    expect becomes_true(5s, () => box.is_visible("leg before wicket"))
     expect box.texts(css(".requests small")) == ["ben: A shot"]
     expect asha.open_tab("/habits").is_visible("Your coach said no")
     expect asha.send(asking) fails e and e.message == "You've already asked about that phrase."

@@ -1,3 +1,4 @@
+import calls { Edit }
 import test_tabs { css }
 import server/scenarios { wait }
 import ./account { joined }
@@ -46,5 +47,18 @@ test "the table starts empty, and is closed to trainees" with test_tabs {
       .open_tab("/trainees")
       .has_text(css("main"), "Nobody has joined yet.")
     expect joined("asha").send(Server.squad.overview()) fails e and e.kind is :forbidden
+  })
+}
+
+test "a coach finds a trainee by their language" with test_tabs {
+  play(() => {
+    (asha, _) = (joined("asha"), joined("ben"))
+    saved = asha.send(Server.account.my_profile())
+    change = Edit.of(saved, account.Profile { ..saved, language: "Kannada" })
+    _ = asha.send(Server.account.change_profile(change))
+    tab = coach_with_exercises(0).open_tab("/trainees")
+    tab.type("Search", "kann")
+    wait(1s)
+    expect tab.texts(css("tbody a")) == ["asha"] and tab.is_visible("Kannada")
   })
 }
