@@ -13,7 +13,7 @@ pub view RepeatChart(scores: [Score]) {
   <ol class="chart" tabindex="0" aria-label="Repeated phrases in each answer">
     for score in scores {
       percent = trend.percent_repeated([score])
-      <li title="Exercise {score.exercise}: {score.repeats} of {score.phrases} phrases repeated">
+      <li data-tip="Exercise {score.exercise}: {score.repeats} of {score.phrases} phrases repeated">
         <span class="percent">"{percent}%"</span>
         <span class="column" style.height="{percent * 140 / @top}px"></span>
         <a href="/exercises/{score.exercise}" aria-label="Exercise {score.exercise}">

@@ -66,7 +66,7 @@ view Track(uses: [Use], exercises: [Int]) {
   <span class="track">
     for i, use in uses key i {
       label = "Exercise {exercises[i]}: {describe(use)}"
-      <span class="use {use.name}" role="img" aria-label={label} title={label}>
+      <span class="use {use.name}" role="img" aria-label={label} data-tip={label}>
         "{exercises[i]}"
       </span>
     }
