@@ -126,8 +126,8 @@ test "an open answer keeps its list through a restart and a day's wait" {
 
 test "of several devices that open or send at once, just one succeeds" {
   play(() => {
+    (_, asha) = (coach_with_exercises(3), joined("asha"))
     simulate(only: [], () => {
-      (_, asha) = (coach_with_exercises(3), joined("asha"))
       opens = tasks.map_index(3, i => asha.post_call(Server.answering.open(i + 1)))
       expect opens.count(reply => reply.status() == 200) == 1
 

@@ -59,10 +59,10 @@ test "only a coach can comment, and only its author can remove a comment" {
 
 test "two coaches comment at once, and both comments are kept" {
   play(() => {
+    (coaches, asha) = ([coach_with_exercises(1), invited("kim", :coach).0], joined("asha"))
+    answer(asha, 1, "Four.")
+    commenting = Server.comments.add(id_of(asha), 1, "More, please.")
     simulate(only: [], () => {
-      (coaches, asha) = ([coach_with_exercises(1), invited("kim", :coach).0], joined("asha"))
-      answer(asha, 1, "Four.")
-      commenting = Server.comments.add(id_of(asha), 1, "More, please.")
       _ = tasks.map_index(2, i => coaches[i].post_call(commenting))
       expect comments_on_first(asha).map(comment => comment.author).sorted() == ["Admin", "kim"]
     })

@@ -65,12 +65,12 @@ test "a trainee can ask only about their own habit, and can't see or decide requ
 
 test "an exemption settles every request for it, even one that's made at the same time" {
   play(() => {
+    coach = coach_with_exercises(2)
+    (asha, ben) = (trainee_with_habit("asha"), trainee_with_habit("ben"))
+    asking = Server.requests.ask("what a shot", "A shot")
+    asha.send(asking)
+    request = copy coach.send(Server.requests.waiting())[0]
     simulate(only: [], () => {
-      coach = coach_with_exercises(2)
-      (asha, ben) = (trainee_with_habit("asha"), trainee_with_habit("ben"))
-      asking = Server.requests.ask("what a shot", "A shot")
-      asha.send(asking)
-      request = copy coach.send(Server.requests.waiting())[0]
       _ = tasks.map_index(2, i => if i == 0 {
         ben.post_call(asking)
       } else {
