@@ -14,7 +14,18 @@ pub fn only_own_language(before: State, after: State, user_id: Str) -> Bool {
 }
 
 pub fn same_exercises(before: State, after: State) -> Bool {
-  after.exercises.all_changes(before.exercises, (_, _, _) => false)
+  after.last_exercise_number == before.last_exercise_number
+    and after.exercises.all_changes(before.exercises, (_, _, _) => false)
+}
+
+// The last number never falls, and a new exercise's is above every one that was given out before.
+pub fn numbers_are_fresh(before: State, after: State) -> Bool {
+  (was_last, is_last) = (before.last_exercise_number, after.last_exercise_number)
+  was_last <= is_last
+    and after.exercises.all_changes(
+      before.exercises,
+      (number, old_row, _) => old_row is not none or was_last < number <= is_last,
+    )
 }
 
 pub fn used_exercises_stay(before: State, after: State) -> Bool {
@@ -61,6 +72,19 @@ pub fn answers_obey_their_lists(before: State, after: State, own: Reader) -> Boo
       and rows.breaches(answer.text, opening.barred).is_empty()
       and not after.openings.has(trainee_id)
   })
+}
+
+pub fn answers_take_next_turn(before: State, after: State, own: Reader) -> Bool {
+  after.answers.all_changes(before.answers, ((trainee_id, _), _, new_row) => {
+    stored = new_row else return true
+    stored.read(own) is some(answer) and answer.turn - 1 == before.answers.count_under(trainee_id)
+  })
+}
+
+// Someone who is made a coach may still put back the answer that they had open.
+pub fn nothing_opened_or_sent(before: State, after: State) -> Bool {
+  after.openings.all_changes(before.openings, (_, _, new_row) => new_row is none)
+    and after.answers.all_changes(before.answers, (_, _, new_row) => new_row is none)
 }
 
 pub fn is_none_or_by(row: Private<Comment>?, reader: Reader, author_id: Str) -> Bool {

@@ -122,6 +122,12 @@ pub State is saved_state.Stored {
     )
     proved require kept_exercises
 
+    kept_numbers = tx.keeps_rule(
+      "an exercise's number is never used again",
+      changes.numbers_are_fresh(before, after),
+    )
+    proved require kept_numbers
+
     kept_used_ones = tx.keeps_rule(
       "an exercise that's opened or answered is never deleted",
       changes.used_exercises_stay(before, after),
@@ -155,6 +161,18 @@ pub State is saved_state.Stored {
       changes.answers_obey_their_lists(before, after, own),
     )
     proved require kept_bars
+
+    kept_turns = tx.keeps_rule(
+      "an answer takes its trainee's next turn",
+      changes.answers_take_next_turn(before, after, own),
+    )
+    proved require kept_turns
+
+    kept_coaches_out = tx.keeps_rule(
+      "a coach doesn't open or send an answer",
+      not is_coach or changes.nothing_opened_or_sent(before, after),
+    )
+    proved require kept_coaches_out
 
     // This is written here since it reads a trainee's rows for a coach, and a helper may not.
     own_comments = comments.all_changes(before.comments, ((trainee_id, _, _), old_row, new_row) => {

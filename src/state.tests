@@ -11,6 +11,11 @@ fn sample_exercise() -> Exercise {
   Exercise { brief }
 }
 
+fn post_exercise(edit db: State) {
+  db.last_exercise_number += 1
+  db.exercises.put(db.last_exercise_number, sample_exercise())
+}
+
 const ashas_list: List<Bar> = [Bar { phrase: "what a shot", count: 2 }]
 
 fn put_opening(edit db: State, trainee_id: Str, exercise: Int, barred: [Bar]) {
@@ -18,8 +23,8 @@ fn put_opening(edit db: State, trainee_id: Str, exercise: Int, barred: [Bar]) {
 }
 
 // Saves an answer with none of the mutation's checks.
-fn put_answer(edit db: State, key: AnswerKey, text: Str, barred: [Bar] = []) {
-  answer = Answer { text, barred, turn: key.1, sent_at: Moment.epoch() }
+fn put_answer(edit db: State, key: AnswerKey, text: Str, barred: [Bar] = [], turn: Int? = none) {
+  answer = Answer { text, barred, turn: turn else key.1, sent_at: Moment.epoch() }
   db.answers.put(key, Private(key.0, answer))
   db.openings.remove(key.0)
 }
@@ -30,10 +35,11 @@ fn put_comment(edit db: State, id: Str, author_id: Str) {
 }
 
 // Asha and Ben have both said "What a shot!" twice. Asha has a comment from Kim, a request, and
-// exercise 3 open.
+// exercise 3 open. Exercise 5 has been deleted.
 fn sample_state() -> State {
   var sample = State {}
-  for number in 1..=4 { sample.exercises.insert(number, sample_exercise()) }
+  for _ in 1..=5 { post_exercise(edit sample) }
+  sample.exercises.remove(5)
   for number in 1..=2 {
     put_answer(edit sample, ("asha", number), "What a shot!")
     put_answer(edit sample, ("ben", number), "What a shot!")
@@ -66,9 +72,16 @@ test "nobody can set someone else's language" {
 }
 
 test "only a coach can change the exercises" {
-  expect is_allowed("kim", coach, db => db.exercises.put(5, sample_exercise()))
-  expect not is_allowed("asha", trainee, db => db.exercises.put(5, sample_exercise()))
+  expect is_allowed("kim", coach, db => post_exercise(edit db))
+  expect not is_allowed("asha", trainee, db => post_exercise(edit db))
   expect not is_allowed("asha", trainee, db => db.exercises.remove(4))
+  expect not is_allowed("asha", trainee, db => { db.last_exercise_number += 1 })
+}
+
+test "an exercise's number is never used again" {
+  expect not is_allowed("kim", coach, db => db.exercises.put(5, sample_exercise()))
+  expect not is_allowed("kim", coach, db => db.exercises.put(6, sample_exercise()))
+  expect not is_allowed("kim", coach, db => { db.last_exercise_number -= 1 })
 }
 
 test "an exercise that's opened or answered is never deleted" {
@@ -118,6 +131,22 @@ test "a trainee sends only the answer that they opened, with none of its barred 
   )
   expect not is_allowed("asha", trainee, db => put_answer(edit db, ("ben", 3), "Four.", ashas_list))
   expect not is_allowed("ben", trainee, db => put_answer(edit db, ("ben", 3), "Four.", ashas_list))
+}
+
+test "an answer takes its trainee's next turn" {
+  turn = each(0..=4)
+  expect (turn == 3) == is_allowed(
+    "asha",
+    trainee,
+    db => put_answer(edit db, ("asha", 3), "Four.", ashas_list, turn),
+  )
+}
+
+test "a coach doesn't open or send an answer, but can put back one from their time as a trainee" {
+  rank = each(coach, Role.admin.rank())
+  expect not is_allowed("kim", rank, db => put_opening(edit db, "kim", 1, []))
+  expect not is_allowed("asha", rank, db => put_answer(edit db, ("asha", 3), "Four.", ashas_list))
+  expect is_allowed("asha", rank, db => db.openings.remove("asha"))
 }
 
 test "a comment is written and removed only by the coach that it names" {
