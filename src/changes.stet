@@ -43,6 +43,14 @@ pub fn only_own_opening(before: State, after: State, user_id: Str) -> Bool {
   after.openings.all_changes(before.openings, (trainee_id, _, _) => trainee_id == user_id)
 }
 
+pub fn opens_unanswered_exercise(before: State, after: State, own: Reader) -> Bool {
+  after.openings.all_changes(before.openings, (trainee_id, _, new_row) => {
+    stored = new_row else return true
+    opening = stored.read(own) else return false
+    after.exercises.has(opening.exercise) and not after.answers.has((trainee_id, opening.exercise))
+  })
+}
+
 pub fn no_opening_edited(before: State, after: State) -> Bool {
   after.openings.all_changes(
     before.openings,
@@ -97,4 +105,19 @@ pub fn only_adds_own_requests(before: State, after: State, user_id: Str) -> Bool
     before.requests,
     ((trainee_id, _), old_row, _) => trainee_id == user_id and old_row is none,
   )
+}
+
+// ## For `State.invariants`
+
+// A Reader goes by a row's owner, and a walk by its key, so privacy needs the two to agree.
+pub fn rows_are_under_their_owners(before: State, after: State) -> Bool {
+  after.openings.all_changes(before.openings, (id, _, row) => is_none_or_for(row, id))
+    and after.answers.all_changes(before.answers, (key, _, row) => is_none_or_for(row, key.0))
+    and after.comments.all_changes(before.comments, (key, _, row) => is_none_or_for(row, key.0))
+    and after.requests.all_changes(before.requests, (key, _, row) => is_none_or_for(row, key.0))
+}
+
+fn is_none_or_for<T>(row: Private<T>?, trainee_id: Str) -> Bool {
+  stored = row else return true
+  stored.owner == trainee_id
 }

@@ -96,18 +96,23 @@ pub State is saved_state.Stored {
     (user_id, is_coach) = (copy tx.user_id, tx.role >= Role.coach.rank())
     own = private_rows.read_as(user_id)
 
-    tx.guard_rule(
+    kept_names = tx.keeps_rule(
       "only a coach can set someone else's name",
       is_coach or changes.only_own_name(before, after, user_id),
     )
-    tx.guard_rule(
+    proved require kept_names
+
+    kept_languages = tx.keeps_rule(
       "nobody can set someone else's language",
       changes.only_own_language(before, after, user_id),
     )
-    tx.guard_rule(
+    proved require kept_languages
+
+    kept_requests = tx.keeps_rule(
       "a trainee can only add a request of their own",
       is_coach or changes.only_adds_own_requests(before, after, user_id),
     )
+    proved require kept_requests
 
     // The prover can't tell that two walks of a table agree, so this too is only checked as it
     // runs.
@@ -145,6 +150,12 @@ pub State is saved_state.Stored {
       changes.only_own_opening(before, after, user_id),
     )
     proved require kept_own_opening
+
+    kept_real_exercises = tx.keeps_rule(
+      "an answer opens only for an exercise that exists, and that its trainee hasn't answered",
+      changes.opens_unanswered_exercise(before, after, own),
+    )
+    proved require kept_real_exercises
 
     kept_lists =
       tx.keeps_rule("an open answer's list never changes", changes.no_opening_edited(before, after))
@@ -187,5 +198,14 @@ pub State is saved_state.Stored {
       own_comments,
     )
     proved require kept_comments
+  }
+
+  // This is proved too, and a release tests it on the rows that it starts with.
+  fn invariants(before: State, after: State, edit checks: saved_state.Checks) {
+    kept_owners = checks.keeps_rule(
+      "a private row belongs to the trainee whose id its key begins with",
+      changes.rows_are_under_their_owners(before, after),
+    )
+    proved require kept_owners
   }
 }

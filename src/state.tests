@@ -100,6 +100,11 @@ test "only a trainee can open or put back their answer" {
   expect not is_allowed("asha", trainee, db => put_opening(edit db, "ben", 3, ashas_list))
 }
 
+test "an answer opens only for an exercise that exists, and that its trainee hasn't answered" {
+  expect is_allowed("ben", trainee, db => put_opening(edit db, "ben", 4, ashas_list))
+  expect not is_allowed("ben", trainee, db => put_opening(edit db, "ben", each(2, 5), ashas_list))
+}
+
 test "an open answer's list never changes" {
   expect not is_allowed("asha", trainee, db => put_opening(edit db, "asha", 3, []))
   expect not is_allowed("asha", trainee, db => put_opening(edit db, "asha", 4, ashas_list))
@@ -170,4 +175,38 @@ test "a trainee can only add a request of their own" {
   expect is_allowed("kim", coach, db => db.requests.remove(("asha", "first")))
   expect not is_allowed("ben", trainee, db => put_request(edit db, "asha", "second"))
   expect not is_allowed("asha", trainee, db => db.requests.remove(("asha", "first")))
+}
+
+type PrivateTable = openings | answers | comments | requests
+
+// Saves a row in Ben's name, under a key that begins with `trainee_id`.
+fn put_bens_row(edit db: State, within: PrivateTable, trainee_id: Str) {
+  now = Moment.epoch()
+  match within {
+    :openings => db.openings.put(trainee_id, Private("ben", Opening { exercise: 1, barred: [] }))
+    :answers => {
+      answer = Answer { text: "Four.", barred: [], turn: 1, sent_at: now }
+      db.answers.put((trainee_id, 1), Private("ben", answer))
+    }
+    :comments => {
+      comment = Comment { author_id: "kim", text: "Good.", written_at: now }
+      db.comments.put((trainee_id, 1, "first"), Private("ben", comment))
+    }
+    :requests => {
+      request = TermRequest { phrase: "what a shot", meaning: "" }
+      db.requests.put((trainee_id, "first"), Private("ben", request))
+    }
+  }
+}
+
+test "a private row belongs to the trainee whose id its key begins with" {
+  (before, trainee_id) = (State {}, each("asha", "ben"))
+  var after = copy before
+  put_bens_row(edit after, each(PrivateTable.all), trainee_id)
+  expect changes.rows_are_under_their_owners(before, after) == (trainee_id == "ben")
+}
+
+test "a coach can't file a request under another trainee" {
+  expect is_allowed("kim", coach, db => put_bens_row(edit db, :requests, "ben"))
+  expect not is_allowed("kim", coach, db => put_bens_row(edit db, :requests, "asha"))
 }
