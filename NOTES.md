@@ -34,7 +34,7 @@ The rules:
 ## Other rules that a user would notice
 
 - Punctuation is dropped and doesn't split a word, so "mid-wicket" is "midwicket", and a phrase can run across a full stop. Symbols, emoji and invisible characters are dropped too. A line break is a space.
-- Accents and vowel signs matter, but not how the keyboard encoded them.
+- Accents and vowel signs matter, but not how the keyboard encoded them. The one exception is the dot on an i: Turkish pairs I with ı and İ with i, so all four are one letter, and a list shows it as i.
 - Of phrases with the same count, the one that was used most recently is barred first, and then they go in the order of their characters.
 - Phrases may overlap, so a repeated run of five words can take three places on a list.
 - Exercises can be answered in any order, and have no deadline.

@@ -18,6 +18,19 @@ fn is_ignored(character: Char) -> Bool {
     or unicode.category(character) is :control | :enclosing_mark
 }
 
+// Drops a word's capitals. I is the capital of i in English but of ı in Turkish, where i has İ. A
+// text doesn't say which language it's in, so all four have to be one letter.
+fn plain_form(letters: Str) -> Text {
+  var key = unicode.name_key(letters)
+  if not key.contains("ı") and not key.contains(folded_dotted_i) { return key }
+  key = key.replace("ı", "i")
+  while key.contains(folded_dotted_i) { key = key.replace(folded_dotted_i, "i") }
+  unicode.nfc(key)
+}
+
+// What `name_key` makes of İ.
+const folded_dotted_i = "i\u{307}"
+
 // Splits the text at its spaces, and drops the capitals and the punctuation. Punctuation that
 // stands alone, such as a dash, isn't a word.
 pub fn words(text: Str) -> List<Word> {
@@ -26,9 +39,7 @@ pub fn words(text: Str) -> List<Word> {
   // The space at the end finishes the last word.
   for (offset, character) in unicode.char_indices("{text} ") {
     if character.is_space() {
-      if not letters.is_empty() {
-        found.push(Word { plain: unicode.name_key(letters), start, end })
-      }
+      if not letters.is_empty() { found.push(Word { plain: plain_form(letters), start, end }) }
 
       letters.clear()
     } else if not is_ignored(character) {

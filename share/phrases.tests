@@ -38,6 +38,11 @@ test "other scripts keep their vowel signs, and lose their own punctuation" {
   expect listed("¡QUÉ GRAN GOLPE!") == ["qué gran golpe"]
 }
 
+test "Turkish capitals make no difference either" {
+  expect listed(each("İyi bir atış", "İYİ BİR ATIŞ", "iyi bir atış", "I\u{307}yi bir atış"))
+    == ["iyi bir atiş"]
+}
+
 test "an accent matters, but not how it was typed" {
   expect listed("que\u{301} gran golpe") == listed("qu\u{e9} gran golpe")
   expect listed("que gran golpe") != listed("qué gran golpe")
@@ -61,5 +66,87 @@ test "each saying is at the place that it gives" (text: Text) {
   padded = "one {text} two three"
   for saying in sayings(padded) {
     expect listed(padded[saying.start..saying.end]) == [saying.phrase]
+  }
+}
+
+// ## Every character there is
+
+fn every_character() -> List<Char> {
+  List.filled_by(0x11_0000, code => code).filter_map(code => Char.of(code))
+}
+
+// Puts the text at the start, in the middle and at the end of a word, since a sigma's case depends
+// on that.
+fn within_words(text: Str) -> Text { "{text}a a{text}a a{text}" }
+
+test "no letter's capital makes a difference, in any script" {
+  var differing = ""
+  for character in every_character() {
+    if not unicode.is_upper(character)
+        and not unicode.is_lower(character)
+        and unicode.lower_char(character) == character {
+      continue
+    }
+
+    text = within_words("{character}")
+    titled = within_words("{unicode.title_char(character)}")
+    for recased in [unicode.upper(text), unicode.lower(text), unicode.lower_simple(text), titled] {
+      if listed(recased) != listed(text) { differing.push_char(character) }
+    }
+  }
+
+  expect differing == ""
+}
+
+// This goes by Unicode's categories, and not by `is_ignored`.
+test "every punctuation mark and symbol is dropped, and every letter, vowel sign and digit is kept" {
+  var wrongly_read = ""
+  for character in every_character() {
+    said = words("a{character}b").map(word => word.plain)
+    is_right = if character.is_space() {
+      said == ["a", "b"]
+    } else if unicode.is_default_ignorable(character) {
+      said == ["ab"]
+    } else {
+      match unicode.category(character).label {
+        "Cc" | "Me" => said == ["ab"]
+        label if label[0] is 'P' | 'S' => said == ["ab"]
+        else => said is [word] and word != "ab"
+      }
+    }
+
+    if not is_right { wrongly_read.push_char(character) }
+  }
+
+  expect wrongly_read == ""
+}
+
+// Random text seldom has letters and marks that combine, so this builds words from the ones that
+// fold or compose unusually.
+const awkward: [Str] = [
+  "i",
+  "I",
+  "ı",
+  "İ",
+  "ß",
+  "Σ",
+  "ﬁ",
+  "ᾳ",
+  "\u{301}",
+  "\u{307}",
+  "\u{323}",
+  "-",
+]
+
+test "a word of awkward letters reads back as itself, however it was encoded" {
+  for first in awkward {
+    for second in awkward {
+      for third in awkward {
+        text = "one {first}{second}{third}x two"
+        found = listed(text)
+        expect listed(found[0]) == found
+        expect listed(unicode.nfd(text)) == found and listed(unicode.nfc(text)) == found
+      }
+    }
   }
 }
