@@ -1,12 +1,15 @@
 // Finds the three-word phrases in a piece of commentary, in any language that's written with
 // spaces. The server checks answers with this and the page marks them with it, so the two agree.
+part proofs/phrases
+
 import unicode
 
 // Three words in their plain form, with one space between them.
 pub type Phrase = Text
 
-// A word in its plain form, and the bytes of the text that it was read from.
-pub data Word { plain: Text, start: Size, end: Size }
+// A word in its plain form, and the bytes of the text that it was read from. `letters` is the word
+// with its capitals.
+pub data Word { plain: Text, start: Size, end: Size, letters: ProofOnly<Text> }
 
 // One place where a phrase is said.
 pub data Saying { phrase: Phrase, start: Size, end: Size }
@@ -31,15 +34,48 @@ fn plain_form(letters: Str) -> Text {
 // What `name_key` makes of İ.
 const folded_dotted_i = "i\u{307}"
 
+// The brief's definition of a text's words, as lists of code points: take out the punctuation, and
+// split what's left at its spaces.
+spec fn spellings(text: [u8]) -> List<List<Int>> {
+  utf8_chars(text).filter(is_kept).split_where(is_gap).filter(part => part.size > 0)
+}
+
+spec fn spelled(found: [Word]) -> List<List<Int>> { found.map(word => utf8_chars(word.letters)) }
+
+spec fn is_gap(code: Int) -> Bool { Char.of(code) is some(character) and character.is_space() }
+
+spec fn is_kept(code: Int) -> Bool {
+  is_gap(code) or (Char.of(code) is some(character) and not is_ignored(character))
+}
+
 // Splits the text at its spaces, and drops the capitals and the punctuation. Punctuation that
 // stands alone, such as a dash, isn't a word.
 pub fn words(text: Str) -> List<Word> {
-  var found = List<Word>(), letters = "", start: Size = 0, end: Size = 0
+  claim spelled(result) == spellings(text)
+  claim every word in result { word.plain == plain_form(word.letters) }
+
+  var found = List<Word>(), letters = "", start: Size = 0, end: Size = 0, offset: Size = 0
+  spec var done = List<Int>()
 
   // The space at the end finishes the last word.
-  for (offset, character) in unicode.char_indices("{text} ") {
+  padded = "{text} "
+  for character in padded.chars {
+    invariant utf8_chars(padded) == done + utf8_chars(_rest)
+    invariant every word in found { word.plain == plain_form(word.letters) }
+    invariant has_read(done, spelled(found), utf8_chars(letters))
+
+    spec code = Int(character)
+    proof read_one_more(done, spelled(found), utf8_chars(letters), code)
+    prove is_gap(code) == character.is_space()
+    prove is_kept(code) == (character.is_space() or not is_ignored(character))
+    prove letters.is_empty() == (utf8_chars(letters).size == 0)
+    proof utf8_push(letters, code)
+    spec done = done + [code]
+
     if character.is_space() {
-      if not letters.is_empty() { found.push(Word { plain: plain_form(letters), start, end }) }
+      if not letters.is_empty() {
+        found.push(Word { plain: plain_form(letters), start, end, letters: proof_only(letters) })
+      }
 
       letters.clear()
     } else if not is_ignored(character) {
@@ -47,13 +83,22 @@ pub fn words(text: Str) -> List<Word> {
       letters.push_char(character)
       end = offset + character.utf8_size()
     }
+
+    offset += character.utf8_size()
   }
+
+  prove done == utf8_chars(text) + [32]
+  proof read_to_the_end(utf8_chars(text), spelled(found), utf8_chars(letters))
 
   found
 }
 
 // Every run of three words, in the order that they're said.
 pub fn sayings(text: Str) -> List<Saying> {
+  spec plain = words(text).map(word => word.plain)
+  claim result.size == max(0, plain.size - 2)
+  claim every i, saying in result { saying.phrase == "{plain[i]} {plain[i + 1]} {plain[i + 2]}" }
+
   said = words(text)
   var found = List<Saying>()
   for last in 2..said.size {
@@ -66,7 +111,13 @@ pub fn sayings(text: Str) -> List<Saying> {
 }
 
 // Each phrase is here once, however often it's said.
-pub fn phrases_in(text: Str) -> Set<Phrase> { Set.of(sayings(text).map(saying => saying.phrase)) }
+pub fn phrases_in(text: Str) -> Set<Phrase> {
+  claim every phrase: Phrase {
+    result.has(phrase) == sayings(text).any(saying => saying.phrase == phrase)
+  }
+
+  Set.of(sayings(text).map(saying => saying.phrase))
+}
 
 // Returns those of `wanted` that the text has in it.
 pub fn found_in(text: Str, wanted: [Phrase]) -> List<Phrase> {
@@ -78,3 +129,25 @@ pub fn found_in(text: Str, wanted: [Phrase]) -> List<Phrase> {
 }
 
 pub fn quoted(several: [Phrase]) -> Text { several.map(phrase => "“{phrase}”").join(", ") }
+
+// Putting in a punctuation mark, or taking one out, anywhere in any text, changes none of its
+// phrases.
+pub proof fn punctuation_is_ignored(marked: Str, bare: Str, head: Str, mark: Char, tail: Str) {
+  require marked == "{head}{mark}{tail}", bare == "{head}{tail}"
+  require unicode.is_punctuation_or_symbol(mark) and not mark.is_space()
+  require fits_in_memory(marked), fits_in_memory(bare)
+  claim every phrase: Phrase {
+    phrases_in(marked).has(phrase) == phrases_in(bare).has(phrase)
+  }
+
+  utf8_push(head, Int(mark))
+  utf8_chars_join("{head}{mark}", tail)
+  utf8_chars_join(head, tail)
+  prove spellings(marked) == spellings(bare)
+  same_spellings_same_phrases(marked, bare)
+}
+
+// A proof knows nothing about a call that runs out of memory.
+spec fn fits_in_memory(text: Str) -> Bool {
+  words(text) returns _ and sayings(text) returns _ and phrases_in(text) returns _
+}
