@@ -1,8 +1,9 @@
 // The tests behind `State.rules`. Each says whether one change, from `before` to `after`, keeps one
 // rule. A parameter called `own` reads the rows of whoever is making the change.
 import server/private_rows { Private, Reader }
+import ./fair_list
 import ./records
-import ./rows { Comment }
+import ./rows { Bar, Comment }
 import ./state { State }
 
 pub fn only_own_name(before: State, after: State, user_id: Str) -> Bool {
@@ -61,8 +62,15 @@ pub fn no_opening_edited(before: State, after: State) -> Bool {
 pub fn opens_with_worst_barred(before: State, after: State, own: Reader) -> Bool {
   after.openings.all_changes(before.openings, (_, _, new_row) => {
     stored = new_row else return true
-    stored.read(own) is some(opening) and opening.barred == records.fresh_list(before, own)
+    stored.read(own) is some(opening) and is_current_list(opening.barred, before, own)
   })
+}
+
+// `open` calls `fresh_list` too, so a slip there would pass this test. It wouldn't pass the claim.
+fn is_current_list(barred: [Bar], db: State, own: Reader) -> Bool {
+  claim if result { fair_list.is_fair(barred, db, own) }
+
+  barred == records.fresh_list(db, own)
 }
 
 pub fn answers_are_final(before: State, after: State) -> Bool {

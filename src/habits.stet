@@ -12,7 +12,7 @@ spec fn answers_with(answers: [Set<Phrase>], phrase: Phrase) -> Int {
 }
 
 // The position of the last answer that has the phrase.
-spec fn last_with(answers: [Set<Phrase>], phrase: Phrase) -> Int {
+pub spec fn last_with(answers: [Set<Phrase>], phrase: Phrase) -> Int {
   answers.find_last_where(answer => answer.has(phrase)) else -1
 }
 

@@ -1,10 +1,14 @@
 // Reads one trainee's private rows. Each of these takes a Reader, which says whose rows they are
 // and shows that src/access.stet has let the caller see them.
+part proofs/records
+
 import server/private_rows { Private, Reader }
 import ../share/phrases { Phrase, phrases_in }
+import ./fair_list
 import ./habits
 import ./rows { Answer, Bar, Comment, Opening, TermRequest }
 import ./state { State }
+import ./walks
 
 pub fn unlocked<T: Copy>(stored: Private<T>, reader: Reader) -> T {
   stored.read(reader) else panic("a private row is saved under its owner's id")
@@ -16,18 +20,45 @@ pub fn opening(db: State, reader: Reader) -> Opening? {
 
 pub data Sent { exercise: Int, answer: Answer }
 
+spec fn saved_answers(db: State, reader: Reader) -> List<Sent> {
+  walks.entries_under(db.answers, reader.owner)
+    .map(((key, stored)) => Sent { exercise: key.1, answer: unlocked(stored, reader) })
+}
+
 // In the order that they were sent.
 pub fn answers(db: State, reader: Reader) -> List<Sent> {
-  var sent = db.answers.all()
-    .under(reader.owner)
-    .map(row => Sent { exercise: row.key().1, answer: unlocked(row.value(), reader) })
+  claim is_permutation(result, saved_answers(db, reader))
+  claim every (_, stored) in walks.entries_under(db.answers, reader.owner) {
+    stored.owner == reader.owner
+  }
+
+  claim every i in 1..result.size { result[i - 1].answer.turn <= result[i].answer.turn }
+
+  var sent = walks.rows_under(db.answers, reader.owner)
+    .map(((key, stored)) => Sent { exercise: key.1, answer: unlocked(stored, reader) })
   sent.sort_by(it => it.answer.turn)
   sent
 }
 
 // The phrases in each answer, in that same order.
 pub fn said(db: State, reader: Reader) -> List<Set<Phrase>> {
-  answers(db, reader).map(sent => phrases_in(sent.answer.text))
+  claim every phrase: Phrase {
+    result.count(answer => answer.has(phrase)) == fair_list.times_said(db, reader, phrase)
+  }
+
+  claim every one: Phrase {
+    every other: Phrase {
+      if habits.last_with(result, one) >= habits.last_with(result, other) {
+        fair_list.is_as_recent(db, reader, one, other)
+      }
+    }
+  }
+
+  history = answers(db, reader)
+  found = history.map(sent => phrases_in(sent.answer.text))
+  proof counts_agree(db, reader, history, found)
+  proof orders_agree(db, reader, history, found)
+  found
 }
 
 pub fn request_for(db: State, reader: Reader, phrase: Phrase) -> TermRequest? {
@@ -44,6 +75,8 @@ pub fn comments(db: State, reader: Reader, exercise: Int) -> List<(Text, Comment
 
 // The list that the trainee would get if they opened an answer now.
 pub fn fresh_list(db: State, reader: Reader) -> List<Bar> {
+  claim fair_list.is_fair(result, db, reader)
+
   habits.worst(said(db, reader), db.exempt_phrases())
     .map(habit => Bar { phrase: habit.phrase, count: habit.count })
 }

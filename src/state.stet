@@ -58,7 +58,11 @@ pub fn State.is_in_use(self, exercise: Int) -> Bool {
     or @answers.count_by(it => it.exercise, exercise) > 0
 }
 
-pub fn State.exempt_phrases(self) -> Set<Phrase> { Set.of(@terms.all().keys()) }
+pub fn State.exempt_phrases(self) -> Set<Phrase> {
+  claim every phrase: Phrase { result.has(phrase) == (@terms.row(phrase) is not none) }
+
+  Set.of(@terms.all().keys())
+}
 
 pub const database = saved_state.Database<State>.new()
 
@@ -114,12 +118,11 @@ pub State is saved_state.Stored {
     )
     proved require kept_requests
 
-    // The prover can't tell that two walks of a table agree, so this too is only checked as it
-    // runs.
-    tx.guard_rule(
+    kept_worst = tx.keeps_rule(
       "an answer opens with its trainee's worst phrases barred",
       changes.opens_with_worst_barred(before, after, own),
     )
+    proved require kept_worst
 
     kept_exercises = tx.keeps_rule(
       "only a coach can change the exercises",
