@@ -6,7 +6,7 @@ import ../share/phrases
 import ./access
 import ./exercises
 import ./records
-import ./rows { Answer, Bar, Commentary }
+import ./rows { Answer, Bar, Commentary, Opening }
 import ./state { State }
 
 // An open answer as the trainee sees it. The page passes it back, so that an answer is never
@@ -26,6 +26,13 @@ fn sheet_of(db: State, user: User) -> Sheet? {
 
 // Opening the same answer again, as from a second tab, leaves its list as it was.
 export mutation open(user: User, edit db: State, exercise: Int) {
+  spec was_open = saved_opening(old db, user)
+  claim succeeds
+    == (may_answer(old db, user, exercise)
+      and (old db).exercises.row(exercise) is not none
+      and (was_open is none or was_open?.exercise == exercise))
+  claim if succeeds { saved_opening(db, user)?.exercise == exercise }
+
   access.check_may_answer(user)
   _ = exercises.find(db, exercise)
   check_unanswered(db, user, exercise)
@@ -37,7 +44,7 @@ export mutation open(user: User, edit db: State, exercise: Int) {
   }
 
   barred = records.fresh_list(db, access.own_reader(user))
-  db.openings.insert(user.id, Private(user.id, rows.Opening { exercise, barred }))
+  db.openings.insert(user.id, Private(user.id, Opening { exercise, barred }))
 }
 
 export mutation put_back(user: User, edit db: State, exercise: Int) {
@@ -45,6 +52,16 @@ export mutation put_back(user: User, edit db: State, exercise: Int) {
 }
 
 export mutation send(user: User, edit db: State, edit tx: Tx, seen: Seen<Sheet>, text: Commentary) {
+  // The rules would all hold if every answer were refused, so this claims exactly when one passes.
+  spec shown = seen.value
+  claim succeeds
+    == (may_answer(old db, user, shown.exercise)
+      and saved_opening(old db, user) is some(opening)
+      and opening.exercise == shown.exercise
+      and opening.barred == shown.barred
+      and every bar in shown.barred { not phrases.phrases_in(text).has(bar.phrase) })
+  claim if succeeds { saved_answer(db, user, shown.exercise)?.text == text }
+
   access.check_may_answer(user)
   exercise = seen.value.exercise
   check_unanswered(db, user, exercise)
@@ -72,7 +89,6 @@ fn check_unanswered(db: State, user: User, exercise: Int) {
   }
 }
 
-// The rules would all hold if every answer were refused, so this claims exactly when one passes.
 fn check_avoids(text: Str, barred: [Bar]) {
   claim succeeds == rows.breaches(text, barred).is_empty()
 
@@ -82,4 +98,20 @@ fn check_avoids(text: Str, barred: [Bar]) {
     "Barred from this answer: {phrases.quoted(used)}. Find another phrase.",
     field: "text",
   )
+}
+
+// ## What the claims are judged by
+
+spec fn may_answer(db: State, user: User, exercise: Int) -> Bool {
+  user.role < 1 and db.answers.row((user.id, exercise)) is none
+}
+
+spec fn saved_opening(db: State, user: User) -> Opening? {
+  stored = db.openings.row(user.id) else return none
+  stored.read(private_rows.read_as(user.id))
+}
+
+spec fn saved_answer(db: State, user: User, exercise: Int) -> Answer? {
+  stored = db.answers.row((user.id, exercise)) else return none
+  stored.read(private_rows.read_as(user.id))
 }
