@@ -6,6 +6,7 @@ import ./account
 import ./exercises { Exercise }
 import ./records
 import ./state { AnswerKey, State }
+import ./walks
 
 pub type Home = trainee(TraineeHome) | coach(CoachHome)
 
@@ -34,12 +35,12 @@ fn trainee_home(db: State, user: User) -> TraineeHome {
   TraineeHome { assignments: assignments(db, reader), latest_feedback: latest_feedback(db, reader) }
 }
 
-fn assignments(db: State, reader: Reader) -> List<Assignment> {
+pub fn assignments(db: State, reader: Reader) -> List<Assignment> {
   opened = records.opening(db, reader)?.exercise
   exercises.all(db).map(exercise => {
     key: AnswerKey = (reader.owner, exercise.number)
     stage: Stage = if db.answers.has(key) {
-      :sent(db.comments.count_under(key))
+      :sent(records.comments(db, reader, exercise.number).size)
     } else if opened == exercise.number {
       :open
     } else {
@@ -50,21 +51,23 @@ fn assignments(db: State, reader: Reader) -> List<Assignment> {
   })
 }
 
-fn latest_feedback(db: State, reader: Reader) -> List<Feedback> {
-  var found = List<Feedback>()
-  for (_, exercise) in db.answers.all().under(reader.owner).keys() {
-    for (id, comment) in records.comments(db, reader, exercise) {
-      author = account.name_of(db, comment.author_id)
-      found.push(Feedback {
-        id,
-        exercise,
-        author,
-        text: comment.text,
-        written_at: comment.written_at,
-      })
-    }
-  }
+pub fn latest_feedback(db: State, reader: Reader) -> List<Feedback> {
+  answered = walks.rows_under(db.answers, reader.owner).map(((key, _)) => key.1)
+  newest(answered.map(exercise => feedback_on(db, reader, exercise)))
+}
 
+fn feedback_on(db: State, reader: Reader, exercise: Int) -> List<Feedback> {
+  records.comments(db, reader, exercise).map(((id, comment)) => Feedback {
+    id,
+    exercise,
+    author: account.name_of(db, comment.author_id),
+    text: comment.text,
+    written_at: comment.written_at,
+  })
+}
+
+fn newest(by_answer: [List<Feedback>]) -> List<Feedback> {
+  var found = by_answer.flat_map(feedback => feedback)
   found.sort_by(feedback => feedback.written_at)
   found.reverse()
   found.truncate(feedback_shown)

@@ -9,7 +9,7 @@ import ./account { Profile }
 import ./habits
 import ./reading { Reading }
 import ./records
-import ./rows
+import ./rows { Bar, TermRequest }
 import ./state { State }
 
 // What became of a phrase in one answer.
@@ -43,7 +43,13 @@ export query of_trainee(user: User, db: State, trainee_id: Text) -> Report {
 fn report(db: State, user: User, reader: Reader) -> Report {
   trainee = account.profile_of(db, reader.owner)
   answers = reading.readings(db, user, reader)
-  Report { trainee, answers, scores: answers.map(score), habits: habits_in(db, reader, answers) }
+  found = habits_in(
+    answers,
+    records.next_barred(db, reader),
+    db.exempt_phrases(),
+    records.requests(db, reader),
+  )
+  Report { trainee, answers, scores: answers.map(score), habits: found }
 }
 
 pub fn score(answer: Reading) -> Score {
@@ -54,14 +60,18 @@ pub fn score(answer: Reading) -> Score {
   }
 }
 
-fn habits_in(db: State, reader: Reader, answers: [Reading]) -> List<Habit> {
+fn habits_in(
+  answers: [Reading],
+  barred: [Bar],
+  exempt: Set<Phrase>,
+  requests: [TermRequest],
+) -> List<Habit> {
   said = answers.map(answer => phrases_in(answer.text))
-  barred = records.next_barred(db, reader)
   habits.ranked(said).map((habits.Habit { phrase, count, .. }) => Habit {
     phrase,
     count,
-    standing: standing(is_barred: rows.bars(barred, phrase), is_exempt: db.terms.has(phrase)),
-    request: match records.request_for(db, reader, phrase) {
+    standing: standing(is_barred: rows.bars(barred, phrase), is_exempt: exempt.has(phrase)),
+    request: match requests.first_where(asked => asked.phrase == phrase) {
       some(asked) => if asked.is_declined { :declined } else { :waiting }
       none => :unasked
     },

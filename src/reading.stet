@@ -6,7 +6,7 @@ import ./access
 import ./account
 import ./exercises { Exercise }
 import ./habits
-import ./records
+import ./records { Sent }
 import ./rows { Bar }
 import ./state { State }
 
@@ -23,37 +23,61 @@ pub data Reading {
   repeats: List<Phrase>,
   phrase_count: Int,
   comments: List<Comment>,
-}
+} where repeats.size <= phrase_count
 
 // A coach gets everyone's answers, oldest first, and a trainee gets just their own.
 export query answers_to(user: User, db: State, exercise: Int) -> List<Reading> {
-  access.readers_of_answers_to(db, user, exercise)
-    .flat_map(reader => readings(db, user, reader).filter(it => it.exercise.number == exercise))
+  readers = access.readers_of_answers_to(db, user, exercise)
+  only_to(exercise, readers.map(reader => readings(db, user, reader)))
+}
+
+fn only_to(exercise: Int, by_trainee: [List<Reading>]) -> List<Reading> {
+  by_trainee
+    .flat_map(answers => answers.filter(it => it.exercise.number == exercise))
     .sorted_by(reading => reading.sent_at)
 }
 
 // One trainee's answers, in the order that they were sent.
 pub fn readings(db: State, user: User, reader: Reader) -> List<Reading> {
   history = records.answers(db, reader)
+  readings_of(
+    trainee_id: reader.owner,
+    trainee_name: account.name_of(db, reader.owner),
+    history: history,
+    answered: history.map(sent => exercises.find(db, sent.exercise)),
+    threads: history.map(sent => comments_on(db, user, reader, sent.exercise)),
+    exempt: db.exempt_phrases(),
+  )
+}
+
+// `answered` and `threads` have each answer's exercise and its comments.
+fn readings_of(
+  trainee_id: Str,
+  trainee_name: Str,
+  history: [Sent],
+  answered: [Exercise],
+  threads: [List<Comment>],
+  exempt: Set<Phrase>,
+) -> List<Reading> {
   said = history.map(sent => phrases_in(sent.answer.text))
-  repeats = habits.repeats(said, db.exempt_phrases())
+  repeats = habits.repeats(said, exempt)
   List.filled_by(history.size, i => {
-    records.Sent { exercise, answer } = history[i]
+    answer = history[i].answer
     Reading {
-      trainee_id: reader.owner,
-      trainee_name: account.name_of(db, reader.owner),
-      exercise: exercises.find(db, exercise),
+      trainee_id,
+      trainee_name,
+      exercise: answered[i],
       text: answer.text,
       sent_at: answer.sent_at,
       barred: answer.barred,
       repeats: repeats[i],
       phrase_count: said[i].size,
-      comments: comments_on(db, user, reader, exercise),
+      comments: threads[i],
     }
   })
 }
 
-fn comments_on(db: State, user: User, reader: Reader, exercise: Int) -> List<Comment> {
+pub fn comments_on(db: State, user: User, reader: Reader, exercise: Int) -> List<Comment> {
   records.comments(db, reader, exercise).map(((id, saved)) => Comment {
     id,
     author: account.name_of(db, saved.author_id),

@@ -25,8 +25,19 @@ spec fn saved_answers(db: State, reader: Reader) -> List<Sent> {
     .map(((key, stored)) => Sent { exercise: key.1, answer: unlocked(stored, reader) })
 }
 
+pub spec fn in_turn(db: State, reader: Reader) -> List<Sent> { by_turn(saved_answers(db, reader)) }
+
+fn by_turn(take sent: List<Sent>) -> List<Sent> {
+  claim is_permutation(result, old sent)
+  claim every i in 1..result.size { result[i - 1].answer.turn <= result[i].answer.turn }
+
+  sent.sort_by(it => it.answer.turn)
+  sent
+}
+
 // In the order that they were sent.
 pub fn answers(db: State, reader: Reader) -> List<Sent> {
+  claim identical(result, in_turn(db, reader))
   claim is_permutation(result, saved_answers(db, reader))
   claim every (_, stored) in walks.entries_under(db.answers, reader.owner) {
     stored.owner == reader.owner
@@ -34,14 +45,13 @@ pub fn answers(db: State, reader: Reader) -> List<Sent> {
 
   claim every i in 1..result.size { result[i - 1].answer.turn <= result[i].answer.turn }
 
-  var sent = walks.rows_under(db.answers, reader.owner)
-    .map(((key, stored)) => Sent { exercise: key.1, answer: unlocked(stored, reader) })
-  sent.sort_by(it => it.answer.turn)
-  sent
+  by_turn(walks.rows_under(db.answers, reader.owner)
+    .map(((key, stored)) => Sent { exercise: key.1, answer: unlocked(stored, reader) }))
 }
 
 // The phrases in each answer, in that same order.
 pub fn said(db: State, reader: Reader) -> List<Set<Phrase>> {
+  claim identical(result, in_turn(db, reader).map(sent => phrases_in(sent.answer.text)))
   claim every phrase: Phrase {
     result.count(answer => answer.has(phrase)) == fair_list.times_said(db, reader, phrase)
   }
@@ -61,16 +71,20 @@ pub fn said(db: State, reader: Reader) -> List<Set<Phrase>> {
   found
 }
 
-pub fn request_for(db: State, reader: Reader, phrase: Phrase) -> TermRequest? {
-  asked = db.requests.all().under(reader.owner).map(row => unlocked(row.value(), reader))
-  asked.first_where(request => request.phrase == phrase)
+pub fn requests(db: State, reader: Reader) -> List<TermRequest> {
+  walks.rows_under(db.requests, reader.owner).map(((_, stored)) => unlocked(stored, reader))
 }
 
 // The comments on one answer, each with its id, oldest first.
 pub fn comments(db: State, reader: Reader, exercise: Int) -> List<(Text, Comment)> {
-  db.comments.all()
-    .under((reader.owner, exercise))
-    .map(row => (row.key().2, unlocked(row.value(), reader)))
+  claim identical(
+    result,
+    walks.entries_under(db.comments, (reader.owner, exercise))
+      .map(((key, stored)) => (key.2, unlocked(stored, reader))),
+  )
+
+  walks.rows_under(db.comments, (reader.owner, exercise))
+    .map(((key, stored)) => (key.2, unlocked(stored, reader)))
 }
 
 // The list that the trainee would get if they opened an answer now.

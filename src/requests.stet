@@ -14,7 +14,7 @@ import ./state { State }
 export mutation ask(user: User, edit db: State, edit tx: Tx, phrase: Phrase, meaning: Meaning) {
   reader = access.own_reader(user)
   if db.terms.has(phrase) { fail calls.invalid("That phrase is already exempt.") }
-  if records.request_for(db, reader, phrase) is not none {
+  if records.requests(db, reader).any(request => request.phrase == phrase) {
     fail calls.invalid("You've already asked about that phrase.")
   }
 

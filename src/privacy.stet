@@ -1,0 +1,170 @@
+// Proves that no reply to a trainee depends on a classmate's work, even through a count, an order
+// or a refusal. Nothing calls this code. Add a function here for each new export that a trainee may
+// use.
+import server/backend { User }
+import server/private_rows { Reader }
+import ./access
+import ./account
+import ./answering
+import ./exercises
+import ./home
+import ./progress
+import ./reading
+import ./records
+import ./state { State }
+import ./terms
+import ./walks { agree_under, entries_under }
+
+// The user is a trainee, and these differ only in other people's open answers, sent answers,
+// comments and requests. Those may differ in any way.
+pub spec fn look_alike(one: State, other: State, user: User) -> Bool {
+  user.role < 1
+    and identical(one.names, other.names)
+    and identical(one.languages, other.languages)
+    and identical(one.exercises, other.exercises)
+    and one.last_exercise_number == other.last_exercise_number
+    and identical(one.terms, other.terms)
+    and identical(one.openings.row(user.id), other.openings.row(user.id))
+    and agree_under(one.answers, other.answers, user.id)
+    and agree_under(one.comments, other.comments, user.id)
+    and agree_under(one.requests, other.requests, user.id)
+}
+
+type Outcome<T, E> = replied(T) | refused(E)
+
+fn outcome<T, E>(call: fn() -> T fails E) -> Outcome<T, E> {
+  :replied(call() catch refusal { return :refused(refusal) })
+}
+
+// Whether two calls give the same reply, or the same refusal.
+fn same<T, E>(call: fn() -> T fails E, other_call: fn() -> T fails E) -> ProofOnly<Bool> {
+  (first, second) = (outcome(call), outcome(other_call))
+  proof_only(identical(first, second))
+}
+
+proof fn own_rows_agree(one: State, other: State, user: User) {
+  require look_alike(one, other, user)
+  claim identical(entries_under(one.answers, user.id), entries_under(other.answers, user.id))
+  claim identical(entries_under(one.requests, user.id), entries_under(other.requests, user.id))
+  claim every exercise: Int {
+    identical(
+      entries_under(one.comments, (user.id, exercise)),
+      entries_under(other.comments, (user.id, exercise)),
+    )
+  } by {
+    walks.walks_agree(one.comments, other.comments, (user.id, exercise))
+  }
+
+  walks.walks_agree(one.answers, other.answers, user.id)
+  walks.walks_agree(one.requests, other.requests, user.id)
+}
+
+fn readings_agree(one: State, other: State, user: User, reader: Reader) -> ProofOnly<Bool> {
+  proved require look_alike(one, other, user) and reader.owner == user.id
+  claim result
+
+  proof own_rows_agree(one, other, user)
+  history = (records.answers(one, reader), records.answers(other, reader))
+  prove identical(history.0, history.1)
+  threads = (
+    history.0.map(sent => reading.comments_on(one, user, reader, sent.exercise)),
+    history.0.map(sent => reading.comments_on(other, user, reader, sent.exercise)),
+  )
+  prove identical(threads.0, threads.1)
+  same(() => reading.readings(one, user, reader), () => reading.readings(other, user, reader))
+}
+
+// ## Queries
+
+pub fn my_sheet(one: State, other: State, user: User) -> ProofOnly<Bool> fails nothing {
+  proved require look_alike(one, other, user)
+  claim result
+
+  same(() => answering.my_sheet(user, one), () => answering.my_sheet(user, other))
+}
+
+pub fn my_next_barred(one: State, other: State, user: User) -> ProofOnly<Bool> fails nothing {
+  proved require look_alike(one, other, user)
+  claim result
+
+  proof own_rows_agree(one, other, user)
+  same(() => answering.my_next_barred(user, one), () => answering.my_next_barred(user, other))
+}
+
+pub fn up_next(one: State, other: State, user: User) -> ProofOnly<Bool> fails nothing {
+  proved require look_alike(one, other, user)
+  claim result
+
+  proof own_rows_agree(one, other, user)
+  reader = access.own_reader(user) catch _ { return proof_only(false) }
+  assigned = (home.assignments(one, reader), home.assignments(other, reader))
+  prove identical(assigned.0, assigned.1)
+  same(() => home.up_next(user, one), () => home.up_next(user, other))
+}
+
+pub fn overview(one: State, other: State, user: User) -> ProofOnly<Bool> fails nothing {
+  proved require look_alike(one, other, user)
+  claim result
+
+  proof own_rows_agree(one, other, user)
+  reader = access.own_reader(user) catch _ { return proof_only(false) }
+  assigned = (home.assignments(one, reader), home.assignments(other, reader))
+  prove identical(assigned.0, assigned.1)
+  feedback = (home.latest_feedback(one, reader), home.latest_feedback(other, reader))
+  prove identical(feedback.0, feedback.1)
+  same(() => home.overview(user, one), () => home.overview(user, other))
+}
+
+pub fn answers_to(one: State, other: State, user: User, exercise: Int) -> ProofOnly<Bool>
+    fails nothing {
+  proved require look_alike(one, other, user)
+  claim result
+
+  proof own_rows_agree(one, other, user)
+  reader = access.own_reader(user) catch _ { return proof_only(false) }
+  _ = readings_agree(one, other, user, reader)
+  same(
+    () => reading.answers_to(user, one, exercise),
+    () => reading.answers_to(user, other, exercise),
+  )
+}
+
+pub fn my_progress(one: State, other: State, user: User) -> ProofOnly<Bool> fails nothing {
+  proved require look_alike(one, other, user)
+  claim result
+
+  proof own_rows_agree(one, other, user)
+  reader = access.own_reader(user) catch _ { return proof_only(false) }
+  _ = readings_agree(one, other, user, reader)
+  barred = (records.next_barred(one, reader), records.next_barred(other, reader))
+  prove identical(barred.0, barred.1)
+  asked = (records.requests(one, reader), records.requests(other, reader))
+  prove identical(asked.0, asked.1)
+  exempt = (one.exempt_phrases(), other.exempt_phrases())
+  prove identical(exempt.0, exempt.1)
+  same(() => progress.mine(user, one), () => progress.mine(user, other))
+}
+
+pub fn anyones_progress(one: State, other: State, user: User, trainee_id: Text) -> ProofOnly<Bool>
+    fails nothing {
+  proved require look_alike(one, other, user)
+  claim result
+
+  _ = my_progress(one, other, user)
+  same(
+    () => progress.of_trainee(user, one, trainee_id),
+    () => progress.of_trainee(user, other, trainee_id),
+  )
+}
+
+pub fn shared_rows(one: State, other: State, user: User, number: Int) -> ProofOnly<Bool>
+    fails nothing {
+  proved require look_alike(one, other, user)
+  claim result
+
+  profile = same(() => account.my_profile(user, one), () => account.my_profile(user, other))
+  exercise = same(() => exercises.one(user, one, number), () => exercises.one(user, other, number))
+  name = same(() => account.my_name(user, one), () => account.my_name(user, other))
+  exempt = same(() => terms.list(user, one), () => terms.list(user, other))
+  proof_only(profile and exercise and name and exempt)
+}
