@@ -1,7 +1,8 @@
 // Proves that no reply to a trainee depends on a classmate's work, even through a count, an order
 // or a refusal. Nothing calls this code. Add a function here for each new export that a trainee may
 // use.
-import server/backend { User }
+import calls { Edit, Seen }
+import server/backend { Tx, User }
 import server/private_rows { Reader }
 import ./access
 import ./account
@@ -11,6 +12,8 @@ import ./home
 import ./progress
 import ./reading
 import ./records
+import ./requests
+import ./rows { Commentary, Meaning }
 import ./state { State }
 import ./terms
 import ./walks { agree_under, entries_under }
@@ -57,6 +60,16 @@ proof fn own_rows_agree(one: State, other: State, user: User) {
 
   walks.walks_agree(one.answers, other.answers, user.id)
   walks.walks_agree(one.requests, other.requests, user.id)
+}
+
+fn answer_counts_agree(one: State, other: State, user: User) {
+  proved require look_alike(one, other, user)
+  claim one.answers.count_in(:under(user.id)) == other.answers.count_in(:under(user.id))
+
+  (ones, others) = (one.answers.keys_in(:under(user.id)), other.answers.keys_in(:under(user.id)))
+  prove every key in ones { others.has(key) }
+  prove every key in others { ones.has(key) }
+  proof same_members_sorted(ones, others, (a, b) => a < b)
 }
 
 fn readings_agree(one: State, other: State, user: User, reader: Reader) -> ProofOnly<Bool> {
@@ -167,4 +180,79 @@ pub fn shared_rows(one: State, other: State, user: User, number: Int) -> ProofOn
   name = same(() => account.my_name(user, one), () => account.my_name(user, other))
   exempt = same(() => terms.list(user, one), () => terms.list(user, other))
   proof_only(profile and exercise and name and exempt)
+}
+
+// ## Mutations
+// The two States still look alike afterward, so no series of calls can tell them apart either.
+
+pub fn open(edit one: State, edit other: State, user: User, exercise: Int) -> ProofOnly<Bool>
+    fails nothing {
+  proved require look_alike(one, other, user)
+  claim result
+
+  proof own_rows_agree(one, other, user)
+  first = outcome(() => answering.open(user, edit one, exercise))
+  second = outcome(() => answering.open(user, edit other, exercise))
+  proof_only(identical(first, second) and look_alike(one, other, user))
+}
+
+pub fn put_back(edit one: State, edit other: State, user: User, exercise: Int) -> ProofOnly<Bool>
+    fails nothing {
+  proved require look_alike(one, other, user)
+  claim result
+
+  first = outcome(() => answering.put_back(user, edit one, exercise))
+  second = outcome(() => answering.put_back(user, edit other, exercise))
+  proof_only(identical(first, second) and look_alike(one, other, user))
+}
+
+pub fn send(
+  edit one: State,
+  edit other: State,
+  user: User,
+  edit tx: Tx,
+  edit other_tx: Tx,
+  seen: Seen<answering.Sheet>,
+  text: Commentary,
+) -> ProofOnly<Bool> fails nothing {
+  proved require look_alike(one, other, user) and identical(tx, other_tx)
+  claim result
+
+  proof own_rows_agree(one, other, user)
+  answer_counts_agree(one, other, user)
+  first = outcome(() => answering.send(user, edit one, edit tx, seen, text))
+  second = outcome(() => answering.send(user, edit other, edit other_tx, seen, text))
+  proof_only(identical(first, second) and look_alike(one, other, user))
+}
+
+pub fn ask(
+  edit one: State,
+  edit other: State,
+  user: User,
+  edit tx: Tx,
+  edit other_tx: Tx,
+  phrase: Text,
+  meaning: Meaning,
+) -> ProofOnly<Bool> fails nothing {
+  proved require look_alike(one, other, user) and identical(tx, other_tx)
+  claim result
+
+  proof own_rows_agree(one, other, user)
+  first = outcome(() => requests.ask(user, edit one, edit tx, phrase, meaning))
+  second = outcome(() => requests.ask(user, edit other, edit other_tx, phrase, meaning))
+  proof_only(identical(first, second) and look_alike(one, other, user))
+}
+
+pub fn change_profile(
+  edit one: State,
+  edit other: State,
+  user: User,
+  change: Edit<account.Profile>,
+) -> ProofOnly<Bool> fails nothing {
+  proved require look_alike(one, other, user)
+  claim result
+
+  first = outcome(() => account.change_profile(user, edit one, change))
+  second = outcome(() => account.change_profile(user, edit other, change))
+  proof_only(identical(first, second) and look_alike(one, other, user))
 }
