@@ -101,7 +101,7 @@ pub fn worst(answers: [Set<Phrase>], exempt: Set<Phrase>) -> List<Habit> {
 }
 
 // The size of `repeated` is what a trainee is judged by, so nothing may be in it twice.
-spec fn are_repeats(
+pub spec fn are_repeats(
   repeated: [Phrase],
   answer: Set<Phrase>,
   earlier: [Set<Phrase>],

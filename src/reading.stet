@@ -37,8 +37,24 @@ fn only_to(exercise: Int, by_trainee: [List<Reading>]) -> List<Reading> {
     .sorted_by(reading => reading.sent_at)
 }
 
+// Whether each reading has its answer's text, with the right repeats and count of phrases.
+spec fn are_scored(found: [Reading], history: [Sent], exempt: Set<Phrase>) -> Bool {
+  opaque
+
+  said = history.map(sent => phrases_in(sent.answer.text))
+  found.size == history.size and every i, reading in found {
+    reading.text == history[i].answer.text
+      and reading.phrase_count == said[i].size
+      and habits.are_repeats(reading.repeats, said[i], said[..i], exempt)
+  }
+}
+
 // One trainee's answers, in the order that they were sent.
 pub fn readings(db: State, user: User, reader: Reader) -> List<Reading> {
+  claim if succeeds {
+    are_scored(result, records.in_turn(db, reader), db.exempt_phrases())
+  }
+
   history = records.answers(db, reader)
   readings_of(
     trainee_id: reader.owner,
@@ -59,6 +75,8 @@ fn readings_of(
   threads: [List<Comment>],
   exempt: Set<Phrase>,
 ) -> List<Reading> {
+  claim are_scored(result, history, exempt)
+
   said = history.map(sent => phrases_in(sent.answer.text))
   repeats = habits.repeats(said, exempt)
   List.filled_by(history.size, i => {
