@@ -1,0 +1,121 @@
+// Takes two trainees and their coach through generated steps, on the real server and on a plain
+// model. This covers what the proofs leave out: that each screen is sent the figures that they're
+// about.
+import random
+import server/scenarios { TestClient, kill, start }
+import ./account { joined }
+import ./answering { sending }
+import ./exercises { coach_with_exercises }
+import ./main { play }
+
+// Runs of these few words are full of repeats and ties.
+const vocabulary: [Str] = ["what", "a", "shot"]
+
+const exercise_count = 9
+
+// `open` is the exercise that's open, with its list. `sent` is each answer's exercise and its
+// phrases.
+data Trainee {
+  client: TestClient,
+  open: (Int, List<(Text, Int)>)? = none,
+  sent: List<(Int, List<Text>)> = [],
+}
+
+fn Trainee.list(self, exempt: [Text]) -> List<(Text, Int)> {
+  var found = Set<(Int, Int, Text)>()
+  for phrase in @sent.flat_map(it => it.1) {
+    count = @sent.count(it => it.1.has(phrase))
+    latest = @sent.find_last_where(it => it.1.has(phrase)) else continue
+    if count >= 2 and not exempt.has(phrase) { found.add((-count, -latest, phrase)) }
+  }
+
+  var worst = found.keys().sorted()
+  worst.truncate(5)
+  worst.map(((minus_count, _, phrase)) => (phrase, -minus_count))
+}
+
+// Each answer's exercise, repeats and phrases.
+fn Trainee.scores(self, exempt: [Text]) -> List<(Int, Int, Int)> {
+  List.filled_by(@sent.size, i => {
+    (exercise, said) = @sent[i]
+    earlier = @sent[..i].flat_map(it => it.1)
+    (exercise, said.count(phrase => earlier.has(phrase) and not exempt.has(phrase)), said.size)
+  })
+}
+
+fn Trainee.lately(self, exempt: [Text]) -> Int? {
+  if @sent.size < 2 { return none }
+  scores = @scores(exempt)
+  recent = scores[max(1, scores.size - 3)..]
+  (100.0 * F64(recent.sum(it => it.1)) / F64(recent.sum(it => it.2))).round().to_int()
+}
+
+fn some_words(edit chance: random.Rng) -> List<Text> {
+  List.filled_by(3 + chance.below(10), _ => "{vocabulary[chance.below(vocabulary.size)]}")
+}
+
+fn Trainee.try_to_open(edit self, exercise: Int, exempt: [Text]) {
+  is_free = not @sent.any(it => it.0 == exercise) and (@open is none or @open?.0 == exercise)
+  expect (@client.post_call(Server.answering.open(exercise)).status() == 200) == is_free
+  if is_free and @open is none { @open = (exercise, @list(exempt)) }
+}
+
+fn Trainee.put_back(edit self) {
+  (exercise, _) = @open.take() else return
+  @client.send(Server.answering.put_back(exercise))
+}
+
+fn Trainee.try_to_send(edit self, words: [Text]) {
+  (exercise, barred) = copy @open else return
+  sheet = @client.send(Server.answering.my_sheet()) else panic("the model has one open")
+  said = Set.of(List.filled_by(words.size - 2, i => words[i..i + 3].join(" "))).keys()
+  is_fair = not barred.any(bar => said.has(bar.0))
+  text = "{words[0].upper_ascii()}, {words[1..].join(" ")}!"
+  expect (@client.post_call(sending(sheet, text)).status() == 200) == is_fair
+  if is_fair {
+    @sent.push((exercise, said))
+    @open = none
+  }
+}
+
+fn Trainee.check_screens(self, coach: TestClient, exempt: [Text]) {
+  barred = @client.send(Server.answering.my_next_barred()).map(bar => (bar.phrase, bar.count))
+  expect barred == (@open?.1 else @list(exempt))
+  scores = @client.send(Server.progress.mine()).scores
+  expect scores.map(it => (it.exercise, it.repeats, it.phrases)) == @scores(exempt)
+
+  (name, squad) = (@client.send(Server.account.my_name()), coach.send(Server.squad.overview()))
+  summary = squad.summaries.first_where(it => it.name == name) else panic("everyone is listed")
+  expect squad.scores.get(summary.id) == scores and summary.answered == @sent.size
+  expect summary.lately == @lately(exempt) and summary.worst_phrase == @list(exempt).first()?.0
+}
+
+test "the lists and the figures agree with a plain model" (seed: u32) with scenarios {
+  set_time_limit(2m)
+  play(() => {
+    var chance = random.new(seed)
+    coach = coach_with_exercises(exercise_count)
+    var trainees = [Trainee { client: joined("asha") }, Trainee { client: joined("ben") }]
+    var exempt = List<Text>()
+    for _ in 0..60 {
+      edit trainee = trainees[chance.below(2)]
+      match chance.below(12) {
+        0 => trainee.put_back()
+        1 => {
+          phrase = trainee.list(exempt).first()?.0 else continue
+          coach.send(Server.terms.exempt(phrase, ""))
+          exempt.push(phrase)
+        }
+        2 => if exempt.pop() is some(phrase) { coach.send(Server.terms.withdraw(phrase)) }
+        3..=6 => trainee.try_to_open(1 + chance.below(exercise_count), exempt)
+        else => trainee.try_to_send(some_words(edit chance))
+      }
+
+      trainee.check_screens(coach, exempt)
+    }
+
+    kill()
+    start([])
+    for trainee in trainees { trainee.check_screens(coach, exempt) }
+  })
+}
