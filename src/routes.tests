@@ -11,7 +11,9 @@ import ./main { play }
 // Runs of these few words are full of repeats and ties.
 const vocabulary: [Str] = ["what", "a", "shot"]
 
-const exercise_count = 9
+// That's enough for most trainees to send more answers than a trend looks back over.
+const steps = 200
+const exercise_count = 14
 
 // `open` is the exercise that's open, with its list. `sent` is each answer's exercise and its
 // phrases.
@@ -97,7 +99,7 @@ test "the lists and the figures agree with a plain model" (seed: u32) with scena
     coach = coach_with_exercises(exercise_count)
     var trainees = [Trainee { client: joined("asha") }, Trainee { client: joined("ben") }]
     var exempt = List<Text>()
-    for _ in 0..60 {
+    for _ in 0..steps {
       edit trainee = trainees[chance.below(2)]
       match chance.below(12) {
         0 => trainee.put_back()
