@@ -62,6 +62,7 @@ proof fn own_rows_agree(one: State, other: State, user: User) {
   walks.walks_agree(one.requests, other.requests, user.id)
 }
 
+// This and the next aren't lemmas, since a proof only knows about a call that has returned.
 fn answer_counts_agree(one: State, other: State, user: User) {
   proved require look_alike(one, other, user)
   claim one.answers.count_in(:under(user.id)) == other.answers.count_in(:under(user.id))
@@ -88,6 +89,7 @@ fn readings_agree(one: State, other: State, user: User, reader: Reader) -> Proof
 }
 
 // ## Queries
+// The prover compares two calls a layer at a time, so some of these first call a query's helpers.
 
 pub fn my_sheet(one: State, other: State, user: User) -> ProofOnly<Bool> fails nothing {
   proved require look_alike(one, other, user)
@@ -255,4 +257,34 @@ pub fn change_profile(
   first = outcome(() => account.change_profile(user, edit one, change))
   second = outcome(() => account.change_profile(user, edit other, change))
   proof_only(identical(first, second) and look_alike(one, other, user))
+}
+
+// ## Copies
+
+pub type Work =
+  | open(exercise: Int)
+  | put_back(exercise: Int)
+  | send(seen: Seen<answering.Sheet>, text: Commentary)
+  | ask(phrase: Text, meaning: Meaning)
+
+// The proofs above would miss a mutation that copied someone's work to a table that everyone reads.
+pub fn work_leaves_no_trace(
+  edit db: State,
+  edit tx: Tx,
+  worker: User,
+  work: Work,
+  classmate: User,
+) -> ProofOnly<Bool> fails nothing {
+  proved require classmate.role < 1 and classmate.id != worker.id
+  claim result
+
+  before = copy db
+  _ = outcome(() => match work {
+    :open(exercise) => answering.open(worker, edit db, exercise)
+    :put_back(exercise) => answering.put_back(worker, edit db, exercise)
+    :send(seen, text) => answering.send(worker, edit db, edit tx, seen, text)
+    :ask(phrase, meaning) => requests.ask(worker, edit db, edit tx, phrase, meaning)
+  })
+
+  proof_only(look_alike(before, db, classmate))
 }

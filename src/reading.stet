@@ -66,7 +66,8 @@ pub fn readings(db: State, user: User, reader: Reader) -> List<Reading> {
   )
 }
 
-// `answered` and `threads` have each answer's exercise and its comments.
+// `answered` and `threads` have each answer's exercise and its comments. This isn't given the
+// State, so privacy.stet needn't look inside it.
 fn readings_of(
   trainee_id: Str,
   trainee_name: Str,

@@ -35,7 +35,8 @@ fn by_turn(take sent: List<Sent>) -> List<Sent> {
   sent
 }
 
-// In the order that they were sent.
+// In the order that they were sent. A proof can't tell that two walks agree unless it's told which
+// list each gives, so this and others here claim that, for privacy.stet.
 pub fn answers(db: State, reader: Reader) -> List<Sent> {
   claim identical(result, in_turn(db, reader))
   claim is_permutation(result, saved_answers(db, reader))

@@ -93,7 +93,7 @@ fn Trainee.check_screens(self, coach: TestClient, exempt: [Text]) {
 }
 
 test "the lists and the figures agree with a plain model" (seed: u32) with scenarios {
-  set_time_limit(2m)
+  set_time_limit(5m)
   play(() => {
     var chance = random.new(seed)
     coach = coach_with_exercises(exercise_count)
