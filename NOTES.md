@@ -7,6 +7,7 @@
 - **Should an exemption free an answer that's already open?** We follow the brief to the letter, so it doesn't. The trainee is told, and can take a fresh list.
 - **Should an old habit ever be forgiven?** The brief counts every answer, so a count never falls. A phrase leaves the list only when five others outrank it, or a coach exempts it.
 - **What about languages that are written without spaces,** such as Chinese or Thai? The brief splits words at spaces, so few phrases are found in them.
+- **May Turkish ı count as i?** Its capital is I, so ignoring capitals joins the two unless we know an answer's language. We join them, so "sıra" and "sira" are one word.
 
 ## Rules that always hold
 
@@ -29,7 +30,8 @@ The rules:
 8. No other trainee can see my answers, my lists or the comments on my work.
 9. Only a coach can post or change an exercise, comment, or change what's exempt.
 10. A comment carries the name of the coach who wrote it, and only they can remove it.
-11. An exercise that someone has opened or answered is never deleted.
+11. An exercise that someone has opened or answered is never deleted, and a deleted exercise's number isn't used again.
+12. My answers keep the order that I sent them in, whichever exercises they're for.
 
 ## Other rules that a user would notice
 
@@ -43,5 +45,5 @@ The rules:
 - An exempt phrase is still counted, but isn't shown as a repeat, even in earlier answers.
 - A trainee can ask once for each of their habits to be exempted. If a coach agrees, the meaning that they gave is shown to everyone, without their name.
 - A repeat is a phrase that was in any of the trainee's earlier answers. "Lately" is the share of repeats in their last three answers, compared with the three before. Their first answer is left out of both.
-- A coach can edit an exercise at any time, even after it's been answered. A deleted exercise's number isn't used again.
+- A coach can edit an exercise at any time, even after it's been answered.
 - An answer is up to 1,000 characters.

@@ -12,22 +12,29 @@ Anyone can join as a trainee, with a code that's mailed to them, and `stet run` 
 
 ## What's proved
 
-`stet prove --thorough` shows these, taking the server library's word for its store and its sign-in.
+`stet prove --thorough` shows these, taking the server library's word for its store and its sign-in. They're about calls that return, and say nothing of one that panics or runs out of memory.
 
-- **The choice of phrases.** Given the phrases in each answer and the exempt terms, the list has up to five different phrases, each with its true count. None is exempt or in fewer than two answers, and a habit is left off only if five that are at least as bad are on it.
-- **No answer is saved with a phrase that was found in it and is on the list that it was opened with.** An open answer's list is never edited, and only its trainee can open it, send it or put it back.
-- A sent answer is never changed or removed, and an exercise that's opened or answered is never deleted.
-- Only a coach can change the exercises or the exempt terms. A comment is written and removed only by the coach that it names.
-- A trainee's saved work can be unlocked only by them, by a coach, or by the rules that check each change.
+- **Finding phrases.** A text's words are what's left between its spaces once the punctuation is dropped, and its phrases are each three of those in a row. Adding or removing a punctuation mark anywhere changes no phrase. Which other characters are dropped, and how a word loses its capitals, is only tested.
+- **Every answer opens with the right list,** judged by its own trainee's saved answers and the saved terms. The list has up to five different phrases, each with its true count, worst first. None is exempt or in fewer than two answers, a tie goes to the more recent, and a habit is left off only if five that are at least as bad are on it.
+- **No answer is saved with a phrase from the list that it was opened with.** An open answer's list is never edited, and only its trainee can open it, send it or put it back. A coach can't open or send one.
+- **A fair answer is accepted.** A trainee can open any exercise that they haven't answered, unless they have another open. Their answer is then saved as they typed it, unless it has a barred phrase or their screen showed a different list. A blank or overlong one is refused before it gets that far.
+- A sent answer is never changed or removed, and its turn is one more than the number that its trainee had sent before.
+- **The figures.** An answer's repeats are just those of its phrases that were in an earlier turn and aren't exempt. Given each answer's figures, "lately" and "before" cover the right answers and are rounded to the nearest percent. Passing the figures from one to the other, and on to the screen, is only tested.
+- **A trainee learns nothing of a classmate's answers, lists, comments or requests,** even through a count, an order or a refusal. However those differ, the trainee gets the same reply, and nothing that a classmate opens, sends or asks changes what they can see. src/privacy.stet proves that for each export that a trainee may use on the course's data, and a new export has to be added there by hand. It doesn't cover how long a reply takes, or what a coach chooses to pass on, such as an exempted phrase.
+- Whichever export asks, a trainee's saved work can be unlocked only by them, by a coach, or by the rules that check each change. Each such row is filed under its owner.
+- Only a coach can change the exercises or the exempt terms. An exercise that's opened or answered is never deleted, and its number is never given out again. A comment is written and removed only by the coach that it names.
+- A trainee can add only their own requests, and set only their own name. Nobody can set another's language.
 
-These are checked on every save, and not proved: an answer opens with its own trainee's current list, a trainee can add only their own requests, and who may set a name or a language.
+The rules about what's saved are in src/state.stet. They're proved for every mutation, including any that's added later, and are checked on every save too. Rows that an earlier release saved are only checked, at a start, for being under their owner.
 
 ## What's only tested
 
-- Finding the phrases in a text, which the proofs above rely on. Also gathering a trainee's answers to count, and the order of ties.
-- That a fair answer is accepted, and that one from a screen with an old list isn't.
-- That no reply gives a classmate's work away, even through a count or a refusal.
-- The whole page, with its figures and charts, and what happens with two devices, a bad network or a crash.
+- That capitals make no difference, and that letters are kept while punctuation, symbols and invisible characters are dropped. Each is tried on every Unicode character, one at a time. Accents that were typed in different ways are tried on chosen words.
+- Where in a text each phrase is, which the page marks.
+- That each screen is sent the proved lists and figures. src/routes.tests compares those with a plain model, over generated courses.
+- That a visitor is kept out, that a trainee is refused the coaches' exports, and that joining, signing in and resetting a password give nothing away. src/access.tests finds each export by itself, so it also covers a new one.
+- When a trainee may ask for an exemption, and what happens to their request.
+- The whole page, with its charts, and what happens with two devices, a bad network or a crash.
 
 Run them with `stet test --thorough --scripts`. test/full_course.py needs Python 3. It puts 30 trainees through 40 exercises with the longest answers, and compares each list with a separate model. Counts are worked out afresh for each screen, and at that size the coach's table took 0.2 seconds.
 
@@ -35,6 +42,7 @@ Run them with `stet test --thorough --scripts`. test/full_course.py needs Python
 
 - share/phrases.stet finds phrases, for both the server and the page. src/habits.stet counts them and picks the worst.
 - src/rows.stet and src/state.stet have the saved data and its rules, and src/access.stet says who may see what. Each feature has its own file in src/, with its tests beside it.
+- src/fair_list.stet says what a barred list has to be, for the proofs. src/proofs/ and share/proofs/ have their lemmas.
 - site/src/ is the page, which starts in app.stet.
 - After changing a saved type, run `stet accept` and commit saved/.
 
