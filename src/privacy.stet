@@ -85,6 +85,13 @@ fn readings_agree(one: State, other: State, user: User, reader: Reader) -> Proof
     history.0.map(sent => reading.comments_on(other, user, reader, sent.exercise)),
   )
   prove identical(threads.0, threads.1)
+  answered = (
+    outcome(() => history.0.map(sent => exercises.find(one, sent.exercise))),
+    outcome(() => history.0.map(sent => exercises.find(other, sent.exercise))),
+  )
+  prove identical(answered.0, answered.1)
+  exempt = (one.exempt_phrases(), other.exempt_phrases())
+  prove identical(exempt.0, exempt.1)
   same(() => reading.readings(one, user, reader), () => reading.readings(other, user, reader))
 }
 
