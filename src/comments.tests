@@ -39,6 +39,18 @@ test "a comment reaches just the answer that it's on, until it's removed" with t
   })
 }
 
+test "a half-written comment is still there after a look at the trainee's phrases" with test_tabs {
+  play(() => {
+    coach = coach_with_exercises(2)
+    tab = coach.open_tab("/trainees/{id_of(trainee_with_habit("asha"))}")
+    tab.click("Answers")
+    tab.type("Comment for asha on exercise 2", "You keep saying")
+    tab.click("Phrases")
+    tab.click("Answers")
+    expect tab.value("Comment for asha on exercise 2") == "You keep saying"
+  })
+}
+
 test "only a coach can comment, and only its author can remove a comment" {
   play(() => {
     (coach, asha, (kim, _)) = (coach_with_exercises(2), joined("asha"), invited("kim", :coach))
