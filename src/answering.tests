@@ -1,10 +1,11 @@
 import calls { ExportCall }
 import tasks
-import test_tabs { css }
+import test_tabs { BrowserTab, css }
 import server/scenarios { TestClient, kill, start, wait }
 import ./account { joined }
 import ./exercises { coach_with_exercises }
 import ./main { play }
+import ./terms
 
 with scenarios
 
@@ -244,5 +245,52 @@ test "a tab that missed an answer from another device says so, and keeps its wor
     expect tab.texts(css("blockquote")) == ["From the phone"]
     expect tab.has_text(css("body"), "You've already answered this exercise.")
     expect tab.has_text(css("body"), "Too late")
+  })
+}
+
+// ## Typing that hasn't been sent
+
+// The ways that an answer's form can leave the screen and come back, without being given up.
+type Detour = reload | back | link | fresh_list | other_device
+
+fn go_on(detour: Detour, tab: BrowserTab, trainee: TestClient, coach: TestClient) {
+  match detour {
+    :reload => tab.reload()
+    :back => {
+      tab.click("Terms")
+      tab.back()
+    }
+    :link => {
+      tab.click("Exercises")
+      tab.click("Finish exercise 3")
+    }
+    :fresh_list => {
+      worst = copy trainee.send(Server.answering.my_next_barred())[0].phrase
+      coach.send(Server.terms.exempt(worst, ""))
+      wait(5s)
+      tab.click("Take a fresh list")
+    }
+    :other_device => {
+      trainee.send(Server.answering.put_back(3))
+      wait(5s)
+      tab.click("Open my answer")
+    }
+  }
+}
+
+test "a draft outlasts any two detours, and is then sent as it was typed" with test_tabs {
+  play(() => {
+    (coach, asha) = (coach_with_exercises(3), joined("asha"))
+    for exercise in 1..=2 { answer(asha, exercise, "Oh, what a shot!") }
+    tab = asha.open_tab("/exercises/3")
+    tab.click("Open my answer")
+    tab.type(script, "Half a thought")
+    for detour in [each(Detour.all), each(Detour.all)] {
+      go_on(detour, tab, asha, coach)
+      expect tab.value(script) == "Half a thought" and tab.is_visible("14 / 1,000")
+    }
+
+    tab.click("Go on air")
+    expect tab.texts(css("blockquote")) == ["Half a thought"]
   })
 }

@@ -1,5 +1,5 @@
 import tasks
-import test_tabs { css }
+import test_tabs { BrowserTab, css }
 import server/scenarios { TestClient, becomes_true }
 import ./account { joined }
 import ./answering { answer, trainee_with_habit }
@@ -48,6 +48,52 @@ test "a half-written comment is still there after a look at the trainee's phrase
     tab.click("Phrases")
     tab.click("Answers")
     expect tab.value("Comment for asha on exercise 2") == "You keep saying"
+  })
+}
+
+// The ways that the comment forms in a trainee's report can leave the screen.
+type Detour = reload | back | link | other_tab
+
+fn go_on(detour: Detour, tab: BrowserTab) {
+  match detour {
+    :reload => tab.reload()
+    :back => {
+      tab.click("Terms")
+      tab.back()
+    }
+    :link => {
+      tab.click("Trainees")
+      tab.click("asha")
+    }
+    :other_tab => tab.click("Phrases")
+  }
+
+  tab.click("Answers")
+}
+
+test "each half-written comment outlasts any two detours, and stays with its answer"
+    with test_tabs {
+  play(() => {
+    coach = coach_with_exercises(2)
+    asha = trainee_with_habit("asha")
+    tab = coach.open_tab("/trainees/{id_of(asha)}")
+    tab.click("Answers")
+    for number in 1..=2 {
+      tab.type("Comment for asha on exercise {number}", "On ball {number}")
+    }
+
+    for detour in [each(Detour.all), each(Detour.all)] {
+      go_on(detour, tab)
+      for number in 1..=2 {
+        expect tab.value("Comment for asha on exercise {number}") == "On ball {number}"
+      }
+    }
+
+    tab.click(css(".answer:last-child form button"))
+    expect comments_on_first(asha).map(comment => comment.text) == ["On ball 1"]
+    go_on(:reload, tab)
+    expect tab.value("Comment for asha on exercise 1") == ""
+    expect tab.value("Comment for asha on exercise 2") == "On ball 2"
   })
 }
 
