@@ -41,6 +41,7 @@ The rules:
 - Phrases may overlap, so a repeated run of five words can take three places on a list.
 - Exercises can be answered in any order, and have no deadline.
 - An open answer can be put back unsent. Opening it again gives the list as it is then.
+- An unsent answer or comment is kept on the device where it was typed, until it's sent or discarded. Putting the answer back there discards it, and so does signing out.
 - An exempt term is exactly three words, and is exempt for the whole course. Everyone sees the terms, but not whose phrases they were.
 - An exempt phrase is still counted, but isn't shown as a repeat, even in earlier answers.
 - A trainee can ask once for each of their habits to be exempted. If a coach agrees, the meaning that they gave is shown to everyone, without their name.

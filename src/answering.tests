@@ -1,8 +1,8 @@
 import calls { ExportCall }
 import tasks
-import test_tabs { BrowserTab, css }
+import test_tabs { BrowserTab, TabStorageArea, css }
 import server/scenarios { TestClient, kill, start, wait }
-import ./account { joined }
+import ./account { joined, sign_in_by_form }
 import ./exercises { coach_with_exercises }
 import ./main { play }
 import ./terms
@@ -292,5 +292,40 @@ test "a draft outlasts any two detours, and is then sent as it was typed" with t
 
     tab.click("Go on air")
     expect tab.texts(css("blockquote")) == ["Half a thought"]
+  })
+}
+
+type Ending = sent | put_back | signed_out
+
+test "a draft leaves the device when it's sent or put back, or its trainee signs out"
+    with test_tabs {
+  play(() => {
+    (_, asha) = (coach_with_exercises(1), joined("asha"))
+    tab = asha.open_tab("/exercises/1")
+    tab.click("Open my answer")
+    tab.type(script, "Half a thought")
+    tab.reload()
+    expect is_stored(tab, "Half a thought")
+    match each(Ending.all) {
+      :sent => tab.click("Go on air")
+      :put_back => {
+        tab.click("Put back")
+        tab.click("Put it back")
+      }
+      :signed_out => {
+        tab.click("Your account")
+        tab.click("Sign out")
+        sign_in_by_form(tab, "asha", "a-password")  // or her account's storage couldn't be read
+      }
+    }
+
+    tab.reload()
+    expect not is_stored(tab, "Half a thought") and not tab.has_text(css("body"), "You had typed")
+  })
+}
+
+fn is_stored(tab: BrowserTab, text: Str) -> Bool {
+  TabStorageArea.all.any(area => {
+    tab.stored_keys(area).any(key => (tab.stored(area, key) else "").contains(text))
   })
 }

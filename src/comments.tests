@@ -89,7 +89,7 @@ test "each half-written comment outlasts any two detours, and stays with its ans
       }
     }
 
-    tab.click(css(".answer:last-child form button"))
+    tab.click(css(".answer:last-child form > button"))
     expect comments_on_first(asha).map(comment => comment.text) == ["On ball 1"]
     go_on(:reload, tab)
     expect tab.value("Comment for asha on exercise 1") == ""

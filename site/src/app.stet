@@ -14,8 +14,8 @@ import ./squad_screen
 import ./terms_screen
 import ./welcome { Welcome }
 
-// The page's settings, which an ordinary app leaves as they are.
-const config = site.Config {}
+// Trainees may share a computer, so a draft doesn't stay on it after a sign-out.
+const config = site.Config { erase_unsent_at_sign_out: true }
 
 // This takes a screen's place if there's no such address, or if a query that the screen awaits is
 // refused.

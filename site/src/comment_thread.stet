@@ -1,9 +1,12 @@
 // The coaches' comments on one answer.
+import drafts
+import editing { Draft }
 import icons { Icon }
 import widgets/dialog
 import widgets/relative_time { RelativeTime }
 import ../../src/comments
 import ../../src/reading { Comment, Reading }
+import ../../src/rows { Remark }
 
 pub view CommentThread(answer: Reading, is_coach: Bool) {
   for comment in answer.comments { <CommentRow answer={answer} comment={comment}/> }
@@ -38,8 +41,12 @@ view CommentRow(answer: Reading, comment: Comment) {
 }
 
 view CommentForm(answer: Reading) {
+  var draft = Draft<Remark>.blank()
+  live place = "{answer.trainee_id} {answer.exercise.number}"
+
   <form
-    key="{answer.trainee_id} {answer.exercise.number}"
+    edits={edit @draft}
+    key={@place}
     on.submit={
       await Server.comments.add(answer.trainee_id, answer.exercise.number, form)
       form.reset()
@@ -47,7 +54,7 @@ view CommentForm(answer: Reading) {
   >
     <div>
       <textarea
-        name="text"
+        value={edit @draft}
         rows="1"
         aria-label="Comment for {answer.trainee_name} on exercise {answer.exercise.number}"
         placeholder="Write a comment…"
@@ -56,5 +63,6 @@ view CommentForm(answer: Reading) {
       ></textarea>
     </div>
     <button>"Comment"</button>
+    <drafts.Autosave name="comment {@place}"/>
   </form>
 }

@@ -1,37 +1,27 @@
 // Where a trainee writes an answer, with its barred list beside it.
 import calls
+import drafts
+import editing { Draft }
 import icons { Icon }
 import widgets/dialog
 import ../../share/limits { max_answer_characters }
 import ../../share/phrases
 import ../../src/answering { Sheet }
+import ../../src/rows { Commentary }
 import ../../src/terms
 import ./wording { BarredList, MarkedText }
 
-pub view Composer(sheet: Sheet, edit text: Text) {
+pub view Composer(sheet: Sheet) {
+  var draft = Draft<Commentary>.blank()
+  live text = @draft.text()
   live decision = calls.deciding_on(sheet)
   live barred = sheet.barred.map(bar => bar.phrase)
   live used = phrases.found_in(@text, @barred)
 
-  action put_back() {
-    skip if running
-
-    if not @text.is_blank() {
-      is_sure = await dialog.confirm(
-        "Put this answer back?",
-        detail: "What you've typed won't be kept.",
-        accept: "Put it back",
-      )
-      if not is_sure { return }
-    }
-
-    @text = ""
-    await Server.answering.put_back(sheet.exercise)
-  }
-
   <div class="with-aside aside-first">
     <form
       class="card"
+      edits={edit @draft}
       key={sheet.exercise}
       on.submit={await Server.answering.send(@decision.seen, form)}
     >
@@ -44,8 +34,7 @@ pub view Composer(sheet: Sheet, edit text: Text) {
           </div>
           <textarea
             id="commentary"
-            name="text"
-            value={edit @text}
+            value={edit @draft}
             dir="auto"
             placeholder="In whichever language you broadcast…"
             required
@@ -54,8 +43,21 @@ pub view Composer(sheet: Sheet, edit text: Text) {
         </div>
       </div>
       <Verdict used={@used} length={@text.char_count()}/>
+      // The form goes for a moment when the trainee takes a fresh list, and its words mustn't.
+      <drafts.Autosave name="answer"/>
       <footer>
-        <button type="button" class="ghost" on.click={put_back()}>"Put back"</button>
+        <button
+          type="button"
+          class="ghost"
+          on.click={
+            if @text.is_blank() or await confirm_discard() {
+              form.reset()
+              await Server.answering.put_back(sheet.exercise)
+            }
+          }
+        >
+          "Put back"
+        </button>
         <button class="primary" disabled={not @used.is_empty()}>
           <Icon name={icons.mic}/>"Go on air"
         </button>
@@ -67,6 +69,14 @@ pub view Composer(sheet: Sheet, edit text: Text) {
       <FreshListOffer sheet={sheet}/>
     </aside>
   </div>
+}
+
+fn confirm_discard() -> Bool {
+  await dialog.confirm(
+    "Put this answer back?",
+    detail: "What you've typed won't be kept.",
+    accept: "Put it back",
+  )
 }
 
 // An open answer's list never changes, so a later exemption only helps if it's opened again.

@@ -6,11 +6,8 @@ import ./composer { Composer }
 import ./wording { BarredList }
 
 pub view TraineeTurn(exercise: Int, sheet: Sheet?) {
-  // This outlasts the composer, which goes for a moment when the trainee takes a fresh list.
-  var text = ""
-
   match sheet {
-    some(open) if open.exercise == exercise => <Composer sheet={open} text={edit @text}/>
+    some(open) if open.exercise == exercise => <Composer sheet={open}/>
     some(other) => <div class="card invitation">
       <h2>"One answer at a time"</h2>
       <p class="muted">
