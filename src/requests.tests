@@ -3,6 +3,7 @@ import test_tabs { css }
 import server/scenarios { becomes_true }
 import ./account { joined }
 import ./answering { answer, trainee_with_habit }
+import ./comments { id_of }
 import ./exercises { coach_with_exercises }
 import ./main { play }
 import ./terms
@@ -26,6 +27,16 @@ test "a trainee explains a term in their language, and the coach exempts it" wit
     expect becomes_true(5s, () => tab.texts(css("tbody .badge")) == ["Exempt"])
     expect not tab.is_visible("Asked")
       and marike.send(Server.terms.list())[0].meaning == "LBW, in Afrikaans"
+  })
+}
+
+test "a coach who exempts a phrase from its trainee's report keeps the meaning that they gave"
+    with test_tabs {
+  play(() => {
+    (coach, asha) = (coach_with_exercises(2), trainee_with_habit("asha"))
+    asha.send(Server.requests.ask("what a shot", "A shot"))
+    coach.open_tab("/trainees/{id_of(asha)}").click("Exempt what a shot")
+    expect asha.send(Server.terms.list()).map(term => term.meaning) == ["A shot"]
   })
 }
 
