@@ -40,6 +40,26 @@ test "a coach who exempts a phrase from its trainee's report keeps the meaning t
   })
 }
 
+test "on any screen, a coach sees a request's meaning before their Exempt publishes it"
+    with test_tabs {
+  play(() => {
+    (coach, asha, ben) = (coach_with_exercises(2), joined("asha"), joined("ben"))
+    for exercise in 1..=2 {
+      answer(asha, exercise, "In the air! What a shot!")
+      answer(ben, exercise, "What a shot!")
+    }
+
+    asha.send(Server.requests.ask("in the air", "Aloft"))
+    asha.send(Server.requests.ask("what a shot", "Well struck"))
+    tab = coach.open_tab(each("/", "/terms", "/trainees/{id_of(asha)}", "/trainees/{id_of(ben)}"))
+    expect tab.has_text(css("main"), "asha: Well struck")
+    tab.click(css(`button[aria-label^="Exempt what a shot"]`))
+    expect ben.send(Server.terms.list())
+      == [terms.Term { phrase: "what a shot", meaning: "Well struck" }]
+    expect coach.send(Server.requests.waiting()).map(request => request.meaning) == ["Aloft"]
+  })
+}
+
 test "declining one trainee's request leaves another's, and can't be asked again" with test_tabs {
   play(() => {
     coach = coach_with_exercises(2)
