@@ -44,7 +44,7 @@ The rules:
 - An unsent answer or comment is kept on the device where it was typed, until it's sent or discarded. Putting the answer back there discards it, and so does signing out.
 - An exempt term is exactly three words, and is exempt for the whole course. Everyone sees the terms, but not whose phrases they were.
 - An exempt phrase is still counted, but isn't shown as a repeat, even in earlier answers.
-- A trainee can ask once for each of their habits to be exempted. If a coach agrees, the meaning that they gave is shown to everyone, without their name.
+- A trainee can ask once for each of their habits to be exempted. If a coach agrees, the meaning that they gave is shown to everyone, without their name. Exempt in any trainee's report agrees to the oldest waiting request for that phrase, which is shown beside it.
 - A repeat is a phrase that was in any of the trainee's earlier answers. "Lately" is the share of repeats in their last three answers, compared with the three before. Their first answer is left out of both.
 - A coach can edit an exercise at any time, even after it's been answered.
 - An answer is up to 1,000 characters.

@@ -18,3 +18,4 @@
 }
 .legend small { display: inline-flex; align-items: center; gap: 0.35rem }
 .legend .use { width: 0.9rem; height: 0.9rem }
+.asked { color: var(--muted-foreground); overflow-wrap: anywhere }

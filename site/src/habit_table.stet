@@ -1,8 +1,9 @@
 // A trainee's habits, each with what became of it answer by answer, like a page of a scorebook.
 import extra/data_table
 import ../../src/progress { Habit, Report, Standing, Use }
+import ../../src/requests { Waiting }
 import ../../src/terms
-import ./term_requests { AskButton, AskDialog }
+import ./term_requests { AskButton, AskDialog, GivenMeaning }
 
 table describe(use: Use) -> Str {
   :said   => "Said"
@@ -11,6 +12,17 @@ table describe(use: Use) -> Str {
 }
 
 pub view HabitTable(report: Report, is_coach: Bool) {
+  if is_coach { <CoachTable report={report}/> } else { <Table report={report} is_coach={false}/> }
+}
+
+// Exempting a phrase settles everyone's requests for it, so a coach has to see those first.
+view CoachTable(report: Report) {
+  live waiting = Server.requests.waiting()
+
+  if @waiting is some(waiting) { <Table report={report} is_coach={true} waiting={waiting}/> }
+}
+
+view Table(report: Report, is_coach: Bool, waiting: [Waiting] = []) {
   var asking_about: Text? = none
   live columns = [
     data_table.column("phrase", "Phrase", cell_class: "wrap"),
@@ -31,13 +43,17 @@ pub view HabitTable(report: Report, is_coach: Bool) {
   </div>
   <data_table.Table table={@table} label="Habits" empty="No phrase is in two answers yet.">
     view cell(habit, field) {
+      request = waiting.first_where(it => it.phrase == habit.phrase)
       match field {
-        "phrase" => <bdi class="phrase">{habit.phrase}</bdi>
+        "phrase" => <div>
+          <bdi class="phrase">{habit.phrase}</bdi>
+          if request is some(asked) { <div class="asked"><GivenMeaning request={asked}/></div> }
+        </div>
         "count" => "{habit.count}"
         "uses" => <Track uses={habit.uses} exercises={report.scores.map(score => score.exercise)}/>
         "standing" => <StandingBadge standing={habit.standing}/>
         else => if is_coach {
-          <ExemptButton habit={habit}/>
+          <ExemptButton habit={habit} meaning={request?.meaning else ""}/>
         } else {
           <AskButton habit={habit} on.ask={@asking_about = habit.phrase}/>
         }
@@ -50,12 +66,12 @@ pub view HabitTable(report: Report, is_coach: Bool) {
   }
 }
 
-view ExemptButton(habit: Habit) {
+view ExemptButton(habit: Habit, meaning: Text) {
   if habit.standing is :barred | :allowed {
     <button
       class="link small"
       aria-label="Exempt {habit.phrase}"
-      on.click={await Server.terms.exempt(habit.phrase, "")}
+      on.click={await Server.terms.exempt(habit.phrase, meaning)}
     >
       "Exempt"
     </button>

@@ -58,11 +58,15 @@ pub view WaitingRequests() {
   }
 }
 
+pub view GivenMeaning(request: Waiting) {
+  <small><bdi>{request.trainee_name}</bdi> ": " <bdi>{request.meaning}</bdi></small>
+}
+
 view RequestRow(request: Waiting) {
   <li>
     <div>
       <bdi class="phrase">{request.phrase}</bdi>
-      <small><bdi>{request.trainee_name}</bdi> ": " <bdi>{request.meaning}</bdi></small>
+      <GivenMeaning request={request}/>
       <div class="row">
         <button
           class="small"
