@@ -176,6 +176,22 @@ test "a barred phrase is marked as it's typed, and holds the answer back" with t
   })
 }
 
+// The simulated browser has no layout, so a test that calls this runs in Chromium.
+fn mark_is_on_the_left(tab: BrowserTab, around: Literal) -> Bool {
+  (mark, whole) = (tab.bounding_box(css("{around} mark")), tab.bounding_box(css(around)))
+  mark.x < whole.x + whole.width / 2.0
+}
+
+test "an English phrase is marked where it's typed, below a line of Urdu" with test_tabs {
+  play(() => {
+    _ = coach_with_exercises(3)
+    tab = trainee_with_habit("asha").open_tab("/exercises/3")
+    tab.click("Open my answer")
+    tab.type(script, "کیا شاندار شاٹ\nWhat a shot")
+    expect mark_is_on_the_left(tab, ".underlay")
+  })
+}
+
 test "an answer that's blank or too long is explained, and survives a reload" with test_tabs {
   play(() => {
     _ = coach_with_exercises(1)
