@@ -192,6 +192,22 @@ test "an English phrase is marked where it's typed, below a line of Urdu" with t
   })
 }
 
+test "each line runs in its own direction, both as it's typed and once it's sent" with test_tabs {
+  play(() => {
+    (coach, asha) = (coach_with_exercises(3), joined("asha"))
+    (opener, (habit_line, is_left_to_right)) =
+      (each("Oh", "واہ"), each(("What a shot", true), ("کیا شاندار شاٹ", false)))
+    text = "{opener}\n{habit_line}"
+    answer(asha, 1, habit_line)
+    answer(asha, 2, text)
+    tab = asha.open_tab("/exercises/3")
+    tab.click("Open my answer")
+    tab.type(script, text)
+    expect mark_is_on_the_left(tab, ".underlay") == is_left_to_right
+    expect mark_is_on_the_left(coach.open_tab("/exercises/2"), "blockquote") == is_left_to_right
+  })
+}
+
 test "an answer that's blank or too long is explained, and survives a reload" with test_tabs {
   play(() => {
     _ = coach_with_exercises(1)
