@@ -42,6 +42,9 @@ h2 { font: 700 1.35rem var(--font-heading) }
 .list:empty { display: none }
 .phrase { font: 1.1rem var(--font-heading); overflow-wrap: anywhere }
 
+/* Each line of what someone wrote takes its own direction, as it did in the textarea. */
+[dir="auto"] { unicode-bidi: plaintext }
+
 @media (max-width: 56rem) {
   .with-aside { grid-template-columns: minmax(0, 1fr) }
   .aside-first > aside { order: -1 }
