@@ -24,6 +24,7 @@ test "emoji and invisible characters don't hide a phrase" {
     "what a 🔥 shot",
     "what a sh\u{200b}ot",
     "wh\u{ad}at a shot❤️",
+    "wh\u{fff9}at a shot",
     "what\u{0} a \u{200f} shot",
   )
   expect listed(said) == ["what a shot"]
