@@ -99,8 +99,9 @@ test "no letter's capital makes a difference, in any script" {
   expect differing == ""
 }
 
-// This goes by Unicode's categories, and not by `is_ignored`.
-test "every punctuation mark and symbol is dropped, and every letter, vowel sign and digit is kept" {
+// This lists the categories that are kept, where `is_ignored` lists those that are dropped. A
+// private or unassigned character may be someone's letter.
+test "every letter, vowel sign and digit is kept, and everything else is dropped" {
   var wrongly_read = ""
   for character in every_character() {
     said = words("a{character}b").map(word => word.plain)
@@ -109,11 +110,9 @@ test "every punctuation mark and symbol is dropped, and every letter, vowel sign
     } else if unicode.is_default_ignorable(character) {
       said == ["ab"]
     } else {
-      match unicode.category(character).label {
-        "Cc" | "Me" => said == ["ab"]
-        label if label[0] is 'P' | 'S' => said == ["ab"]
-        else => said is [word] and word != "ab"
-      }
+      label = unicode.category(character).label
+      may_be_spelling = label[0] is 'L' | 'N' or label is "Mn" | "Mc" | "Co" | "Cn"
+      said is [word] and (word != "ab") == may_be_spelling
     }
 
     if not is_right { wrongly_read.push_char(character) }
