@@ -18,7 +18,7 @@ pub data Saying { phrase: Phrase, start: Size, end: Size }
 fn is_ignored(character: Char) -> Bool {
   unicode.is_punctuation_or_symbol(character)
     or unicode.is_default_ignorable(character)
-    or unicode.category(character) is :control | :enclosing_mark
+    or unicode.category(character) is :control | :format | :enclosing_mark
 }
 
 // Drops a word's capitals. I is the capital of i in English but of ı in Turkish, where i has İ. A

@@ -19,7 +19,9 @@ pub view HabitTable(report: Report, is_coach: Bool) {
 view CoachTable(report: Report) {
   live waiting = Server.requests.waiting()
 
-  if @waiting is some(waiting) { <Table report={report} is_coach={true} waiting={waiting}/> }
+  if @waiting is some(waiting) {
+    <Table report={report} is_coach={true} waiting={waiting}/>
+  }
 }
 
 view Table(report: Report, is_coach: Bool, waiting: [Waiting] = []) {
