@@ -6,8 +6,11 @@
 - **Does "barred" mean refused, or only marked?** We refuse the answer, say which phrase stopped it, and keep what was typed.
 - **Should an exemption free an answer that's already open?** We follow the brief to the letter, so it doesn't. The trainee is told, and can take a fresh list.
 - **Should an old habit ever be forgiven?** The brief counts every answer, so a count never falls. A phrase leaves the list only when five others outrank it, or a coach exempts it.
-- **What about languages that are written without spaces,** such as Chinese or Thai? The brief splits words at spaces, so few phrases are found in them.
+- **What about languages that are written without spaces,** such as Chinese or Thai? The brief splits words at spaces, so few phrases are found in them. An answer with no phrases scores 0% and "No repeats", so such a trainee looks perfect even if they send the same text each time. We could show no figure instead.
 - **May Turkish ı count as i?** Its capital is I, so ignoring capitals joins the two unless we know an answer's language. We join them, so "sıra" and "sira" are one word.
+- **Should a phrase be shown as it was typed?** Lists and terms show the form that's compared, which can be a misspelling or another word. "6.2 overs" is "62 overs", Sinhala and Persian lose their joiners, and Turkish "sıkı" (tight) is "siki", which is obscene. Showing the trainee's spelling means saving it with each list and term.
+- **Should letters that look alike count as one?** They don't. So a Cyrillic а or a blank that isn't a space gets round a bar, and a count is split if a trainee's keyboards differ, as they can over Urdu ی and ي, Malayalam ൻ, or ʼ for an apostrophe. Joining them takes a table for each language.
+- **Was the app used in Turkish before ı and i were joined?** We assume not, and convert nothing, since that couldn't be undone if you want them apart. A term that was saved then with ı or İ is listed but isn't exempt, and an open list doesn't stop such a phrase. Exempt the term again, and put the answer back.
 
 ## Rules that always hold
 
@@ -42,7 +45,7 @@ The rules:
 - Exercises can be answered in any order, and have no deadline.
 - An open answer can be put back unsent. Opening it again gives the list as it is then.
 - An unsent answer or comment is kept on the device where it was typed, until it's sent or discarded. Putting the answer back there discards it, and so does signing out.
-- An exempt term is exactly three words, and is exempt for the whole course. Everyone sees the terms, but not whose phrases they were.
+- An exempt term is exactly three words, of up to 200 characters in all, and is exempt for the whole course. Everyone sees the terms, but not whose phrases they were.
 - An exempt phrase is still counted, but isn't shown as a repeat, even in earlier answers.
 - A trainee can ask once for each of their habits to be exempted. If a coach agrees, the meaning that they gave is shown to everyone, without their name. Exempt in any trainee's report agrees to the oldest waiting request for that phrase, which is shown beside it.
 - A repeat is a phrase that was in any of the trainee's earlier answers. "Lately" is the share of repeats in their last three answers, compared with the three before. Their first answer is left out of both.

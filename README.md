@@ -25,7 +25,7 @@ Anyone can join as a trainee, with a code that's mailed to them, and `stet run` 
 - Only a coach can change the exercises or the exempt terms. An exercise that's opened or answered is never deleted, and its number is never given out again. A comment is written and removed only by the coach that it names.
 - A trainee can add only their own requests, and set only their own name. Nobody can set another's language.
 
-The rules about what's saved are in src/state.stet. They're proved for every mutation, including any that's added later, and are checked on every save too. Rows that an earlier release saved are only checked, at a start, for being under their owner.
+The rules about what's saved are in src/state.stet. They're proved for every mutation, including any that's added later, and are checked on every save too. Rows that an earlier release saved are only checked, at a start, for being under their owner. So a term or an open list can stop matching if a release changes how words are read, and NOTES.md has a case.
 
 ## What's only tested
 
@@ -34,9 +34,9 @@ The rules about what's saved are in src/state.stet. They're proved for every mut
 - That each screen is sent the proved lists and figures. src/routes.tests compares those with a plain model, over generated courses.
 - That a visitor is kept out, that a trainee is refused the coaches' exports, and that joining, signing in and resetting a password give nothing away. src/access.tests finds each export by itself, so it also covers a new one.
 - When a trainee may ask for an exemption, and what happens to their request.
-- The whole page, with its charts, and what happens with two devices, a bad network or a crash.
+- The whole page, with its charts and its unsent drafts, and what happens with two devices, a bad network or a crash.
 
-Run them with `stet test --thorough --scripts`. test/full_course.py needs Python 3. It puts 30 trainees through 40 exercises with the longest answers, and compares each list with a separate model. Counts are worked out afresh for each screen, and at that size the coach's table took 0.2 seconds.
+Run them with `stet test --thorough --scripts`. The two tests of right-to-left text need Chromium. test/full_course.py needs Python 3. It puts 30 trainees through 40 exercises with the longest answers, and compares each list with a separate model. Counts are worked out afresh for each screen, and at that size the coach's table took 0.2 seconds.
 
 ## Finding your way
 
@@ -46,7 +46,7 @@ Run them with `stet test --thorough --scripts`. test/full_course.py needs Python
 - site/src/ is the page, which starts in app.stet.
 - After changing a saved type, run `stet accept` and commit saved/.
 
-The page uses Stet's look, data tables, tabs, dialogs, menus, toasts and tooltips. It leaves out code_view's `CodeField`, which can mark text but doesn't wrap lines, and the combobox, since a trainee's language can be anything. The charts are drawn by hand, as there's no part for them.
+The page uses Stet's look, data tables, tabs, dialogs, drafts, menus, toasts and tooltips. It leaves out code_view's `CodeField`, which can mark text but doesn't wrap lines, and the combobox, since a trainee's language can be anything. The charts are drawn by hand, as there's no part for them.
 
 ## Putting it online
 Stet's pages are experimental, and `stet doc KNOWN.pages` lists their known bugs.
