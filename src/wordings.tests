@@ -1,10 +1,15 @@
 // How phrases are worded on each screen.
-import test_tabs { css }
+import random
+import test_tabs { BrowserTab, css }
 import server/scenarios
 import ./account { joined }
-import ./answering { answer }
+import ../share/phrases
+import ./answering { answer, opened, script, sending }
+import ./comments { id_of }
 import ./exercises { coach_with_exercises }
 import ./main { play }
+import ./requests
+import ./terms
 
 with scenarios
 
@@ -31,5 +36,148 @@ test "a Turkish phrase keeps its spelling, from its trainee's list to everyone's
     for person in [copy coach, copy deniz, joined("ben")] {
       expect person.open_tab("/terms").texts(css(".terms .phrase")) == ["Çok sıkı savunma"]
     }
+  })
+}
+
+// ## Drawn phrases, on every screen
+
+// Each row is one word, as two people might type it. Neither is the form that it's compared in.
+const spellings: [(Str, Str)] = [
+  ("sıkı", "SIKI"),
+  ("İyi", "ıyı"),
+  ("6.2", "6,2"),
+  ("mid-wicket", "MidWicket"),
+  ("Straße", "STRASSE"),
+  ("que\u{301}", "QUÉ"),
+  ("ක්\u{200d}රිකට්", "ක්\u{200c}රිකට්"),
+  ("അവന്\u{200d}", "അവ\u{ad}ന്"),
+  ("می\u{200c}زند", "می-زند"),
+]
+
+// What's typed between two words, and how that's shown.
+const gaps: [(Str, Str)] = [
+  (" ", " "),
+  (" \t\u{a0}", " "),
+  ("...\n\n", "... "),
+  (",  — (", ", — ("),
+  (" 🔥 ", " 🔥 "),
+]
+
+const edges: [Str] = ["", "  ", "!)", "“", "\n— ", "❤️", "👨\u{200d}👩\u{200d}👧"]
+
+// One way to type a phrase, and how that should be shown.
+data Typing { typed: Text, shown: Text }
+
+fn typing(edit chance: random.Rng, words: [Text]) -> Typing {
+  (first, second) = (gaps[chance.below(gaps.size)], gaps[chance.below(gaps.size)])
+  (lead, tail) = (edges[chance.below(edges.size)], edges[chance.below(edges.size)])
+  Typing {
+    typed: "{lead}{words[0]}{first.0}{words[1]}{second.0}{words[2]}{tail}",
+    shown: "{words[0]}{first.1}{words[1]}{second.1}{words[2]}",
+  }
+}
+
+// Two ways to type the same phrase.
+fn two_typings(seed: u32) -> (Typing, Typing) {
+  var chance = random.new(seed)
+  rows = List.filled_by(3, _ => chance.below(spellings.size))
+  one = typing(edit chance, rows.map(row => "{spellings[row].0}"))
+  (one, typing(edit chance, rows.map(row => "{spellings[row].1}")))
+}
+
+// Whether the tab has just this wording at `place`, and the compared form nowhere.
+fn reads(tab: BrowserTab, place: Str, wording: Str) -> Bool {
+  compared = copy phrases.sayings(wording)[0].phrase
+  tab.texts(css(place)) == [wording]
+    and not tab.screen().contains(compared)
+    and tab.count(css("[aria-label*='{compared}']")) == 0
+}
+
+test "every screen has a trainee's own first wording, however anyone types it later" (seed: u32)
+    with test_tabs {
+  set_time_limit(5m)
+  play(() => {
+    (coach, asha, ben) = (coach_with_exercises(3), joined("asha"), joined("ben"))
+    (ashas, bens) = two_typings(seed)
+    for (trainee, own, later) in [
+      (copy asha, copy ashas, copy bens),
+      (copy ben, copy bens, copy ashas),
+    ] {
+      answer(trainee, 2, own.typed)
+      answer(trainee, 1, later.typed)
+      tab = trainee.open_tab("/")
+      expect reads(tab, ".barred .phrase", own.shown)
+
+      tab.click("Habits")
+      expect reads(tab, "tbody .phrase", own.shown)
+      tab.click("Ask to exempt {own.shown}")
+      expect reads(tab, "dialog bdi", own.shown)
+      tab.type("What does it mean?", "A term")
+      tab.click("Ask my coach")
+
+      sheet = opened(trainee, 3)
+      expect trainee.send(sending(sheet, later.typed)) fails e
+        and e.message == "Barred from this answer: “{own.shown}”. Find another phrase."
+      tab.visit("/exercises/3")
+      tab.type(script, later.typed)
+      expect reads(tab, ".barred .phrase", own.shown)
+      expect tab.is_visible("Find another phrase for “{own.shown}”.")
+      tab.type(script, "Four!")
+      tab.click("Go on air")
+      expect reads(tab, "s", own.shown)
+
+      report = coach.open_tab("/trainees/{id_of(trainee)}")
+      expect reads(report, "tbody .phrase", own.shown)
+      report.click("Answers")
+      expect reads(report, "s", own.shown)
+    }
+
+    box = coach.open_tab("/")
+    for (address, place) in [
+      ("/", ".requests .phrase"),
+      ("/terms", ".requests .phrase"),
+      ("/trainees", "tbody .phrase"),
+      ("/exercises/3", "s"),
+    ] {
+      box.visit(address)
+      expect box.texts(css(place)) == [ashas.shown, bens.shown]
+    }
+  })
+}
+
+type Exempting = by_typing | from_request | from_report
+
+test "a term is listed as its coach typed or saw it, and frees everyone's wording" (seed: u32)
+    with test_tabs {
+  set_time_limit(5m)
+  play(() => {
+    (coach, asha, ben) = (coach_with_exercises(3), joined("asha"), joined("ben"))
+    (ashas, bens) = two_typings(seed)
+    for exercise in 1..=2 {
+      answer(asha, exercise, ashas.typed)
+      answer(ben, exercise, bens.typed)
+    }
+
+    phrase = copy opened(ben, 3).barred[0].phrase
+    for trainee in [copy ben, copy asha] { trainee.send(Server.requests.ask(phrase, "A term")) }
+    match each(Exempting.all) {
+      :by_typing => coach.send(Server.terms.exempt(ashas.typed, ""))
+      :from_request => coach.open_tab("/").click("Exempt {ashas.shown} for asha")
+      :from_report => coach.open_tab("/trainees/{id_of(asha)}").click("Exempt {ashas.shown}")
+    }
+
+    expect coach.send(Server.requests.waiting()).is_empty()
+    expect coach.send(Server.terms.exempt(bens.typed, "")) fails e
+      and e.message == "“{ashas.shown}” is already exempt."
+    tab = ben.open_tab("/terms")
+    expect reads(tab, ".terms .phrase", ashas.shown)
+    tab.visit("/exercises/3")
+    expect tab.is_visible("Your coach has exempted “{bens.shown}” since you opened this answer.")
+    tab.click("Take a fresh list")
+    expect tab.count(css(".barred li")) == 0
+
+    box = coach.open_tab("/terms")
+    box.click("Stop exempting {ashas.shown}")
+    expect box.is_visible("No terms are exempt yet.")
   })
 }
