@@ -4,7 +4,8 @@ part proofs/phrases
 
 import unicode
 
-// Three words in their plain form, with one space between them.
+// Three words in their plain form, with one space between them. That's only for comparing, since it
+// can be a misspelling or another word. People are shown its `wording`.
 pub type Phrase = Text
 
 // A word in its plain form, and the bytes of the text that it was read from. `letters` is the word
@@ -109,6 +110,20 @@ pub fn sayings(text: Str) -> List<Saying> {
 
   found
 }
+
+// One of the text's sayings as it was typed, with one space for each run of them. Comparing ignores
+// a joiner, or a mark such as a variation selector, but those shape the letter that they touch.
+pub fn wording(text: Str, saying: Saying) -> Text {
+  (_, lead) = unicode.split_suffix_where(text[..saying.start], is_joiner)
+  (tail, _) = unicode.split_prefix_where(
+    text[saying.end..],
+    character => is_joiner(character) or unicode.mark_category(character) is not none,
+  )
+  typed = text[saying.start - lead.size..saying.end + tail.size]
+  unicode.split_where(typed, it => it.is_space()).filter(part => not part.is_empty()).join(" ")
+}
+
+fn is_joiner(character: Char) -> Bool { character is '\u{200c}' | '\u{200d}' | '\u{2060}' }
 
 // Each phrase is here once, however often it's said.
 pub fn phrases_in(text: Str) -> Set<Phrase> {

@@ -70,6 +70,35 @@ test "each saying is at the place that it gives" (text: Text) {
   }
 }
 
+// ## Wordings
+
+fn worded(text: Str) -> List<Text> { sayings(text).map(saying => wording(text, saying)) }
+
+test "a wording keeps what's between its first word and its third, and nothing around them" {
+  expect worded("After 6.2 overs they") == ["After 6.2 overs", "6.2 overs they"]
+  expect worded("(What...\r\n  a shot!) Oh") == ["What... a shot", "a shot!) Oh"]
+  expect worded("— ❤️what — a 🔥 shot👨\u{200d}👩 —") == ["what — a 🔥 shot"]
+}
+
+test "a wording keeps the joiners and marks that touch its words" {
+  text = each("ഔട്ട് ആയി അവന്\u{200d}", "\u{200d}ه می\u{200c}زند به\u{200c}", "that is 6️⃣")
+  expect worded("({text}!\u{200d})") == [text]
+}
+
+// Whether each wording in the text is there to be read, and is the phrase that it stands for. A
+// coach's Exempt sends a wording back, so it also has to be its own wording.
+fn is_worded_faithfully(text: Str) -> Bool {
+  spaced = unicode.split_where(text, it => it.is_space()).filter(it => not it.is_empty()).join(" ")
+  sayings(text).all(saying => {
+    shown = wording(text, saying)
+    spaced.contains(shown) and listed(shown) == [saying.phrase] and worded(shown) == [shown]
+  })
+}
+
+test "a wording is in the text, and matches its phrase" (one: Text, other: Text) {
+  expect is_worded_faithfully("{one}one {other} two three{one} four")
+}
+
 // ## Every character there is
 
 fn every_character() -> List<Char> {
@@ -119,6 +148,18 @@ test "every letter, vowel sign and digit is kept, and everything else is dropped
   }
 
   expect wrongly_read == ""
+}
+
+test "no character makes a wording differ from its phrase, wherever it stands" {
+  set_time_limit(5m)
+  var wrongly_worded = ""
+  for character in every_character() {
+    if unicode.category(character).label is "Cn" | "Co" and not is_ignored(character) { continue }
+    text = "{character}a{character} {character} b c{character}"
+    if not is_worded_faithfully(text) { wrongly_worded.push_char(character) }
+  }
+
+  expect wrongly_worded == ""
 }
 
 // Random text seldom has letters and marks that combine, so this builds words from the ones that

@@ -55,7 +55,7 @@ test "on any screen, a coach sees a request's meaning before their Exempt publis
     expect tab.has_text(css("main"), "asha: Well struck")
     tab.click(css(`button[aria-label^="Exempt what a shot"]`))
     expect ben.send(Server.terms.list())
-      == [terms.Term { phrase: "what a shot", meaning: "Well struck" }]
+      == [terms.Term { phrase: "what a shot", wording: "what a shot", meaning: "Well struck" }]
     expect coach.send(Server.requests.waiting()).map(request => request.meaning) == ["Aloft"]
   })
 }

@@ -73,12 +73,12 @@ test "a coach exempts a term, is told of mistakes, and withdraws it" with test_t
     tab.type("Three words", "Leg before wicket.")
     tab.type("Meaning (optional)", "LBW")
     tab.click("Exempt")
-    expect tab.texts(css(".terms .phrase")) == ["leg before wicket"] and tab.is_visible("LBW")
+    expect tab.texts(css(".terms .phrase")) == ["Leg before wicket"] and tab.is_visible("LBW")
     tab.type("Three words", "LEG BEFORE WICKET")
     tab.click("Exempt")
-    expect tab.is_visible("“leg before wicket” is already exempt.")
+    expect tab.is_visible("“Leg before wicket” is already exempt.")
 
-    tab.click("Stop exempting leg before wicket")
+    tab.click("Stop exempting Leg before wicket")
     expect tab.is_visible("No terms are exempt yet.")
   })
 }
@@ -94,4 +94,8 @@ test "a trainee can read the terms, but not change them" with test_tabs {
     expect asha.send(Server.terms.exempt("what a shot", "")) fails e and e.kind is :forbidden
     expect asha.send(Server.terms.withdraw("leg before wicket")) fails e and e.kind is :forbidden
   })
+}
+
+test "a term that was saved without a wording is listed as it always was" {
+  expect shown("after 62 overs", rows.Term { meaning: "" }).wording == "after 62 overs"
 }

@@ -39,13 +39,13 @@ view TermsScreen() at "/terms" in Shell {
 view TermRow(term: Term, may_withdraw: Bool) {
   <li>
     <div>
-      <bdi class="phrase">{term.phrase}</bdi>
+      <bdi class="phrase">{term.wording}</bdi>
       if not term.meaning.is_blank() { <small><bdi>{term.meaning}</bdi></small> }
     </div>
     if may_withdraw {
       <button
         class="ghost small"
-        aria-label="Stop exempting {term.phrase}"
+        aria-label="Stop exempting {term.wording}"
         on.click={await Server.terms.withdraw(term.phrase)}
       >
         "Stop exempting"
