@@ -8,7 +8,6 @@
 - **Should an old habit ever be forgiven?** The brief counts every answer, so a count never falls. A phrase leaves the list only when five others outrank it, or a coach exempts it.
 - **What about languages that are written without spaces,** such as Chinese or Thai? The brief splits words at spaces, so few phrases are found in them. An answer with no phrases scores 0% and "No repeats", so such a trainee looks perfect even if they send the same text each time. We could show no figure instead.
 - **May Turkish ı count as i?** Its capital is I, so ignoring capitals joins the two unless we know an answer's language. We join them, so "sıra" and "sira" are one word.
-- **Should a phrase be shown as it was typed?** Lists and terms show the form that's compared, which can be a misspelling or another word. "6.2 overs" is "62 overs", Sinhala and Persian lose their joiners, and Turkish "sıkı" (tight) is "siki", which is obscene. Showing the trainee's spelling means saving it with each list and term.
 - **Should letters that look alike count as one?** They don't. So a Cyrillic а or a blank that isn't a space gets round a bar, and a count is split if a trainee's keyboards differ, as they can over Urdu ی and ي, Malayalam ൻ, or ʼ for an apostrophe. Joining them takes a table for each language.
 - **Was the app used in Turkish before ı and i were joined?** We assume not, and convert nothing, since that couldn't be undone if you want them apart. A term that was saved then with ı or İ is listed but isn't exempt, and an open list doesn't stop such a phrase. Exempt the term again, and put the answer back.
 
@@ -35,12 +34,15 @@ The rules:
 10. A comment carries the name of the coach who wrote it, and only they can remove it.
 11. An exercise that someone has opened or answered is never deleted, and a deleted exercise's number isn't used again.
 12. My answers keep the order that I sent them in, whichever exercises they're for.
+13. A phrase on my list is in words that I really typed, and they match the phrase that's barred. I never see a classmate's wording, except in a term that a coach has exempted.
+14. How a phrase is shown never changes what's counted, barred, exempt or refused.
 
 ## Other rules that a user would notice
 
 - Punctuation is dropped and doesn't split a word, so "mid-wicket" is "midwicket", and a phrase can run across a full stop. Symbols, emoji and invisible characters are dropped too. A line break is a space.
-- Accents and vowel signs matter, but not how the keyboard encoded them. The one exception is the dot on an i: Turkish pairs I with ı and İ with i, so all four are one letter, and a list shows it as i.
-- Of phrases with the same count, the one that was used most recently is barred first, and then they go in the order of their characters.
+- Accents and vowel signs matter, but not how the keyboard encoded them. The one exception is the dot on an i: Turkish pairs I with ı and İ with i, so all four are one letter.
+- A trainee's phrase is shown, to them and to the coaches, in their wording from its first place in the earliest answer that they sent with it. That runs from its first word to its third, with the punctuation in between, and with one space for each run of spaces or line breaks. A joiner that touches either end is kept, and so is a mark such as a variation selector on the last letter.
+- Of phrases with the same count, the one that was used most recently is barred first, and then they go in the order of their characters, as they're compared.
 - Phrases may overlap, so a repeated run of five words can take three places on a list.
 - Exercises can be answered in any order, and have no deadline.
 - An open answer can be put back unsent. Opening it again gives the list as it is then.

@@ -143,7 +143,7 @@ pub fn found_in(text: Str, wanted: [Phrase]) -> List<Phrase> {
   wanted.filter(phrase => said.has(phrase))
 }
 
-pub fn quoted(several: [Phrase]) -> Text { several.map(phrase => "“{phrase}”").join(", ") }
+pub fn quoted(wordings: [Text]) -> Text { wordings.map(it => "“{it}”").join(", ") }
 
 // Putting in a punctuation mark, or taking one out, anywhere in any text, changes none of its
 // phrases.

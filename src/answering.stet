@@ -1,28 +1,31 @@
 // A trainee opens an answer, which fixes its barred list, and then sends it or puts it back.
 import calls { Seen }
 import server/backend { Tx, User }
-import server/private_rows { Private }
+import server/private_rows { Private, Reader }
 import ../share/phrases
 import ./access
 import ./exercises
 import ./records
 import ./rows { Answer, Bar, Commentary, Opening }
 import ./state { State }
+import ./wordings { WordedBar }
 
 // An open answer as the trainee sees it. The page passes it back, so that an answer is never
 // checked against a list that wasn't on the screen.
-pub data Sheet { exercise: Int, barred: List<Bar> }
+pub data Sheet { exercise: Int, barred: List<WordedBar> }
 
-export query my_sheet(user: User, db: State) -> Sheet? { sheet_of(db, user) }
-
-export query my_next_barred(user: User, db: State) -> List<Bar> {
-  records.next_barred(db, access.own_reader(user))
+export query my_sheet(user: User, db: State) -> Sheet? {
+  reader = access.own_reader(user)
+  opening = try records.opening(db, reader)
+  Sheet { exercise: opening.exercise, barred: wordings.of_list(db, reader, opening.barred) }
 }
 
-fn sheet_of(db: State, user: User) -> Sheet? {
-  opening = try records.opening(db, access.own_reader(user))
-  Sheet { exercise: opening.exercise, barred: opening.barred }
+export query my_next_barred(user: User, db: State) -> List<WordedBar> {
+  reader = access.own_reader(user)
+  wordings.of_list(db, reader, records.next_barred(db, reader))
 }
+
+fn opening_of(db: State, user: User) -> Opening? { records.opening(db, access.own_reader(user)) }
 
 // Opening the same answer again, as from a second tab, leaves its list as it was.
 export mutation open(user: User, edit db: State, exercise: Int) {
@@ -36,10 +39,10 @@ export mutation open(user: User, edit db: State, exercise: Int) {
   access.check_may_answer(user)
   _ = exercises.find(db, exercise)
   check_unanswered(db, user, exercise)
-  if sheet_of(db, user) is some(sheet) {
-    if sheet.exercise == exercise { return }
+  if opening_of(db, user) is some(opening) {
+    if opening.exercise == exercise { return }
     fail calls.invalid(
-      "You have exercise {sheet.exercise} open. Send that answer or put it back first."
+      "You have exercise {opening.exercise} open. Send that answer or put it back first."
     )
   }
 
@@ -48,33 +51,34 @@ export mutation open(user: User, edit db: State, exercise: Int) {
 }
 
 export mutation put_back(user: User, edit db: State, exercise: Int) {
-  if sheet_of(db, user)?.exercise == exercise { db.openings.remove(user.id) }
+  if opening_of(db, user)?.exercise == exercise { db.openings.remove(user.id) }
 }
 
 export mutation send(user: User, edit db: State, edit tx: Tx, seen: Seen<Sheet>, text: Commentary) {
   // The rules would all hold if every answer were refused, so this claims exactly when one passes.
+  // No wording has any say in that.
   spec shown = seen.value
   claim succeeds
     == (may_answer(old db, user, shown.exercise)
       and saved_opening(old db, user) is some(opening)
       and opening.exercise == shown.exercise
-      and opening.barred == shown.barred
-      and every bar in shown.barred { not phrases.phrases_in(text).has(bar.phrase) })
+      and opening.barred == wordings.removed_from(shown.barred)
+      and every bar in opening.barred { not phrases.phrases_in(text).has(bar.phrase) })
   claim if succeeds { saved_answer(db, user, shown.exercise)?.text == text }
 
   access.check_may_answer(user)
   exercise = seen.value.exercise
   check_unanswered(db, user, exercise)
-  sheet = sheet_of(db, user) else fail not_open()
-  if sheet.exercise != exercise { fail not_open() }
-  seen.check_unchanged(
-    sheet,
+  opening = opening_of(db, user) else fail not_open()
+  if opening.exercise != exercise { fail not_open() }
+  Seen.of(wordings.removed_from(seen.value.barred)).check_unchanged(
+    opening.barred,
     "This answer was opened again with a new barred list. Read that, and then send it.",
   )
-  check_avoids(text, sheet.barred)
+  check_avoids(db, access.own_reader(user), text, opening.barred)
 
   turn = db.answers.count_under(user.id) + 1
-  answer = Answer { text, barred: sheet.barred, turn, sent_at: tx.now }
+  answer = Answer { text, barred: opening.barred, turn, sent_at: tx.now }
   db.answers.insert((user.id, exercise), Private(user.id, answer))
   db.openings.remove(user.id)
 }
@@ -89,15 +93,14 @@ fn check_unanswered(db: State, user: User, exercise: Int) {
   }
 }
 
-fn check_avoids(text: Str, barred: [Bar]) {
+fn check_avoids(db: State, reader: Reader, text: Str, barred: [Bar]) {
   claim succeeds == rows.breaches(text, barred).is_empty()
 
   used = rows.breaches(text, barred)
   if used.is_empty() { return }
-  fail calls.invalid(
-    "Barred from this answer: {phrases.quoted(used)}. Find another phrase.",
-    field: "text",
-  )
+  typed = wordings.of(db, reader, used)
+  quoted = phrases.quoted(used.map(phrase => typed[phrase]))
+  fail calls.invalid("Barred from this answer: {quoted}. Find another phrase.", field: "text")
 }
 
 // ## What the claims are judged by

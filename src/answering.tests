@@ -30,7 +30,7 @@ pub fn trainee_with_habit(name: Str) -> TestClient {
   trainee
 }
 
-const habit = Bar { phrase: "what a shot", count: 2 }
+const habit = WordedBar { phrase: "what a shot", wording: "What a shot", count: 2 }
 
 // ## Calling the server directly, as anyone could
 
@@ -42,7 +42,7 @@ test "a phrase from two answers is barred from the third, however it's written" 
     expect sheet.barred == [habit]
     for text in ["what a shot", "And... What, a SHOT!", "what\na 🔥 shot"] {
       expect asha.send(sending(sheet, text)) fails e
-        and e.message == "Barred from this answer: “what a shot”. Find another phrase."
+        and e.message == "Barred from this answer: “What a shot”. Find another phrase."
     }
 
     asha.send(sending(sheet, "What a stroke, and such a shot."))
@@ -161,11 +161,11 @@ test "a barred phrase is marked as it's typed, and holds the answer back" with t
     asha = trainee_with_habit("asha")
     tab = asha.open_tab("/exercises/3")
     tab.click("Open my answer")
-    expect tab.texts(css(".barred .phrase")) == ["what a shot"]
+    expect tab.texts(css(".barred .phrase")) == ["What a shot"]
     expect tab.texts(css(".barred small")) == ["in 2 answers"]
 
     tab.type(script, "Oh, What... a shot!")
-    expect tab.is_visible("Find another phrase for “what a shot”.") and tab.is_visible("19 / 1,000")
+    expect tab.is_visible("Find another phrase for “What a shot”.") and tab.is_visible("19 / 1,000")
     expect tab.texts(css(".underlay mark")) == ["What... a shot"]
     expect tab.count(css(".barred .used")) == 1 and tab.is_disabled("Go on air")
 

@@ -21,7 +21,7 @@ test "a trainee's first screen has each exercise's stage, and leads to the open 
     _ = opened(asha, 4)
     tab = asha.open_tab("/")
     expect tab.texts(css(".exercises .badge")) == ["1 comment", "3 comments", "To do", "Open"]
-    expect tab.is_visible("2 of 4 answered") and tab.texts(css(".phrase")) == ["what a shot"]
+    expect tab.is_visible("2 of 4 answered") and tab.texts(css(".phrase")) == ["What a shot"]
     expect tab.texts(css(".feedback p")) == ["four", "three", "two"]
     tab.click("Finish exercise 4")
     expect tab.address() == "/exercises/4"

@@ -11,6 +11,7 @@ import ./reading { Reading }
 import ./records
 import ./rows { Bar, TermRequest }
 import ./state { State }
+import ./wordings
 
 // What became of a phrase in one answer.
 pub type Use = said | barred | unsaid
@@ -23,7 +24,15 @@ pub type Standing = barred | allowed | exempt_soon | exempt
 pub type Request = unasked | waiting | declined
 
 // `uses` has an item for each of the trainee's answers.
-pub data Habit { phrase: Phrase, count: Int, standing: Standing, request: Request, uses: List<Use> }
+pub data Habit {
+  phrase: Phrase,
+  wording: Text,
+  count: Int,
+  standing: Standing,
+  request: Request,
+  uses: List<Use>,
+}
+
 pub Habit is fields.Fields
 
 // The answers and their scores are in the order that they were sent, and the worst habit is first.
@@ -67,8 +76,11 @@ fn habits_in(
   requests: [TermRequest],
 ) -> List<Habit> {
   said = answers.map(answer => phrases_in(answer.text))
-  habits.ranked(said).map((habits.Habit { phrase, count, .. }) => Habit {
+  ranked = habits.ranked(said)
+  typed = wordings.first_in(answers.map(answer => answer.text), ranked.map(habit => habit.phrase))
+  ranked.map((habits.Habit { phrase, count, .. }) => Habit {
     phrase,
+    wording: typed[phrase],
     count,
     standing: standing(is_barred: rows.bars(barred, phrase), is_exempt: exempt.has(phrase)),
     request: match requests.first_where(asked => asked.phrase == phrase) {
@@ -77,7 +89,10 @@ fn habits_in(
     },
     uses: List.filled_by(
       answers.size,
-      i => use(is_said: said[i].has(phrase), was_barred: rows.bars(answers[i].barred, phrase)),
+      i => use(
+        is_said: said[i].has(phrase),
+        was_barred: answers[i].barred.any(bar => bar.phrase == phrase),
+      ),
     ),
   })
 }

@@ -34,7 +34,7 @@ test "a trainee and their coach see the same figures, chart and scorebook" with 
         and style.contains("46px")
       expect tab.texts(css("dd")) == ["5", "2", "13%"] and tab.is_visible("Down from 100%")
 
-      expect tab.texts(css("tbody .phrase")) == ["in the air", "what a shot"]
+      expect tab.texts(css("tbody .phrase")) == ["in the air", "What a shot"]
       expect tab.texts(css("tbody .badge")) == ["Barred", "Barred"]
       expect tab.texts(css("tbody td:nth-child(2)")) == ["2", "2"]
       expect marks(tab, 1, "said") == ["1", "2"] and marks(tab, 1, "barred") == ["4", "5"]
@@ -64,9 +64,9 @@ test "a phrase that's exempted while an answer is open is shown as exempt after 
     asha = trainee_with_habit("asha")
     _ = opened(asha, 3)
     tab = coach.open_tab("/trainees/{id_of(asha)}")
-    tab.click("Exempt what a shot")
+    tab.click("Exempt What a shot")
     expect tab.texts(css("tbody .badge")) == ["Exempt after this answer"]
-    expect not tab.is_visible("Exempt what a shot") and tab.texts(css("dd")) == ["2", "0", "0%"]
+    expect not tab.is_visible("Exempt What a shot") and tab.texts(css("dd")) == ["2", "0", "0%"]
   })
 }
 

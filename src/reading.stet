@@ -7,8 +7,8 @@ import ./account
 import ./exercises { Exercise }
 import ./habits
 import ./records { Sent }
-import ./rows { Bar }
 import ./state { State }
+import ./wordings { WordedBar }
 
 pub data Comment { key id: Text, author: Text, text: Text, written_at: Moment, may_remove: Bool }
 
@@ -19,7 +19,7 @@ pub data Reading {
   exercise: Exercise,
   text: Text,
   sent_at: Moment,
-  barred: List<Bar>,
+  barred: List<WordedBar>,
   repeats: List<Phrase>,
   phrase_count: Int,
   comments: List<Comment>,
@@ -80,6 +80,10 @@ fn readings_of(
 
   said = history.map(sent => phrases_in(sent.answer.text))
   repeats = habits.repeats(said, exempt)
+  typed = wordings.first_in(
+    history.map(sent => sent.answer.text),
+    history.flat_map(sent => sent.answer.barred.map(bar => bar.phrase)),
+  )
   List.filled_by(history.size, i => {
     answer = history[i].answer
     Reading {
@@ -88,7 +92,7 @@ fn readings_of(
       exercise: answered[i],
       text: answer.text,
       sent_at: answer.sent_at,
-      barred: answer.barred,
+      barred: wordings.added_to(answer.barred, typed),
       repeats: repeats[i],
       phrase_count: said[i].size,
       comments: threads[i],

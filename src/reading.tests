@@ -19,8 +19,8 @@ test "a sent answer shows what its trainee had said before, and what it avoided"
     tab.type(script, "Driven THROUGH the covers, for four")
     tab.click("Go on air")
     expect tab.texts(css("blockquote mark")) == ["THROUGH the covers"]
-    expect tab.is_visible("1 of 4 phrases repeated") and tab.texts(css("s")) == ["what a shot"]
-    expect tab.texts(css("aside .phrase")) == ["through the covers", "what a shot"]
+    expect tab.is_visible("1 of 4 phrases repeated") and tab.texts(css("s")) == ["What a shot"]
+    expect tab.texts(css("aside .phrase")) == ["through the covers", "What a shot"]
   })
 }
 

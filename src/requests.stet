@@ -10,6 +10,7 @@ import ./habits
 import ./records
 import ./rows { Meaning, TermRequest }
 import ./state { State }
+import ./wordings
 
 export mutation ask(user: User, edit db: State, edit tx: Tx, phrase: Phrase, meaning: Meaning) {
   reader = access.own_reader(user)
@@ -30,22 +31,26 @@ pub data Waiting {
   trainee_id: Text,
   trainee_name: Text,
   phrase: Phrase,
+  wording: Text,
   meaning: Meaning,
 }
 
 // The oldest comes first.
 export query waiting(staff: Staff, db: State) -> List<Waiting> {
-  var found = List<Waiting>()
-  for ((trainee_id, id), request) in access.visible_requests(db, User.of_staff(staff)) {
-    if request.is_declined { continue }
+  coach = User.of_staff(staff)
+  var by_trainee = Map<Text, List<(Text, TermRequest)>>(), found = List<Waiting>()
+  for ((trainee_id, id), request) in access.visible_requests(db, coach) {
+    if not request.is_declined { by_trainee.get_or_insert(trainee_id, []).push((id, request)) }
+  }
+
+  // A trainee's answers are read once, however many requests they have.
+  for trainee_id, asked in by_trainee {
+    reader = access.reader_for(coach, trainee_id)
+    typed = wordings.of(db, reader, asked.map(((_, request)) => request.phrase))
     trainee_name = account.name_of(db, trainee_id)
-    found.push(Waiting {
-      id,
-      trainee_id,
-      trainee_name,
-      phrase: request.phrase,
-      meaning: request.meaning,
-    })
+    for (id, TermRequest { phrase, meaning, .. }) in asked {
+      found.push(Waiting { id, trainee_id, trainee_name, phrase, wording: typed[phrase], meaning })
+    }
   }
 
   found.sorted_by(request => request.id[..])

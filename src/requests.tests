@@ -15,14 +15,14 @@ test "a trainee explains a term in their language, and the coach exempts it" wit
     (coach, marike) = (coach_with_exercises(2), joined("marike"))
     for exercise in 1..=2 { answer(marike, exercise, "Been voor paaltjie!") }
     tab = marike.open_tab("/habits")
-    tab.click("Ask to exempt been voor paaltjie")
+    tab.click("Ask to exempt Been voor paaltjie")
     tab.type("What does it mean?", "LBW, in Afrikaans")
     tab.click("Ask my coach")
     expect tab.is_visible("Asked") and tab.texts(css("tbody .badge")) == ["Barred"]
 
     box = coach.open_tab("/")
     expect box.texts(css(".requests small")) == ["marike: LBW, in Afrikaans"]
-    box.click("Exempt been voor paaltjie for marike")
+    box.click("Exempt Been voor paaltjie for marike")
     expect box.count(css(".requests li")) == 0
     expect becomes_true(5s, () => tab.texts(css("tbody .badge")) == ["Exempt"])
     expect not tab.is_visible("Asked")
@@ -35,7 +35,7 @@ test "a coach who exempts a phrase from its trainee's report keeps the meaning t
   play(() => {
     (coach, asha) = (coach_with_exercises(2), trainee_with_habit("asha"))
     asha.send(Server.requests.ask("what a shot", "A shot"))
-    coach.open_tab("/trainees/{id_of(asha)}").click("Exempt what a shot")
+    coach.open_tab("/trainees/{id_of(asha)}").click("Exempt What a shot")
     expect asha.send(Server.terms.list()).map(term => term.meaning) == ["A shot"]
   })
 }
@@ -53,9 +53,9 @@ test "on any screen, a coach sees a request's meaning before their Exempt publis
     asha.send(Server.requests.ask("what a shot", "Well struck"))
     tab = coach.open_tab(each("/", "/terms", "/trainees/{id_of(asha)}", "/trainees/{id_of(ben)}"))
     expect tab.has_text(css("main"), "asha: Well struck")
-    tab.click(css(`button[aria-label^="Exempt what a shot"]`))
+    tab.click(css(`button[aria-label^="Exempt What a shot"]`))
     expect ben.send(Server.terms.list())
-      == [terms.Term { phrase: "what a shot", wording: "what a shot", meaning: "Well struck" }]
+      == [terms.Term { phrase: "what a shot", wording: "What a shot", meaning: "Well struck" }]
     expect coach.send(Server.requests.waiting()).map(request => request.meaning) == ["Aloft"]
   })
 }
@@ -68,7 +68,7 @@ test "declining one trainee's request leaves another's, and can't be asked again
     for trainee in [copy ben, copy asha] { trainee.send(asking) }
     box = coach.open_tab("/terms")
     expect box.texts(css(".requests small")) == ["ben: A shot", "asha: A shot"]
-    box.click("Decline what a shot for asha")
+    box.click("Decline What a shot for asha")
     coach.send(Server.terms.exempt("leg before wicket", ""))
     expect becomes_true(5s, () => box.is_visible("leg before wicket"))
     expect box.texts(css(".requests small")) == ["ben: A shot"]

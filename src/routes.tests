@@ -16,11 +16,12 @@ const steps = 200
 const exercise_count = 14
 
 // `open` is the exercise that's open, with its list. `sent` is each answer's exercise and its
-// phrases.
+// phrases. `wordings` has each phrase as they first typed it.
 data Trainee {
   client: TestClient,
   open: (Int, List<(Text, Int)>)? = none,
   sent: List<(Int, List<Text>)> = [],
+  wordings: Map<Text, Text> = Map(),
 }
 
 fn Trainee.list(self, exempt: [Text]) -> List<(Text, Int)> {
@@ -53,7 +54,10 @@ fn Trainee.lately(self, exempt: [Text]) -> Int? {
 }
 
 fn some_words(edit chance: random.Rng) -> List<Text> {
-  List.filled_by(3 + chance.below(10), _ => "{vocabulary[chance.below(vocabulary.size)]}")
+  List.filled_by(3 + chance.below(10), _ => {
+    word = vocabulary[chance.below(vocabulary.size)]
+    if chance.below(2) == 0 { word.upper_ascii() } else { "{word}" }
+  })
 }
 
 fn Trainee.try_to_open(edit self, exercise: Int, exempt: [Text]) {
@@ -70,26 +74,40 @@ fn Trainee.put_back(edit self) {
 fn Trainee.try_to_send(edit self, words: [Text]) {
   (exercise, barred) = copy @open else return
   sheet = @client.send(Server.answering.my_sheet()) else panic("the model has one open")
-  said = Set.of(List.filled_by(words.size - 2, i => words[i..i + 3].join(" "))).keys()
+  runs = List.filled_by(words.size - 2, i => words[i..i + 3].join(" "))
+  said = Set.of(runs.map(run => run.lower_ascii())).keys()
   is_fair = not barred.any(bar => said.has(bar.0))
-  text = "{words[0].upper_ascii()}, {words[1..].join(" ")}!"
+  text = "{words[0]}, {words[1..].join(" ")}!"
   expect (@client.post_call(sending(sheet, text)).status() == 200) == is_fair
   if is_fair {
     @sent.push((exercise, said))
     @open = none
+    for i, run in runs {
+      _ = @wordings.get_or_insert(
+        run.lower_ascii(),
+        if i == 0 { run.replace_first(" ", ", ") } else { run },
+      )
+    }
   }
 }
 
 fn Trainee.check_screens(self, coach: TestClient, exempt: [Text]) {
-  barred = @client.send(Server.answering.my_next_barred()).map(bar => (bar.phrase, bar.count))
-  expect barred == (@open?.1 else @list(exempt))
-  scores = @client.send(Server.progress.mine()).scores
+  barred = @client.send(Server.answering.my_next_barred())
+  expect barred.map(bar => (bar.phrase, bar.count)) == (@open?.1 else @list(exempt))
+  report = @client.send(Server.progress.mine())
+  for bar in barred + report.answers.flat_map(answer => answer.barred) {
+    expect bar.wording == @wordings[bar.phrase]
+  }
+
+  expect report.habits.all(habit => habit.wording == @wordings[habit.phrase])
+  scores = report.scores
   expect scores.map(it => (it.exercise, it.repeats, it.phrases)) == @scores(exempt)
 
   (name, squad) = (@client.send(Server.account.my_name()), coach.send(Server.squad.overview()))
   summary = squad.summaries.first_where(it => it.name == name) else panic("everyone is listed")
   expect squad.scores.get(summary.id) == scores and summary.answered == @sent.size
-  expect summary.lately == @lately(exempt) and summary.worst_phrase == @list(exempt).first()?.0
+  expect summary.lately == @lately(exempt)
+  expect summary.worst_wording == @list(exempt).first().map(worst => @wordings[worst.0])
 }
 
 test "the lists and the figures agree with a plain model" (seed: u32) with scenarios {

@@ -8,6 +8,7 @@ import ./progress
 import ./reading
 import ./records
 import ./state { State }
+import ./wordings
 
 // `lately` is the percent of their recent phrases that were repeats.
 pub data Summary {
@@ -16,7 +17,7 @@ pub data Summary {
   language: Text,
   answered: Int,
   lately: Int?,
-  worst_phrase: Text?,
+  worst_wording: Text?,
   last_sent_at: Moment?,
 }
 
@@ -34,13 +35,14 @@ export query overview(staff: Staff, db: State) -> Squad {
     (profile, reader) = (account.profile_of(db, id), access.reader_for(user, id))
     answers = reading.readings(db, user, reader)
     scores = answers.map(progress.score)
+    worst = records.fresh_list(db, reader).first()?.phrase
     squad.summaries.push(Summary {
       id,
       name: profile.name,
       language: profile.language,
       answered: answers.size,
       lately: trend.of(scores)?.lately,
-      worst_phrase: records.fresh_list(db, reader).first()?.phrase,
+      worst_wording: worst.map(phrase => wordings.of(db, reader, [phrase])[phrase]),
       last_sent_at: answers.last()?.sent_at,
     })
 

@@ -3,6 +3,7 @@ import server/scenarios { becomes_true, wait }
 import ./answering { opened, script, sending, trainee_with_habit }
 import ./exercises { coach_with_exercises }
 import ./main { play }
+import ./wordings
 
 with scenarios
 
@@ -19,7 +20,7 @@ test "an exempt phrase isn't barred, and has kept its count if the coach thinks 
     expect opened(asha, 3) == sheet and asha.send(Server.answering.my_next_barred()).is_empty()
     asha.send(sending(sheet, "What a shot!"))
     expect asha.send(Server.answering.my_next_barred())
-      == [rows.Bar { phrase: "what a shot", count: 3 }]
+      == [wordings.WordedBar { phrase: "what a shot", wording: "What a shot", count: 3 }]
   })
 }
 
@@ -32,7 +33,7 @@ test "an exemption reaches an open answer only when its trainee takes a fresh li
     coach.send(Server.terms.exempt("what a shot", ""))
     expect asha.send(sending(sheet, "What a shot!")) fails e and e.message.starts_with("Barred")
     expect becomes_true(5s, () => tab.is_visible("Take a fresh list"))
-    expect tab.texts(css(".barred .phrase")) == ["what a shot"] and tab.is_disabled("Go on air")
+    expect tab.texts(css(".barred .phrase")) == ["What a shot"] and tab.is_disabled("Go on air")
 
     wait(1s)
     tab.click("Take a fresh list")

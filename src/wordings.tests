@@ -1,9 +1,7 @@
-// How phrases are worded on each screen.
 import random
 import test_tabs { BrowserTab, css }
 import server/scenarios
 import ./account { joined }
-import ../share/phrases
 import ./answering { answer, opened, script, sending }
 import ./comments { id_of }
 import ./exercises { coach_with_exercises }

@@ -85,11 +85,19 @@ def phrases_in(text):
     return {" ".join(three) for three in zip(words, words[1:], words[2:])}
 
 
-def expected_list(history):
+def note_wordings(wordings, text):
+    words = text.split()
+    for three in zip(words, words[1:], words[2:]):
+        wordings.setdefault(" ".join(map(plain, three)), " ".join(three).rstrip(",!।"))
+
+
+def expected_list(history, wordings):
     counts = collections.Counter(phrase for phrases in history for phrase in phrases)
     latest = {phrase: turn for turn, phrases in enumerate(history) for phrase in phrases}
     habits = sorted((-n, -latest[phrase], phrase) for phrase, n in counts.items() if n >= 2)
-    return [{"phrase": phrase, "count": -n} for n, _, phrase in habits[:5]]
+    return [
+        {"phrase": phrase, "wording": wordings[phrase], "count": -n} for n, _, phrase in habits[:5]
+    ]
 
 
 def commentary(chance, vocabulary, barred):
@@ -105,15 +113,17 @@ def commentary(chance, vocabulary, barred):
 
 
 def take_course(trainee, number):
-    chance, history = random.Random(number), []
+    chance, history, wordings = random.Random(number), [], {}
     for exercise in range(1, EXERCISES + 1):
         trainee.call("answering/open", exercise=exercise)
         sheet = trainee.call("answering/my_sheet")
-        assert sheet["barred"] == expected_list(history), (sheet, expected_list(history))
+        expected = expected_list(history, wordings)
+        assert sheet["barred"] == expected, (sheet, expected)
         barred = {bar["phrase"] for bar in sheet["barred"]}
         text = commentary(chance, LANGUAGES[number % len(LANGUAGES)], barred)
         trainee.call("answering/send", seen=sheet, text=text)
         history.append(phrases_in(text))
+        note_wordings(wordings, text)
 
 
 def timed(person, export, **arguments):

@@ -28,7 +28,7 @@ view Scoring(answer: Reading) {
     }
     if not answer.barred.is_empty() {
       <small class="muted">"Avoided"</small>
-      for bar in answer.barred { <s dir="auto">{bar.phrase}</s> }
+      for bar in answer.barred { <s dir="auto">{bar.wording}</s> }
     }
   </div>
 }

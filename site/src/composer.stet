@@ -42,7 +42,7 @@ pub view Composer(sheet: Sheet) {
           ></textarea>
         </div>
       </div>
-      <Verdict used={@used} length={@text.char_count()}/>
+      <Verdict used={wordings_of(sheet, @used)} length={@text.char_count()}/>
       // The form goes for a moment when the trainee takes a fresh list, and its words mustn't.
       <drafts.Autosave name="answer"/>
       <footer>
@@ -71,6 +71,11 @@ pub view Composer(sheet: Sheet) {
   </div>
 }
 
+// The trainee's wording of each of these that's on their list.
+fn wordings_of(sheet: Sheet, several: [phrases.Phrase]) -> List<Text> {
+  several.filter_map(phrase => sheet.barred.first_where(bar => bar.phrase == phrase)?.wording)
+}
+
 fn confirm_discard() -> Bool {
   await dialog.confirm(
     "Put this answer back?",
@@ -82,9 +87,7 @@ fn confirm_discard() -> Bool {
 // An open answer's list never changes, so a later exemption only helps if it's opened again.
 view FreshListOffer(sheet: Sheet) {
   live exempt = Server.terms.list()
-  live freed = (@exempt else [])
-    .map(term => term.phrase)
-    .filter(phrase => sheet.barred.any(bar => bar.phrase == phrase))
+  live freed = wordings_of(sheet, (@exempt else []).map(term => term.phrase))
 
   if not @freed.is_empty() {
     <p>"Your coach has exempted {phrases.quoted(@freed)} since you opened this answer."</p>
@@ -103,7 +106,7 @@ action reopen(exercise: Int) {
   await Server.answering.open(exercise)
 }
 
-view Verdict(used: [phrases.Phrase], length: Int) {
+view Verdict(used: [Text], length: Int) {
   <div class="verdict">
     <p role="status">
       if used.is_empty() {

@@ -25,7 +25,7 @@ view CoachTable(report: Report) {
 }
 
 view Table(report: Report, is_coach: Bool, waiting: [Waiting] = []) {
-  var asking_about: Text? = none
+  var asking_about: Habit? = none
   live columns = [
     data_table.column("phrase", "Phrase", cell_class: "wrap"),
     data_table.column("count", "Count"),
@@ -48,7 +48,7 @@ view Table(report: Report, is_coach: Bool, waiting: [Waiting] = []) {
       request = waiting.first_where(it => it.phrase == habit.phrase)
       match field {
         "phrase" => <div>
-          <bdi class="phrase">{habit.phrase}</bdi>
+          <bdi class="phrase">{habit.wording}</bdi>
           if request is some(asked) { <div class="asked"><GivenMeaning request={asked}/></div> }
         </div>
         "count" => "{habit.count}"
@@ -57,14 +57,14 @@ view Table(report: Report, is_coach: Bool, waiting: [Waiting] = []) {
         else => if is_coach {
           <ExemptButton habit={habit} meaning={request?.meaning else ""}/>
         } else {
-          <AskButton habit={habit} on.ask={@asking_about = habit.phrase}/>
+          <AskButton habit={habit} on.ask={@asking_about = habit}/>
         }
       }
     }
   </data_table.Table>
   if report.habits.size > 10 { <data_table.Footer table={@table}/> }
-  if @asking_about is some(phrase) {
-    <AskDialog phrase={phrase} on.close={@asking_about = none}/>
+  if @asking_about is some(habit) {
+    <AskDialog habit={habit} on.close={@asking_about = none}/>
   }
 }
 
@@ -72,8 +72,8 @@ view ExemptButton(habit: Habit, meaning: Text) {
   if habit.standing is :barred | :allowed {
     <button
       class="link small"
-      aria-label="Exempt {habit.phrase}"
-      on.click={await Server.terms.exempt(habit.phrase, meaning)}
+      aria-label="Exempt {habit.wording}"
+      on.click={await Server.terms.exempt(habit.wording, meaning)}
     >
       "Exempt"
     </button>

@@ -22,7 +22,7 @@ view SquadScreen() at "/trainees" in Shell {
     data_table.column("answered", "Answered"),
     data_table.column("lately", "Repeats lately"),
     data_table.column("trend", "Over the course", has_data: false),
-    data_table.column("worst_phrase", "Worst habit", cell_class: "wrap"),
+    data_table.column("worst_wording", "Worst habit", cell_class: "wrap"),
     data_table.column("last_sent_at", "Last on air"),
   ]
   live table = data_table.table(@trainees, summary => summary.id, @columns, default_sort: "name")
@@ -48,8 +48,8 @@ view SquadScreen() at "/trainees" in Shell {
         "answered" => "{trainee.answered} of {@overview.exercises}"
         "lately" => if trainee.lately is some(percent) { <b>"{percent}%"</b> }
         "trend" => <TrendCell scores={@overview.scores.get(trainee.id) else []}/>
-        "worst_phrase" => if trainee.worst_phrase is some(phrase) {
-          <bdi class="phrase">{phrase}</bdi>
+        "worst_wording" => if trainee.worst_wording is some(wording) {
+          <bdi class="phrase">{wording}</bdi>
         }
         else => if trainee.last_sent_at is some(at) {
           <RelativeTime at={at} is_past={true}/>

@@ -10,22 +10,22 @@ pub view AskButton(habit: Habit, on.ask) {
     :waiting => <small class="muted">"Asked"</small>
     :declined => <small class="muted">"Your coach said no"</small>
     :unasked => if habit.standing is :barred | :allowed {
-      <button class="link small" aria-label="Ask to exempt {habit.phrase}" on.click={on.ask()}>
+      <button class="link small" aria-label="Ask to exempt {habit.wording}" on.click={on.ask()}>
         "Ask to exempt"
       </button>
     }
   }
 }
 
-pub view AskDialog(phrase: Text, on.close) {
+pub view AskDialog(habit: Habit, on.close) {
   <dialog.Dialog aria-label="Ask for an exemption" on.close={on.close()}>
     <form
       on.submit={
-        await Server.requests.ask(phrase, form)
+        await Server.requests.ask(habit.phrase, form)
         on.close()
       }
     >
-      <h2>"Is “" <bdi>{phrase}</bdi> "” a cricket term?"</h2>
+      <h2>"Is “" <bdi>{habit.wording}</bdi> "” a cricket term?"</h2>
       <p class="muted">
         "If your coach agrees, it joins the course's terms with this meaning, but without your name."
       </p>
@@ -65,19 +65,19 @@ pub view GivenMeaning(request: Waiting) {
 view RequestRow(request: Waiting) {
   <li>
     <div>
-      <bdi class="phrase">{request.phrase}</bdi>
+      <bdi class="phrase">{request.wording}</bdi>
       <GivenMeaning request={request}/>
       <div class="row">
         <button
           class="small"
-          aria-label="Exempt {request.phrase} for {request.trainee_name}"
-          on.click={await Server.terms.exempt(request.phrase, request.meaning)}
+          aria-label="Exempt {request.wording} for {request.trainee_name}"
+          on.click={await Server.terms.exempt(request.wording, request.meaning)}
         >
           "Exempt for everyone"
         </button>
         <button
           class="ghost small"
-          aria-label="Decline {request.phrase} for {request.trainee_name}"
+          aria-label="Decline {request.wording} for {request.trainee_name}"
           on.click={await Server.requests.decline(request.trainee_id, request.id)}
         >
           "Decline"

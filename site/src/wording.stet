@@ -1,7 +1,7 @@
 // How a trainee's words and phrases are shown.
 import ../../share/marking
 import ../../share/phrases { Phrase }
-import ../../src/rows { Bar }
+import ../../src/wordings { WordedBar }
 
 pub view MarkedText(text: Str, marked: [Phrase]) {
   for i, piece in marking.pieces(text, marked) key i {
@@ -10,14 +10,14 @@ pub view MarkedText(text: Str, marked: [Phrase]) {
 }
 
 // `used` has the barred phrases that are in what's being typed.
-pub view BarredList(barred: [Bar], used: [Phrase] = []) {
+pub view BarredList(barred: [WordedBar], used: [Phrase] = []) {
   if barred.is_empty() {
     <p class="muted">"Nothing is barred. A phrase can be, once it's in two of your answers."</p>
   } else {
     <ol class="barred">
       for bar in barred {
         <li class.used={used.has(bar.phrase)}>
-          <span class="phrase" dir="auto">{bar.phrase}</span>
+          <span class="phrase" dir="auto">{bar.wording}</span>
           <small>"in {bar.count} answers"</small>
         </li>
       }
