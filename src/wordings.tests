@@ -1,8 +1,8 @@
 import random
 import test_tabs { BrowserTab, css }
-import server/scenarios
+import server/scenarios { TestClient, wait }
 import ./account { joined }
-import ./answering { answer, opened, script, sending }
+import ./answering { answer, opened, script, sending, trainee_with_habit }
 import ./comments { id_of }
 import ./exercises { coach_with_exercises }
 import ./main { play }
@@ -35,6 +35,101 @@ test "a Turkish phrase keeps its spelling, from its trainee's list to everyone's
       expect person.open_tab("/terms").texts(css(".terms .phrase")) == ["Çok sıkı savunma"]
     }
   })
+}
+
+fn list_of(trainee: TestClient) -> List<(Text, Int)> {
+  trainee.send(Server.answering.my_next_barred()).map(bar => (bar.wording, bar.count))
+}
+
+test "a warning and a refusal quote the trainee's own wording, and not a classmate's"
+    with test_tabs {
+  play(() => {
+    (_, asha, ben) = (coach_with_exercises(3), joined("asha"), joined("ben"))
+    answer(asha, 1, "After 6.2 overs they lead")
+    answer(asha, 2, "Ten for one, AFTER 62 OVERS!")
+    expect list_of(asha) == [("After 6.2 overs", 2)]
+    expect asha.send(sending(opened(asha, 3), "after 62 overs")) fails e
+      and e.message == "Barred from this answer: “After 6.2 overs”. Find another phrase."
+    tab = asha.open_tab("/exercises/3")
+    tab.type(script, "after 62 overs")
+    expect tab.is_visible("Find another phrase for “After 6.2 overs”.")
+
+    for exercise in 1..=2 { answer(ben, exercise, "after 6.2 OVERS") }
+    expect list_of(ben) == [("after 6.2 OVERS", 2)]
+  })
+}
+
+test "a wording is from its first place in the answer that was sent first" with test_tabs {
+  play(() => {
+    (_, ravi) = (coach_with_exercises(3), joined("ravi"))
+    answer(ravi, 2, "(What...\na shot!) What a shot.")
+    answer(ravi, 1, "what a shot")
+    expect list_of(ravi) == [("What... a shot", 2)]
+    answer(ravi, 3, "Lovely drive through cover")
+    expect ravi.open_tab("/exercises/3").texts(css("s")) == ["What... a shot"]
+  })
+}
+
+test "Sinhala and Malayalam keep their joiners, even one that ends the phrase" with test_tabs {
+  play(() => {
+    (_, trainee) = (coach_with_exercises(2), joined("nimal"))
+    (wording, mark) = each(("ක්\u{200d}රිකට් ක්\u{200d}රීඩා කරයි", ""), ("ഔട്ട് ആയി അവന്\u{200d}", "!"))
+    for exercise in 1..=2 { answer(trainee, exercise, "{wording}{mark}") }
+    expect trainee.open_tab("/").texts(css(".barred .phrase")) == [wording]
+  })
+}
+
+test "a term has its coach's wording, and the trainee's comes back once it's withdrawn"
+    with test_tabs {
+  play(() => {
+    (coach, asha) = (coach_with_exercises(2), joined("asha"))
+    box = coach.open_tab("/terms")
+    for wording in ["  Leg  Before Wicket!", "leg before wicket"] {
+      box.type("Three words", wording)
+      box.click("Exempt")
+    }
+
+    expect box.is_visible("“Leg Before Wicket” is already exempt.")
+    expect asha.send(Server.terms.list()).map(term => term.wording) == ["Leg Before Wicket"]
+    for exercise in 1..=2 { answer(asha, exercise, "LEG BEFORE WICKET") }
+    expect list_of(asha).is_empty()
+    box.click("Stop exempting Leg Before Wicket")
+    expect list_of(asha) == [("LEG BEFORE WICKET", 2)]
+  })
+}
+
+test "the wording that a page sends back has no say in whether an answer is refused" {
+  play(() => {
+    _ = coach_with_exercises(3)
+    asha = trainee_with_habit("asha")
+    var sheet = opened(asha, 3)
+    sheet.barred[0].wording = "in the air"
+    expect asha.send(sending(sheet, "what a shot")) fails e and e.message.contains("“What a shot”")
+    asha.send(sending(sheet, "in the air"))
+  })
+}
+
+test "the coach's table is searched by the worst habit as it's shown, and sorted without capitals"
+    with test_tabs {
+  play(() => {
+    coach = coach_with_exercises(2)
+    for (name, text) in [("asha", "What a shot"), ("ben", "after 6.2 overs")] {
+      trainee = joined(name)
+      for exercise in 1..=2 { answer(trainee, exercise, text) }
+    }
+
+    box = coach.open_tab("/trainees")
+    box.click("Worst habit")
+    expect box.texts(css("tbody a")) == ["ben", "asha"]
+    box.type("Search", "6.2")
+    wait(1s)
+    expect box.texts(css("tbody a")) == ["ben"]
+  })
+}
+
+test "a saved phrase that no answer has any longer is shown as it was saved" {
+  stale = "wh\u{fff9}at a shot"
+  expect first_in(["Wh\u{fff9}at a shot"], [stale])[stale] == stale
 }
 
 // ## Drawn phrases, on every screen
