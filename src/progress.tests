@@ -101,3 +101,62 @@ test "one repeat in ten phrases fills half of the chart, and not all of it" with
     expect style is some(text) and text.contains("70px")
   })
 }
+
+// ## Answers with no phrases
+
+const unchecked = "No phrases to check"
+
+test "three answers with no phrases aren't scored as an improvement" with test_tabs {
+  play(() => {
+    (coach, mira) = (coach_with_exercises(8), joined("mira"))
+    for i, text in [
+      "He drives it hard",
+      "He drives it well",
+      "Big swing and miss",
+      "Edged and taken low",
+      "Four!",
+      "Six!",
+      "Out!",
+    ] {
+      answer(mira, i + 1, text)
+    }
+
+    tabs = [mira.open_tab("/habits"), coach.open_tab("/trainees")]
+    expect tabs[0].texts(css(".chart li")) == ["0% 1", "50% 2", "0% 3", "0% 4", "5", "6", "7"]
+    for tab in tabs {
+      expect tab.is_visible(unchecked) and not tab.screen().contains("Down from")
+    }
+
+    answer(mira, 8, "Big swing and a top edge")
+    for tab in tabs {
+      tab.reload()
+      expect tab.texts(css("dd, tbody b")).last() == "25%" and tab.is_visible("Up from 0%")
+      expect not tab.is_visible(unchecked)
+    }
+  })
+}
+
+test "a trainee who writes without spaces has no percentage, until they send a phrase"
+    with test_tabs {
+  play(() => {
+    (coach, wei) = (coach_with_exercises(8), joined("wei"))
+    for exercise in 1..=7 { answer(wei, exercise, "好球！这一球打得真漂亮。") }
+    (report, squad) = (wei.open_tab("/habits"), coach.open_tab("/trainees"))
+    report.click("Answers")
+    expect report.texts(css(".scoring .badge")) == List.filled(7, "{unchecked}")
+    for tab in [report, squad, wei.open_tab("/exercises/7"), coach.open_tab("/exercises/7")] {
+      expect tab.is_visible(unchecked) and not tab.screen().contains("%")
+    }
+
+    answer(wei, 8, "What a fine shot")
+    for tab in [report, squad] {
+      tab.reload()
+      expect tab.texts(css("dd, tbody b")).last() == "0%" and changes(tab).is_empty()
+    }
+  })
+}
+
+// What the tab says of the way that a trainee is going.
+fn changes(tab: BrowserTab) -> List<Text> {
+  tab.texts(css("main span")).filter(it => it.contains(" from ") or it == "No change")
+}
