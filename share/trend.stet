@@ -9,11 +9,10 @@ pub data Trend { lately: Int, before: Int? }
 // One answer says little by itself, so they're compared in groups of this many.
 pub const spell = 3
 
-// Whether the share of repeats in these answers is within half a point of `percent`.
+// Whether these answers have a share of repeats, which is within half a point of `percent`.
 spec fn rounds_to(scores: [Score], percent: Int) -> Bool {
   (repeats, phrases) = (scores.sum(score => score.repeats), scores.sum(score => score.phrases))
-  if phrases == 0 { return percent == 0 }
-  (2 * percent - 1) * phrases <= 200 * repeats < (2 * percent + 1) * phrases
+  phrases > 0 and (2 * percent - 1) * phrases <= 200 * repeats < (2 * percent + 1) * phrases
 }
 
 // Rounds to the nearest percent. A long answer weighs more than a short one.

@@ -1,3 +1,4 @@
+import random
 import test_tabs { BrowserTab, css }
 import server/scenarios { TestClient }
 import ./account { joined }
@@ -159,4 +160,72 @@ test "a trainee who writes without spaces has no percentage, until they send a p
 // What the tab says of the way that a trainee is going.
 fn changes(tab: BrowserTab) -> List<Text> {
   tab.texts(css("main span")).filter(it => it.contains(" from ") or it == "No change")
+}
+
+// Each of these answers has one phrase, whose `repeats` is 0 or 1, or else has none.
+fn share_of(repeats: [Int?]) -> Int? {
+  checked = repeats.filter_map(it => it)
+  if checked.is_empty() { return none }
+  (100.0 * F64(checked.sum()) / F64(checked.size)).round().to_int()
+}
+
+// What a screen should have for "lately", and for the change since before.
+fn expected_trend(repeats: [Int?]) -> (List<Text>, List<Text>) {
+  if repeats.size < 2 { return ([], []) }
+  latest_first = repeats[1..].reversed()
+  groups = latest_first.chunks(3).map(group => share_of(group))
+  lately = groups[0] else return (["{unchecked}"], [])
+  [_, some(before), ..] = groups else return (["{lately}%"], [])
+  direction = if lately < before { "Down" } else { "Up" }
+  (["{lately}%"], [if lately == before { "No change" } else { "{direction} from {before}%" }])
+}
+
+test "on every screen, just the answers that have phrases have figures" (seed: u32) with test_tabs {
+  set_time_limit(5m)
+  play(() => {
+    (coach, asha) = (coach_with_exercises(9), joined("asha"))
+    var chance = random.new(seed), repeats = List<Int?>(), said_once = List<Text>()
+    for exercise in 1..=9 {
+      if chance.below(5) < 3 {
+        answer(asha, exercise, ["Four!", "Bowled — him", "好球！", "🔥 🔥 🔥"][chance.below(4)])
+        repeats.push(none)
+      } else if chance.below(2) == 0 and said_once.pop() is some(text) {
+        answer(asha, exercise, text)
+        repeats.push(1)
+      } else {
+        said_once.push("ball number {exercise}")
+        answer(asha, exercise, "ball number {exercise}")
+        repeats.push(0)
+      }
+
+      (report, squad) = (asha.open_tab("/habits"), coach.open_tab("/trainees"))
+      (lately, change) = expected_trend(repeats)
+      expect report.texts(css("dd"))[2..] == lately and changes(report) == change
+      expect squad.texts(css("tbody td:nth-child(3) > *")) == lately and changes(squad) == change
+
+      column = ".chart li:nth-child({exercise})"
+      badge = if repeats[exercise - 1] is some(count) {
+        expect report.texts(css(column)) == ["{100 * count}% {exercise}"]
+        if count == 0 { "No repeats" } else { "1 of 1 phrase repeated" }
+      } else {
+        expect report.texts(css(column)) == ["{exercise}"]
+        expect report.attribute(css(column), "data-tip") == "Exercise {exercise}: {unchecked}"
+        unchecked
+      }
+
+      report.click("Answers")
+      expect report.texts(css(".scoring .badge"))[0] == badge
+      if exercise > 1 {
+        expect graphed(squad, exercise) == repeats.map(it => it is not none)
+      }
+
+      for tab in [report, squad] { tab.close() }
+    }
+  })
+}
+
+// Whether each answer has a point on the coach's small graph.
+fn graphed(squad: BrowserTab, answers: Int) -> List<Bool> {
+  points = " {squad.attribute(css("polyline"), "points") else ""}"
+  List.filled_by(answers, i => points.contains(" {i * 96 / (answers - 1)},"))
 }
