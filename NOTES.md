@@ -6,7 +6,7 @@
 - **Does "barred" mean refused, or only marked?** We refuse the answer, say which phrase stopped it, and keep what was typed.
 - **Should an exemption free an answer that's already open?** We follow the brief to the letter, so it doesn't. The trainee is told, and can take a fresh list.
 - **Should an old habit ever be forgiven?** The brief counts every answer, so a count never falls. A phrase leaves the list only when five others outrank it, or a coach exempts it.
-- **What about languages that are written without spaces,** such as Chinese or Thai? The brief splits words at spaces, so few phrases are found in them. An answer with no phrases scores 0% and "No repeats", so such a trainee looks perfect even if they send the same text each time. We could show no figure instead.
+- **What about languages that are written without spaces,** such as Chinese or Thai? The brief splits words at spaces, so few phrases are found in them.
 - **May Turkish ı count as i?** Its capital is I, so ignoring capitals joins the two unless we know an answer's language. We join them, so "sıra" and "sira" are one word.
 - **Should letters that look alike count as one?** They don't. So a Cyrillic а or a blank that isn't a space gets round a bar, and a count is split if a trainee's keyboards differ, as they can over Urdu ی and ي, Malayalam ൻ, or ʼ for an apostrophe. Joining them takes a table for each language.
 - **Was the app used in Turkish before ı and i were joined?** We assume not, and convert nothing, since that couldn't be undone if you want them apart. A term that was saved then with ı or İ is listed but isn't exempt, and an open list doesn't stop such a phrase. Exempt the term again, and put the answer back.
@@ -36,6 +36,7 @@ The rules:
 12. My answers keep the order that I sent them in, whichever exercises they're for.
 13. A phrase on my list is in words that I really typed, and they match the phrase that's barred. I never see a classmate's wording, except in a term that a coach has exempted.
 14. How a phrase is shown never changes what's counted, barred, exempt or refused.
+15. No percentage is shown for answers that have no phrases.
 
 ## Other rules that a user would notice
 
@@ -52,5 +53,7 @@ The rules:
 - An exempt phrase is still counted, but isn't shown as a repeat, even in earlier answers.
 - A trainee can ask once for each of their habits to be exempted. If a coach agrees, the meaning that they gave is shown to everyone, without their name. Exempt in any trainee's report agrees to the oldest waiting request for that phrase, which is shown beside it.
 - A repeat is a phrase that was in any of the trainee's earlier answers. "Lately" is the share of repeats in their last three answers, compared with the three before. Their first answer is left out of both.
+- An answer with fewer than three words says "No phrases to check". It keeps its place in the chart and in its group of three, but has no percentage, and no point on the coach's small graph.
+- A group with no phrases has no figure. If that's "lately", the report and the coach's table say "No phrases to check", and if it's the group before, "Nothing to compare with". Up, down or no change needs both figures.
 - A coach can edit an exercise at any time, even after it's been answered.
 - An answer is up to 1,000 characters.

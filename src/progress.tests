@@ -30,7 +30,7 @@ test "a trainee and their coach see the same figures, chart and scorebook" with 
     asha = asha_after_five()
     for tab in [asha.open_tab("/habits"), coach.open_tab("/trainees/{id_of(asha)}")] {
       expect tab.texts(css(".chart a")) == ["1", "3", "2", "4", "5"]
-      expect tab.texts(css(".chart .percent")) == ["0%", "100%", "33%", "0%", "0%"]
+      expect tab.texts(css(".chart .percent")) == ["0%", "100%", "33%", "0%"]
       expect tab.attribute(css(".chart li:nth-child(3) .column"), "style") is some(style)
         and style.contains("46px")
       expect tab.texts(css("dd")) == ["5", "2", "13%"] and tab.is_visible("Down from 100%")

@@ -50,11 +50,12 @@ fn Trainee.lately(self, exempt: [Text]) -> Int? {
   if @sent.size < 2 { return none }
   scores = @scores(exempt)
   recent = scores[max(1, scores.size - 3)..]
+  if recent.all(it => it.2 == 0) { return none }
   (100.0 * F64(recent.sum(it => it.1)) / F64(recent.sum(it => it.2))).round().to_int()
 }
 
 fn some_words(edit chance: random.Rng) -> List<Text> {
-  List.filled_by(3 + chance.below(10), _ => {
+  List.filled_by(1 + chance.below(12), _ => {
     word = vocabulary[chance.below(vocabulary.size)]
     if chance.below(2) == 0 { word.upper_ascii() } else { "{word}" }
   })
@@ -74,7 +75,7 @@ fn Trainee.put_back(edit self) {
 fn Trainee.try_to_send(edit self, words: [Text]) {
   (exercise, barred) = copy @open else return
   sheet = @client.send(Server.answering.my_sheet()) else panic("the model has one open")
-  runs = List.filled_by(words.size - 2, i => words[i..i + 3].join(" "))
+  runs = List.filled_by(max(0, words.size - 2), i => words[i..i + 3].join(" "))
   said = Set.of(runs.map(run => run.lower_ascii())).keys()
   is_fair = not barred.any(bar => said.has(bar.0))
   text = "{words[0]}, {words[1..].join(" ")}!"

@@ -10,7 +10,7 @@ import ./records
 import ./state { State }
 import ./wordings
 
-// `lately` is the percent of their recent phrases that were repeats.
+// `lately` is the percent of their recent phrases that were repeats, if they have any.
 pub data Summary {
   id: Text,
   name: Text,

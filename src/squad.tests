@@ -34,7 +34,7 @@ test "the coach's table has each current trainee's figures, and leads to their r
     expect tab.texts(css("tbody .phrase")) == ["in the air", "d e f"]
     expect tab.texts(css("tbody time"))[1] == "3 hours ago" and tab.is_visible("Not yet")
     expect tab.attribute(css("tbody tr:nth-of-type(1) polyline"), "points")
-      == "0,30 24,2 48,21 72,30 96,30"
+      == "0,30 24,2 48,21 96,30"
 
     tab.click("ben")
     expect tab.texts(css("h1")) == ["ben"]
@@ -60,5 +60,23 @@ test "a coach finds a trainee by their language" with test_tabs {
     tab.type("Search", "kann")
     wait(1s)
     expect tab.texts(css("tbody a")) == ["asha"] and tab.is_visible("Kannada")
+  })
+}
+
+test "a trainee with no figure isn't sorted to the top, whichever way the table goes"
+    with test_tabs {
+  play(() => {
+    coach = coach_with_exercises(2)
+    for (name, second) in [("asha", "Four!"), ("ben", "a b c"), ("cy", "d e f")] {
+      trainee = joined(name)
+      answer(trainee, 1, "a b c")
+      answer(trainee, 2, second)
+    }
+
+    tab = coach.open_tab("/trainees")
+    for _ in 0..2 {
+      tab.click("Repeats lately")
+      expect tab.texts(css("tbody a")).last() == "asha"
+    }
   })
 }

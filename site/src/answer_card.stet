@@ -1,6 +1,7 @@
 // A sent answer, with the phrases that its trainee had used before.
 import widgets/relative_time { RelativeTime }
 import ../../src/reading { Reading }
+import ./charts { no_phrases }
 import ./comment_thread { CommentThread }
 import ./wording { MarkedText }
 
@@ -19,7 +20,9 @@ pub view AnswerCard(answer: Reading, is_coach: Bool, children: view()) {
 
 view Scoring(answer: Reading) {
   <div class="row scoring">
-    if answer.repeats.is_empty() {
+    if answer.phrase_count == 0 {
+      <span class="badge">{no_phrases}</span>
+    } else if answer.repeats.is_empty() {
       <span class="badge success">"No repeats"</span>
     } else {
       <span class="badge warning">

@@ -4,3 +4,4 @@ dl div { display: flex; align-items: center; justify-content: space-between; gap
 dl div + div { border-top: 1px solid var(--border) }
 dt { display: grid; font-weight: 400 }
 dd { margin: 0; font: 700 2.25rem var(--font-heading) }
+.no-figure { color: var(--muted-foreground); font: inherit; text-align: end }

@@ -4,7 +4,7 @@ import ../../share/trend
 import ../../src/account
 import ../../src/progress { Report }
 import ./answer_card { AnswerCard }
-import ./charts { Change, RepeatChart }
+import ./charts { Change, RepeatChart, no_phrases }
 import ./habit_table { HabitTable }
 import ./layout { Shell }
 import ./moment { Ball }
@@ -85,7 +85,11 @@ view Figures(report: Report) {
       if trend.of(report.scores) is some(recent) {
         <div>
           <dt>"Repeats lately" <Change trend={recent}/></dt>
-          <dd>"{recent.lately}%"</dd>
+          if recent.lately is some(percent) {
+            <dd>"{percent}%"</dd>
+          } else {
+            <dd class="no-figure">{no_phrases}</dd>
+          }
         </div>
       }
     </dl>

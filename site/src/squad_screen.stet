@@ -5,7 +5,7 @@ import widgets/relative_time { RelativeTime }
 import ../../share/trend { Score }
 import ../../src/people
 import ../../src/squad { Summary }
-import ./charts { Change, Sparkline }
+import ./charts { Change, Sparkline, no_phrases }
 import ./layout { Shell }
 
 view SquadScreen() at "/trainees" in Shell {
@@ -43,11 +43,16 @@ view SquadScreen() at "/trainees" in Shell {
     empty="Nobody has joined yet. Share this site's address, or invite them under People."
   >
     view cell(trainee, field) {
+      scores = @overview.scores.get(trainee.id) else []
       match field {
         "name" => <NameCell trainee={trainee}/>
         "answered" => "{trainee.answered} of {@overview.exercises}"
-        "lately" => if trainee.lately is some(percent) { <b>"{percent}%"</b> }
-        "trend" => <TrendCell scores={@overview.scores.get(trainee.id) else []}/>
+        "lately" => if trainee.lately is some(percent) {
+          <b>"{percent}%"</b>
+        } else if trend.of(scores) is not none {
+          <span class="muted">{no_phrases}</span>
+        }
+        "trend" => <TrendCell scores={scores}/>
         "worst_wording" => if trainee.worst_wording is some(wording) {
           <bdi class="phrase">{wording}</bdi>
         }
