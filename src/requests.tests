@@ -114,3 +114,16 @@ test "an exemption settles every request for it, even one that's made at the sam
     })
   })
 }
+
+test "a request about three words of 80 letters can be granted" with test_tabs {
+  play(() => {
+    (coach, asha) = (coach_with_exercises(2), joined("asha"))
+    habit = "{"a".repeat(80)} {"b".repeat(80)} {"c".repeat(80)}"
+    for exercise in 1..=2 { answer(asha, exercise, habit) }
+    asha.send(Server.requests.ask(habit, "A long term"))
+    box = coach.open_tab("/terms")
+    box.click("Exempt {habit} for asha")
+    expect box.texts(css(".terms .phrase")) == [habit]
+    expect coach.send(Server.requests.waiting()).is_empty()
+  })
+}
