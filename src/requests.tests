@@ -1,6 +1,7 @@
 import tasks
 import test_tabs { css }
-import server/scenarios { becomes_true }
+import server/scenarios { becomes_true, kill, start }
+import ../share/limits { max_answer_characters }
 import ./account { joined }
 import ./answering { answer, trainee_with_habit }
 import ./comments { id_of }
@@ -125,5 +126,26 @@ test "a request about three words of 80 letters can be granted" with test_tabs {
     box.click("Exempt {habit} for asha")
     expect box.texts(css(".terms .phrase")) == [habit]
     expect coach.send(Server.requests.waiting()).is_empty()
+  })
+}
+
+// Comparing makes ß two letters and U+FB2C three, of six bytes in all, which is the most that any
+// character grows to. A full stop makes the wording longer than its phrase.
+test "a habit that fills a whole answer can be exempted, whatever it's made of" with test_tabs {
+  play(() => {
+    (coach, asha) = (coach_with_exercises(2), joined("asha"))
+    habit = "a {each("b", "ß", "\u{fb2c}", "𐐀", ".").repeat(max_answer_characters - 5)}b c"
+    for exercise in 1..=2 { answer(asha, exercise, habit) }
+    phrase = copy asha.send(Server.answering.my_next_barred())[0].phrase
+    asha.send(Server.requests.ask(phrase, "A long term"))
+    coach.open_tab(each("/", "/trainees/{id_of(asha)}")).click(css(`button[aria-label^="Exempt"]`))
+
+    kill()
+    start([])
+    expect asha.send(Server.terms.list()).map(term => term.wording) == [habit]
+    expect asha.send(Server.answering.my_next_barred()).is_empty()
+    expect coach.send(Server.requests.waiting()).is_empty()
+    coach.send(Server.terms.withdraw(phrase))
+    expect asha.send(Server.terms.list()).is_empty()
   })
 }
