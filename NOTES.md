@@ -48,7 +48,7 @@ The rules:
 - Exercises can be answered in any order, and have no deadline.
 - An open answer can be put back unsent. Opening it again gives the list as it is then.
 - An unsent answer or comment is kept on the device where it was typed, until it's sent or discarded. Putting the answer back there discards it, and so does signing out.
-- An exempt term is exactly three words, of up to 200 characters in all, and is exempt for the whole course. Everyone sees the terms, but not whose phrases they were.
+- An exempt term is exactly three words, of up to 1,000 characters in all, so that any habit can be one, and is exempt for the whole course. Everyone sees the terms, but not whose phrases they were.
 - A term is listed as its coach typed it, trimmed as a trainee's wording is. One that's exempted from a report or a request is listed as it was shown there. One that was saved without a wording is listed in the form that's compared.
 - An exempt phrase is still counted, but isn't shown as a repeat, even in earlier answers.
 - A trainee can ask once for each of their habits to be exempted. If a coach agrees, the meaning that they gave is shown to everyone, without their name. Exempt in any trainee's report agrees to the oldest waiting request for that phrase, which is shown beside it.

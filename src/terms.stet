@@ -1,6 +1,7 @@
 // The cricket terms that a coach has exempted, which are never barred from a new answer.
 import calls
 import server/backend { Staff, User }
+import ../share/limits { max_answer_characters }
 import ../share/phrases { Phrase, Saying }
 import ./requests
 import ./rows { Meaning }
@@ -31,8 +32,10 @@ export mutation exempt(staff: Staff, edit db: State, wording: Text, meaning: Mea
 export mutation withdraw(_: Staff, edit db: State, phrase: Phrase) { db.terms.remove(phrase) }
 
 fn only_saying(wording: Str) -> Saying {
-  if wording.char_count() > 200 {
-    fail calls.invalid("A term can be up to 200 characters.", field: "wording")
+  // A habit's wording is part of an answer, so any of them fits.
+  if wording.char_count() > max_answer_characters {
+    limit = max_answer_characters.with_commas()
+    fail calls.invalid("A term can be up to {limit} characters.", field: "wording")
   }
 
   if phrases.sayings(wording) is [only] { return only }

@@ -67,9 +67,9 @@ test "a coach exempts a term, is told of mistakes, and withdraws it" with test_t
       expect tab.is_visible("A phrase is three words, and that's {count}.")
     }
 
-    tab.type("Three words", "a long {"o".repeat(200)}")
+    tab.type("Three words", "a long {"o".repeat(994)}")
     tab.click("Exempt")
-    expect tab.is_visible("A term can be up to 200 characters.")
+    expect tab.is_visible("A term can be up to 1,000 characters.")
 
     tab.type("Three words", "Leg before wicket.")
     tab.type("Meaning (optional)", "LBW")
