@@ -102,6 +102,7 @@ pub fn my_sheet(one: State, other: State, user: User) -> ProofOnly<Bool> fails n
   proved require look_alike(one, other, user)
   claim result
 
+  proof own_rows_agree(one, other, user)
   same(() => answering.my_sheet(user, one), () => answering.my_sheet(user, other))
 }
 

@@ -9,13 +9,57 @@ import ./state { State }
 // A barred phrase, as the page gets it.
 pub data WordedBar { key phrase: Phrase, wording: Text, count: Int }
 
-// How each of `wanted` was typed, at its first place in the earliest of `answers` that has it. A
-// phrase that was saved when words were read differently may be in none, and stays as it is.
+// Whether `shown` is how the phrase was typed, at its first place in the earliest answer that has
+// it.
+spec fn is_first_wording(shown: Text, answers: [Text], phrase: Phrase) -> Bool {
+  any i, text in answers {
+    is_unsaid(answers[..i], phrase)
+      and phrases.sayings(text).first_where(it => it.phrase == phrase) is some(saying)
+      and shown == phrases.wording(text, saying)
+  }
+}
+
+spec fn is_unsaid(answers: [Text], phrase: Phrase) -> Bool {
+  every text in answers { not phrases.sayings(text).any(it => it.phrase == phrase) }
+}
+
+// The wording of each of `wanted`, from answers that are in the order they were sent. A phrase that
+// was saved when words were read differently may be in none of them, and stays as it is.
 pub fn first_in(answers: [Text], wanted: [Phrase]) -> Map<Phrase, Text> {
+  claim every phrase in wanted {
+    result.get(phrase) is some(shown)
+      and if is_unsaid(answers, phrase) {
+        shown == phrase
+      } else {
+        is_first_wording(shown, answers, phrase)
+      }
+  }
+
   var found = Map.of(wanted, phrase => (phrase, phrase)), missing = Set.of(wanted)
-  for text in answers {
+  for position, text in answers {
+    invariant every phrase in wanted {
+      found.get(phrase) is some(shown)
+        and if missing.has(phrase) {
+          shown == phrase and is_unsaid(answers[..position], phrase)
+        } else {
+          is_first_wording(shown, answers, phrase)
+        }
+    }
+
     if missing.is_empty() { break }
-    for saying in phrases.sayings(text) {
+    said = phrases.sayings(text)
+    for place, saying in said {
+      invariant every phrase in wanted {
+        found.get(phrase) is some(shown)
+          and if missing.has(phrase) {
+            shown == phrase
+              and is_unsaid(answers[..position], phrase)
+              and not said[..place].any(it => it.phrase == phrase)
+          } else {
+            is_first_wording(shown, answers, phrase)
+          }
+      }
+
       if not missing.has(saying.phrase) { continue }
       missing.swap_remove(saying.phrase)
       found[saying.phrase] = phrases.wording(text, saying)
