@@ -1,7 +1,7 @@
 // A trainee opens an answer, which fixes its barred list, and then sends it or puts it back.
 import calls { Seen }
 import server/backend { Tx, User }
-import server/private_rows { Private, Reader }
+import server/private_rows { Private }
 import ../share/phrases
 import ./access
 import ./exercises
@@ -75,7 +75,7 @@ export mutation send(user: User, edit db: State, edit tx: Tx, seen: Seen<Sheet>,
     opening.barred,
     "This answer was opened again with a new barred list. Read that, and then send it.",
   )
-  check_avoids(db, access.own_reader(user), text, opening.barred)
+  check_avoids(text, opening.barred, earlier: records.texts(db, access.own_reader(user)))
 
   turn = db.answers.count_under(user.id) + 1
   answer = Answer { text, barred: opening.barred, turn, sent_at: tx.now }
@@ -93,12 +93,12 @@ fn check_unanswered(db: State, user: User, exercise: Int) {
   }
 }
 
-fn check_avoids(db: State, reader: Reader, text: Str, barred: [Bar]) {
+fn check_avoids(text: Str, barred: [Bar], earlier: [Text]) {
   claim succeeds == rows.breaches(text, barred).is_empty()
 
   used = rows.breaches(text, barred)
   if used.is_empty() { return }
-  typed = wordings.of(db, reader, used)
+  typed = wordings.first_in(earlier, used)
   quoted = phrases.quoted(used.map(phrase => typed[phrase]))
   fail calls.invalid("Barred from this answer: {quoted}. Find another phrase.", field: "text")
 }

@@ -230,6 +230,9 @@ pub fn send(
 
   proof own_rows_agree(one, other, user)
   answer_counts_agree(one, other, user)
+  reader = access.own_reader(user) catch _ { return proof_only(false) }
+  earlier = (records.texts(one, reader), records.texts(other, reader))
+  prove identical(earlier.0, earlier.1)
   first = outcome(() => answering.send(user, edit one, edit tx, seen, text))
   second = outcome(() => answering.send(user, edit other, edit other_tx, seen, text))
   proof_only(identical(first, second) and look_alike(one, other, user))

@@ -50,6 +50,13 @@ pub fn answers(db: State, reader: Reader) -> List<Sent> {
     .map(((key, stored)) => Sent { exercise: key.1, answer: unlocked(stored, reader) }))
 }
 
+// What each answer says, in that same order.
+pub fn texts(db: State, reader: Reader) -> List<Text> {
+  claim identical(result, in_turn(db, reader).map(sent => sent.answer.text))
+
+  answers(db, reader).map(sent => sent.answer.text)
+}
+
 // The phrases in each answer, in that same order.
 pub fn said(db: State, reader: Reader) -> List<Set<Phrase>> {
   claim identical(result, in_turn(db, reader).map(sent => phrases_in(sent.answer.text)))

@@ -71,7 +71,7 @@ pub fn first_in(answers: [Text], wanted: [Phrase]) -> Map<Phrase, Text> {
 
 // The same, from one trainee's saved answers.
 pub fn of(db: State, reader: Reader, wanted: [Phrase]) -> Map<Phrase, Text> {
-  first_in(records.answers(db, reader).map(sent => sent.answer.text), wanted)
+  first_in(records.texts(db, reader), wanted)
 }
 
 pub fn of_list(db: State, reader: Reader, barred: [Bar]) -> List<WordedBar> {
