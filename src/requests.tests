@@ -149,3 +149,25 @@ test "a habit that fills a whole answer can be exempted, whatever it's made of" 
     expect asha.send(Server.terms.list()).is_empty()
   })
 }
+
+// The simulated browser has no layout, so this runs in Chromium.
+test "a long phrase wraps in every sentence that quotes it" with test_tabs {
+  play(() => {
+    (coach, asha) = (coach_with_exercises(3), joined("asha"))
+    habit = "a {"b".repeat(max_answer_characters - 4)} c"
+    for exercise in 1..=2 { answer(asha, exercise, habit) }
+    tab = asha.open_tab("/habits")
+    tab.click("Ask to exempt {habit}")
+    expect not tab.overflows_horizontally(css("dialog[open]"))
+
+    asha.send(Server.answering.open(3))
+    coach.send(Server.terms.exempt(habit, ""))
+    tab.visit("/exercises/3")
+    expect tab.is_visible("Take a fresh list") and not tab.overflows_horizontally(css("html"))
+
+    box = coach.open_tab("/terms")
+    box.type("Three words", habit)
+    box.click("Exempt")
+    expect box.screen().contains("already exempt") and not box.overflows_horizontally(css("html"))
+  })
+}
