@@ -17,6 +17,7 @@
 
 /* The frame */
 
+body { overflow-wrap: break-word }
 h1 { font-size: 2rem }
 h2 { font: 700 1.35rem var(--font-heading) }
 .brand {
