@@ -10,6 +10,11 @@ Open http://127.0.0.1:8081 and sign in with those, as the first coach. It needs 
 
 Anyone can join as a trainee, with a code that's mailed to them, and `stet run` prints that mail. To take only people who are invited, change share/joining.stet. Admins give roles under People, and can demote or disable each other.
 
+## Two limits
+
+- **Words are split only at spaces.** In a language that's written without them, such as Chinese or Thai, a whole sentence or clause is one word. So few phrases are found, or none, and a trainee can repeat themselves without being barred. An answer with fewer than three words says "No phrases to check" and has no score, and the coach has to judge it by reading it.
+- **Letters that merely look alike are different,** such as Latin a and Cyrillic а, or Urdu ی and Arabic ي. If a trainee changes keyboards, one phrase can be counted as two, so it may be barred late or never, and a term may not exempt it. Typing a look-alike also gets round a bar.
+
 ## What's proved
 
 `stet prove --thorough` shows these, taking the server library's word for its store and its sign-in. They're about calls that return, and say nothing of one that panics or runs out of memory.
@@ -17,30 +22,33 @@ Anyone can join as a trainee, with a code that's mailed to them, and `stet run` 
 - **Finding phrases.** A text's words are what's left between its spaces once the punctuation is dropped, and its phrases are each three of those in a row. Adding or removing a punctuation mark anywhere changes no phrase. Which other characters are dropped, and how a word loses its capitals, is only tested.
 - **Every answer opens with the right list,** judged by its own trainee's saved answers and the saved terms. The list has up to five different phrases, each with its true count, worst first. None is exempt or in fewer than two answers, a tie goes to the more recent, and a habit is left off only if five that are at least as bad are on it.
 - **No answer is saved with a phrase from the list that it was opened with.** An open answer's list is never edited, and only its trainee can open it, send it or put it back. A coach can't open or send one.
-- **A fair answer is accepted.** A trainee can open any exercise that they haven't answered, unless they have another open. Their answer is then saved as they typed it, unless it has a barred phrase or their screen showed a different list. A blank or overlong one is refused before it gets that far.
+- **A fair answer is accepted.** A trainee can open any exercise that they haven't answered, unless they have another open. Their answer is then saved as they typed it, unless it has a barred phrase or their screen showed different phrases or counts. How a phrase was worded there has no say in it. A blank or overlong one is refused before it gets that far.
+- **A phrase's wording comes from its first place in the earliest answer that has it,** given a trainee's answers in order. Cutting the wording out of that place, and passing it to the screen, is only tested. The claims about lists and repeats don't depend on any wording.
 - A sent answer is never changed or removed, and its turn is one more than the number that its trainee had sent before.
-- **The figures.** An answer's repeats are just those of its phrases that were in an earlier turn and aren't exempt. Given each answer's figures, "lately" and "before" cover the right answers and are rounded to the nearest percent. Passing the figures from one to the other, and on to the screen, is only tested.
-- **A trainee learns nothing of a classmate's answers, lists, comments or requests,** even through a count, an order or a refusal. However those differ, the trainee gets the same reply, and nothing that a classmate opens, sends or asks changes what they can see. src/privacy.stet proves that for each export that a trainee may use on the course's data, and a new export has to be added there by hand. It doesn't cover how long a reply takes, or what a coach chooses to pass on, such as an exempted phrase.
+- **The figures.** An answer's repeats are just those of its phrases that were in an earlier turn and aren't exempt. Given each answer's figures, "lately" and "before" cover the right answers and are rounded to the nearest percent. An answer or a group has no percentage exactly when it has no phrases. Passing the figures from one to the other, and on to the screen, is only tested.
+- **A trainee learns nothing of a classmate's answers, wordings, lists, comments or requests,** even through a count, an order or a refusal. However those differ, the trainee gets the same reply, and nothing that a classmate opens, sends or asks changes what they can see. src/privacy.stet proves that for each export that a trainee may use on the course's data, and a new export has to be added there by hand. It doesn't cover how long a reply takes, or what a coach chooses to pass on, such as an exempted phrase.
 - Whichever export asks, a trainee's saved work can be unlocked only by them, by a coach, or by the rules that check each change. Each such row is filed under its owner.
 - Only a coach can change the exercises or the exempt terms. An exercise that's opened or answered is never deleted, and its number is never given out again. A comment is written and removed only by the coach that it names.
 - A trainee can add only their own requests, and set only their own name. Nobody can set another's language.
 
-The rules about what's saved are in src/state.stet. They're proved for every mutation, including any that's added later, and are checked on every save too. Rows that an earlier release saved are only checked, at a start, for being under their owner. So a term or an open list can stop matching if a release changes how words are read, and NOTES.md has a case.
+The rules about what's saved are in src/state.stet. They're proved for every mutation, including any that's added later, and are checked on every save too. Rows that an earlier release saved are only checked, at a start, for being under their owner. So a term or an open list can stop matching if a release changes how words are read.
 
 ## What's only tested
 
 - That capitals make no difference, and that letters are kept while punctuation, symbols and invisible characters are dropped. Each is tried on every Unicode character, one at a time. Accents that were typed in different ways are tried on chosen words.
 - Where in a text each phrase is, which the page marks.
+- That a wording is what was typed, and matches its phrase. That's tried with every character apart from private and unassigned ones, and on every screen with drawn phrases.
+- How a term is listed, and that even the longest habit can be exempted.
 - That each screen is sent the proved lists and figures. src/routes.tests compares those with a plain model, over generated courses.
 - That a visitor is kept out, that a trainee is refused the coaches' exports, and that joining, signing in and resetting a password give nothing away. src/access.tests finds each export by itself, so it also covers a new one.
 - When a trainee may ask for an exemption, and what happens to their request.
 - The whole page, with its charts and its unsent drafts, and what happens with two devices, a bad network or a crash.
 
-Run them with `stet test --thorough --scripts`. The two tests of right-to-left text need Chromium. test/full_course.py needs Python 3. It puts 30 trainees through 40 exercises with the longest answers, and compares each list with a separate model. Counts are worked out afresh for each screen, and at that size the coach's table took 0.2 seconds.
+Run them with `stet test --thorough --scripts`. Three tests, of right-to-left text and of long phrases, need Chromium. test/full_course.py needs Python 3. It puts 30 trainees through 40 exercises with the longest answers, and compares each list with a separate model. Counts and wordings are worked out afresh for each screen, and at that size the coach's table took 0.2 seconds.
 
 ## Finding your way
 
-- share/phrases.stet finds phrases, for both the server and the page. src/habits.stet counts them and picks the worst.
+- share/phrases.stet finds phrases, for both the server and the page. src/habits.stet counts them and picks the worst, and src/wordings.stet finds how their trainee typed them.
 - src/rows.stet and src/state.stet have the saved data and its rules, and src/access.stet says who may see what. Each feature has its own file in src/, with its tests beside it.
 - src/fair_list.stet says what a barred list has to be, for the proofs. src/proofs/ and share/proofs/ have their lemmas.
 - site/src/ is the page, which starts in app.stet.
