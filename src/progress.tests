@@ -180,46 +180,50 @@ fn expected_trend(repeats: [Int?]) -> (List<Text>, List<Text>) {
   (["{lately}%"], [if lately == before { "No change" } else { "{direction} from {before}%" }])
 }
 
+// Sends up to nine answers, and returns each one's repeats, or none if it has no phrase.
+fn send_drawn_answers(trainee: TestClient, seed: u32) -> List<Int?> {
+  var chance = random.new(seed), repeats = List<Int?>(), said_once = List<Text>()
+  for exercise in 1..=1 + chance.below(9) {
+    if chance.below(5) < 3 {
+      answer(trainee, exercise, ["Four!", "Bowled — him", "好球！", "🔥 🔥 🔥"][chance.below(4)])
+      repeats.push(none)
+    } else if chance.below(2) == 0 and said_once.pop() is some(text) {
+      answer(trainee, exercise, text)
+      repeats.push(1)
+    } else {
+      said_once.push("ball number {exercise}")
+      answer(trainee, exercise, "ball number {exercise}")
+      repeats.push(0)
+    }
+  }
+
+  repeats
+}
+
 test "on every screen, just the answers that have phrases have figures" (seed: u32) with test_tabs {
   set_time_limit(5m)
   play(() => {
     (coach, asha) = (coach_with_exercises(9), joined("asha"))
-    var chance = random.new(seed), repeats = List<Int?>(), said_once = List<Text>()
-    for exercise in 1..=9 {
-      if chance.below(5) < 3 {
-        answer(asha, exercise, ["Four!", "Bowled — him", "好球！", "🔥 🔥 🔥"][chance.below(4)])
-        repeats.push(none)
-      } else if chance.below(2) == 0 and said_once.pop() is some(text) {
-        answer(asha, exercise, text)
-        repeats.push(1)
+    repeats = send_drawn_answers(asha, seed)
+    (report, squad) = (asha.open_tab("/habits"), coach.open_tab("/trainees"))
+    (lately, change) = expected_trend(repeats)
+    expect report.texts(css("dd"))[2..] == lately and changes(report) == change
+    expect squad.texts(css("tbody td:nth-child(3) > *")) == lately and changes(squad) == change
+    if repeats.size > 1 {
+      expect graphed(squad, repeats.size) == repeats.map(it => it is not none)
+    }
+
+    report.click("Answers")
+    badges = report.texts(css(".scoring .badge")).reversed()
+    for i, repeated in repeats {
+      (exercise, column) = (i + 1, css(".chart li:nth-child({i + 1})"))
+      if repeated is some(count) {
+        expect report.texts(column) == ["{100 * count}% {exercise}"]
+        expect badges[i] == if count == 0 { "No repeats" } else { "1 of 1 phrase repeated" }
       } else {
-        said_once.push("ball number {exercise}")
-        answer(asha, exercise, "ball number {exercise}")
-        repeats.push(0)
+        expect report.texts(column) == ["{exercise}"] and badges[i] == unchecked
+        expect report.attribute(column, "data-tip") == "Exercise {exercise}: {unchecked}"
       }
-
-      (report, squad) = (asha.open_tab("/habits"), coach.open_tab("/trainees"))
-      (lately, change) = expected_trend(repeats)
-      expect report.texts(css("dd"))[2..] == lately and changes(report) == change
-      expect squad.texts(css("tbody td:nth-child(3) > *")) == lately and changes(squad) == change
-
-      column = ".chart li:nth-child({exercise})"
-      badge = if repeats[exercise - 1] is some(count) {
-        expect report.texts(css(column)) == ["{100 * count}% {exercise}"]
-        if count == 0 { "No repeats" } else { "1 of 1 phrase repeated" }
-      } else {
-        expect report.texts(css(column)) == ["{exercise}"]
-        expect report.attribute(css(column), "data-tip") == "Exercise {exercise}: {unchecked}"
-        unchecked
-      }
-
-      report.click("Answers")
-      expect report.texts(css(".scoring .badge"))[0] == badge
-      if exercise > 1 {
-        expect graphed(squad, exercise) == repeats.map(it => it is not none)
-      }
-
-      for tab in [report, squad] { tab.close() }
     }
   })
 }

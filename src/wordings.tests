@@ -170,8 +170,11 @@ fn typing(edit chance: random.Rng, words: [Text]) -> Typing {
   }
 }
 
+// Each draw takes seconds to play, and this many use every spelling, gap and edge several times.
+type Seed = u32 where it < 32
+
 // Two ways to type the same phrase.
-fn two_typings(seed: u32) -> (Typing, Typing) {
+fn two_typings(seed: Seed) -> (Typing, Typing) {
   var chance = random.new(seed)
   rows = List.filled_by(3, _ => chance.below(spellings.size))
   one = typing(edit chance, rows.map(row => "{spellings[row].0}"))
@@ -186,7 +189,7 @@ fn reads(tab: BrowserTab, place: Str, wording: Str) -> Bool {
     and tab.count(css("[aria-label*='{compared}']")) == 0
 }
 
-test "every screen has a trainee's own first wording, however anyone types it later" (seed: u32)
+test "every screen has a trainee's own first wording, however anyone types it later" (seed: Seed)
     with test_tabs {
   set_time_limit(5m)
   play(() => {
@@ -240,7 +243,7 @@ test "every screen has a trainee's own first wording, however anyone types it la
 
 type Exempting = by_typing | from_request | from_report
 
-test "a term is listed as its coach typed or saw it, and frees everyone's wording" (seed: u32)
+test "a term is listed as its coach typed or saw it, and frees everyone's wording" (seed: Seed)
     with test_tabs {
   set_time_limit(5m)
   play(() => {
