@@ -1,21 +1,25 @@
 # Notes
 
+## Open questions
+
+- **Should a term take its meaning from a request about other words?** A new term settles every request that contains it or is part of it, but that request's meaning may be of something else. For now, Exempt in a report takes the meaning only from a request for just the row's words, or just the confirmed ones. The coach is shown the other requests that it will settle, and can cancel and grant one of those instead.
+
 ## Rules that always hold
 
 Who may do what:
 
 - A **visitor** can only join, sign in or reset a password. Whoever joins is a trainee.
-- A **trainee** reads the exercises and the exempt terms, answers exercises, and asks for a phrase to be exempted. They see their own answers, counts, barred lists, comments and requests, and nobody else's.
+- A **trainee** reads the exercises and the exempt terms, answers exercises, and asks for a habit to be exempted. They see their own answers, counts, barred lists, comments and requests, and nobody else's.
 - A **coach** posts exercises, reads every trainee's work, comments on it and decides what's exempt. They can invite and disable trainees. They don't answer exercises.
 - An **admin** is a coach who also gives out roles.
 
 The rules:
 
-1. A phrase's count is the number of my answers that contain it. Saying it twice in one answer counts once, and other people's answers don't count. A count never falls.
+1. A phrase's count is the number of my answers that contain it. Saying it twice in one answer counts once, and other people's answers don't count. A count never falls. Joining phrases into habits changes no phrase's count, and no share of repeats.
 2. Capitals and punctuation make no difference, and words are split only at spaces.
-3. When I open an answer, up to five of my worst phrases are barred from it. A phrase that isn't in at least two of my answers is never barred, and nor is one that's exempt at that time.
+3. When I open an answer, it gets a list of my five worst habits that aren't exempt. Everything on a new list is, word for word, in as many of my answers as it says, and that's at least two. None has a whole term in it, or a phrase that's exempt for me at that time.
 4. My answer is checked against the list that I was shown when I opened it. Nothing changes that list while it's open, not even an exemption.
-5. No answer is saved with a phrase from its barred list in it. It's refused, and I'm told which phrase stopped it, and keep what I typed.
+5. My answer is refused for a phrase exactly when it has three words in a row from something on that list. I'm told each listed habit that they come from, and keep what I typed.
 6. I have one answer open at a time, so I can't open them all while my list is still empty.
 7. I answer each exercise once, and nobody can write, change or remove an answer for me. Once it's sent, I can't either.
 8. No other trainee can see my answers, my lists or the comments on my work.
@@ -23,7 +27,7 @@ The rules:
 10. A comment carries the name of the coach who wrote it, and only they can remove it.
 11. An exercise that someone has opened or answered is never deleted, and a deleted exercise's number isn't used again.
 12. My answers keep the order that I sent them in, whichever exercises they're for.
-13. A phrase on my list is in words that I really typed, and they match the phrase that's barred. I never see a classmate's wording, except in a term that a coach has exempted.
+13. A habit on my list is in words that I really typed, and they match the words that are barred. I never see a classmate's wording, except in a term that a coach has exempted.
 14. How a phrase is shown never changes what's counted, barred, exempt or refused.
 15. No percentage is shown for answers that have no phrases.
 
@@ -31,17 +35,23 @@ The rules:
 
 - Punctuation is dropped and doesn't split a word, so "mid-wicket" is "midwicket", and a phrase can run across a full stop. Symbols, emoji and invisible characters are dropped too. A line break is a space.
 - Accents and vowel signs matter, but not how the keyboard encoded them. The one exception is the dot on an i: Turkish pairs I with ı and İ with i, so all four are one letter for matching.
-- A trainee's phrase is shown, to them and to the coaches, in their wording from its first place in the earliest answer that they sent with it. That runs from its first word to its third, with the punctuation in between, and with one space for each run of spaces or line breaks. A joiner that touches either end is kept, and so is a mark such as a variation selector on the last letter.
+- Each phrase that's in two or more of a trainee's answers has a catchphrase, which is the longest run of words that contains it and is in every one of those answers. Of equally long runs, it's the one that they said first. A run never mixes exempt phrases with others, and may be just three words.
+- Phrases with the same catchphrase are one habit, with that count. Habits can overlap, as when part of a long one is in more answers than the whole of it.
+- The worst habit has the highest count. Then comes the one that was said most recently, then the one with the most words, and then they go in the order of their characters, as they're compared.
+- A habit is shown whole, to its trainee and to the coaches, in their wording from its first place in the earliest answer that they sent with it. That runs from its first word to its last, with the punctuation in between, and with one space for each run of spaces or line breaks. A joiner that touches either end is kept, and so is a mark such as a variation selector on the last letter.
 - If an earlier release saved a phrase that no longer matches any of its trainee's answers, it's shown as it was saved.
-- Of phrases with the same count, the one that was used most recently is barred first, and then they go in the order of their characters, as they're compared.
-- Phrases may overlap, so a repeated run of five words can take three places on a list.
+- The answer screen says that any three words in a row from a listed habit are barred, and marks them where they're typed.
+- A report has a row for each habit, exempt or not, worst first, and "Habits" counts those rows. A row says "Said" for an answer that has its whole run, and "Barred" for one from which any three words in a row of it were barred. "Next answer" goes by any three of them too.
+- A list, a request, a term and what an answer avoided keep the words that they were saved with, even if the habit changes later.
 - Exercises can be answered in any order, and have no deadline.
-- An open answer can be put back unsent. Opening it again gives the list as it is then. If a phrase on an open list is exempted, its trainee is told, and offered a fresh list.
+- An open answer can be put back unsent. Opening it again gives the list as it is then. If any phrase that an open list bars becomes exempt for its trainee, they're told, and offered a fresh list.
 - An unsent answer or comment is kept on the device where it was typed, until it's sent or discarded. Putting the answer back there discards it, and so does signing out.
-- An exempt term is exactly three words, of up to 1,000 characters in all, so that any habit can be one, and is exempt for the whole course. Everyone sees the terms, but not whose phrases they were.
-- A term is listed as its coach typed it, trimmed as a trainee's wording is. One that's exempted from a report or a request is listed as it was shown there. One that was saved without a wording is listed in the form that's compared.
-- An exempt phrase is still counted, but isn't shown as a repeat, even in earlier answers.
-- A trainee can ask once for each of their habits to be exempted. If a coach agrees, the meaning that they gave is shown to everyone, without their name. Exempt in any trainee's report agrees to the oldest waiting request for that phrase, which is shown beside it.
+- A term is two words or more, of up to 1,000 characters in all, so that any habit can be one. It may overlap another, but one with the same words is refused. Everyone sees the terms, but not whose phrases they were.
+- Any three words in a row from a term are an exempt phrase for everyone. A phrase is also exempt for one trainee if, at every place where they've said it, at least one of its words was part of a term said in full. Once they say it without a term, it's an ordinary phrase with its full count.
+- A term is listed as its coach typed it, trimmed as a trainee's wording is. Exempt, in a report or on a request, starts from the words that were shown there, which the coach can shorten. Only what they confirm is listed. One that was saved without a wording is listed in the form that's compared.
+- An exempt phrase of either kind is still counted, but isn't shown as a repeat, even in earlier answers.
+- A trainee can ask for a whole habit to be exempted, unless it's exempt for them already, and only once for the same words. If a coach agrees, the meaning that they gave is shown to everyone, without their name. Exempt in any trainee's report agrees to the oldest waiting request for the row's words, which is shown beside it, or else to the oldest for the words that are confirmed.
+- A new term settles every request that contains it or is part of it, in whole words, even one that was declined.
 - A repeat is a phrase that was in any of the trainee's earlier answers. "Lately" is the share of repeats in their last three answers, compared with the three before. Their first answer is left out of both.
 - An answer with fewer than three words says "No phrases to check". It keeps its place in the chart and in its group of three, but has no percentage, and no point on the coach's small graph.
 - A group with no phrases has no figure. If that's "lately", the report and the coach's table say "No phrases to check". If it's just the group before, they say "Nothing to compare with". Up, down or no change needs both figures.
