@@ -8,9 +8,12 @@ import unicode
 // can be a misspelling or another word. People are shown its `wording`.
 pub type Phrase = Text
 
+// One word, without its capitals or its punctuation.
+pub type Plain = Text where not it.has(' ')
+
 // A word in its plain form, and the bytes of the text that it was read from. `letters` is the word
 // with its capitals.
-pub data Word { plain: Text, start: Size, end: Size, letters: ProofOnly<Text> }
+pub data Word { plain: Plain, start: Size, end: Size, letters: ProofOnly<Text> }
 
 // One place where a phrase is said.
 pub data Saying { phrase: Phrase, start: Size, end: Size }
@@ -24,7 +27,7 @@ fn is_ignored(character: Char) -> Bool {
 
 // Drops a word's capitals. I is the capital of i in English but of ı in Turkish, where i has İ. A
 // text doesn't say which language it's in, so all four have to be one letter.
-fn plain_form(letters: Str) -> Text {
+fn plain_form(letters: Str) -> Plain {
   var key = unicode.name_key(letters)
   if not key.contains("ı") and not key.contains(folded_dotted_i) { return key }
   key = key.replace("ı", "i")
@@ -94,7 +97,17 @@ pub fn words(text: Str) -> List<Word> {
   found
 }
 
-// Every run of three words, in the order that they're said.
+pub fn plain_words(text: Str) -> List<Plain> { words(text).map(word => word.plain) }
+
+// Every three of these words in a row, in order.
+pub fn among(plain: [Plain]) -> List<Phrase> {
+  claim result.size == max(0, plain.size - 2)
+  claim every i, phrase in result { phrase == "{plain[i]} {plain[i + 1]} {plain[i + 2]}" }
+
+  List.filled_by(max(0, plain.size - 2), i => "{plain[i]} {plain[i + 1]} {plain[i + 2]}")
+}
+
+// The text's phrases, with where each is said.
 pub fn sayings(text: Str) -> List<Saying> {
   spec plain = words(text).map(word => word.plain)
   claim result.size == max(0, plain.size - 2)
@@ -111,15 +124,16 @@ pub fn sayings(text: Str) -> List<Saying> {
   found
 }
 
-// One of the text's sayings as it was typed, with one space for each run of them. Comparing ignores
-// a joiner, or a mark such as a variation selector, but those shape the letter that they touch.
-pub fn wording(text: Str, saying: Saying) -> Text {
-  (_, lead) = unicode.split_suffix_where(text[..saying.start], is_joiner)
+// Some of the text's words as they were typed, from the `start` of one to the `end` of another,
+// with one space for each run of spaces. Comparing ignores a joiner, or a mark such as a variation
+// selector, but those shape the letter that they touch.
+pub fn wording(text: Str, start: Size, end: Size) -> Text {
+  (_, lead) = unicode.split_suffix_where(text[..start], is_joiner)
   (tail, _) = unicode.split_prefix_where(
-    text[saying.end..],
+    text[end..],
     character => is_joiner(character) or unicode.mark_category(character) is not none,
   )
-  typed = text[saying.start - lead.size..saying.end + tail.size]
+  typed = text[start - lead.size..end + tail.size]
   unicode.split_where(typed, it => it.is_space()).filter(part => not part.is_empty()).join(" ")
 }
 
@@ -131,7 +145,7 @@ pub fn phrases_in(text: Str) -> Set<Phrase> {
     result.has(phrase) == sayings(text).any(saying => saying.phrase == phrase)
   }
 
-  Set.of(sayings(text).map(saying => saying.phrase))
+  Set.of(among(plain_words(text)))
 }
 
 // Returns those of `wanted` that the text has in it.

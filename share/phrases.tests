@@ -72,7 +72,9 @@ test "each saying is at the place that it gives" (text: Text) {
 
 // ## Wordings
 
-fn worded(text: Str) -> List<Text> { sayings(text).map(saying => wording(text, saying)) }
+fn worded(text: Str) -> List<Text> {
+  sayings(text).map(saying => wording(text, saying.start, saying.end))
+}
 
 test "a wording keeps what's between its first word and its third, and nothing around them" {
   expect worded("After 6.2 overs they") == ["After 6.2 overs", "6.2 overs they"]
@@ -90,7 +92,7 @@ test "a wording keeps the joiners and marks that touch its words" {
 fn is_worded_faithfully(text: Str) -> Bool {
   spaced = unicode.split_where(text, it => it.is_space()).filter(it => not it.is_empty()).join(" ")
   sayings(text).all(saying => {
-    shown = wording(text, saying)
+    shown = wording(text, saying.start, saying.end)
     spaced.contains(shown) and listed(shown) == [saying.phrase] and worded(shown) == [shown]
   })
 }

@@ -25,7 +25,11 @@ export mutation exempt(staff: Staff, edit db: State, wording: Text, meaning: Mea
     fail calls.invalid("“{shown(phrase, saved).wording}” is already exempt.", field: "wording")
   }
 
-  db.terms.insert(phrase, rows.Term { meaning, wording: phrases.wording(wording, saying) })
+  db.terms.insert(phrase, rows.Term {
+    meaning,
+    wording: phrases.wording(wording, saying.start, saying.end),
+  })
+
   requests.remove_all_for(edit db, User.of_staff(staff), phrase)
 }
 

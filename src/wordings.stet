@@ -15,7 +15,7 @@ spec fn is_first_wording(shown: Text, answers: [Text], phrase: Phrase) -> Bool {
   any i, text in answers {
     is_unsaid(answers[..i], phrase)
       and phrases.sayings(text).first_where(it => it.phrase == phrase) is some(saying)
-      and shown == phrases.wording(text, saying)
+      and shown == phrases.wording(text, saying.start, saying.end)
   }
 }
 
@@ -62,7 +62,7 @@ pub fn first_in(answers: [Text], wanted: [Phrase]) -> Map<Phrase, Text> {
 
       if not missing.has(saying.phrase) { continue }
       missing.swap_remove(saying.phrase)
-      found[saying.phrase] = phrases.wording(text, saying)
+      found[saying.phrase] = phrases.wording(text, saying.start, saying.end)
     }
   }
 

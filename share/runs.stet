@@ -1,0 +1,42 @@
+// Runs of words, such as a term or a habit, and where they're said.
+import ./phrases { Phrase, Plain }
+
+// Any number of words in their plain form, with one space between them. Like a Phrase, which is a
+// run of three, it's only for comparing.
+pub type Run = Text
+
+pub fn of(words: [Plain]) -> Run { words.join(" ") }
+
+pub fn words_in(run: Run) -> List<Plain> { run.split(' ').list().map(word => "{word}") }
+
+// Every three words in a row from the run.
+pub fn phrases_in(run: Run) -> List<Phrase> { phrases.among(words_in(run)) }
+
+pub fn is_at(words: [Plain], part: [Plain], at: Int) -> Bool {
+  0 <= at <= words.size - part.size and words[at..at + part.size] == part
+}
+
+// Whether `part` is somewhere in `words`, word for word.
+pub spec fn is_in(words: [Plain], part: [Plain]) -> Bool {
+  any at in 0..=words.size { is_at(words, part, at) }
+}
+
+// The first place where `part` is in `words`.
+pub fn find(words: [Plain], part: [Plain]) -> Size? {
+  claim (result is none) == not is_in(words, part)
+  claim if result is some(first) {
+    is_at(words, part, first) and every at in 0..first { not is_at(words, part, at) }
+  }
+
+  for at in 0..=words.size {
+    if is_at(words, part, at) { return at }
+  }
+
+  none
+}
+
+// Whether either has the other in it, in whole words.
+pub fn are_nested(one: Run, other: Run) -> Bool {
+  (ones, others) = (words_in(one), words_in(other))
+  find(ones, others) is not none or find(others, ones) is not none
+}
