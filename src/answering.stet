@@ -2,7 +2,7 @@
 import calls { Seen }
 import server/backend { Tx, User }
 import server/private_rows { Private }
-import ../share/phrases
+import ../share/phrases { Phrase }
 import ./access
 import ./exercises
 import ./records
@@ -23,6 +23,13 @@ export query my_sheet(user: User, db: State) -> Sheet? {
 export query my_next_barred(user: User, db: State) -> List<WordedBar> {
   reader = access.own_reader(user)
   wordings.of_list(db, reader, records.next_barred(db, reader))
+}
+
+// The phrases that the open answer bars, and that have become exempt for its trainee.
+export query my_freed(user: User, db: State) -> List<Phrase> {
+  opening = opening_of(db, user) else return []
+  exempt = records.exempt(db, access.own_reader(user))
+  opening.barred.map(bar => bar.phrase).filter(phrase => exempt.has(phrase))
 }
 
 fn opening_of(db: State, user: User) -> Opening? { records.opening(db, access.own_reader(user)) }

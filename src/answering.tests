@@ -313,7 +313,8 @@ fn go_on(detour: Detour, tab: BrowserTab, trainee: TestClient, coach: TestClient
 test "a draft outlasts any two detours, and is then sent as it was typed" with test_tabs {
   play(() => {
     (coach, asha) = (coach_with_exercises(3), joined("asha"))
-    for exercise in 1..=2 { answer(asha, exercise, "Oh, what a shot!") }
+    answer(asha, 1, "What a shot! In the air!")
+    answer(asha, 2, "In the air! What a shot!")
     tab = asha.open_tab("/exercises/3")
     tab.click("Open my answer")
     tab.type(script, "Half a thought")

@@ -90,8 +90,8 @@ fn readings_agree(one: State, other: State, user: User, reader: Reader) -> Proof
     outcome(() => history.0.map(sent => exercises.find(other, sent.exercise))),
   )
   prove identical(answered.0, answered.1)
-  exempt = (one.exempt_phrases(), other.exempt_phrases())
-  prove identical(exempt.0, exempt.1)
+  term_words = (one.term_words(), other.term_words())
+  prove identical(term_words.0, term_words.1)
   same(() => reading.readings(one, user, reader), () => reading.readings(other, user, reader))
 }
 
@@ -112,6 +112,14 @@ pub fn my_next_barred(one: State, other: State, user: User) -> ProofOnly<Bool> f
 
   proof own_rows_agree(one, other, user)
   same(() => answering.my_next_barred(user, one), () => answering.my_next_barred(user, other))
+}
+
+pub fn my_freed(one: State, other: State, user: User) -> ProofOnly<Bool> fails nothing {
+  proved require look_alike(one, other, user)
+  claim result
+
+  proof own_rows_agree(one, other, user)
+  same(() => answering.my_freed(user, one), () => answering.my_freed(user, other))
 }
 
 pub fn up_next(one: State, other: State, user: User) -> ProofOnly<Bool> fails nothing {
@@ -163,7 +171,7 @@ pub fn my_progress(one: State, other: State, user: User) -> ProofOnly<Bool> fail
   prove identical(barred.0, barred.1)
   asked = (records.requests(one, reader), records.requests(other, reader))
   prove identical(asked.0, asked.1)
-  exempt = (one.exempt_phrases(), other.exempt_phrases())
+  exempt = (records.exempt(one, reader), records.exempt(other, reader))
   prove identical(exempt.0, exempt.1)
   same(() => progress.mine(user, one), () => progress.mine(user, other))
 }

@@ -55,7 +55,7 @@ fn report(db: State, user: User, reader: Reader) -> Report {
   found = habits_in(
     answers,
     records.next_barred(db, reader),
-    db.exempt_phrases(),
+    records.exempt(db, reader),
     records.requests(db, reader),
   )
   Report { trainee, answers, scores: answers.map(score), habits: found }

@@ -1,9 +1,10 @@
 // Sent answers, as their trainee and the coaches read them.
 import server/backend { User }
 import server/private_rows { Reader }
-import ../share/phrases { Phrase, phrases_in }
+import ../share/phrases { Phrase, Plain, phrases_in, plain_words }
 import ./access
 import ./account
+import ./exemption
 import ./exercises { Exercise }
 import ./habits
 import ./records { Sent }
@@ -38,10 +39,11 @@ fn only_to(exercise: Int, by_trainee: [List<Reading>]) -> List<Reading> {
 }
 
 // Whether each reading has its answer's text, with the right repeats and count of phrases.
-spec fn are_scored(found: [Reading], history: [Sent], exempt: Set<Phrase>) -> Bool {
+spec fn are_scored(found: [Reading], history: [Sent], terms: [List<Plain>]) -> Bool {
   opaque
 
   said = history.map(sent => phrases_in(sent.answer.text))
+  exempt = exemption.phrases_for(history.map(sent => plain_words(sent.answer.text)), terms)
   found.size == history.size and every i, reading in found {
     reading.text == history[i].answer.text
       and reading.phrase_count == said[i].size
@@ -52,7 +54,7 @@ spec fn are_scored(found: [Reading], history: [Sent], exempt: Set<Phrase>) -> Bo
 // One trainee's answers, in the order that they were sent.
 pub fn readings(db: State, user: User, reader: Reader) -> List<Reading> {
   claim if succeeds {
-    are_scored(result, records.in_turn(db, reader), db.exempt_phrases())
+    are_scored(result, records.in_turn(db, reader), db.term_words())
   }
 
   history = records.answers(db, reader)
@@ -62,7 +64,7 @@ pub fn readings(db: State, user: User, reader: Reader) -> List<Reading> {
     history: history,
     answered: history.map(sent => exercises.find(db, sent.exercise)),
     threads: history.map(sent => comments_on(db, user, reader, sent.exercise)),
-    exempt: db.exempt_phrases(),
+    terms: db.term_words(),
   )
 }
 
@@ -74,12 +76,13 @@ fn readings_of(
   history: [Sent],
   answered: [Exercise],
   threads: [List<Comment>],
-  exempt: Set<Phrase>,
+  terms: [List<Plain>],
 ) -> List<Reading> {
-  claim are_scored(result, history, exempt)
+  claim are_scored(result, history, terms)
 
-  said = history.map(sent => phrases_in(sent.answer.text))
-  repeats = habits.repeats(said, exempt)
+  spoken = history.map(sent => plain_words(sent.answer.text))
+  said = spoken.map(words => Set.of(phrases.among(words)))
+  repeats = habits.repeats(said, exemption.phrases_for(spoken, terms))
   typed = wordings.first_in(
     history.map(sent => sent.answer.text),
     history.flat_map(sent => sent.answer.barred.map(bar => bar.phrase)),

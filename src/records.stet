@@ -3,7 +3,8 @@
 part proofs/records
 
 import server/private_rows { Private, Reader }
-import ../share/phrases { Phrase, phrases_in }
+import ../share/phrases { Phrase, Plain, phrases_in, plain_words }
+import ./exemption
 import ./fair_list
 import ./habits
 import ./rows { Answer, Bar, Comment, Opening, TermRequest }
@@ -57,6 +58,18 @@ pub fn texts(db: State, reader: Reader) -> List<Text> {
   answers(db, reader).map(sent => sent.answer.text)
 }
 
+// The words in each answer, in that same order.
+pub fn spoken(db: State, reader: Reader) -> List<List<Plain>> {
+  claim identical(result, in_turn(db, reader).map(sent => plain_words(sent.answer.text)))
+
+  answers(db, reader).map(sent => plain_words(sent.answer.text))
+}
+
+// The phrases that are exempt for this trainee.
+pub fn exempt(db: State, reader: Reader) -> Set<Phrase> {
+  exemption.phrases_for(spoken(db, reader), db.term_words())
+}
+
 // The phrases in each answer, in that same order.
 pub fn said(db: State, reader: Reader) -> List<Set<Phrase>> {
   claim identical(result, in_turn(db, reader).map(sent => phrases_in(sent.answer.text)))
@@ -99,7 +112,7 @@ pub fn comments(db: State, reader: Reader, exercise: Int) -> List<(Text, Comment
 pub fn fresh_list(db: State, reader: Reader) -> List<Bar> {
   claim fair_list.is_fair(result, db, reader)
 
-  habits.worst(said(db, reader), db.exempt_phrases())
+  habits.worst(said(db, reader), exempt(db, reader))
     .map(habit => Bar { phrase: habit.phrase, count: habit.count })
 }
 

@@ -4,6 +4,7 @@ import calls
 import server/backend { Staff, Tx, User }
 import server/private_rows { Private }
 import ../share/phrases { Phrase }
+import ../share/runs { Run }
 import ./access
 import ./account
 import ./habits
@@ -14,7 +15,7 @@ import ./wordings
 
 export mutation ask(user: User, edit db: State, edit tx: Tx, phrase: Phrase, meaning: Meaning) {
   reader = access.own_reader(user)
-  if db.terms.has(phrase) { fail calls.invalid("That phrase is already exempt.") }
+  if records.exempt(db, reader).has(phrase) { fail calls.invalid("That phrase is already exempt.") }
   if records.requests(db, reader).any(request => request.phrase == phrase) {
     fail calls.invalid("You've already asked about that phrase.")
   }
@@ -67,9 +68,9 @@ export mutation decline(staff: Staff, edit db: State, trainee_id: Text, id: Text
   }))
 }
 
-// An exemption answers everyone who asked for it.
-pub fn remove_all_for(edit db: State, coach: User, phrase: Phrase) {
+// A term answers everyone who asked for it, or for more or fewer of its words.
+pub fn remove_all_for(edit db: State, coach: User, term: Run) {
   for (key, request) in access.visible_requests(db, coach) {
-    if request.phrase == phrase { db.requests.remove(key) }
+    if runs.are_nested(request.phrase, term) { db.requests.remove(key) }
   }
 }

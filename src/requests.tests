@@ -56,7 +56,7 @@ test "on any screen, a coach sees a request's meaning before their Exempt publis
     expect tab.has_text(css("main"), "asha: Well struck")
     tab.click(css(`button[aria-label^="Exempt What a shot"]`))
     expect ben.send(Server.terms.list())
-      == [terms.Term { phrase: "what a shot", wording: "What a shot", meaning: "Well struck" }]
+      == [terms.Term { run: "what a shot", wording: "What a shot", meaning: "Well struck" }]
     expect coach.send(Server.requests.waiting()).map(request => request.meaning) == ["Aloft"]
   })
 }
@@ -116,6 +116,21 @@ test "an exemption settles every request for it, even one that's made at the sam
   })
 }
 
+test "a term settles the requests that contain it or are part of it, and no others" {
+  play(() => {
+    (coach, asha) = (coach_with_exercises(2), joined("asha"))
+    answer(asha, 1, "deep square leg one, deep square legs two, leg for one")
+    answer(asha, 2, "leg for one, deep square legs, deep square leg")
+    for habit in ["deep square leg", "deep square legs", "leg for one"] {
+      asha.send(Server.requests.ask(habit, "A term"))
+    }
+
+    coach.send(Server.terms.exempt(each("Square leg", "out to deep square leg for"), ""))
+    expect coach.send(Server.requests.waiting()).map(request => request.wording)
+      == ["deep square legs", "leg for one"]
+  })
+}
+
 test "a request about three words of 80 letters can be granted" with test_tabs {
   play(() => {
     (coach, asha) = (coach_with_exercises(2), joined("asha"))
@@ -166,7 +181,7 @@ test "a long phrase wraps in every sentence that quotes it" with test_tabs {
     expect tab.is_visible("Take a fresh list") and not tab.overflows_horizontally(css("html"))
 
     box = coach.open_tab("/terms")
-    box.type("Three words", habit)
+    box.type("Two words or more", habit)
     box.click("Exempt")
     expect box.screen().contains("already exempt") and not box.overflows_horizontally(css("html"))
   })

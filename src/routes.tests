@@ -7,6 +7,7 @@ import ./account { joined }
 import ./answering { sending }
 import ./exercises { coach_with_exercises }
 import ./main { play }
+import ./model
 
 // Runs of these few words are full of repeats and ties.
 const vocabulary: [Str] = ["what", "a", "shot"]
@@ -16,19 +17,24 @@ const steps = 200
 const exercise_count = 14
 
 // `open` is the exercise that's open, with its list. `sent` is each answer's exercise and its
-// phrases. `wordings` has each phrase as they first typed it.
+// words, in lower case. `wordings` has each phrase as they first typed it.
 data Trainee {
   client: TestClient,
   open: (Int, List<(Text, Int)>)? = none,
-  sent: List<(Int, List<Text>)> = [],
+  sent: List<(Int, Text)> = [],
   wordings: Map<Text, Text> = Map(),
 }
 
-fn Trainee.list(self, exempt: [Text]) -> List<(Text, Int)> {
+fn Trainee.exempt(self, terms: [Text]) -> Set<Text> {
+  model.exempt_phrases(@sent.map(it => it.1), terms)
+}
+
+fn Trainee.list(self, terms: [Text]) -> List<(Text, Int)> {
+  exempt = @exempt(terms)
   var found = Set<(Int, Int, Text)>()
-  for phrase in @sent.flat_map(it => it.1) {
-    count = @sent.count(it => it.1.has(phrase))
-    latest = @sent.find_last_where(it => it.1.has(phrase)) else continue
+  for phrase in @sent.flat_map(it => model.runs_in(it.1, 3)) {
+    count = @sent.count(it => model.has(it.1, phrase))
+    latest = @sent.find_last_where(it => model.has(it.1, phrase)) else continue
     if count >= 2 and not exempt.has(phrase) { found.add((-count, -latest, phrase)) }
   }
 
@@ -38,17 +44,18 @@ fn Trainee.list(self, exempt: [Text]) -> List<(Text, Int)> {
 }
 
 // Each answer's exercise, repeats and phrases.
-fn Trainee.scores(self, exempt: [Text]) -> List<(Int, Int, Int)> {
+fn Trainee.scores(self, terms: [Text]) -> List<(Int, Int, Int)> {
+  exempt = @exempt(terms)
   List.filled_by(@sent.size, i => {
-    (exercise, said) = @sent[i]
-    earlier = @sent[..i].flat_map(it => it.1)
-    (exercise, said.count(phrase => earlier.has(phrase) and not exempt.has(phrase)), said.size)
+    said = Set.of(model.runs_in(@sent[i].1, 3)).keys()
+    earlier = @sent[..i].flat_map(it => model.runs_in(it.1, 3))
+    (@sent[i].0, said.count(phrase => earlier.has(phrase) and not exempt.has(phrase)), said.size)
   })
 }
 
-fn Trainee.lately(self, exempt: [Text]) -> Int? {
+fn Trainee.lately(self, terms: [Text]) -> Int? {
   if @sent.size < 2 { return none }
-  scores = @scores(exempt)
+  scores = @scores(terms)
   recent = scores[max(1, scores.size - 3)..]
   if recent.all(it => it.2 == 0) { return none }
   (100.0 * F64(recent.sum(it => it.1)) / F64(recent.sum(it => it.2))).round().to_int()
@@ -61,10 +68,10 @@ fn some_words(edit chance: random.Rng) -> List<Text> {
   })
 }
 
-fn Trainee.try_to_open(edit self, exercise: Int, exempt: [Text]) {
+fn Trainee.try_to_open(edit self, exercise: Int, terms: [Text]) {
   is_free = not @sent.any(it => it.0 == exercise) and (@open is none or @open?.0 == exercise)
   expect (@client.post_call(Server.answering.open(exercise)).status() == 200) == is_free
-  if is_free and @open is none { @open = (exercise, @list(exempt)) }
+  if is_free and @open is none { @open = (exercise, @list(terms)) }
 }
 
 fn Trainee.put_back(edit self) {
@@ -81,7 +88,7 @@ fn Trainee.try_to_send(edit self, words: [Text]) {
   text = "{words[0]}, {words[1..].join(" ")}!"
   expect (@client.post_call(sending(sheet, text)).status() == 200) == is_fair
   if is_fair {
-    @sent.push((exercise, said))
+    @sent.push((exercise, words.join(" ").lower_ascii()))
     @open = none
     for i, run in runs {
       _ = @wordings.get_or_insert(
@@ -92,9 +99,9 @@ fn Trainee.try_to_send(edit self, words: [Text]) {
   }
 }
 
-fn Trainee.check_screens(self, coach: TestClient, exempt: [Text]) {
+fn Trainee.check_screens(self, coach: TestClient, terms: [Text]) {
   barred = @client.send(Server.answering.my_next_barred())
-  expect barred.map(bar => (bar.phrase, bar.count)) == (@open?.1 else @list(exempt))
+  expect barred.map(bar => (bar.phrase, bar.count)) == (@open?.1 else @list(terms))
   report = @client.send(Server.progress.mine())
   for bar in barred + report.answers.flat_map(answer => answer.barred) {
     expect bar.wording == @wordings[bar.phrase]
@@ -102,13 +109,13 @@ fn Trainee.check_screens(self, coach: TestClient, exempt: [Text]) {
 
   expect report.habits.all(habit => habit.wording == @wordings[habit.phrase])
   scores = report.scores
-  expect scores.map(it => (it.exercise, it.repeats, it.phrases)) == @scores(exempt)
+  expect scores.map(it => (it.exercise, it.repeats, it.phrases)) == @scores(terms)
 
   (name, squad) = (@client.send(Server.account.my_name()), coach.send(Server.squad.overview()))
   summary = squad.summaries.first_where(it => it.name == name) else panic("everyone is listed")
   expect squad.scores.get(summary.id) == scores and summary.answered == @sent.size
-  expect summary.lately == @lately(exempt)
-  expect summary.worst_wording == @list(exempt).first().map(worst => @wordings[worst.0])
+  expect summary.lately == @lately(terms)
+  expect summary.worst_wording == @list(terms).first().map(worst => @wordings[worst.0])
 }
 
 test "the lists and the figures agree with a plain model" (seed: u32) with scenarios {
@@ -117,26 +124,27 @@ test "the lists and the figures agree with a plain model" (seed: u32) with scena
     var chance = random.new(seed)
     coach = coach_with_exercises(exercise_count)
     var trainees = [Trainee { client: joined("asha") }, Trainee { client: joined("ben") }]
-    var exempt = List<Text>()
+    var terms = List<Text>()
     for _ in 0..steps {
       edit trainee = trainees[chance.below(2)]
       match chance.below(12) {
         0 => trainee.put_back()
         1 => {
-          phrase = trainee.list(exempt).first()?.0 else continue
-          coach.send(Server.terms.exempt(phrase, ""))
-          exempt.push(phrase)
+          worst = trainee.list(terms).first()?.0 else continue
+          term = copy model.runs_in(worst, 2 + chance.below(model.size_of(worst) - 1))[0]
+          coach.send(Server.terms.exempt(term, ""))
+          terms.push(term)
         }
-        2 => if exempt.pop() is some(phrase) { coach.send(Server.terms.withdraw(phrase)) }
-        3..=6 => trainee.try_to_open(1 + chance.below(exercise_count), exempt)
+        2 => if terms.pop() is some(term) { coach.send(Server.terms.withdraw(term)) }
+        3..=6 => trainee.try_to_open(1 + chance.below(exercise_count), terms)
         else => trainee.try_to_send(some_words(edit chance))
       }
 
-      trainee.check_screens(coach, exempt)
+      trainee.check_screens(coach, terms)
     }
 
     kill()
     start([])
-    for trainee in trainees { trainee.check_screens(coach, exempt) }
+    for trainee in trainees { trainee.check_screens(coach, terms) }
   })
 }

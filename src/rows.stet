@@ -20,7 +20,7 @@ pub type Meaning = Text where it.char_count() <= 200, "Keep the meaning to 200 c
 
 pub data Exercise { brief: Brief }
 
-// A term from before wordings were saved has none, and is listed by its phrase.
+// A term from before wordings were saved has none, and is listed by its key.
 pub data Term { meaning: Meaning, wording: Text? = none }
 
 pub data TermRequest { phrase: Phrase, meaning: Meaning, is_declined: Bool = false }

@@ -4,7 +4,8 @@ import server/members
 import server/private_rows { Private }
 import server/saved_state
 import server/store
-import ../share/phrases { Phrase }
+import ../share/phrases { Plain }
+import ../share/runs { Run }
 import ./changes
 import ./roles { Role }
 import ./rows { Answer, Comment, Exercise, Language, Opening, Term, TermRequest, UserName }
@@ -36,7 +37,7 @@ pub type State {
   // A deleted exercise's number isn't used again, so an old link can't lead to a different one.
   pub last_exercise_number: Int = 0,
 
-  pub terms: store.Table<Phrase, Term> = store.Table(),
+  pub terms: store.Table<Run, Term> = store.Table(),
 
   // By trainee, so each has at most one.
   pub openings: store.Table<Text, Private<Opening>, store.InMemory, OpeningIndexes> = store.Table(),
@@ -58,10 +59,9 @@ pub fn State.is_in_use(self, exercise: Int) -> Bool {
     or @answers.count_by(it => it.exercise, exercise) > 0
 }
 
-pub fn State.exempt_phrases(self) -> Set<Phrase> {
-  claim every phrase: Phrase { result.has(phrase) == (@terms.row(phrase) is not none) }
-
-  Set.of(@terms.all().keys())
+// The words in each term.
+pub fn State.term_words(self) -> List<List<Plain>> {
+  @terms.all().keys().map(run => runs.words_in(run))
 }
 
 pub const database = saved_state.Database<State>.new()

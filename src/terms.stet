@@ -2,47 +2,46 @@
 import calls
 import server/backend { Staff, User }
 import ../share/limits { max_answer_characters }
-import ../share/phrases { Phrase, Saying }
+import ../share/phrases { Word }
+import ../share/runs { Run }
 import ./requests
 import ./rows { Meaning }
 import ./state { State }
 
-pub data Term { key phrase: Phrase, wording: Text, meaning: Text }
+pub data Term { key run: Run, wording: Text, meaning: Text }
 
 export query list(_: User, db: State) -> List<Term> {
   db.terms.all().map(row => shown(row.key(), row.value()))
 }
 
-fn shown(phrase: Phrase, saved: rows.Term) -> Term {
-  Term { phrase, wording: saved.wording else phrase, meaning: saved.meaning }
+fn shown(run: Run, saved: rows.Term) -> Term {
+  Term { run, wording: saved.wording else run, meaning: saved.meaning }
 }
 
 // `wording` can have capitals and punctuation, as an answer can.
 export mutation exempt(staff: Staff, edit db: State, wording: Text, meaning: Meaning = "") {
-  saying = only_saying(wording)
-  phrase = saying.phrase
-  if db.terms.get(phrase) is some(saved) {
-    fail calls.invalid("“{shown(phrase, saved).wording}” is already exempt.", field: "wording")
+  words = words_of_term(wording)
+  run = runs.of(words.map(word => word.plain))
+  if db.terms.get(run) is some(saved) {
+    fail calls.invalid("“{shown(run, saved).wording}” is already exempt.", field: "wording")
   }
 
-  db.terms.insert(phrase, rows.Term {
-    meaning,
-    wording: phrases.wording(wording, saying.start, saying.end),
-  })
-
-  requests.remove_all_for(edit db, User.of_staff(staff), phrase)
+  trimmed = phrases.wording(wording, words[0].start, words[words.size - 1].end)
+  db.terms.insert(run, rows.Term { meaning, wording: trimmed })
+  requests.remove_all_for(edit db, User.of_staff(staff), run)
 }
 
-export mutation withdraw(_: Staff, edit db: State, phrase: Phrase) { db.terms.remove(phrase) }
+export mutation withdraw(_: Staff, edit db: State, run: Run) { db.terms.remove(run) }
 
-fn only_saying(wording: Str) -> Saying {
+fn words_of_term(wording: Str) -> List<Word> {
   // A habit's wording is part of an answer, so any of them fits.
   if wording.char_count() > max_answer_characters {
     limit = max_answer_characters.with_commas()
     fail calls.invalid("A term can be up to {limit} characters.", field: "wording")
   }
 
-  if phrases.sayings(wording) is [only] { return only }
-  count = phrases.words(wording).size.with_noun("word", "words")
-  fail calls.invalid("A phrase is three words, and that's {count}.", field: "wording")
+  words = phrases.words(wording)
+  if words.size >= 2 { return words }
+  count = if words.is_empty() { "no words" } else { "only one word" }
+  fail calls.invalid("A term is two words or more, and that's {count}.", field: "wording")
 }

@@ -1,6 +1,7 @@
 import test_tabs { css }
 import server/scenarios { becomes_true, wait }
-import ./answering { opened, script, sending, trainee_with_habit }
+import ./account { joined }
+import ./answering { answer, opened, script, sending, trainee_with_habit }
 import ./exercises { coach_with_exercises }
 import ./main { play }
 import ./wordings
@@ -61,26 +62,59 @@ test "a coach exempts a term, is told of mistakes, and withdraws it" with test_t
   play(() => {
     tab = coach_with_exercises(0).open_tab("/terms")
     expect tab.is_visible("No terms are exempt yet.")
-    for (wording, count) in [("mid-wicket", "1 word"), ("at deep square leg", "4 words")] {
-      tab.type("Three words", wording)
+    for (wording, count) in [("mid-wicket", "only one word"), ("— 🔥", "no words")] {
+      tab.type("Two words or more", wording)
       tab.click("Exempt")
-      expect tab.is_visible("A phrase is three words, and that's {count}.")
+      expect tab.is_visible("A term is two words or more, and that's {count}.")
     }
 
-    tab.type("Three words", "a long {"o".repeat(994)}")
+    tab.type("Two words or more", "a long {"o".repeat(994)}")
     tab.click("Exempt")
     expect tab.is_visible("A term can be up to 1,000 characters.")
 
-    tab.type("Three words", "Leg before wicket.")
+    tab.type("Two words or more", "Leg before wicket.")
     tab.type("Meaning (optional)", "LBW")
     tab.click("Exempt")
     expect tab.texts(css(".terms .phrase")) == ["Leg before wicket"] and tab.is_visible("LBW")
-    tab.type("Three words", "LEG BEFORE WICKET")
+    tab.type("Two words or more", "LEG BEFORE WICKET")
     tab.click("Exempt")
     expect tab.is_visible("“Leg before wicket” is already exempt.")
 
     tab.click("Stop exempting Leg before wicket")
     expect tab.is_visible("No terms are exempt yet.")
+  })
+}
+
+test "a term is two words or more, and may overlap another that has different words" {
+  play(() => {
+    coach = coach_with_exercises(0)
+    for term in ["over the wicket", "square leg"] { coach.send(Server.terms.exempt(term, "")) }
+    expect coach.send(Server.terms.exempt("Square, LEG", "")) fails e
+      and e.message == "“square leg” is already exempt."
+    expect coach.send(Server.terms.exempt("googly", "")) fails e
+      and e.message == "A term is two words or more, and that's only one word."
+    for term in ["deep square leg", "(Deep backward square leg!)"] {
+      coach.send(Server.terms.exempt(term, ""))
+    }
+
+    expect coach.send(Server.terms.list()).map(term => term.wording)
+      == ["Deep backward square leg", "deep square leg", "over the wicket", "square leg"]
+  })
+}
+
+test "a fresh list is offered only to the trainee for whom a barred phrase has become exempt"
+    with test_tabs {
+  play(() => {
+    (coach, asha, ben) = (coach_with_exercises(3), joined("asha"), joined("ben"))
+    for (trainee, ending) in [(copy asha, "cover"), (copy ben, "midwicket")] {
+      answer(trainee, 1, "out to deep cover")
+      answer(trainee, 2, "Sent out to deep {ending}")
+      _ = opened(trainee, 3)
+    }
+
+    coach.send(Server.terms.exempt("deep cover", ""))
+    expect asha.open_tab("/exercises/3").is_visible("Take a fresh list")
+    expect not ben.open_tab("/exercises/3").is_visible("Take a fresh list")
   })
 }
 

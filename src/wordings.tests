@@ -85,7 +85,7 @@ test "a term has its coach's wording, and the trainee's comes back once it's wit
     (coach, asha) = (coach_with_exercises(2), joined("asha"))
     box = coach.open_tab("/terms")
     for wording in ["  Leg  Before Wicket!", "leg before wicket"] {
-      box.type("Three words", wording)
+      box.type("Two words or more", wording)
       box.click("Exempt")
     }
 

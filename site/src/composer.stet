@@ -8,7 +8,6 @@ import ../../share/limits { max_answer_characters }
 import ../../share/phrases
 import ../../src/answering { Sheet }
 import ../../src/rows { Commentary }
-import ../../src/terms
 import ./wording { BarredList, MarkedText }
 
 pub view Composer(sheet: Sheet) {
@@ -86,8 +85,8 @@ fn confirm_discard() -> Bool {
 
 // An open answer's list never changes, so a later exemption only helps if it's opened again.
 view FreshListOffer(sheet: Sheet) {
-  live exempt = Server.terms.list()
-  live freed = wordings_of(sheet, (@exempt else []).map(term => term.phrase))
+  live exempt = Server.answering.my_freed()
+  live freed = wordings_of(sheet, @exempt else [])
 
   if not @freed.is_empty() {
     <p>"Your coach has exempted {phrases.quoted(@freed)} since you opened this answer."</p>

@@ -46,7 +46,7 @@ view TermRow(term: Term, may_withdraw: Bool) {
       <button
         class="ghost small"
         aria-label="Stop exempting {term.wording}"
-        on.click={await Server.terms.withdraw(term.phrase)}
+        on.click={await Server.terms.withdraw(term.run)}
       >
         "Stop exempting"
       </button>
@@ -65,7 +65,7 @@ view ExemptForm() {
   >
     <h2>"Exempt a term"</h2>
     <Field
-      label="Three words"
+      label="Two words or more"
       name="wording"
       placeholder="leg before wicket"
       dir="auto"

@@ -1,0 +1,48 @@
+// A slow, plain model of the rules in NOTES.md, which shares nothing with the code. Its answers,
+// terms and runs are in lower case, with no punctuation and with one space between words.
+
+// With only three words, generated answers are full of repeats and ties.
+pub type SampleWord = gone | out | shot
+
+pub fn written(words: [SampleWord]) -> Text { words.map(word => word.name).join(" ") }
+
+pub fn has(text: Str, run: Str) -> Bool { " {text} ".contains(" {run} ") }
+
+pub fn size_of(run: Str) -> Int { run.words().list().size }
+
+// Every `size` words in a row, in order.
+pub fn runs_in(text: Str, size: Int) -> List<Text> {
+  words = text.words().list()
+  List.filled_by(max(0, words.size - size + 1), i => words[i..i + size].join(" "))
+}
+
+pub fn exempt_phrases(answers: [Text], terms: [Text]) -> Set<Text> {
+  said = Set.of(answers.flat_map(answer => runs_in(answer, 3))).keys()
+  Set.of(
+    terms.flat_map(term => runs_in(term, 3))
+      + said.filter(phrase => answers.all(answer => is_always_with_a_term(phrase, answer, terms)))
+  )
+}
+
+fn is_always_with_a_term(phrase: Str, answer: Str, terms: [Text]) -> Bool {
+  var term_words = Set<Int>()
+  for term in terms {
+    for start, run in runs_in(answer, size_of(term)) {
+      if run != term { continue }
+      for word in start..start + size_of(term) { term_words.add(word) }
+    }
+  }
+
+  for at, said in runs_in(answer, 3) {
+    if said == phrase and not [at, at + 1, at + 2].any(word => term_words.has(word)) {
+      return false
+    }
+  }
+
+  true
+}
+
+// Cuts each of these to a term of two to four words.
+pub fn terms_from(drawn: [[SampleWord; 4]]) -> List<Text> {
+  List.filled_by(min(drawn.size, 3), i => written(drawn[i][..2 + (i + drawn.size) % 3]))
+}
