@@ -42,6 +42,30 @@ fn is_always_with_a_term(phrase: Str, answer: Str, terms: [Text]) -> Bool {
   true
 }
 
+pub fn catchphrases(answers: [Text], terms: [Text]) -> Set<Text> {
+  exempt = exempt_phrases(answers, terms)
+  var found = Set<Text>()
+  for phrase in Set.of(answers.flat_map(answer => runs_in(answer, 3))) {
+    with_it = answers.filter(answer => has(answer, phrase))
+    if with_it.size >= 2 { found.add(catchphrase(phrase, with_it, exempt)) }
+  }
+
+  found
+}
+
+// This tries every run in the first answer, at each size until there's none.
+fn catchphrase(phrase: Str, with_it: [Text], exempt: Set<Text>) -> Text {
+  var longest = "{phrase}"
+  loop {
+    longer = runs_in(with_it[0], size_of(longest) + 1).first_where(run => {
+      has(run, phrase)
+        and with_it.all(answer => has(answer, run))
+        and runs_in(run, 3).all(other => exempt.has(other) == exempt.has(phrase))
+    })
+    longest = longer else return longest
+  }
+}
+
 // Cuts each of these to a term of two to four words.
 pub fn terms_from(drawn: [[SampleWord; 4]]) -> List<Text> {
   List.filled_by(min(drawn.size, 3), i => written(drawn[i][..2 + (i + drawn.size) % 3]))
