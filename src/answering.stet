@@ -29,7 +29,7 @@ export query my_next_barred(user: User, db: State) -> List<WordedBar> {
 export query my_freed(user: User, db: State) -> List<Phrase> {
   opening = opening_of(db, user) else return []
   exempt = records.exempt(db, access.own_reader(user))
-  opening.barred.map(bar => bar.phrase).filter(phrase => exempt.has(phrase))
+  rows.barred_phrases(opening.barred).filter(phrase => exempt.has(phrase))
 }
 
 fn opening_of(db: State, user: User) -> Opening? { records.opening(db, access.own_reader(user)) }
@@ -70,7 +70,7 @@ export mutation send(user: User, edit db: State, edit tx: Tx, seen: Seen<Sheet>,
       and saved_opening(old db, user) is some(opening)
       and opening.exercise == shown.exercise
       and opening.barred == wordings.removed_from(shown.barred)
-      and every bar in opening.barred { not phrases.phrases_in(text).has(bar.phrase) })
+      and rows.avoids(text, opening.barred))
   claim if succeeds { saved_answer(db, user, shown.exercise)?.text == text }
 
   access.check_may_answer(user)
@@ -106,7 +106,7 @@ fn check_avoids(text: Str, barred: [Bar], earlier: [Text]) {
   used = rows.breaches(text, barred)
   if used.is_empty() { return }
   typed = wordings.first_in(earlier, used)
-  quoted = phrases.quoted(used.map(phrase => typed[phrase]))
+  quoted = phrases.quoted(used.map(run => typed[run]))
   fail calls.invalid("Barred from this answer: {quoted}. Find another phrase.", field: "text")
 }
 

@@ -30,7 +30,7 @@ pub fn trainee_with_habit(name: Str) -> TestClient {
   trainee
 }
 
-const habit = WordedBar { phrase: "what a shot", wording: "What a shot", count: 2 }
+const habit = WordedBar { run: "what a shot", wording: "What a shot", count: 2 }
 
 // ## Calling the server directly, as anyone could
 
@@ -66,7 +66,7 @@ test "a tie goes to the phrase that was sent last, whatever the exercises' order
     for exercise in [4, 3] { answer(asha, exercise, "all the way") }
     for exercise in [2, 1] { answer(asha, exercise, "in the air") }
     barred = asha.send(Server.answering.my_next_barred())
-    expect barred.map(bar => bar.phrase) == ["in the air", "all the way"]
+    expect barred.map(bar => bar.run) == ["in the air", "all the way"]
   })
 }
 
@@ -297,7 +297,7 @@ fn go_on(detour: Detour, tab: BrowserTab, trainee: TestClient, coach: TestClient
       tab.click("Finish exercise 3")
     }
     :fresh_list => {
-      worst = copy trainee.send(Server.answering.my_next_barred())[0].phrase
+      worst = copy trainee.send(Server.answering.my_next_barred())[0].run
       coach.send(Server.terms.exempt(worst, ""))
       wait(5s)
       tab.click("Take a fresh list")

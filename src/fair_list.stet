@@ -10,14 +10,14 @@ pub spec fn is_fair(barred: [Bar], db: State, own: Reader) -> Bool {
   opaque
 
   barred.size <= 5
-    and (every i in 1..barred.size { is_as_bad(db, own, barred[i - 1].phrase, barred[i].phrase) })
-    and barred.all_distinct(bar => bar.phrase)
+    and (every i in 1..barred.size { is_as_bad(db, own, barred[i - 1].run, barred[i].run) })
+    and barred.all_distinct(bar => bar.run)
     and (every bar in barred {
-      is_habit(db, own, bar.phrase) and bar.count == times_said(db, own, bar.phrase)
+      is_habit(db, own, bar.run) and bar.count == times_said(db, own, bar.run)
     })
     and every phrase: Phrase {
-      if is_habit(db, own, phrase) and not barred.any(bar => bar.phrase == phrase) {
-        barred.size == 5 and every bar in barred { is_as_bad(db, own, bar.phrase, phrase) }
+      if is_habit(db, own, phrase) and not barred.any(bar => bar.run == phrase) {
+        barred.size == 5 and every bar in barred { is_as_bad(db, own, bar.run, phrase) }
       }
     }
 }

@@ -62,6 +62,7 @@ fn catchphrase(phrase: Str, with_it: [Text], exempt: Set<Text>) -> Text {
         and with_it.all(answer => has(answer, run))
         and runs_in(run, 3).all(other => exempt.has(other) == exempt.has(phrase))
     })
+
     longest = longer else return longest
   }
 }

@@ -252,15 +252,15 @@ pub fn ask(
   user: User,
   edit tx: Tx,
   edit other_tx: Tx,
-  phrase: Text,
+  run: Text,
   meaning: Meaning,
 ) -> ProofOnly<Bool> fails nothing {
   proved require look_alike(one, other, user) and identical(tx, other_tx)
   claim result
 
   proof own_rows_agree(one, other, user)
-  first = outcome(() => requests.ask(user, edit one, edit tx, phrase, meaning))
-  second = outcome(() => requests.ask(user, edit other, edit other_tx, phrase, meaning))
+  first = outcome(() => requests.ask(user, edit one, edit tx, run, meaning))
+  second = outcome(() => requests.ask(user, edit other, edit other_tx, run, meaning))
   proof_only(identical(first, second) and look_alike(one, other, user))
 }
 
@@ -284,7 +284,7 @@ pub type Work =
   | open(exercise: Int)
   | put_back(exercise: Int)
   | send(seen: Seen<answering.Sheet>, text: Commentary)
-  | ask(phrase: Text, meaning: Meaning)
+  | ask(run: Text, meaning: Meaning)
 
 // The proofs above would miss a mutation that copied someone's work to a table that everyone reads.
 pub fn work_leaves_no_trace(
@@ -302,7 +302,7 @@ pub fn work_leaves_no_trace(
     :open(exercise) => answering.open(worker, edit db, exercise)
     :put_back(exercise) => answering.put_back(worker, edit db, exercise)
     :send(seen, text) => answering.send(worker, edit db, edit tx, seen, text)
-    :ask(phrase, meaning) => requests.ask(worker, edit db, edit tx, phrase, meaning)
+    :ask(run, meaning) => requests.ask(worker, edit db, edit tx, run, meaning)
   })
 
   proof_only(look_alike(before, db, classmate))

@@ -82,8 +82,11 @@ fn habits_in(
     phrase,
     wording: typed[phrase],
     count,
-    standing: standing(is_barred: rows.bars(barred, phrase), is_exempt: exempt.has(phrase)),
-    request: match requests.first_where(asked => asked.phrase == phrase) {
+    standing: standing(
+      is_barred: rows.barred_phrases(barred).has(phrase),
+      is_exempt: exempt.has(phrase),
+    ),
+    request: match requests.first_where(asked => asked.run == phrase) {
       some(asked) => if asked.is_declined { :declined } else { :waiting }
       none => :unasked
     },
@@ -91,7 +94,7 @@ fn habits_in(
       answers.size,
       i => use(
         is_said: said[i].has(phrase),
-        was_barred: answers[i].barred.any(bar => bar.phrase == phrase),
+        was_barred: answers[i].barred.any(bar => bar.run == phrase),
       ),
     ),
   })

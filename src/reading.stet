@@ -85,7 +85,7 @@ fn readings_of(
   repeats = habits.repeats(said, exemption.phrases_for(spoken, terms))
   typed = wordings.first_in(
     history.map(sent => sent.answer.text),
-    history.flat_map(sent => sent.answer.barred.map(bar => bar.phrase)),
+    history.flat_map(sent => sent.answer.barred.map(bar => bar.run)),
   )
   List.filled_by(history.size, i => {
     answer = history[i].answer

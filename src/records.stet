@@ -113,7 +113,7 @@ pub fn fresh_list(db: State, reader: Reader) -> List<Bar> {
   claim fair_list.is_fair(result, db, reader)
 
   habits.worst(said(db, reader), exempt(db, reader))
-    .map(habit => Bar { phrase: habit.phrase, count: habit.count })
+    .map(habit => Bar { run: habit.phrase, count: habit.count })
 }
 
 // The list that the trainee's next answer will be checked against, even if it's already open.

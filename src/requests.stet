@@ -3,7 +3,6 @@
 import calls
 import server/backend { Staff, Tx, User }
 import server/private_rows { Private }
-import ../share/phrases { Phrase }
 import ../share/runs { Run }
 import ./access
 import ./account
@@ -13,25 +12,25 @@ import ./rows { Meaning, TermRequest }
 import ./state { State }
 import ./wordings
 
-export mutation ask(user: User, edit db: State, edit tx: Tx, phrase: Phrase, meaning: Meaning) {
+export mutation ask(user: User, edit db: State, edit tx: Tx, run: Run, meaning: Meaning) {
   reader = access.own_reader(user)
-  if records.exempt(db, reader).has(phrase) { fail calls.invalid("That phrase is already exempt.") }
-  if records.requests(db, reader).any(request => request.phrase == phrase) {
+  if records.exempt(db, reader).has(run) { fail calls.invalid("That phrase is already exempt.") }
+  if records.requests(db, reader).any(request => request.run == run) {
     fail calls.invalid("You've already asked about that phrase.")
   }
 
-  if not habits.ranked(records.said(db, reader)).any(habit => habit.phrase == phrase) {
+  if not habits.ranked(records.said(db, reader)).any(habit => habit.phrase == run) {
     fail calls.invalid("You can only ask about a phrase that's in two of your answers.")
   }
 
-  db.requests.insert((user.id, tx.new_id()), Private(user.id, TermRequest { phrase, meaning }))
+  db.requests.insert((user.id, tx.new_id()), Private(user.id, TermRequest { run, meaning }))
 }
 
 pub data Waiting {
   key id: Text,
   trainee_id: Text,
   trainee_name: Text,
-  phrase: Phrase,
+  run: Run,
   wording: Text,
   meaning: Meaning,
 }
@@ -47,10 +46,10 @@ export query waiting(staff: Staff, db: State) -> List<Waiting> {
   // A trainee's answers are read once, however many requests they have.
   for trainee_id, asked in by_trainee {
     reader = access.reader_for(coach, trainee_id)
-    typed = wordings.of(db, reader, asked.map(((_, request)) => request.phrase))
+    typed = wordings.of(db, reader, asked.map(((_, request)) => request.run))
     trainee_name = account.name_of(db, trainee_id)
-    for (id, TermRequest { phrase, meaning, .. }) in asked {
-      found.push(Waiting { id, trainee_id, trainee_name, phrase, wording: typed[phrase], meaning })
+    for (id, TermRequest { run, meaning, .. }) in asked {
+      found.push(Waiting { id, trainee_id, trainee_name, run, wording: typed[run], meaning })
     }
   }
 
@@ -71,6 +70,6 @@ export mutation decline(staff: Staff, edit db: State, trainee_id: Text, id: Text
 // A term answers everyone who asked for it, or for more or fewer of its words.
 pub fn remove_all_for(edit db: State, coach: User, term: Run) {
   for (key, request) in access.visible_requests(db, coach) {
-    if runs.are_nested(request.phrase, term) { db.requests.remove(key) }
+    if runs.are_nested(request.run, term) { db.requests.remove(key) }
   }
 }

@@ -151,7 +151,7 @@ test "a habit that fills a whole answer can be exempted, whatever it's made of" 
     (coach, asha) = (coach_with_exercises(2), joined("asha"))
     habit = "a {each("b", "ß", "\u{fb2c}", "𐐀", ".").repeat(max_answer_characters - 5)}b c"
     for exercise in 1..=2 { answer(asha, exercise, habit) }
-    phrase = copy asha.send(Server.answering.my_next_barred())[0].phrase
+    phrase = copy asha.send(Server.answering.my_next_barred())[0].run
     asha.send(Server.requests.ask(phrase, "A long term"))
     coach.open_tab(each("/", "/trainees/{id_of(asha)}")).click(css(`button[aria-label^="Exempt"]`))
 

@@ -101,10 +101,10 @@ fn Trainee.try_to_send(edit self, words: [Text]) {
 
 fn Trainee.check_screens(self, coach: TestClient, terms: [Text]) {
   barred = @client.send(Server.answering.my_next_barred())
-  expect barred.map(bar => (bar.phrase, bar.count)) == (@open?.1 else @list(terms))
+  expect barred.map(bar => (bar.run, bar.count)) == (@open?.1 else @list(terms))
   report = @client.send(Server.progress.mine())
   for bar in barred + report.answers.flat_map(answer => answer.barred) {
-    expect bar.wording == @wordings[bar.phrase]
+    expect bar.wording == @wordings[bar.run]
   }
 
   expect report.habits.all(habit => habit.wording == @wordings[habit.phrase])

@@ -1,7 +1,9 @@
 // The rows that the server saves. state.stet has their tables, and the rules for changing them.
+import server/store
 import ../share/brief { Brief }
 import ../share/limits { max_answer_characters }
 import ../share/phrases { Phrase }
+import ../share/runs { Run }
 
 // A form shows the message that follows each `where`.
 pub type UserName = Text
@@ -23,10 +25,14 @@ pub data Exercise { brief: Brief }
 // A term from before wordings were saved has none, and is listed by its key.
 pub data Term { meaning: Meaning, wording: Text? = none }
 
-pub data TermRequest { phrase: Phrase, meaning: Meaning, is_declined: Bool = false }
+pub data TermRequest { run: Run, meaning: Meaning, is_declined: Bool = false }
 
-// A barred phrase, and how many of the trainee's answers had it when it was barred.
-pub data Bar { key phrase: Phrase, count: Int }
+pub TermRequest is store.Row { run as "phrase" }
+
+// A habit on a barred list, and how many of the trainee's answers had it when it was barred.
+pub data Bar { key run: Run, count: Int }
+
+pub Bar is store.Row { run as "phrase" }
 
 // An answer that has been opened and not yet sent, with the list that it will be checked against.
 pub data Opening { exercise: Int, barred: List<Bar> }
@@ -36,11 +42,21 @@ pub data Answer { text: Commentary, barred: List<Bar>, turn: Int, sent_at: Momen
 
 pub data Comment { author_id: Text, text: Remark, written_at: Moment }
 
-pub fn bars(barred: [Bar], phrase: Phrase) -> Bool { barred.any(bar => bar.phrase == phrase) }
+// Any three words in a row from something on a list are barred.
+pub fn barred_phrases(barred: [Bar]) -> List<Phrase> {
+  barred.flat_map(bar => runs.phrases_in(bar.run))
+}
 
-// The barred phrases that the text has in it.
-pub fn breaches(text: Str, barred: [Bar]) -> List<Phrase> {
-  claim result.is_empty() == every bar in barred { not phrases.phrases_in(text).has(bar.phrase) }
+// What's on the list that the text has three words in a row from.
+pub fn breaches(text: Str, barred: [Bar]) -> List<Run> {
+  claim result.is_empty() == avoids(text, barred)
 
-  phrases.found_in(text, barred.map(bar => bar.phrase))
+  said = phrases.phrases_in(text)
+  barred.map(bar => bar.run).filter(run => runs.phrases_in(run).any(phrase => said.has(phrase)))
+}
+
+pub spec fn avoids(text: Str, barred: [Bar]) -> Bool {
+  every bar in barred {
+    every phrase in runs.phrases_in(bar.run) { not phrases.phrases_in(text).has(phrase) }
+  }
 }

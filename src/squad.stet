@@ -35,14 +35,14 @@ export query overview(staff: Staff, db: State) -> Squad {
     (profile, reader) = (account.profile_of(db, id), access.reader_for(user, id))
     answers = reading.readings(db, user, reader)
     scores = answers.map(progress.score)
-    worst = records.fresh_list(db, reader).first()?.phrase
+    worst = records.fresh_list(db, reader).first()?.run
     squad.summaries.push(Summary {
       id,
       name: profile.name,
       language: profile.language,
       answered: answers.size,
       lately: trend.of(scores)?.lately,
-      worst_wording: worst.map(phrase => wordings.of(db, reader, [phrase])[phrase]),
+      worst_wording: worst.map(run => wordings.of(db, reader, [run])[run]),
       last_sent_at: answers.last()?.sent_at,
     })
 

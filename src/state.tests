@@ -16,7 +16,7 @@ fn post_exercise(edit db: State) {
   db.exercises.put(db.last_exercise_number, sample_exercise())
 }
 
-const ashas_list: List<Bar> = [Bar { phrase: "what a shot", count: 2 }]
+const ashas_list: List<Bar> = [Bar { run: "what a shot", count: 2 }]
 
 fn put_opening(edit db: State, trainee_id: Str, exercise: Int, barred: [Bar]) {
   db.openings.put(trainee_id, Private(trainee_id, Opening { exercise, barred }))
@@ -165,7 +165,7 @@ test "a comment is written and removed only by the coach that it names" {
 
 fn put_request(edit db: State, trainee_id: Str, id: Str) {
   db.requests.put((trainee_id, id), Private(trainee_id, TermRequest {
-    phrase: "what a shot",
+    run: "what a shot",
     meaning: "",
   }))
 }
@@ -193,7 +193,7 @@ fn put_bens_row(edit db: State, within: PrivateTable, trainee_id: Str) {
       db.comments.put((trainee_id, 1, "first"), Private("ben", comment))
     }
     :requests => {
-      request = TermRequest { phrase: "what a shot", meaning: "" }
+      request = TermRequest { run: "what a shot", meaning: "" }
       db.requests.put((trainee_id, "first"), Private("ben", request))
     }
   }

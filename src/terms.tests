@@ -21,7 +21,7 @@ test "an exempt phrase isn't barred, and has kept its count if the coach thinks 
     expect opened(asha, 3) == sheet and asha.send(Server.answering.my_next_barred()).is_empty()
     asha.send(sending(sheet, "What a shot!"))
     expect asha.send(Server.answering.my_next_barred())
-      == [wordings.WordedBar { phrase: "what a shot", wording: "What a shot", count: 3 }]
+      == [wordings.WordedBar { run: "what a shot", wording: "What a shot", count: 3 }]
   })
 }
 

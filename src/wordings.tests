@@ -132,6 +132,15 @@ test "a saved phrase that no answer has any longer is shown as it was saved" {
   expect first_in(["Wh\u{fff9}at a shot"], [stale])[stale] == stale
 }
 
+test "a long run is worded from the first place where all of it is said" {
+  answers: List<Text> = [
+    "What a shot, that",
+    "What a shot! Oh, what a shot THAT is. Oh what a shot that is",
+  ]
+  typed = first_in(answers, ["oh what a shot that is", "what a shot"])
+  expect typed.values() == ["Oh, what a shot THAT is", "What a shot"]
+}
+
 // ## Drawn phrases, on every screen
 
 // Each row is one word, as two people might type it. Neither is the form that it's compared in.
@@ -254,7 +263,7 @@ test "a term is listed as its coach typed or saw it, and frees everyone's wordin
       answer(ben, exercise, bens.typed)
     }
 
-    phrase = copy opened(ben, 3).barred[0].phrase
+    phrase = copy opened(ben, 3).barred[0].run
     for trainee in [copy ben, copy asha] { trainee.send(Server.requests.ask(phrase, "A term")) }
     match each(Exempting.all) {
       :by_typing => coach.send(Server.terms.exempt(ashas.typed, ""))

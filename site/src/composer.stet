@@ -5,16 +5,17 @@ import editing { Draft }
 import icons { Icon }
 import widgets/dialog
 import ../../share/limits { max_answer_characters }
-import ../../share/phrases
+import ../../share/phrases { Phrase }
+import ../../share/runs
 import ../../src/answering { Sheet }
 import ../../src/rows { Commentary }
-import ./wording { BarredList, MarkedText }
+import ./wording { BarredList, MarkedText, has_any }
 
 pub view Composer(sheet: Sheet) {
   var draft = Draft<Commentary>.blank()
   live text = @draft.text()
   live decision = calls.deciding_on(sheet)
-  live barred = sheet.barred.map(bar => bar.phrase)
+  live barred = sheet.barred.flat_map(bar => runs.phrases_in(bar.run))
   live used = phrases.found_in(@text, @barred)
 
   <div class="with-aside aside-first">
@@ -70,9 +71,9 @@ pub view Composer(sheet: Sheet) {
   </div>
 }
 
-// The trainee's wording of each of these that's on their list.
-fn wordings_of(sheet: Sheet, several: [phrases.Phrase]) -> List<Text> {
-  several.filter_map(phrase => sheet.barred.first_where(bar => bar.phrase == phrase)?.wording)
+// The trainee's wording of each listed habit that these phrases come from.
+fn wordings_of(sheet: Sheet, several: [Phrase]) -> List<Text> {
+  sheet.barred.filter(bar => has_any(bar, several)).map(bar => bar.wording)
 }
 
 fn confirm_discard() -> Bool {
@@ -86,16 +87,25 @@ fn confirm_discard() -> Bool {
 // An open answer's list never changes, so a later exemption only helps if it's opened again.
 view FreshListOffer(sheet: Sheet) {
   live exempt = Server.answering.my_freed()
-  live freed = wordings_of(sheet, @exempt else [])
+  live freed = freed_in(sheet, @exempt else [])
 
   if not @freed.is_empty() {
-    <p>"Your coach has exempted {phrases.quoted(@freed)} since you opened this answer."</p>
+    <p>"Your coach has exempted {@freed.join(", ")} since you opened this answer."</p>
     <button on.click={reopen(sheet.exercise)}>"Take a fresh list"</button>
   } else if not sheet.barred.is_empty() {
     <small class="muted">
       "Is one of these a cricket term? " <a href="/habits">"Ask to exempt it"</a> "."
     </small>
   }
+}
+
+// Quotes each listed habit that's exempt, in whole or in part.
+fn freed_in(sheet: Sheet, exempt: [Phrase]) -> List<Text> {
+  sheet.barred.filter(bar => has_any(bar, exempt)).map(bar => {
+    quoted = phrases.quoted([bar.wording])
+    is_whole = runs.phrases_in(bar.run).all(phrase => exempt.has(phrase))
+    if is_whole { quoted } else { "part of {quoted}" }
+  })
 }
 
 action reopen(exercise: Int) {

@@ -45,7 +45,7 @@ view Table(report: Report, is_coach: Bool, waiting: [Waiting] = []) {
   </div>
   <data_table.Table table={@table} label="Habits" empty="No phrase is in two answers yet.">
     view cell(habit, field) {
-      request = waiting.first_where(it => it.phrase == habit.phrase)
+      request = waiting.first_where(it => it.run == habit.phrase)
       match field {
         "phrase" => <div>
           <bdi class="phrase">{habit.wording}</bdi>

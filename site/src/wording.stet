@@ -1,6 +1,7 @@
 // How a trainee's words and phrases are shown.
 import ../../share/marking
 import ../../share/phrases { Phrase }
+import ../../share/runs
 import ../../src/wordings { WordedBar }
 
 pub view MarkedText(text: Str, marked: [Phrase]) {
@@ -16,11 +17,17 @@ pub view BarredList(barred: [WordedBar], used: [Phrase] = []) {
   } else {
     <ol class="barred">
       for bar in barred {
-        <li class.used={used.has(bar.phrase)}>
+        <li class.used={has_any(bar, used)}>
           <span class="phrase" dir="auto">{bar.wording}</span>
           <small>"in {bar.count} answers"</small>
         </li>
       }
     </ol>
+    <small class="muted">"Any three words in a row from this list are barred."</small>
   }
+}
+
+// Whether any of these phrases is three words in a row from the habit.
+pub fn has_any(bar: WordedBar, several: [Phrase]) -> Bool {
+  runs.phrases_in(bar.run).any(phrase => several.has(phrase))
 }
