@@ -131,11 +131,13 @@ fn set_up_users(name: Str) -> Customer {
   expect signed_out.post("/_calls/sign_out", "").status() == 204
   ((clerk, _), (leaver, leaver_id)) =
     (invited("clerk-{name}", :coach), invited("left-{name}", :coach))
-  for exercise in 1..=2 { answer(user, exercise, "Well played there by {name}") }
+  answer(user, 1, "Well played there by {name}. One. {name} fields it")
+  answer(user, 2, "{name} fields it. Two. Well played there by {name}")
 
   admin.send(Server.comments.add(id_of(user), 1, "Slow down, {name}"))
-  user.send(Server.requests.ask("there by {name}", "It's how {name} scores"))
+  user.send(Server.requests.ask("well played there by {name}", "It's how {name} scores"))
   _ = opened(user, 3)
+  admin.send(Server.terms.exempt("{name} fields", ""))
   Customer {
     people: [user],
     staff: [copy admin, copy clerk],  // They may see every user's data.

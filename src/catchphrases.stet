@@ -2,6 +2,8 @@
 // words in each of their answers, oldest first.
 import ../share/limits { habit_count }
 import ../share/phrases { Phrase, Plain }
+import ../share/runs { is_at, is_in }
+import ./exemption { phrase_at }
 
 // `said_in` has the position of each answer that has these words.
 pub data Catchphrase { words: [Plain], said_in: List<Size> }
@@ -11,6 +13,62 @@ data Place { answer: Size, at: Size }
 
 // The words from `start` up to `end`.
 data Span { start: Size, end: Size }
+
+// ## The rules in NOTES.md, which the claims are judged by
+// Here `phrase` is a phrase's three words.
+
+pub spec fn answers_with(answers: [List<Plain>], run: [Plain]) -> Int {
+  answers.count(answer => is_in(answer, run))
+}
+
+pub spec fn is_repeated(phrase: [Plain], answers: [List<Plain>]) -> Bool {
+  phrase.size == 3 and answers_with(answers, phrase) >= 2
+}
+
+pub spec fn is_catchphrase(
+  run: [Plain],
+  phrase: [Plain],
+  answers: [List<Plain>],
+  exempt: Set<Phrase>,
+) -> Bool {
+  goes_with(run, phrase, answers, exempt) and every other: List<Plain> {
+    if goes_with(other, phrase, answers, exempt) {
+      other.size < run.size or (other.size == run.size and is_said_as_early(run, other, answers))
+    }
+  }
+}
+
+// Whether the run contains the phrase, and is in every answer that does.
+spec fn goes_with(
+  run: [Plain],
+  phrase: [Plain],
+  answers: [List<Plain>],
+  exempt: Set<Phrase>,
+) -> Bool {
+  is_in(run, phrase) and is_unmixed(run, exempt) and every answer in answers {
+    if is_in(answer, phrase) { is_in(answer, run) }
+  }
+}
+
+pub spec fn is_unmixed(run: [Plain], exempt: Set<Phrase>) -> Bool {
+  every at in 0..run.size - 2 {
+    exempt.has(phrase_at(run, at)) == exempt.has(phrase_at(run, 0))
+  }
+}
+
+// Wherever `other` is said, `run` is in an earlier answer, or no later in that one.
+spec fn is_said_as_early(run: [Plain], other: [Plain], answers: [List<Plain>]) -> Bool {
+  every position, answer in answers {
+    every at in 0..=answer.size {
+      if is_at(answer, other, at) {
+        (any earlier in 0..position { is_in(answers[earlier], run) })
+          or any before in 0..=at { is_at(answer, run, before) }
+      }
+    }
+  }
+}
+
+// ## Finding them
 
 // The catchphrase of each phrase that's in two or more answers.
 pub fn all(answers: [List<Plain>], exempt: Set<Phrase>) -> List<Catchphrase> {

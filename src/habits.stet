@@ -1,103 +1,106 @@
-// Counts a trainee's phrases, and picks the ones to bar. Each function takes the phrases in each of
-// one trainee's answers, oldest first.
-import ../share/limits { habit_count, max_barred }
-import ../share/phrases { Phrase }
+// Ranks a trainee's habits, picks the ones to bar, and finds their repeats. Each function takes the
+// words or the phrases in each of one trainee's answers, oldest first.
+import ../share/limits { max_barred }
+import ../share/phrases { Phrase, Plain }
+import ../share/runs { Run, is_in }
+import ./catchphrases { is_catchphrase, is_repeated }
+import ./exemption { phrase_at }
 
-// `latest` is the position of the last answer that has the phrase.
-pub data Habit { phrase: Phrase, count: Int, latest: Int }
+// `said_in` has the position of each answer that has the whole run.
+pub data Habit { run: Run, words: List<Plain>, said_in: List<Size>, is_exempt: Bool }
 
-// This is the brief's definition of a count, which the claims below are judged by.
-spec fn answers_with(answers: [Set<Phrase>], phrase: Phrase) -> Int {
-  answers.count(answer => answer.has(phrase))
+pub fn Habit.count(self) -> Int { @said_in.size }
+
+pub spec fn is_habit(run: [Plain], answers: [List<Plain>], exempt: Set<Phrase>) -> Bool {
+  any phrase: List<Plain> {
+    is_repeated(phrase, answers) and is_catchphrase(run, phrase, answers, exempt)
+  }
 }
 
-// The position of the last answer that has the phrase.
-pub spec fn last_with(answers: [Set<Phrase>], phrase: Phrase) -> Int {
-  answers.find_last_where(answer => answer.has(phrase)) else -1
+pub spec fn has_no_exempt_phrase(run: [Plain], exempt: Set<Phrase>) -> Bool {
+  every at in 0..run.size - 2 { not exempt.has(phrase_at(run, at)) }
 }
 
-// A higher count is worse, then a more recent use, and then they go in the order of their
-// characters.
-spec fn is_worse(answers: [Set<Phrase>], one: Phrase, other: Phrase) -> Bool {
-  (count, others_count) = (answers_with(answers, one), answers_with(answers, other))
+// The position of the last answer that has the run.
+pub spec fn last_with(answers: [List<Plain>], run: [Plain]) -> Int {
+  answers.find_last_where(answer => is_in(answer, run)) else -1
+}
+
+// A higher count is worse, then a more recent use, then more words, and then they go in the order
+// of their characters.
+pub spec fn is_worse(answers: [List<Plain>], one: [Plain], other: [Plain]) -> Bool {
+  (count, others_count) =
+    (catchphrases.answers_with(answers, one), catchphrases.answers_with(answers, other))
   if count != others_count { return count > others_count }
   (last, others_last) = (last_with(answers, one), last_with(answers, other))
-  if last != others_last { last > others_last } else { one < other }
+  if last != others_last { return last > others_last }
+  if one.size != other.size { one.size > other.size } else { one.join(" ") < other.join(" ") }
 }
 
-fn tally(answers: [Set<Phrase>]) -> Map<Phrase, Habit> {
-  claim every phrase: Phrase {
-    (result.get(phrase)?.count else 0) == answers_with(answers, phrase)
+// The catchphrases that the trainee keeps using, exempt or not, worst first. A tie goes to the more
+// recent, since that's the one that's on the tip of their tongue.
+pub fn ranked(answers: [List<Plain>], exempt: Set<Phrase>) -> List<Habit> {
+  claim result.all_distinct(habit => habit.run)
+  claim every habit in result {
+    habit.count() == catchphrases.answers_with(answers, habit.words) >= 2
   }
 
-  claim every phrase, habit in result {
-    habit.phrase == phrase and habit.latest == last_with(answers, phrase)
-  }
-
-  var tallies = Map<Phrase, Habit>()
-  for position, answer in answers {
-    invariant every it, habit in tallies {
-      habit.phrase == it and habit.latest == last_with(answers[..position], it)
-    }
-
-    for phrase in answer {
-      invariant every it, habit in tallies {
-        spec is_done = answer.has(it) and not _rest.has(it)
-        habit.phrase == it
-          and habit.latest == if is_done { position } else { last_with(answers[..position], it) }
-      }
-
-      count = (tallies.get(phrase)?.count else 0) + 1
-      tallies[phrase] = Habit { phrase, count, latest: position }
-    }
-  }
-
-  tallies
-}
-
-// The phrases that the trainee keeps using, worst first. A tie goes to the more recent, since
-// that's the one that's on the tip of their tongue.
-pub fn ranked(answers: [Set<Phrase>]) -> List<Habit> {
-  claim result.all_distinct(habit => habit.phrase)
-  claim every habit in result { habit.count == answers_with(answers, habit.phrase) >= 2 }
-  claim every phrase: Phrase {
-    if answers_with(answers, phrase) >= 2 { result.any(habit => habit.phrase == phrase) }
+  claim every habit in result { is_habit(habit.words, answers, exempt) }
+  claim every run: List<Plain> {
+    if is_habit(run, answers, exempt) { result.any(habit => habit.words == run) }
   }
 
   claim every j in 0..result.size {
-    every i in 0..j { is_worse(answers, result[i].phrase, result[j].phrase) }
+    every i in 0..j { is_worse(answers, result[i].words, result[j].words) }
   }
 
-  var found = tally(answers).values().filter(habit => habit.count >= habit_count)
-  found.sort_by(habit => (-habit.count, -habit.latest, habit.phrase[..]))
+  var by_run = Map<Run, Habit>()
+  for catchphrases.Catchphrase { words, said_in } in catchphrases.all(answers, exempt) {
+    run = runs.of(words)
+    by_run[run] = Habit { run, words, said_in, is_exempt: exempt.has(runs.of(words[..3])) }
+  }
+
+  var found = by_run.values()
+  found.sort_by(
+    habit => (-habit.count(), -habit.said_in[habit.count() - 1], -habit.words.size, habit.run[..])
+  )
   found
 }
 
-// The phrases to bar from the next answer.
-pub fn worst(answers: [Set<Phrase>], exempt: Set<Phrase>) -> List<Habit> {
-  claim result.size <= 5 and result.all_distinct(habit => habit.phrase)
-  claim every habit in result { habit.count == answers_with(answers, habit.phrase) }
-
-  // Nobody is barred from a cricket term, or from something that they've only said once.
+// The habits to bar from the next answer.
+pub fn worst(answers: [List<Plain>], exempt: Set<Phrase>) -> List<Habit> {
+  claim result.size <= 5 and result.all_distinct(habit => habit.run)
   claim every habit in result {
-    not exempt.has(habit.phrase) and answers_with(answers, habit.phrase) >= 2
+    habit.count() == catchphrases.answers_with(answers, habit.words)
   }
 
-  // A habit is only let off if the list is full of others that are at least as bad.
-  claim every phrase: Phrase {
-    spec count = answers_with(answers, phrase)
-    if count >= 2 and not exempt.has(phrase) and not result.any(habit => habit.phrase == phrase) {
-      result.size == 5 and every habit in result {
-        habit.count >= count and is_worse(answers, habit.phrase, phrase)
-      }
+  // Nobody is barred from an exempt phrase, or from something that they've only said once.
+  claim every habit in result {
+    has_no_exempt_phrase(habit.words, exempt)
+      and catchphrases.answers_with(answers, habit.words) >= 2
+  }
+
+  // A habit is only let off if the list is full of others that are worse.
+  claim every run: List<Plain> {
+    if is_habit(run, answers, exempt)
+        and has_no_exempt_phrase(run, exempt)
+        and not result.any(habit => habit.words == run) {
+      result.size == 5 and every habit in result { is_worse(answers, habit.words, run) }
     }
   }
 
-  claim every i in 1..result.size { is_worse(answers, result[i - 1].phrase, result[i].phrase) }
+  claim every i in 1..result.size { is_worse(answers, result[i - 1].words, result[i].words) }
 
-  var found = ranked(answers).filter(habit => not exempt.has(habit.phrase))
+  var found = ranked(answers, exempt).filter(habit => not habit.is_exempt)
   found.truncate(max_barred)
   found
+}
+
+// ## Repeats
+
+// This is the brief's definition of a phrase's count.
+spec fn answers_with(answers: [Set<Phrase>], phrase: Phrase) -> Int {
+  answers.count(answer => answer.has(phrase))
 }
 
 // The size of `repeated` is what a trainee is judged by, so nothing may be in it twice.

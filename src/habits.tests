@@ -1,8 +1,10 @@
-import ../share/phrases { phrases_in }
+import ../share/phrases { plain_words }
+import ./model { SampleWord, written }
 
-fn barred_after(answers: [Text], exempt: [Phrase] = []) -> List<(Phrase, Int)> {
-  worst(answers.map(answer => phrases_in(answer)), Set.of(exempt))
-    .map(habit => (habit.phrase, habit.count))
+fn barred_after(texts: [Text], terms: [Text] = []) -> List<(Run, Int)> {
+  answers = texts.map(text => plain_words(text))
+  worst(answers, exemption.phrases_for(answers, terms.map(term => plain_words(term))))
+    .map(habit => (habit.run, habit.count()))
 }
 
 test "nothing is barred until it's in two answers" {
@@ -20,40 +22,27 @@ test "a higher count comes first, and then the more recent" {
   expect barred_after(answers) == [("a a a", 3), ("c c c", 2), ("b b b", 2)]
 }
 
-test "five are barred, and an exempt phrase gives its place to the sixth" {
-  answers: List<Text> = ["a b c d e f g h", "a b c d e f g h"]
-  expect barred_after(answers).map(it => it.0) == ["a b c", "b c d", "c d e", "d e f", "e f g"]
-  expect barred_after(answers, ["b c d"]).map(it => it.0)
-    == ["a b c", "c d e", "d e f", "e f g", "f g h"]
+test "five are barred, the longest first, and an exempt habit gives its place to the sixth" {
+  six: List<Text> = ["a a a", "b b b", "c c c", "d d d", "e e e", "f g h i"]
+  answers = [six.join(" one "), six.join(" two ")]
+  expect barred_after(answers).map(it => it.0) == ["f g h i", "a a a", "b b b", "c c c", "d d d"]
+  expect barred_after(answers, ["b b b"]).map(it => it.0)
+    == ["f g h i", "a a a", "c c c", "d d d", "e e e"]
 }
 
-// ## A slow model
-// With only three words, generated answers are full of repeats and ties.
+test "the barred list matches a slow model" (
+  said: List<List<SampleWord>>,
+  drawn: List<[SampleWord; 4]>,
+) {
+  (answers, terms) = (said.map(answer => written(answer)), model.terms_from(drawn))
+  barred = barred_after(answers, terms)
+  expect barred == model.list(answers, terms)
 
-type SampleWord = gone | out | shot
-
-fn written(answer: [SampleWord]) -> Text { answer.map(word => word.name).join(" ") }
-
-// This searches the text for each possible phrase, and shares nothing with the code.
-fn slowly_barred(answers: [Text], exempt: Phrase) -> List<(Phrase, Int)> {
-  var found = List<(Int, Int, Phrase)>()
-  for first in SampleWord.all {
-    for second in SampleWord.all {
-      for third in SampleWord.all {
-        phrase = written([first, second, third])
-        count = answers.count(answer => answer.contains(phrase))
-        latest = answers.find_last_where(answer => answer.contains(phrase)) else continue
-        if count >= 2 and phrase != exempt { found.push((-count, -latest, phrase)) }
-      }
+  // These don't rest on the model's idea of a habit.
+  for (run, count) in barred {
+    expect answers.count(answer => model.has(answer, run)) == count
+    for term in terms {
+      expect not model.has(run, term) and not model.runs_in(term, 3).any(it => model.has(run, it))
     }
   }
-
-  found.sort()
-  found.truncate(5)
-  found.map(((minus_count, _, phrase)) => (phrase, -minus_count))
-}
-
-test "the barred list matches a slow model" (said: List<List<SampleWord>>, term: [SampleWord; 3]) {
-  (answers, exempt) = (said.map(answer => written(answer)), written(term))
-  expect barred_after(answers, [exempt]) == slowly_barred(answers, exempt)
 }

@@ -67,6 +67,24 @@ fn catchphrase(phrase: Str, with_it: [Text], exempt: Set<Text>) -> Text {
   }
 }
 
+// Every habit with its count, worst first.
+pub fn habits(answers: [Text], terms: [Text]) -> List<(Text, Int)> {
+  var found = List<(Int, Int, Int, Text)>()
+  for run in catchphrases(answers, terms) {
+    latest = answers.find_last_where(answer => has(answer, run)) else panic("it was said")
+    found.push((-answers.count(answer => has(answer, run)), -latest, -size_of(run), run))
+  }
+
+  found.sorted().map(((minus_count, _, _, run)) => (run, -minus_count))
+}
+
+pub fn list(answers: [Text], terms: [Text]) -> List<(Text, Int)> {
+  exempt = exempt_phrases(answers, terms)
+  habits(answers, terms)
+    .filter(((run, _)) => not runs_in(run, 3).any(phrase => exempt.has(phrase)))
+    .first_items(5)
+}
+
 // Cuts each of these to a term of two to four words.
 pub fn terms_from(drawn: [[SampleWord; 4]]) -> List<Text> {
   List.filled_by(min(drawn.size, 3), i => written(drawn[i][..2 + (i + drawn.size) % 3]))

@@ -171,8 +171,8 @@ pub fn my_progress(one: State, other: State, user: User) -> ProofOnly<Bool> fail
   prove identical(barred.0, barred.1)
   asked = (records.requests(one, reader), records.requests(other, reader))
   prove identical(asked.0, asked.1)
-  exempt = (records.exempt(one, reader), records.exempt(other, reader))
-  prove identical(exempt.0, exempt.1)
+  ranked = (records.ranked(one, reader), records.ranked(other, reader))
+  prove identical(ranked.0, ranked.1)
   same(() => progress.mine(user, one), () => progress.mine(user, other))
 }
 

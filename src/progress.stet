@@ -2,7 +2,7 @@
 import fields
 import server/backend { User }
 import server/private_rows { Reader }
-import ../share/phrases { Phrase, phrases_in }
+import ../share/runs { Run }
 import ../share/trend { Score }
 import ./access
 import ./account { Profile }
@@ -13,19 +13,19 @@ import ./rows { Bar, TermRequest }
 import ./state { State }
 import ./wordings
 
-// What became of a phrase in one answer.
+// What became of a habit in one answer. It's `barred` if any three of its words in a row were.
 pub type Use = said | barred | unsaid
 
-// Where a phrase stands for the next answer. One that's exempted while an answer is open is still
+// Where a habit stands for the next answer. One that's exempted while an answer is open is still
 // barred from that answer, and so is `exempt_soon`.
 pub type Standing = barred | allowed | exempt_soon | exempt
 
-// Whether the trainee has asked for a phrase to be exempted.
+// Whether the trainee has asked for just these words to be exempted.
 pub type Request = unasked | waiting | declined
 
 // `uses` has an item for each of the trainee's answers.
 pub data Habit {
-  phrase: Phrase,
+  run: Run,
   wording: Text,
   count: Int,
   standing: Standing,
@@ -52,10 +52,10 @@ export query of_trainee(user: User, db: State, trainee_id: Text) -> Report {
 fn report(db: State, user: User, reader: Reader) -> Report {
   trainee = account.profile_of(db, reader.owner)
   answers = reading.readings(db, user, reader)
-  found = habits_in(
+  found = rows_for(
+    records.ranked(db, reader),
     answers,
     records.next_barred(db, reader),
-    records.exempt(db, reader),
     records.requests(db, reader),
   )
   Report { trainee, answers, scores: answers.map(score), habits: found }
@@ -69,34 +69,37 @@ pub fn score(answer: Reading) -> Score {
   }
 }
 
-fn habits_in(
+fn rows_for(
+  ranked: [habits.Habit],
   answers: [Reading],
   barred: [Bar],
-  exempt: Set<Phrase>,
   requests: [TermRequest],
 ) -> List<Habit> {
-  said = answers.map(answer => phrases_in(answer.text))
-  ranked = habits.ranked(said)
-  typed = wordings.first_in(answers.map(answer => answer.text), ranked.map(habit => habit.phrase))
-  ranked.map((habits.Habit { phrase, count, .. }) => Habit {
-    phrase,
-    wording: typed[phrase],
-    count,
-    standing: standing(
-      is_barred: rows.barred_phrases(barred).has(phrase),
-      is_exempt: exempt.has(phrase),
-    ),
-    request: match requests.first_where(asked => asked.run == phrase) {
-      some(asked) => if asked.is_declined { :declined } else { :waiting }
-      none => :unasked
-    },
-    uses: List.filled_by(
-      answers.size,
-      i => use(
-        is_said: said[i].has(phrase),
-        was_barred: answers[i].barred.any(bar => bar.run == phrase),
+  typed = wordings.first_in(answers.map(answer => answer.text), ranked.map(habit => habit.run))
+  barred_next = Set.of(rows.barred_phrases(barred))
+  avoided = answers.map(answer => Set.of(rows.barred_phrases(wordings.removed_from(answer.barred))))
+  ranked.map(habit => {
+    own_phrases = runs.phrases_in(habit.run)
+    Habit {
+      run: habit.run,
+      wording: typed[habit.run],
+      count: habit.count(),
+      standing: standing(
+        is_barred: own_phrases.any(phrase => barred_next.has(phrase)),
+        is_exempt: habit.is_exempt,
       ),
-    ),
+      request: match requests.first_where(asked => asked.run == habit.run) {
+        some(asked) => if asked.is_declined { :declined } else { :waiting }
+        none => :unasked
+      },
+      uses: List.filled_by(
+        answers.size,
+        i => use(
+          is_said: habit.said_in.has(i),
+          was_barred: own_phrases.any(phrase => avoided[i].has(phrase)),
+        ),
+      ),
+    }
   })
 }
 

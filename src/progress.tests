@@ -55,7 +55,7 @@ test "a coach exempts a habit from the scorebook, which keeps its history" with 
     tab = coach.open_tab("/trainees/{id_of(asha_after_five())}")
     tab.click("Exempt in the air")
     expect tab.texts(css("tbody .badge")) == ["Exempt", "Barred"]
-    expect tab.texts(css("dd")) == ["5", "1", "0%"] and marks(tab, 1, "barred") == ["4", "5"]
+    expect tab.texts(css("dd")) == ["5", "2", "0%"] and marks(tab, 1, "barred") == ["4", "5"]
   })
 }
 
@@ -67,7 +67,7 @@ test "a phrase that's exempted while an answer is open is shown as exempt after 
     tab = coach.open_tab("/trainees/{id_of(asha)}")
     tab.click("Exempt What a shot")
     expect tab.texts(css("tbody .badge")) == ["Exempt after this answer"]
-    expect not tab.is_visible("Exempt What a shot") and tab.texts(css("dd")) == ["2", "0", "0%"]
+    expect not tab.is_visible("Exempt What a shot") and tab.texts(css("dd")) == ["2", "1", "0%"]
   })
 }
 
@@ -76,7 +76,8 @@ test "a habit that's outside the worst five is shown as allowed" with test_tabs 
     (_, ben) = (coach_with_exercises(2), joined("ben"))
     tab = ben.open_tab("/habits")
     expect tab.has_text(css(".empty"), "no answers yet")
-    for exercise in 1..=2 { answer(ben, exercise, "a b c d e f g h") }
+    six: List<Text> = ["a a a", "b b b", "c c c", "d d d", "e e e", "f f f"]
+    for exercise in 1..=2 { answer(ben, exercise, six.join(" {exercise} ")) }
     tab.reload()
     expect tab.texts(css("tbody .badge"))
       == ["Barred", "Barred", "Barred", "Barred", "Barred", "Allowed"]

@@ -3,10 +3,11 @@
 part proofs/records
 
 import server/private_rows { Private, Reader }
-import ../share/phrases { Phrase, Plain, phrases_in, plain_words }
+import ../share/phrases { Phrase, Plain, plain_words }
+import ../share/runs { is_in }
 import ./exemption
 import ./fair_list
-import ./habits
+import ./habits { Habit }
 import ./rows { Answer, Bar, Comment, Opening, TermRequest }
 import ./state { State }
 import ./walks
@@ -61,8 +62,14 @@ pub fn texts(db: State, reader: Reader) -> List<Text> {
 // The words in each answer, in that same order.
 pub fn spoken(db: State, reader: Reader) -> List<List<Plain>> {
   claim identical(result, in_turn(db, reader).map(sent => plain_words(sent.answer.text)))
+  claim every run: List<Plain> {
+    result.count(answer => is_in(answer, run)) == fair_list.times_said(db, reader, run)
+  }
 
-  answers(db, reader).map(sent => plain_words(sent.answer.text))
+  history = answers(db, reader)
+  found = history.map(sent => plain_words(sent.answer.text))
+  proof counts_agree(db, reader, history, found)
+  found
 }
 
 // The phrases that are exempt for this trainee.
@@ -70,26 +77,10 @@ pub fn exempt(db: State, reader: Reader) -> Set<Phrase> {
   exemption.phrases_for(spoken(db, reader), db.term_words())
 }
 
-// The phrases in each answer, in that same order.
-pub fn said(db: State, reader: Reader) -> List<Set<Phrase>> {
-  claim identical(result, in_turn(db, reader).map(sent => phrases_in(sent.answer.text)))
-  claim every phrase: Phrase {
-    result.count(answer => answer.has(phrase)) == fair_list.times_said(db, reader, phrase)
-  }
-
-  claim every one: Phrase {
-    every other: Phrase {
-      if habits.last_with(result, one) >= habits.last_with(result, other) {
-        fair_list.is_as_recent(db, reader, one, other)
-      }
-    }
-  }
-
-  history = answers(db, reader)
-  found = history.map(sent => phrases_in(sent.answer.text))
-  proof counts_agree(db, reader, history, found)
-  proof orders_agree(db, reader, history, found)
-  found
+// Every habit, exempt or not, worst first.
+pub fn ranked(db: State, reader: Reader) -> List<Habit> {
+  said = spoken(db, reader)
+  habits.ranked(said, exemption.phrases_for(said, db.term_words()))
 }
 
 pub fn requests(db: State, reader: Reader) -> List<TermRequest> {
@@ -112,8 +103,9 @@ pub fn comments(db: State, reader: Reader, exercise: Int) -> List<(Text, Comment
 pub fn fresh_list(db: State, reader: Reader) -> List<Bar> {
   claim fair_list.is_fair(result, db, reader)
 
-  habits.worst(said(db, reader), exempt(db, reader))
-    .map(habit => Bar { run: habit.phrase, count: habit.count })
+  said = spoken(db, reader)
+  habits.worst(said, exemption.phrases_for(said, db.term_words()))
+    .map(habit => Bar { run: habit.run, count: habit.count() })
 }
 
 // The list that the trainee's next answer will be checked against, even if it's already open.

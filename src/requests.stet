@@ -6,7 +6,6 @@ import server/private_rows { Private }
 import ../share/runs { Run }
 import ./access
 import ./account
-import ./habits
 import ./records
 import ./rows { Meaning, TermRequest }
 import ./state { State }
@@ -14,13 +13,17 @@ import ./wordings
 
 export mutation ask(user: User, edit db: State, edit tx: Tx, run: Run, meaning: Meaning) {
   reader = access.own_reader(user)
-  if records.exempt(db, reader).has(run) { fail calls.invalid("That phrase is already exempt.") }
+  ranked = records.ranked(db, reader)
+  if db.terms.has(run) or ranked.any(habit => habit.run == run and habit.is_exempt) {
+    fail calls.invalid("That phrase is already exempt.")
+  }
+
   if records.requests(db, reader).any(request => request.run == run) {
     fail calls.invalid("You've already asked about that phrase.")
   }
 
-  if not habits.ranked(records.said(db, reader)).any(habit => habit.phrase == run) {
-    fail calls.invalid("You can only ask about a phrase that's in two of your answers.")
+  if not ranked.any(habit => habit.run == run) {
+    fail calls.invalid("You can only ask about a whole habit, which is in two of your answers.")
   }
 
   db.requests.insert((user.id, tx.new_id()), Private(user.id, TermRequest { run, meaning }))

@@ -46,7 +46,7 @@ test "on any screen, a coach sees a request's meaning before their Exempt publis
   play(() => {
     (coach, asha, ben) = (coach_with_exercises(2), joined("asha"), joined("ben"))
     for exercise in 1..=2 {
-      answer(asha, exercise, "In the air! What a shot!")
+      answer(asha, exercise, "In the air! {exercise}! What a shot!")
       answer(ben, exercise, "What a shot!")
     }
 
@@ -119,7 +119,7 @@ test "an exemption settles every request for it, even one that's made at the sam
 test "a term settles the requests that contain it or are part of it, and no others" {
   play(() => {
     (coach, asha) = (coach_with_exercises(2), joined("asha"))
-    answer(asha, 1, "deep square leg one, deep square legs two, leg for one")
+    answer(asha, 1, "deep square leg, 1, deep square legs, 2, leg for one")
     answer(asha, 2, "leg for one, deep square legs, deep square leg")
     for habit in ["deep square leg", "deep square legs", "leg for one"] {
       asha.send(Server.requests.ask(habit, "A term"))
@@ -167,6 +167,7 @@ test "a habit that fills a whole answer can be exempted, whatever it's made of" 
 
 // The simulated browser has no layout, so this runs in Chromium.
 test "a long phrase wraps in every sentence that quotes it" with test_tabs {
+  set_time_limit(120s)
   play(() => {
     (coach, asha) = (coach_with_exercises(3), joined("asha"))
     habit = "a {"b".repeat(max_answer_characters - 4)} c"

@@ -16,36 +16,25 @@ const vocabulary: [Str] = ["what", "a", "shot"]
 const steps = 200
 const exercise_count = 14
 
-// `open` is the exercise that's open, with its list. `sent` is each answer's exercise and its
-// words, in lower case. `wordings` has each phrase as they first typed it.
+// `open` is the exercise that's open, with its list. `sent` is each answer's exercise, its words in
+// lower case, and the list that it avoided. `wordings` has each run of words as they first typed
+// it.
 data Trainee {
   client: TestClient,
   open: (Int, List<(Text, Int)>)? = none,
-  sent: List<(Int, Text)> = [],
+  sent: List<(Int, Text, List<(Text, Int)>)> = [],
   wordings: Map<Text, Text> = Map(),
 }
 
-fn Trainee.exempt(self, terms: [Text]) -> Set<Text> {
-  model.exempt_phrases(@sent.map(it => it.1), terms)
-}
+fn Trainee.answers(self) -> List<Text> { @sent.map(it => it.1) }
 
-fn Trainee.list(self, terms: [Text]) -> List<(Text, Int)> {
-  exempt = @exempt(terms)
-  var found = Set<(Int, Int, Text)>()
-  for phrase in @sent.flat_map(it => model.runs_in(it.1, 3)) {
-    count = @sent.count(it => model.has(it.1, phrase))
-    latest = @sent.find_last_where(it => model.has(it.1, phrase)) else continue
-    if count >= 2 and not exempt.has(phrase) { found.add((-count, -latest, phrase)) }
-  }
+fn Trainee.list(self, terms: [Text]) -> List<(Text, Int)> { model.list(@answers(), terms) }
 
-  var worst = found.keys().sorted()
-  worst.truncate(5)
-  worst.map(((minus_count, _, phrase)) => (phrase, -minus_count))
-}
+fn phrases_of(barred: [(Text, Int)]) -> List<Text> { barred.flat_map(it => model.runs_in(it.0, 3)) }
 
 // Each answer's exercise, repeats and phrases.
 fn Trainee.scores(self, terms: [Text]) -> List<(Int, Int, Int)> {
-  exempt = @exempt(terms)
+  exempt = model.exempt_phrases(@answers(), terms)
   List.filled_by(@sent.size, i => {
     said = Set.of(model.runs_in(@sent[i].1, 3)).keys()
     earlier = @sent[..i].flat_map(it => model.runs_in(it.1, 3))
@@ -82,15 +71,15 @@ fn Trainee.put_back(edit self) {
 fn Trainee.try_to_send(edit self, words: [Text]) {
   (exercise, barred) = copy @open else return
   sheet = @client.send(Server.answering.my_sheet()) else panic("the model has one open")
-  runs = List.filled_by(max(0, words.size - 2), i => words[i..i + 3].join(" "))
-  said = Set.of(runs.map(run => run.lower_ascii())).keys()
-  is_fair = not barred.any(bar => said.has(bar.0))
+  plain = words.join(" ").lower_ascii()
+  is_fair = not phrases_of(barred).any(phrase => model.has(plain, phrase))
   text = "{words[0]}, {words[1..].join(" ")}!"
   expect (@client.post_call(sending(sheet, text)).status() == 200) == is_fair
-  if is_fair {
-    @sent.push((exercise, words.join(" ").lower_ascii()))
-    @open = none
-    for i, run in runs {
+  if not is_fair { return }
+  @sent.push((exercise, plain, barred))
+  @open = none
+  for size in 3..=words.size {
+    for i, run in model.runs_in(words.join(" "), size) {
       _ = @wordings.get_or_insert(
         run.lower_ascii(),
         if i == 0 { run.replace_first(" ", ", ") } else { run },
@@ -99,15 +88,32 @@ fn Trainee.try_to_send(edit self, words: [Text]) {
   }
 }
 
+fn Trainee.check_rows(self, rows: [progress.Habit], barred: [(Text, Int)], exempt: Set<Text>) {
+  for row in rows {
+    own = model.runs_in(row.run, 3)
+    expect row.wording == @wordings[row.run]
+    expect (row.standing is :exempt | :exempt_soon) == own.all(phrase => exempt.has(phrase))
+    expect (row.standing is :barred | :exempt_soon) == phrases_of(barred).any(it => own.has(it))
+    for i, (_, answer, avoided) in @sent {
+      expect (row.uses[i] is :said) == model.has(answer, row.run)
+      expect (row.uses[i] is :barred) == phrases_of(avoided).any(it => own.has(it))
+    }
+  }
+}
+
 fn Trainee.check_screens(self, coach: TestClient, terms: [Text]) {
-  barred = @client.send(Server.answering.my_next_barred())
-  expect barred.map(bar => (bar.run, bar.count)) == (@open?.1 else @list(terms))
+  (fresh, exempt) = (@list(terms), model.exempt_phrases(@answers(), terms))
+  (barred, expected) = (@client.send(Server.answering.my_next_barred()), @open?.1 else fresh)
+  expect barred.map(bar => (bar.run, bar.count)) == expected
+  expect @client.send(Server.answering.my_freed())
+    == phrases_of(expected).filter(phrase => exempt.has(phrase))
   report = @client.send(Server.progress.mine())
   for bar in barred + report.answers.flat_map(answer => answer.barred) {
     expect bar.wording == @wordings[bar.run]
   }
 
-  expect report.habits.all(habit => habit.wording == @wordings[habit.phrase])
+  expect report.habits.map(row => (row.run, row.count)) == model.habits(@answers(), terms)
+  @check_rows(report.habits, expected, exempt)
   scores = report.scores
   expect scores.map(it => (it.exercise, it.repeats, it.phrases)) == @scores(terms)
 
@@ -115,7 +121,7 @@ fn Trainee.check_screens(self, coach: TestClient, terms: [Text]) {
   summary = squad.summaries.first_where(it => it.name == name) else panic("everyone is listed")
   expect squad.scores.get(summary.id) == scores and summary.answered == @sent.size
   expect summary.lately == @lately(terms)
-  expect summary.worst_wording == @list(terms).first().map(worst => @wordings[worst.0])
+  expect summary.worst_wording == fresh.first().map(worst => @wordings[worst.0])
 }
 
 test "the lists and the figures agree with a plain model" (seed: u32) with scenarios {

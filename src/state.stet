@@ -119,7 +119,7 @@ pub State is saved_state.Stored {
     proved require kept_requests
 
     kept_worst = tx.keeps_rule(
-      "an answer opens with its trainee's worst phrases barred",
+      "an answer opens with its trainee's worst habits barred",
       changes.opens_with_worst_barred(before, after, own),
     )
     proved require kept_worst

@@ -110,7 +110,7 @@ test "an open answer's list never changes" {
   expect not is_allowed("asha", trainee, db => put_opening(edit db, "asha", 4, ashas_list))
 }
 
-test "an answer opens with its trainee's worst phrases barred" {
+test "an answer opens with its trainee's worst habits barred" {
   expect is_allowed("ben", trainee, db => put_opening(edit db, "ben", 3, ashas_list))
   expect not is_allowed("ben", trainee, db => put_opening(edit db, "ben", 3, []))
   expect not is_allowed("cy", trainee, db => put_opening(edit db, "cy", 3, ashas_list))

@@ -27,13 +27,13 @@ view CoachTable(report: Report) {
 view Table(report: Report, is_coach: Bool, waiting: [Waiting] = []) {
   var asking_about: Habit? = none
   live columns = [
-    data_table.column("phrase", "Phrase", cell_class: "wrap"),
+    data_table.column("run", "Phrase", cell_class: "wrap"),
     data_table.column("count", "Count"),
     data_table.column("uses", "Exercise by exercise", cell_class: "wrap", has_data: false),
     data_table.column("standing", "Next answer"),
     data_table.actions_column("Actions", width: 150),
   ]
-  live table = data_table.table(report.habits, habit => habit.phrase, @columns)
+  live table = data_table.table(report.habits, habit => habit.run, @columns)
 
   <div class="row">
     <h2>"Phrases that keep coming back"</h2>
@@ -45,9 +45,9 @@ view Table(report: Report, is_coach: Bool, waiting: [Waiting] = []) {
   </div>
   <data_table.Table table={@table} label="Habits" empty="No phrase is in two answers yet.">
     view cell(habit, field) {
-      request = waiting.first_where(it => it.run == habit.phrase)
+      request = waiting.first_where(it => it.run == habit.run)
       match field {
-        "phrase" => <div>
+        "run" => <div>
           <bdi class="phrase">{habit.wording}</bdi>
           if request is some(asked) { <div class="asked"><GivenMeaning request={asked}/></div> }
         </div>

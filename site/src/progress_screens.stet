@@ -78,10 +78,7 @@ view Figures(report: Report) {
     </div>
     <dl class="card">
       <div><dt>"Answers"</dt><dd>"{report.answers.size}"</dd></div>
-      <div>
-        <dt>"Habits"</dt>
-        <dd>"{report.habits.count(habit => habit.standing is :barred | :allowed)}"</dd>
-      </div>
+      <div><dt>"Habits"</dt><dd>"{report.habits.size}"</dd></div>
       if trend.of(report.scores) is some(recent) {
         <div>
           <dt>"Repeats lately" <Change trend={recent}/></dt>

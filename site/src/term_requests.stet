@@ -21,7 +21,7 @@ pub view AskDialog(habit: Habit, on.close) {
   <dialog.Dialog aria-label="Ask for an exemption" on.close={on.close()}>
     <form
       on.submit={
-        await Server.requests.ask(habit.phrase, form)
+        await Server.requests.ask(habit.run, form)
         on.close()
       }
     >
