@@ -6,6 +6,7 @@ import ./answering { answer, opened, trainee_with_habit }
 import ./comments { id_of }
 import ./exercises { coach_with_exercises }
 import ./main { play }
+import ./terms { exempt_by }
 
 with scenarios
 
@@ -53,7 +54,7 @@ test "a coach exempts a habit from the scorebook, which keeps its history" with 
   play(() => {
     coach = coach_with_exercises(5)
     tab = coach.open_tab("/trainees/{id_of(asha_after_five())}")
-    tab.click("Exempt in the air")
+    exempt_by(tab, "Exempt in the air")
     expect tab.texts(css("tbody .badge")) == ["Exempt", "Barred"]
     expect tab.texts(css("dd")) == ["5", "2", "0%"] and marks(tab, 1, "barred") == ["4", "5"]
   })
@@ -65,7 +66,7 @@ test "a phrase that's exempted while an answer is open is shown as exempt after 
     asha = trainee_with_habit("asha")
     _ = opened(asha, 3)
     tab = coach.open_tab("/trainees/{id_of(asha)}")
-    tab.click("Exempt What a shot")
+    exempt_by(tab, "Exempt What a shot")
     expect tab.texts(css("tbody .badge")) == ["Exempt after this answer"]
     expect not tab.is_visible("Exempt What a shot") and tab.texts(css("dd")) == ["2", "1", "0%"]
   })

@@ -1,13 +1,13 @@
 import tasks
 import test_tabs { css }
-import server/scenarios { becomes_true, kill, start }
+import server/scenarios { TestClient, becomes_true, kill, start }
 import ../share/limits { max_answer_characters }
 import ./account { joined }
-import ./answering { answer, trainee_with_habit }
+import ./answering { answer, opened, script, sending, trainee_with_habit }
 import ./comments { id_of }
 import ./exercises { coach_with_exercises }
 import ./main { play }
-import ./terms
+import ./terms { exempt_by }
 
 with scenarios
 
@@ -23,7 +23,7 @@ test "a trainee explains a term in their language, and the coach exempts it" wit
 
     box = coach.open_tab("/")
     expect box.texts(css(".requests small")) == ["marike: LBW, in Afrikaans"]
-    box.click("Exempt Been voor paaltjie for marike")
+    exempt_by(box, "Exempt Been voor paaltjie for marike")
     expect box.count(css(".requests li")) == 0
     expect becomes_true(5s, () => tab.texts(css("tbody .badge")) == ["Exempt"])
     expect not tab.is_visible("Asked")
@@ -36,7 +36,7 @@ test "a coach who exempts a phrase from its trainee's report keeps the meaning t
   play(() => {
     (coach, asha) = (coach_with_exercises(2), trainee_with_habit("asha"))
     asha.send(Server.requests.ask("what a shot", "A shot"))
-    coach.open_tab("/trainees/{id_of(asha)}").click("Exempt What a shot")
+    exempt_by(coach.open_tab("/trainees/{id_of(asha)}"), "Exempt What a shot")
     expect asha.send(Server.terms.list()).map(term => term.meaning) == ["A shot"]
   })
 }
@@ -55,6 +55,8 @@ test "on any screen, a coach sees a request's meaning before their Exempt publis
     tab = coach.open_tab(each("/", "/terms", "/trainees/{id_of(asha)}", "/trainees/{id_of(ben)}"))
     expect tab.has_text(css("main"), "asha: Well struck")
     tab.click(css(`button[aria-label^="Exempt What a shot"]`))
+    expect tab.texts(css(".agreed small")) == ["asha: Well struck"]
+    tab.click("Confirm")
     expect ben.send(Server.terms.list())
       == [terms.Term { run: "what a shot", wording: "What a shot", meaning: "Well struck" }]
     expect coach.send(Server.requests.waiting()).map(request => request.meaning) == ["Aloft"]
@@ -131,6 +133,114 @@ test "a term settles the requests that contain it or are part of it, and no othe
   })
 }
 
+// ## Shortening a habit to its term
+
+const long_habit = "firmly out to deep backward square leg for"
+
+fn deniz_with_request() -> TestClient {
+  deniz = joined("deniz")
+  answer(deniz, 1, "Swept firmly out to deep backward square leg for one")
+  answer(deniz, 2, "Pulled firmly out to deep backward square leg for two")
+  deniz.send(Server.requests.ask(long_habit, "A place in the field"))
+  deniz
+}
+
+fn listed(person: TestClient) -> List<(Text, Text)> {
+  person.send(Server.terms.list()).map(term => (term.wording, term.meaning))
+}
+
+test "a coach shortens a request, which frees the term and leaves the rest barred" with test_tabs {
+  play(() => {
+    (coach, deniz, sam) = (coach_with_exercises(3), deniz_with_request(), joined("sam"))
+    (sheet, tab) = (opened(deniz, 3), deniz.open_tab("/exercises/3"))
+    box = coach.open_tab(each("/", "/terms", "/trainees/{id_of(deniz)}"))
+    box.click(css(`button[aria-label^="Exempt firmly"]`))
+    expect box.value("The term") == long_habit and listed(sam).is_empty()
+    box.type("The term", "deep backward square leg")
+    box.click("Confirm")
+    expect listed(sam) == [("deep backward square leg", "A place in the field")]
+    expect coach.send(Server.requests.waiting()).is_empty() and box.count(css("dialog[open]")) == 0
+
+    expect deniz.send(sending(sheet, "Deep backward square leg")) fails e
+      and e.message == "Barred from this answer: “{long_habit}”. Find another phrase."
+    tab.type(script, "Deep backward square leg")
+    offer = "Your coach has exempted part of “{long_habit}” since you opened this answer."
+    expect becomes_true(5s, () => tab.is_visible(offer)) and tab.is_disabled("Go on air")
+    tab.click("Take a fresh list")
+    expect tab.texts(css(".barred li")) == ["firmly out to in 2 answers"]
+    tab.click("Go on air")
+    expect tab.texts(css("blockquote")) == ["Deep backward square leg"]
+
+    answer(sam, 1, "He goes out to deep cover")
+    answer(sam, 2, "Sent out to deep midwicket")
+    expect sam.open_tab("/").texts(css(".barred li")) == ["out to deep in 2 answers"]
+  })
+}
+
+test "words that are refused or canceled change nothing, and the next try starts afresh"
+    with test_tabs {
+  play(() => {
+    (coach, deniz) = (coach_with_exercises(2), deniz_with_request())
+    box = coach.open_tab("/")
+    box.click("Exempt {long_habit} for deniz")
+    box.type("The term", "leg")
+    box.click("Confirm")
+    expect box.is_visible("A term is two words or more, and that's only one word.")
+    expect box.value("The term") == "leg"
+    box.click("Cancel")
+    expect listed(deniz).is_empty() and box.count(css(".requests li")) == 1
+    box.click("Exempt {long_habit} for deniz")
+    expect box.value("The term") == long_habit
+  })
+}
+
+test "a coach sees each request that a term will settle, and only one for its words gives a meaning"
+    with test_tabs {
+  play(() => {
+    (coach, _, sam, ben) =
+      (coach_with_exercises(2), deniz_with_request(), joined("sam"), joined("ben"))
+    for exercise in 1..=2 {
+      answer(sam, exercise, "Hit out to deep cover")
+      answer(ben, exercise, "To deep cover")
+    }
+
+    ben.send(Server.requests.ask("to deep cover", "Ben's meaning"))
+    box = coach.open_tab("/trainees/{id_of(sam)}")
+    box.click("Exempt Hit out to deep cover")
+    (term, settled, meaning) = each(("out to deep", 1, ""), ("to deep cover", 0, "Ben's meaning"))
+    expect box.texts(css(".others small")) == ["ben: Ben's meaning"]
+    box.type("The term", term)
+    expect box.texts(css(".others .phrase")) == List.filled(settled, "{long_habit}")
+    box.click("Confirm")
+    expect listed(sam) == [("{term}", "{meaning}")]
+    expect coach.send(Server.requests.waiting()).size == 1
+  })
+}
+
+test "a request is about a whole habit, and keeps its words when the habit changes" with test_tabs {
+  play(() => {
+    (coach, deniz) = (coach_with_exercises(2), joined("deniz"))
+    coach.send(Server.terms.exempt("square leg", ""))
+    for exercise in 1..=2 { answer(deniz, exercise, "Over the rope at square leg") }
+    for (run, reason) in [
+      ("over the rope", "a whole habit"), ("rope at square leg", "already exempt"),
+    ] {
+      expect deniz.send(Server.requests.ask(run, "")) fails e and e.message.contains(reason)
+    }
+
+    deniz.send(Server.requests.ask("over the rope at", "Six"))
+    coach.send(Server.terms.withdraw("square leg"))
+    tab = deniz.open_tab("/habits")
+    tab.click("Ask to exempt Over the rope at square leg")
+    tab.type("What does it mean?", "Six on the leg side")
+    tab.click("Ask my coach")
+    expect coach.open_tab("/").texts(css(".requests .phrase"))
+      == ["Over the rope at", "Over the rope at square leg"]
+  })
+}
+
+// ## Long habits
+
 test "a request about three words of 80 letters can be granted" with test_tabs {
   play(() => {
     (coach, asha) = (coach_with_exercises(2), joined("asha"))
@@ -138,7 +248,7 @@ test "a request about three words of 80 letters can be granted" with test_tabs {
     for exercise in 1..=2 { answer(asha, exercise, habit) }
     asha.send(Server.requests.ask(habit, "A long term"))
     box = coach.open_tab("/terms")
-    box.click("Exempt {habit} for asha")
+    exempt_by(box, "Exempt {habit} for asha")
     expect box.texts(css(".terms .phrase")) == [habit]
     expect coach.send(Server.requests.waiting()).is_empty()
   })
@@ -153,7 +263,9 @@ test "a habit that fills a whole answer can be exempted, whatever it's made of" 
     for exercise in 1..=2 { answer(asha, exercise, habit) }
     phrase = copy asha.send(Server.answering.my_next_barred())[0].run
     asha.send(Server.requests.ask(phrase, "A long term"))
-    coach.open_tab(each("/", "/trainees/{id_of(asha)}")).click(css(`button[aria-label^="Exempt"]`))
+    box = coach.open_tab(each("/", "/trainees/{id_of(asha)}"))
+    box.click(css(`button[aria-label^="Exempt"]`))
+    box.click("Confirm")
 
     kill()
     start([])

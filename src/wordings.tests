@@ -7,7 +7,7 @@ import ./comments { id_of }
 import ./exercises { coach_with_exercises }
 import ./main { play }
 import ./requests
-import ./terms
+import ./terms { exempt_by }
 
 with scenarios
 
@@ -30,7 +30,7 @@ test "a Turkish phrase keeps its spelling, from its trainee's list to everyone's
     tab.click("Ask my coach")
     box.click("Terms")
     expect box.texts(css(".requests .phrase")) == ["Çok sıkı savunma"]
-    box.click("Exempt Çok sıkı savunma for deniz")
+    exempt_by(box, "Exempt Çok sıkı savunma for deniz")
     for person in [copy coach, copy deniz, joined("ben")] {
       expect person.open_tab("/terms").texts(css(".terms .phrase")) == ["Çok sıkı savunma"]
     }
@@ -267,8 +267,8 @@ test "a term is listed as its coach typed or saw it, and frees everyone's wordin
     for trainee in [copy ben, copy asha] { trainee.send(Server.requests.ask(phrase, "A term")) }
     match each(Exempting.all) {
       :by_typing => coach.send(Server.terms.exempt(ashas.typed, ""))
-      :from_request => coach.open_tab("/").click("Exempt {ashas.shown} for asha")
-      :from_report => coach.open_tab("/trainees/{id_of(asha)}").click("Exempt {ashas.shown}")
+      :from_request => exempt_by(coach.open_tab("/"), "Exempt {ashas.shown} for asha")
+      :from_report => exempt_by(coach.open_tab("/trainees/{id_of(asha)}"), "Exempt {ashas.shown}")
     }
 
     expect coach.send(Server.requests.waiting()).is_empty()

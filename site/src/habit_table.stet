@@ -2,8 +2,7 @@
 import extra/data_table
 import ../../src/progress { Habit, Report, Standing, Use }
 import ../../src/requests { Waiting }
-import ../../src/terms
-import ./term_requests { AskButton, AskDialog, GivenMeaning }
+import ./term_requests { AskButton, AskDialog, ExemptDialog, GivenMeaning }
 
 table describe(use: Use) -> Str {
   :said   => "Said"
@@ -15,7 +14,7 @@ pub view HabitTable(report: Report, is_coach: Bool) {
   if is_coach { <CoachTable report={report}/> } else { <Table report={report} is_coach={false}/> }
 }
 
-// Exempting a phrase settles everyone's requests for it, so a coach has to see those first.
+// Exempting a habit settles everyone's requests for it, so a coach has to see those first.
 view CoachTable(report: Report) {
   live waiting = Server.requests.waiting()
 
@@ -26,6 +25,7 @@ view CoachTable(report: Report) {
 
 view Table(report: Report, is_coach: Bool, waiting: [Waiting] = []) {
   var asking_about: Habit? = none
+  var exempting: Habit? = none
   live columns = [
     data_table.column("run", "Phrase", cell_class: "wrap"),
     data_table.column("count", "Count"),
@@ -45,7 +45,7 @@ view Table(report: Report, is_coach: Bool, waiting: [Waiting] = []) {
   </div>
   <data_table.Table table={@table} label="Habits" empty="No phrase is in two answers yet.">
     view cell(habit, field) {
-      request = waiting.first_where(it => it.run == habit.run)
+      request = request_for(habit, waiting)
       match field {
         "run" => <div>
           <bdi class="phrase">{habit.wording}</bdi>
@@ -55,7 +55,7 @@ view Table(report: Report, is_coach: Bool, waiting: [Waiting] = []) {
         "uses" => <Track uses={habit.uses} exercises={report.scores.map(score => score.exercise)}/>
         "standing" => <StandingBadge standing={habit.standing}/>
         else => if is_coach {
-          <ExemptButton habit={habit} meaning={request?.meaning else ""}/>
+          <ExemptButton habit={habit} on.exempt={@exempting = habit}/>
         } else {
           <AskButton habit={habit} on.ask={@asking_about = habit}/>
         }
@@ -66,15 +66,23 @@ view Table(report: Report, is_coach: Bool, waiting: [Waiting] = []) {
   if @asking_about is some(habit) {
     <AskDialog habit={habit} on.close={@asking_about = none}/>
   }
+  if @exempting is some(habit) {
+    <ExemptDialog
+      wording={habit.wording}
+      asked={request_for(habit, waiting)}
+      waiting={waiting}
+      on.close={@exempting = none}
+    />
+  }
 }
 
-view ExemptButton(habit: Habit, meaning: Text) {
+fn request_for(habit: Habit, waiting: [Waiting]) -> Waiting? {
+  waiting.first_where(request => request.run == habit.run)
+}
+
+view ExemptButton(habit: Habit, on.exempt) {
   if habit.standing is :barred | :allowed {
-    <button
-      class="link small"
-      aria-label="Exempt {habit.wording}"
-      on.click={await Server.terms.exempt(habit.wording, meaning)}
-    >
+    <button class="link small" aria-label="Exempt {habit.wording}" on.click={on.exempt()}>
       "Exempt"
     </button>
   }

@@ -1,1 +1,2 @@
 .requests .row { margin-top: 0.5rem }
+.agreed { display: grid; overflow-wrap: anywhere }

@@ -1,5 +1,7 @@
-// A trainee asks for a phrase to be exempted, and a coach decides.
+// A trainee asks for a habit to be exempted, and a coach decides.
 import widgets/dialog
+import ../../share/phrases
+import ../../share/runs
 import ../../src/progress { Habit }
 import ../../src/requests { Waiting }
 import ../../src/terms
@@ -45,16 +47,83 @@ pub view AskDialog(habit: Habit, on.close) {
   </dialog.Dialog>
 }
 
+// A habit often has spare words around a term, so the coach can shorten it first. `asked` is the
+// request that they pressed Exempt on, or that was shown beside it.
+pub view ExemptDialog(wording: Text, asked: Waiting?, waiting: [Waiting], on.close) {
+  var typed = wording
+  live words = phrases.plain_words(@typed)
+  live run = runs.of(@words)
+  live agreed = asked else waiting.first_where(request => request.run == @run)
+  live others = waiting.filter(request => {
+    request.id != @agreed?.id and @words.size >= 2 and runs.are_nested(request.run, @run)
+  })
+
+  <dialog.Dialog aria-label="Exempt a term" on.close={on.close()}>
+    <form
+      on.submit={
+        await Server.terms.exempt(@typed, @agreed?.meaning else "")
+        await on.close()
+      }
+    >
+      <h2>"Exempt a term for everyone"</h2>
+      <p class="muted">"Take out any spare words around the term. Only what's left is listed."</p>
+      <div>
+        <label>
+          "The term"
+          <textarea
+            name="wording"
+            value={edit @typed}
+            rows="3"
+            dir="auto"
+            required
+            autofocus
+          ></textarea>
+        </label>
+      </div>
+      if @agreed is some(request) {
+        <p class="agreed">"It's listed with this meaning." <GivenMeaning request={request}/></p>
+      }
+      if not @others.is_empty() {
+        <p>"It also settles these requests, without listing their meanings."</p>
+        <ul class="list others">
+          for request in @others {
+            <li>
+              <div>
+                <bdi class="phrase">{request.wording}</bdi> <GivenMeaning request={request}/>
+              </div>
+            </li>
+          }
+        </ul>
+      }
+      <footer>
+        <button type="button" on.click={on.close()}>"Cancel"</button>
+        <button class="primary">"Confirm"</button>
+      </footer>
+    </form>
+  </dialog.Dialog>
+}
+
 pub view WaitingRequests() {
+  var granting: Waiting? = none
   live waiting = Server.requests.waiting()
 
   if @waiting is some(waiting) and not waiting.is_empty() {
     <aside class="card stack">
       <h2>"Are these cricket terms?"</h2>
       <ul class="list requests">
-        for request in waiting { <RequestRow request={request}/> }
+        for request in waiting {
+          <RequestRow request={request} on.exempt={@granting = request}/>
+        }
       </ul>
     </aside>
+  }
+  if @granting is some(request) {
+    <ExemptDialog
+      wording={request.wording}
+      asked={request}
+      waiting={@waiting else []}
+      on.close={@granting = none}
+    />
   }
 }
 
@@ -62,7 +131,7 @@ pub view GivenMeaning(request: Waiting) {
   <small><bdi>{request.trainee_name}</bdi> ": " <bdi>{request.meaning}</bdi></small>
 }
 
-view RequestRow(request: Waiting) {
+view RequestRow(request: Waiting, on.exempt) {
   <li>
     <div>
       <bdi class="phrase">{request.wording}</bdi>
@@ -71,7 +140,7 @@ view RequestRow(request: Waiting) {
         <button
           class="small"
           aria-label="Exempt {request.wording} for {request.trainee_name}"
-          on.click={await Server.terms.exempt(request.wording, request.meaning)}
+          on.click={on.exempt()}
         >
           "Exempt for everyone"
         </button>
