@@ -11,7 +11,7 @@ fn sample_exercise() -> Exercise {
   Exercise { brief }
 }
 
-fn post_exercise(edit db: State) {
+pub fn post_exercise(edit db: State) {
   db.last_exercise_number += 1
   db.exercises.put(db.last_exercise_number, sample_exercise())
 }
