@@ -4,6 +4,7 @@
 Each barred list is compared with one that's worked out here, from Python's own Unicode tables.
 """
 import collections
+import itertools
 import json
 import os
 import random
@@ -23,6 +24,7 @@ LANGUAGES = [
     "क्या शानदार शॉट है गेंद सीमा रेखा के पार चार रन और ये आउट हवा में".split(),
     "کیا شاندار شاٹ ہے گیند باؤنڈری کے پار چار رنز اور یہ آؤٹ ہوا میں".split(),
 ]
+TERMS = ["for four", "through the midwicket", "सीमा रेखा के पार", "چار رنز"]
 
 
 class Person:
@@ -80,24 +82,71 @@ def plain(word):
     return "".join(c for c in word.casefold() if not unicodedata.category(c).startswith("P"))
 
 
+def threes(words):
+    return [" ".join(three) for three in zip(words, words[1:], words[2:])]
+
+
 def phrases_in(text):
-    words = [plain(word) for word in text.split()]
-    return {" ".join(three) for three in zip(words, words[1:], words[2:])}
+    return set(threes([plain(word) for word in text.split()]))
 
 
-def note_wordings(wordings, text):
-    words = text.split()
-    for three in zip(words, words[1:], words[2:]):
-        wordings.setdefault(" ".join(map(plain, three)), " ".join(three).rstrip(",!।"))
+class History:
+    """One trainee's answers, and the list that follows from them."""
 
+    def __init__(self):
+        self.typed, self.padded = [], []
+        self.turns_with = collections.defaultdict(list)
+        self.said_without_a_term = set()
 
-def expected_list(history, wordings):
-    counts = collections.Counter(phrase for phrases in history for phrase in phrases)
-    latest = {phrase: turn for turn, phrases in enumerate(history) for phrase in phrases}
-    habits = sorted((-n, -latest[phrase], phrase) for phrase, n in counts.items() if n >= 2)
-    return [
-        {"phrase": phrase, "wording": wordings[phrase], "count": -n} for n, _, phrase in habits[:5]
-    ]
+    def add(self, text):
+        words = [plain(word) for word in text.split()]
+        in_a_term = {
+            word
+            for term in map(str.split, TERMS)
+            for start in range(len(words))
+            if words[start : start + len(term)] == term
+            for word in range(start, start + len(term))
+        }
+        for at, phrase in enumerate(threes(words)):
+            if not in_a_term & {at, at + 1, at + 2}:
+                self.said_without_a_term.add(phrase)
+        for phrase in set(threes(words)):
+            self.turns_with[phrase].append(len(self.typed))
+        self.typed.append(text.split())
+        self.padded.append(f" {' '.join(words)} ")
+
+    def catchphrase(self, phrase, barrable):
+        """Grows the runs around the phrase a word at a time, and returns the first of the last."""
+        turns = self.turns_with[phrase]
+        words = self.padded[turns[0]].split()
+        spans = {(at, at + 3) for at, other in enumerate(threes(words)) if other == phrase}
+        while longer := {
+            (start, end)
+            for was_start, was_end in spans
+            for start, end in [(was_start - 1, was_end), (was_start, was_end + 1)]
+            if 0 <= start and end <= len(words)
+            and barrable.issuperset(threes(words[start:end]))
+            and all(f" {' '.join(words[start:end])} " in self.padded[turn] for turn in turns)
+        }:
+            spans = longer
+        start, end = min(spans)
+        return " ".join(words[start:end]), " ".join(self.typed[turns[0]][start:end]).rstrip(",!।")
+
+    def expected_list(self):
+        barrable = self.said_without_a_term.difference(*map(phrases_in, TERMS))
+        repeated = sorted(
+            (-len(turns), -turns[-1], phrase)
+            for phrase, turns in self.turns_with.items()
+            if len(turns) >= 2 and phrase in barrable
+        )
+        worst = []
+        for (minus_count, _), tied in itertools.groupby(repeated, key=lambda it: it[:2]):
+            found = {self.catchphrase(phrase, barrable) for _, _, phrase in tied}
+            for run, wording in sorted(found, key=lambda it: (-len(it[0].split()), it[0])):
+                worst.append({"run": run, "wording": wording, "count": -minus_count})
+            if len(worst) >= 5:
+                break
+        return worst[:5]
 
 
 def commentary(chance, vocabulary, barred):
@@ -113,17 +162,27 @@ def commentary(chance, vocabulary, barred):
 
 
 def take_course(trainee, number):
-    chance, history, wordings = random.Random(number), [], {}
+    chance, history = random.Random(number), History()
     for exercise in range(1, EXERCISES + 1):
         trainee.call("answering/open", exercise=exercise)
         sheet = trainee.call("answering/my_sheet")
-        expected = expected_list(history, wordings)
+        expected = history.expected_list()
         assert sheet["barred"] == expected, (sheet, expected)
-        barred = {bar["phrase"] for bar in sheet["barred"]}
+        barred = {phrase for bar in expected for phrase in threes(bar["run"].split())}
         text = commentary(chance, LANGUAGES[number % len(LANGUAGES)], barred)
         trainee.call("answering/send", seen=sheet, text=text)
-        history.append(phrases_in(text))
-        note_wordings(wordings, text)
+        history.add(text)
+
+
+def repeat_whole_answers(trainee):
+    """Sends each answer twice, which makes the longest habits. Half are one word over and over."""
+    for pair in range(EXERCISES // 2):
+        letters = [chr(0x4E00 + 500 * pair + at * (pair % 2)) for at in range(ANSWER_LENGTH // 2)]
+        text = " ".join(letters)
+        for exercise in [2 * pair + 1, 2 * pair + 2]:
+            trainee.call("answering/open", exercise=exercise)
+            trainee.call("answering/send", seen=trainee.call("answering/my_sheet"), text=text)
+        assert trainee.call("answering/my_next_barred")[0] == {"run": text, "wording": text, "count": 2}
 
 
 def timed(person, export, **arguments):
@@ -140,6 +199,8 @@ def run_course(log_path):
     brief = {"title": "A ball", "outcome": "four", "situation": "", "description": "Four runs."}
     for _ in range(EXERCISES):
         coach.call("exercises/post", brief=brief)
+    for term in TERMS:
+        coach.call("terms/exempt", wording=term, meaning="")
 
     for number in range(TRAINEES):
         trainee = invite(coach, log_path, f"trainee{number}")
@@ -149,6 +210,10 @@ def run_course(log_path):
     assert len(timed(coach, "reading/answers_to", exercise=EXERCISES)) == TRAINEES
     summaries = timed(coach, "squad/overview")["summaries"]
     assert sum(summary["answered"] for summary in summaries) == TRAINEES * EXERCISES
+
+    parrot = invite(coach, log_path, "parrot")
+    repeat_whole_answers(parrot)
+    assert len(timed(parrot, "progress/mine")["habits"]) == EXERCISES // 2
 
 
 with tempfile.TemporaryDirectory() as folder, open(f"{folder}/log", "w") as server_log:
