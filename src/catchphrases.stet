@@ -128,6 +128,7 @@ fn shared_ends(
   var ends = List.filled(answers.size, Size(0)), found = List<List<Size>>()
   for start in 0..answer.size - 2 {
     for place in places[answer[start..start + 3]] {
+      if ends[place.answer] == answer.size { continue }
       other = answers[place.answer]
 
       // This match began a word earlier, so its end is known. Following it again would take cubic
