@@ -141,9 +141,7 @@ fn is_joiner(character: Char) -> Bool { character is '\u{200c}' | '\u{200d}' | '
 
 // Each phrase is here once, however often it's said.
 pub fn phrases_in(text: Str) -> Set<Phrase> {
-  claim every phrase: Phrase {
-    result.has(phrase) == sayings(text).any(saying => saying.phrase == phrase)
-  }
+  claim every phrase: Phrase { result.has(phrase) == among(plain_words(text)).has(phrase) }
 
   Set.of(among(plain_words(text)))
 }
@@ -178,5 +176,8 @@ pub proof fn punctuation_is_ignored(marked: Str, bare: Str, head: Str, mark: Cha
 
 // A proof knows nothing about a call that runs out of memory.
 spec fn fits_in_memory(text: Str) -> Bool {
-  words(text) returns _ and sayings(text) returns _ and phrases_in(text) returns _
+  words(text) returns _
+    and plain_words(text) returns _
+    and among(plain_words(text)) returns _
+    and phrases_in(text) returns _
 }

@@ -7,10 +7,31 @@ pub type Run = Text
 
 pub fn of(words: [Plain]) -> Run { words.join(" ") }
 
-pub fn words_in(run: Run) -> List<Plain> { run.split(' ').list().map(word => "{word}") }
+pub fn words_in(run: Run) -> List<Plain> {
+  claim result == run.parts(' ')
+
+  run.split(' ').list().map(word => "{word}")
+}
+
+// So a saved run stands for just the words that it was made of.
+pub proof fn reads_back(words: [Plain]) {
+  require words.size > 0
+  claim words.join(" ").parts(' ') == words
+
+  if words.size > 1 {
+    reads_back(words[..words.size - 1])
+    parts_join(words[..words.size - 1].join(" "), ' ', words[words.size - 1])
+  }
+}
 
 // Every three words in a row from the run.
-pub fn phrases_in(run: Run) -> List<Phrase> { phrases.among(words_in(run)) }
+pub fn phrases_in(run: Run) -> List<Phrase> {
+  spec words = run.parts(' ')
+  claim result.size == max(0, words.size - 2)
+  claim every i, phrase in result { phrase == words[i] + " " + words[i + 1] + " " + words[i + 2] }
+
+  phrases.among(words_in(run))
+}
 
 pub fn is_at(words: [Plain], part: [Plain], at: Int) -> Bool {
   0 <= at <= words.size - part.size and words[at..at + part.size] == part

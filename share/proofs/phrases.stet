@@ -54,5 +54,6 @@ proof fn same_spellings_same_phrases(one: Str, other: Str) {
     utf8_back(ones[i].letters, others[i].letters)
   }
 
-  prove sayings(one).map(saying => saying.phrase) == sayings(other).map(saying => saying.phrase)
+  prove plain_words(one) == plain_words(other)
+  prove among(plain_words(one)) == among(plain_words(other))
 }
