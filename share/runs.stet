@@ -42,6 +42,19 @@ pub spec fn is_in(words: [Plain], part: [Plain]) -> Bool {
   any at in 0..=words.size { is_at(words, part, at) }
 }
 
+pub proof fn is_in_what_has_it(words: [Plain], middle: [Plain], part: [Plain]) {
+  require is_in(words, middle), is_in(middle, part)
+  claim is_in(words, part)
+
+  prove every outer in 0..=words.size {
+    every inner in 0..=middle.size {
+      if is_at(words, middle, outer) and is_at(middle, part, inner) { is_in(words, part) }
+    }
+  } by {
+    prove is_at(words, part, outer + inner)
+  }
+}
+
 // The first place where `part` is in `words`.
 pub fn find(words: [Plain], part: [Plain]) -> Size? {
   claim (result is none) == not is_in(words, part)

@@ -1,9 +1,11 @@
 // Ranks a trainee's habits, picks the ones to bar, and finds their repeats. Each function takes the
 // words or the phrases in each of one trainee's answers, oldest first.
+part proofs/habits
+
 import ../share/limits { max_barred }
 import ../share/phrases { Phrase, Plain }
 import ../share/runs { Run, is_in }
-import ./catchphrases { is_catchphrase, is_repeated }
+import ./catchphrases { Catchphrase, is_habit, is_sound }
 import ./exemption { phrase_at }
 
 // `said_in` has the position of each answer that has the whole run.
@@ -11,11 +13,7 @@ pub data Habit { run: Run, words: List<Plain>, said_in: List<Size>, is_exempt: B
 
 pub fn Habit.count(self) -> Int { @said_in.size }
 
-pub spec fn is_habit(run: [Plain], answers: [List<Plain>], exempt: Set<Phrase>) -> Bool {
-  any phrase: List<Plain> {
-    is_repeated(phrase, answers) and is_catchphrase(run, phrase, answers, exempt)
-  }
-}
+fn Habit.latest(self) -> Int { @said_in[@said_in.size - 1] }
 
 pub spec fn has_no_exempt_phrase(run: [Plain], exempt: Set<Phrase>) -> Bool {
   every at in 0..run.size - 2 { not exempt.has(phrase_at(run, at)) }
@@ -37,6 +35,13 @@ pub spec fn is_worse(answers: [List<Plain>], one: [Plain], other: [Plain]) -> Bo
   if one.size != other.size { one.size > other.size } else { one.join(" ") < other.join(" ") }
 }
 
+// Whether it's one of the trainee's habits, and all that it says of itself is so.
+pub spec fn is_true(habit: Habit, answers: [List<Plain>], exempt: Set<Phrase>) -> Bool {
+  is_sound(habit.words, habit.said_in, answers, exempt)
+    and habit.run == habit.words.join(" ")
+    and habit.is_exempt != has_no_exempt_phrase(habit.words, exempt)
+}
+
 // The catchphrases that the trainee keeps using, exempt or not, worst first. A tie goes to the more
 // recent, since that's the one that's on the tip of their tongue.
 pub fn ranked(answers: [List<Plain>], exempt: Set<Phrase>) -> List<Habit> {
@@ -45,7 +50,7 @@ pub fn ranked(answers: [List<Plain>], exempt: Set<Phrase>) -> List<Habit> {
     habit.count() == catchphrases.answers_with(answers, habit.words) >= 2
   }
 
-  claim every habit in result { is_habit(habit.words, answers, exempt) }
+  claim every habit in result { is_true(habit, answers, exempt) }
   claim every run: List<Plain> {
     if is_habit(run, answers, exempt) { result.any(habit => habit.words == run) }
   }
@@ -54,17 +59,36 @@ pub fn ranked(answers: [List<Plain>], exempt: Set<Phrase>) -> List<Habit> {
     every i in 0..j { is_worse(answers, result[i].words, result[j].words) }
   }
 
+  found = catchphrases.all(answers, exempt)
   var by_run = Map<Run, Habit>()
-  for catchphrases.Catchphrase { words, said_in } in catchphrases.all(answers, exempt) {
+  for i, Catchphrase { words, said_in } in found {
+    invariant every run, habit in by_run { habit.run == run and is_true(habit, answers, exempt) }
+    invariant every it in found[..i] {
+      any _, habit in by_run { habit.words == it.words }
+    }
+
     run = runs.of(words)
-    by_run[run] = Habit { run, words, said_in, is_exempt: exempt.has(runs.of(words[..3])) }
+    habit = Habit { run, words, said_in, is_exempt: exempt.has(runs.of(words[..3])) }
+    proof first_phrase_decides(words, said_in, answers, exempt)
+    prove is_true(habit, answers, exempt)
+    prove if by_run.get(run) is some(same) { same.words == words } by {
+      if by_run.get(run) is some(same) {
+        runs.reads_back(same.words)
+        runs.reads_back(words)
+      }
+    }
+
+    by_run[run] = habit
   }
 
-  var found = by_run.values()
-  found.sort_by(
-    habit => (-habit.count(), -habit.said_in[habit.count() - 1], -habit.words.size, habit.run[..])
-  )
-  found
+  var worst_first = by_run.values()
+  prove every habit in worst_first { is_true(habit, answers, exempt) }
+  prove every habit in worst_first { has_true_figures(habit, answers) } by {
+    figures_agree(habit, answers, exempt)
+  }
+
+  worst_first.sort_by(habit => (-habit.count(), -habit.latest(), -habit.words.size, habit.run[..]))
+  worst_first
 }
 
 // The habits to bar from the next answer.
@@ -72,6 +96,10 @@ pub fn worst(answers: [List<Plain>], exempt: Set<Phrase>) -> List<Habit> {
   claim result.size <= 5 and result.all_distinct(habit => habit.run)
   claim every habit in result {
     habit.count() == catchphrases.answers_with(answers, habit.words)
+  }
+
+  claim every habit in result {
+    is_habit(habit.words, answers, exempt) and habit.run == habit.words.join(" ")
   }
 
   // Nobody is barred from an exempt phrase, or from something that they've only said once.

@@ -104,8 +104,13 @@ pub fn fresh_list(db: State, reader: Reader) -> List<Bar> {
   claim fair_list.is_fair(result, db, reader)
 
   said = spoken(db, reader)
-  habits.worst(said, exemption.phrases_for(said, db.term_words()))
-    .map(habit => Bar { run: habit.run, count: habit.count() })
+  exempt_now = exemption.phrases_for(said, db.term_words())
+  worst = habits.worst(said, exempt_now)
+  barred = worst.map(habit => Bar { run: habit.run, count: habit.count() })
+  spec listed = worst.map(habit => habit.words)
+  prove fair_list.is_worst(listed, said, exempt_now)
+  prove fair_list.is_saved_as(barred, listed, db, reader)
+  barred
 }
 
 // The list that the trainee's next answer will be checked against, even if it's already open.

@@ -32,18 +32,38 @@ pub fn first_in(answers: [Text], wanted: [Run]) -> Map<Run, Text> {
       and if is_unsaid(answers, run) { shown == run } else { is_first_wording(shown, answers, run) }
   }
 
-  var found = Map.of(wanted, run => (run, run))
-  var missing = found.map((run, _) => (copy run, words_in(run)))
-  for text in answers {
+  var found = Map.of(wanted, run => (run, run)), missing = Set.of(wanted)
+  their_words = wanted.map(run => words_in(run))
+  for position, text in answers {
+    invariant every run in wanted {
+      found.get(run) is some(shown)
+        and if missing.has(run) {
+          shown == run and is_unsaid(answers[..position], run)
+        } else {
+          is_first_wording(shown, answers, run)
+        }
+    }
+
     if missing.is_empty() { break }
     said = phrases.words(text)
     plain = said.map(word => word.plain)
-    for (run, words) in take replace(edit missing, []) {
-      if runs.find(plain, words) is some(at) {
-        found[run] = phrases.wording(text, said[at].start, said[at + words.size - 1].end)
-      } else {
-        missing.push((run, words))
+    for tried, run in wanted {
+      invariant every i, it in wanted {
+        found.get(it) is some(shown)
+          and if missing.has(it) {
+            shown == it
+              and is_unsaid(answers[..position], it)
+              and (i >= tried or not runs.is_in(plain, their_words[i]))
+          } else {
+            is_first_wording(shown, answers, it)
+          }
       }
+
+      if not missing.has(run) { continue }
+      words = their_words[tried]
+      at = runs.find(plain, words) else continue
+      missing.swap_remove(run)
+      found[run] = phrases.wording(text, said[at].start, said[at + words.size - 1].end)
     }
   }
 
