@@ -141,7 +141,8 @@ fn is_joiner(character: Char) -> Bool { character is '\u{200c}' | '\u{200d}' | '
 
 // Each phrase is here once, however often it's said.
 pub fn phrases_in(text: Str) -> Set<Phrase> {
-  claim every phrase: Phrase { result.has(phrase) == among(plain_words(text)).has(phrase) }
+  spec plain = words(text).map(word => word.plain)
+  claim every phrase: Phrase { result.has(phrase) == among(plain).has(phrase) }
 
   Set.of(among(plain_words(text)))
 }

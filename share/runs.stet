@@ -33,7 +33,7 @@ pub fn phrases_in(run: Run) -> List<Phrase> {
   phrases.among(words_in(run))
 }
 
-pub fn is_at(words: [Plain], part: [Plain], at: Int) -> Bool {
+pub spec fn is_at(words: [Plain], part: [Plain], at: Int) -> Bool {
   0 <= at <= words.size - part.size and words[at..at + part.size] == part
 }
 
@@ -62,8 +62,10 @@ pub fn find(words: [Plain], part: [Plain]) -> Size? {
     is_at(words, part, first) and every at in 0..first { not is_at(words, part, at) }
   }
 
-  for at in 0..=words.size {
-    if is_at(words, part, at) { return at }
+  for at in 0..words.size + 1 {
+    invariant every before in 0..at { not is_at(words, part, before) }
+
+    if words[at..].starts_with(part) { return at }
   }
 
   none

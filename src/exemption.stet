@@ -1,7 +1,9 @@
 // Which phrases the cricket terms make exempt for one trainee. Each function takes the words in
 // each of their answers, and in each term.
+part proofs/exemption
+
 import ../share/phrases { Phrase, Plain }
-import ../share/runs { is_at }
+import ../share/runs { is_at, is_in }
 
 // The rule in NOTES.md, which the claims are judged by.
 pub spec fn is_exempt(phrase: Phrase, answers: [List<Plain>], terms: [List<Plain>]) -> Bool {
@@ -34,6 +36,11 @@ pub spec fn phrase_at(words: [Plain], at: Int) -> [u8] {
   "{words[at]} {words[at + 1]} {words[at + 2]}"
 }
 
+// A proof's text can be any length, so it has to be told that each of these fits in a Phrase.
+pub spec fn are_phrases(words: [Plain]) -> Bool {
+  every at in 0..words.size - 2 { phrase_at(words, at).size <= Size.max_items() }
+}
+
 pub spec fn has_phrase(words: [Plain], phrase: Phrase) -> Bool {
   any at in 0..words.size - 2 { phrase_at(words, at) == phrase }
 }
@@ -47,8 +54,29 @@ spec fn is_in_a_term(answer: [Plain], word: Int, terms: [List<Plain>]) -> Bool {
   }
 }
 
+// What the terms are for. Nothing that's said, and has no exempt phrase, has a whole term in it or
+// three words in a row from one.
+pub proof fn terms_are_left_alone(run: [Plain], answers: [List<Plain>], terms: [List<Plain>]) {
+  require run.size >= 3 and any answer in answers { is_in(answer, run) }
+  require every at in 0..run.size - 2 { not is_exempt(phrase_at(run, at), answers, terms) }
+  claim every term in terms { is_clear_of(run, term) } by {
+    if term.size >= 2 {
+      prove every at in 0..=run.size { not is_at(run, term, at) } by {
+        if is_at(run, term, at) { a_term_exempts_a_phrase(run, term, at, answers, terms) }
+      }
+    }
+  }
+}
+
+pub spec fn is_clear_of(run: [Plain], term: [Plain]) -> Bool {
+  (term.size < 2 or not is_in(run, term)) and every at in 0..run.size - 2 {
+    every from in 0..term.size - 2 { run[at..at + 3] != term[from..from + 3] }
+  }
+}
+
 pub fn phrases_for(answers: [List<Plain>], terms: [List<Plain>]) -> Set<Phrase> {
   claim every phrase: Phrase { result.has(phrase) == is_exempt(phrase, answers, terms) }
+  claim every answer in answers { are_phrases(answer) }
 
   by_first_word = terms.group_by(term => term.first())
   var with_a_term = Set<Phrase>(), without = Set<Phrase>()
@@ -58,8 +86,15 @@ pub fn phrases_for(answers: [List<Plain>], terms: [List<Plain>]) -> Set<Phrase> 
         and without.has(phrase) == is_said(phrase, answers[..position], terms, false)
     }
 
+    invariant every done in answers[..position] { are_phrases(done) }
+
     in_a_term = words_in_terms(answer, by_first_word, proof_only(terms))
-    for at, phrase in take phrases.among(answer) {
+    said = phrases.among(answer)
+    prove every at, phrase in said { phrase == phrase_at(answer, at) }
+    prove every phrase in said { phrase.size <= Size.max_items() }
+    prove every at in 0..answer.size - 2 { phrase_at(answer, at).size == said[at].size }
+    prove are_phrases(answer)
+    for at, phrase in take said {
       invariant every it: Phrase {
         with_a_term.has(it)
           == (is_said(it, answers[..position], terms, true) or any done in 0..at {
@@ -139,7 +174,7 @@ fn words_in_terms(
           if is_at(answer, it, at) { at + it.size <= terms_end }
         }
 
-        if is_at(answer, term, at) { terms_end = max(terms_end, at + term.size) }
+        if answer[at..].starts_with(term) { terms_end = max(terms_end, at + term.size) }
       }
     }
 

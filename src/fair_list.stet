@@ -1,5 +1,6 @@
 // What a trainee's barred list has to be, in terms of the saved answers and the saved terms. This
-// is written from the rules in NOTES.md, and calls none of the code that makes a list.
+// is written from the rules in NOTES.md, and calls none of the code that makes a list. It takes the
+// exempt phrases from exemption.stet, which proves them against a rule of its own.
 import server/private_rows { Private, Reader }
 import ../share/phrases { Phrase, Plain, plain_words }
 import ../share/runs { is_in }
@@ -17,7 +18,9 @@ pub spec fn is_fair(barred: [Bar], db: State, own: Reader) -> Bool {
   answers = records.in_turn(db, own).map(sent => plain_words(sent.answer.text))
   exempt = exemption.phrases_for(answers, db.term_words())
   any listed: List<List<Plain>> {
-    is_worst(listed, answers, exempt) and is_saved_as(barred, listed, db, own)
+    is_worst(listed, answers, exempt)
+      and is_saved_as(barred, listed, db, own)
+      and spares_the_terms(listed, db.term_words())
   }
 }
 
@@ -35,6 +38,12 @@ pub spec fn is_worst(listed: [List<Plain>], answers: [List<Plain>], exempt: Set<
         listed.size == 5 and every worse in listed { is_worse(answers, worse, run) }
       }
     }
+}
+
+pub spec fn spares_the_terms(listed: [List<Plain>], terms: [List<Plain>]) -> Bool {
+  every run in listed {
+    every term in terms { exemption.is_clear_of(run, term) }
+  }
 }
 
 pub spec fn is_saved_as(barred: [Bar], listed: [List<Plain>], db: State, own: Reader) -> Bool {

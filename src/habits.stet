@@ -99,7 +99,9 @@ pub fn worst(answers: [List<Plain>], exempt: Set<Phrase>) -> List<Habit> {
   }
 
   claim every habit in result {
-    is_habit(habit.words, answers, exempt) and habit.run == habit.words.join(" ")
+    is_habit(habit.words, answers, exempt)
+      and habit.run == habit.words.join(" ")
+      and habit.words.size >= 3
   }
 
   // Nobody is barred from an exempt phrase, or from something that they've only said once.

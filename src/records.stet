@@ -103,13 +103,19 @@ pub fn comments(db: State, reader: Reader, exercise: Int) -> List<(Text, Comment
 pub fn fresh_list(db: State, reader: Reader) -> List<Bar> {
   claim fair_list.is_fair(result, db, reader)
 
-  said = spoken(db, reader)
-  exempt_now = exemption.phrases_for(said, db.term_words())
+  (said, terms) = (spoken(db, reader), db.term_words())
+  exempt_now = exemption.phrases_for(said, terms)
   worst = habits.worst(said, exempt_now)
   barred = worst.map(habit => Bar { run: habit.run, count: habit.count() })
   spec listed = worst.map(habit => habit.words)
   prove fair_list.is_worst(listed, said, exempt_now)
   prove fair_list.is_saved_as(barred, listed, db, reader)
+  prove every run in listed {
+    every term in terms { exemption.is_clear_of(run, term) }
+  } by {
+    is_clear_of_terms(run, said, terms, exempt_now)
+  }
+
   barred
 }
 

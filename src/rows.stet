@@ -50,6 +50,7 @@ pub fn barred_phrases(barred: [Bar]) -> List<Phrase> {
 // What's on the list that the text has three words in a row from.
 pub fn breaches(text: Str, barred: [Bar]) -> List<Run> {
   claim result.is_empty() == avoids(text, barred)
+  claim every bar in barred { result.has(bar.run) != avoids(text, [bar]) }
 
   said = phrases.phrases_in(text)
   barred.map(bar => bar.run).filter(run => runs.phrases_in(run).any(phrase => said.has(phrase)))

@@ -61,6 +61,14 @@ pub fn State.is_in_use(self, exercise: Int) -> Bool {
 
 // The words in each term.
 pub fn State.term_words(self) -> List<List<Plain>> {
+  claim every run: Run {
+    if @terms.row(run) is not none { result.any(words => words == run.parts(' ')) }
+  }
+
+  claim every words in result {
+    any run: Run { @terms.row(run) is not none and words == run.parts(' ') }
+  }
+
   @terms.all().keys().map(run => runs.words_in(run))
 }
 

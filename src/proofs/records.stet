@@ -41,3 +41,37 @@ proof fn counts_agree(db: State, reader: Reader, history: [Sent], found: [List<P
       == own.count(((_, stored)) => fair_list.contains(stored, reader, run))
   }
 }
+
+proof fn is_clear_of_terms(
+  run: [Plain],
+  said: [List<Plain>],
+  terms: [List<Plain>],
+  exempt_now: Set<Phrase>,
+) {
+  require every phrase: Phrase {
+    exempt_now.has(phrase) == exemption.is_exempt(phrase, said, terms)
+  }
+
+  require every answer in said { exemption.are_phrases(answer) }
+  require run.size >= 3, said.count(answer => is_in(answer, run)) >= 2
+  require habits.has_no_exempt_phrase(run, exempt_now)
+  claim every term in terms { exemption.is_clear_of(run, term) }
+
+  prove any answer in said { is_in(answer, run) }
+  prove every answer in said {
+    every start in 0..=answer.size {
+      if runs.is_at(answer, run, start) { exemption.are_phrases(run) }
+    }
+  } by {
+    prove every at in 0..run.size - 2 {
+      exemption.phrase_at(run, at) == exemption.phrase_at(answer, start + at)
+    }
+  }
+
+  prove exemption.are_phrases(run)
+  prove every at in 0..run.size - 2 {
+    not exemption.is_exempt(exemption.phrase_at(run, at), said, terms)
+  }
+
+  exemption.terms_are_left_alone(run, said, terms)
+}
