@@ -84,16 +84,18 @@ pub view ExemptDialog(wording: Text, asked: Waiting?, waiting: [Waiting], on.clo
         <p class="agreed">"It's listed with this meaning." <GivenMeaning request={request}/></p>
       }
       if not @others.is_empty() {
-        <p>"It also settles these requests, without listing their meanings."</p>
-        <ul class="list others">
-          for request in @others {
-            <li>
-              <div>
-                <bdi class="phrase">{request.wording}</bdi> <GivenMeaning request={request}/>
-              </div>
-            </li>
-          }
-        </ul>
+        <div class="settling">
+          <p>"It also settles these requests, without listing their meanings."</p>
+          <ul class="list others">
+            for request in @others {
+              <li>
+                <div>
+                  <bdi class="phrase">{request.wording}</bdi> <GivenMeaning request={request}/>
+                </div>
+              </li>
+            }
+          </ul>
+        </div>
       }
       <footer>
         <button type="button" on.click={on.close()}>"Cancel"</button>
