@@ -1,6 +1,6 @@
 # Find Another Phrase
 
-A practice course for cricket commentators. A coach posts moments from a match, and trainees type what they'd say on air, in their own language. The three-word phrases that each trainee keeps using are barred from their next answer, and marked as they type. The coach comments, exempts cricket terms, and follows each trainee's habits over the course. NOTES.md has the rules.
+A practice course for cricket commentators. A coach posts moments from a match, and trainees type what they'd say on air, in their own language. The three-word phrases that each trainee keeps using are joined into whole expressions, their habits. Any three words in a row from the five worst are barred from their next answer, and marked as they type. The coach comments, exempts cricket terms, and follows each trainee's habits over the course. NOTES.md has the rules.
 
 ## Starting it
 
@@ -19,14 +19,16 @@ Anyone can join as a trainee, with a code that's mailed to them, and `stet run` 
 
 `stet prove --thorough` shows these, taking the server library's word for its store and its sign-in. They're about calls that return, and say nothing of one that panics or runs out of memory.
 
-- **Finding phrases.** A text's words are what's left between its spaces once the punctuation is dropped, and its phrases are each three of those in a row. Adding or removing a punctuation mark anywhere changes no phrase. Which other characters are dropped, and how a word loses its capitals, is only tested.
-- **Every answer opens with the right list,** judged by its own trainee's saved answers and the saved terms. The list has up to five different phrases, each with its true count, worst first. None is exempt or in fewer than two answers, a tie goes to the more recent, and a habit is left off only if five that are at least as bad are on it.
-- **No answer is saved with a phrase from the list that it was opened with.** An open answer's list is never edited, and only its trainee can open it, send it or put it back. A coach can't open or send one.
-- **A fair answer is accepted.** A trainee can open any exercise that they haven't answered, unless they have another open. Their answer is then saved as they typed it, unless it has a barred phrase or their screen showed different phrases or counts. How a phrase was worded there has no say in it. A blank or overlong one is refused before it gets that far.
-- **A phrase's wording comes from its first place in the earliest answer that has it,** given a trainee's answers in order. Cutting the wording out of that place, and passing it to the screen, is only tested. The claims about lists and repeats don't depend on any wording.
+- **Finding phrases.** A text's words are what's left between its spaces once the punctuation is dropped, and its phrases are each three of those in a row. Adding or removing a punctuation mark anywhere changes no phrase. Which other characters are dropped, and how a word loses its capitals, is only tested. A saved run is split at its spaces, so it's checked on every call that no word gains one as it loses its capitals.
+- **Which phrases are exempt.** For a trainee, they're just those that are three words in a row from a term, or that they've said, and always with a word of a term that was said in full.
+- **Habits.** A trainee's habits are just the catchphrases of their repeated phrases, each once, and worst first. A catchphrase is the longest run around its phrase that's in all of that phrase's answers and doesn't mix exempt phrases with others, or the first said of several. It's in just the same answers as its phrase, so the two have one count.
+- **Every answer opens with the right list,** judged by its own trainee's saved answers and the saved terms. The list has up to five different habits, worst first, and each is word for word in as many answers as it says, which is at least two. None has an exempt phrase, a whole term, or three words in a row from a term. Any other habit that isn't exempt is left off only if five worse ones are on it.
+- **No answer is saved with three words in a row from something on the list that it was opened with.** An open answer's list is never edited, and only its trainee can open it, send it or put it back. A coach can't open or send one.
+- **A fair answer is accepted.** A trainee can open any exercise that they haven't answered, unless they have another open. Their answer is then saved as they typed it, unless it has three words in a row from something on its list, or their screen showed different habits or counts. How a habit was worded there has no say in it. A blank or overlong one is refused before it gets that far.
+- **A habit's wording comes from the whole run's first place in the earliest answer that has it,** given a trainee's answers in order. Cutting the wording out of that place, and passing it to the screen, is only tested. The claims about lists and repeats don't depend on any wording.
 - A sent answer is never changed or removed, and its turn is one more than the number that its trainee had sent before.
-- **The figures.** An answer's repeats are just those of its phrases that were in an earlier turn and aren't exempt. Given each answer's figures, "lately" and "before" cover the right answers and are rounded to the nearest percent. An answer or a group has no percentage exactly when it has no phrases. Passing the figures from one to the other, and on to the screen, is only tested.
-- **A trainee learns nothing of a classmate's answers, wordings, lists, comments or requests,** even through a count, an order or a refusal. However those differ, the trainee gets the same reply, and nothing that a classmate opens, sends or asks changes what they can see. src/privacy.stet proves that for each export that a trainee may use on the course's data, and a new export has to be added there by hand. It doesn't cover how long a reply takes, or what a coach chooses to pass on, such as an exempted phrase.
+- **The figures.** An answer's repeats are just those of its phrases that were in an earlier turn and aren't exempt for its trainee, however those are joined into habits. Given each answer's figures, "lately" and "before" cover the right answers and are rounded to the nearest percent. An answer or a group has no percentage exactly when it has no phrases. Passing the figures from one to the other, and on to the screen, is only tested.
+- **A trainee learns nothing of a classmate's answers, wordings, lists, comments or requests,** even through a count, an order or a refusal. However those differ, the trainee gets the same reply, and nothing that a classmate opens, sends or asks changes what they can see. src/privacy.stet proves that for each export that a trainee may use on the course's data, and a new export has to be added there by hand. It doesn't cover how long a reply takes, or what a coach chooses to pass on, such as an exempted term.
 - Whichever export asks, a trainee's saved work can be unlocked only by them, by a coach, or by the rules that check each change. Each such row is filed under its owner.
 - Only a coach can change the exercises or the exempt terms. An exercise that's opened or answered is never deleted, and its number is never given out again. A comment is written and removed only by the coach that it names.
 - A trainee can add only their own requests, and set only their own name. Nobody can set another's language.
@@ -38,17 +40,18 @@ The rules about what's saved are in src/state.stet. They're proved for every mut
 - That capitals make no difference, and that letters are kept while punctuation, symbols and invisible characters are dropped. Each is tried on every Unicode character, one at a time. Accents that were typed in different ways are tried on chosen words.
 - Where in a text each phrase is, which the page marks.
 - That a wording is what was typed, and matches its phrase. That's tried with every character apart from private and unassigned ones, and on every screen with drawn phrases.
-- How a term is listed, and that even the longest habit can be exempted.
-- That each screen is sent the proved lists and figures. src/routes.tests compares those with a plain model, over generated courses.
+- Which terms are refused, how one is shortened and listed, and that even the longest habit can be exempted.
+- What a report's row says of each answer and of the next, which habits a warning or a refusal quotes, and when a fresh list is offered.
+- That each screen is sent the proved lists and figures. src/routes.tests compares those with the plain model in src/model.tests, over generated courses.
 - That a visitor is kept out, that a trainee is refused the coaches' exports, and that joining, signing in and resetting a password give nothing away. src/access.tests finds each export by itself, so it also covers a new one.
-- When a trainee may ask for an exemption, and what happens to their request.
+- When a trainee may ask for an exemption, which requests a term settles, and whose meaning it takes.
 - The whole page, with its charts and its unsent drafts, and what happens with two devices, a bad network or a crash.
 
-Run them with `stet test --thorough --scripts`. Three tests, of right-to-left text and of long phrases, need Chromium. test/full_course.py needs Python 3. It puts 30 trainees through 40 exercises with the longest answers, and compares each list with a separate model. Counts and wordings are worked out afresh for each screen, and at that size the coach's table took 0.2 seconds.
+Run them with `stet test --thorough --scripts`. Four tests, of right-to-left text and of long habits, need Chromium. test/full_course.py needs Python 3. It puts 30 trainees through 40 exercises with the longest answers, and compares each list with a separate model. Habits and wordings are worked out afresh for each screen, and at that size the coach's table took 0.4 seconds. It took 1.2 when every trainee had sent each of their answers twice.
 
 ## Finding your way
 
-- share/phrases.stet finds phrases, for both the server and the page. src/habits.stet counts them and picks the worst, and src/wordings.stet finds how their trainee typed them.
+- share/phrases.stet finds phrases, and share/runs.stet handles longer runs of words, for both the server and the page. src/exemption.stet says which phrases are exempt for a trainee, src/catchphrases.stet joins the repeated ones into habits, src/habits.stet picks the worst, and src/wordings.stet finds how their trainee typed them.
 - src/rows.stet and src/state.stet have the saved data and its rules, and src/access.stet says who may see what. Each feature has its own file in src/, with its tests beside it.
 - src/fair_list.stet says what a barred list has to be, for the proofs. src/proofs/ and share/proofs/ have their lemmas.
 - site/src/ is the page, which starts in app.stet.
