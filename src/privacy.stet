@@ -209,8 +209,13 @@ pub fn open(edit one: State, edit other: State, user: User, exercise: Int) -> Pr
   claim result
 
   proof own_rows_agree(one, other, user)
+  reader = access.own_reader(user) catch _ { return proof_only(false) }
+  openings = (records.opening(one, reader), records.opening(other, reader))
+  prove identical(openings.0, openings.1)
   first = outcome(() => answering.open(user, edit one, exercise))
   second = outcome(() => answering.open(user, edit other, exercise))
+  prove identical(first, second)
+  prove identical(one.openings.row(user.id), other.openings.row(user.id))
   proof_only(identical(first, second) and look_alike(one, other, user))
 }
 
@@ -241,8 +246,13 @@ pub fn send(
   reader = access.own_reader(user) catch _ { return proof_only(false) }
   earlier = (records.texts(one, reader), records.texts(other, reader))
   prove identical(earlier.0, earlier.1)
+  openings = (records.opening(one, reader), records.opening(other, reader))
+  prove identical(openings.0, openings.1)
   first = outcome(() => answering.send(user, edit one, edit tx, seen, text))
   second = outcome(() => answering.send(user, edit other, edit other_tx, seen, text))
+  prove identical(first, second)
+  prove agree_under(one.answers, other.answers, user.id)
+  prove identical(one.openings.row(user.id), other.openings.row(user.id))
   proof_only(identical(first, second) and look_alike(one, other, user))
 }
 

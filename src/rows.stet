@@ -57,6 +57,8 @@ pub fn breaches(text: Str, barred: [Bar]) -> List<Run> {
 }
 
 pub spec fn avoids(text: Str, barred: [Bar]) -> Bool {
+  opaque
+
   every bar in barred {
     every phrase in runs.phrases_in(bar.run) { not phrases.phrases_in(text).has(phrase) }
   }
