@@ -2,7 +2,7 @@
 
 ## Open questions
 
-- **Should a term take its meaning from a request about other words?** A new term settles every request that contains it or is part of it, but that request's meaning may be of something else. For now, Exempt in a report takes the meaning only from a request for just the row's words, or just the confirmed ones. The coach is shown the other requests that it will settle, and can cancel and grant one of those instead.
+- **Should trainees see their classmates' lines on Terms?** The ticket that shows each term in use asks for a count of every sent answer, and an example from the last one, for trainees too. That would show a trainee a classmate's words, name and counts, which rules 8 and 13 forbid. So for now a trainee's count and example come from their own answers alone, and the screen says so. A coach's come from everyone's. To share examples, those rules have to change, or a coach could choose which line to pass on.
 
 ## Rules that always hold
 
@@ -30,6 +30,9 @@ The rules:
 13. A habit on my list is in words that I really typed, and they match the words that are barred. I never see a classmate's wording, except in a term that a coach has exempted.
 14. How a phrase is shown never changes what's counted, barred, exempt or refused.
 15. No percentage is shown for answers that have no phrases.
+16. A term's example is words that were really typed, in a row, in one sent answer, and it has the whole term in it.
+17. A term has an example exactly when it doesn't say "Not said yet".
+18. Showing a term in use changes no phrase's count, no list and nothing that's exempt.
 
 ## Other rules that a user would notice
 
@@ -51,7 +54,9 @@ The rules:
 - A term is listed as its coach typed it, trimmed as a trainee's wording is. Exempt, in a report or on a request, starts from the words that were shown there, which the coach can shorten. Only what they confirm is listed. One that was saved without a wording is listed in the form that's compared.
 - An exempt phrase of either kind is still counted, but isn't shown as a repeat, even in earlier answers.
 - A trainee can ask for a whole habit to be exempted, unless it's exempt for them already, and only once for the same words. If a coach agrees, the meaning that they gave is shown to everyone, without their name. Exempt in any trainee's report agrees to the oldest waiting request for the row's words, which is shown beside it, or else to the oldest for the words that are confirmed.
-- A new term settles every request that contains it or is part of it, in whole words, even one that was declined.
+- A new term settles every request that contains it or is part of it, in whole words, even one that was declined. It takes no meaning from a request about other words. The coach is shown the other requests that it will settle, and can cancel and grant one of those instead.
+- Under each term, Terms says how many sent answers have all of its words in a row: "In 3 answers", or "Not said yet". Twice in one answer counts once, terms that overlap are counted separately, and answers from before it was exempted count too. For a coach that's everyone's answers, even if they've since been disabled or made a coach. For a trainee it's only their own.
+- A term's example is from the last of those answers to be sent. It's the term's first place there, which is marked, with up to five words on each side and "…" at each end where words were left out. It's trimmed and spaced as a habit's wording is, and reads in the direction of its first letter. After it come the trainee's name and a link to the exercise.
 - A repeat is a phrase that was in any of the trainee's earlier answers. "Lately" is the share of repeats in their last three answers, compared with the three before. Their first answer is left out of both.
 - An answer with fewer than three words says "No phrases to check". It keeps its place in the chart and in its group of three, but has no percentage, and no point on the coach's small graph.
 - A group with no phrases has no figure. If that's "lately", the report and the coach's table say "No phrases to check". If it's just the group before, they say "Nothing to compare with". Up, down or no change needs both figures.
