@@ -76,3 +76,16 @@ pub fn are_nested(one: Run, other: Run) -> Bool {
   (ones, others) = (words_in(one), words_in(other))
   find(ones, others) is not none or find(others, ones) is not none
 }
+
+// Some words, ready to be searched for many runs. Each has a space on both sides, so a search for
+// bytes finds only whole words. That's several times as fast as `find`, however the words repeat.
+pub type Searchable { spaced: Text }
+
+pub fn Searchable.new(words: [Plain]) -> Searchable {
+  var spaced = " "
+  for word in words { spaced.add("{word} ") }
+
+  Searchable { spaced }
+}
+
+pub fn Searchable.has(self, run: Run) -> Bool { @spaced.contains(" {run} ") }

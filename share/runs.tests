@@ -23,3 +23,16 @@ test "one run is in another only in whole words, and all in a row" {
     expect not are_nested("deep square leg", other) and not are_nested(other, "deep square leg")
   }
 }
+
+// Each of these begins or ends another, or is two of them run together.
+type Piece = a | b | aa | ab
+
+test "a search finds a run just where comparing word by word does" (
+  said: List<Piece>,
+  first: Piece,
+  second: Piece,
+) {
+  words: List<Plain> = said.map(piece => "{piece.name}")
+  wanted: [Plain] = ["{first.name}", "{second.name}"]
+  expect Searchable(words).has(of(wanted)) == (find(words, wanted) is not none)
+}
