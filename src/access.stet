@@ -27,6 +27,13 @@ pub fn readers_of_answers_to(db: State, user: User, exercise: Int) -> List<Reade
   keys.map(((trainee_id, _)) => reader_for(user, trainee_id))
 }
 
+// The same, for their answers to any exercise.
+pub fn readers_of_answers(db: State, user: User) -> List<Reader> {
+  if not is_coach(user) { return [own_reader(user)] }
+  trainee_ids = Set.of(db.answers.all().keys().map(((trainee_id, _)) => trainee_id)).keys()
+  trainee_ids.map(trainee_id => reader_for(user, trainee_id))
+}
+
 // Every request that the user may see, with its key.
 pub fn visible_requests(db: State, user: User) -> List<((Text, Text), TermRequest)> {
   visible = if is_coach(user) { db.requests.all() } else { db.requests.all().under(user.id) }

@@ -36,7 +36,7 @@ test "a trainee can't tell what a classmate said, or what's barred for them" wit
       owner: asha,
       outsiders: [ben, anonymous()],
       () => asha.post_call(sending(sheet, "What a shot!")),
-      () => asha.post_call(sending(sheet, "Over the top!")),
+      () => asha.post_call(sending(sheet, "Over the top, and not leg before wicket!")),
     )
 
     _ = opened(asha, 3)

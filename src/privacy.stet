@@ -16,6 +16,7 @@ import ./requests
 import ./rows { Commentary, Meaning }
 import ./state { State }
 import ./terms
+import ./usage
 import ./walks { agree_under, entries_under }
 
 // The user is a trainee, and these differ only in other people's open answers, sent answers,
@@ -186,6 +187,14 @@ pub fn anyones_progress(one: State, other: State, user: User, trainee_id: Text) 
     () => progress.of_trainee(user, one, trainee_id),
     () => progress.of_trainee(user, other, trainee_id),
   )
+}
+
+pub fn terms_in_use(one: State, other: State, user: User) -> ProofOnly<Bool> fails nothing {
+  proved require look_alike(one, other, user)
+  claim result
+
+  proof own_rows_agree(one, other, user)
+  same(() => usage.of_terms(user, one), () => usage.of_terms(user, other))
 }
 
 pub fn shared_rows(one: State, other: State, user: User, number: Int) -> ProofOnly<Bool>

@@ -15,6 +15,7 @@ import ./reset
 import ./squad
 import ./state { database }
 import ./terms
+import ./usage
 
 // To keep one user from filling the server, add `calls_per_tenant` (`stet doc OVERLOAD`).
 pub fn config() -> http.Config {
@@ -37,6 +38,7 @@ pub fn add(edit router: backend.Router) {
   reset.add_routes(edit router)
   squad.add_routes(edit router)
   terms.add_routes(edit router)
+  usage.add_routes(edit router)
   backend.add_sign_out(edit router, database)
   router.background(() => account_mail.send_codes(database))
   router.background(() => account_mail.send_links(database))
