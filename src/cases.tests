@@ -189,7 +189,7 @@ test "a whole answer can be one habit, which wraps on a phone and can be exempte
   })
 }
 
-fn fits(tab: BrowserTab, place: Literal) -> Bool {
+pub fn fits(tab: BrowserTab, place: Literal) -> Bool {
   tab.bounding_box(css(place)).width < 390.0 and not tab.overflows_horizontally(css("html"))
 }
 

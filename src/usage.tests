@@ -1,7 +1,9 @@
 import tasks
-import server/scenarios { TestClient }
+import test_tabs { BrowserTab, css }
+import server/scenarios { TestClient, becomes_true, kill, start, wait }
 import ./account { joined }
-import ./answering { answer, opened, sending }
+import ./answering { answer, opened, script, sending }
+import ./cases { fits }
 import ./exercises { coach_with_exercises }
 import ./main { play }
 import ./people { invited }
@@ -84,4 +86,135 @@ test "a later answer without the term doesn't make its trainee's example the lat
   ben = Speaker { name: "ben", history: [sent(1, 200, "to fine leg")] }
   found = among(each([asha, ben], [ben, asha]), ["fine leg", "long on", "third man"])
   expect found.values().map(shown) == [(2, "to [fine leg]", "ben", 9), (1, "[long on]", "asha", 8)]
+}
+
+// ## On the screen
+
+// Each term, and what's under it.
+fn rows_on(tab: BrowserTab) -> List<Text> {
+  tab.texts(css(".terms .phrase, .terms small, .terms blockquote, .terms figcaption"))
+}
+
+fn marks_on(tab: BrowserTab) -> List<Text> { tab.texts(css(".terms mark")) }
+
+test "a term's count and example follow the answers as they're sent" with test_tabs {
+  set_time_limit(120s)
+  play(() => {
+    (coach, asha) = (coach_with_term("square leg"), joined("Asha"))
+    writing = asha.open_tab("/exercises/1")
+    writing.click("Open my answer")
+    writing.type(script, "To square leg")
+    tabs = [coach.open_tab("/terms"), asha.open_tab("/terms")]
+    for tab in tabs { expect rows_on(tab) == ["square leg", "Not said yet"] }
+
+    writing.type(
+      script,
+      "Short ball, and he pulls it hard and flat to Square Leg, where the fielder dives and cuts it off.",
+    )
+    writing.click("Go on air")
+    example = "…it hard and flat to Square Leg, where the fielder dives and…"
+    for tab in tabs {
+      expect becomes_true(5s, () => tab.is_visible("In 1 answer"))
+      expect rows_on(tab) == ["square leg", "In 1 answer", example, "Asha · Exercise 1"]
+      expect marks_on(tab) == ["Square Leg"]
+      wait(1s)
+      tab.click("Exercise 1")
+      expect tab.address() == "/exercises/1" and tab.is_visible("Ball 1")
+      tab.click("Terms")
+    }
+
+    answer(asha, 3, "Tucked behind square leg")
+    answer(asha, 2, "Square leg, square leg again!")
+    expected: [Text] = [
+      "square leg",
+      "In 3 answers",
+      "Square leg, square leg again",
+      "Asha · Exercise 2",
+    ]
+    for tab in tabs {
+      expect becomes_true(5s, () => rows_on(tab) == expected) and marks_on(tab) == ["Square leg"]
+    }
+
+    wait(1s)
+    tabs[0].click("Stop exempting square leg")
+    tabs[0].type("Two words or more", "square leg")
+    tabs[0].click("Exempt")
+    expect rows_on(tabs[0]) == expected
+    kill()
+    start([])
+    for person in [coach, asha] { expect rows_on(person.open_tab("/terms")) == expected }
+  })
+}
+
+test "terms that overlap are counted separately, in answers from before they were exempt"
+    with test_tabs {
+  play(() => {
+    (coach, ben) = (coach_with_exercises(1), joined("Ben"))
+    answer(ben, 1, "Out to deep backward square leg")
+    answer(joined("Mira"), 1, "Backward square, and a leg bye")
+    answer(joined("Ravi"), 1, "He's square. Leg stump is gone")
+    coach.send(Server.terms.exempt("deep backward square leg", ""))
+    coach.send(Server.terms.exempt("square leg", "Level with the batter"))
+    box = coach.open_tab("/terms")
+    expect rows_on(box) == [
+      "deep backward square leg",
+      "In 1 answer",
+      "Out to deep backward square leg",
+      "Ben · Exercise 1",
+      "square leg",
+      "Level with the batter",
+      "In 2 answers",
+      "He's square. Leg stump is gone",
+      "Ravi · Exercise 1",
+    ]
+    expect marks_on(box) == ["deep backward square leg", "square. Leg"]
+
+    tab = ben.open_tab("/terms")
+    expect tab.texts(css(".terms .said")) == ["In 1 answer", "In 1 answer"]
+    expect not tab.screen().contains("Ravi") and not tab.screen().contains("stump")
+    whose = "The counts and examples are from your own answers."
+    expect tab.is_visible(whose) and not box.is_visible(whose)
+  })
+}
+
+test "a dash isn't one of an example's words, and its ends are trimmed" with test_tabs {
+  play(() => {
+    (term, text, example) = each(
+      (
+        "leg before wicket",
+        "Oh! That — is surely out, leg before wicket, and up goes the finger. Gone!",
+        "Oh! That — is surely out, leg before wicket, and up goes the finger…",
+      ),
+      ("सीमा रेखा", "(और गेंद\nसीमा रेखा — के पार।)", "और गेंद सीमा रेखा — के पार"),
+    )
+    coach = coach_with_term(term)
+    answer(joined("Tom"), 1, text)
+    box = coach.open_tab("/terms")
+    expect box.texts(css(".terms blockquote")) == [example] and marks_on(box) == [term]
+  })
+}
+
+// The simulated browser has no layout, so this and the next run in Chromium.
+test "an example in Urdu reads from right to left" with test_tabs {
+  set_time_limit(120s)
+  play(() => {
+    coach = coach_with_term("چار رنز")
+    answer(joined("Sana"), 1, "چار رنز اور یہ گیند باؤنڈری کے پار")
+    box = coach.open_tab("/terms")
+    (mark, whole) = (box.bounding_box(css(".terms mark")), box.bounding_box(css("blockquote")))
+    expect (mark.x + mark.width - (whole.x + whole.width)).abs() < 1.0
+  })
+}
+
+test "the example of the longest term wraps on a phone" with test_tabs {
+  set_time_limit(120s)
+  play(() => {
+    term = each(List.filled_by(200, i => "w{i.zero_pad(3)}").join(" ") + "s", "a {"o".repeat(998)}")
+    coach = coach_with_term(term)
+    answer(joined("W".repeat(40)), 1, term)
+    box = coach.open_tab("/terms")
+    box.resize(390, 800)
+    expect term.size == 1_000 and marks_on(box) == [term]
+    expect fits(box, ".terms mark") and fits(box, ".terms figcaption")
+  })
 }

@@ -1,11 +1,13 @@
 // The exempt cricket terms. Everyone can read them, and a coach can change them.
 import ../../src/account
 import ../../src/terms { Term }
+import ../../src/usage { Usage }
 import ./layout { Field, Shell }
 import ./term_requests { WaitingRequests }
 
 view TermsScreen() at "/terms" in Shell {
   live exempt = await Server.terms.list()
+  live in_use = await Server.usage.of_terms()
   live is_coach = await Server.account.is_coach()
 
   <title>"Cricket terms"</title>
@@ -13,13 +15,16 @@ view TermsScreen() at "/terms" in Shell {
     <hgroup>
       <h1>"Cricket terms"</h1>
       <p>"Some things have only one name. These are exempt, however often anyone says them."</p>
+      if not @is_coach { <p>"The counts and examples are from your own answers."</p> }
     </hgroup>
   </header>
   <div class="with-aside">
     <div class="card">
       if @exempt.is_empty() { <p class="empty">"No terms are exempt yet."</p> }
       <ul class="list terms">
-        for term in @exempt { <TermRow term={term} may_withdraw={@is_coach}/> }
+        for term in @exempt {
+          <TermRow term={term} usage={@in_use.get(term.run)} may_withdraw={@is_coach}/>
+        }
       </ul>
     </div>
     if @is_coach {
@@ -36,11 +41,12 @@ view TermsScreen() at "/terms" in Shell {
   </div>
 }
 
-view TermRow(term: Term, may_withdraw: Bool) {
+view TermRow(term: Term, usage: Usage?, may_withdraw: Bool) {
   <li>
     <div>
       <bdi class="phrase">{term.wording}</bdi>
       if not term.meaning.is_blank() { <small><bdi>{term.meaning}</bdi></small> }
+      <InUse usage={usage}/>
     </div>
     if may_withdraw {
       <button
@@ -52,6 +58,25 @@ view TermRow(term: Term, may_withdraw: Bool) {
       </button>
     }
   </li>
+}
+
+view InUse(usage: Usage?) {
+  match usage {
+    none => <small class="said">"Not said yet"</small>
+    some(Usage { answers, example, trainee_name, exercise }) => {
+      <small class="said">"In {answers.with_noun("answer", "answers")}"</small>
+      <figure>
+        <blockquote dir="auto">
+          if example.is_start_cut { "…" }
+          {example.before} <mark>{example.term}</mark> {example.after}
+          if example.is_end_cut { "…" }
+        </blockquote>
+        <figcaption>
+          <bdi>{trainee_name}</bdi> " · " <a href="/exercises/{exercise}">"Exercise {exercise}"</a>
+        </figcaption>
+      </figure>
+    }
+  }
 }
 
 view ExemptForm() {
