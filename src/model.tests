@@ -85,6 +85,14 @@ pub fn list(answers: [Text], terms: [Text]) -> List<(Text, Int)> {
     .first_items(5)
 }
 
+// The words round the term's first place, which is in brackets. The answer has to have it.
+pub fn example(answer: Str, term: Str) -> Text {
+  (head, tail) = " {answer} ".cut_text(" {term} ")
+  (before, after) = (runs_in(head, 1), runs_in(tail else panic("it has the term"), 1))
+  shown = before[max(0, before.size - 5)..] + ["[{term}]"] + after.first_items(5)
+  "{if before.size > 5 { "…" } else { "" }}{shown.join(" ")}{if after.size > 5 { "…" } else { "" }}"
+}
+
 // Cuts each of these to a term of two to four words.
 pub fn terms_from(drawn: [[SampleWord; 4]]) -> List<Text> {
   List.filled_by(min(drawn.size, 3), i => written(drawn[i][..2 + (i + drawn.size) % 3]))

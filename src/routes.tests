@@ -8,6 +8,7 @@ import ./answering { sending }
 import ./exercises { coach_with_exercises }
 import ./main { play }
 import ./model
+import ./usage
 
 // Runs of these few words are full of repeats and ties.
 const vocabulary: [Str] = ["what", "a", "shot"]
@@ -20,11 +21,15 @@ const exercise_count = 14
 // lower case, and the list that it avoided. `wordings` has each run of words as they first typed
 // it.
 data Trainee {
+  name: Text,
   client: TestClient,
   open: (Int, List<(Text, Int)>)? = none,
   sent: List<(Int, Text, List<(Text, Int)>)> = [],
   wordings: Map<Text, Text> = Map(),
 }
+
+// A sent answer, in the order of the whole course.
+data Line { name: Text, exercise: Int, plain: Text }
 
 fn Trainee.answers(self) -> List<Text> { @sent.map(it => it.1) }
 
@@ -68,7 +73,7 @@ fn Trainee.put_back(edit self) {
   @client.send(Server.answering.put_back(exercise))
 }
 
-fn Trainee.try_to_send(edit self, words: [Text]) {
+fn Trainee.try_to_send(edit self, words: [Text], edit course: List<Line>) {
   (exercise, barred) = copy @open else return
   sheet = @client.send(Server.answering.my_sheet()) else panic("the model has one open")
   plain = words.join(" ").lower_ascii()
@@ -77,6 +82,7 @@ fn Trainee.try_to_send(edit self, words: [Text]) {
   expect (@client.post_call(sending(sheet, text)).status() == 200) == is_fair
   if not is_fair { return }
   @sent.push((exercise, plain, barred))
+  course.push(Line { name: @name, exercise, plain })
   @open = none
   for size in 3..=words.size {
     for i, run in model.runs_in(words.join(" "), size) {
@@ -124,13 +130,27 @@ fn Trainee.check_screens(self, coach: TestClient, terms: [Text]) {
   expect summary.worst_wording == fresh.first().map(worst => @wordings[worst.0])
 }
 
+// `lines` are the answers that this person may see.
+fn check_terms(person: TestClient, lines: [Line], terms: [Text]) {
+  in_use = person.send(Server.usage.of_terms())
+  expect in_use.keys().all(term => terms.has(term))
+  for term in terms {
+    with_it = lines.filter(line => model.has(line.plain, term))
+    expect in_use.has(term) == not with_it.is_empty()
+    last = with_it.last() else continue
+    (count, example, name, exercise) = usage.shown(in_use[term])
+    expect (count, name, exercise) == (with_it.size, last.name, last.exercise)
+    expect example.lower_ascii().replace(",", "") == model.example(last.plain, term)
+  }
+}
+
 test "the lists and the figures agree with a plain model" (seed: u32) with scenarios {
   set_time_limit(5m)
   play(() => {
     var chance = random.new(seed)
     coach = coach_with_exercises(exercise_count)
-    var trainees = [Trainee { client: joined("asha") }, Trainee { client: joined("ben") }]
-    var terms = List<Text>()
+    var trainees = ["asha", "ben"].map(name => Trainee { name, client: joined(name) })
+    var terms = List<Text>(), course = List<Line>()
     for _ in 0..steps {
       edit trainee = trainees[chance.below(2)]
       match chance.below(12) {
@@ -143,10 +163,12 @@ test "the lists and the figures agree with a plain model" (seed: u32) with scena
         }
         2 => if terms.pop() is some(term) { coach.send(Server.terms.withdraw(term)) }
         3..=6 => trainee.try_to_open(1 + chance.below(exercise_count), terms)
-        else => trainee.try_to_send(some_words(edit chance))
+        else => trainee.try_to_send(some_words(edit chance), edit course)
       }
 
       trainee.check_screens(coach, terms)
+      check_terms(coach, course, terms)
+      check_terms(trainee.client, course.filter(line => line.name == trainee.name), terms)
     }
 
     kill()

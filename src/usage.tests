@@ -13,9 +13,9 @@ import ./terms
 with scenarios
 
 // The count, the example with its term in brackets, whose it is, and for which exercise.
-type Shown = (Int, Text, Text, Int)
+pub type Shown = (Int, Text, Text, Int)
 
-fn shown(usage: Usage) -> Shown {
+pub fn shown(usage: Usage) -> Shown {
   (usage.answers, excerpts.written(usage.example), usage.trainee_name, usage.exercise)
 }
 

@@ -1,7 +1,8 @@
 #!/usr/bin/env python3
 """Runs a large course through the built server, with every answer as long as it may be.
 
-Each barred list is compared with one that's worked out here, from Python's own Unicode tables.
+Each barred list, and each term's count and example, is compared with one that's worked out here,
+from Python's own Unicode tables.
 """
 import collections
 import itertools
@@ -17,7 +18,7 @@ import urllib.error
 import urllib.request
 import uuid
 
-TRAINEES, EXERCISES, ANSWER_LENGTH = 30, 40, 1000
+TRAINEES, EXERCISES, ANSWER_LENGTH, TERM_COUNT = 30, 40, 1000, 200
 URL, PASSWORD = os.environ["URL"], "a-long-password"
 LANGUAGES = [
     "what a shot that is gone he's out through the mid-wicket for four in air all way".split(),
@@ -172,6 +173,7 @@ def take_course(trainee, number):
         text = commentary(chance, LANGUAGES[number % len(LANGUAGES)], barred)
         trainee.call("answering/send", seen=sheet, text=text)
         history.add(text)
+    return history
 
 
 def repeat_whole_answers(trainee):
@@ -192,6 +194,47 @@ def timed(person, export, **arguments):
     return reply
 
 
+def exempt_many_terms(coach):
+    chance, terms = random.Random(0), set(TERMS)
+    while len(terms) < TERM_COUNT:
+        term = " ".join(map(plain, chance.choices(chance.choice(LANGUAGES), k=chance.randint(2, 5))))
+        if term not in terms:
+            coach.call("terms/exempt", wording=term, meaning="")
+            terms.add(term)
+    return terms
+
+
+def expected_usage(term, histories):
+    """`histories` is by name, and each trainee sent all their answers before the next began."""
+    with_it = [
+        (name, turn)
+        for name, history in histories.items()
+        for turn, padded in enumerate(history.padded)
+        if f" {term} " in padded
+    ]
+    if not with_it:
+        return None
+    name, turn = with_it[-1]
+    typed, padded = histories[name].typed[turn], histories[name].padded[turn]
+    first = len(padded[: padded.index(f" {term} ")].split())
+    end = first + len(term.split())
+    before = "".join(f"{word} " for word in typed[max(0, first - 5) : first])
+    marked = " ".join(typed[first:end]).rstrip(",!।")
+    example = {
+        "before": before,
+        "term": marked,
+        "after": " ".join(typed[first : end + 5]).rstrip(",!।").removeprefix(marked),
+        "is_start_cut": first > 5,
+        "is_end_cut": end + 5 < len(typed),
+    }
+    return {"answers": len(with_it), "example": example, "trainee_name": name, "exercise": turn + 1}
+
+
+def check_usage(person, terms, histories):
+    expected = {term: usage for term in terms if (usage := expected_usage(term, histories))}
+    assert dict(timed(person, "usage/of_terms")) == expected
+
+
 def run_course(log_path):
     wait_for("the server", is_serving)
     coach = Person()
@@ -202,14 +245,20 @@ def run_course(log_path):
     for term in TERMS:
         coach.call("terms/exempt", wording=term, meaning="")
 
+    histories = {}
     for number in range(TRAINEES):
-        trainee = invite(coach, log_path, f"trainee{number}")
-        take_course(trainee, number)
+        name = f"trainee{number}"
+        trainee = invite(coach, log_path, name)
+        histories[name] = take_course(trainee, number)
 
     assert len(timed(trainee, "progress/mine")["answers"]) == EXERCISES
     assert len(timed(coach, "reading/answers_to", exercise=EXERCISES)) == TRAINEES
     summaries = timed(coach, "squad/overview")["summaries"]
     assert sum(summary["answered"] for summary in summaries) == TRAINEES * EXERCISES
+
+    terms = exempt_many_terms(coach)
+    check_usage(coach, terms, histories)
+    check_usage(trainee, terms, {name: histories[name]})
 
     parrot = invite(coach, log_path, "parrot")
     repeat_whole_answers(parrot)
