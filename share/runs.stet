@@ -1,4 +1,6 @@
 // Runs of words, such as a term or a habit, and where they're said.
+part proofs/runs
+
 import ./phrases { Phrase, Plain }
 
 // Any number of words in their plain form, with one space between them. Like a Phrase, which is a
@@ -79,13 +81,28 @@ pub fn are_nested(one: Run, other: Run) -> Bool {
 
 // Some words, ready to be searched for many runs. Each has a space on both sides, so a search for
 // bytes finds only whole words. That's several times as fast as `find`, however the words repeat.
-pub type Searchable { spaced: Text }
+pub type Searchable { spaced: Text, pub readonly words: ProofOnly<List<Plain>> }
+  claim is_spaced(@spaced, @words)
 
 pub fn Searchable.new(words: [Plain]) -> Searchable {
-  var spaced = " "
-  for word in words { spaced.add("{word} ") }
+  claim result.words == words
 
-  Searchable { spaced }
+  var spaced = " "
+  proof parts_join("", ' ', "")
+  for done, word in words {
+    invariant is_spaced(spaced, words[..done])
+    invariant spaced.ends_with(" ")
+
+    proof add_word(spaced, words[..done], word)
+    spaced.add("{word} ")
+  }
+
+  Searchable { spaced, words: proof_only(words) }
 }
 
-pub fn Searchable.has(self, run: Run) -> Bool { @spaced.contains(" {run} ") }
+pub fn Searchable.has(self, run: Run) -> Bool {
+  claim result == is_in(@words, words_in(run))
+
+  proof finds_whole_words(@spaced, @words, words_in(run), run)
+  @spaced.contains(" {run} ")
+}

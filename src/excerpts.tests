@@ -15,22 +15,22 @@ test "an excerpt has up to five words on each side, and is cut only where there 
     ("1 square leg 1 2 3 4 5 6", "1 [square leg] 1 2 3 4 5…"),
     ("🔥 — 1 2 — 3 4 5 square leg 1 2 3 4 5 — !", "1 2 — 3 4 5 [square leg] 1 2 3 4 5"),
   ] {
-    expect written(around(text, "square leg")) == expected
+    expect written(around(text, ["square", "leg"])) == expected
   }
 }
 
 test "an excerpt is from the first place where all of the term is said, in whole words" {
-  expect written(around("Square legs, square SQUARE leg, square leg!", "square leg"))
+  expect written(around("Square legs, square SQUARE leg, square leg!", ["square", "leg"]))
     == "Square legs, square [SQUARE leg], square leg"
 }
 
 test "an excerpt is trimmed and spaced as a habit's wording is" {
-  expect written(around(" (To\n\n“Square \t—\u{a0}Leg”  now!) ", "square leg"))
+  expect written(around(" (To\n\n“Square \t—\u{a0}Leg”  now!) ", ["square", "leg"]))
     == "To “[Square — Leg]” now"
 }
 
 test "a joiner that touches the term is marked with it, so that its letter keeps its shape" {
-  expect written(around("ഔട്ട് ആയി അവന്\u{200d}! നാല്", "ആയി അവന്")) == "ഔട്ട് [ആയി അവന്\u{200d}]! നാല്"
+  expect written(around("ഔട്ട് ആയി അവന്\u{200d}! നാല്", ["ആയി", "അവന്"])) == "ഔട്ട് [ആയി അവന്\u{200d}]! നാല്"
 }
 
 // What may come between the words of an answer, or touch them.
@@ -63,7 +63,7 @@ test "an excerpt was typed in a row and has the whole term, whatever is around e
   for first, _ in said[..said.size - 1] {
     term = said[first..min(said.size, first + 2 + Int(extra_words) % 3)]
     if runs.find(said, term) != first { continue }
-    (excerpt, end) = (around(text, runs.of(term)), first + term.size)
+    (excerpt, end) = (around(text, term), first + term.size)
     expect spaced(text).contains("{excerpt.before}{excerpt.term}{excerpt.after}")
     expect phrases.plain_words(excerpt.before) == said[max(0, first - 5)..first]
     expect phrases.plain_words(excerpt.term) == term
