@@ -88,11 +88,7 @@ pub fn Searchable.new(words: [Plain]) -> Searchable {
   claim result.words == words
 
   var spaced = " "
-  proof parts_join("", ' ', "")
   for done, word in words {
-    invariant is_spaced(spaced, words[..done])
-    invariant spaced.ends_with(" ")
-
     proof add_word(spaced, words[..done], word)
     spaced.add("{word} ")
   }

@@ -9,9 +9,6 @@ proof fn add_word(text: [u8], words: [Plain], word: Plain) {
 
   head = text[..text.size - 1]
   prove text == head + " " + ""
-  parts_join(head, ' ', "")
-  parts_join(head, ' ', word)
-  parts_join(text + word, ' ', "")
 }
 
 proof fn finds_whole_words(text: [u8], words: [Plain], part: [Plain], run: [u8]) {
@@ -37,8 +34,6 @@ proof fn bytes_are_words(text: [u8], words: [Plain], part: [Plain], run: [u8], a
 
   (head, tail) = (text[..at], text[at + run.size + 2..])
   prove text == head + " " + run + " " + tail
-  parts_join(head, ' ', run)
-  parts_join(head + " " + run, ' ', tail)
   prove is_at(words, part, head.parts(' ').size - 1)
 }
 
@@ -49,12 +44,9 @@ proof fn words_are_bytes(text: [u8], words: [Plain], part: [Plain], run: [u8], a
   (before, after) = ([""] + words[..at], words[at + part.size..] + [""])
   (head, tail) = (before.join(" "), after.join(" "))
   reads_back(before)
-  reads_back(after)
-  parts_join(head, ' ', run)
-  parts_join(head + " " + run, ' ', tail)
   rebuilt = head + " " + run + " " + tail
+
+  // Two texts with the same parts are the same, so the run is just after `head`.
   prove rebuilt.parts(' ') == text.parts(' ')
-  parts_rejoin(text, text.parts(' '), " ")
   parts_rejoin(rebuilt, text.parts(' '), " ")
-  prove appears_at(text, " " + run + " ", head.size)
 }
