@@ -1,6 +1,6 @@
 # Find Another Phrase
 
-A practice course for cricket commentators. A coach posts moments from a match, and trainees type what they'd say on air, in their own language. The three-word phrases that each trainee keeps using are joined into whole expressions, their habits. Any three words in a row from the five worst are barred from their next answer, and marked as they type. The coach comments, exempts cricket terms, and follows each trainee's habits over the course. NOTES.md has the rules.
+A practice course for cricket commentators. A coach posts moments from a match, and trainees type what they'd say on air, in their own language. The three-word phrases that each trainee keeps using are joined into whole expressions, their habits. Any three words in a row from the five worst are barred from their next answer, and marked as they type. The coach comments, exempts cricket terms, and follows each trainee's habits over the course. Each term is listed with how often it's said and its latest example, from everyone's answers for a coach and from their own for a trainee. NOTES.md has the rules.
 
 ## Starting it
 
@@ -26,6 +26,7 @@ Anyone can join as a trainee, with a code that's mailed to them, and `stet run` 
 - **No answer is saved with three words in a row from something on the list that it was opened with.** An open answer's list is never edited, and only its trainee can open it, send it or put it back. A coach can't open or send one.
 - **A fair answer is accepted.** A trainee can open any exercise that they haven't answered, unless they have another open. Their answer is then saved as they typed it, unless it has three words in a row from something on its list, or their screen showed different habits or counts. How a habit was worded there has no say in it. A blank or overlong one is refused before it gets that far.
 - **A habit's wording comes from the whole run's first place in the earliest answer that has it,** given a trainee's answers in order. Cutting the wording out of that place, and passing it to the screen, is only tested. The claims about lists and repeats don't depend on any wording.
+- **A term in use,** given each trainee's answers in order. Its count is the number of those that have all of its words in a row, and it has an example exactly when one does. That's from a trainee's last answer with the term, and nobody else's last was sent later. It carries that trainee's name and that exercise. It runs from five words before the term's first place to five after, or as far as the answer goes, and is said to be cut at just the ends where words were left out. Gathering the answers for a coach, cutting the wording out of that place, and what's marked in it are only tested.
 - A sent answer is never changed or removed, and its turn is one more than the number that its trainee had sent before.
 - **The figures.** An answer's repeats are just those of its phrases that were in an earlier turn and aren't exempt for its trainee, however those are joined into habits. Given each answer's figures, "lately" and "before" cover the right answers and are rounded to the nearest percent. An answer or a group has no percentage exactly when it has no phrases. Passing the figures from one to the other, and on to the screen, is only tested.
 - **A trainee learns nothing of a classmate's answers, wordings, lists, comments or requests,** even through a count, an order or a refusal. However those differ, the trainee gets the same reply, and nothing that a classmate opens, sends or asks changes what they can see. src/privacy.stet proves that for each export that a trainee may use on the course's data, and a new export has to be added there by hand. It doesn't cover how long a reply takes, or what a coach chooses to pass on, such as an exempted term.
@@ -40,6 +41,7 @@ The rules about what's saved are in src/state.stet. They're proved for every mut
 - That capitals make no difference, and that letters are kept while punctuation, symbols and invisible characters are dropped. Each is tried on every Unicode character, one at a time. Accents that were typed in different ways are tried on chosen words.
 - Where in a text each phrase is, which the page marks.
 - That a wording is what was typed, and matches its phrase. That's tried with every character apart from private and unassigned ones, and on every screen with drawn phrases.
+- That a term's example is what was typed, with the whole term marked in it. That's tried on drawn answers with joiners, accents and punctuation. Showing it changes nothing, since a query can't save.
 - Which terms are refused, how one is shortened and listed, and that even the longest habit can be exempted.
 - What a report's row says of each answer and of the next, which habits a warning or a refusal quotes, and when a fresh list is offered.
 - That each screen is sent the proved lists and figures. src/routes.tests compares those with the plain model in src/model.tests, over generated courses.
@@ -47,11 +49,11 @@ The rules about what's saved are in src/state.stet. They're proved for every mut
 - When a trainee may ask for an exemption, which requests a term settles, and whose meaning it takes.
 - The whole page, with its charts and its unsent drafts, and what happens with two devices, a bad network or a crash.
 
-Run them with `stet test --thorough --scripts`. Four tests, of right-to-left text and of long habits, need Chromium. test/full_course.py needs Python 3. It puts 30 trainees through 40 exercises with the longest answers, and compares each list with a separate model. Habits and wordings are worked out afresh for each screen, and at that size the coach's table took 0.4 seconds. It took 1.2 when every trainee had sent each of their answers twice.
+Run them with `stet test --thorough --scripts`. Six tests, of right-to-left text and of long habits and terms, need Chromium. test/full_course.py needs Python 3. It puts 30 trainees through 40 exercises with the longest answers, and compares each list, and the counts and examples of 200 terms, with a separate model. Habits and wordings are worked out afresh for each screen, and at that size the coach's table took 0.4 seconds. It took 1.2 when every trainee had sent each of their answers twice. The terms' counts and examples are worked out afresh too, and the coach's took 0.1 seconds.
 
 ## Finding your way
 
-- share/phrases.stet finds phrases, and share/runs.stet handles longer runs of words, for both the server and the page. src/exemption.stet says which phrases are exempt for a trainee, src/catchphrases.stet joins the repeated ones into habits, src/habits.stet picks the worst, and src/wordings.stet finds how their trainee typed them.
+- share/phrases.stet finds phrases, and share/runs.stet handles longer runs of words, for both the server and the page. src/exemption.stet says which phrases are exempt for a trainee, src/catchphrases.stet joins the repeated ones into habits, src/habits.stet picks the worst, and src/wordings.stet finds how their trainee typed them. src/usage.stet counts the answers that have each term, and src/excerpts.stet cuts out its example.
 - src/rows.stet and src/state.stet have the saved data and its rules, and src/access.stet says who may see what. Each feature has its own file in src/, with its tests beside it.
 - src/fair_list.stet says what a barred list has to be, for the proofs. src/proofs/ and share/proofs/ have their lemmas.
 - site/src/ is the page, which starts in app.stet.
