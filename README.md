@@ -17,28 +17,44 @@ Anyone can join as a trainee, with a code that's mailed to them, and `stet run` 
 
 ## What's proved
 
-`stet prove --thorough` shows these, taking the server library's word for its store and its sign-in. They're about calls that return, and say nothing of one that panics or runs out of memory.
+`stet prove --thorough` shows the rules below. It takes the server library's word for its store and its sign-in, and says nothing of a call that panics or runs out of memory.
 
-- **Finding phrases.** A text's words are what's left between its spaces once the punctuation is dropped, and its phrases are each three of those in a row. Adding or removing a punctuation mark anywhere changes no phrase. Which other characters are dropped, and how a word loses its capitals, is only tested. A saved run is split at its spaces, so it's checked on every call that no word gains one as it loses its capitals.
-- **Which phrases are exempt.** For a trainee, they're just those that are three words in a row from a term, or that they've said, and always with a word of a term that was said in full.
-- **Habits.** A trainee's habits are just the catchphrases of their repeated phrases, each once, and worst first. A catchphrase is the longest run around its phrase that's in all of that phrase's answers and doesn't mix exempt phrases with others, or the first said of several. It's in just the same answers as its phrase, so the two have one count.
-- **Every answer opens with the right list,** judged by its own trainee's saved answers and the saved terms. The list has up to five different habits, worst first, and each is word for word in as many answers as it says, which is at least two. None has an exempt phrase, a whole term, or three words in a row from a term. Any other habit that isn't exempt is left off only if five worse ones are on it.
-- **No answer is saved with three words in a row from something on the list that it was opened with.** An open answer's list is never edited, and only its trainee can open it, send it or put it back. A coach can't open or send one.
-- **A fair answer is accepted.** A trainee can open any exercise that they haven't answered, unless they have another open. Their answer is then saved as they typed it, unless it has three words in a row from something on its list, or their screen showed different habits or counts. How a habit was worded there has no say in it. A blank or overlong one is refused before it gets that far.
-- **A habit's wording comes from the whole run's first place in the earliest answer that has it,** given a trainee's answers in order. Cutting the wording out of that place, and passing it to the screen, is only tested. The claims about lists and repeats don't depend on any wording.
-- **A term in use,** given each trainee's answers in order. Its count is the number of those that have all of its words in a row, and it has an example exactly when one does. That's from a trainee's last answer with the term, and nobody else's last was sent later. It carries that trainee's name and that exercise. It runs from five words before the term's first place to five after, or as far as the answer goes, and is said to be cut at just the ends where words were left out. Gathering the answers for a coach, cutting the wording out of that place, and what's marked in it are only tested.
-- A sent answer is never changed or removed, and its turn is one more than the number that its trainee had sent before.
-- **The figures.** An answer's repeats are just those of its phrases that were in an earlier turn and aren't exempt for its trainee, however those are joined into habits. Given each answer's figures, "lately" and "before" cover the right answers and are rounded to the nearest percent. An answer or a group has no percentage exactly when it has no phrases. Passing the figures from one to the other, and on to the screen, is only tested.
-- **A trainee learns nothing of a classmate's answers, wordings, lists, comments or requests,** even through a count, an order or a refusal. However those differ, the trainee gets the same reply, and nothing that a classmate opens, sends or asks changes what they can see. src/privacy.stet proves that for each export that a trainee may use on the course's data, and a new export has to be added there by hand. It doesn't cover how long a reply takes, or what a coach chooses to pass on, such as an exempted term.
-- Whichever export asks, a trainee's saved work can be unlocked only by them, by a coach, or by the rules that check each change. Each such row is filed under its owner.
-- Only a coach can change the exercises or the exempt terms. An exercise that's opened or answered is never deleted, and its number is never given out again. A comment is written and removed only by the coach that it names.
-- A trainee can add only their own requests, and set only their own name. Nobody can set another's language.
+One gap is shared by the rules on habits, lists, wordings, terms and figures. Working them out is proved, but that each screen is sent the right ones, and shows them, is only tested.
 
-The rules about what's saved are in src/state.stet. They're proved for every mutation, including any that's added later, and are checked on every save too. Rows that an earlier release saved are only checked, at a start, for being under their owner. So a term or an open list can stop matching if a release changes how words are read.
+Phrases and habits:
+
+- **A phrase is three words in a row.** Words are what's left between the spaces once the punctuation is dropped, so adding or removing a punctuation mark changes no phrase. Which other characters are dropped, and that capitals make no difference, is only tested.
+- **A phrase is exempt for a trainee in just two cases.** Either it's three words in a row from a term, or they've said it, and each time at least one of its words was part of a term said in full. That a term is saved with the words that its coach confirmed is only tested.
+- **Each phrase that's in two or more of a trainee's answers belongs to a habit, and there are no other habits.** The habit is the longest run of words around the phrase that's in all of those answers and doesn't mix exempt phrases with others. Of equally long runs, it's the one that they said first. It has the same count as its phrase. Habits are listed once each, worst first.
+- **A habit's wording comes from its first place in the earliest answer that has it.** Gathering the answers for that, and cutting the wording out, is only tested. No wording affects what's barred, refused or counted as a repeat.
+
+Answering:
+
+- **An answer opens with its trainee's five worst habits that aren't exempt,** worst first, or all of them if there are fewer. Each is word for word in as many of their answers as it says, which is at least two. None has an exempt phrase, a whole term, or three words in a row from a term.
+- **No answer is saved with three words in a row from a habit on the list that it was opened with.** That list never changes while the answer is open. Only its trainee can open it, send it or put it back, and a coach can't open or send one.
+- **A fair answer is accepted.** A trainee can open any exercise that they haven't answered, unless they have another open. An answer of up to 1,000 characters that isn't blank is then saved as they typed it. It's refused only if it has a barred phrase, or if their screen showed different habits or counts from those on its list.
+- **A sent answer is never changed or removed,** and a trainee's answers are numbered in the order that they sent them.
+
+Figures:
+
+- **An answer's repeats** are just those of its phrases that were in one of its trainee's earlier answers, and aren't exempt for them.
+- **"Lately" is the share of repeats in the last three answers,** and is compared with the three before. Both leave out the first answer, and are rounded to the nearest percent. An answer or a group has no percentage exactly when it has no phrases. Passing each answer's repeats to this sum is only tested.
+- **A term's count is how many of the gathered answers have all of its words in a row,** and it has an example exactly when one does. The example is from the last of those to be sent, and carries its trainee and its exercise. It has up to five words on each side of the term's first place, and is cut at an end just where words were left out. Gathering the answers, for a coach or for a trainee, is only tested. So is cutting out the example's wording, and marking the term in it.
+
+Who may see and do what:
+
+- **A trainee learns nothing of a classmate's answers, wordings, lists, comments or requests,** even through a count, an order or a refusal. However those differ, the trainee gets the same reply, and nothing that a classmate opens, sends or asks changes what they can see. This doesn't cover how long a reply takes, or what a coach does, such as exempting a classmate's words. So it's only tested that a comment goes to the trainee it was written for. src/privacy.stet has a proof for each export that a trainee may use on the course's data, and a new export has to be added there by hand.
+- **Only a trainee and the coaches can read that trainee's saved work,** whichever export asks. The rules that check each change can read it too.
+- **Only a coach can change the exercises or the terms,** and an exercise's number is never given out twice.
+- **An exercise that's found to be in use is never deleted.** Finding whether anyone has it open, or has answered it, is only tested.
+- **A comment is written and removed only by the coach that it names.**
+- **A trainee can add only their own requests, and set only their own name.** Nobody can set another's language.
+
+The rules about what's saved are in src/state.stet. They're proved for every change, including any that's added later, and are checked on every save too. What an earlier release saved isn't covered, apart from a check at each start that private work is filed under its owner. So a term or an open list can stop matching if a release changes how words are read.
 
 ## What's only tested
 
-- That capitals make no difference, and that letters are kept while punctuation, symbols and invisible characters are dropped. Each is tried on every Unicode character, one at a time. Accents that were typed in different ways are tried on chosen words.
+- That capitals make no difference, and that letters are kept while punctuation, symbols and invisible characters are dropped. Each is tried on every Unicode character, one at a time. Accents that were typed in different ways are tried on chosen words. That no word gains a space as it loses its capitals is checked on every call.
 - Where in a text each phrase is, which the page marks.
 - That a wording is what was typed, and matches its phrase. That's tried with every character apart from private and unassigned ones, and on every screen with drawn phrases.
 - That a term's example is what was typed, with the whole term marked in it. That's tried on drawn answers with joiners, accents and punctuation. Showing it changes nothing, since a query can't save.
