@@ -1,5 +1,5 @@
 import test_tabs { open_tab }
-import server/scenarios { TestClient, anonymous, checkpoint }
+import server/scenarios { TestClient, anonymous, checkpoint, kill, start, wait }
 import ./account { mailed_code, signed_in }
 import ./main { play }
 import ./people
@@ -58,5 +58,67 @@ test "an admin can disable another, even the first, but not themselves" with sce
     ann.send(Server.people.set_disabled(id_of(ann, "admin"), true))
     expect first.send(Server.people.list()) fails e and e.kind is :signed_out
     expect ann.send(Server.people.set_disabled(ann_id, true)) fails e and e.kind is :forbidden
+  })
+}
+
+// ## Invitations from an admin who is then removed
+
+// Returns the code in the link that they're mailed.
+fn invite_by(staff: TestClient, name: Str, role: Role) -> Text {
+  since = checkpoint()
+  staff.send(Server.people.invite(name, "{name}@example.com", role))
+  mailed_code(name, since)
+}
+
+// Follows a link, and returns whether it worked.
+fn accepts(code: Str) -> Bool {
+  anonymous().send(Server.reset.set_password(code, "a-password")) catch e {
+    expect e.code == "bad_code"
+    return false
+  }
+
+  true
+}
+
+// The role of everyone who is under People, by name.
+fn roles_listed(staff: TestClient) -> List<(Text, Role)> {
+  staff.send(Server.people.list()).map(it => (it.name, it.role)).sorted_by(it => it.0[..])
+}
+
+test "removing an admin withdraws the invitations that they made a coach's or an admin's"
+    with scenarios, test_tabs {
+  play(() => {
+    (admin, (dev, dev_id)) = (signed_in("admin"), invited("dev", :admin))
+    withdrawn = [
+      invite_by(dev, "spare", :admin),
+      invite_by(dev, "cleo", :coach),
+      invite_by(dev, "uma", :trainee),
+    ]
+    dev.send(Server.people.set_role(id_of(dev, "uma"), :admin))
+    expect accepts(invite_by(dev, "kit", :coach))
+    kept = [invite_by(dev, "tom", :trainee), invite_by(admin, "nina", :coach)]
+    kill()
+    start([])
+
+    office = admin.open_tab("/people")
+    office.click("Change dev@example.com")
+    office.click(each("Disable", "Make coach", "Make trainee"))
+    expect roles_listed(admin).filter(it => it.0 != "dev")
+      == [("Admin", :admin), ("kit", :coach), ("nina", :coach), ("tom", :trainee)]
+    expect office.is_visible("nina@example.com") and not office.is_visible("spare@example.com")
+
+    admin.send(Server.people.set_disabled(dev_id, false))
+    admin.send(Server.people.set_role(dev_id, :admin))
+    expect not withdrawn.any(code => accepts(code)) and kept.all(code => accepts(code))
+
+    wait(11m)  // An address is mailed at most once in ten minutes.
+    since = checkpoint()
+    for name in ["spare", "cleo", "uma", "tom"] {
+      anonymous().send(Server.reset.send_link("{name}@example.com"))
+    }
+
+    _ = mailed_code("tom", since)
+    expect since.outgoing_calls("MAIL").size == 1
+    expect accepts(invite_by(admin, "cleo", :coach))
   })
 }
