@@ -1,3 +1,5 @@
+import random
+import tasks
 import test_tabs { open_tab }
 import server/scenarios { TestClient, anonymous, checkpoint, kill, start, wait }
 import ./account { mailed_code, signed_in }
@@ -120,5 +122,83 @@ test "removing an admin withdraws the invitations that they made a coach's or an
     _ = mailed_code("tom", since)
     expect since.outgoing_calls("MAIL").size == 1
     expect accepts(invite_by(admin, "cleo", :coach))
+  })
+}
+
+// `giver` is the admin who last set their role, and `code` is their link until they've used it.
+data Invitee { role: Role, giver: Text, code: Text? }
+
+// Each draw takes about a second to play.
+type Seed = u32 where it < 24
+
+test "a link gives its role unless whoever made that a coach's or an admin's has been removed" (
+  seed: Seed,
+) with scenarios {
+  set_time_limit(5m)
+  play(() => {
+    var chance = random.new(seed), invitees = Map<Text, Invitee>(), dead_links = List<Text>()
+    admin = signed_in("admin")
+    admins: List<Text> = ["dev", "eve"]
+    for name in admins { _ = invited(name, :admin) }
+    for _ in 0..20 {
+      (by, name, role) =
+        (copy admins[chance.below(2)], "guest{chance.below(4)}", Role.all[chance.below(3)])
+      code = invitees.get(name)?.code
+      match chance.below(6) {
+        0..=2 => if not invitees.has(name) or code is not none {
+          invitees[name] = Invitee { role, giver: by, code: invite_by(signed_in(by), name, role) }
+        }
+        3 => if invitees.has(name) {
+          signed_in(by).send(Server.people.set_role(id_of(admin, name), role))
+          invitees[name] = Invitee { role, giver: by, code }
+        }
+        4 => if code is some(link) {
+          expect accepts(link)
+          invitees[name].code = none
+        }
+        else => {
+          remove_and_restore(admin, id_of(admin, by), role)
+          for guest, invitee in copy invitees {
+            if invitee.giver == by and invitee.role is not :trainee and invitee.code is some(link) {
+              dead_links.push(link)
+              _ = invitees.swap_remove(guest)
+            }
+          }
+        }
+      }
+
+      expect roles_listed(admin).filter(it => it.0.starts_with("guest"))
+        == invitees.keys().sorted().map(guest => (guest, invitees[guest].role))
+    }
+
+    expect not dead_links.any(link => accepts(link))
+    expect invitees.values().filter_map(it => it.code).all(link => accepts(link))
+  })
+}
+
+// Gives an admin a lower role, or else disables them, and then undoes that.
+fn remove_and_restore(staff: TestClient, id: Text, role: Role) {
+  if role is :admin {
+    for is_disabled in [true, false] { staff.send(Server.people.set_disabled(id, is_disabled)) }
+  } else {
+    for next in [role, :admin] { staff.send(Server.people.set_role(id, next)) }
+  }
+}
+
+test "an invitation that's sent while its admin is being removed doesn't outlast them"
+    with scenarios {
+  play(() => {
+    (admin, (dev, dev_id)) = (signed_in("admin"), invited("dev", :admin))
+    removing =
+      each(Server.people.set_disabled(dev_id, true), Server.people.set_role(dev_id, :coach))
+    simulate(only: [], () => {
+      _ = tasks.map_index(2, i => if i == 0 {
+        dev.post_call(Server.people.invite("spare", "spare@example.com", :admin))
+      } else {
+        admin.post_call(removing)
+      })
+
+      expect roles_listed(admin).map(it => it.0) == ["Admin", "dev"]
+    })
   })
 }
