@@ -3,6 +3,7 @@
 ## Open questions
 
 - **Should trainees see their classmates' lines on Terms?** The ticket that shows each term in use asks for a count of every sent answer, and an example from the last one, for trainees too. That would show a trainee a classmate's words, name and counts, which rules 8 and 13 forbid. So for now a trainee's count and example come from their own answers alone, and the screen says so. A coach's come from everyone's. To share examples, those rules have to change, or a coach could choose which line to pass on.
+- **Should an upgrade withdraw every older invitation for a coach or an admin?** Older data doesn't say who gave an invitation its role, or that an admin was demoted, or was disabled and enabled again. So for now those invitations are withdrawn as the server starts only if it finds a disabled admin, and otherwise when an admin is next removed. If one was demoted or enabled again in the week before the upgrade, their links still work, against rule 19, until they expire or are withdrawn under People. Withdrawing them all would close that gap, but would also end good invitations when nobody had been removed.
 
 ## Rules that always hold
 
@@ -33,6 +34,7 @@ The rules:
 16. A term's example is words that were really typed, in a row, in one sent answer, and it has the whole term in it.
 17. A term has an example exactly when it doesn't say "Not said yet".
 18. Showing a term in use changes no phrase's count, no list and nothing that's exempt.
+19. An unaccepted invitation never makes someone a coach or an admin once the admin who gave that role has been disabled or demoted.
 
 ## Other rules that a user would notice
 
@@ -62,3 +64,4 @@ The rules:
 - A group with no phrases has no figure. If that's "lately", the report and the coach's table say "No phrases to check". If it's just the group before, they say "Nothing to compare with". Up, down or no change needs both figures.
 - A coach can edit an exercise at any time, even after it's been answered.
 - An answer is up to 1,000 characters.
+- Disabling or demoting an admin withdraws, for good, each unaccepted invitation for a coach or an admin whose role they gave, and each whose giver wasn't saved. The giver is whoever last invited that person or set their role. An admin who hasn't accepted yet has given none, so removing them withdraws nothing else.

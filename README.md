@@ -8,7 +8,7 @@ A practice course for cricket commentators. A coach posts moments from a match, 
 
 Open http://127.0.0.1:8081 and sign in with those, as the first coach. It needs Node 22.15 or later. It also starts with no settings, but then nobody can post an exercise.
 
-Anyone can join as a trainee, with a code that's mailed to them, and `stet run` prints that mail. To take only people who are invited, change share/joining.stet. Admins give roles under People, and can demote or disable each other.
+Anyone can join as a trainee, with a code that's mailed to them, and `stet run` prints that mail. To take only people who are invited, change share/joining.stet. Admins give roles under People, and can demote or disable each other. That withdraws the unaccepted invitations that the removed admin made a coach's or an admin's.
 
 ## Two limits
 
@@ -62,6 +62,7 @@ The rules about what's saved are in src/state.stet. They're proved for every cha
 - What a report's row says of each answer and of the next, which habits a warning or a refusal quotes, and when a fresh list is offered.
 - That each screen is sent the proved lists and figures. src/routes.tests compares those with the plain model in src/model.tests, over generated courses.
 - That a visitor is kept out, that a trainee is refused the coaches' exports, and that joining, signing in and resetting a password give nothing away. src/access.tests finds each export by itself, so it also covers a new one.
+- That a removed admin's invitations are withdrawn, and no others. That's compared with a model, over drawn changes to People. Every save also checks that whoever invites a coach or an admin is saved as that role's giver, and that no such invitation outlasts its saved giver.
 - When a trainee may ask for an exemption, which requests a term settles, and whose meaning it takes.
 - The whole page, with its charts and its unsent drafts, and what happens with two devices, a bad network or a crash.
 
@@ -86,3 +87,5 @@ For a hosting service, run `stet release --verify --target x86_64-linux-gnu` and
 - DATA is the folder that it saves in, which has to be on a disk that lasts. After the first start, set DATA_THERE=1, so that it won't start empty if that disk is missing. Back it up with `out/backup --from FOLDER --to NEW_FOLDER`, and never with cp.
 - ADMIN_EMAIL and ADMIN_PASSWORD add an admin. Use an address that's yours, since its mail can reset the password. If no admin can sign in, a new address adds another.
 - SMTP is the mail relay's HOST:PORT, and SMTP_LOGIN is user:password@HOST if it needs a login. MAIL_FROM is the sender's address, and SITE_URL is where a mail's links lead.
+
+After upgrading from a release that didn't save who gave a role, withdraw under People any invitation from an admin who was demoted before then, or disabled and enabled again.

@@ -1,8 +1,10 @@
 // The tests behind `State.rules`. Each says whether one change, from `before` to `after`, keeps one
 // rule. A parameter called `own` reads the rows of whoever is making the change.
+import server/members { Members }
 import server/private_rows { Private, Reader }
 import ./fair_list
 import ./records
+import ./roles
 import ./rows { Bar, Comment }
 import ./state { State }
 
@@ -12,6 +14,20 @@ pub fn only_own_name(before: State, after: State, user_id: Str) -> Bool {
 
 pub fn only_own_language(before: State, after: State, user_id: Str) -> Bool {
   after.languages.all_changes(before.languages, (id, _, _) => id == user_id)
+}
+
+pub fn givers_are_saved(after: State, accounts: Members, user_id: Str) -> Bool {
+  accounts.new_roles().all(given => {
+    not roles.is_invited_as_staff(accounts.get(given.id))
+      or after.role_givers.get(given.id) == user_id
+  })
+}
+
+pub fn givers_still_serve(after: State, accounts: Members) -> Bool {
+  after.role_givers.all().to_list().all(((id, giver_id)) => {
+    not roles.is_invited_as_staff(accounts.get(id))
+      or roles.is_serving_admin(accounts.get(giver_id))
+  })
 }
 
 pub fn same_exercises(before: State, after: State) -> Bool {

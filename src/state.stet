@@ -32,7 +32,12 @@ pub type State {
   // By user id. Show these to others, and not email addresses.
   pub names: store.Table<Text, UserName> = store.Table(),
   pub languages: store.Table<Text, Language> = store.Table(),  // by user id
-  pub exercises: store.Table<Int, Exercise> = store.Table(),   // by number
+
+  // By a coach's or an admin's id, the id of the admin who gave them that role. A role that was
+  // given before these were saved has no row.
+  pub role_givers: store.Table<Text, Text> = store.Table(),
+
+  pub exercises: store.Table<Int, Exercise> = store.Table(),  // by number
 
   // A deleted exercise's number isn't used again, so an old link can't lead to a different one.
   pub last_exercise_number: Int = 0,
@@ -96,6 +101,7 @@ pub State is saved_state.Stored {
     State {
       names: _,
       languages: _,
+      role_givers: _,
       exercises: _,
       last_exercise_number: _,
       terms: _,
@@ -119,6 +125,16 @@ pub State is saved_state.Stored {
       changes.only_own_language(before, after, user_id),
     )
     proved require kept_languages
+
+    tx.guard_rule(
+      "whoever makes an invitation a coach's or an admin's is saved as its giver",
+      changes.givers_are_saved(after, tx.members, user_id),
+    )
+
+    tx.guard_rule(
+      "an invitation for a coach or an admin doesn't outlast the admin who gave that role",
+      changes.givers_still_serve(after, tx.members),
+    )
 
     kept_requests = tx.keeps_rule(
       "a trainee can only add a request of their own",

@@ -1,5 +1,6 @@
 // These tests break each rule on purpose. The mutations never do, so nothing else would notice if
 // one were weakened or removed.
+import server/scenarios
 import ../share/brief { Brief }
 import ./rows { Bar }
 
@@ -69,6 +70,39 @@ test "only a coach can set someone else's name" {
 test "nobody can set someone else's language" {
   expect is_allowed("asha", trainee, db => db.languages.put("asha", "Hindi"))
   expect not is_allowed("kim", coach, db => db.languages.put("asha", "Hindi"))
+}
+
+// Returns whether the rules let a change invite Cleo with this role. Dev has accepted his own, and
+// `saves_giver` says whether he's saved as the one who gave her hers.
+fn may_invite(role: Role, devs_role: Role, is_dev_disabled: Bool, saves_giver: Bool) -> Bool {
+  var tx = saved_state.fake_tx("", Moment.epoch(), coach), after = State {}
+  by_app = members.allowed_by_app()
+  password = with saved_state.Store = database.open(store_options) {
+    members.hash_password("a-password", database)
+  }
+
+  dev = members.add_account(edit tx, "dev@example.com", password, database)
+  cleo = members.add_account(edit tx, "cleo@example.com", members.no_password(), database)
+  members.set_role(edit tx, dev.id, devs_role.rank(), by_app, database)
+  members.set_role(edit tx, cleo.id, role.rank(), by_app, database)
+  if is_dev_disabled { members.disable(edit tx, dev.id, by_app, database) }
+  if saves_giver { after.role_givers.put(cleo.id, dev.id) }
+  var devs_tx = saved_state.fake_tx(dev.id, Moment.epoch(), Role.admin.rank())
+  devs_tx.members = copy tx.members
+  saved_state.run_rules(State {}, after, edit devs_tx)
+  devs_tx.broken_rule is none
+}
+
+test "whoever makes an invitation a coach's or an admin's is saved as its giver" with scenarios {
+  (role, saves_giver) = (each(Role.all), each(true, false))
+  expect may_invite(role, :admin, false, saves_giver) == (saves_giver or role is :trainee)
+}
+
+test "an invitation for a coach or an admin doesn't outlast the admin who gave that role"
+    with scenarios {
+  (devs_role, is_dev_disabled) = (each(Role.all), each(true, false))
+  expect may_invite(each(Role.coach, Role.admin), devs_role, is_dev_disabled, true)
+    == (devs_role is :admin and not is_dev_disabled)
 }
 
 test "only a coach can change the exercises" {
