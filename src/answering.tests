@@ -357,7 +357,7 @@ test "a draft leaves the device when it's sent or put back, or its trainee signs
   })
 }
 
-fn is_stored(tab: BrowserTab, text: Str) -> Bool {
+pub fn is_stored(tab: BrowserTab, text: Str) -> Bool {
   TabStorageArea.all.any(area => {
     tab.stored_keys(area).any(key => (tab.stored(area, key) else "").contains(text))
   })
