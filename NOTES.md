@@ -50,7 +50,7 @@ The rules:
 - A list, a request, a term and what an answer avoided keep the words that they were saved with, even if the habit changes later.
 - Exercises can be answered in any order, and have no deadline.
 - An open answer can be put back unsent. Opening it again gives the list as it is then. If any phrase that an open list bars becomes exempt for its trainee, they're told, and offered a fresh list.
-- An unsent answer or comment is kept on the device where it was typed, until it's sent or discarded. Putting the answer back there discards it, and so does signing out.
+- An unsent answer or comment is kept on the device where it was typed, until it's sent or discarded, however its writer's session ends. Putting the answer back there discards it, and pressing "Sign out" discards all of that person's drafts on the device. Nobody else who signs in is shown them.
 - A term is two words or more, of up to 1,000 characters in all, so that any habit can be one. It may overlap another, but one with the same words is refused. Everyone sees the terms, but not whose phrases they were.
 - Any three words in a row from a term are an exempt phrase for everyone. A phrase is also exempt for one trainee if, at every place where they've said it, at least one of its words was part of a term said in full. Once they say it without a term, it's an ordinary phrase with its full count.
 - A term is listed as its coach typed it, trimmed as a trainee's wording is. Exempt, in a report or on a request, starts from the words that were shown there, which the coach can shorten. Only what they confirm is listed. One that was saved without a wording is listed in the form that's compared.

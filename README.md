@@ -10,6 +10,10 @@ Open http://127.0.0.1:8081 and sign in with those, as the first coach. It needs 
 
 Anyone can join as a trainee, with a code that's mailed to them, and `stet run` prints that mail. To take only people who are invited, change share/joining.stet. Admins give roles under People, and can demote or disable each other. That withdraws the unaccepted invitations that the removed admin made a coach's or an admin's.
 
+## On a shared computer
+
+"Sign out" erases all of that person's unsent answers and comments from the device. If they don't press it, those stay in the browser's storage for their next sign-in, until they've gone unopened for six months. That's so even if their session runs out, their password changes, they're disabled or someone else signs in. The app shows them to nobody else, but they aren't encrypted, so anyone who can use that browser's developer tools or read its files can find them. Half-typed text in other forms, apart from passwords, can stay too, until someone else signs in. And whoever sits down at a session that's still going is taken for its owner, for up to 30 days.
+
 ## Two limits
 
 - **Words are split only at spaces.** In a language that's written without them, such as Chinese or Thai, a whole sentence or clause is one word. So few phrases are found, or none, and a trainee can repeat themselves without being barred. An answer with fewer than three words says "No phrases to check" and has no score, and the coach has to judge it by reading it.

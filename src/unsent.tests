@@ -174,3 +174,17 @@ test "Sign out erases all of its writer's drafts from the device, wherever it's 
     expect not is_stored(later, draft) and writer.boxes(later).all(text => text.is_empty())
   })
 }
+
+test "Sign out erases a draft that's refused while it waits for the reply" with test_tabs {
+  set_time_limit(120s)
+  play(() => {
+    tab = writer_who_is(:trainee).type_drafts()
+    tab.set_network(:lost_request(test_server.every_time), only: draft)
+    tab.click("Go on air")
+    signed_in("asha").send(Server.answering.put_back(1))
+    sign_out(each(copy tab, open_tab("/terms", browser: "laptop")))
+    tab.set_network(:ok)
+    wait(2m)
+    expect not is_stored(on_laptop("/terms", "asha"), draft)
+  })
+}

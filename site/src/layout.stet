@@ -1,5 +1,6 @@
 // What the screens share.
 import avatar { Avatar }
+import calls
 import drafts
 import icons { Icon }
 import router
@@ -37,6 +38,9 @@ pub view Shell(children: view()) in Layout {
 
   task live { await Server.follow_changes() }
 
+  // Sign out waits for a draft that's being sent, which is stored again if it's refused.
+  task erase_refused_drafts { await calls.at_sign_out(() => erase_drafts()) }
+
   <div class="shell">
     <header>
       <Brand/>
@@ -47,11 +51,20 @@ pub view Shell(children: view()) in Layout {
           <span class="wide-only own-name">{@name}</span>
         }
         <menus.MenuLink href="/account">"Settings"</menus.MenuLink>
-        <menus.MenuItem on.click={Server.sign_out("/")}>"Sign out"</menus.MenuItem>
+        <menus.MenuItem on.click={erase_drafts(); Server.sign_out("/")}>"Sign out"</menus.MenuItem>
       </menus.Menu>
     </header>
     <main class="flow">children() <drafts.UnsavedDrafts/></main>
   </div>
+}
+
+// Trainees may share a computer, so a draft doesn't stay on it after Sign out. The setting
+// `erase_unsent_at_sign_out` would also erase it whenever a session just ended.
+fn erase_drafts() {
+  for draft in copy drafts.all { drafts.discard(draft) }
+
+  // That leaves any that's being sent.
+  for key in Storage.keys(:unsent) { _ = Storage.set(:unsent, key, none) }
 }
 
 view Navigation(is_coach: Bool) {
