@@ -239,6 +239,45 @@ test "a request is about a whole habit, and keeps its words when the habit chang
   })
 }
 
+// ## What a term settles
+
+fn asha_with_request() -> TestClient {
+  asha = trainee_with_habit("asha")
+  asha.send(Server.requests.ask("what a shot", "A well struck ball"))
+  asha
+}
+
+fn waiting_meanings(coach: TestClient) -> List<Text> {
+  coach.send(Server.requests.waiting()).map(request => request.meaning)
+}
+
+test "a coach who types a term is first shown the request that it settles, and can cancel"
+    with test_tabs {
+  play(() => {
+    (coach, asha) = (coach_with_exercises(2), asha_with_request())
+    (box, term) = (coach.open_tab("/terms"), each("a shot", "What a shot"))
+    box.type("Two words or more", "silly point")
+    box.click("Exempt")
+    expect listed(asha) == [("silly point", "")] and waiting_meanings(coach).size == 1
+    box.click("Stop exempting silly point")
+
+    box.type("Two words or more", term)
+    box.type("Meaning (optional)", "Any stroke")
+    box.click("Exempt")
+    expect listed(asha).is_empty()
+    expect box.texts(css("dialog li .phrase, dialog li small"))
+      == ["What a shot", "asha: A well struck ball"]
+    if each(true, false) { box.click("Cancel") } else { box.press("escape") }
+    expect listed(asha).is_empty() and waiting_meanings(coach) == ["A well struck ball"]
+    expect box.value("Two words or more") == term
+    expect box.value("Meaning (optional)") == "Any stroke"
+
+    exempt_by(box, "Exempt")
+    expect listed(asha) == [("{term}", "Any stroke")] and waiting_meanings(coach).is_empty()
+    expect box.count(css("dialog[open]")) == 0 and box.value("Two words or more") == ""
+  })
+}
+
 // ## Long habits
 
 test "a request about three words of 80 letters can be granted" with test_tabs {
