@@ -1,6 +1,6 @@
 import tasks
-import test_tabs { css }
-import server/scenarios { TestClient, becomes_true, kill, start }
+import test_tabs { BrowserTab, css }
+import server/scenarios { TestClient, becomes_true, kill, start, wait }
 import ../share/limits { max_answer_characters }
 import ./account { joined }
 import ./answering { answer, opened, script, sending, trainee_with_habit }
@@ -275,6 +275,69 @@ test "a coach who types a term is first shown the request that it settles, and c
     exempt_by(box, "Exempt")
     expect listed(asha) == [("{term}", "Any stroke")] and waiting_meanings(coach).is_empty()
     expect box.count(css("dialog[open]")) == 0 and box.value("Two words or more") == ""
+  })
+}
+
+// Every way for a coach to exempt a term. The last two start from Asha's request.
+type Way = by_typing | from_request | from_report
+
+// Enters the words, and stops short of Confirm.
+fn start_exempting(coach: TestClient, way: Way, asha: TestClient, term: Str) -> BrowserTab {
+  box = coach.open_tab(if way is :from_report { "/trainees/{id_of(asha)}" } else { "/terms" })
+  if way is :by_typing {
+    box.type("Two words or more", term)
+    box.click("Exempt")
+  } else {
+    box.click(css(`button[aria-label^="Exempt What a shot"]`))
+    box.type("The term", term)
+  }
+
+  box
+}
+
+// Has them say the habit twice, and ask for it.
+fn ask_for(name: Str, habit: Str) {
+  trainee = joined(name)
+  for exercise in 1..=2 { answer(trainee, exercise, habit) }
+  trainee.send(Server.requests.ask(habit, "{name}'s meaning"))
+}
+
+// Between them, these are part of, the same as, longer than and apart from each request below.
+const tried_terms: [Str] = ["A shot!", "what a shot", "oh what a shot", "at silly point", "a sh"]
+
+test "however a term is exempted, its coach was shown each request that goes" with test_tabs {
+  set_time_limit(5m)
+  play(() => {
+    (coach, asha) = (coach_with_exercises(2), asha_with_request())
+    ask_for("ben", "at silly point")
+    ask_for("cy", "a shot to remember")
+    before = coach.send(Server.requests.waiting())
+    box = start_exempting(coach, each(Way.all), asha, each(tried_terms))
+    shown = box.texts(css("dialog[open] small"))
+    if box.is_visible("Confirm") { box.click("Confirm") }
+
+    left = coach.send(Server.requests.waiting())
+    gone = before.filter(it => not left.has(it)).map(it => "{it.trainee_name}: {it.meaning}")
+    expect listed(asha).size == 1 and gone.all(request => shown.has(request))
+  })
+}
+
+test "a request that a coach's screen has missed isn't settled unseen" with test_tabs {
+  play(() => {
+    (coach, asha) = (coach_with_exercises(2), asha_with_request())
+    way = each(Way.all)
+    box = start_exempting(coach, way, asha, "a shot")
+    box.set_network(:late_request(1s))
+    box.click("Confirm")
+    ask_for("cy", "a shot to remember")
+    wait(5s)
+    expect waiting_meanings(coach).size == 2 and listed(asha).is_empty()
+    expect box.screen().contains("The requests that this term settles have changed.")
+
+    if way is :by_typing { box.click("Exempt") }
+    expect box.texts(css("dialog[open] small")) == ["asha: A well struck ball", "cy: cy's meaning"]
+    box.click("Confirm")
+    expect waiting_meanings(coach).is_empty()
   })
 }
 
