@@ -45,6 +45,10 @@ Figures:
 - **"Lately" is the share of repeats in the last three answers,** and is compared with the three before. Both leave out the first answer, and are rounded to the nearest percent. An answer or a group has no percentage exactly when it has no phrases. Passing each answer's repeats to this sum is only tested.
 - **A term's count is how many of the gathered answers have all of its words in a row,** and it has an example exactly when one does. The example is from the last of those to be sent, and carries its trainee and its exercise. It has up to five words on each side of the term's first place, and is cut at an end just where words were left out. Gathering the answers, for a coach or for a trainee, is only tested. So is cutting out the example's wording, and marking the term in it.
 
+Requests:
+
+- **The waiting requests that a term settles are just those that its coach's call names,** or else it's refused. That the page names the ones that it showed, and that they're the ones that contain the term or are part of it, is only tested.
+
 Who may see and do what:
 
 - **A trainee learns nothing of a classmate's answers, wordings, lists, comments or requests,** even through a count, an order or a refusal. However those differ, the trainee gets the same reply, and nothing that a classmate opens, sends or asks changes what they can see. This doesn't cover how long a reply takes, or what a coach does, such as exempting a classmate's words. So it's only tested that a comment goes to the trainee it was written for. src/privacy.stet has a proof for each export that a trainee may use on the course's data, and a new export has to be added there by hand.

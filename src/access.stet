@@ -36,6 +36,12 @@ pub fn readers_of_answers(db: State, user: User) -> List<Reader> {
 
 // Every request that the user may see, with its key.
 pub fn visible_requests(db: State, user: User) -> List<((Text, Text), TermRequest)> {
+  claim if succeeds {
+    every (key, request) in result {
+      db.requests.row(key) is some(stored) and stored.read(private_rows.read_as(key.0)) == request
+    }
+  }
+
   visible = if is_coach(user) { db.requests.all() } else { db.requests.all().under(user.id) }
   visible.to_list().map(((key, stored)) => (key, records.unlocked(stored, reader_for(user, key.0))))
 }

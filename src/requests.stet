@@ -70,9 +70,44 @@ export mutation decline(staff: Staff, edit db: State, trainee_id: Text, id: Text
   }))
 }
 
-// A term answers everyone who asked for it, or for more or fewer of its words.
-pub fn remove_all_for(edit db: State, coach: User, term: Run) {
-  for (key, request) in access.visible_requests(db, coach) {
-    if runs.are_nested(request.run, term) { db.requests.remove(key) }
+// A term answers everyone who asked for it, or for more or fewer of its words. Those who are still
+// waiting have to be just the ones whose requests the coach was shown.
+pub fn settle(edit db: State, coach: User, term: Run, shown_ids: [Text]) {
+  claim every key: (Text, Text) {
+    if is_waiting(old db, key) and db.requests.row(key) is none { shown_ids.has(key.1) }
   }
+
+  claim if succeeds {
+    every id in shown_ids {
+      any trainee_id: Text {
+        is_waiting(old db, (trainee_id, id)) and db.requests.row((trainee_id, id)) is none
+      }
+    }
+  }
+
+  asked = access.visible_requests(db, coach)
+  prove every (key, request) in asked { is_waiting(db, key) == not request.is_declined }
+  settled = asked.filter(((_, request)) => runs.are_nested(request.run, term))
+  waiting_ids = settled.filter(((_, request)) => not request.is_declined).map(((key, _)) => key.1)
+  if not waiting_ids.all(id => shown_ids.has(id)) or not shown_ids.all(id => waiting_ids.has(id)) {
+    fail calls.invalid(
+      "The requests that this term settles have changed. Read them, and try again."
+    )
+  }
+
+  for done, (key, _) in settled {
+    invariant every i in 0..done { db.requests.row(settled[i].0) is none }
+    invariant every other: (Text, Text) {
+      if db.requests.row(other) is none {
+        (old db).requests.row(other) is none or settled.any(it => it.0 == other)
+      }
+    }
+
+    db.requests.remove(key)
+  }
+}
+
+spec fn is_waiting(db: State, key: (Text, Text)) -> Bool {
+  stored = db.requests.row(key) else return false
+  stored.read(private_rows.read_as(key.0)) is some(request) and not request.is_declined
 }

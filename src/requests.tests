@@ -97,7 +97,11 @@ test "a trainee can ask only about their own habit, and can't see or decide requ
   })
 }
 
-test "an exemption settles every request for it, even one that's made at the same time" {
+pub fn waiting_ids(coach: TestClient) -> List<Text> {
+  coach.send(Server.requests.waiting()).map(request => request.id)
+}
+
+test "a request that's made during an exemption either stops it or is refused" {
   play(() => {
     coach = coach_with_exercises(2)
     (asha, ben) = (trainee_with_habit("asha"), trainee_with_habit("ben"))
@@ -105,11 +109,17 @@ test "an exemption settles every request for it, even one that's made at the sam
     asha.send(asking)
     request = copy coach.send(Server.requests.waiting())[0]
     simulate(only: [], () => {
-      _ = tasks.map_index(2, i => if i == 0 {
+      replies = tasks.map_index(2, i => if i == 0 {
         ben.post_call(asking)
       } else {
-        coach.post_call(Server.terms.exempt("what a shot", ""))
+        coach.post_call(Server.terms.exempt("what a shot", "", [request.id]))
       })
+
+      expect replies.count(reply => reply.status() == 200) == 1
+      if replies[0].status() == 200 {
+        expect waiting_ids(coach).size == 2 and listed(coach).is_empty()
+        coach.send(Server.terms.exempt("what a shot", "", waiting_ids(coach)))
+      }
 
       expect coach.send(Server.requests.waiting()).is_empty()
       expect coach.send(Server.requests.decline(request.trainee_id, request.id)) fails e
@@ -127,7 +137,8 @@ test "a term settles the requests that contain it or are part of it, and no othe
       asha.send(Server.requests.ask(habit, "A term"))
     }
 
-    coach.send(Server.terms.exempt(each("Square leg", "out to deep square leg for"), ""))
+    term = each("Square leg", "out to deep square leg for")
+    coach.send(Server.terms.exempt(term, "", [waiting_ids(coach)[0]]))
     expect coach.send(Server.requests.waiting()).map(request => request.wording)
       == ["deep square legs", "leg for one"]
   })
@@ -275,6 +286,30 @@ test "a coach who types a term is first shown the request that it settles, and c
     exempt_by(box, "Exempt")
     expect listed(asha) == [("{term}", "Any stroke")] and waiting_meanings(coach).is_empty()
     expect box.count(css("dialog[open]")) == 0 and box.value("Two words or more") == ""
+  })
+}
+
+test "a term that settles only a declined request takes one press" with test_tabs {
+  play(() => {
+    (coach, asha) = (coach_with_exercises(2), asha_with_request())
+    coach.send(Server.requests.decline(id_of(asha), waiting_ids(coach)[0]))
+    box = coach.open_tab("/terms")
+    box.type("Two words or more", "a shot")
+    box.click("Exempt")
+    expect listed(asha) == [("a shot", "")]
+    box.click("Stop exempting a shot")
+    asha.send(Server.requests.ask("what a shot", "Second thoughts"))
+  })
+}
+
+test "a term that's refused at Confirm settles nothing, and keeps what was typed" with test_tabs {
+  play(() => {
+    (coach, asha) = (coach_with_exercises(2), asha_with_request())
+    term = "what a shot {"o".repeat(max_answer_characters)}"
+    box = start_exempting(coach, :by_typing, asha, term)
+    box.click("Confirm")
+    expect box.is_visible("A term can be up to 1,000 characters.")
+    expect box.value("Two words or more") == term and waiting_ids(coach).size == 1
   })
 }
 

@@ -18,8 +18,15 @@ fn shown(run: Run, saved: rows.Term) -> Term {
   Term { run, wording: saved.wording else run, meaning: saved.meaning }
 }
 
-// `wording` can have capitals and punctuation, as an answer can.
-export mutation exempt(staff: Staff, edit db: State, wording: Text, meaning: Meaning = "") {
+// `wording` can have capitals and punctuation, as an answer can. `settling` has the ids of the
+// waiting requests that the coach was told it would settle.
+export mutation exempt(
+  staff: Staff,
+  edit db: State,
+  wording: Text,
+  meaning: Meaning = "",
+  settling: List<Text> = [],
+) {
   words = words_of_term(wording)
   run = runs.of(words.map(word => word.plain))
   if db.terms.get(run) is some(saved) {
@@ -28,7 +35,7 @@ export mutation exempt(staff: Staff, edit db: State, wording: Text, meaning: Mea
 
   trimmed = phrases.wording(wording, words[0].start, words[words.size - 1].end)
   db.terms.insert(run, rows.Term { meaning, wording: trimmed })
-  requests.remove_all_for(edit db, User.of_staff(staff), run)
+  requests.settle(edit db, User.of_staff(staff), run, settling)
 }
 
 export mutation withdraw(_: Staff, edit db: State, run: Run) { db.terms.remove(run) }

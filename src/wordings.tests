@@ -266,7 +266,7 @@ test "a term is listed as its coach typed or saw it, and frees everyone's wordin
     phrase = copy opened(ben, 3).barred[0].run
     for trainee in [copy ben, copy asha] { trainee.send(Server.requests.ask(phrase, "A term")) }
     match each(Exempting.all) {
-      :by_typing => coach.send(Server.terms.exempt(ashas.typed, ""))
+      :by_typing => coach.send(Server.terms.exempt(ashas.typed, "", requests.waiting_ids(coach)))
       :from_request => exempt_by(coach.open_tab("/"), "Exempt {ashas.shown} for asha")
       :from_report => exempt_by(coach.open_tab("/trainees/{id_of(asha)}"), "Exempt {ashas.shown}")
     }

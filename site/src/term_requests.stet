@@ -51,17 +51,15 @@ pub view AskDialog(habit: Habit, on.close) {
 // request that they pressed Exempt on, or that was shown beside it.
 pub view ExemptDialog(wording: Text, asked: Waiting?, waiting: [Waiting], on.close) {
   var typed = wording
-  live words = phrases.plain_words(@typed)
-  live run = runs.of(@words)
+  live run = runs.of(phrases.plain_words(@typed))
+  live settled = settled_by(@typed, waiting)
   live agreed = asked else waiting.first_where(request => request.run == @run)
-  live others = waiting.filter(request => {
-    request.id != @agreed?.id and @words.size >= 2 and runs.are_nested(request.run, @run)
-  })
+  live others = @settled.filter(request => request.id != @agreed?.id)
 
   <dialog.Dialog aria-label="Exempt a term" on.close={on.close()}>
     <form
       on.submit={
-        await Server.terms.exempt(@typed, @agreed?.meaning else "")
+        await Server.terms.exempt(@typed, @agreed?.meaning else "", @settled.map(it => it.id))
         await on.close()
       }
     >
@@ -84,18 +82,7 @@ pub view ExemptDialog(wording: Text, asked: Waiting?, waiting: [Waiting], on.clo
         <p class="agreed">"It's listed with this meaning." <GivenMeaning request={request}/></p>
       }
       if not @others.is_empty() {
-        <div class="settling">
-          <p>"It also settles these requests, without listing their meanings."</p>
-          <ul class="list others">
-            for request in @others {
-              <li>
-                <div>
-                  <bdi class="phrase">{request.wording}</bdi> <GivenMeaning request={request}/>
-                </div>
-              </li>
-            }
-          </ul>
-        </div>
+        <Settling requests={@others}>"It also settles these requests, without listing their meanings."</Settling>
       }
       <footer>
         <button type="button" on.click={on.close()}>"Cancel"</button>
@@ -103,6 +90,28 @@ pub view ExemptDialog(wording: Text, asked: Waiting?, waiting: [Waiting], on.clo
       </footer>
     </form>
   </dialog.Dialog>
+}
+
+// The waiting requests that these words would settle, if they were exempted.
+pub fn settled_by(wording: Str, waiting: [Waiting]) -> List<Waiting> {
+  words = phrases.plain_words(wording)
+  waiting.filter(request => words.size >= 2 and runs.are_nested(request.run, runs.of(words)))
+}
+
+// `children` is the sentence that introduces them.
+pub view Settling(requests: [Waiting], children: view()) {
+  <div class="settling">
+    <p>children()</p>
+    <ul class="list others">
+      for request in requests {
+        <li>
+          <div>
+            <bdi class="phrase">{request.wording}</bdi> <GivenMeaning request={request}/>
+          </div>
+        </li>
+      }
+    </ul>
+  </div>
 }
 
 pub view WaitingRequests() {

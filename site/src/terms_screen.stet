@@ -1,9 +1,12 @@
 // The exempt cricket terms. Everyone can read them, and a coach can change them.
+import widgets/dialog
 import ../../src/account
+import ../../src/requests { Waiting }
+import ../../src/rows { Meaning }
 import ../../src/terms { Term }
 import ../../src/usage { Usage }
 import ./layout { Field, Shell }
-import ./term_requests { WaitingRequests }
+import ./term_requests { Settling, WaitingRequests, settled_by }
 
 view TermsScreen() at "/terms" in Shell {
   live exempt = await Server.terms.list()
@@ -80,12 +83,26 @@ view InUse(usage: Usage?) {
 }
 
 view ExemptForm() {
+  // The requests that the coach is being asked about. Confirm sends the form a second time.
+  var settling: List<Waiting> = []
+
+  // Returns whether the term was saved.
+  fn exempt(wording: Text, meaning: Meaning) -> Bool {
+    confirmed = replace(edit @settling, [])
+    if confirmed.is_empty() {
+      @settling = settled_by(wording, await Server.requests.waiting())
+      if not @settling.is_empty() { return false }
+    }
+
+    await Server.terms.exempt(wording, meaning, confirmed.map(request => request.id))
+    true
+  }
+
   <form
     class="card"
     key={1}
     on.submit={
-      await Server.terms.exempt(form)
-      form.reset()
+      if await exempt(form) { form.reset() }
     }
   >
     <h2>"Exempt a term"</h2>
@@ -100,5 +117,19 @@ view ExemptForm() {
     <Field label="Meaning (optional)" name="meaning" dir="auto" autocomplete="off"/>
     <p class="muted">"It applies to every answer that's opened from now on."</p>
     <button class="primary">"Exempt"</button>
+    if not @settling.is_empty() {
+      <dialog.Dialog aria-label="Settle these requests?" on.close={@settling = []}>
+        <div class="stack">
+          <h2>"Settle these requests?"</h2>
+          <Settling requests={@settling}>
+            "Exempting this term removes them, without listing their meanings."
+          </Settling>
+          <footer>
+            <button type="button" on.click={@settling = []}>"Cancel"</button>
+            <button class="primary">"Confirm"</button>
+          </footer>
+        </div>
+      </dialog.Dialog>
+    }
   </form>
 }
