@@ -376,6 +376,27 @@ test "a request that a coach's screen has missed isn't settled unseen" with test
   })
 }
 
+// ## Whose meaning a term takes
+
+test "a request's meaning goes with its words as the coach changes them" with test_tabs {
+  set_time_limit(120s)
+  play(() => {
+    (coach, asha) = (coach_with_exercises(2), asha_with_request())
+    (ashas, bens) = ("A well struck ball", "ben's meaning")
+    (term, has_ben_asked, offered, meaning, left) = each<(Str, Bool, List<Text>, Str, List<Text>)>(
+      ("silly point", false, [], "", [ashas]),
+      ("a shot", false, ["asha: {ashas}"], ashas, []),
+      ("oh what a shot", false, ["asha: {ashas}"], ashas, []),
+      ("at silly point", true, ["ben: {bens}"], bens, [ashas]),
+    )
+    if has_ben_asked { ask_for("ben", "at silly point") }
+    box = start_exempting(coach, each(Way.from_request, Way.from_report), asha, term)
+    expect box.texts(css("dialog[open] small")) == offered
+    box.click("Confirm")
+    expect listed(asha) == [("{term}", "{meaning}")] and waiting_meanings(coach) == left
+  })
+}
+
 // ## Long habits
 
 test "a request about three words of 80 letters can be granted" with test_tabs {
