@@ -397,6 +397,24 @@ test "a request's meaning goes with its words as the coach changes them" with te
   })
 }
 
+test "a request that another coach settles meanwhile gives the term no meaning" with test_tabs {
+  play(() => {
+    (coach, asha) = (coach_with_exercises(2), asha_with_request())
+    box = start_exempting(coach, each(Way.from_request, Way.from_report), asha, "a shot")
+    has_noticed = each(true, false)
+    if not has_noticed {
+      box.set_network(:late_request(1s))
+      box.click("Confirm")
+    }
+
+    coach.send(Server.terms.exempt("what a", "", waiting_ids(coach)))
+    wait(5s)
+    expect box.count(css(".agreed")) == 0
+    box.click("Confirm")
+    expect listed(asha) == [("a shot", ""), ("what a", "")]
+  })
+}
+
 // ## Long habits
 
 test "a request about three words of 80 letters can be granted" with test_tabs {

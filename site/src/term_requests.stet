@@ -51,9 +51,8 @@ pub view AskDialog(habit: Habit, on.close) {
 // request that they pressed Exempt on, or that was shown beside it.
 pub view ExemptDialog(wording: Text, asked: Waiting?, waiting: [Waiting], on.close) {
   var typed = wording
-  live run = runs.of(phrases.plain_words(@typed))
   live settled = settled_by(@typed, waiting)
-  live agreed = asked else waiting.first_where(request => request.run == @run)
+  live agreed = giver_of_meaning(@typed, asked, waiting)
   live others = @settled.filter(request => request.id != @agreed?.id)
 
   <dialog.Dialog aria-label="Exempt a term" on.close={on.close()}>
@@ -96,6 +95,17 @@ pub view ExemptDialog(wording: Text, asked: Waiting?, waiting: [Waiting], on.clo
 pub fn settled_by(wording: Str, waiting: [Waiting]) -> List<Waiting> {
   words = phrases.plain_words(wording)
   waiting.filter(request => words.size >= 2 and runs.are_nested(request.run, runs.of(words)))
+}
+
+// The request whose meaning these words are listed with.
+fn giver_of_meaning(wording: Str, asked: Waiting?, waiting: [Waiting]) -> Waiting? {
+  claim if result is some(request) {
+    (term, habit) = (phrases.plain_words(wording), runs.words_in(request.run))
+    waiting.has(request) and (runs.is_in(term, habit) or runs.is_in(habit, term))
+  }
+
+  run = runs.of(phrases.plain_words(wording))
+  asked else waiting.first_where(request => request.run == run)
 }
 
 // `children` is the sentence that introduces them.
