@@ -35,6 +35,7 @@ The rules:
 17. A term has an example exactly when it doesn't say "Not said yet".
 18. Showing a term in use changes no phrase's count, no list and nothing that's exempt.
 19. An unaccepted invitation never makes someone a coach or an admin once the admin who gave that role has been disabled or demoted.
+20. A term never takes the meaning of a request that it doesn't settle.
 
 ## Other rules that a user would notice
 
@@ -55,8 +56,8 @@ The rules:
 - Any three words in a row from a term are an exempt phrase for everyone. A phrase is also exempt for one trainee if, at every place where they've said it, at least one of its words was part of a term said in full. Once they say it without a term, it's an ordinary phrase with its full count.
 - A term is listed as its coach typed it, trimmed as a trainee's wording is. Exempt, in a report or on a request, starts from the words that were shown there, which the coach can shorten. Only what they confirm is listed. One that was saved without a wording is listed in the form that's compared.
 - An exempt phrase of either kind is still counted, but isn't shown as a repeat, even in earlier answers.
-- A trainee can ask for a whole habit to be exempted, unless it's exempt for them already, and only once for the same words. If a coach agrees, the meaning that they gave is shown to everyone, without their name. Exempt in any trainee's report agrees to the oldest waiting request for the row's words, which is shown beside it, or else to the oldest for the words that are confirmed.
-- A new term settles every request that contains it or is part of it, in whole words, even one that was declined. It takes no meaning from a request about other words. The coach is first shown each waiting request that it will settle, with its meaning, and can cancel and grant one of those instead. If those requests change before Confirm arrives, nothing is saved, and the coach is asked to try again.
+- A trainee can ask for a whole habit to be exempted, unless it's exempt for them already, and only once for the same words. If a coach agrees, the meaning that they gave is shown to everyone, without their name. Exempt on a request agrees to that one, and in any trainee's report to the oldest waiting request for the row's words, which is shown beside it. If there's none, or it's no longer waiting, or the words that are confirmed don't settle it, the term takes the meaning of the oldest waiting request for just those words, if any.
+- A new term settles every request that contains it or is part of it, in whole words, even one that was declined. The coach is first shown each waiting request that it will settle, with its meaning, and can cancel and grant one of those instead. If those requests change before Confirm arrives, nothing is saved, and the coach is asked to try again.
 - A term that's typed under "Exempt a term" has only the meaning that's typed with it. It takes one press if it settles no waiting request. Otherwise Cancel saves nothing, and keeps both fields.
 - Under each term, Terms says how many sent answers have all of its words in a row: "In 3 answers", or "Not said yet". Twice in one answer counts once, terms that overlap are counted separately, and answers from before it was exempted count too. For a coach that's everyone's answers, even if they've since been disabled or made a coach. For a trainee it's only their own.
 - A term's example is from the last of those answers to be sent. It's the term's first place there, which is marked, with up to five words on each side and "…" at each end where words were left out. It's trimmed and spaced as a habit's wording is, and reads in the direction of its first letter. After it come the trainee's name and a link to the exercise.

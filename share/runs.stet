@@ -75,6 +75,9 @@ pub fn find(words: [Plain], part: [Plain]) -> Size? {
 
 // Whether either has the other in it, in whole words.
 pub fn are_nested(one: Run, other: Run) -> Bool {
+  claim result
+    == (is_in(one.parts(' '), other.parts(' ')) or is_in(other.parts(' '), one.parts(' ')))
+
   (ones, others) = (words_in(one), words_in(other))
   find(ones, others) is not none or find(others, ones) is not none
 }

@@ -51,7 +51,14 @@ pub view Shell(children: view()) in Layout {
           <span class="wide-only own-name">{@name}</span>
         }
         <menus.MenuLink href="/account">"Settings"</menus.MenuLink>
-        <menus.MenuItem on.click={erase_drafts(); Server.sign_out("/")}>"Sign out"</menus.MenuItem>
+        <menus.MenuItem
+          on.click={
+            erase_drafts()
+            Server.sign_out("/")
+          }
+        >
+          "Sign out"
+        </menus.MenuItem>
       </menus.Menu>
     </header>
     <main class="flow">children() <drafts.UnsavedDrafts/></main>

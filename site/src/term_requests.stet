@@ -81,7 +81,9 @@ pub view ExemptDialog(wording: Text, asked: Waiting?, waiting: [Waiting], on.clo
         <p class="agreed">"It's listed with this meaning." <GivenMeaning request={request}/></p>
       }
       if not @others.is_empty() {
-        <Settling requests={@others}>"It also settles these requests, without listing their meanings."</Settling>
+        <Settling requests={@others}>
+          "It also settles these requests, without listing their meanings."
+        </Settling>
       }
       <footer>
         <button type="button" on.click={on.close()}>"Cancel"</button>
@@ -93,19 +95,27 @@ pub view ExemptDialog(wording: Text, asked: Waiting?, waiting: [Waiting], on.clo
 
 // The waiting requests that these words would settle, if they were exempted.
 pub fn settled_by(wording: Str, waiting: [Waiting]) -> List<Waiting> {
+  claim every request in result { waiting.has(request) and is_settled_by(wording, request) }
+
   words = phrases.plain_words(wording)
-  waiting.filter(request => words.size >= 2 and runs.are_nested(request.run, runs.of(words)))
+  if words.size < 2 { return [] }
+  proof runs.reads_back(words)
+  waiting.filter(request => runs.are_nested(request.run, runs.of(words)))
 }
 
-// The request whose meaning these words are listed with.
-fn giver_of_meaning(wording: Str, asked: Waiting?, waiting: [Waiting]) -> Waiting? {
-  claim if result is some(request) {
-    (term, habit) = (phrases.plain_words(wording), runs.words_in(request.run))
-    waiting.has(request) and (runs.is_in(term, habit) or runs.is_in(habit, term))
-  }
+// Whether the request contains the term or is part of it, in whole words.
+spec fn is_settled_by(wording: Str, request: Waiting) -> Bool {
+  (term, habit) = (phrases.plain_words(wording), request.run.parts(' '))
+  runs.is_in(term, habit) or runs.is_in(habit, term)
+}
 
-  run = runs.of(phrases.plain_words(wording))
-  asked else waiting.first_where(request => request.run == run)
+// The request whose meaning these words are listed with. If they don't settle `asked`, it's as if
+// none had been chosen.
+fn giver_of_meaning(wording: Str, asked: Waiting?, waiting: [Waiting]) -> Waiting? {
+  claim if result is some(request) { waiting.has(request) and is_settled_by(wording, request) }
+
+  (settled, run) = (settled_by(wording, waiting), runs.of(phrases.plain_words(wording)))
+  settled.first_where(it => it.id == asked?.id) else settled.first_where(it => it.run == run)
 }
 
 // `children` is the sentence that introduces them.

@@ -98,13 +98,8 @@ view ExemptForm() {
     true
   }
 
-  <form
-    class="card"
-    key={1}
-    on.submit={
-      if await exempt(form) { form.reset() }
-    }
-  >
+  // allow(unchecked-edit): its fields start empty, and it only adds a term.
+  <form class="card" key={1} on.submit={if await exempt(form) { form.reset() }}>
     <h2>"Exempt a term"</h2>
     <Field
       label="Two words or more"
