@@ -1,11 +1,16 @@
 // Which way typed text reads on the page, when it mixes right-to-left words with others.
+import calls { Edit }
 import test_tabs { BrowserTab, css }
-import server/scenarios { becomes_true }
-import ./account { joined }
+import server/scenarios { TestClient, becomes_true }
+import ../share/brief { Brief }
+import ./account { Profile, joined }
 import ./answering { answer, opened, script }
 import ./exercises { coach_with_exercises, new_exercise }
 import ./main { play }
+import ./people { invited }
+import ./requests
 import ./terms
+import ./comments
 
 with scenarios
 
@@ -67,5 +72,90 @@ test "an answer and its example start at the end that most of their words call f
 
     coach.send(Server.terms.exempt(text.split(' ').list()[..2].join(" "), ""))
     expect mark_is_at(coach.open_tab("/terms"), "blockquote", start)
+  })
+}
+
+// ## Every screen
+
+// This goes in every field that isn't commentary, such as a name, a title or a comment.
+const label = "نیا ODI میچ"
+
+fn times_in(tab: BrowserTab, text: Str) -> Int {
+  tab.texts(css("body"))[0].split_text(text).list().size - 1
+}
+
+// Wherever typed text shows, it has to be all that's in an element with a direction of its own.
+// Commentary's has to be `reads`.
+fn check_screen(tab: BrowserTab, commentary: Str, reads: Literal) {
+  expect tab.count(css("[dir={reads}]", text: commentary)) == times_in(tab, commentary)
+  expect tab.count(css("bdi, [dir=auto]", text: label)) == times_in(tab, label)
+}
+
+fn take_label_as_name(person: TestClient) {
+  profile = person.send(Server.account.my_profile())
+  change = Edit.of(profile, Profile { name: label, language: label })
+  _ = person.send(Server.account.change_profile(change))
+}
+
+test "on every screen, typed text is set apart from the app's, and reads in its own direction"
+    with test_tabs {
+  set_time_limit(120s)
+  play(() => {
+    (text, reads) = each<(Str, Literal)>(
+      ("گیند LBW تھی", "rtl"),
+      ("Cover drive اور یہ گیند", "rtl"),
+      ("شاباش what a shot", "ltr"),
+      ("LBW تھی not گیند", "ltr"),
+      ("تھی LBW گیند not", "rtl"),
+    )
+    (coach, (sana, sana_id)) = (coach_with_exercises(0), invited("sana"))
+    for person in [coach, sana] { take_label_as_name(person) }
+    brief = Brief { title: label, situation: label, description: label }
+    for _ in 1..=4 { _ = coach.send(Server.exercises.post(brief)) }
+    for i, said in [text, text, "Four"] { answer(sana, i + 1, said) }
+    coach.send(Server.comments.add(sana_id, 1, label))
+    sana.send(Server.requests.ask(opened(sana, 4).barred[0].run, label))
+
+    (tab, box) = (sana.open_tab("/exercises/4"), coach.open_tab("/terms"))
+    tab.type(script, text)
+    box.type("Two words or more", text)
+    expect tab.attribute(script, "dir") == reads
+      and box.attribute("Two words or more", "dir") == reads
+    box.click("Exempt")
+    check_screen(box, text, reads)
+    box.click("Cancel")
+    box.click("Exempt {text} for {label}")
+    expect box.attribute("The term", "dir") == reads
+    check_screen(box, text, reads)
+
+    for is_exempt in [false, true] {
+      if is_exempt {
+        box.visit("/terms")
+        terms.exempt_by(box, "Exempt {text} for {label}")
+      }
+
+      for address in [
+        "/",
+        "/terms",
+        "/exercises/1",
+        "/exercises/3",
+        "/exercises/4",
+        "/trainees/{sana_id}",
+      ] {
+        for screen in [tab, box] {
+          screen.visit(address)
+          check_screen(screen, text, reads)
+          if address.starts_with("/trainees") {
+            screen.click("Answers")
+            check_screen(screen, text, reads)
+          }
+        }
+      }
+
+      for address in ["/trainees", "/people"] {
+        box.visit(address)
+        check_screen(box, text, reads)
+      }
+    }
   })
 }
