@@ -2,7 +2,6 @@
 
 ## Open questions
 
-- **Should trainees see their classmates' lines on Terms?** The ticket that shows each term in use asks for a count of every sent answer, and an example from the last one, for trainees too. That would show a trainee a classmate's words, name and counts, which rules 8 and 13 forbid. So for now a trainee's count and example come from their own answers alone, and the screen says so. A coach's come from everyone's. To share examples, those rules have to change, or a coach could choose which line to pass on.
 - **Should an upgrade withdraw every older invitation for a coach or an admin?** Older data doesn't say who gave an invitation its role, or that an admin was demoted, or was disabled and enabled again. So for now those invitations are withdrawn as the server starts only if it finds a disabled admin, and otherwise when an admin is next removed. If one was demoted or enabled again in the week before the upgrade, their links still work, against rule 19, until they expire or are withdrawn under People. Withdrawing them all would close that gap, but would also end good invitations when nobody had been removed.
 
 ## Rules that always hold
@@ -36,6 +35,7 @@ The rules:
 18. Showing a term in use changes no phrase's count, no list and nothing that's exempt.
 19. An unaccepted invitation never makes someone a coach or an admin once the admin who gave that role has been disabled or demoted.
 20. A term never takes the meaning of a request that it doesn't settle.
+21. The direction that text reads in changes nothing that's saved, counted, barred or exempt.
 
 ## Other rules that a user would notice
 
@@ -59,8 +59,9 @@ The rules:
 - A trainee can ask for a whole habit to be exempted, unless it's exempt for them already, and only once for the same words. If a coach agrees, the meaning that they gave is shown to everyone, without their name. Exempt on a request agrees to that one, and in any trainee's report to the oldest waiting request for the row's words, which is shown beside it. If there's none, or it's no longer waiting, or the words that are confirmed don't settle it, the term takes the meaning of the oldest waiting request for just those words, if any.
 - A new term settles every request that contains it or is part of it, in whole words, even one that was declined. The coach is first shown each waiting request that it will settle, with its meaning, and can cancel and grant one of those instead. If those requests change before Confirm arrives, nothing is saved, and the coach is asked to try again.
 - A term that's typed under "Exempt a term" has only the meaning that's typed with it. It takes one press if it settles no waiting request. Otherwise Cancel saves nothing, and keeps both fields.
-- Under each term, Terms says how many sent answers have all of its words in a row: "In 3 answers", or "Not said yet". Twice in one answer counts once, terms that overlap are counted separately, and answers from before it was exempted count too. For a coach that's everyone's answers, even if they've since been disabled or made a coach. For a trainee it's only their own.
-- A term's example is from the last of those answers to be sent. It's the term's first place there, which is marked, with up to five words on each side and "…" at each end where words were left out. It's trimmed and spaced as a habit's wording is, and reads in the direction of its first letter. After it come the trainee's name and a link to the exercise.
+- Under each term, Terms says how many sent answers have all of its words in a row: "In 3 answers", or "Not said yet". Twice in one answer counts once, terms that overlap are counted separately, and answers from before it was exempted count too. For a coach that's everyone's answers, even if they've since been disabled or made a coach. For a trainee the count and the example come only from their own, so they never see a classmate's line.
+- Typed words keep their own order wherever the app puts them beside its own. For README.md's rule on direction, a word begins after any punctuation, and one that begins with a digit counts on neither side. All of an answer's lines read the same way. Text with no letters reads from left to right.
+- A term's example is from the last of those answers to be sent. It's the term's first place there, which is marked, with up to five words on each side and "…" at each end where words were left out. It's trimmed and spaced as a habit's wording is, and its own words decide which way it reads. After it come the trainee's name and a link to the exercise.
 - A repeat is a phrase that was in any of the trainee's earlier answers. "Lately" is the share of repeats in their last three answers, compared with the three before. Their first answer is left out of both.
 - An answer with fewer than three words says "No phrases to check". It keeps its place in the chart and in its group of three, but has no percentage, and no point on the coach's small graph.
 - A group with no phrases has no figure. If that's "lately", the report and the coach's table say "No phrases to check". If it's just the group before, they say "Nothing to compare with". Up, down or no change needs both figures.

@@ -14,10 +14,11 @@ Anyone can join as a trainee, with a code that's mailed to them, and `stet run` 
 
 "Sign out" erases all of that person's unsent answers and comments from the device. If they don't press it, those stay in the browser's storage for their next sign-in, until they've gone unopened for six months. That's so even if their session runs out, their password changes, they're disabled or someone else signs in. The app shows them to nobody else, but they aren't encrypted, so anyone who can use that browser's developer tools or read its files can find them. Half-typed text in other forms, apart from passwords, can stay too, until someone else signs in. And whoever sits down at a session that's still going is taken for its owner, for up to 30 days.
 
-## Two limits
+## Three limits
 
 - **Words are split only at spaces.** In a language that's written without them, such as Chinese or Thai, a whole sentence or clause is one word. So few phrases are found, or none, and a trainee can repeat themselves without being barred. An answer with fewer than three words says "No phrases to check" and has no score, and the coach has to judge it by reading it.
 - **Letters that merely look alike are different,** such as Latin a and Cyrillic а, or Urdu ی and Arabic ي. If a trainee changes keyboards, one phrase can be counted as two, so it may be barred late or never, and a term may not exempt it. Typing a look-alike also gets round a bar.
+- **Which way a text reads is a guess,** since no rule can always tell its language. An answer, a habit, a term or an example reads from right to left, as a whole, if more of its words begin with a right-to-left letter than with any other letter. If fewer do, it reads from left to right, and a tie goes by its first letter. So Urdu that's mostly English terms is laid out as English, the box can change sides as someone types, and a habit or an example can read the other way from its answer. Names, titles, meanings and comments go by their first letter, and so does a draft that's quoted once its box has gone. Stet's own notices, such as "You had typed…", always quote from left to right.
 
 ## What's proved
 
@@ -65,6 +66,7 @@ The rules about what's saved are in src/state.stet. They're proved for every cha
 
 - That capitals make no difference, and that letters are kept while punctuation, symbols and invisible characters are dropped. Each is tried on every Unicode character, one at a time. Accents that were typed in different ways are tried on chosen words. That no word gains a space as it loses its capitals is checked on every call.
 - Where in a text each phrase is, which the page marks.
+- Which way a text reads, and that the screens set typed words apart from the app's.
 - That a wording is what was typed, and matches its phrase. That's tried with every character apart from private and unassigned ones, and on every screen with drawn phrases.
 - That a term's example is what was typed, with the whole term marked in it. That's tried on drawn answers with joiners, accents and punctuation. Showing it changes nothing, since a query can't save.
 - Which terms are refused, how one is shortened and listed, and that even the longest habit can be exempted.
@@ -73,13 +75,14 @@ The rules about what's saved are in src/state.stet. They're proved for every cha
 - That a visitor is kept out, that a trainee is refused the coaches' exports, and that joining, signing in and resetting a password give nothing away. src/access.tests finds each export by itself, so it also covers a new one.
 - That a removed admin's invitations are withdrawn, and no others. That's compared with a model, over drawn changes to People. Every save also checks that whoever invites a coach or an admin is saved as that role's giver, and that no such invitation outlasts its saved giver.
 - When a trainee may ask for an exemption, which requests a term settles, and whose meaning it takes.
+- That a draft waits for its writer alone, however their session ended, and that Sign out erases it.
 - The whole page, with its charts and its unsent drafts, and what happens with two devices, a bad network or a crash.
 
-Run them with `stet test --thorough --scripts`. Six tests, of right-to-left text and of long habits and terms, need Chromium. test/full_course.py needs Python 3. It puts 30 trainees through 40 exercises with the longest answers, and compares each list, and the counts and examples of 200 terms, with a separate model. Habits and wordings are worked out afresh for each screen, and at that size the coach's table took 0.4 seconds. It took 1.2 when every trainee had sent each of their answers twice. The terms' counts and examples are worked out afresh too, and the coach's took 0.1 seconds.
+Run them with `stet test --thorough --scripts`. Eight tests, of right-to-left text, long habits and terms, and signing out, need Chromium. test/full_course.py needs Python 3. It puts 30 trainees through 40 exercises with the longest answers, and compares each list, and the counts and examples of 200 terms, with a separate model. Habits and wordings are worked out afresh for each screen, and at that size the coach's table took 0.4 seconds. It took 1.2 when every trainee had sent each of their answers twice. The terms' counts and examples are worked out afresh too, and the coach's took 0.1 seconds.
 
 ## Finding your way
 
-- share/phrases.stet finds phrases, and share/runs.stet handles longer runs of words, for both the server and the page. src/exemption.stet says which phrases are exempt for a trainee, src/catchphrases.stet joins the repeated ones into habits, src/habits.stet picks the worst, and src/wordings.stet finds how their trainee typed them. src/usage.stet counts the answers that have each term, and src/excerpts.stet cuts out its example.
+- share/phrases.stet finds phrases, and share/runs.stet handles longer runs of words, for both the server and the page. src/exemption.stet says which phrases are exempt for a trainee, src/catchphrases.stet joins the repeated ones into habits, src/habits.stet picks the worst, and src/wordings.stet finds how their trainee typed them. src/usage.stet counts the answers that have each term, and src/excerpts.stet cuts out its example. share/direction.stet says which way a text reads.
 - src/rows.stet and src/state.stet have the saved data and its rules, and src/access.stet says who may see what. Each feature has its own file in src/, with its tests beside it.
 - src/fair_list.stet says what a barred list has to be, for the proofs. src/proofs/ and share/proofs/ have their lemmas.
 - site/src/ is the page, which starts in app.stet.

@@ -156,8 +156,6 @@ pub fn found_in(text: Str, wanted: [Phrase]) -> List<Phrase> {
   wanted.filter(phrase => said.has(phrase))
 }
 
-pub fn quoted(wordings: [Text]) -> Text { wordings.map(it => "“{it}”").join(", ") }
-
 // Putting in a punctuation mark, or taking one out, anywhere in any text, changes none of its
 // phrases.
 pub proof fn punctuation_is_ignored(marked: Str, bare: Str, head: Str, mark: Char, tail: Str) {

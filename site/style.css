@@ -43,8 +43,11 @@ h2 { font: 700 1.35rem var(--font-heading) }
 .list:empty { display: none }
 .phrase { font: 1.1rem var(--font-heading); overflow-wrap: anywhere }
 
-/* Each line of what someone wrote takes its own direction, as it did in the textarea. */
+/* Each line of a comment or a description takes its own direction, as it did in the textarea. */
 [dir="auto"] { unicode-bidi: plaintext }
+
+/* Stet quotes a draft whose form has gone, and gives it no direction. */
+.draft dd { unicode-bidi: plaintext }
 
 @media (max-width: 56rem) {
   .with-aside { grid-template-columns: minmax(0, 1fr) }

@@ -2,6 +2,7 @@
 import calls { Seen }
 import server/backend { Tx, User }
 import server/private_rows { Private }
+import ../share/direction
 import ../share/phrases { Phrase }
 import ./access
 import ./exercises
@@ -106,7 +107,7 @@ fn check_avoids(text: Str, barred: [Bar], earlier: [Text]) {
   used = rows.breaches(text, barred)
   if used.is_empty() { return }
   typed = wordings.first_in(earlier, used)
-  quoted = phrases.quoted(used.map(run => typed[run]))
+  quoted = used.map(run => direction.quoted(typed[run])).join(", ")
   fail calls.invalid("Barred from this answer: {quoted}. Find another phrase.", field: "text")
 }
 

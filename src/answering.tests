@@ -188,15 +188,16 @@ test "an English phrase is marked where it's typed, below a line of Urdu" with t
     tab = trainee_with_habit("asha").open_tab("/exercises/3")
     tab.click("Open my answer")
     tab.type(script, "کیا شاندار شاٹ\nWhat a shot")
-    expect mark_is_on_the_left(tab, ".underlay")
+    expect not mark_is_on_the_left(tab, ".underlay")  // It's a tie, so the Urdu decides.
   })
 }
 
-test "each line runs in its own direction, both as it's typed and once it's sent" with test_tabs {
+test "every line runs as the whole answer does, both as it's typed and once it's sent"
+    with test_tabs {
   play(() => {
     (coach, asha) = (coach_with_exercises(3), joined("asha"))
-    (opener, (habit_line, is_left_to_right)) =
-      (each("Oh", "واہ"), each(("What a shot", true), ("کیا شاندار شاٹ", false)))
+    (opener, is_left_to_right) = each(("Oh, that is out", true), ("واہ یہ آؤٹ ہے", false))
+    habit_line = each("What a shot", "کیا شاندار شاٹ")
     text = "{opener}\n{habit_line}"
     answer(asha, 1, habit_line)
     answer(asha, 2, text)

@@ -4,7 +4,7 @@ import test_tabs { BrowserTab, css }
 import server/scenarios { TestClient, becomes_true }
 import ../share/brief { Brief }
 import ./account { Profile, joined }
-import ./answering { answer, opened, script }
+import ./answering { answer, opened, script, sending }
 import ./exercises { coach_with_exercises, new_exercise }
 import ./main { play }
 import ./people { invited }
@@ -26,6 +26,9 @@ test "an Urdu habit or title with an English word keeps its order in the app's s
     expect tab.is_visible("Find another phrase for “{text}”.")
     expect tab.texts(css(".verdict [dir=rtl]")) == [text]
 
+    expect ben.send(sending(opened(ben, 2), text)) fails e
+      and e.message == "Barred from this answer: “\u{2067}{text}\u{2069}”. Find another phrase."
+
     coach.send(Server.terms.exempt(text, ""))
     offer = "Your coach has exempted “{text}” since you opened this answer."
     expect becomes_true(5s, () => tab.is_visible(offer))
@@ -33,6 +36,7 @@ test "an Urdu habit or title with an English word keeps its order in the app's s
 
     tab.visit("/habits")
     tab.click("Answers")
+    expect ben.send(Server.terms.list()).map(term => term.wording) == [text]
     expect tab.is_visible("4. {text}") and tab.texts(css(".byline a bdi")).has(text)
 
     box = coach.open_tab("/terms")

@@ -1,6 +1,7 @@
 // The cricket terms that a coach has exempted, which are never barred from a new answer.
 import calls
 import server/backend { Staff, User }
+import ../share/direction
 import ../share/limits { max_answer_characters }
 import ../share/phrases { Word }
 import ../share/runs { Run }
@@ -30,7 +31,8 @@ export mutation exempt(
   words = words_of_term(wording)
   run = runs.of(words.map(word => word.plain))
   if db.terms.get(run) is some(saved) {
-    fail calls.invalid("“{shown(run, saved).wording}” is already exempt.", field: "wording")
+    quoted = direction.quoted(shown(run, saved).wording)
+    fail calls.invalid("{quoted} is already exempt.", field: "wording")
   }
 
   trimmed = phrases.wording(wording, words[0].start, words[words.size - 1].end)

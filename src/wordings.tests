@@ -1,6 +1,7 @@
 import random
 import test_tabs { BrowserTab, css }
 import server/scenarios { TestClient, wait }
+import ../share/direction
 import ./account { joined }
 import ./answering { answer, opened, script, sending, trainee_with_habit }
 import ./comments { id_of }
@@ -222,7 +223,8 @@ test "every screen has a trainee's own first wording, however anyone types it la
 
       sheet = opened(trainee, 3)
       expect trainee.send(sending(sheet, later.typed)) fails e
-        and e.message == "Barred from this answer: “{own.shown}”. Find another phrase."
+        and e.message
+          == "Barred from this answer: {direction.quoted(own.shown)}. Find another phrase."
       tab.visit("/exercises/3")
       tab.type(script, later.typed)
       expect reads(tab, ".barred .phrase", own.shown)
@@ -273,7 +275,7 @@ test "a term is listed as its coach typed or saw it, and frees everyone's wordin
 
     expect coach.send(Server.requests.waiting()).is_empty()
     expect coach.send(Server.terms.exempt(bens.typed, "")) fails e
-      and e.message == "“{ashas.shown}” is already exempt."
+      and e.message == "{direction.quoted(ashas.shown)} is already exempt."
     tab = ben.open_tab("/terms")
     expect reads(tab, ".terms .phrase", ashas.shown)
     tab.visit("/exercises/3")

@@ -1,5 +1,6 @@
 // A sent answer, with the phrases that its trainee had used before.
 import widgets/relative_time { RelativeTime }
+import ../../share/direction
 import ../../src/reading { Reading }
 import ./charts { no_phrases }
 import ./comment_thread { CommentThread }
@@ -12,7 +13,9 @@ pub view AnswerCard(answer: Reading, is_coach: Bool, children: view()) {
       children()
       <small class="muted end"><RelativeTime at={answer.sent_at} is_past={true}/></small>
     </div>
-    <blockquote dir="auto"><MarkedText text={answer.text} marked={answer.repeats}/></blockquote>
+    <blockquote dir={direction.of(answer.text).name}>
+      <MarkedText text={answer.text} marked={answer.repeats}/>
+    </blockquote>
     <Scoring answer={answer}/>
     <CommentThread answer={answer} is_coach={is_coach}/>
   </article>
@@ -31,7 +34,9 @@ view Scoring(answer: Reading) {
     }
     if not answer.barred.is_empty() {
       <small class="muted">"Avoided"</small>
-      for bar in answer.barred { <s dir="auto">{bar.wording}</s> }
+      for bar in answer.barred {
+        <s dir={direction.of(bar.wording).name}>{bar.wording}</s>
+      }
     }
   </div>
 }

@@ -28,7 +28,7 @@ view CommentRow(answer: Reading, comment: Comment) {
 
   <div class="comment">
     <div class="row">
-      <b>{comment.author}</b>
+      <b><bdi>{comment.author}</bdi></b>
       <small class="muted"><RelativeTime at={comment.written_at} is_past={true}/></small>
       if comment.may_remove {
         <button class="ghost icon small end" aria-label="Remove your comment" on.click={remove()}>

@@ -4,16 +4,19 @@ import drafts
 import editing { Draft }
 import icons { Icon }
 import widgets/dialog
+import ../../share/direction
 import ../../share/limits { max_answer_characters }
 import ../../share/phrases { Phrase }
 import ../../share/runs
 import ../../src/answering { Sheet }
 import ../../src/rows { Commentary }
-import ./wording { BarredList, MarkedText, has_any }
+import ../../src/wordings { WordedBar }
+import ./wording { BarredList, MarkedText, Wording, has_any }
 
 pub view Composer(sheet: Sheet) {
   var draft = Draft<Commentary>.blank()
   live text = @draft.text()
+  live reads = direction.of(@text)
   live decision = calls.deciding_on(sheet)
   live barred = sheet.barred.flat_map(bar => runs.phrases_in(bar.run))
   live used = phrases.found_in(@text, @barred)
@@ -29,20 +32,20 @@ pub view Composer(sheet: Sheet) {
       <div>
         // A textarea can't highlight its text, so a marked copy lies exactly beneath it.
         <div class="script">
-          <div class="underlay" aria-hidden="true" dir="auto">
+          <div class="underlay" aria-hidden="true" dir={@reads.name}>
             <MarkedText text={@text} marked={@used}/>
           </div>
           <textarea
             id="commentary"
             value={edit @draft}
-            dir="auto"
+            dir={@reads.name}
             placeholder="In whichever language you broadcast…"
             required
             autofocus
           ></textarea>
         </div>
       </div>
-      <Verdict used={wordings_of(sheet, @used)} length={@text.char_count()}/>
+      <Verdict used={bars_with(sheet, @used)} length={@text.char_count()}/>
       // The form goes for a moment when the trainee takes a fresh list, and its words mustn't.
       <drafts.Autosave name="answer"/>
       <footer>
@@ -71,9 +74,9 @@ pub view Composer(sheet: Sheet) {
   </div>
 }
 
-// The trainee's wording of each listed habit that these phrases come from.
-fn wordings_of(sheet: Sheet, several: [Phrase]) -> List<Text> {
-  sheet.barred.filter(bar => has_any(bar, several)).map(bar => bar.wording)
+// Each listed habit that these phrases come from.
+fn bars_with(sheet: Sheet, several: [Phrase]) -> List<WordedBar> {
+  sheet.barred.filter(bar => has_any(bar, several))
 }
 
 fn confirm_discard() -> Bool {
@@ -87,10 +90,18 @@ fn confirm_discard() -> Bool {
 // An open answer's list never changes, so a later exemption only helps if it's opened again.
 view FreshListOffer(sheet: Sheet) {
   live exempt = Server.answering.my_freed()
-  live freed = freed_in(sheet, @exempt else [])
+  live freed = bars_with(sheet, @exempt else [])
 
   if not @freed.is_empty() {
-    <p>"Your coach has exempted {@freed.join(", ")} since you opened this answer."</p>
+    <p>
+      "Your coach has exempted "
+      for i, bar in @freed {
+        if i > 0 { ", " }
+        if not is_whole_in(bar, @exempt else []) { "part of " }
+        "“" <Wording text={bar.wording}/> "”"
+      }
+      " since you opened this answer."
+    </p>
     <button on.click={reopen(sheet.exercise)}>"Take a fresh list"</button>
   } else if not sheet.barred.is_empty() {
     <small class="muted">
@@ -99,13 +110,8 @@ view FreshListOffer(sheet: Sheet) {
   }
 }
 
-// Quotes each listed habit that's exempt, in whole or in part.
-fn freed_in(sheet: Sheet, exempt: [Phrase]) -> List<Text> {
-  sheet.barred.filter(bar => has_any(bar, exempt)).map(bar => {
-    quoted = phrases.quoted([bar.wording])
-    is_whole = runs.phrases_in(bar.run).all(phrase => exempt.has(phrase))
-    if is_whole { quoted } else { "part of {quoted}" }
-  })
+fn is_whole_in(bar: WordedBar, several: [Phrase]) -> Bool {
+  runs.phrases_in(bar.run).all(phrase => several.has(phrase))
 }
 
 action reopen(exercise: Int) {
@@ -115,13 +121,20 @@ action reopen(exercise: Int) {
   await Server.answering.open(exercise)
 }
 
-view Verdict(used: [Text], length: Int) {
+view Verdict(used: [WordedBar], length: Int) {
   <div class="verdict">
     <p role="status">
       if used.is_empty() {
         <span class="muted">"Once it's on air, it can't be changed."</span>
       } else {
-        <strong class="danger">"Find another phrase for {phrases.quoted(used)}."</strong>
+        <strong class="danger">
+          "Find another phrase for "
+          for i, bar in used {
+            if i > 0 { ", " }
+            "“" <Wording text={bar.wording}/> "”"
+          }
+          "."
+        </strong>
       }
     </p>
     <small class="number" class.danger={length > max_answer_characters}>

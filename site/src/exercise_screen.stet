@@ -51,7 +51,7 @@ view EveryAnswer(answers: [Reading]) {
       for answer in answers key answer.trainee_id {
         <AnswerCard answer={answer} is_coach={true}>
           <Avatar name={answer.trainee_name}/>
-          <a href="/trainees/{answer.trainee_id}">{answer.trainee_name}</a>
+          <a href="/trainees/{answer.trainee_id}"><bdi>{answer.trainee_name}</bdi></a>
         </AnswerCard>
       }
     </div>

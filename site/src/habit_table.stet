@@ -3,6 +3,7 @@ import extra/data_table
 import ../../src/progress { Habit, Report, Standing, Use }
 import ../../src/requests { Waiting }
 import ./term_requests { AskButton, AskDialog, ExemptDialog, GivenMeaning }
+import ./wording { Wording }
 
 table describe(use: Use) -> Str {
   :said   => "Said"
@@ -48,7 +49,7 @@ view Table(report: Report, is_coach: Bool, waiting: [Waiting] = []) {
       request = request_for(habit, waiting)
       match field {
         "run" => <div>
-          <bdi class="phrase">{habit.wording}</bdi>
+          <Wording class="phrase" text={habit.wording}/>
           if request is some(asked) { <div class="asked"><GivenMeaning request={asked}/></div> }
         </div>
         "count" => "{habit.count}"

@@ -119,7 +119,12 @@ view ToCommentOn(waiting: [Turnout]) {
         <li>
           <div>
             <a href="/exercises/{it.exercise.number}">"Exercise {it.exercise.number}"</a>
-            <small>{it.uncommented.join(", ")}</small>
+            <small>
+              for i, name in it.uncommented key i {
+                if i > 0 { ", " }
+                <bdi>{name}</bdi>
+              }
+            </small>
           </div>
           <span class="badge warning">{it.uncommented.size}</span>
         </li>

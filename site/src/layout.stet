@@ -48,7 +48,7 @@ pub view Shell(children: view()) in Layout {
       <menus.Menu class="ghost" aria-label="Your account">
         view label() {
           <Avatar name={@name}/>
-          <span class="wide-only own-name">{@name}</span>
+          <span class="wide-only own-name" dir="auto">{@name}</span>
         }
         <menus.MenuLink href="/account">"Settings"</menus.MenuLink>
         <menus.MenuItem

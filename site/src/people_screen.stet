@@ -37,7 +37,7 @@ view InviteForm(is_admin: Bool) {
     }
   >
     <h2>"Invite someone"</h2>
-    <Field label="Their name" name="name" required autocomplete="off"/>
+    <Field label="Their name" name="name" dir="auto" required autocomplete="off"/>
     <Field label="Their email" name="email" type="email" required autocomplete="off"/>
     <label>
       "Their role"
@@ -57,7 +57,7 @@ view InviteForm(is_admin: Bool) {
 view PersonRow(person: Person, is_admin: Bool) {
   <li tabindex="-1">
     <Avatar name={person.name}/>
-    <div>{person.name} <small>{person.email}</small></div>
+    <div><bdi>{person.name}</bdi> <small>{person.email}</small></div>
     if person.is_invited { <span class="badge warning">"invited"</span> }
     if person.is_disabled { <span class="badge danger">"disabled"</span> }
     <span class="badge" class.primary={person.role is not :trainee}>{person.role.name}</span>

@@ -26,9 +26,9 @@ view TraineeHabits(trainee_id: Text) at "/trainees/{trainee_id}" in Shell {
   <title>{@report.trainee.name}</title>
   <header>
     <hgroup>
-      <h1>{@report.trainee.name}</h1>
+      <h1><bdi>{@report.trainee.name}</bdi></h1>
       if not @report.trainee.language.is_blank() {
-        <p>"Broadcasts in {@report.trainee.language}"</p>
+        <p>"Broadcasts in " <bdi>{@report.trainee.language}</bdi></p>
       }
     </hgroup>
   </header>
@@ -98,7 +98,9 @@ view Answers(report: Report, is_coach: Bool) {
     exercise = answer.exercise
     <AnswerCard answer={answer} is_coach={is_coach}>
       <Ball outcome={exercise.brief.outcome}/>
-      <a href="/exercises/{exercise.number}">"{exercise.number}. {exercise.brief.title}"</a>
+      <a href="/exercises/{exercise.number}">
+        "{exercise.number}. " <bdi>{exercise.brief.title}</bdi>
+      </a>
     </AnswerCard>
   }
 }

@@ -7,6 +7,7 @@ import ../../src/people
 import ../../src/squad { Summary }
 import ./charts { Change, Sparkline, no_phrases }
 import ./layout { Shell }
+import ./wording { Wording }
 
 view SquadScreen() at "/trainees" in Shell {
   live overview = await Server.squad.overview()
@@ -35,7 +36,7 @@ view SquadScreen() at "/trainees" in Shell {
         "“Lately” is a trainee's last {trend.spell} answers, compared with the {trend.spell} before."
       </p>
     </hgroup>
-    <div class="search"><data_table.Search table={@table}/></div>
+    <div class="search"><data_table.Search table={@table} dir="auto"/></div>
   </header>
   <data_table.Table
     table={@table}
@@ -54,7 +55,7 @@ view SquadScreen() at "/trainees" in Shell {
         }
         "trend" => <TrendCell scores={scores}/>
         "worst_wording" => if trainee.worst_wording is some(wording) {
-          <bdi class="phrase">{wording}</bdi>
+          <Wording class="phrase" text={wording}/>
         }
         else => if trainee.last_sent_at is some(at) {
           <RelativeTime at={at} is_past={true}/>
@@ -71,8 +72,8 @@ view NameCell(trainee: Summary) {
   <div class="trainee">
     <Avatar name={trainee.name}/>
     <div>
-      <a class="row-link" href="/trainees/{trainee.id}">{trainee.name}</a>
-      <small class="muted">{trainee.language}</small>
+      <a class="row-link" href="/trainees/{trainee.id}"><bdi>{trainee.name}</bdi></a>
+      <small class="muted"><bdi>{trainee.language}</bdi></small>
     </div>
   </div>
 }

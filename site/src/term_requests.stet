@@ -1,11 +1,13 @@
 // A trainee asks for a habit to be exempted, and a coach decides.
 import widgets/dialog
+import ../../share/direction
 import ../../share/phrases
 import ../../share/runs
 import ../../src/progress { Habit }
 import ../../src/requests { Waiting }
 import ../../src/terms
 import ./layout { Field }
+import ./wording { Wording }
 
 pub view AskButton(habit: Habit, on.ask) {
   match habit.request {
@@ -27,7 +29,7 @@ pub view AskDialog(habit: Habit, on.close) {
         on.close()
       }
     >
-      <h2>"Is “" <bdi>{habit.wording}</bdi> "” a cricket term?"</h2>
+      <h2>"Is “" <Wording text={habit.wording}/> "” a cricket term?"</h2>
       <p class="muted">
         "If your coach agrees, it joins the course's terms with this meaning, but without your name."
       </p>
@@ -71,7 +73,7 @@ pub view ExemptDialog(wording: Text, asked: Waiting?, waiting: [Waiting], on.clo
             name="wording"
             value={edit @typed}
             rows="3"
-            dir="auto"
+            dir={direction.of(@typed).name}
             required
             autofocus
           ></textarea>
@@ -126,7 +128,7 @@ pub view Settling(requests: [Waiting], children: view()) {
       for request in requests {
         <li>
           <div>
-            <bdi class="phrase">{request.wording}</bdi> <GivenMeaning request={request}/>
+            <Wording class="phrase" text={request.wording}/> <GivenMeaning request={request}/>
           </div>
         </li>
       }
@@ -165,7 +167,7 @@ pub view GivenMeaning(request: Waiting) {
 view RequestRow(request: Waiting, on.exempt) {
   <li>
     <div>
-      <bdi class="phrase">{request.wording}</bdi>
+      <Wording class="phrase" text={request.wording}/>
       <GivenMeaning request={request}/>
       <div class="row">
         <button

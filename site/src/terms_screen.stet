@@ -1,5 +1,6 @@
 // The exempt cricket terms. Everyone can read them, and a coach can change them.
 import widgets/dialog
+import ../../share/direction { Direction }
 import ../../src/account
 import ../../src/requests { Waiting }
 import ../../src/rows { Meaning }
@@ -7,6 +8,7 @@ import ../../src/terms { Term }
 import ../../src/usage { Usage }
 import ./layout { Field, Shell }
 import ./term_requests { Settling, WaitingRequests, settled_by }
+import ./wording { Wording }
 
 view TermsScreen() at "/terms" in Shell {
   live exempt = await Server.terms.list()
@@ -47,7 +49,7 @@ view TermsScreen() at "/terms" in Shell {
 view TermRow(term: Term, usage: Usage?, may_withdraw: Bool) {
   <li>
     <div>
-      <bdi class="phrase">{term.wording}</bdi>
+      <Wording class="phrase" text={term.wording}/>
       if not term.meaning.is_blank() { <small><bdi>{term.meaning}</bdi></small> }
       <InUse usage={usage}/>
     </div>
@@ -69,7 +71,7 @@ view InUse(usage: Usage?) {
     some(Usage { answers, example, trainee_name, exercise }) => {
       <small class="said">"In {answers.with_noun("answer", "answers")}"</small>
       <figure>
-        <blockquote dir="auto">
+        <blockquote dir={direction.of(example.before + example.term + example.after).name}>
           if example.is_start_cut { "…" }
           {example.before} <mark>{example.term}</mark> {example.after}
           if example.is_end_cut { "…" }
@@ -85,6 +87,7 @@ view InUse(usage: Usage?) {
 view ExemptForm() {
   // The requests that the coach is being asked about. Confirm sends the form a second time.
   var settling: List<Waiting> = []
+  var reads = Direction.ltr
 
   // Returns whether the term was saved.
   fn exempt(wording: Text, meaning: Meaning) -> Bool {
@@ -95,6 +98,7 @@ view ExemptForm() {
     }
 
     await Server.terms.exempt(wording, meaning, confirmed.map(request => request.id))
+    @reads = :ltr
     true
   }
 
@@ -105,7 +109,8 @@ view ExemptForm() {
       label="Two words or more"
       name="wording"
       placeholder="leg before wicket"
-      dir="auto"
+      dir={@reads.name}
+      on.input={@reads = direction.of(value)}
       required
       autocomplete="off"
     />
@@ -114,16 +119,14 @@ view ExemptForm() {
     <button class="primary">"Exempt"</button>
     if not @settling.is_empty() {
       <dialog.Dialog aria-label="Settle these requests?" on.close={@settling = []}>
-        <div class="stack">
-          <h2>"Settle these requests?"</h2>
-          <Settling requests={@settling}>
-            "Exempting this term removes them, without listing their meanings."
-          </Settling>
-          <footer>
-            <button type="button" on.click={@settling = []}>"Cancel"</button>
-            <button class="primary">"Confirm"</button>
-          </footer>
-        </div>
+        <h2>"Settle these requests?"</h2>
+        <Settling requests={@settling}>
+          "Exempting this term removes them, without listing their meanings."
+        </Settling>
+        <footer>
+          <button type="button" on.click={@settling = []}>"Cancel"</button>
+          <button class="primary">"Confirm"</button>
+        </footer>
       </dialog.Dialog>
     }
   </form>

@@ -1,8 +1,12 @@
 // How a trainee's words and phrases are shown.
+import ../../share/direction
 import ../../share/marking
 import ../../share/phrases { Phrase }
 import ../../share/runs
 import ../../src/wordings { WordedBar }
+
+// A habit or a term, which keeps its own direction whatever is around it.
+pub view Wording(text: Str, ...bdi) {<bdi dir={direction.of(text).name} ...>{text}</bdi>}
 
 pub view MarkedText(text: Str, marked: [Phrase]) {
   for i, piece in marking.pieces(text, marked) key i {
@@ -18,7 +22,7 @@ pub view BarredList(barred: [WordedBar], used: [Phrase] = []) {
     <ol class="barred">
       for bar in barred {
         <li class.used={has_any(bar, used)}>
-          <span class="phrase" dir="auto">{bar.wording}</span>
+          <Wording class="phrase" text={bar.wording}/>
           <small>"in {bar.count} answers"</small>
         </li>
       }
