@@ -48,7 +48,7 @@ Figures:
 
 Requests:
 
-- **The waiting requests that a term settles are just those that its coach's call names,** or else it's refused. That the page names the ones that it showed, and that they're the ones that contain the term or are part of it, is only tested.
+- **Settling a term removes just the waiting requests that it's told of, or else it's refused.** That it's told of those that the coach was shown, that they're the ones that contain the term or are part of it, and that it's then accepted, are only tested.
 - **If the Exempt dialog picks a request's meaning, that request is waiting, and contains the term or is part of it.** Which such request it picks, that it picks one at all, and that the meaning is then shown and saved, are only tested.
 
 Who may see and do what:

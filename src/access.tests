@@ -128,6 +128,8 @@ fn play_a_course(scene: fn()) {
 // prints a line to add here, and a release waits for that.
 fn set_up_users(name: Str) -> Customer {
   (user, signed_out, admin) = (joined(name), joined("old-{name}"), signed_in("admin"))
+  for exercise in 1..=2 { answer(signed_out, exercise, "{name} fields it") }
+  signed_out.send(Server.requests.ask("{name} fields it", "A stop"))
   expect signed_out.post("/_calls/sign_out", "").status() == 204
   ((clerk, _), (leaver, leaver_id)) =
     (invited("clerk-{name}", :coach), invited("left-{name}", :coach))
@@ -137,7 +139,9 @@ fn set_up_users(name: Str) -> Customer {
   admin.send(Server.comments.add(id_of(user), 1, "Slow down, {name}"))
   user.send(Server.requests.ask("well played there by {name}", "It's how {name} scores"))
   _ = opened(user, 3)
-  admin.send(Server.terms.exempt("{name} fields", ""))
+  user.send(Server.requests.ask("{name} fields it", "A save"))
+  settled = admin.send(Server.requests.waiting()).filter(it => it.run == "{name} fields it")
+  admin.send(Server.terms.exempt("{name} fields", "", settled.map(it => it.id)))
   Customer {
     people: [user],
     staff: [copy admin, copy clerk],  // They may see every user's data.
