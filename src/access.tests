@@ -2,12 +2,12 @@ import test_tabs
 import server/access_test { Customer }
 import server/scenarios { TestClient, anonymous, becomes_true }
 import server/two_worlds
-import ./account { joined, signed_in }
-import ./answering { answer, opened, sending }
-import ./comments { id_of }
-import ./exercises { coach_with_exercises }
+import ./comments
+import ./helpers {
+  answer, coach_with_exercises, id_of, invited, joined, opened, sending, signed_in,
+}
 import ./main { play }
-import ./people { invited }
+import ./people
 import ./progress
 import ./requests
 import ./terms
@@ -50,7 +50,7 @@ test "a trainee can't tell whether a classmate's answer has a comment" with scen
   two_worlds.run(play_a_course, worlds => {
     (coach, asha, ben) = (signed_in("admin"), joined("asha"), invited("ben").0)
     answer(asha, 1, "What a shot!")
-    commenting = Server.comments.add(id_of(asha), 1, "Too short.")
+    commenting = Server.comments.add(id_of(coach, "asha"), 1, "Too short.")
     _ = worlds.secretly(
       owner: coach,
       outsiders: [ben, anonymous()],
@@ -89,8 +89,10 @@ test "a coach who is made a trainee stops seeing the others' work at once"
     answer(asha, 1, "What a shot!")
     tab = kim.open_tab("/exercises/1")
     expect tab.is_visible("What a shot!")
-    signed_in("admin").send(Server.people.set_role(kim_id, :trainee))
-    expect kim.send(Server.progress.of_trainee(id_of(asha))) fails e and e.kind is :not_found
+    admin = signed_in("admin")
+    admin.send(Server.people.set_role(kim_id, :trainee))
+    expect kim.send(Server.progress.of_trainee(id_of(admin, "asha"))) fails e
+      and e.kind is :not_found
     expect becomes_true(5s, () => not tab.is_visible("What a shot!"))
   })
 }
@@ -136,7 +138,7 @@ fn set_up_users(name: Str) -> Customer {
   answer(user, 1, "Well played there by {name}. One. {name} fields it")
   answer(user, 2, "{name} fields it. Two. Well played there by {name}")
 
-  admin.send(Server.comments.add(id_of(user), 1, "Slow down, {name}"))
+  admin.send(Server.comments.add(id_of(admin, name), 1, "Slow down, {name}"))
   user.send(Server.requests.ask("well played there by {name}", "It's how {name} scores"))
   _ = opened(user, 3)
   user.send(Server.requests.ask("{name} fields it", "A save"))

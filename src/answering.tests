@@ -2,33 +2,14 @@ import calls { ExportCall }
 import tasks
 import test_tabs { BrowserTab, TabStorageArea, css }
 import server/scenarios { TestClient, kill, start, wait }
-import ./account { joined, sign_in_by_form }
-import ./exercises { coach_with_exercises }
+import ./helpers {
+  answer, coach_with_exercises, joined, opened, script, sending, sign_in_by_form,
+  trainee_with_habit,
+}
 import ./main { play }
 import ./terms
 
 with scenarios
-
-pub fn opened(trainee: TestClient, exercise: Int) -> Sheet {
-  trainee.send(Server.answering.open(exercise))
-  trainee.send(Server.answering.my_sheet()) else panic("it has just been opened")
-}
-
-pub fn sending(sheet: Sheet, text: Str) -> ExportCall<()> {
-  Server.answering.send(Seen.of(sheet), text)
-}
-
-pub fn answer(trainee: TestClient, exercise: Int, text: Str) {
-  trainee.send(sending(opened(trainee, exercise), text))
-}
-
-// Has someone join, and say "what a shot" in exercises 1 and 2.
-pub fn trainee_with_habit(name: Str) -> TestClient {
-  trainee = joined(name)
-  answer(trainee, 1, "What a shot! What a shot, through the covers.")
-  answer(trainee, 2, "Oh, WHAT a shot that is.")
-  trainee
-}
 
 const habit = WordedBar { run: "what a shot", wording: "What a shot", count: 2 }
 
@@ -152,8 +133,6 @@ test "an answer is counted once, even if the server crashes or its disk fails" {
 }
 
 // ## Through the page
-
-pub const script = "What would you say on air?"
 
 test "a barred phrase is marked as it's typed, and holds the answer back" with test_tabs {
   play(() => {

@@ -5,10 +5,10 @@ import server/backend
 import server/private_rows { Private }
 import server/saved_state
 import server/scenarios { TestClient }
-import ./account { joined }
-import ./answering { answer, opened, script, sending }
-import ./comments { id_of }
-import ./exercises { coach_with_exercises }
+import ./answering
+import ./helpers {
+  after_sending, answer, coach_with_exercises, exempt_by, id_of, list_of, opened, script, sending,
+}
 import ./main { play }
 import ./reading
 import ./rows { Answer, Bar, Opening }
@@ -16,16 +16,6 @@ import ./state { State }
 import ./terms
 
 with scenarios
-
-fn after_sending(name: Str, texts: [Text]) -> TestClient {
-  trainee = joined(name)
-  for i, text in texts { answer(trainee, i + 1, text) }
-  trainee
-}
-
-fn list_of(trainee: TestClient) -> List<(Text, Int)> {
-  trainee.send(Server.answering.my_next_barred()).map(bar => (bar.wording, bar.count))
-}
 
 // Each row's habit, its count, and where it stands for the next answer.
 fn rows_on(tab: BrowserTab) -> List<Text> {
@@ -180,8 +170,8 @@ test "a whole answer can be one habit, which wraps on a phone and can be exempte
     tab.visit("/habits")
     expect fits(tab, "tbody .phrase")
 
-    box.visit("/trainees/{id_of(wei)}")
-    terms.exempt_by(box, "Exempt {text}")
+    box.visit("/trainees/{id_of(coach, "wei")}")
+    exempt_by(box, "Exempt {text}")
     box.visit("/terms")
     expect box.texts(css(".terms .phrase")) == [text] and fits(box, ".terms .phrase")
     wei.send(Server.answering.put_back(4))

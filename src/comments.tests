@@ -1,19 +1,11 @@
 import tasks
 import test_tabs { BrowserTab, css }
 import server/scenarios { TestClient, becomes_true }
-import ./account { joined }
-import ./answering { answer, trainee_with_habit }
-import ./exercises { coach_with_exercises }
+import ./helpers { answer, coach_with_exercises, id_of, invited, joined, trainee_with_habit }
 import ./main { play }
-import ./people { invited }
 import ./reading
 
 with scenarios
-
-// They have to have answered exercise 1.
-pub fn id_of(trainee: TestClient) -> Text {
-  copy trainee.send(Server.reading.answers_to(1))[0].trainee_id
-}
 
 fn comments_on_first(trainee: TestClient) -> List<reading.Comment> {
   copy trainee.send(Server.reading.answers_to(1))[0].comments
@@ -41,8 +33,8 @@ test "a comment reaches just the answer that it's on, until it's removed" with t
 
 test "a half-written comment is still there after a look at the trainee's phrases" with test_tabs {
   play(() => {
-    coach = coach_with_exercises(2)
-    tab = coach.open_tab("/trainees/{id_of(trainee_with_habit("asha"))}")
+    (coach, _) = (coach_with_exercises(2), trainee_with_habit("asha"))
+    tab = coach.open_tab("/trainees/{id_of(coach, "asha")}")
     tab.click("Answers")
     tab.type("Comment for asha on exercise 2", "You keep saying")
     tab.click("Phrases")
@@ -76,7 +68,7 @@ test "each half-written comment outlasts any two detours, and stays with its ans
   play(() => {
     coach = coach_with_exercises(2)
     asha = trainee_with_habit("asha")
-    tab = coach.open_tab("/trainees/{id_of(asha)}")
+    tab = coach.open_tab("/trainees/{id_of(coach, "asha")}")
     tab.click("Answers")
     for number in 1..=2 {
       tab.type("Comment for asha on exercise {number}", "On ball {number}")
@@ -101,7 +93,7 @@ test "only a coach can comment, and only its author can remove a comment" {
   play(() => {
     (coach, asha, (kim, _)) = (coach_with_exercises(2), joined("asha"), invited("kim", :coach))
     answer(asha, 1, "Four.")
-    trainee_id = id_of(asha)
+    trainee_id = id_of(coach, "asha")
     expect asha.send(Server.comments.add(trainee_id, 1, "Superb")) fails e and e.kind is :forbidden
     expect kim.send(Server.comments.add(trainee_id, 2, "Early")) fails e and e.kind is :not_found
 
@@ -119,7 +111,7 @@ test "two coaches comment at once, and both comments are kept" {
   play(() => {
     (coaches, asha) = ([coach_with_exercises(1), invited("kim", :coach).0], joined("asha"))
     answer(asha, 1, "Four.")
-    commenting = Server.comments.add(id_of(asha), 1, "More, please.")
+    commenting = Server.comments.add(id_of(coaches[0], "asha"), 1, "More, please.")
     simulate(only: [], () => {
       _ = tasks.map_index(2, i => coaches[i].post_call(commenting))
       expect comments_on_first(asha).map(comment => comment.author).sorted() == ["Admin", "kim"]

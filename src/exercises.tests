@@ -1,24 +1,7 @@
 import test_tabs { css }
 import server/scenarios { TestClient, anonymous, kill, start }
-import ./account { joined, signed_in }
-import ./answering { answer, opened }
+import ./helpers { answer, brief_called, coach_with_exercises, joined, opened, signed_in }
 import ./main { play }
-
-pub fn brief_called(title: Str) -> Brief {
-  Brief { title, outcome: :four, situation: "Day one", description: "It's driven through cover." }
-}
-
-pub fn new_exercise(coach: TestClient, title: Str = "Cover drive") -> Int {
-  coach.send(Server.exercises.post(brief_called(title)))
-}
-
-// Posts "Ball 1", "Ball 2" and so on, and returns the coach who did.
-pub fn coach_with_exercises(count: Int) -> TestClient {
-  coach = signed_in("admin")
-  for number in 1..=count { _ = new_exercise(coach, "Ball {number}") }
-
-  coach
-}
 
 test "a trainee sees the exercises in the order that they were posted" with scenarios, test_tabs {
   play(() => {

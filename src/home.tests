@@ -1,9 +1,7 @@
 import test_tabs { css }
 import server/scenarios { wait }
-import ./account { joined }
-import ./answering { answer, opened, trainee_with_habit }
-import ./comments { id_of }
-import ./exercises { coach_with_exercises }
+import ./comments
+import ./helpers { answer, coach_with_exercises, id_of, joined, opened, trainee_with_habit }
 import ./main { play }
 
 with scenarios
@@ -14,7 +12,7 @@ test "a trainee's first screen has each exercise's stage, and leads to the open 
     coach = coach_with_exercises(4)
     asha = trainee_with_habit("asha")
     for (exercise, text) in [(2, "one"), (1, "two"), (2, "three"), (2, "four")] {
-      coach.send(Server.comments.add(id_of(asha), exercise, text))
+      coach.send(Server.comments.add(id_of(coach, "asha"), exercise, text))
       wait(1m)
     }
 
@@ -49,7 +47,7 @@ test "a coach's first screen counts the answers, and says whose have no comment"
     answer(asha, 3, "Four.")
     _ = opened(ben, 3)
     for exercise in [1, 3] {
-      coach.send(Server.comments.add(id_of(asha), exercise, "Good."))
+      coach.send(Server.comments.add(id_of(coach, "asha"), exercise, "Good."))
     }
 
     tab = coach.open_tab("/")

@@ -3,14 +3,15 @@ import calls { Edit }
 import test_tabs { BrowserTab, css }
 import server/scenarios { TestClient, becomes_true }
 import ../share/brief { Brief }
-import ./account { Profile, joined }
-import ./answering { answer, opened, script, sending }
-import ./exercises { coach_with_exercises, new_exercise }
+import ./account { Profile }
+import ./comments
+import ./exercises
+import ./helpers {
+  answer, coach_with_exercises, exempt_by, invited, joined, new_exercise, opened, script, sending,
+}
 import ./main { play }
-import ./people { invited }
 import ./requests
 import ./terms
-import ./comments
 
 with scenarios
 
@@ -135,7 +136,7 @@ test "on every screen, typed text is set apart from the app's, and reads in its 
     for is_exempt in [false, true] {
       if is_exempt {
         box.visit("/terms")
-        terms.exempt_by(box, "Exempt {text} for {label}")
+        exempt_by(box, "Exempt {text} for {label}")
       }
 
       for address in [

@@ -1,25 +1,13 @@
 import random
 import test_tabs { BrowserTab, css }
 import server/scenarios { TestClient }
-import ./account { joined }
-import ./answering { answer, opened, trainee_with_habit }
-import ./comments { id_of }
-import ./exercises { coach_with_exercises }
+import ./helpers {
+  answer, asha_after_five, coach_with_exercises, exempt_by, id_of, joined, opened,
+  trainee_with_habit,
+}
 import ./main { play }
-import ./terms { exempt_by }
 
 with scenarios
-
-// Asha takes five exercises out of order. Beside each are its phrases, and how many are repeats.
-pub fn asha_after_five() -> TestClient {
-  asha = joined("asha")
-  answer(asha, 1, "What a shot, in the air")             // 4 and 0
-  answer(asha, 3, "What a shot")                         // 1 and 1
-  answer(asha, 2, "Up in the air again")                 // 3 and 1
-  answer(asha, 4, "Bowled him")                          // 0 and 0
-  answer(asha, 5, "Nothing wrong with that one at all")  // 5 and 0
-  asha
-}
 
 fn marks(tab: BrowserTab, row: Int, use: Str) -> List<Text> {
   tab.texts(css("tbody tr:nth-of-type({row}) .use.{use}"))
@@ -29,7 +17,7 @@ test "a trainee and their coach see the same figures, chart and scorebook" with 
   play(() => {
     coach = coach_with_exercises(5)
     asha = asha_after_five()
-    for tab in [asha.open_tab("/habits"), coach.open_tab("/trainees/{id_of(asha)}")] {
+    for tab in [asha.open_tab("/habits"), coach.open_tab("/trainees/{id_of(coach, "asha")}")] {
       expect tab.texts(css(".chart a")) == ["1", "3", "2", "4", "5"]
       expect tab.texts(css(".chart .percent")) == ["0%", "100%", "33%", "0%"]
       expect tab.attribute(css(".chart li:nth-child(3) .column"), "style") is some(style)
@@ -52,8 +40,8 @@ test "a trainee and their coach see the same figures, chart and scorebook" with 
 
 test "a coach exempts a habit from the scorebook, which keeps its history" with test_tabs {
   play(() => {
-    coach = coach_with_exercises(5)
-    tab = coach.open_tab("/trainees/{id_of(asha_after_five())}")
+    (coach, _) = (coach_with_exercises(5), asha_after_five())
+    tab = coach.open_tab("/trainees/{id_of(coach, "asha")}")
     exempt_by(tab, "Exempt in the air")
     expect tab.texts(css("tbody .badge")) == ["Exempt", "Barred"]
     expect tab.texts(css("dd")) == ["5", "2", "0%"] and marks(tab, 1, "barred") == ["4", "5"]
@@ -65,7 +53,7 @@ test "a phrase that's exempted while an answer is open is shown as exempt after 
     coach = coach_with_exercises(3)
     asha = trainee_with_habit("asha")
     _ = opened(asha, 3)
-    tab = coach.open_tab("/trainees/{id_of(asha)}")
+    tab = coach.open_tab("/trainees/{id_of(coach, "asha")}")
     exempt_by(tab, "Exempt What a shot")
     expect tab.texts(css("tbody .badge")) == ["Exempt after this answer"]
     expect not tab.is_visible("Exempt What a shot") and tab.texts(css("dd")) == ["2", "1", "0%"]
@@ -88,8 +76,8 @@ test "a habit that's outside the worst five is shown as allowed" with test_tabs 
 test "another trainee can't tell a classmate's report from one that doesn't exist" {
   play(() => {
     coach = coach_with_exercises(5)
-    (asha, ben) = (asha_after_five(), joined("ben"))
-    expect ben.send(Server.progress.of_trainee(each(id_of(asha), "nobody"))) fails e
+    (_, ben) = (asha_after_five(), joined("ben"))
+    expect ben.send(Server.progress.of_trainee(each(id_of(coach, "asha"), "nobody"))) fails e
       and e.kind is :not_found
     expect coach.send(Server.progress.of_trainee("nobody")) fails e and e.kind is :not_found
   })

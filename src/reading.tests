@@ -1,8 +1,6 @@
 import test_tabs { css }
 import server/scenarios { becomes_true }
-import ./account { joined }
-import ./answering { answer, script, trainee_with_habit }
-import ./exercises { coach_with_exercises }
+import ./helpers { answer, coach_with_exercises, joined, script, trainee_with_habit }
 import ./main { play }
 import ./terms
 

@@ -2,12 +2,13 @@ import tasks
 import test_tabs { BrowserTab, css }
 import server/scenarios { TestClient, becomes_true, kill, start, wait }
 import ../share/limits { max_answer_characters }
-import ./account { joined }
-import ./answering { answer, opened, script, sending, trainee_with_habit }
-import ./comments { id_of }
-import ./exercises { coach_with_exercises }
+import ./answering
+import ./helpers {
+  answer, coach_with_exercises, exempt_by, id_of, joined, opened, script, sending,
+  trainee_with_habit, waiting_ids,
+}
 import ./main { play }
-import ./terms { exempt_by }
+import ./terms
 
 with scenarios
 
@@ -36,7 +37,7 @@ test "a coach who exempts a phrase from its trainee's report keeps the meaning t
   play(() => {
     (coach, asha) = (coach_with_exercises(2), trainee_with_habit("asha"))
     asha.send(Server.requests.ask("what a shot", "A shot"))
-    exempt_by(coach.open_tab("/trainees/{id_of(asha)}"), "Exempt What a shot")
+    exempt_by(coach.open_tab("/trainees/{id_of(coach, "asha")}"), "Exempt What a shot")
     expect asha.send(Server.terms.list()).map(term => term.meaning) == ["A shot"]
   })
 }
@@ -52,7 +53,9 @@ test "on any screen, a coach sees a request's meaning before their Exempt publis
 
     asha.send(Server.requests.ask("in the air", "Aloft"))
     asha.send(Server.requests.ask("what a shot", "Well struck"))
-    tab = coach.open_tab(each("/", "/terms", "/trainees/{id_of(asha)}", "/trainees/{id_of(ben)}"))
+    tab = coach.open_tab(
+      each("/", "/terms", "/trainees/{id_of(coach, "asha")}", "/trainees/{id_of(coach, "ben")}")
+    )
     expect tab.has_text(css("main"), "asha: Well struck")
     tab.click(css(`button[aria-label^="Exempt What a shot"]`))
     expect tab.texts(css(".agreed small")) == ["asha: Well struck"]
@@ -95,10 +98,6 @@ test "a trainee can ask only about their own habit, and can't see or decide requ
     expect ben.send(Server.requests.decline(request.trainee_id, request.id)) fails e
       and e.kind is :forbidden
   })
-}
-
-pub fn waiting_ids(coach: TestClient) -> List<Text> {
-  coach.send(Server.requests.waiting()).map(request => request.id)
 }
 
 test "a request that's made during an exemption either stops it or is refused" {
@@ -164,7 +163,7 @@ test "a coach shortens a request, which frees the term and leaves the rest barre
   play(() => {
     (coach, deniz, sam) = (coach_with_exercises(3), deniz_with_request(), joined("sam"))
     (sheet, tab) = (opened(deniz, 3), deniz.open_tab("/exercises/3"))
-    box = coach.open_tab(each("/", "/terms", "/trainees/{id_of(deniz)}"))
+    box = coach.open_tab(each("/", "/terms", "/trainees/{id_of(coach, "deniz")}"))
     box.click(css(`button[aria-label^="Exempt firmly"]`))
     expect box.value("The term") == long_habit and listed(sam).is_empty()
     box.type("The term", "deep backward square leg")
@@ -216,7 +215,7 @@ test "a coach sees each request that a term will settle, and only one for its wo
     }
 
     ben.send(Server.requests.ask("to deep cover", "Ben's meaning"))
-    box = coach.open_tab("/trainees/{id_of(sam)}")
+    box = coach.open_tab("/trainees/{id_of(coach, "sam")}")
     box.click("Exempt Hit out to deep cover")
     (term, settled, meaning) = each(("out to deep", 1, ""), ("to deep cover", 0, "Ben's meaning"))
     expect box.texts(css(".others small")) == ["ben: Ben's meaning"]
@@ -292,7 +291,7 @@ test "a coach who types a term is first shown the request that it settles, and c
 test "a term that settles only a declined request takes one press" with test_tabs {
   play(() => {
     (coach, asha) = (coach_with_exercises(2), asha_with_request())
-    coach.send(Server.requests.decline(id_of(asha), waiting_ids(coach)[0]))
+    coach.send(Server.requests.decline(id_of(coach, "asha"), waiting_ids(coach)[0]))
     box = coach.open_tab("/terms")
     box.type("Two words or more", "a shot")
     box.click("Exempt")
@@ -306,7 +305,7 @@ test "a term that's refused at Confirm settles nothing, and keeps what was typed
   play(() => {
     (coach, asha) = (coach_with_exercises(2), asha_with_request())
     term = "what a shot {"o".repeat(max_answer_characters)}"
-    box = start_exempting(coach, :by_typing, asha, term)
+    box = start_exempting(coach, :by_typing, term)
     box.click("Confirm")
     expect box.is_visible("A term can be up to 1,000 characters.")
     expect box.value("Two words or more") == term and waiting_ids(coach).size == 1
@@ -317,8 +316,10 @@ test "a term that's refused at Confirm settles nothing, and keeps what was typed
 type Way = by_typing | from_request | from_report
 
 // Enters the words, and stops short of Confirm.
-fn start_exempting(coach: TestClient, way: Way, asha: TestClient, term: Str) -> BrowserTab {
-  box = coach.open_tab(if way is :from_report { "/trainees/{id_of(asha)}" } else { "/terms" })
+fn start_exempting(coach: TestClient, way: Way, term: Str) -> BrowserTab {
+  box = coach.open_tab(
+    if way is :from_report { "/trainees/{id_of(coach, "asha")}" } else { "/terms" }
+  )
   if way is :by_typing {
     box.type("Two words or more", term)
     box.click("Exempt")
@@ -347,7 +348,7 @@ test "however a term is exempted, its coach was shown each request that goes" wi
     ask_for("ben", "at silly point")
     ask_for("cy", "a shot to remember")
     before = coach.send(Server.requests.waiting())
-    box = start_exempting(coach, each(Way.all), asha, each(tried_terms))
+    box = start_exempting(coach, each(Way.all), each(tried_terms))
     shown = box.texts(css("dialog[open] small"))
     if box.is_visible("Confirm") { box.click("Confirm") }
 
@@ -361,7 +362,7 @@ test "a request that a coach's screen has missed isn't settled unseen" with test
   play(() => {
     (coach, asha) = (coach_with_exercises(2), asha_with_request())
     way = each(Way.all)
-    box = start_exempting(coach, way, asha, "a shot")
+    box = start_exempting(coach, way, "a shot")
     box.set_network(:late_request(1s))
     box.click("Confirm")
     ask_for("cy", "a shot to remember")
@@ -390,7 +391,7 @@ test "a request's meaning goes with its words as the coach changes them" with te
       ("at silly point", true, ["ben: {bens}"], bens, [ashas]),
     )
     if has_ben_asked { ask_for("ben", "at silly point") }
-    box = start_exempting(coach, each(Way.from_request, Way.from_report), asha, term)
+    box = start_exempting(coach, each(Way.from_request, Way.from_report), term)
     expect box.texts(css("dialog[open] small")) == offered
     box.click("Confirm")
     expect listed(asha) == [("{term}", "{meaning}")] and waiting_meanings(coach) == left
@@ -400,7 +401,7 @@ test "a request's meaning goes with its words as the coach changes them" with te
 test "a request that another coach settles meanwhile gives the term no meaning" with test_tabs {
   play(() => {
     (coach, asha) = (coach_with_exercises(2), asha_with_request())
-    box = start_exempting(coach, each(Way.from_request, Way.from_report), asha, "a shot")
+    box = start_exempting(coach, each(Way.from_request, Way.from_report), "a shot")
     has_noticed = each(true, false)
     if not has_noticed {
       box.set_network(:late_request(1s))
@@ -439,7 +440,7 @@ test "a habit that fills a whole answer can be exempted, whatever it's made of" 
     for exercise in 1..=2 { answer(asha, exercise, habit) }
     phrase = copy asha.send(Server.answering.my_next_barred())[0].run
     asha.send(Server.requests.ask(phrase, "A long term"))
-    box = coach.open_tab(each("/", "/trainees/{id_of(asha)}"))
+    box = coach.open_tab(each("/", "/trainees/{id_of(coach, "asha")}"))
     box.click(css(`button[aria-label^="Exempt"]`))
     box.click("Confirm")
 

@@ -3,9 +3,7 @@
 // about.
 import random
 import server/scenarios { TestClient, kill, start }
-import ./account { joined }
-import ./answering { sending }
-import ./exercises { coach_with_exercises }
+import ./helpers { coach_with_exercises, joined, sending }
 import ./main { play }
 import ./model
 import ./usage

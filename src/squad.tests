@@ -1,12 +1,9 @@
 import calls { Edit }
 import test_tabs { css }
 import server/scenarios { wait }
-import ./account { joined }
-import ./answering { answer }
-import ./exercises { coach_with_exercises }
+import ./helpers { answer, asha_after_five, coach_with_exercises, invited, joined }
 import ./main { play }
-import ./people { invited }
-import ./progress { asha_after_five }
+import ./people
 
 with scenarios
 

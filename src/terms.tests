@@ -1,18 +1,13 @@
 import test_tabs { BrowserTab, css }
 import server/scenarios { becomes_true, wait }
-import ./account { joined }
-import ./answering { answer, opened, script, sending, trainee_with_habit }
-import ./exercises { coach_with_exercises }
+import ./answering
+import ./helpers {
+  answer, coach_with_exercises, joined, opened, script, sending, trainee_with_habit,
+}
 import ./main { play }
 import ./wordings
 
 with scenarios
-
-// Presses an Exempt button, and confirms its words as they are.
-pub fn exempt_by(tab: BrowserTab, button: Str) {
-  tab.click(button)
-  tab.click("Confirm")
-}
 
 test "an exempt phrase isn't barred, and has kept its count if the coach thinks again" {
   play(() => {

@@ -3,13 +3,16 @@ import test_server
 import test_tabs { BrowserTab, css, open_tab }
 import server/scenarios
 import server/scenarios { anonymous, becomes_true, checkpoint, day, move_clock, wait }
-import ./account { joined, mailed_code, sign_in_by_form, signed_in }
-import ./answering { answer, is_stored, opened, script }
-import ./exercises { coach_with_exercises }
+import ./account
+import ./answering { is_stored }
+import ./helpers {
+  answer, coach_with_exercises, invited, joined, mailed_code, opened, script, sign_in_by_form,
+  signed_in,
+}
 import ./main { play }
-import ./people { invited }
-import ./roles { Role }
+import ./people
 import ./reset
+import ./roles { Role }
 
 with scenarios
 

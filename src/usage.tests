@@ -1,12 +1,10 @@
 import tasks
 import test_tabs { BrowserTab, css }
 import server/scenarios { TestClient, becomes_true, kill, start, wait }
-import ./account { joined }
-import ./answering { answer, opened, script, sending }
 import ./cases { fits }
-import ./exercises { coach_with_exercises }
+import ./helpers { answer, coach_with_exercises, invited, joined, opened, script, sending }
 import ./main { play }
-import ./people { invited }
+import ./people
 import ./rows { Answer }
 import ./terms
 

@@ -2,13 +2,13 @@ import random
 import test_tabs { BrowserTab, css }
 import server/scenarios { TestClient, wait }
 import ../share/direction
-import ./account { joined }
-import ./answering { answer, opened, script, sending, trainee_with_habit }
-import ./comments { id_of }
-import ./exercises { coach_with_exercises }
+import ./helpers {
+  answer, coach_with_exercises, exempt_by, id_of, joined, list_of, opened, script, sending,
+  trainee_with_habit, waiting_ids,
+}
 import ./main { play }
 import ./requests
-import ./terms { exempt_by }
+import ./terms
 
 with scenarios
 
@@ -36,10 +36,6 @@ test "a Turkish phrase keeps its spelling, from its trainee's list to everyone's
       expect person.open_tab("/terms").texts(css(".terms .phrase")) == ["Çok sıkı savunma"]
     }
   })
-}
-
-fn list_of(trainee: TestClient) -> List<(Text, Int)> {
-  trainee.send(Server.answering.my_next_barred()).map(bar => (bar.wording, bar.count))
 }
 
 test "a warning and a refusal quote the trainee's own wording, and not a classmate's"
@@ -233,7 +229,7 @@ test "every screen has a trainee's own first wording, however anyone types it la
       tab.click("Go on air")
       expect reads(tab, "s", own.shown)
 
-      report = coach.open_tab("/trainees/{id_of(trainee)}")
+      report = coach.open_tab("/trainees/{id_of(coach, trainee.name)}")
       expect reads(report, "tbody .phrase", own.shown)
       report.click("Answers")
       expect reads(report, "s", own.shown)
@@ -268,9 +264,10 @@ test "a term is listed as its coach typed or saw it, and frees everyone's wordin
     phrase = copy opened(ben, 3).barred[0].run
     for trainee in [copy ben, copy asha] { trainee.send(Server.requests.ask(phrase, "A term")) }
     match each(Exempting.all) {
-      :by_typing => coach.send(Server.terms.exempt(ashas.typed, "", requests.waiting_ids(coach)))
+      :by_typing => coach.send(Server.terms.exempt(ashas.typed, "", waiting_ids(coach)))
       :from_request => exempt_by(coach.open_tab("/"), "Exempt {ashas.shown} for asha")
-      :from_report => exempt_by(coach.open_tab("/trainees/{id_of(asha)}"), "Exempt {ashas.shown}")
+      :from_report =>
+        exempt_by(coach.open_tab("/trainees/{id_of(coach, "asha")}"), "Exempt {ashas.shown}")
     }
 
     expect coach.send(Server.requests.waiting()).is_empty()
