@@ -4,7 +4,7 @@ import server/scenarios { TestClient, anonymous, becomes_true }
 import server/two_worlds
 import ./comments
 import ./helpers {
-  answer, coach_with_exercises, id_of, invited, joined, opened, sending, signed_in,
+  answer, coach_with_exercises, id_of, invited, joined, opened, say_twice, sending, signed_in,
 }
 import ./main { play }
 import ./people
@@ -77,7 +77,7 @@ test "only a coach can tell what someone's email address is" with scenarios {
 
 // Makes the calls whose arguments two_worlds can't guess.
 fn snoop(outsider: TestClient) {
-  for exercise in 1..=2 { answer(outsider, exercise, "What a shot!") }
+  say_twice(outsider, "What a shot!")
   outsider.send(Server.requests.ask("what a shot", "A shot"))
   expect outsider.send(Server.terms.exempt("what a shot", "")) fails _
 }
@@ -130,7 +130,7 @@ fn play_a_course(scene: fn()) {
 // prints a line to add here, and a release waits for that.
 fn set_up_users(name: Str) -> Customer {
   (user, signed_out, admin) = (joined(name), joined("old-{name}"), signed_in("admin"))
-  for exercise in 1..=2 { answer(signed_out, exercise, "{name} fields it") }
+  say_twice(signed_out, "{name} fields it")
   signed_out.send(Server.requests.ask("{name} fields it", "A stop"))
   expect signed_out.post("/_calls/sign_out", "").status() == 204
   ((clerk, _), (leaver, leaver_id)) =

@@ -3,7 +3,7 @@ import tasks
 import test_tabs { BrowserTab, TabStorageArea, css }
 import server/scenarios { TestClient, kill, start, wait }
 import ./helpers {
-  answer, coach_with_exercises, joined, opened, script, sending, sign_in_by_form,
+  answer, coach_with_exercises, joined, opened, say_twice, script, sending, sign_in_by_form,
   trainee_with_habit,
 }
 import ./main { play }
@@ -71,7 +71,7 @@ test "an old or made-up list is no way round the bar" {
     asha.send(Server.answering.put_back(3))
     expect asha.send(sending(empty_sheet, "Four.")) fails e and e.message.contains("isn't open")
 
-    for exercise in 1..=2 { answer(asha, exercise, "What a shot!") }
+    say_twice(asha, "What a shot!")
     _ = opened(asha, 3)
     expect asha.send(sending(empty_sheet, "What a shot!")) fails e
       and e.message.contains("a new barred list")

@@ -7,7 +7,8 @@ import server/saved_state
 import server/scenarios { TestClient }
 import ./answering
 import ./helpers {
-  after_sending, answer, coach_with_exercises, exempt_by, id_of, list_of, opened, script, sending,
+  answer, coach_with_exercises, exempt_by, id_of, list_of, opened, script, sending,
+  trainee_who_sent,
 }
 import ./main { play }
 import ./reading
@@ -35,7 +36,7 @@ const tracer_answers: List<Text> = [
 
 test "a favorite line is one habit, and any three words from it are barred" with test_tabs {
   play(() => {
-    (coach, asha) = (coach_with_exercises(3), after_sending("asha", tracer_answers))
+    (coach, asha) = (coach_with_exercises(3), trainee_who_sent("asha", tracer_answers))
     expect list_of(asha) == [("{tracer}", 2), ("What a shot", 2)]
     tab = asha.open_tab("/habits")
     expect rows_on(tab) == [tracer, "2", "Barred", "What a shot", "2", "Barred"]
@@ -59,7 +60,7 @@ test "a favorite line is one habit, and any three words from it are barred" with
 test "of six habits the five worst are listed, and the sixth can overtake them" {
   play(() => {
     _ = coach_with_exercises(3)
-    ben = after_sending("ben", [
+    ben = trainee_who_sent("ben", [
       "Make no mistake, one. Up in the air, two. What a shot, three. Off he goes, four. Game on here, five. Right off the middle of the bat",
       "Right off the middle of the bat, six. Game on here, seven. Off he goes, eight. What a shot, nine. Up in the air, ten. Make no mistake",
     ])
@@ -80,7 +81,7 @@ test "a habit stops at a term, and overlaps it once it's no longer exempt" with 
   play(() => {
     coach = coach_with_exercises(4)
     coach.send(Server.terms.exempt("to the fence", ""))
-    ravi = after_sending("ravi", [
+    ravi = trainee_who_sent("ravi", [
       "It races like a rocket to the fence",
       "Cut hard, races like a rocket to the fence",
       "Edged to the fence",
@@ -105,7 +106,7 @@ test "a habit stops at a term, and overlaps it once it's no longer exempt" with 
 test "the words around a term are exempt until they're said without it" with test_tabs {
   play(() => {
     coach_with_exercises(4).send(Server.terms.exempt("leg before wicket", ""))
-    mira = after_sending("mira", [
+    mira = trainee_who_sent("mira", [
       "He's out leg before wicket and walks.",
       "Given out leg before wicket and rightly so.",
     ])
@@ -128,7 +129,7 @@ test "a term of two words is left out of a habit, until it is withdrawn" with te
       coach.send(Server.terms.exempt(term, ""))
     }
 
-    nimal = after_sending("nimal", [
+    nimal = trainee_who_sent("nimal", [
       "Over the wicket, and hit over the rope at square leg",
       "Over the wicket again, lifted over the rope at square leg",
     ])
@@ -142,9 +143,13 @@ test "a term of two words is left out of a habit, until it is withdrawn" with te
 test "a habit is worded from the whole run's first place, in any script" {
   play(() => {
     _ = coach_with_exercises(2)
-    meera = after_sending("meera", ["गेंद सीमा रेखा के पार, चार रन!", "और गेंद सीमा रेखा के पार। शानदार"])
+    meera =
+      trainee_who_sent("meera", ["गेंद सीमा रेखा के पार, चार रन!", "और गेंद सीमा रेखा के पार। शानदार"])
     expect list_of(meera) == [("गेंद सीमा रेखा के पार", 2)]
-    tom = after_sending("tom", ["What a shot! Oh, what a shot that is", "Oh what a shot that is"])
+    tom = trainee_who_sent("tom", [
+      "What a shot! Oh, what a shot that is",
+      "Oh what a shot that is",
+    ])
     expect list_of(tom) == [("Oh, what a shot that is", 2)]
   })
 }
@@ -154,7 +159,7 @@ test "a whole answer can be one habit, which wraps on a phone and can be exempte
   set_time_limit(120s)
   play(() => {
     text = List.filled_by(200, i => "w{i.zero_pad(3)}").join(" ") + "s"
-    (coach, wei) = (coach_with_exercises(4), after_sending("wei", [text, text]))
+    (coach, wei) = (coach_with_exercises(4), trainee_who_sent("wei", [text, text]))
     expect text.size == 1_000 and list_of(wei) == [(text, 2)]
     answer(wei, 3, "Four!")
     _ = opened(wei, 4)

@@ -102,7 +102,13 @@ pub fn answer(trainee: TestClient, exercise: Int, text: Str) {
   trainee.send(sending(opened(trainee, exercise), text))
 }
 
-pub fn after_sending(name: Str, texts: [Text]) -> TestClient {
+// Makes a habit of the text, by sending it for exercises 1 and 2.
+pub fn say_twice(trainee: TestClient, text: Str) {
+  for exercise in 1..=2 { answer(trainee, exercise, text) }
+}
+
+// Has someone join, and answer the first exercises in order.
+pub fn trainee_who_sent(name: Str, texts: [Text]) -> TestClient {
   trainee = joined(name)
   for i, text in texts { answer(trainee, i + 1, text) }
   trainee
@@ -110,10 +116,10 @@ pub fn after_sending(name: Str, texts: [Text]) -> TestClient {
 
 // Has someone join, and say "what a shot" in exercises 1 and 2.
 pub fn trainee_with_habit(name: Str) -> TestClient {
-  trainee = joined(name)
-  answer(trainee, 1, "What a shot! What a shot, through the covers.")
-  answer(trainee, 2, "Oh, WHAT a shot that is.")
-  trainee
+  trainee_who_sent(name, [
+    "What a shot! What a shot, through the covers.",
+    "Oh, WHAT a shot that is.",
+  ])
 }
 
 // Asha takes five exercises out of order. Beside each are its phrases, and how many are repeats.
@@ -133,6 +139,9 @@ pub fn list_of(trainee: TestClient) -> List<(Text, Int)> {
 }
 
 // ## Terms and requests
+
+// Every way for a coach to exempt a term.
+pub type WayToExempt = by_typing | from_request | from_report
 
 // Presses an Exempt button, and confirms its words as they are.
 pub fn exempt_by(tab: BrowserTab, button: Str) {

@@ -4,8 +4,8 @@ import server/scenarios { TestClient, becomes_true, kill, start, wait }
 import ../share/limits { max_answer_characters }
 import ./answering
 import ./helpers {
-  answer, coach_with_exercises, exempt_by, id_of, joined, opened, script, sending,
-  trainee_with_habit, waiting_ids,
+  WayToExempt, answer, coach_with_exercises, exempt_by, id_of, joined, opened, say_twice, script,
+  sending, trainee_who_sent, trainee_with_habit, waiting_ids,
 }
 import ./main { play }
 import ./terms
@@ -15,7 +15,7 @@ with scenarios
 test "a trainee explains a term in their language, and the coach exempts it" with test_tabs {
   play(() => {
     (coach, marike) = (coach_with_exercises(2), joined("marike"))
-    for exercise in 1..=2 { answer(marike, exercise, "Been voor paaltjie!") }
+    say_twice(marike, "Been voor paaltjie!")
     tab = marike.open_tab("/habits")
     tab.click("Ask to exempt Been voor paaltjie")
     tab.type("What does it mean?", "LBW, in Afrikaans")
@@ -148,9 +148,10 @@ test "a term settles the requests that contain it or are part of it, and no othe
 const long_habit = "firmly out to deep backward square leg for"
 
 fn deniz_with_request() -> TestClient {
-  deniz = joined("deniz")
-  answer(deniz, 1, "Swept firmly out to deep backward square leg for one")
-  answer(deniz, 2, "Pulled firmly out to deep backward square leg for two")
+  deniz = trainee_who_sent("deniz", [
+    "Swept firmly out to deep backward square leg for one",
+    "Pulled firmly out to deep backward square leg for two",
+  ])
   deniz.send(Server.requests.ask(long_habit, "A place in the field"))
   deniz
 }
@@ -209,11 +210,8 @@ test "a coach sees each request that a term will settle, and only one for its wo
   play(() => {
     (coach, _, sam, ben) =
       (coach_with_exercises(2), deniz_with_request(), joined("sam"), joined("ben"))
-    for exercise in 1..=2 {
-      answer(sam, exercise, "Hit out to deep cover")
-      answer(ben, exercise, "To deep cover")
-    }
-
+    say_twice(sam, "Hit out to deep cover")
+    say_twice(ben, "To deep cover")
     ben.send(Server.requests.ask("to deep cover", "Ben's meaning"))
     box = coach.open_tab("/trainees/{id_of(coach, "sam")}")
     box.click("Exempt Hit out to deep cover")
@@ -231,7 +229,7 @@ test "a request is about a whole habit, and keeps its words when the habit chang
   play(() => {
     (coach, deniz) = (coach_with_exercises(2), joined("deniz"))
     coach.send(Server.terms.exempt("square leg", ""))
-    for exercise in 1..=2 { answer(deniz, exercise, "Over the rope at square leg") }
+    say_twice(deniz, "Over the rope at square leg")
     for (run, reason) in [
       ("over the rope", "a whole habit"), ("rope at square leg", "already exempt"),
     ] {
@@ -312,11 +310,9 @@ test "a term that's refused at Confirm settles nothing, and keeps what was typed
   })
 }
 
-// Every way for a coach to exempt a term. The last two start from Asha's request.
-type Way = by_typing | from_request | from_report
-
-// Enters the words, and stops short of Confirm.
-fn start_exempting(coach: TestClient, way: Way, term: Str) -> BrowserTab {
+// Enters the words, and stops short of Confirm. Unless they're typed, it starts from Asha's
+// request.
+fn start_exempting(coach: TestClient, way: WayToExempt, term: Str) -> BrowserTab {
   box = coach.open_tab(
     if way is :from_report { "/trainees/{id_of(coach, "asha")}" } else { "/terms" }
   )
@@ -334,7 +330,7 @@ fn start_exempting(coach: TestClient, way: Way, term: Str) -> BrowserTab {
 // Has them say the habit twice, and ask for it.
 fn ask_for(name: Str, habit: Str) {
   trainee = joined(name)
-  for exercise in 1..=2 { answer(trainee, exercise, habit) }
+  say_twice(trainee, habit)
   trainee.send(Server.requests.ask(habit, "{name}'s meaning"))
 }
 
@@ -348,7 +344,7 @@ test "however a term is exempted, its coach was shown each request that goes" wi
     ask_for("ben", "at silly point")
     ask_for("cy", "a shot to remember")
     before = coach.send(Server.requests.waiting())
-    box = start_exempting(coach, each(Way.all), each(tried_terms))
+    box = start_exempting(coach, each(WayToExempt.all), each(tried_terms))
     shown = box.texts(css("dialog[open] small"))
     if box.is_visible("Confirm") { box.click("Confirm") }
 
@@ -361,7 +357,7 @@ test "however a term is exempted, its coach was shown each request that goes" wi
 test "a request that a coach's screen has missed isn't settled unseen" with test_tabs {
   play(() => {
     (coach, asha) = (coach_with_exercises(2), asha_with_request())
-    way = each(Way.all)
+    way = each(WayToExempt.all)
     box = start_exempting(coach, way, "a shot")
     box.set_network(:late_request(1s))
     box.click("Confirm")
@@ -391,7 +387,7 @@ test "a request's meaning goes with its words as the coach changes them" with te
       ("at silly point", true, ["ben: {bens}"], bens, [ashas]),
     )
     if has_ben_asked { ask_for("ben", "at silly point") }
-    box = start_exempting(coach, each(Way.from_request, Way.from_report), term)
+    box = start_exempting(coach, each(WayToExempt.from_request, WayToExempt.from_report), term)
     expect box.texts(css("dialog[open] small")) == offered
     box.click("Confirm")
     expect listed(asha) == [("{term}", "{meaning}")] and waiting_meanings(coach) == left
@@ -401,7 +397,7 @@ test "a request's meaning goes with its words as the coach changes them" with te
 test "a request that another coach settles meanwhile gives the term no meaning" with test_tabs {
   play(() => {
     (coach, asha) = (coach_with_exercises(2), asha_with_request())
-    box = start_exempting(coach, each(Way.from_request, Way.from_report), "a shot")
+    box = start_exempting(coach, each(WayToExempt.from_request, WayToExempt.from_report), "a shot")
     has_noticed = each(true, false)
     if not has_noticed {
       box.set_network(:late_request(1s))
@@ -422,7 +418,7 @@ test "a request about three words of 80 letters can be granted" with test_tabs {
   play(() => {
     (coach, asha) = (coach_with_exercises(2), joined("asha"))
     habit = "{"a".repeat(80)} {"b".repeat(80)} {"c".repeat(80)}"
-    for exercise in 1..=2 { answer(asha, exercise, habit) }
+    say_twice(asha, habit)
     asha.send(Server.requests.ask(habit, "A long term"))
     box = coach.open_tab("/terms")
     exempt_by(box, "Exempt {habit} for asha")
@@ -437,7 +433,7 @@ test "a habit that fills a whole answer can be exempted, whatever it's made of" 
   play(() => {
     (coach, asha) = (coach_with_exercises(2), joined("asha"))
     habit = "a {each("b", "ß", "\u{fb2c}", "𐐀", ".").repeat(max_answer_characters - 5)}b c"
-    for exercise in 1..=2 { answer(asha, exercise, habit) }
+    say_twice(asha, habit)
     phrase = copy asha.send(Server.answering.my_next_barred())[0].run
     asha.send(Server.requests.ask(phrase, "A long term"))
     box = coach.open_tab(each("/", "/trainees/{id_of(coach, "asha")}"))
@@ -460,7 +456,7 @@ test "a long phrase wraps in every sentence that quotes it" with test_tabs {
   play(() => {
     (coach, asha) = (coach_with_exercises(3), joined("asha"))
     habit = "a {"b".repeat(max_answer_characters - 4)} c"
-    for exercise in 1..=2 { answer(asha, exercise, habit) }
+    say_twice(asha, habit)
     tab = asha.open_tab("/habits")
     tab.click("Ask to exempt {habit}")
     expect not tab.overflows_horizontally(css("dialog[open]"))

@@ -1,7 +1,9 @@
 import calls { Edit }
 import test_tabs { css }
 import server/scenarios { wait }
-import ./helpers { answer, asha_after_five, coach_with_exercises, invited, joined }
+import ./helpers {
+  answer, asha_after_five, coach_with_exercises, invited, joined, trainee_who_sent,
+}
 import ./main { play }
 import ./people
 
@@ -65,9 +67,7 @@ test "a trainee with no figure isn't sorted to the top, whichever way the table 
   play(() => {
     coach = coach_with_exercises(2)
     for (name, second) in [("asha", "Four!"), ("ben", "a b c"), ("cy", "d e f")] {
-      trainee = joined(name)
-      answer(trainee, 1, "a b c")
-      answer(trainee, 2, second)
+      _ = trainee_who_sent(name, ["a b c", second])
     }
 
     tab = coach.open_tab("/trainees")

@@ -6,7 +6,7 @@ import server/scenarios { anonymous, becomes_true, checkpoint, day, move_clock, 
 import ./account
 import ./answering { is_stored }
 import ./helpers {
-  answer, coach_with_exercises, invited, joined, mailed_code, opened, script, sign_in_by_form,
+  coach_with_exercises, invited, joined, mailed_code, opened, say_twice, script, sign_in_by_form,
   signed_in,
 }
 import ./main { play }
@@ -52,7 +52,7 @@ fn writer_who_is(role: Role) -> Writer {
     return Writer { name: "asha", id: asha_id, colleague: "ben", exercises: [1] }
   }
 
-  for exercise in 1..=2 { answer(asha, exercise, "Four.") }
+  say_twice(asha, "Four.")
   Writer { name: "kim", id: invited("kim", role).1, colleague: "admin", exercises: [1, 2] }
 }
 

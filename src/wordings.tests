@@ -3,8 +3,8 @@ import test_tabs { BrowserTab, css }
 import server/scenarios { TestClient, wait }
 import ../share/direction
 import ./helpers {
-  answer, coach_with_exercises, exempt_by, id_of, joined, list_of, opened, script, sending,
-  trainee_with_habit, waiting_ids,
+  WayToExempt, answer, coach_with_exercises, exempt_by, id_of, joined, list_of, opened, say_twice,
+  script, sending, trainee_with_habit, waiting_ids,
 }
 import ./main { play }
 import ./requests
@@ -51,7 +51,7 @@ test "a warning and a refusal quote the trainee's own wording, and not a classma
     tab.type(script, "after 62 overs")
     expect tab.is_visible("Find another phrase for “After 6.2 overs”.")
 
-    for exercise in 1..=2 { answer(ben, exercise, "after 6.2 OVERS") }
+    say_twice(ben, "after 6.2 OVERS")
     expect list_of(ben) == [("after 6.2 OVERS", 2)]
   })
 }
@@ -71,7 +71,7 @@ test "Sinhala and Malayalam keep their joiners, even one that ends the phrase" w
   play(() => {
     (_, trainee) = (coach_with_exercises(2), joined("nimal"))
     (wording, mark) = each(("ක්\u{200d}රිකට් ක්\u{200d}රීඩා කරයි", ""), ("ഔട്ട് ആയി അവന്\u{200d}", "!"))
-    for exercise in 1..=2 { answer(trainee, exercise, "{wording}{mark}") }
+    say_twice(trainee, "{wording}{mark}")
     expect trainee.open_tab("/").texts(css(".barred .phrase")) == [wording]
   })
 }
@@ -88,7 +88,7 @@ test "a term has its coach's wording, and the trainee's comes back once it's wit
 
     expect box.is_visible("“Leg Before Wicket” is already exempt.")
     expect asha.send(Server.terms.list()).map(term => term.wording) == ["Leg Before Wicket"]
-    for exercise in 1..=2 { answer(asha, exercise, "LEG BEFORE WICKET") }
+    say_twice(asha, "LEG BEFORE WICKET")
     expect list_of(asha).is_empty()
     box.click("Stop exempting Leg Before Wicket")
     expect list_of(asha) == [("LEG BEFORE WICKET", 2)]
@@ -111,8 +111,7 @@ test "the coach's table is searched by the worst habit as it's shown, and sorted
   play(() => {
     coach = coach_with_exercises(2)
     for (name, text) in [("asha", "What a shot"), ("ben", "after 6.2 overs")] {
-      trainee = joined(name)
-      for exercise in 1..=2 { answer(trainee, exercise, text) }
+      say_twice(joined(name), text)
     }
 
     box = coach.open_tab("/trainees")
@@ -248,22 +247,17 @@ test "every screen has a trainee's own first wording, however anyone types it la
   })
 }
 
-type Exempting = by_typing | from_request | from_report
-
 test "a term is listed as its coach typed or saw it, and frees everyone's wording" (seed: Seed)
     with test_tabs {
   set_time_limit(5m)
   play(() => {
     (coach, asha, ben) = (coach_with_exercises(3), joined("asha"), joined("ben"))
     (ashas, bens) = two_typings(seed)
-    for exercise in 1..=2 {
-      answer(asha, exercise, ashas.typed)
-      answer(ben, exercise, bens.typed)
-    }
-
+    say_twice(asha, ashas.typed)
+    say_twice(ben, bens.typed)
     phrase = copy opened(ben, 3).barred[0].run
     for trainee in [copy ben, copy asha] { trainee.send(Server.requests.ask(phrase, "A term")) }
-    match each(Exempting.all) {
+    match each(WayToExempt.all) {
       :by_typing => coach.send(Server.terms.exempt(ashas.typed, "", waiting_ids(coach)))
       :from_request => exempt_by(coach.open_tab("/"), "Exempt {ashas.shown} for asha")
       :from_report =>
