@@ -163,22 +163,22 @@ test "a whole answer can be one habit, which wraps on a phone and can be exempte
     expect text.size == 1_000 and list_of(wei) == [(text, 2)]
     answer(wei, 3, "Four!")
     _ = opened(wei, 4)
-    (tab, box) = (wei.open_tab("/exercises/4"), coach.open_tab("/trainees"))
+    (tab, coach_tab) = (wei.open_tab("/exercises/4"), coach.open_tab("/trainees"))
     tab.resize(390, 800)
-    box.resize(390, 800)
+    coach_tab.resize(390, 800)
     tab.type(script, "w100 w101 w102")
     expect fits(tab, ".barred .phrase")
       and fits(tab, ".verdict strong")
-      and fits(box, "tbody .phrase")
+      and fits(coach_tab, "tbody .phrase")
     tab.visit("/exercises/3")
     expect fits(tab, "s")
     tab.visit("/habits")
     expect fits(tab, "tbody .phrase")
 
-    box.visit("/trainees/{id_of(coach, "wei")}")
-    exempt_by(box, "Exempt {text}")
-    box.visit("/terms")
-    expect box.texts(css(".terms .phrase")) == [text] and fits(box, ".terms .phrase")
+    coach_tab.visit("/trainees/{id_of(coach, "wei")}")
+    exempt_by(coach_tab, "Exempt {text}")
+    coach_tab.visit("/terms")
+    expect coach_tab.texts(css(".terms .phrase")) == [text] and fits(coach_tab, ".terms .phrase")
     wei.send(Server.answering.put_back(4))
     expect list_of(wei).is_empty()
   })

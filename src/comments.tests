@@ -15,18 +15,18 @@ test "a comment reaches just the answer that it's on, until it's removed" with t
   play(() => {
     coach = coach_with_exercises(2)
     (asha, ben) = (trainee_with_habit("asha"), trainee_with_habit("ben"))
-    (box, tab) = (coach.open_tab("/exercises/1"), asha.open_tab("/exercises/1"))
+    (coach_tab, tab) = (coach.open_tab("/exercises/1"), asha.open_tab("/exercises/1"))
     expect tab.is_visible("Your coach hasn't commented yet.") and not tab.is_visible("Comment")
 
-    box.type("Comment for asha on exercise 1", "Say where it went.")
-    box.click(css(".answer:first-child form button"))
+    coach_tab.type("Comment for asha on exercise 1", "Say where it went.")
+    coach_tab.click(css(".answer:first-child form button"))
     expect becomes_true(5s, () => tab.texts(css(".comment p")) == ["Say where it went."])
     expect tab.texts(css(".comment b")) == ["Admin"] and not tab.is_visible("Remove your comment")
     expect comments_on_first(ben).is_empty()
     expect asha.send(Server.reading.answers_to(2))[0].comments.is_empty()
 
-    box.click("Remove your comment")
-    box.click("Remove it")
+    coach_tab.click("Remove your comment")
+    coach_tab.click("Remove it")
     expect becomes_true(5s, () => tab.is_visible("Your coach hasn't commented yet."))
   })
 }

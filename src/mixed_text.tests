@@ -40,10 +40,10 @@ test "an Urdu habit or title with an English word keeps its order in the app's s
     expect ben.send(Server.terms.list()).map(term => term.wording) == [text]
     expect tab.is_visible("4. {text}") and tab.texts(css(".byline a bdi")).has(text)
 
-    box = coach.open_tab("/terms")
-    box.type("Two words or more", text)
-    box.click("Exempt")
-    expect box.is_visible("“\u{2067}{text}\u{2069}” is already exempt.")
+    coach_tab = coach.open_tab("/terms")
+    coach_tab.type("Two words or more", text)
+    coach_tab.click("Exempt")
+    expect coach_tab.is_visible("“\u{2067}{text}\u{2069}” is already exempt.")
   })
 }
 
@@ -121,22 +121,22 @@ test "on every screen, typed text is set apart from the app's, and reads in its 
     coach.send(Server.comments.add(sana_id, 1, label))
     sana.send(Server.requests.ask(opened(sana, 4).barred[0].run, label))
 
-    (tab, box) = (sana.open_tab("/exercises/4"), coach.open_tab("/terms"))
+    (tab, coach_tab) = (sana.open_tab("/exercises/4"), coach.open_tab("/terms"))
     tab.type(script, text)
-    box.type("Two words or more", text)
+    coach_tab.type("Two words or more", text)
     expect tab.attribute(script, "dir") == reads
-      and box.attribute("Two words or more", "dir") == reads
-    box.click("Exempt")
-    check_screen(box, text, reads)
-    box.click("Cancel")
-    box.click("Exempt {text} for {label}")
-    expect box.attribute("The term", "dir") == reads
-    check_screen(box, text, reads)
+      and coach_tab.attribute("Two words or more", "dir") == reads
+    coach_tab.click("Exempt")
+    check_screen(coach_tab, text, reads)
+    coach_tab.click("Cancel")
+    coach_tab.click("Exempt {text} for {label}")
+    expect coach_tab.attribute("The term", "dir") == reads
+    check_screen(coach_tab, text, reads)
 
     for is_exempt in [false, true] {
       if is_exempt {
-        box.visit("/terms")
-        exempt_by(box, "Exempt {text} for {label}")
+        coach_tab.visit("/terms")
+        exempt_by(coach_tab, "Exempt {text} for {label}")
       }
 
       for address in [
@@ -147,7 +147,7 @@ test "on every screen, typed text is set apart from the app's, and reads in its 
         "/exercises/4",
         "/trainees/{sana_id}",
       ] {
-        for screen in [tab, box] {
+        for screen in [tab, coach_tab] {
           screen.visit(address)
           check_screen(screen, text, reads)
           if address.starts_with("/trainees") {
@@ -158,8 +158,8 @@ test "on every screen, typed text is set apart from the app's, and reads in its 
       }
 
       for address in ["/trainees", "/people"] {
-        box.visit(address)
-        check_screen(box, text, reads)
+        coach_tab.visit(address)
+        check_screen(coach_tab, text, reads)
       }
     }
   })

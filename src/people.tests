@@ -12,21 +12,21 @@ import ./roles { Role }
 test "an admin invites someone as a coach, demotes them, and disables them"
     with scenarios, test_tabs {
   play(() => {
-    (office, since) = (signed_in("admin").open_tab("/account"), checkpoint())
-    office.click("People")
-    office.type("Their name", "ann")
-    office.type("Their email", "ann@example.com")
-    office.type("Their role", "coach")
-    office.click("Invite")
+    (admin_tab, since) = (signed_in("admin").open_tab("/account"), checkpoint())
+    admin_tab.click("People")
+    admin_tab.type("Their name", "ann")
+    admin_tab.type("Their email", "ann@example.com")
+    admin_tab.type("Their role", "coach")
+    admin_tab.click("Invite")
     anonymous().send(Server.reset.set_password(mailed_code("ann", since), "a-password"))
 
     ann = signed_in("ann")
     expect ann.send(Server.people.list()).size == 2
-    office.click("Change ann@example.com")
-    office.click("Make trainee")
+    admin_tab.click("Change ann@example.com")
+    admin_tab.click("Make trainee")
     expect ann.send(Server.people.list()) fails e and e.kind is :forbidden
-    office.click("Change ann@example.com")
-    office.click("Disable")
+    admin_tab.click("Change ann@example.com")
+    admin_tab.click("Disable")
     expect ann.send(Server.people.list()) fails e and e.kind is :signed_out
   })
 }
@@ -90,12 +90,13 @@ test "removing an admin withdraws the invitations that they made a coach's or an
     kill()
     start([])
 
-    office = admin.open_tab("/people")
-    office.click("Change dev@example.com")
-    office.click(each("Disable", "Make coach", "Make trainee"))
+    admin_tab = admin.open_tab("/people")
+    admin_tab.click("Change dev@example.com")
+    admin_tab.click(each("Disable", "Make coach", "Make trainee"))
     expect roles_listed(admin).filter(it => it.0 != "dev")
       == [("Admin", :admin), ("kit", :coach), ("nina", :coach), ("tom", :trainee)]
-    expect office.is_visible("nina@example.com") and not office.is_visible("spare@example.com")
+    expect admin_tab.is_visible("nina@example.com")
+      and not admin_tab.is_visible("spare@example.com")
 
     admin.send(Server.people.set_disabled(dev_id, false))
     admin.send(Server.people.set_role(dev_id, :admin))

@@ -22,10 +22,10 @@ test "a trainee explains a term in their language, and the coach exempts it" wit
     tab.click("Ask my coach")
     expect tab.is_visible("Asked") and tab.texts(css("tbody .badge")) == ["Barred"]
 
-    box = coach.open_tab("/")
-    expect box.texts(css(".requests small")) == ["marike: LBW, in Afrikaans"]
-    exempt_by(box, "Exempt Been voor paaltjie for marike")
-    expect box.count(css(".requests li")) == 0
+    coach_tab = coach.open_tab("/")
+    expect coach_tab.texts(css(".requests small")) == ["marike: LBW, in Afrikaans"]
+    exempt_by(coach_tab, "Exempt Been voor paaltjie for marike")
+    expect coach_tab.count(css(".requests li")) == 0
     expect becomes_true(5s, () => tab.texts(css("tbody .badge")) == ["Exempt"])
     expect not tab.is_visible("Asked")
       and marike.send(Server.terms.list())[0].meaning == "LBW, in Afrikaans"
@@ -72,12 +72,12 @@ test "declining one trainee's request leaves another's, and can't be asked again
     (asha, ben) = (trainee_with_habit("asha"), trainee_with_habit("ben"))
     asking = Server.requests.ask("what a shot", "A shot")
     for trainee in [copy ben, copy asha] { trainee.send(asking) }
-    box = coach.open_tab("/terms")
-    expect box.texts(css(".requests small")) == ["ben: A shot", "asha: A shot"]
-    box.click("Decline What a shot for asha")
+    coach_tab = coach.open_tab("/terms")
+    expect coach_tab.texts(css(".requests small")) == ["ben: A shot", "asha: A shot"]
+    coach_tab.click("Decline What a shot for asha")
     coach.send(Server.terms.exempt("leg before wicket", ""))
-    expect becomes_true(5s, () => box.is_visible("leg before wicket"))
-    expect box.texts(css(".requests small")) == ["ben: A shot"]
+    expect becomes_true(5s, () => coach_tab.is_visible("leg before wicket"))
+    expect coach_tab.texts(css(".requests small")) == ["ben: A shot"]
     expect asha.open_tab("/habits").is_visible("Your coach said no")
     expect asha.send(asking) fails e and e.message == "You've already asked about that phrase."
   })
@@ -164,13 +164,14 @@ test "a coach shortens a request, which frees the term and leaves the rest barre
   play(() => {
     (coach, deniz, sam) = (coach_with_exercises(3), deniz_with_request(), joined("sam"))
     (sheet, tab) = (opened(deniz, 3), deniz.open_tab("/exercises/3"))
-    box = coach.open_tab(each("/", "/terms", "/trainees/{id_of(coach, "deniz")}"))
-    box.click(css(`button[aria-label^="Exempt firmly"]`))
-    expect box.value("The term") == long_habit and listed(sam).is_empty()
-    box.type("The term", "deep backward square leg")
-    box.click("Confirm")
+    coach_tab = coach.open_tab(each("/", "/terms", "/trainees/{id_of(coach, "deniz")}"))
+    coach_tab.click(css(`button[aria-label^="Exempt firmly"]`))
+    expect coach_tab.value("The term") == long_habit and listed(sam).is_empty()
+    coach_tab.type("The term", "deep backward square leg")
+    coach_tab.click("Confirm")
     expect listed(sam) == [("deep backward square leg", "A place in the field")]
-    expect coach.send(Server.requests.waiting()).is_empty() and box.count(css("dialog[open]")) == 0
+    expect coach.send(Server.requests.waiting()).is_empty()
+      and coach_tab.count(css("dialog[open]")) == 0
 
     expect deniz.send(sending(sheet, "Deep backward square leg")) fails e
       and e.message == "Barred from this answer: “{long_habit}”. Find another phrase."
@@ -192,16 +193,16 @@ test "words that are refused or canceled change nothing, and the next try starts
     with test_tabs {
   play(() => {
     (coach, deniz) = (coach_with_exercises(2), deniz_with_request())
-    box = coach.open_tab("/")
-    box.click("Exempt {long_habit} for deniz")
-    box.type("The term", "leg")
-    box.click("Confirm")
-    expect box.is_visible("A term is two words or more, and that's only one word.")
-    expect box.value("The term") == "leg"
-    box.click("Cancel")
-    expect listed(deniz).is_empty() and box.count(css(".requests li")) == 1
-    box.click("Exempt {long_habit} for deniz")
-    expect box.value("The term") == long_habit
+    coach_tab = coach.open_tab("/")
+    coach_tab.click("Exempt {long_habit} for deniz")
+    coach_tab.type("The term", "leg")
+    coach_tab.click("Confirm")
+    expect coach_tab.is_visible("A term is two words or more, and that's only one word.")
+    expect coach_tab.value("The term") == "leg"
+    coach_tab.click("Cancel")
+    expect listed(deniz).is_empty() and coach_tab.count(css(".requests li")) == 1
+    coach_tab.click("Exempt {long_habit} for deniz")
+    expect coach_tab.value("The term") == long_habit
   })
 }
 
@@ -213,13 +214,13 @@ test "a coach sees each request that a term will settle, and only one for its wo
     say_twice(sam, "Hit out to deep cover")
     say_twice(ben, "To deep cover")
     ben.send(Server.requests.ask("to deep cover", "Ben's meaning"))
-    box = coach.open_tab("/trainees/{id_of(coach, "sam")}")
-    box.click("Exempt Hit out to deep cover")
+    coach_tab = coach.open_tab("/trainees/{id_of(coach, "sam")}")
+    coach_tab.click("Exempt Hit out to deep cover")
     (term, settled, meaning) = each(("out to deep", 1, ""), ("to deep cover", 0, "Ben's meaning"))
-    expect box.texts(css(".others small")) == ["ben: Ben's meaning"]
-    box.type("The term", term)
-    expect box.texts(css(".others .phrase")) == List.filled(settled, "{long_habit}")
-    box.click("Confirm")
+    expect coach_tab.texts(css(".others small")) == ["ben: Ben's meaning"]
+    coach_tab.type("The term", term)
+    expect coach_tab.texts(css(".others .phrase")) == List.filled(settled, "{long_habit}")
+    coach_tab.click("Confirm")
     expect listed(sam) == [("{term}", "{meaning}")]
     expect coach.send(Server.requests.waiting()).size == 1
   })
@@ -263,26 +264,26 @@ test "a coach who types a term is first shown the request that it settles, and c
     with test_tabs {
   play(() => {
     (coach, asha) = (coach_with_exercises(2), asha_with_request())
-    (box, term) = (coach.open_tab("/terms"), each("a shot", "What a shot"))
-    box.type("Two words or more", "silly point")
-    box.click("Exempt")
+    (coach_tab, term) = (coach.open_tab("/terms"), each("a shot", "What a shot"))
+    coach_tab.type("Two words or more", "silly point")
+    coach_tab.click("Exempt")
     expect listed(asha) == [("silly point", "")] and waiting_meanings(coach).size == 1
-    box.click("Stop exempting silly point")
+    coach_tab.click("Stop exempting silly point")
 
-    box.type("Two words or more", term)
-    box.type("Meaning (optional)", "Any stroke")
-    box.click("Exempt")
+    coach_tab.type("Two words or more", term)
+    coach_tab.type("Meaning (optional)", "Any stroke")
+    coach_tab.click("Exempt")
     expect listed(asha).is_empty()
-    expect box.texts(css("dialog li .phrase, dialog li small"))
+    expect coach_tab.texts(css("dialog li .phrase, dialog li small"))
       == ["What a shot", "asha: A well struck ball"]
-    if each(true, false) { box.click("Cancel") } else { box.press("escape") }
+    if each(true, false) { coach_tab.click("Cancel") } else { coach_tab.press("escape") }
     expect listed(asha).is_empty() and waiting_meanings(coach) == ["A well struck ball"]
-    expect box.value("Two words or more") == term
-    expect box.value("Meaning (optional)") == "Any stroke"
+    expect coach_tab.value("Two words or more") == term
+    expect coach_tab.value("Meaning (optional)") == "Any stroke"
 
-    exempt_by(box, "Exempt")
+    exempt_by(coach_tab, "Exempt")
     expect listed(asha) == [("{term}", "Any stroke")] and waiting_meanings(coach).is_empty()
-    expect box.count(css("dialog[open]")) == 0 and box.value("Two words or more") == ""
+    expect coach_tab.count(css("dialog[open]")) == 0 and coach_tab.value("Two words or more") == ""
   })
 }
 
@@ -290,11 +291,11 @@ test "a term that settles only a declined request takes one press" with test_tab
   play(() => {
     (coach, asha) = (coach_with_exercises(2), asha_with_request())
     coach.send(Server.requests.decline(id_of(coach, "asha"), waiting_ids(coach)[0]))
-    box = coach.open_tab("/terms")
-    box.type("Two words or more", "a shot")
-    box.click("Exempt")
+    coach_tab = coach.open_tab("/terms")
+    coach_tab.type("Two words or more", "a shot")
+    coach_tab.click("Exempt")
     expect listed(asha) == [("a shot", "")]
-    box.click("Stop exempting a shot")
+    coach_tab.click("Stop exempting a shot")
     asha.send(Server.requests.ask("what a shot", "Second thoughts"))
   })
 }
@@ -303,28 +304,27 @@ test "a term that's refused at Confirm settles nothing, and keeps what was typed
   play(() => {
     (coach, asha) = (coach_with_exercises(2), asha_with_request())
     term = "what a shot {"o".repeat(max_answer_characters)}"
-    box = start_exempting(coach, :by_typing, term)
-    box.click("Confirm")
-    expect box.is_visible("A term can be up to 1,000 characters.")
-    expect box.value("Two words or more") == term and waiting_ids(coach).size == 1
+    coach_tab = start_exempting(coach, :by_typing, term)
+    coach_tab.click("Confirm")
+    expect coach_tab.is_visible("A term can be up to 1,000 characters.")
+    expect coach_tab.value("Two words or more") == term and waiting_ids(coach).size == 1
   })
 }
 
 // Enters the words, and stops short of Confirm. Unless they're typed, it starts from Asha's
 // request.
 fn start_exempting(coach: TestClient, way: WayToExempt, term: Str) -> BrowserTab {
-  box = coach.open_tab(
-    if way is :from_report { "/trainees/{id_of(coach, "asha")}" } else { "/terms" }
-  )
+  coach_tab =
+    coach.open_tab(if way is :from_report { "/trainees/{id_of(coach, "asha")}" } else { "/terms" })
   if way is :by_typing {
-    box.type("Two words or more", term)
-    box.click("Exempt")
+    coach_tab.type("Two words or more", term)
+    coach_tab.click("Exempt")
   } else {
-    box.click(css(`button[aria-label^="Exempt What a shot"]`))
-    box.type("The term", term)
+    coach_tab.click(css(`button[aria-label^="Exempt What a shot"]`))
+    coach_tab.type("The term", term)
   }
 
-  box
+  coach_tab
 }
 
 // Has them say the habit twice, and ask for it.
@@ -344,9 +344,9 @@ test "however a term is exempted, its coach was shown each request that goes" wi
     ask_for("ben", "at silly point")
     ask_for("cy", "a shot to remember")
     before = coach.send(Server.requests.waiting())
-    box = start_exempting(coach, each(WayToExempt.all), each(tried_terms))
-    shown = box.texts(css("dialog[open] small"))
-    if box.is_visible("Confirm") { box.click("Confirm") }
+    coach_tab = start_exempting(coach, each(WayToExempt.all), each(tried_terms))
+    shown = coach_tab.texts(css("dialog[open] small"))
+    if coach_tab.is_visible("Confirm") { coach_tab.click("Confirm") }
 
     left = coach.send(Server.requests.waiting())
     gone = before.filter(it => not left.has(it)).map(it => "{it.trainee_name}: {it.meaning}")
@@ -358,17 +358,18 @@ test "a request that a coach's screen has missed isn't settled unseen" with test
   play(() => {
     (coach, asha) = (coach_with_exercises(2), asha_with_request())
     way = each(WayToExempt.all)
-    box = start_exempting(coach, way, "a shot")
-    box.set_network(:late_request(1s))
-    box.click("Confirm")
+    coach_tab = start_exempting(coach, way, "a shot")
+    coach_tab.set_network(:late_request(1s))
+    coach_tab.click("Confirm")
     ask_for("cy", "a shot to remember")
     wait(5s)
     expect waiting_meanings(coach).size == 2 and listed(asha).is_empty()
-    expect box.screen().contains("The requests that this term settles have changed.")
+    expect coach_tab.screen().contains("The requests that this term settles have changed.")
 
-    if way is :by_typing { box.click("Exempt") }
-    expect box.texts(css("dialog[open] small")) == ["asha: A well struck ball", "cy: cy's meaning"]
-    box.click("Confirm")
+    if way is :by_typing { coach_tab.click("Exempt") }
+    expect coach_tab.texts(css("dialog[open] small"))
+      == ["asha: A well struck ball", "cy: cy's meaning"]
+    coach_tab.click("Confirm")
     expect waiting_meanings(coach).is_empty()
   })
 }
@@ -387,9 +388,10 @@ test "a request's meaning goes with its words as the coach changes them" with te
       ("at silly point", true, ["ben: {bens}"], bens, [ashas]),
     )
     if has_ben_asked { ask_for("ben", "at silly point") }
-    box = start_exempting(coach, each(WayToExempt.from_request, WayToExempt.from_report), term)
-    expect box.texts(css("dialog[open] small")) == offered
-    box.click("Confirm")
+    coach_tab =
+      start_exempting(coach, each(WayToExempt.from_request, WayToExempt.from_report), term)
+    expect coach_tab.texts(css("dialog[open] small")) == offered
+    coach_tab.click("Confirm")
     expect listed(asha) == [("{term}", "{meaning}")] and waiting_meanings(coach) == left
   })
 }
@@ -397,17 +399,18 @@ test "a request's meaning goes with its words as the coach changes them" with te
 test "a request that another coach settles meanwhile gives the term no meaning" with test_tabs {
   play(() => {
     (coach, asha) = (coach_with_exercises(2), asha_with_request())
-    box = start_exempting(coach, each(WayToExempt.from_request, WayToExempt.from_report), "a shot")
+    coach_tab =
+      start_exempting(coach, each(WayToExempt.from_request, WayToExempt.from_report), "a shot")
     has_noticed = each(true, false)
     if not has_noticed {
-      box.set_network(:late_request(1s))
-      box.click("Confirm")
+      coach_tab.set_network(:late_request(1s))
+      coach_tab.click("Confirm")
     }
 
     coach.send(Server.terms.exempt("what a", "", waiting_ids(coach)))
     wait(5s)
-    expect box.count(css(".agreed")) == 0
-    box.click("Confirm")
+    expect coach_tab.count(css(".agreed")) == 0
+    coach_tab.click("Confirm")
     expect listed(asha) == [("a shot", ""), ("what a", "")]
   })
 }
@@ -420,9 +423,9 @@ test "a request about three words of 80 letters can be granted" with test_tabs {
     habit = "{"a".repeat(80)} {"b".repeat(80)} {"c".repeat(80)}"
     say_twice(asha, habit)
     asha.send(Server.requests.ask(habit, "A long term"))
-    box = coach.open_tab("/terms")
-    exempt_by(box, "Exempt {habit} for asha")
-    expect box.texts(css(".terms .phrase")) == [habit]
+    coach_tab = coach.open_tab("/terms")
+    exempt_by(coach_tab, "Exempt {habit} for asha")
+    expect coach_tab.texts(css(".terms .phrase")) == [habit]
     expect coach.send(Server.requests.waiting()).is_empty()
   })
 }
@@ -436,9 +439,9 @@ test "a habit that fills a whole answer can be exempted, whatever it's made of" 
     say_twice(asha, habit)
     phrase = copy asha.send(Server.answering.my_next_barred())[0].run
     asha.send(Server.requests.ask(phrase, "A long term"))
-    box = coach.open_tab(each("/", "/trainees/{id_of(coach, "asha")}"))
-    box.click(css(`button[aria-label^="Exempt"]`))
-    box.click("Confirm")
+    coach_tab = coach.open_tab(each("/", "/trainees/{id_of(coach, "asha")}"))
+    coach_tab.click(css(`button[aria-label^="Exempt"]`))
+    coach_tab.click("Confirm")
 
     kill()
     start([])
@@ -466,9 +469,10 @@ test "a long phrase wraps in every sentence that quotes it" with test_tabs {
     tab.visit("/exercises/3")
     expect tab.is_visible("Take a fresh list") and not tab.overflows_horizontally(css("html"))
 
-    box = coach.open_tab("/terms")
-    box.type("Two words or more", habit)
-    box.click("Exempt")
-    expect box.screen().contains("already exempt") and not box.overflows_horizontally(css("html"))
+    coach_tab = coach.open_tab("/terms")
+    coach_tab.type("Two words or more", habit)
+    coach_tab.click("Exempt")
+    expect coach_tab.screen().contains("already exempt")
+      and not coach_tab.overflows_horizontally(css("html"))
   })
 }

@@ -56,13 +56,11 @@ fn writer_who_is(role: Role) -> Writer {
   Writer { name: "kim", id: invited("kim", role).1, colleague: "admin", exercises: [1, 2] }
 }
 
-const box = "form textarea"
-
 fn Writer.type_drafts(self) -> BrowserTab {
   tab = on_laptop("/", @name)
   for exercise in @exercises {
     tab.visit("/exercises/{exercise}")
-    tab.type(css(box), "{draft} {exercise}")
+    tab.type(css("form textarea"), "{draft} {exercise}")
   }
 
   tab
@@ -71,7 +69,7 @@ fn Writer.type_drafts(self) -> BrowserTab {
 fn Writer.boxes(self, tab: BrowserTab) -> List<Text> {
   @exercises.map(exercise => {
     tab.visit("/exercises/{exercise}")
-    tab.value(css(box))
+    tab.value(css("form textarea"))
   })
 }
 

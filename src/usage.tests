@@ -153,8 +153,8 @@ test "terms that overlap are counted separately, in answers from before they wer
     answer(joined("Ravi"), 1, "He's square. Leg stump is gone")
     coach.send(Server.terms.exempt("deep backward square leg", ""))
     coach.send(Server.terms.exempt("square leg", "Level with the batter"))
-    box = coach.open_tab("/terms")
-    expect rows_on(box) == [
+    coach_tab = coach.open_tab("/terms")
+    expect rows_on(coach_tab) == [
       "deep backward square leg",
       "In 1 answer",
       "Out to deep backward square leg",
@@ -165,13 +165,13 @@ test "terms that overlap are counted separately, in answers from before they wer
       "He's square. Leg stump is gone",
       "Ravi · Exercise 1",
     ]
-    expect marks_on(box) == ["deep backward square leg", "square. Leg"]
+    expect marks_on(coach_tab) == ["deep backward square leg", "square. Leg"]
 
     tab = ben.open_tab("/terms")
     expect tab.texts(css(".terms .said")) == ["In 1 answer", "In 1 answer"]
     expect not tab.screen().contains("Ravi") and not tab.screen().contains("stump")
     whose = "The counts and examples are from your own answers."
-    expect tab.is_visible(whose) and not box.is_visible(whose)
+    expect tab.is_visible(whose) and not coach_tab.is_visible(whose)
   })
 }
 
@@ -187,8 +187,8 @@ test "a dash isn't one of an example's words, and its ends are trimmed" with tes
     )
     coach = coach_with_term(term)
     answer(joined("Tom"), 1, text)
-    box = coach.open_tab("/terms")
-    expect box.texts(css(".terms blockquote")) == [example] and marks_on(box) == [term]
+    coach_tab = coach.open_tab("/terms")
+    expect coach_tab.texts(css(".terms blockquote")) == [example] and marks_on(coach_tab) == [term]
   })
 }
 
@@ -198,8 +198,9 @@ test "an example in Urdu reads from right to left" with test_tabs {
   play(() => {
     coach = coach_with_term("چار رنز")
     answer(joined("Sana"), 1, "چار رنز اور یہ گیند باؤنڈری کے پار")
-    box = coach.open_tab("/terms")
-    (mark, whole) = (box.bounding_box(css(".terms mark")), box.bounding_box(css("blockquote")))
+    coach_tab = coach.open_tab("/terms")
+    (mark, whole) =
+      (coach_tab.bounding_box(css(".terms mark")), coach_tab.bounding_box(css("blockquote")))
     expect (mark.x + mark.width - (whole.x + whole.width)).abs() < 1.0
   })
 }
@@ -210,9 +211,9 @@ test "the example of the longest term wraps on a phone" with test_tabs {
     term = each(List.filled_by(200, i => "w{i.zero_pad(3)}").join(" ") + "s", "a {"o".repeat(998)}")
     coach = coach_with_term(term)
     answer(joined("W".repeat(40)), 1, term)
-    box = coach.open_tab("/terms")
-    box.resize(390, 800)
-    expect term.size == 1_000 and marks_on(box) == [term]
-    expect fits(box, ".terms mark") and fits(box, ".terms figcaption")
+    coach_tab = coach.open_tab("/terms")
+    coach_tab.resize(390, 800)
+    expect term.size == 1_000 and marks_on(coach_tab) == [term]
+    expect fits(coach_tab, ".terms mark") and fits(coach_tab, ".terms figcaption")
   })
 }

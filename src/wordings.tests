@@ -23,15 +23,15 @@ test "a Turkish phrase keeps its spelling, from its trainee's list to everyone's
     expect tab.texts(css(".barred small")) == ["in 2 answers"]
     tab.click("Habits")
     expect tab.texts(css("tbody .phrase")) == ["Çok sıkı savunma"]
-    box = coach.open_tab("/trainees")
-    expect box.texts(css("tbody .phrase")) == ["Çok sıkı savunma"]
+    coach_tab = coach.open_tab("/trainees")
+    expect coach_tab.texts(css("tbody .phrase")) == ["Çok sıkı savunma"]
 
     tab.click("Ask to exempt Çok sıkı savunma")
     tab.type("What does it mean?", "A very tight defence")
     tab.click("Ask my coach")
-    box.click("Terms")
-    expect box.texts(css(".requests .phrase")) == ["Çok sıkı savunma"]
-    exempt_by(box, "Exempt Çok sıkı savunma for deniz")
+    coach_tab.click("Terms")
+    expect coach_tab.texts(css(".requests .phrase")) == ["Çok sıkı savunma"]
+    exempt_by(coach_tab, "Exempt Çok sıkı savunma for deniz")
     for person in [copy coach, copy deniz, joined("ben")] {
       expect person.open_tab("/terms").texts(css(".terms .phrase")) == ["Çok sıkı savunma"]
     }
@@ -80,17 +80,17 @@ test "a term has its coach's wording, and the trainee's comes back once it's wit
     with test_tabs {
   play(() => {
     (coach, asha) = (coach_with_exercises(2), joined("asha"))
-    box = coach.open_tab("/terms")
+    coach_tab = coach.open_tab("/terms")
     for wording in ["  Leg  Before Wicket!", "leg before wicket"] {
-      box.type("Two words or more", wording)
-      box.click("Exempt")
+      coach_tab.type("Two words or more", wording)
+      coach_tab.click("Exempt")
     }
 
-    expect box.is_visible("“Leg Before Wicket” is already exempt.")
+    expect coach_tab.is_visible("“Leg Before Wicket” is already exempt.")
     expect asha.send(Server.terms.list()).map(term => term.wording) == ["Leg Before Wicket"]
     say_twice(asha, "LEG BEFORE WICKET")
     expect list_of(asha).is_empty()
-    box.click("Stop exempting Leg Before Wicket")
+    coach_tab.click("Stop exempting Leg Before Wicket")
     expect list_of(asha) == [("LEG BEFORE WICKET", 2)]
   })
 }
@@ -114,12 +114,12 @@ test "the coach's table is searched by the worst habit as it's shown, and sorted
       say_twice(joined(name), text)
     }
 
-    box = coach.open_tab("/trainees")
-    box.click("Worst habit")
-    expect box.texts(css("tbody a")) == ["ben", "asha"]
-    box.type("Search", "6.2")
+    coach_tab = coach.open_tab("/trainees")
+    coach_tab.click("Worst habit")
+    expect coach_tab.texts(css("tbody a")) == ["ben", "asha"]
+    coach_tab.type("Search", "6.2")
     wait(1s)
-    expect box.texts(css("tbody a")) == ["ben"]
+    expect coach_tab.texts(css("tbody a")) == ["ben"]
   })
 }
 
@@ -234,15 +234,15 @@ test "every screen has a trainee's own first wording, however anyone types it la
       expect reads(report, "s", own.shown)
     }
 
-    box = coach.open_tab("/")
+    coach_tab = coach.open_tab("/")
     for (address, place) in [
       ("/", ".requests .phrase"),
       ("/terms", ".requests .phrase"),
       ("/trainees", "tbody .phrase"),
       ("/exercises/3", "s"),
     ] {
-      box.visit(address)
-      expect box.texts(css(place)) == [ashas.shown, bens.shown]
+      coach_tab.visit(address)
+      expect coach_tab.texts(css(place)) == [ashas.shown, bens.shown]
     }
   })
 }
@@ -274,8 +274,8 @@ test "a term is listed as its coach typed or saw it, and frees everyone's wordin
     tab.click("Take a fresh list")
     expect tab.count(css(".barred li")) == 0
 
-    box = coach.open_tab("/terms")
-    box.click("Stop exempting {ashas.shown}")
-    expect box.is_visible("No terms are exempt yet.")
+    coach_tab = coach.open_tab("/terms")
+    coach_tab.click("Stop exempting {ashas.shown}")
+    expect coach_tab.is_visible("No terms are exempt yet.")
   })
 }
