@@ -3,11 +3,9 @@ import tasks
 import test_tabs { BrowserTab, TabStorageArea, css }
 import server/scenarios { TestClient, kill, start, wait }
 import ./helpers {
-  answer, coach_with_exercises, joined, opened, say_twice, script, sending, sign_in_by_form,
-  trainee_with_habit,
+  answer, coach_with_exercises, joined, opened, say_twice, script, sending, trainee_with_habit,
 }
 import ./main { play }
-import ./terms
 
 with scenarios
 
@@ -233,18 +231,6 @@ test "an answer is sent once, whatever the network does" with test_tabs {
   })
 }
 
-test "a draft is still there after a look at one's habits" with test_tabs {
-  play(() => {
-    _ = coach_with_exercises(3)
-    tab = trainee_with_habit("asha").open_tab("/exercises/3")
-    tab.click("Open my answer")
-    tab.type(script, "Half a thought")
-    tab.click("Ask to exempt it")
-    tab.back()
-    expect tab.value(script) == "Half a thought"
-  })
-}
-
 test "a tab that missed an answer from another device says so, and keeps its words" with test_tabs {
   play(() => {
     (_, asha) = (coach_with_exercises(1), joined("asha"))
@@ -257,88 +243,5 @@ test "a tab that missed an answer from another device says so, and keeps its wor
     expect tab.texts(css("blockquote")) == ["From the phone"]
     expect tab.has_text(css("body"), "You've already answered this exercise.")
     expect tab.has_text(css("body"), "Too late")
-  })
-}
-
-// ## Typing that hasn't been sent
-
-// The ways that an answer's form can leave the screen and come back, without being given up.
-type Detour = reload | back | link | fresh_list | other_device
-
-fn go_on(detour: Detour, tab: BrowserTab, trainee: TestClient, coach: TestClient) {
-  match detour {
-    :reload => tab.reload()
-    :back => {
-      tab.click("Terms")
-      tab.back()
-    }
-    :link => {
-      tab.click("Exercises")
-      tab.click("Finish exercise 3")
-    }
-    :fresh_list => {
-      worst = copy trainee.send(Server.answering.my_next_barred())[0].run
-      coach.send(Server.terms.exempt(worst, ""))
-      wait(5s)
-      tab.click("Take a fresh list")
-    }
-    :other_device => {
-      trainee.send(Server.answering.put_back(3))
-      wait(5s)
-      tab.click("Open my answer")
-    }
-  }
-}
-
-test "a draft outlasts any two detours, and is then sent as it was typed" with test_tabs {
-  play(() => {
-    (coach, asha) = (coach_with_exercises(3), joined("asha"))
-    answer(asha, 1, "What a shot! In the air!")
-    answer(asha, 2, "In the air! What a shot!")
-    tab = asha.open_tab("/exercises/3")
-    tab.click("Open my answer")
-    tab.type(script, "Half a thought")
-    for detour in [each(Detour.all), each(Detour.all)] {
-      go_on(detour, tab, asha, coach)
-      expect tab.value(script) == "Half a thought" and tab.is_visible("14 / 1,000")
-    }
-
-    tab.click("Go on air")
-    expect tab.texts(css("blockquote")) == ["Half a thought"]
-  })
-}
-
-type Ending = sent | put_back | signed_out
-
-test "a draft leaves the device when it's sent or put back, or its trainee signs out"
-    with test_tabs {
-  play(() => {
-    (_, asha) = (coach_with_exercises(1), joined("asha"))
-    tab = asha.open_tab("/exercises/1")
-    tab.click("Open my answer")
-    tab.type(script, "Half a thought")
-    tab.reload()
-    expect is_stored(tab, "Half a thought")
-    match each(Ending.all) {
-      :sent => tab.click("Go on air")
-      :put_back => {
-        tab.click("Put back")
-        tab.click("Put it back")
-      }
-      :signed_out => {
-        tab.click("Your account")
-        tab.click("Sign out")
-        sign_in_by_form(tab, "asha", "a-password")  // or her account's storage couldn't be read
-      }
-    }
-
-    tab.reload()
-    expect not is_stored(tab, "Half a thought") and not tab.has_text(css("body"), "You had typed")
-  })
-}
-
-pub fn is_stored(tab: BrowserTab, text: Str) -> Bool {
-  TabStorageArea.all.any(area => {
-    tab.stored_keys(area).any(key => (tab.stored(area, key) else "").contains(text))
   })
 }

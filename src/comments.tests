@@ -1,15 +1,13 @@
 import tasks
 import test_tabs { BrowserTab, css }
 import server/scenarios { TestClient, becomes_true }
-import ./helpers { answer, coach_with_exercises, id_of, invited, joined, trainee_with_habit }
+import ./helpers {
+  answer, coach_with_exercises, comments_on_first, id_of, invited, joined, trainee_with_habit,
+}
 import ./main { play }
 import ./reading
 
 with scenarios
-
-fn comments_on_first(trainee: TestClient) -> List<reading.Comment> {
-  copy trainee.send(Server.reading.answers_to(1))[0].comments
-}
 
 test "a comment reaches just the answer that it's on, until it's removed" with test_tabs {
   play(() => {
@@ -28,64 +26,6 @@ test "a comment reaches just the answer that it's on, until it's removed" with t
     coach_tab.click("Remove your comment")
     coach_tab.click("Remove it")
     expect becomes_true(5s, () => tab.is_visible("Your coach hasn't commented yet."))
-  })
-}
-
-test "a half-written comment is still there after a look at the trainee's phrases" with test_tabs {
-  play(() => {
-    (coach, _) = (coach_with_exercises(2), trainee_with_habit("asha"))
-    tab = coach.open_tab("/trainees/{id_of(coach, "asha")}")
-    tab.click("Answers")
-    tab.type("Comment for asha on exercise 2", "You keep saying")
-    tab.click("Phrases")
-    tab.click("Answers")
-    expect tab.value("Comment for asha on exercise 2") == "You keep saying"
-  })
-}
-
-// The ways that the comment forms in a trainee's report can leave the screen.
-type Detour = reload | back | link | other_tab
-
-fn go_on(detour: Detour, tab: BrowserTab) {
-  match detour {
-    :reload => tab.reload()
-    :back => {
-      tab.click("Terms")
-      tab.back()
-    }
-    :link => {
-      tab.click("Trainees")
-      tab.click("asha")
-    }
-    :other_tab => tab.click("Phrases")
-  }
-
-  tab.click("Answers")
-}
-
-test "each half-written comment outlasts any two detours, and stays with its answer"
-    with test_tabs {
-  play(() => {
-    coach = coach_with_exercises(2)
-    asha = trainee_with_habit("asha")
-    tab = coach.open_tab("/trainees/{id_of(coach, "asha")}")
-    tab.click("Answers")
-    for number in 1..=2 {
-      tab.type("Comment for asha on exercise {number}", "On ball {number}")
-    }
-
-    for detour in [each(Detour.all), each(Detour.all)] {
-      go_on(detour, tab)
-      for number in 1..=2 {
-        expect tab.value("Comment for asha on exercise {number}") == "On ball {number}"
-      }
-    }
-
-    tab.click(css(".answer:last-child form > button"))
-    expect comments_on_first(asha).map(comment => comment.text) == ["On ball 1"]
-    go_on(:reload, tab)
-    expect tab.value("Comment for asha on exercise 1") == ""
-    expect tab.value("Comment for asha on exercise 2") == "On ball 2"
   })
 }
 

@@ -13,6 +13,7 @@ import ./account
 import ./answering { Sheet }
 import ./exercises
 import ./people
+import ./reading
 import ./requests
 import ./reset
 import ./roles { Role }
@@ -136,6 +137,11 @@ pub fn asha_after_five() -> TestClient {
 // The wording and the count of each habit that's barred from their next answer.
 pub fn list_of(trainee: TestClient) -> List<(Text, Int)> {
   trainee.send(Server.answering.my_next_barred()).map(bar => (bar.wording, bar.count))
+}
+
+// The comments on their answer to exercise 1. For a coach, it's the first answer that was sent.
+pub fn comments_on_first(trainee: TestClient) -> List<reading.Comment> {
+  copy trainee.send(Server.reading.answers_to(1))[0].comments
 }
 
 // ## Terms and requests

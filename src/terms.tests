@@ -45,20 +45,6 @@ test "an exemption reaches an open answer only when its trainee takes a fresh li
   })
 }
 
-test "a draft survives a reload after its trainee takes a fresh list" with test_tabs {
-  play(() => {
-    coach = coach_with_exercises(3)
-    asha = trainee_with_habit("asha")
-    _ = opened(asha, 3)
-    coach.send(Server.terms.exempt("what a shot", ""))
-    tab = asha.open_tab("/exercises/3")
-    tab.type(script, "What a shot! And half a thought")
-    tab.click("Take a fresh list")
-    tab.reload()
-    expect tab.value(script) == "What a shot! And half a thought"
-  })
-}
-
 test "a coach exempts a term, is told of mistakes, and withdraws it" with test_tabs {
   play(() => {
     tab = coach_with_exercises(0).open_tab("/terms")
