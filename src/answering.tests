@@ -153,39 +153,6 @@ test "a barred phrase is marked as it's typed, and holds the answer back" with t
   })
 }
 
-// The simulated browser has no layout, so a test that calls this runs in Chromium.
-fn mark_is_on_the_left(tab: BrowserTab, around: Literal) -> Bool {
-  (mark, whole) = (tab.bounding_box(css("{around} mark")), tab.bounding_box(css(around)))
-  mark.x < whole.x + whole.width / 2.0
-}
-
-test "an English phrase is marked where it's typed, below a line of Urdu" with test_tabs {
-  play(() => {
-    _ = coach_with_exercises(3)
-    tab = trainee_with_habit("asha").open_tab("/exercises/3")
-    tab.click("Open my answer")
-    tab.type(script, "کیا شاندار شاٹ\nWhat a shot")
-    expect not mark_is_on_the_left(tab, ".underlay")  // It's a tie, so the Urdu decides.
-  })
-}
-
-test "every line runs as the whole answer does, both as it's typed and once it's sent"
-    with test_tabs {
-  play(() => {
-    (coach, asha) = (coach_with_exercises(3), joined("asha"))
-    (opener, is_left_to_right) = each(("Oh, that is out", true), ("واہ یہ آؤٹ ہے", false))
-    habit_line = each("What a shot", "کیا شاندار شاٹ")
-    text = "{opener}\n{habit_line}"
-    answer(asha, 1, habit_line)
-    answer(asha, 2, text)
-    tab = asha.open_tab("/exercises/3")
-    tab.click("Open my answer")
-    tab.type(script, text)
-    expect mark_is_on_the_left(tab, ".underlay") == is_left_to_right
-    expect mark_is_on_the_left(coach.open_tab("/exercises/2"), "blockquote") == is_left_to_right
-  })
-}
-
 test "an answer that's blank or too long is explained, and survives a reload" with test_tabs {
   play(() => {
     _ = coach_with_exercises(1)

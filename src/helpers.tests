@@ -17,6 +17,7 @@ import ./reading
 import ./requests
 import ./reset
 import ./roles { Role }
+import ./terms
 
 // ## People
 
@@ -145,6 +146,13 @@ pub fn comments_on_first(trainee: TestClient) -> List<reading.Comment> {
 }
 
 // ## Terms and requests
+
+// Posts three exercises, exempts the term, and returns the coach who did.
+pub fn coach_with_term(term: Str) -> TestClient {
+  coach = coach_with_exercises(3)
+  coach.send(Server.terms.exempt(term, ""))
+  coach
+}
 
 // Every way for a coach to exempt a term.
 pub type WayToExempt = by_typing | from_request | from_report

@@ -2,7 +2,9 @@ import tasks
 import test_tabs { BrowserTab, css }
 import server/scenarios { TestClient, becomes_true, kill, start, wait }
 import ./cases { fits }
-import ./helpers { answer, coach_with_exercises, invited, joined, opened, script, sending }
+import ./helpers {
+  answer, coach_with_exercises, coach_with_term, invited, joined, opened, script, sending,
+}
 import ./main { play }
 import ./people
 import ./rows { Answer }
@@ -19,12 +21,6 @@ pub fn shown(usage: Usage) -> Shown {
 
 fn usage_for(person: TestClient, term: Run) -> Shown? {
   person.send(Server.usage.of_terms()).get(term).map(shown)
-}
-
-fn coach_with_term(term: Str) -> TestClient {
-  coach = coach_with_exercises(3)
-  coach.send(Server.terms.exempt(term, ""))
-  coach
 }
 
 test "a coach is shown everyone's uses of a term, and a trainee only their own" {
@@ -192,19 +188,7 @@ test "a dash isn't one of an example's words, and its ends are trimmed" with tes
   })
 }
 
-// The simulated browser has no layout, so this and the next run in Chromium.
-test "an example in Urdu reads from right to left" with test_tabs {
-  set_time_limit(120s)
-  play(() => {
-    coach = coach_with_term("چار رنز")
-    answer(joined("Sana"), 1, "چار رنز اور یہ گیند باؤنڈری کے پار")
-    coach_tab = coach.open_tab("/terms")
-    (mark, whole) =
-      (coach_tab.bounding_box(css(".terms mark")), coach_tab.bounding_box(css("blockquote")))
-    expect (mark.x + mark.width - (whole.x + whole.width)).abs() < 1.0
-  })
-}
-
+// The simulated browser has no layout, so this runs in Chromium.
 test "the example of the longest term wraps on a phone" with test_tabs {
   set_time_limit(120s)
   play(() => {

@@ -7,7 +7,8 @@ import ./account { Profile }
 import ./comments
 import ./exercises
 import ./helpers {
-  answer, coach_with_exercises, exempt_by, invited, joined, new_exercise, opened, script, sending,
+  answer, coach_with_exercises, coach_with_term, exempt_by, invited, joined, new_exercise, opened,
+  script, sending, trainee_with_habit,
 }
 import ./main { play }
 import ./requests
@@ -47,14 +48,55 @@ test "an Urdu habit or title with an English word keeps its order in the app's s
   })
 }
 
+// ## Which end a line starts at
+// The simulated browser has no layout, so these run in Chromium.
+
 type End = left | right
 
-// Whether the marked words touch that end of the text. The simulated browser has no layout, so a
-// test that calls this runs in Chromium.
-fn mark_is_at(tab: BrowserTab, around: Literal, end: End) -> Bool {
-  (mark, whole) = (tab.bounding_box(css("{around} mark")), tab.bounding_box(css(around)))
-  gap = if end is :left { mark.x - whole.x } else { whole.x + whole.width - mark.x - mark.width }
-  gap < 18.0  // The box has a border and 16 pixels of padding.
+// Where words are marked. `inset` is the pixels of border and padding around the text.
+table Frame    | selector: Literal    | inset: F64 {
+  being_typed  | ".underlay"          | 17.0
+  sent_answer  | ".answer blockquote" | 0.0
+  term_example | ".terms blockquote"  | 0.0
+}
+
+// The end of their line that the marked words touch, if they touch just one.
+fn marked_end(tab: BrowserTab, frame: Frame) -> End? {
+  mark = tab.bounding_box(css("{frame.selector} mark"))
+  whole = tab.bounding_box(css(frame.selector))
+  gaps = [mark.x - whole.x, whole.x + whole.width - mark.x - mark.width]
+  match gaps.map(gap => (gap - frame.inset).abs() < 1.0) {
+    [true, false] => End.left
+    [false, true] => End.right
+    else => none
+  }
+}
+
+test "an English phrase is marked where it's typed, below a line of Urdu" with test_tabs {
+  play(() => {
+    _ = coach_with_exercises(3)
+    tab = trainee_with_habit("asha").open_tab("/exercises/3")
+    tab.click("Open my answer")
+    tab.type(script, "کیا شاندار شاٹ\nWhat a shot")
+    expect marked_end(tab, :being_typed) is some(:right)  // It's a tie, so the Urdu decides.
+  })
+}
+
+test "every line runs as the whole answer does, both as it's typed and once it's sent"
+    with test_tabs {
+  play(() => {
+    (coach, asha) = (coach_with_exercises(3), joined("asha"))
+    (opener, start) = each(("Oh, that is out", End.left), ("واہ یہ آؤٹ ہے", End.right))
+    habit_line = each("What a shot", "کیا شاندار شاٹ")
+    text = "{opener}\n{habit_line}"
+    answer(asha, 1, habit_line)
+    answer(asha, 2, text)
+    tab = asha.open_tab("/exercises/3")
+    tab.click("Open my answer")
+    tab.type(script, text)
+    expect marked_end(tab, :being_typed) == start
+    expect marked_end(coach.open_tab("/exercises/2"), :sent_answer) == start
+  })
 }
 
 test "an answer and its example start at the end that most of their words call for" with test_tabs {
@@ -70,13 +112,22 @@ test "an answer and its example start at the end that most of their words call f
     _ = opened(sana, 3)
     tab = sana.open_tab("/exercises/3")
     tab.type(script, text)
-    expect tab.texts(css(".underlay mark")) == [opener] and mark_is_at(tab, ".underlay", start)
+    expect tab.texts(css(".underlay mark")) == [opener] and marked_end(tab, :being_typed) == start
     expect tab.attribute(script, "dir") == tab.attribute(css(".underlay"), "dir")
     tab.visit("/exercises/2")
-    expect mark_is_at(tab, "blockquote", start)
+    expect marked_end(tab, :sent_answer) == start
 
     coach.send(Server.terms.exempt(text.split(' ').list()[..2].join(" "), ""))
-    expect mark_is_at(coach.open_tab("/terms"), "blockquote", start)
+    expect marked_end(coach.open_tab("/terms"), :term_example) == start
+  })
+}
+
+test "an example in Urdu reads from right to left" with test_tabs {
+  set_time_limit(120s)
+  play(() => {
+    coach = coach_with_term("چار رنز")
+    answer(joined("Sana"), 1, "چار رنز اور یہ گیند باؤنڈری کے پار")
+    expect marked_end(coach.open_tab("/terms"), :term_example) is some(:right)
   })
 }
 
