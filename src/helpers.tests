@@ -145,6 +145,16 @@ pub fn comments_on_first(trainee: TestClient) -> List<reading.Comment> {
   copy trainee.send(Server.reading.answers_to(1))[0].comments
 }
 
+// Each habit in a report, its count, and where it stands for the next answer.
+pub fn habit_rows(tab: BrowserTab) -> List<Text> {
+  tab.texts(css("tbody .phrase, tbody td:nth-child(2), tbody .badge"))
+}
+
+// What's said under their answer of its repeats, and of what it avoided.
+pub fn scoring_of(trainee: TestClient, exercise: Int) -> List<Text> {
+  trainee.open_tab("/exercises/{exercise}").texts(css(".scoring .badge, .scoring s"))
+}
+
 // ## Terms and requests
 
 // Posts three exercises, exempts the term, and returns the coach who did.

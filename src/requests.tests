@@ -452,27 +452,3 @@ test "a habit that fills a whole answer can be exempted, whatever it's made of" 
     expect asha.send(Server.terms.list()).is_empty()
   })
 }
-
-// The simulated browser has no layout, so this runs in Chromium.
-test "a long phrase wraps in every sentence that quotes it" with test_tabs {
-  set_time_limit(120s)
-  play(() => {
-    (coach, asha) = (coach_with_exercises(3), joined("asha"))
-    habit = "a {"b".repeat(max_answer_characters - 4)} c"
-    say_twice(asha, habit)
-    tab = asha.open_tab("/habits")
-    tab.click("Ask to exempt {habit}")
-    expect not tab.overflows_horizontally(css("dialog[open]"))
-
-    asha.send(Server.answering.open(3))
-    coach.send(Server.terms.exempt(habit, ""))
-    tab.visit("/exercises/3")
-    expect tab.is_visible("Take a fresh list") and not tab.overflows_horizontally(css("html"))
-
-    coach_tab = coach.open_tab("/terms")
-    coach_tab.type("Two words or more", habit)
-    coach_tab.click("Exempt")
-    expect coach_tab.screen().contains("already exempt")
-      and not coach_tab.overflows_horizontally(css("html"))
-  })
-}

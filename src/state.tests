@@ -12,7 +12,7 @@ fn sample_exercise() -> Exercise {
   Exercise { brief }
 }
 
-pub fn post_exercise(edit db: State) {
+fn post_exercise(edit db: State) {
   db.last_exercise_number += 1
   db.exercises.put(db.last_exercise_number, sample_exercise())
 }

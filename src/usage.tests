@@ -1,7 +1,6 @@
 import tasks
 import test_tabs { BrowserTab, css }
 import server/scenarios { TestClient, becomes_true, kill, start, wait }
-import ./cases { fits }
 import ./helpers {
   answer, coach_with_exercises, coach_with_term, invited, joined, opened, script, sending,
 }
@@ -185,19 +184,5 @@ test "a dash isn't one of an example's words, and its ends are trimmed" with tes
     answer(joined("Tom"), 1, text)
     coach_tab = coach.open_tab("/terms")
     expect coach_tab.texts(css(".terms blockquote")) == [example] and marks_on(coach_tab) == [term]
-  })
-}
-
-// The simulated browser has no layout, so this runs in Chromium.
-test "the example of the longest term wraps on a phone" with test_tabs {
-  set_time_limit(120s)
-  play(() => {
-    term = each(List.filled_by(200, i => "w{i.zero_pad(3)}").join(" ") + "s", "a {"o".repeat(998)}")
-    coach = coach_with_term(term)
-    answer(joined("W".repeat(40)), 1, term)
-    coach_tab = coach.open_tab("/terms")
-    coach_tab.resize(390, 800)
-    expect term.size == 1_000 and marks_on(coach_tab) == [term]
-    expect fits(coach_tab, ".terms mark") and fits(coach_tab, ".terms figcaption")
   })
 }

@@ -4,7 +4,7 @@ import server/scenarios { TestClient, wait }
 import ../share/direction
 import ./helpers {
   WayToExempt, answer, coach_with_exercises, exempt_by, id_of, joined, list_of, opened, say_twice,
-  script, sending, trainee_with_habit, waiting_ids,
+  script, sending, trainee_who_sent, trainee_with_habit, waiting_ids,
 }
 import ./main { play }
 import ./requests
@@ -64,6 +64,20 @@ test "a wording is from its first place in the answer that was sent first" with 
     expect list_of(ravi) == [("What... a shot", 2)]
     answer(ravi, 3, "Lovely drive through cover")
     expect ravi.open_tab("/exercises/3").texts(css("s")) == ["What... a shot"]
+  })
+}
+
+test "a habit is worded from the whole run's first place, in any script" {
+  play(() => {
+    _ = coach_with_exercises(2)
+    meera =
+      trainee_who_sent("meera", ["गेंद सीमा रेखा के पार, चार रन!", "और गेंद सीमा रेखा के पार। शानदार"])
+    expect list_of(meera) == [("गेंद सीमा रेखा के पार", 2)]
+    tom = trainee_who_sent("tom", [
+      "What a shot! Oh, what a shot that is",
+      "Oh what a shot that is",
+    ])
+    expect list_of(tom) == [("Oh, what a shot that is", 2)]
   })
 }
 
