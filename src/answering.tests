@@ -1,7 +1,6 @@
-import calls { ExportCall }
 import tasks
-import test_tabs { BrowserTab, TabStorageArea, css }
-import server/scenarios { TestClient, kill, start, wait }
+import test_tabs { css }
+import server/scenarios { kill, start, wait }
 import ./helpers {
   answer, coach_with_exercises, joined, opened, say_twice, script, sending, trainee_with_habit,
 }

@@ -1,6 +1,6 @@
 import tasks
-import test_tabs { BrowserTab, css }
-import server/scenarios { TestClient, becomes_true }
+import test_tabs { css }
+import server/scenarios { becomes_true }
 import ./helpers {
   answer, coach_with_exercises, comments_on_first, id_of, invited, joined, trainee_with_habit,
 }

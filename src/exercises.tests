@@ -1,5 +1,5 @@
 import test_tabs { css }
-import server/scenarios { TestClient, anonymous, kill, start }
+import server/scenarios { anonymous, kill, start }
 import ./helpers { answer, brief_called, coach_with_exercises, joined, opened, signed_in }
 import ./main { play }
 

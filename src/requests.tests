@@ -1,6 +1,5 @@
-import tasks
-import test_tabs { BrowserTab, css }
-import server/scenarios { TestClient, becomes_true, kill, start, wait }
+import test_tabs { css }
+import server/scenarios { becomes_true }
 import ./helpers { coach_with_exercises, exempt_by, joined, say_twice, trainee_with_habit }
 import ./main { play }
 import ./terms

@@ -1,6 +1,6 @@
 import random
 import test_tabs { BrowserTab, css }
-import server/scenarios { TestClient, wait }
+import server/scenarios { wait }
 import ../share/direction
 import ./helpers {
   WayToExempt, answer, coach_with_exercises, exempt_by, id_of, joined, list_of, opened, say_twice,
