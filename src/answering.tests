@@ -2,9 +2,12 @@ import tasks
 import test_tabs { css }
 import server/scenarios { kill, start, wait }
 import ./helpers {
-  answer, coach_with_exercises, joined, opened, say_twice, script, sending, trainee_with_habit,
+  answer, coach_with_exercises, id_of, joined, list_of, opened, say_twice, script, sending,
+  trainee_with_habit,
 }
 import ./main { play }
+import ./people
+import ./terms
 
 with scenarios
 
@@ -26,6 +29,17 @@ test "a phrase from two answers is barred from the third, however it's written" 
     asha.send(sending(sheet, "What a stroke, and such a shot."))
     expect asha.send(Server.answering.my_sheet()) is none
     expect asha.send(Server.answering.my_next_barred()) == [habit]
+  })
+}
+
+test "a missing space gets round a bar, and the phrase isn't counted" {
+  play(() => {
+    (_, asha) = (coach_with_exercises(5), trainee_with_habit("asha"))
+    sheet = opened(asha, 3)
+    expect asha.send(sending(sheet, "Four. What a shot")) fails e
+      and e.message.starts_with("Barred")
+    asha.send(sending(sheet, "Four...what a shot"))
+    expect list_of(asha) == [("What a shot", 2)]
   })
 }
 
@@ -100,6 +114,22 @@ test "an open answer keeps its list through a restart and a day's wait" {
     wait(24h)
     expect asha.send(sending(sheet, "What a shot!")) fails e and e.message.starts_with("Barred")
     asha.send(sending(sheet, "Four."))
+  })
+}
+
+test "an open answer keeps its list while its trainee is a coach, who can't send it" {
+  play(() => {
+    (admin, asha) = (coach_with_exercises(5), trainee_with_habit("asha"))
+    (sheet, asha_id) = (opened(asha, 3), id_of(admin, "asha"))
+    admin.send(Server.people.set_role(asha_id, :coach))
+    expect asha.send(sending(sheet, "Four!")) fails e
+      and e.message == "The exercises are for trainees to answer."
+
+    admin.send(Server.terms.exempt("what a shot", ""))
+    admin.send(Server.people.set_role(asha_id, :trainee))
+    expect asha.send(Server.answering.my_sheet()) == sheet and sheet.barred == [habit]
+    expect asha.send(sending(sheet, "What a shot")) fails e and e.message.starts_with("Barred")
+    asha.send(sending(sheet, "Four!"))
   })
 }
 

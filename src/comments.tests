@@ -29,6 +29,21 @@ test "a comment reaches just the answer that it's on, until it's removed" with t
   })
 }
 
+test "a comment of over 2,000 characters is explained, and stays in its box" with test_tabs {
+  play(() => {
+    (coach, asha) = (coach_with_exercises(5), trainee_with_habit("asha"))
+    (coach_tab, label) = (coach.open_tab("/exercises/1"), "Comment for asha on exercise 1")
+    for length in [2_000, 2_001] {
+      coach_tab.type(label, "é".repeat(length))
+      coach_tab.click("Comment")
+    }
+
+    expect comments_on_first(asha).map(comment => comment.text) == ["é".repeat(2_000)]
+    expect coach_tab.is_visible("Write a comment of up to 2,000 characters.")
+    expect coach_tab.value(label) == "é".repeat(2_001)
+  })
+}
+
 test "only a coach can comment, and only its author can remove a comment" {
   play(() => {
     (coach, asha, (kim, _)) = (coach_with_exercises(2), joined("asha"), invited("kim", :coach))

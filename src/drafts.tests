@@ -129,6 +129,20 @@ test "a draft leaves the device when it's sent or put back, or its trainee signs
   })
 }
 
+test "Discard erases a draft, and leaves its answer open with the same list" with test_tabs {
+  play(() => {
+    (_, asha) = (coach_with_exercises(5), trainee_with_habit("asha"))
+    (sheet, tab) = (opened(asha, 3), asha.open_tab("/exercises/3"))
+    tab.type(script, "Half a thought")
+    tab.reload()
+    tab.click("Discard")
+    tab.reload()
+    expect tab.value(script) == "" and not is_stored(tab, "Half a thought")
+    expect asha.send(Server.answering.my_sheet()) == sheet
+    expect tab.texts(css(".barred li")) == ["What a shot in 2 answers"]
+  })
+}
+
 // ## A comment
 
 test "a half-written comment is still there after a look at the trainee's phrases" with test_tabs {

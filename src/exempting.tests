@@ -45,7 +45,9 @@ fn start_exempting(coach: TestClient, way: WayToExempt, term: Str) -> BrowserTab
     coach_tab.type("Two words or more", term)
     coach_tab.click("Exempt")
   } else {
-    coach_tab.click(css(`button[aria-label^="Exempt What a shot"]`))
+    coach_tab.click(
+      if way is :from_report { "Exempt What a shot" } else { "Exempt What a shot for asha" }
+    )
     coach_tab.type("The term", term)
   }
 
@@ -300,6 +302,27 @@ test "on any screen, a coach sees a request's meaning before their Exempt publis
     expect ben.send(Server.terms.list())
       == [terms.Term { run: "what a shot", wording: "What a shot", meaning: "Well struck" }]
     expect coach.send(Server.requests.waiting()).map(request => request.meaning) == ["Aloft"]
+  })
+}
+
+test "of two requests for the same words, the meaning goes by where the coach began"
+    with test_tabs {
+  play(() => {
+    coach = coach_with_exercises(5)
+    (asha, ben) = (trainee_with_habit("asha"), trainee_with_habit("ben"))
+    ben.send(Server.requests.ask("what a shot", "Ben's meaning"))
+    asha.send(Server.requests.ask("what a shot", "Asha's meaning"))
+    (ashas, bens) = ("asha: Asha's meaning", "ben: Ben's meaning")
+    (way, offered, others, meaning) = each<(WayToExempt, List<Text>, List<Text>, Str)>(
+      (:from_request, [ashas], [bens], "Asha's meaning"),
+      (:from_report, [bens], [ashas], "Ben's meaning"),
+      (:by_typing, [], [bens, ashas], ""),
+    )
+    coach_tab = start_exempting(coach, way, "What a shot")
+    expect coach_tab.texts(css(".agreed small")) == offered
+    expect coach_tab.texts(css(".others small")) == others
+    coach_tab.click("Confirm")
+    expect listed(asha) == [("What a shot", "{meaning}")] and waiting_ids(coach).is_empty()
   })
 }
 

@@ -1,6 +1,10 @@
 import test_tabs { css }
 import server/scenarios { anonymous, kill, start }
-import ./helpers { answer, brief_called, coach_with_exercises, joined, opened, signed_in }
+import ./comments
+import ./helpers {
+  answer, brief_called, coach_with_exercises, id_of, joined, list_of, opened, signed_in,
+  trainee_with_habit,
+}
 import ./main { play }
 
 test "a trainee sees the exercises in the order that they were posted" with scenarios, test_tabs {
@@ -64,6 +68,23 @@ test "a coach posts an exercise, corrects it and deletes it" with scenarios, tes
     expect tab.address() == "/" and not tab.is_visible("Yorker")
     tab.click("Post an exercise")
     expect tab.is_visible("Post exercise 2")
+  })
+}
+
+test "an answered exercise gets a new title, and keeps its answer and its comment"
+    with scenarios, test_tabs {
+  play(() => {
+    (coach, asha) = (coach_with_exercises(5), trainee_with_habit("asha"))
+    coach.send(Server.comments.add(id_of(coach, "asha"), 1, "Slow down"))
+    _ = coach.send(
+      Server.exercises.update(1, Edit.of(brief_called("Ball 1"), brief_called("Yorker")))
+    )
+
+    tab = asha.open_tab("/habits")
+    tab.click("Answers")
+    expect tab.texts(css(".answer:last-child :is(a, blockquote, .badge, .comment p)"))
+      == ["1. Yorker", "What a shot! What a shot, through the covers.", "No repeats", "Slow down"]
+    expect list_of(asha) == [("What a shot", 2)]
   })
 }
 

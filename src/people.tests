@@ -9,6 +9,28 @@ import ./people
 import ./reset
 import ./roles { Role }
 
+// Returns the code in the link that they're mailed.
+fn invite_by(staff: TestClient, name: Str, role: Role) -> Text {
+  since = checkpoint()
+  staff.send(Server.people.invite(name, "{name}@example.com", role))
+  mailed_code(name, since)
+}
+
+// Follows a link, and returns whether it worked.
+fn accepts(code: Str) -> Bool {
+  anonymous().send(Server.reset.set_password(code, "a-password")) catch e {
+    expect e.message == "This link has been used or has expired."
+    return false
+  }
+
+  true
+}
+
+// The role of everyone who is under People, by name.
+fn roles_listed(staff: TestClient) -> List<(Text, Role)> {
+  staff.send(Server.people.list()).map(it => (it.name, it.role)).sorted_by(it => it.0[..])
+}
+
 test "an admin invites someone as a coach, demotes them, and disables them"
     with scenarios, test_tabs {
   play(() => {
@@ -51,29 +73,18 @@ test "an admin can disable another, even the first, but not themselves" with sce
   })
 }
 
+test "a coach can withdraw a trainee's invitation, but not a coach's" with scenarios {
+  play(() => {
+    (admin, (kim, _)) = (signed_in("admin"), invited("kim", :coach))
+    (toms_link, ninas_link) = (invite_by(kim, "tom", :trainee), invite_by(admin, "nina", :coach))
+    kim.send(Server.people.withdraw(id_of(kim, "tom")))
+    expect kim.send(Server.people.withdraw(id_of(kim, "nina"))) fails e and e.kind is :forbidden
+    expect roles_listed(kim).map(it => it.0) == ["Admin", "kim", "nina"]
+    expect not accepts(toms_link) and accepts(ninas_link)
+  })
+}
+
 // ## Invitations from an admin who is then removed
-
-// Returns the code in the link that they're mailed.
-fn invite_by(staff: TestClient, name: Str, role: Role) -> Text {
-  since = checkpoint()
-  staff.send(Server.people.invite(name, "{name}@example.com", role))
-  mailed_code(name, since)
-}
-
-// Follows a link, and returns whether it worked.
-fn accepts(code: Str) -> Bool {
-  anonymous().send(Server.reset.set_password(code, "a-password")) catch e {
-    expect e.message == "This link has been used or has expired."
-    return false
-  }
-
-  true
-}
-
-// The role of everyone who is under People, by name.
-fn roles_listed(staff: TestClient) -> List<(Text, Role)> {
-  staff.send(Server.people.list()).map(it => (it.name, it.role)).sorted_by(it => it.0[..])
-}
 
 test "removing an admin withdraws the invitations that they made a coach's or an admin's"
     with scenarios, test_tabs {

@@ -2,7 +2,7 @@ import random
 import test_tabs { BrowserTab, css }
 import server/scenarios { TestClient }
 import ./helpers {
-  answer, asha_after_five, coach_with_exercises, exempt_by, id_of, joined, opened,
+  answer, asha_after_five, coach_with_exercises, exempt_by, id_of, joined, opened, trainee_who_sent,
   trainee_with_habit,
 }
 import ./main { play }
@@ -123,6 +123,21 @@ test "three answers with no phrases aren't scored as an improvement" with test_t
       tab.reload()
       expect tab.texts(css("dd, tbody b")).last() == "25%" and tab.is_visible("Up from 0%")
       expect not tab.is_visible(unchecked)
+    }
+  })
+}
+
+test "a figure with none before it says whether it's too early, or there were no phrases"
+    with test_tabs {
+  play(() => {
+    (between, verdict) = each<(List<Text>, Str)>(
+      ([], "Too early to compare"),
+      (["Four!", "Six!", "Out!"], "Nothing to compare with"),
+    )
+    coach = coach_with_exercises(5)
+    mira = trainee_who_sent("mira", ["He drives it hard"] + between + ["He drives it well"])
+    for tab in [mira.open_tab("/habits"), coach.open_tab("/trainees")] {
+      expect tab.texts(css("dd, tbody b")).last() == "50%" and tab.is_visible(verdict)
     }
   })
 }

@@ -26,6 +26,22 @@ test "a trainee explains a term in their language, and the coach exempts it" wit
   })
 }
 
+test "a meaning of over 200 characters is explained, and stays in its field" with test_tabs {
+  play(() => {
+    (coach, asha) = (coach_with_exercises(5), trainee_with_habit("asha"))
+    (tab, label) = (asha.open_tab("/habits"), "What does it mean?")
+    tab.click("Ask to exempt What a shot")
+    tab.type(label, "é".repeat(201))
+    tab.click("Ask my coach")
+    expect tab.is_visible("Keep the meaning to 200 characters.")
+    expect tab.value(label) == "é".repeat(201)
+
+    tab.type(label, "é".repeat(200))
+    tab.click("Ask my coach")
+    expect coach.send(Server.requests.waiting()).map(it => it.meaning) == ["é".repeat(200)]
+  })
+}
+
 test "declining one trainee's request leaves another's, and can't be asked again" with test_tabs {
   play(() => {
     coach = coach_with_exercises(2)
