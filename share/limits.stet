@@ -6,4 +6,7 @@ pub const habit_count = 2
 // How many habits are barred from an answer, at most.
 pub const max_barred = 5
 
+// The fewest words that a coach can exempt as a term.
+pub const min_term_words = 2
+
 pub const max_answer_characters = 1_000

@@ -2,7 +2,7 @@
 import calls
 import server/backend { Staff, User }
 import ../share/direction
-import ../share/limits { max_answer_characters }
+import ../share/limits { max_answer_characters, min_term_words }
 import ../share/phrases { Word }
 import ../share/runs { Run }
 import ./requests
@@ -50,7 +50,7 @@ fn words_of_term(wording: Str) -> List<Word> {
   }
 
   words = phrases.words(wording)
-  if words.size >= 2 { return words }
+  if words.size >= min_term_words { return words }
   count = if words.is_empty() { "no words" } else { "only one word" }
   fail calls.invalid("A term is two words or more, and that's {count}.", field: "wording")
 }

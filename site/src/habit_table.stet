@@ -2,7 +2,8 @@
 import extra/data_table
 import ../../src/progress { Habit, Report, Standing, Use }
 import ../../src/requests { Waiting }
-import ./term_requests { AskButton, AskDialog, ExemptDialog, GivenMeaning }
+import ./exempting { ExemptDialog, GivenMeaning, request_for }
+import ./term_requests { AskButton, AskDialog }
 import ./wording { Wording }
 
 table describe(use: Use) -> Str {
@@ -46,7 +47,7 @@ view Table(report: Report, is_coach: Bool, waiting: [Waiting] = []) {
   </div>
   <data_table.Table table={@table} label="Habits" empty="No phrase is in two answers yet.">
     view cell(habit, field) {
-      request = request_for(habit, waiting)
+      request = request_for(habit.run, waiting)
       match field {
         "run" => <div>
           <Wording class="phrase" text={habit.wording}/>
@@ -70,15 +71,11 @@ view Table(report: Report, is_coach: Bool, waiting: [Waiting] = []) {
   if @exempting is some(habit) {
     <ExemptDialog
       wording={habit.wording}
-      asked={request_for(habit, waiting)}
+      asked={request_for(habit.run, waiting)}
       waiting={waiting}
       on.close={@exempting = none}
     />
   }
-}
-
-fn request_for(habit: Habit, waiting: [Waiting]) -> Waiting? {
-  waiting.first_where(request => request.run == habit.run)
 }
 
 view ExemptButton(habit: Habit, on.exempt) {

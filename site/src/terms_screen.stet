@@ -1,13 +1,11 @@
 // The exempt cricket terms. Everyone can read them, and a coach can change them.
-import widgets/dialog
-import ../../share/direction { Direction }
+import ../../share/direction
 import ../../src/account
-import ../../src/requests { Waiting }
-import ../../src/rows { Meaning }
 import ../../src/terms { Term }
 import ../../src/usage { Usage }
-import ./layout { Field, Shell }
-import ./term_requests { Settling, WaitingRequests, settled_by }
+import ./exempting { ExemptForm }
+import ./layout { Shell }
+import ./term_requests { WaitingRequests }
 import ./wording { Wording }
 
 view TermsScreen() at "/terms" in Shell {
@@ -82,52 +80,4 @@ view InUse(usage: Usage?) {
       </figure>
     }
   }
-}
-
-view ExemptForm() {
-  // The requests that the coach is being asked about. Confirm sends the form a second time.
-  var settling: List<Waiting> = []
-  var reads = Direction.ltr
-
-  // Returns whether the term was saved.
-  fn exempt(wording: Text, meaning: Meaning) -> Bool {
-    confirmed = replace(edit @settling, [])
-    if confirmed.is_empty() {
-      @settling = settled_by(wording, await Server.requests.waiting())
-      if not @settling.is_empty() { return false }
-    }
-
-    await Server.terms.exempt(wording, meaning, confirmed.map(request => request.id))
-    @reads = :ltr
-    true
-  }
-
-  // allow(unchecked-edit): its fields start empty, and it only adds a term.
-  <form class="card" key={1} on.submit={if await exempt(form) { form.reset() }}>
-    <h2>"Exempt a term"</h2>
-    <Field
-      label="Two words or more"
-      name="wording"
-      placeholder="leg before wicket"
-      dir={@reads.name}
-      on.input={@reads = direction.of(value)}
-      required
-      autocomplete="off"
-    />
-    <Field label="Meaning (optional)" name="meaning" dir="auto" autocomplete="off"/>
-    <p class="muted">"It applies to every answer that's opened from now on."</p>
-    <button class="primary">"Exempt"</button>
-    if not @settling.is_empty() {
-      <dialog.Dialog aria-label="Settle these requests?" on.close={@settling = []}>
-        <h2>"Settle these requests?"</h2>
-        <Settling requests={@settling}>
-          "Exempting this term removes them, without listing their meanings."
-        </Settling>
-        <footer>
-          <button type="button" on.click={@settling = []}>"Cancel"</button>
-          <button class="primary">"Confirm"</button>
-        </footer>
-      </dialog.Dialog>
-    }
-  </form>
 }
