@@ -4,7 +4,7 @@ import server/backend { Password, Session, User }
 import ../share/joining { anyone_may_join }
 import ./access
 import ./account_mail
-import ./roles { Role }
+import ./roles
 import ./rows
 import ./state { database, State }
 
@@ -31,7 +31,7 @@ export mutation change_profile(user: User, edit db: State, change: Edit<Profile>
 }
 
 export query is_coach(user: User) -> Bool { access.is_coach(user) }
-export query is_admin(user: User) -> Bool { user.role >= Role.admin.rank() }
+export query is_admin(user: User) -> Bool { roles.is_admin(user.role) }
 
 // The page calls this twice: the first call mails a code, and the second brings it. Without that, a
 // stranger could take someone's address, and be given their records by staff who go by it. The

@@ -68,6 +68,28 @@ pub fn id_of(staff: TestClient, name: Str) -> Text {
   copy (found else panic("they aren't listed")).id
 }
 
+// Returns the code in the link that they're mailed.
+pub fn invite_by(staff: TestClient, name: Str, role: Role) -> Text {
+  since = checkpoint()
+  staff.send(Server.people.invite(name, "{name}@example.com", role))
+  mailed_code(name, since)
+}
+
+// Follows a link, and returns whether it worked.
+pub fn accepts(code: Str) -> Bool {
+  anonymous().send(Server.reset.set_password(code, "a-password")) catch e {
+    expect e.message == "This link has been used or has expired."
+    return false
+  }
+
+  true
+}
+
+// The role of everyone who is under People, by name.
+pub fn roles_listed(staff: TestClient) -> List<(Text, Role)> {
+  staff.send(Server.people.list()).map(it => (it.name, it.role)).sorted_by(it => it.0[..])
+}
+
 // ## Exercises
 
 pub fn brief_called(title: Str) -> Brief {

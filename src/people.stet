@@ -7,7 +7,6 @@
 import server/backend { After, Staff, Tx }
 import server/members
 import server/password_reset
-import server/rules
 import ./account
 import ./account { UserName }
 import ./account_mail
@@ -25,21 +24,6 @@ pub fn add_first_admin() {
     Role.admin.rank(),
     (draft, admin) => { draft.state.names.insert(admin.id, "Admin") },
   )
-}
-
-// An earlier release let an admin be disabled and keep their invitations, and didn't save which
-// those were. The invited names stay behind unused, since only a coach can remove a name.
-pub fn withdraw_older_invitations() {
-  everyone = database.members().list().items
-  if not everyone.any(it => it.role >= Role.admin.rank() and it.disabled and not it.invited) {
-    return
-  }
-
-  database.change(rules.no_caller(), (db, tx) => {
-    for id in unbacked_invitations(db, tx) {
-      members.withdraw_invitation(edit tx, id, members.allowed_by_app(), database)
-    }
-  })
 }
 
 pub data Person {
@@ -61,7 +45,7 @@ export query list(staff: Staff) -> List<Person> {
     is_invited: member.invited,
     is_disabled: member.disabled,
     may_change: member.role < staff.role
-      or (member.role == staff.role and staff.role >= Role.admin.rank() and member.id != staff.id),
+      or (member.role == staff.role and roles.is_admin(staff.role) and member.id != staff.id),
   })
 }
 
@@ -98,9 +82,7 @@ export mutation withdraw(staff: Staff, edit db: State, edit tx: Tx, id: Text) {
 
 export mutation set_role(staff: Staff, edit db: State, edit tx: Tx, id: Text, role: Role) {
   roles.check_at_least(staff.role, :admin)
-  was_admin = roles.is_serving_admin(tx.members.get(id))
-  give_role(staff, edit db, edit tx, id, role)
-  if was_admin and role is not :admin { withdraw_unbacked(staff, edit db, edit tx) }
+  change_access(staff, edit db, edit tx, id, :set_role(role))
 }
 
 // For someone who has left. They're signed out and can't sign in, and their rows stay.
@@ -111,22 +93,29 @@ export mutation set_disabled(
   id: Text,
   is_disabled: Bool,
 ) {
-  if is_disabled {
-    was_admin = roles.is_serving_admin(tx.members.get(id))
-    members.disable(edit tx, id, members.as_staff(staff), database)
-    if was_admin { withdraw_unbacked(staff, edit db, edit tx) }
-  } else {
-    members.enable(edit tx, id, members.as_staff(staff), database)
+  change_access(staff, edit db, edit tx, id, if is_disabled { :disable } else { :enable })
+}
+
+type AccessChange = set_role(Role) | disable | enable
+
+// An admin who is removed by this loses the invitations that they gave a role, or they could get
+// back in by a link that they'd sent.
+fn change_access(staff: Staff, edit db: State, edit tx: Tx, id: Str, change: AccessChange) {
+  was_admin = roles.is_serving_admin(tx.members.get(id))
+  match change {
+    :set_role(role) => give_role(staff, edit db, edit tx, id, role)
+    :disable => members.disable(edit tx, id, members.as_staff(staff), database)
+    :enable => members.enable(edit tx, id, members.as_staff(staff), database)
+  }
+
+  if was_admin and not roles.is_serving_admin(tx.members.get(id)) {
+    for invitee_id in orphaned_invitees(db, tx) { withdraw(staff, edit db, edit tx, invitee_id) }
   }
 }
 
-// An admin who has just been removed could otherwise get back in by a link that they'd sent.
-fn withdraw_unbacked(staff: Staff, edit db: State, edit tx: Tx) {
-  for id in unbacked_invitations(db, tx) { withdraw(staff, edit db, edit tx, id) }
-}
-
-// Those who are invited as a coach or an admin, unless a serving admin is known to have given that.
-fn unbacked_invitations(db: State, tx: Tx) -> List<Text> {
+// The ids of those who are invited as a coach or an admin, unless a serving admin is known to have
+// given them that role.
+pub fn orphaned_invitees(db: State, tx: Tx) -> List<Text> {
   invited = tx.members.list().items.filter(member => roles.is_invited_as_staff(member))
   invited.map(member => member.id).filter(id => {
     giver_id = db.role_givers.get(id) else return true

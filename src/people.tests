@@ -1,35 +1,12 @@
 import random
 import tasks
 import test_tabs { open_tab }
-import server/saved_state
 import server/scenarios { TestClient, anonymous, checkpoint, kill, start, wait }
-import ./helpers { id_of, invited, mailed_code, signed_in }
-import ./main { play, play_with }
+import ./helpers { accepts, id_of, invite_by, invited, mailed_code, roles_listed, signed_in }
+import ./main { play }
 import ./people
 import ./reset
 import ./roles { Role }
-
-// Returns the code in the link that they're mailed.
-fn invite_by(staff: TestClient, name: Str, role: Role) -> Text {
-  since = checkpoint()
-  staff.send(Server.people.invite(name, "{name}@example.com", role))
-  mailed_code(name, since)
-}
-
-// Follows a link, and returns whether it worked.
-fn accepts(code: Str) -> Bool {
-  anonymous().send(Server.reset.set_password(code, "a-password")) catch e {
-    expect e.message == "This link has been used or has expired."
-    return false
-  }
-
-  true
-}
-
-// The role of everyone who is under People, by name.
-fn roles_listed(staff: TestClient) -> List<(Text, Role)> {
-  staff.send(Server.people.list()).map(it => (it.name, it.role)).sorted_by(it => it.0[..])
-}
 
 test "an admin invites someone as a coach, demotes them, and disables them"
     with scenarios, test_tabs {
@@ -200,53 +177,5 @@ test "an invitation that's sent while its admin is being removed doesn't outlast
 
       expect roles_listed(admin).map(it => it.0) == ["Admin", "dev"]
     })
-  })
-}
-
-// With OLDER set, this first leaves the data as a release that saved no givers would have. That
-// release has also disabled the account whose id is the setting's value, if there is one.
-fn start_on_older_data() -> u8 {
-  if Env.get("OLDER") is some(disabled_id) {
-    make_data_older(disabled_id) catch e { panic("{e}") }
-  }
-
-  main.main()
-}
-
-fn make_data_older(disabled_id: Str) {
-  with saved_state.Store = database.open(state.store_options) {
-    database.change(rules.no_caller(), (db, tx) => {
-      for id in db.role_givers.all().keys() { db.role_givers.remove(id) }
-      if tx.members.get(disabled_id) is not none {
-        members.disable(edit tx, disabled_id, members.allowed_by_app(), database)
-      }
-    })
-  }
-}
-
-type Removal = disabled | demoted | disabled_earlier
-
-test "an older invitation for a coach or an admin lasts only until any admin is removed"
-    with scenarios {
-  play_with(start_on_older_data, () => {
-    (admin, (dev, dev_id), (_, kit_id)) =
-      (signed_in("admin"), invited("dev", :admin), invited("kit", :coach))
-    withdrawn = [invite_by(dev, "spare", :admin), invite_by(admin, "nina", :coach)]
-    kept = invite_by(dev, "tom", :trainee)
-    start(["OLDER={kit_id}"])
-    admin.send(Server.people.set_disabled(kit_id, true))
-    admin.send(Server.people.set_role(kit_id, :trainee))
-    admin.send(Server.people.set_role(dev_id, :admin))
-    admin.send(Server.people.set_disabled(id_of(admin, "spare"), true))
-    expect roles_listed(admin).size == 6
-
-    match each(Removal.all) {
-      :disabled => admin.send(Server.people.set_disabled(dev_id, true))
-      :demoted => admin.send(Server.people.set_role(dev_id, :coach))
-      :disabled_earlier => start(["OLDER={dev_id}"])
-    }
-
-    expect roles_listed(admin).map(it => it.0) == ["Admin", "dev", "kit", "tom"]
-    expect not withdrawn.any(code => accepts(code)) and accepts(kept)
   })
 }

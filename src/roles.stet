@@ -20,9 +20,11 @@ pub fn check_at_least(rank: Int, least: Role) {
   if rank < least.rank() { fail calls.forbidden("You aren't allowed to do that.") }
 }
 
+pub fn is_admin(rank: Int) -> Bool { rank >= Role.admin.rank() }
+
 // Whether they've accepted an admin's role, and aren't disabled.
 pub fn is_serving_admin(member: Member?) -> Bool {
-  member is some(it) and it.role >= Role.admin.rank() and not it.invited and not it.disabled
+  member is some(it) and is_admin(it.role) and not it.invited and not it.disabled
 }
 
 // Whether their link would make them a coach or an admin.
