@@ -1,4 +1,4 @@
-// The rows that the server saves. state.stet has their tables, and the rules for changing them.
+// The rows that the server saves. state.stet has their tables, and table_rules.stet their rules.
 import server/store
 import ../share/brief { Brief }
 import ../share/limits { max_answer_characters }

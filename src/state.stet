@@ -1,14 +1,14 @@
-// What the server saves, and the rules that it follows. Rows are held in memory, and each change is
-// synced to a log on disk before the reply is sent.
+// What the server saves. table_rules.stet has the rules for changing it. Rows are held in memory,
+// and each change is synced to a log on disk before the reply is sent.
 import server/members
 import server/private_rows { Private }
 import server/saved_state
 import server/store
 import ../share/phrases { Plain }
 import ../share/runs { Run }
-import ./changes
 import ./roles { Role }
 import ./rows { Answer, Comment, Exercise, Language, Opening, Term, TermRequest, UserName }
+import ./table_rules
 
 // A trainee's id, and an exercise's number.
 pub type AnswerKey = (Text, Int)
@@ -107,131 +107,31 @@ pub State is saved_state.Stored {
       terms: _,
       openings: _,
       answers: _,
-      comments,
+      comments: _,
       requests: _,
     } = after
 
-    (user_id, is_coach) = (copy tx.user_id, tx.role >= Role.coach.rank())
-    own = private_rows.read_as(user_id)
+    // Without a `proved require` of its own, this function would have to prove the tables' rules
+    // for any change at all. With one, it leaves them all to the mutations.
+    own = private_rows.read_as(tx.user_id)
+    proved require own.owner == tx.user_id
 
-    kept_names = tx.keeps_rule(
-      "only a coach can set someone else's name",
-      is_coach or changes.only_own_name(before, after, user_id),
-    )
-    proved require kept_names
-
-    kept_languages = tx.keeps_rule(
-      "nobody can set someone else's language",
-      changes.only_own_language(before, after, user_id),
-    )
-    proved require kept_languages
-
-    tx.guard_rule(
-      "whoever makes an invitation a coach's or an admin's is saved as its giver",
-      changes.givers_are_saved(after, tx.members, user_id),
-    )
-
-    tx.guard_rule(
-      "an invitation for a coach or an admin doesn't outlast the admin who gave that role",
-      changes.givers_still_serve(after, tx.members),
-    )
-
-    kept_requests = tx.keeps_rule(
-      "a trainee can only add a request of their own",
-      is_coach or changes.only_adds_own_requests(before, after, user_id),
-    )
-    proved require kept_requests
-
-    kept_worst = tx.keeps_rule(
-      "an answer opens with its trainee's worst habits barred",
-      changes.opens_with_worst_barred(before, after, own),
-    )
-    proved require kept_worst
-
-    kept_exercises = tx.keeps_rule(
-      "only a coach can change the exercises",
-      is_coach or changes.same_exercises(before, after),
-    )
-    proved require kept_exercises
-
-    kept_numbers = tx.keeps_rule(
-      "an exercise's number is never used again",
-      changes.numbers_are_fresh(before, after),
-    )
-    proved require kept_numbers
-
-    kept_used_ones = tx.keeps_rule(
-      "an exercise that's opened or answered is never deleted",
-      changes.used_exercises_stay(before, after),
-    )
-    proved require kept_used_ones
-
-    kept_terms = tx.keeps_rule(
-      "only a coach can change what's exempt",
-      is_coach or changes.same_terms(before, after),
-    )
-    proved require kept_terms
-
-    kept_own_opening = tx.keeps_rule(
-      "only a trainee can open or put back their answer",
-      changes.only_own_opening(before, after, user_id),
-    )
-    proved require kept_own_opening
-
-    kept_real_exercises = tx.keeps_rule(
-      "an answer opens only for an exercise that exists, and that its trainee hasn't answered",
-      changes.opens_unanswered_exercise(before, after, own),
-    )
-    proved require kept_real_exercises
-
-    kept_lists =
-      tx.keeps_rule("an open answer's list never changes", changes.no_opening_edited(before, after))
-    proved require kept_lists
-
-    kept_answers = tx.keeps_rule(
-      "an answer is never changed or removed",
-      changes.answers_are_final(before, after),
-    )
-    proved require kept_answers
-
-    kept_bars = tx.keeps_rule(
-      "a trainee sends only the answer that they opened, with none of its barred phrases",
-      changes.answers_obey_their_lists(before, after, own),
-    )
-    proved require kept_bars
-
-    kept_turns = tx.keeps_rule(
-      "an answer takes its trainee's next turn",
-      changes.answers_take_next_turn(before, after, own),
-    )
-    proved require kept_turns
-
-    kept_coaches_out = tx.keeps_rule(
-      "a coach doesn't open or send an answer",
-      not is_coach or changes.nothing_opened_or_sent(before, after),
-    )
-    proved require kept_coaches_out
-
-    // This is written here since it reads a trainee's rows for a coach, and a helper may not.
-    own_comments = comments.all_changes(before.comments, ((trainee_id, _, _), old_row, new_row) => {
-      reader = private_rows.read_as(trainee_id)
-      is_coach
-        and changes.is_none_or_by(old_row, reader, user_id)
-        and changes.is_none_or_by(new_row, reader, user_id)
-    })
-
-    kept_comments = tx.keeps_rule(
-      "a comment is written and removed only by the coach that it names",
-      own_comments,
-    )
-    proved require kept_comments
+    table_rules.for_names(before, after, edit tx)
+    table_rules.for_languages(before, after, edit tx)
+    table_rules.for_role_givers(after, edit tx)
+    table_rules.for_exercises(before, after, edit tx)
+    table_rules.for_terms(before, after, edit tx)
+    table_rules.for_openings(before, after, own, edit tx)
+    table_rules.for_answers(before, after, own, edit tx)
+    table_rules.for_comments(before, after, edit tx)
+    table_rules.for_requests(before, after, edit tx)
   }
 
   // This is proved too, and a release tests it on the rows that it starts with.
   fn invariants(before: State, after: State, edit checks: saved_state.Checks) {
     kept_owners = checks.keeps_rule(
       "a private row belongs to the trainee whose id its key begins with",
-      changes.rows_are_under_their_owners(before, after),
+      table_rules.rows_are_under_their_owners(before, after),
     )
     proved require kept_owners
   }

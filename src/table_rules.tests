@@ -1,8 +1,10 @@
 // These tests break each rule on purpose. The mutations never do, so nothing else would notice if
 // one were weakened or removed.
+import server/members
 import server/scenarios
 import ../share/brief { Brief }
-import ./rows { Bar }
+import ./rows { Answer, Exercise, Opening, Term, TermRequest }
+import ./state { AnswerKey, database, store_options }
 
 const trainee = Role.trainee.rank()
 const coach = Role.coach.rank()
@@ -139,15 +141,22 @@ test "an answer opens only for an exercise that exists, and that its trainee has
   expect not is_allowed("ben", trainee, db => put_opening(edit db, "ben", each(2, 5), ashas_list))
 }
 
+test "an answer opens with its trainee's worst habits barred" {
+  expect is_allowed("ben", trainee, db => put_opening(edit db, "ben", 3, ashas_list))
+  expect not is_allowed("ben", trainee, db => put_opening(edit db, "ben", 3, []))
+  expect not is_allowed("cy", trainee, db => put_opening(edit db, "cy", 3, ashas_list))
+}
+
 test "an open answer's list never changes" {
   expect not is_allowed("asha", trainee, db => put_opening(edit db, "asha", 3, []))
   expect not is_allowed("asha", trainee, db => put_opening(edit db, "asha", 4, ashas_list))
 }
 
-test "an answer opens with its trainee's worst habits barred" {
-  expect is_allowed("ben", trainee, db => put_opening(edit db, "ben", 3, ashas_list))
-  expect not is_allowed("ben", trainee, db => put_opening(edit db, "ben", 3, []))
-  expect not is_allowed("cy", trainee, db => put_opening(edit db, "cy", 3, ashas_list))
+test "a coach doesn't open or send an answer, but can put back one from their time as a trainee" {
+  rank = each(coach, Role.admin.rank())
+  expect not is_allowed("kim", rank, db => put_opening(edit db, "kim", 1, []))
+  expect not is_allowed("asha", rank, db => put_answer(edit db, ("asha", 3), "Four.", ashas_list))
+  expect is_allowed("asha", rank, db => db.openings.remove("asha"))
 }
 
 test "an answer is never changed or removed" {
@@ -179,13 +188,6 @@ test "an answer takes its trainee's next turn" {
     trainee,
     db => put_answer(edit db, ("asha", 3), "Four.", ashas_list, turn),
   )
-}
-
-test "a coach doesn't open or send an answer, but can put back one from their time as a trainee" {
-  rank = each(coach, Role.admin.rank())
-  expect not is_allowed("kim", rank, db => put_opening(edit db, "kim", 1, []))
-  expect not is_allowed("asha", rank, db => put_answer(edit db, ("asha", 3), "Four.", ashas_list))
-  expect is_allowed("asha", rank, db => db.openings.remove("asha"))
 }
 
 test "a comment is written and removed only by the coach that it names" {
@@ -237,7 +239,7 @@ test "a private row belongs to the trainee whose id its key begins with" {
   (before, trainee_id) = (State {}, each("asha", "ben"))
   var after = copy before
   put_bens_row(edit after, each(PrivateTable.all), trainee_id)
-  expect changes.rows_are_under_their_owners(before, after) == (trainee_id == "ben")
+  expect rows_are_under_their_owners(before, after) == (trainee_id == "ben")
 }
 
 test "a coach can't file a request under another trainee" {
