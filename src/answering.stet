@@ -2,12 +2,14 @@
 import calls { Seen }
 import server/backend { Tx, User }
 import server/private_rows { Private }
+import ../share/barring
 import ../share/direction
 import ../share/phrases { Phrase }
+import ../share/runs { Run }
 import ./access
 import ./exercises
 import ./records
-import ./rows { Answer, Bar, Commentary, Opening }
+import ./rows { Answer, Commentary, Opening, runs_on }
 import ./state { State }
 import ./wordings { WordedBar }
 
@@ -30,7 +32,7 @@ export query my_next_barred(user: User, db: State) -> List<WordedBar> {
 export query my_freed(user: User, db: State) -> List<Phrase> {
   opening = opening_of(db, user) else return []
   exempt = records.exempt(db, access.own_reader(user))
-  rows.barred_phrases(opening.barred).filter(phrase => exempt.has(phrase))
+  barring.phrases_of(runs_on(opening.barred)).filter(phrase => exempt.has(phrase))
 }
 
 fn opening_of(db: State, user: User) -> Opening? { records.opening(db, access.own_reader(user)) }
@@ -71,7 +73,7 @@ export mutation send(user: User, edit db: State, edit tx: Tx, seen: Seen<Sheet>,
       and saved_opening(old db, user) is some(opening)
       and opening.exercise == shown.exercise
       and opening.barred == wordings.removed_from(shown.barred)
-      and rows.avoids(text, opening.barred))
+      and barring.avoids(text, runs_on(opening.barred)))
   claim if succeeds { saved_answer(db, user, shown.exercise)?.text == text }
 
   access.check_may_answer(user)
@@ -83,7 +85,7 @@ export mutation send(user: User, edit db: State, edit tx: Tx, seen: Seen<Sheet>,
     opening.barred,
     "This answer was opened again with a new barred list. Read that, and then send it.",
   )
-  check_avoids(text, opening.barred, earlier: records.texts(db, access.own_reader(user)))
+  check_avoids(text, runs_on(opening.barred), earlier: records.texts(db, access.own_reader(user)))
 
   turn = db.answers.count_under(user.id) + 1
   answer = Answer { text, barred: opening.barred, turn, sent_at: tx.now }
@@ -101,10 +103,10 @@ fn check_unanswered(db: State, user: User, exercise: Int) {
   }
 }
 
-fn check_avoids(text: Str, barred: [Bar], earlier: [Text]) {
-  claim succeeds == rows.breaches(text, barred).is_empty()
+fn check_avoids(text: Str, listed: [Run], earlier: [Text]) {
+  claim succeeds == barring.breach(text, listed).habits.is_empty()
 
-  used = rows.breaches(text, barred)
+  used = barring.breach(text, listed).habits
   if used.is_empty() { return }
   typed = wordings.first_in(earlier, used)
   quoted = used.map(run => direction.quoted(typed[run])).join(", ")

@@ -2,6 +2,7 @@
 import fields
 import server/backend { User }
 import server/private_rows { Reader }
+import ../share/barring
 import ../share/runs { Run }
 import ../share/trend { Score }
 import ./access
@@ -76,8 +77,8 @@ fn rows_for(
   requests: [TermRequest],
 ) -> List<Habit> {
   typed = wordings.first_in(answers.map(answer => answer.text), ranked.map(habit => habit.run))
-  barred_next = Set.of(rows.barred_phrases(barred))
-  avoided = answers.map(answer => Set.of(rows.barred_phrases(wordings.removed_from(answer.barred))))
+  barred_next = Set.of(barring.phrases_of(rows.runs_on(barred)))
+  avoided = answers.map(answer => Set.of(barring.phrases_of(answer.barred.map(bar => bar.run))))
   ranked.map(habit => {
     own_phrases = runs.phrases_in(habit.run)
     Habit {

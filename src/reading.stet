@@ -8,6 +8,7 @@ import ./exemption
 import ./exercises { Exercise }
 import ./habits
 import ./records { Sent }
+import ./rows
 import ./state { State }
 import ./wordings { WordedBar }
 
@@ -85,7 +86,7 @@ fn readings_of(
   repeats = habits.repeats(said, exemption.phrases_for(spoken, terms))
   typed = wordings.first_in(
     history.map(sent => sent.answer.text),
-    history.flat_map(sent => sent.answer.barred.map(bar => bar.run)),
+    history.flat_map(sent => rows.runs_on(sent.answer.barred)),
   )
   List.filled_by(history.size, i => {
     answer = history[i].answer

@@ -2,7 +2,6 @@
 import server/store
 import ../share/brief { Brief }
 import ../share/limits { max_answer_characters }
-import ../share/phrases { Phrase }
 import ../share/runs { Run }
 
 // A form shows the message that follows each `where`.
@@ -34,6 +33,13 @@ pub data Bar { key run: Run, count: Int }
 
 pub Bar is store.Row { run as "phrase" }
 
+pub fn runs_on(barred: [Bar]) -> List<Run> {
+  // The rules and the code both call this, so only this claim would notice a slip in it.
+  claim result.size == barred.size and every i, bar in barred { result[i] == bar.run }
+
+  barred.map(bar => bar.run)
+}
+
 // An answer that has been opened and not yet sent, with the list that it will be checked against.
 pub data Opening { exercise: Int, barred: List<Bar> }
 
@@ -41,25 +47,3 @@ pub data Opening { exercise: Int, barred: List<Bar> }
 pub data Answer { text: Commentary, barred: List<Bar>, turn: Int, sent_at: Moment }
 
 pub data Comment { author_id: Text, text: Remark, written_at: Moment }
-
-// Any three words in a row from something on a list are barred.
-pub fn barred_phrases(barred: [Bar]) -> List<Phrase> {
-  barred.flat_map(bar => runs.phrases_in(bar.run))
-}
-
-// What's on the list that the text has three words in a row from.
-pub fn breaches(text: Str, barred: [Bar]) -> List<Run> {
-  claim result.is_empty() == avoids(text, barred)
-  claim every bar in barred { result.has(bar.run) != avoids(text, [bar]) }
-
-  said = phrases.phrases_in(text)
-  barred.map(bar => bar.run).filter(run => runs.phrases_in(run).any(phrase => said.has(phrase)))
-}
-
-pub spec fn avoids(text: Str, barred: [Bar]) -> Bool {
-  opaque
-
-  every bar in barred {
-    every phrase in runs.phrases_in(bar.run) { not phrases.phrases_in(text).has(phrase) }
-  }
-}

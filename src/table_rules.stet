@@ -4,6 +4,7 @@
 import server/members { Members }
 import server/private_rows { Private, Reader }
 import server/saved_state { Tx }
+import ../share/barring
 import ./fair_list
 import ./records
 import ./roles { Role }
@@ -231,7 +232,7 @@ fn answers_obey_their_lists(before: State, after: State, own: Reader) -> Bool {
     trainee_id == own.owner
       and exercise == opening.exercise
       and answer.barred == opening.barred
-      and rows.breaches(answer.text, opening.barred).is_empty()
+      and barring.breach(answer.text, rows.runs_on(opening.barred)).habits.is_empty()
       and not after.openings.has(trainee_id)
   })
 }

@@ -76,7 +76,7 @@ pub fn of(db: State, reader: Reader, wanted: [Run]) -> Map<Run, Text> {
 }
 
 pub fn of_list(db: State, reader: Reader, barred: [Bar]) -> List<WordedBar> {
-  added_to(barred, of(db, reader, barred.map(bar => bar.run)))
+  added_to(barred, of(db, reader, rows.runs_on(barred)))
 }
 
 // `wordings` has to have each of the list's runs.

@@ -4,22 +4,23 @@ import drafts
 import editing { Draft }
 import icons { Icon }
 import widgets/dialog
+import ../../share/barring
 import ../../share/direction
 import ../../share/limits { max_answer_characters }
 import ../../share/phrases { Phrase }
-import ../../share/runs
+import ../../share/runs { Run }
 import ../../src/answering { Sheet }
 import ../../src/rows { Commentary }
 import ../../src/wordings { WordedBar }
-import ./wording { BarredList, MarkedText, Wording, has_any }
+import ./wording { BarredList, MarkedText, Wording }
 
 pub view Composer(sheet: Sheet) {
   var draft = Draft<Commentary>.blank()
   live text = @draft.text()
   live reads = direction.of(@text)
   live decision = calls.deciding_on(sheet)
-  live barred = sheet.barred.flat_map(bar => runs.phrases_in(bar.run))
-  live used = phrases.found_in(@text, @barred)
+  live listed = sheet.barred.map(bar => bar.run)
+  live breach = barring.breach(@text, @listed)
 
   <div class="with-aside aside-first">
     <form
@@ -33,7 +34,7 @@ pub view Composer(sheet: Sheet) {
         // A textarea can't highlight its text, so a marked copy lies exactly beneath it.
         <div class="script">
           <div class="underlay" aria-hidden="true" dir={@reads.name}>
-            <MarkedText text={@text} marked={@used}/>
+            <MarkedText text={@text} marked={@breach.phrases}/>
           </div>
           <textarea
             id="commentary"
@@ -45,7 +46,7 @@ pub view Composer(sheet: Sheet) {
           ></textarea>
         </div>
       </div>
-      <Verdict used={bars_with(sheet, @used)} length={@text.char_count()}/>
+      <Verdict used={bars_for(sheet, @breach.habits)} length={@text.char_count()}/>
       // The form goes for a moment when the trainee takes a fresh list, and its words mustn't.
       <drafts.Autosave name="answer"/>
       <footer>
@@ -61,22 +62,21 @@ pub view Composer(sheet: Sheet) {
         >
           "Put back"
         </button>
-        <button class="primary" disabled={not @used.is_empty()}>
+        <button class="primary" disabled={not @breach.habits.is_empty()}>
           <Icon name={icons.mic}/>"Go on air"
         </button>
       </footer>
     </form>
     <aside class="card stack">
       <h2>"Barred from this answer"</h2>
-      <BarredList barred={sheet.barred} used={@used}/>
+      <BarredList barred={sheet.barred} breached={@breach.habits}/>
       <FreshListOffer sheet={sheet}/>
     </aside>
   </div>
 }
 
-// Each listed habit that these phrases come from.
-fn bars_with(sheet: Sheet, several: [Phrase]) -> List<WordedBar> {
-  sheet.barred.filter(bar => has_any(bar, several))
+fn bars_for(sheet: Sheet, habits: [Run]) -> List<WordedBar> {
+  sheet.barred.filter(bar => habits.has(bar.run))
 }
 
 fn confirm_discard() -> Bool {
@@ -90,7 +90,8 @@ fn confirm_discard() -> Bool {
 // An open answer's list never changes, so a later exemption only helps if it's opened again.
 view FreshListOffer(sheet: Sheet) {
   live exempt = Server.answering.my_freed()
-  live freed = bars_with(sheet, @exempt else [])
+  live freed =
+    bars_for(sheet, barring.habits_with(@exempt else [], sheet.barred.map(bar => bar.run)))
 
   if not @freed.is_empty() {
     <p>

@@ -2,7 +2,7 @@
 import ../../share/direction
 import ../../share/marking
 import ../../share/phrases { Phrase }
-import ../../share/runs
+import ../../share/runs { Run }
 import ../../src/wordings { WordedBar }
 
 // A habit or a term, which keeps its own direction whatever is around it.
@@ -14,14 +14,14 @@ pub view MarkedText(text: Str, marked: [Phrase]) {
   }
 }
 
-// `used` has the barred phrases that are in what's being typed.
-pub view BarredList(barred: [WordedBar], used: [Phrase] = []) {
+// `breached` has those that what's being typed has a barred phrase from.
+pub view BarredList(barred: [WordedBar], breached: [Run] = []) {
   if barred.is_empty() {
     <p class="muted">"Nothing is barred. A phrase can be, once it's in two of your answers."</p>
   } else {
     <ol class="barred">
       for bar in barred {
-        <li class.used={has_any(bar, used)}>
+        <li class.used={breached.has(bar.run)}>
           <Wording class="phrase" text={bar.wording}/>
           <small>"in {bar.count} answers"</small>
         </li>
@@ -29,9 +29,4 @@ pub view BarredList(barred: [WordedBar], used: [Phrase] = []) {
     </ol>
     <small class="muted">"Any three words in a row from this list are barred."</small>
   }
-}
-
-// Whether any of these phrases is three words in a row from the habit.
-pub fn has_any(bar: WordedBar, several: [Phrase]) -> Bool {
-  runs.phrases_in(bar.run).any(phrase => several.has(phrase))
 }
