@@ -1,5 +1,6 @@
-// Ranks a trainee's habits, picks the ones to bar, and finds their repeats. Each function takes the
-// words or the phrases in each of one trainee's answers, oldest first.
+// Ranks a trainee's habits, and picks the ones to bar. A habit is a catchphrase taken once, however
+// many phrases have it, with whether it's exempt. `answers` has the words in each of the trainee's
+// answers, oldest first.
 part proofs/habits
 
 import ../share/limits { max_barred }
@@ -123,61 +124,5 @@ pub fn worst(answers: [List<Plain>], exempt: Set<Phrase>) -> List<Habit> {
 
   var found = ranked(answers, exempt).filter(habit => not habit.is_exempt)
   found.truncate(max_barred)
-  found
-}
-
-// ## Repeats
-
-// This is the brief's definition of a phrase's count.
-spec fn answers_with(answers: [Set<Phrase>], phrase: Phrase) -> Int {
-  answers.count(answer => answer.has(phrase))
-}
-
-// The size of `repeated` is what a trainee is judged by, so nothing may be in it twice.
-pub spec fn are_repeats(
-  repeated: [Phrase],
-  answer: Set<Phrase>,
-  earlier: [Set<Phrase>],
-  exempt: Set<Phrase>,
-) -> Bool {
-  repeated.all_distinct(phrase => phrase)
-    and repeated.size <= answer.size
-    and every phrase: Phrase {
-      repeated.has(phrase)
-        == (answer.has(phrase) and answers_with(earlier, phrase) > 0 and not exempt.has(phrase))
-    }
-}
-
-// For each answer, its phrases that were in an earlier one and aren't exempt.
-pub fn repeats(answers: [Set<Phrase>], exempt: Set<Phrase>) -> List<List<Phrase>> {
-  claim result.size == answers.size
-  claim every i, repeated in result { are_repeats(repeated, answers[i], answers[..i], exempt) }
-
-  var heard = Set<Phrase>(), found = List<List<Phrase>>()
-  for position, answer in answers {
-    invariant found.size == position
-    invariant every phrase: Phrase {
-      heard.has(phrase) == (answers_with(answers[..position], phrase) > 0)
-    }
-
-    invariant every i, repeated in found { are_repeats(repeated, answers[i], answers[..i], exempt) }
-
-    var repeated = List<Phrase>()
-    for phrase in answer {
-      invariant repeated.all_distinct(it => it) and repeated.size <= answer.size - _rest.size()
-      invariant every it: Phrase {
-        spec is_done = answer.has(it) and not _rest.has(it)
-        spec is_old = answers_with(answers[..position], it) > 0
-        heard.has(it) == (is_old or is_done)
-          and repeated.has(it) == (is_done and is_old and not exempt.has(it))
-      }
-
-      if heard.has(phrase) and not exempt.has(phrase) { repeated.push(phrase) }
-      heard.add(phrase)
-    }
-
-    found.push(repeated)
-  }
-
   found
 }

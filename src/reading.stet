@@ -6,8 +6,8 @@ import ./access
 import ./account
 import ./exemption
 import ./exercises { Exercise }
-import ./habits
 import ./records { Sent }
+import ./repeats
 import ./rows
 import ./state { State }
 import ./wordings { WordedBar }
@@ -48,7 +48,7 @@ spec fn are_scored(found: [Reading], history: [Sent], terms: [List<Plain>]) -> B
   found.size == history.size and every i, reading in found {
     reading.text == history[i].answer.text
       and reading.phrase_count == said[i].size
-      and habits.are_repeats(reading.repeats, said[i], said[..i], exempt)
+      and repeats.are_repeats(reading.repeats, said[i], said[..i], exempt)
   }
 }
 
@@ -83,7 +83,7 @@ fn readings_of(
 
   spoken = history.map(sent => plain_words(sent.answer.text))
   said = spoken.map(words => Set.of(phrases.among(words)))
-  repeats = habits.repeats(said, exemption.phrases_for(spoken, terms))
+  repeated = repeats.in_each(said, exemption.phrases_for(spoken, terms))
   typed = wordings.first_in(
     history.map(sent => sent.answer.text),
     history.flat_map(sent => rows.runs_on(sent.answer.barred)),
@@ -97,7 +97,7 @@ fn readings_of(
       text: answer.text,
       sent_at: answer.sent_at,
       barred: wordings.added_to(answer.barred, typed),
-      repeats: repeats[i],
+      repeats: repeated[i],
       phrase_count: said[i].size,
       comments: threads[i],
     }
