@@ -1,7 +1,7 @@
 // The numbers in the course's rules, which the page explains and the server applies.
 
-// A phrase is a habit once it's in this many of a trainee's answers.
-pub const habit_count = 2
+// A phrase that's in this many of a trainee's answers has a catchphrase, and so is part of a habit.
+pub const min_habit_answers = 2
 
 // How many habits are barred from an answer, at most.
 pub const max_barred = 5

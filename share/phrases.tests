@@ -136,7 +136,7 @@ test "every letter, vowel sign and digit is kept, and everything else is dropped
   var wrongly_read = ""
   for character in every_character() {
     said = words("a{character}b").map(word => word.plain)
-    is_right = if character.is_space() {
+    is_read_as_expected = if character.is_space() {
       said == ["a", "b"]
     } else if unicode.is_default_ignorable(character) {
       said == ["ab"]
@@ -146,7 +146,7 @@ test "every letter, vowel sign and digit is kept, and everything else is dropped
       said is [word] and (word != "ab") == may_be_spelling
     }
 
-    if not is_right { wrongly_read.push_char(character) }
+    if not is_read_as_expected { wrongly_read.push_char(character) }
   }
 
   expect wrongly_read == ""

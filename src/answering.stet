@@ -72,7 +72,7 @@ export mutation send(user: User, edit db: State, edit tx: Tx, seen: Seen<Sheet>,
     == (may_answer(old db, user, shown.exercise)
       and saved_opening(old db, user) is some(opening)
       and opening.exercise == shown.exercise
-      and opening.barred == wordings.removed_from(shown.barred)
+      and opening.barred == wordings.without_wordings(shown.barred)
       and barring.avoids(text, runs_on(opening.barred)))
   claim if succeeds { saved_answer(db, user, shown.exercise)?.text == text }
 
@@ -81,7 +81,7 @@ export mutation send(user: User, edit db: State, edit tx: Tx, seen: Seen<Sheet>,
   check_unanswered(db, user, exercise)
   opening = opening_of(db, user) else fail not_open()
   if opening.exercise != exercise { fail not_open() }
-  Seen.of(wordings.removed_from(seen.value.barred)).check_unchanged(
+  Seen.of(wordings.without_wordings(seen.value.barred)).check_unchanged(
     opening.barred,
     "This answer was opened again with a new barred list. Read that, and then send it.",
   )

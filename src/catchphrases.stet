@@ -1,8 +1,10 @@
-// Finds the whole expression that each of a trainee's repeated phrases comes in. `answers` has the
-// words in each of their answers, oldest first.
+// Finds the whole expression that each of a trainee's repeated phrases comes in, which is that
+// phrase's catchphrase. Several phrases can have the same one. habits.stet counts it once, as a
+// habit, which is the only word that users see. `answers` has the words in each of the trainee's
+// answers, oldest first.
 part proofs/catchphrases
 
-import ../share/limits { habit_count }
+import ../share/limits { min_habit_answers }
 import ../share/phrases { Phrase, Plain }
 import ../share/runs { is_at, is_in }
 import ./exemption { phrase_at }
@@ -97,7 +99,8 @@ spec fn is_said_by(position: Int, at: Int, run: [Plain], answers: [List<Plain>])
 
 // ## Finding them
 
-pub spec fn is_sound(
+// Whether the run is a habit, and `said_in` has just the answers that it's in.
+pub spec fn is_habit_said_in(
   run: [Plain],
   said_in: [Size],
   answers: [List<Plain>],
@@ -116,7 +119,7 @@ pub spec fn is_sound(
 pub fn all(answers: [List<Plain>], exempt: Set<Phrase>) -> List<Catchphrase> {
   from answers
 
-  claim every it in result { is_sound(it.words, it.said_in, answers, exempt) }
+  claim every it in result { is_habit_said_in(it.words, it.said_in, answers, exempt) }
   claim every run: List<Plain> {
     if is_habit(run, answers, exempt) { result.any(it => it.words == run) }
   }
@@ -124,7 +127,7 @@ pub fn all(answers: [List<Plain>], exempt: Set<Phrase>) -> List<Catchphrase> {
   places = places_in(answers)
   var found = List<Catchphrase>()
   for position in 0..answers.size {
-    invariant every it in found { is_sound(it.words, it.said_in, answers, exempt) }
+    invariant every it in found { is_habit_said_in(it.words, it.said_in, answers, exempt) }
     invariant every done in 0..position { has_those_first_in(done, found, answers, exempt) }
 
     found.append(first_said_in(position, answers, places, exempt))
@@ -141,13 +144,13 @@ fn places_in(answers: [List<Plain>]) -> Map<[Plain], List<Place>> {
 
   var places = Map<[Plain], List<Place>>()
   for position, answer in answers {
-    invariant are_true(places, answers)
+    invariant lists_only_real_places(places, answers)
     invariant every done in 0..position {
       every at in 0..answers[done].size - 2 { is_listed(done, at, places, answers) }
     }
 
     for at in 0..answer.size - 2 {
-      invariant are_true(places, answers)
+      invariant lists_only_real_places(places, answers)
       invariant every done in 0..position {
         every it in 0..answers[done].size - 2 { is_listed(done, it, places, answers) }
       }
@@ -171,7 +174,7 @@ fn first_said_in(
   from answers
 
   proved require position < answers.size and is_index(places, answers)
-  claim every it in result { is_sound(it.words, it.said_in, answers, exempt) }
+  claim every it in result { is_habit_said_in(it.words, it.said_in, answers, exempt) }
   claim has_those_first_in(position, result, answers, exempt)
 
   answer = answers[position]
@@ -180,7 +183,7 @@ fn first_said_in(
   for at, ends in shared {
     invariant every span, said_in in found {
       span.start <= span.end <= answer.size
-        and is_sound(answer[span.start..span.end], said_in, answers, exempt)
+        and is_habit_said_in(answer[span.start..span.end], said_in, answers, exempt)
     }
 
     invariant every phrase in done { is_found(phrase, found, answer, answers, exempt) }
@@ -195,7 +198,7 @@ fn first_said_in(
     phrase = answer[at..at + 3]
     proof reaching_is_where_said(said_in, ends, answer, at, answers)
     proof first_position_is_first(said_in, phrase, answers)
-    if said_in.size < habit_count or said_in[0] != position or done.has(phrase) { continue }
+    if said_in.size < min_habit_answers or said_in[0] != position or done.has(phrase) { continue }
     done.add(phrase)
     prove is_listed(position, at, places, answers)
     span = longest(position, places[phrase], said_in, shared, unmixed)

@@ -6,7 +6,7 @@ part proofs/habits
 import ../share/limits { max_barred }
 import ../share/phrases { Phrase, Plain }
 import ../share/runs { Run, is_in }
-import ./catchphrases { Catchphrase, is_habit, is_sound }
+import ./catchphrases { Catchphrase, is_habit, is_habit_said_in }
 import ./exemption { phrase_at }
 
 // `said_in` has the position of each answer that has the whole run.
@@ -37,21 +37,21 @@ pub spec fn is_worse(answers: [List<Plain>], one: [Plain], other: [Plain]) -> Bo
 }
 
 // Whether it's one of the trainee's habits, and all that it says of itself is so.
-pub spec fn is_true(habit: Habit, answers: [List<Plain>], exempt: Set<Phrase>) -> Bool {
-  is_sound(habit.words, habit.said_in, answers, exempt)
+pub spec fn describes_a_habit(habit: Habit, answers: [List<Plain>], exempt: Set<Phrase>) -> Bool {
+  is_habit_said_in(habit.words, habit.said_in, answers, exempt)
     and habit.run == habit.words.join(" ")
     and habit.is_exempt != has_no_exempt_phrase(habit.words, exempt)
 }
 
-// The catchphrases that the trainee keeps using, exempt or not, worst first. A tie goes to the more
-// recent, since that's the one that's on the tip of their tongue.
+// The trainee's habits, exempt or not, worst first. A tie goes to the more recent, since that's the
+// one that's on the tip of their tongue.
 pub fn ranked(answers: [List<Plain>], exempt: Set<Phrase>) -> List<Habit> {
   claim result.all_distinct(habit => habit.run)
   claim every habit in result {
     habit.count() == catchphrases.answers_with(answers, habit.words) >= 2
   }
 
-  claim every habit in result { is_true(habit, answers, exempt) }
+  claim every habit in result { describes_a_habit(habit, answers, exempt) }
   claim every run: List<Plain> {
     if is_habit(run, answers, exempt) { result.any(habit => habit.words == run) }
   }
@@ -63,7 +63,10 @@ pub fn ranked(answers: [List<Plain>], exempt: Set<Phrase>) -> List<Habit> {
   found = catchphrases.all(answers, exempt)
   var by_run = Map<Run, Habit>()
   for i, Catchphrase { words, said_in } in found {
-    invariant every run, habit in by_run { habit.run == run and is_true(habit, answers, exempt) }
+    invariant every run, habit in by_run {
+      habit.run == run and describes_a_habit(habit, answers, exempt)
+    }
+
     invariant every it in found[..i] {
       any _, habit in by_run { habit.words == it.words }
     }
@@ -71,7 +74,7 @@ pub fn ranked(answers: [List<Plain>], exempt: Set<Phrase>) -> List<Habit> {
     run = runs.of(words)
     habit = Habit { run, words, said_in, is_exempt: exempt.has(runs.of(words[..3])) }
     proof first_phrase_decides(words, said_in, answers, exempt)
-    prove is_true(habit, answers, exempt)
+    prove describes_a_habit(habit, answers, exempt)
     prove if by_run.get(run) is some(same) { same.words == words } by {
       if by_run.get(run) is some(same) {
         runs.reads_back(same.words)
@@ -83,8 +86,8 @@ pub fn ranked(answers: [List<Plain>], exempt: Set<Phrase>) -> List<Habit> {
   }
 
   var worst_first = by_run.values()
-  prove every habit in worst_first { is_true(habit, answers, exempt) }
-  prove every habit in worst_first { has_true_figures(habit, answers) } by {
+  prove every habit in worst_first { describes_a_habit(habit, answers, exempt) }
+  prove every habit in worst_first { has_its_count_and_latest(habit, answers) } by {
     figures_agree(habit, answers, exempt)
   }
 

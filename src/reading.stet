@@ -96,7 +96,7 @@ fn readings_of(
       exercise: answered[i],
       text: answer.text,
       sent_at: answer.sent_at,
-      barred: wordings.added_to(answer.barred, typed),
+      barred: wordings.with_wordings(answer.barred, typed),
       repeats: repeated[i],
       phrase_count: said[i].size,
       comments: threads[i],

@@ -25,12 +25,12 @@ export query of_terms(user: User, db: State) -> Map<Run, Usage> {
 }
 
 fn among(speakers: [Speaker], terms: [Run]) -> Map<Run, Usage> {
-  claim every term in terms { is_right(result.get(term), speakers, term) }
+  claim every term in terms { has_count_and_last_example(result.get(term), speakers, term) }
 
   said = speakers.map(it => it.history.map(sent => Searchable(plain_words(sent.answer.text))))
   var found = Map<Run, Usage>()
   for done, term in terms {
-    invariant every it in terms[..done] { is_right(found.get(it), speakers, it) }
+    invariant every it in terms[..done] { has_count_and_last_example(found.get(it), speakers, it) }
     invariant every it, _ in found { terms[..done].has(it) }
 
     if of_term(speakers, said, term) is some(usage) { found[term] = usage }
@@ -48,7 +48,7 @@ fn of_term(speakers: [Speaker], said: [List<Searchable>], term: Run) -> Usage? {
     }
   }
 
-  claim is_right(result, speakers, term)
+  claim has_count_and_last_example(result, speakers, term)
 
   words = runs.words_in(term)
   has_it = said.map(own => own.map(answer => answer.has(term)))
@@ -119,7 +119,8 @@ spec fn says_last(speaker: Speaker, at: Int, term: Run) -> Bool {
     and every later in at + 1..speaker.history.size { not says(speaker.history[later], term) }
 }
 
-spec fn is_right(shown: Usage?, speakers: [Speaker], term: Run) -> Bool {
+// Whether it counts the answers that have the term and quotes the last, or is none as none has it.
+spec fn has_count_and_last_example(shown: Usage?, speakers: [Speaker], term: Run) -> Bool {
   opaque
 
   usage = shown else return every it in speakers {

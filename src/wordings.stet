@@ -76,14 +76,14 @@ pub fn of(db: State, reader: Reader, wanted: [Run]) -> Map<Run, Text> {
 }
 
 pub fn of_list(db: State, reader: Reader, barred: [Bar]) -> List<WordedBar> {
-  added_to(barred, of(db, reader, rows.runs_on(barred)))
+  with_wordings(barred, of(db, reader, rows.runs_on(barred)))
 }
 
 // `wordings` has to have each of the list's runs.
-pub fn added_to(barred: [Bar], wordings: Map<Run, Text>) -> List<WordedBar> {
+pub fn with_wordings(barred: [Bar], wordings: Map<Run, Text>) -> List<WordedBar> {
   barred.map((Bar { run, count }) => WordedBar { run, wording: wordings[run], count })
 }
 
-pub fn removed_from(barred: [WordedBar]) -> List<Bar> {
+pub fn without_wordings(barred: [WordedBar]) -> List<Bar> {
   barred.map(bar => Bar { run: bar.run, count: bar.count })
 }

@@ -4,12 +4,12 @@ part of catchphrases
 // ## The index of places
 
 spec fn is_index(places: Map<[Plain], List<Place>>, answers: [List<Plain>]) -> Bool {
-  are_true(places, answers) and every position, answer in answers {
+  lists_only_real_places(places, answers) and every position, answer in answers {
     every at in 0..answer.size - 2 { is_listed(position, at, places, answers) }
   }
 }
 
-spec fn are_true(places: Map<[Plain], List<Place>>, answers: [List<Plain>]) -> Bool {
+spec fn lists_only_real_places(places: Map<[Plain], List<Place>>, answers: [List<Plain>]) -> Bool {
   every phrase, listed in places {
     every place in listed {
       place.answer < answers.size and is_at(answers[place.answer], phrase, place.at)
@@ -371,7 +371,7 @@ proof fn longest_is_the_catchphrase(
 
   claim span.start <= span.end <= answer.size
   claim is_the_catchphrase(answer[span.start..span.end], phrase, answers, exempt)
-  claim is_sound(answer[span.start..span.end], said_in, answers, exempt)
+  claim is_habit_said_in(answer[span.start..span.end], said_in, answers, exempt)
 
   prove every start in 0..=answer.size {
     every end in start..=answer.size {
@@ -540,7 +540,7 @@ proof fn catchphrase_is_sound(
   require is_repeated(phrase, answers),
     is_catchphrase(run, phrase, answers, exempt),
     is_where_said(said_in, phrase, answers)
-  claim is_sound(run, said_in, answers, exempt)
+  claim is_habit_said_in(run, said_in, answers, exempt)
 
   count_is_kept(run, phrase, answers, exempt)
   prove is_habit(run, answers, exempt)
