@@ -12,7 +12,7 @@ import ./progress
 import ./requests
 import ./terms
 
-// This fails if a user can see or change what's another's, or use what's only for staff. It finds
+// This fails if a user can see or change what's another's, or use what's only for coaches. It finds
 // each export by itself, and only lets through what's listed here as shared.
 test "each route keeps users apart" with scenarios {
   set_time_limit(5m)

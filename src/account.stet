@@ -34,9 +34,8 @@ export query is_coach(user: User) -> Bool { access.is_coach(user) }
 export query is_admin(user: User) -> Bool { roles.is_admin(user.role) }
 
 // The page calls this twice: the first call mails a code, and the second brings it. Without that, a
-// stranger could take someone's address, and be given their records by staff who go by it. The
-// function that's passed last runs in the transaction that adds the user. It can refuse them or
-// save rows.
+// stranger could take someone's address, and be given a role by an admin who goes by it. Their name
+// is saved in the transaction that adds them.
 export mutation join(
   edit session: Session,
   name: UserName,

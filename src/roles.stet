@@ -5,7 +5,7 @@ import server/members { Member }
 
 pub type Role = trainee | coach | admin
 
-// The gap is for roles that you add later, since a saved rank can't change its meaning.
+// These ranks are saved, so they can't be renumbered.
 pub table Role.rank(self) -> Int {
   :trainee => 0
   :coach   => 1
