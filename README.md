@@ -12,7 +12,7 @@ You need Stet, and Node 22.15 or later. Start the app from this folder:
 
 1. Open http://127.0.0.1:8081, and sign in with that address and password. You're the first coach, and an admin.
 2. Press "Post an exercise", fill in "Title" and "What happens", and press "Post". Go back to "Exercises" and do that twice more.
-3. Coaches don't answer exercises, so open the same address in a private window, and press "Create an account". Enter asha@example.com, a name and the same password, and press "Join". The mail with her code is printed in your terminal. Enter the code, and press "Join" again.
+3. Coaches don't answer exercises, so open the same address in a private window, and press "Create an account". Enter asha@example.com, a name and the same password, and press "Join". Her code is printed in your terminal, under "Your code to join". Enter the code, and press "Join" again.
 4. Press "Call exercise 1" and then "Open my answer". Type "What a shot, through the covers." and press "Go on air". Do the same for exercise 2, with "Oh, WHAT a shot that is."
 5. Open your answer to exercise 3. "What a shot" is listed under "Barred from this answer". If you type it, it's marked, and you can't go on air until you change it.
 
